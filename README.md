@@ -1,0 +1,3 @@
+# effort
+
+Chooses the cheapest mix of speeds that should finish a job on time.

@@ -1,0 +1,34 @@
+// Finds the levels that are poor value, which are those above the lower convex hull of cost
+// against pace.
+
+import ./units { Cost, Pace }
+
+// What one tick at a level gives, and what it costs.
+pub data Offer { pace: Pace, cost: Cost }
+
+// Once the job is done, the rest of the time is free.
+const stopped = Offer { pace: 0, cost: 0 }
+
+// Whether a rival, or a mix of two, is better than the offer tick for tick. An offer doesn't beat
+// itself or its equal, so it may be among the rivals.
+pub fn is_beaten(offer: Offer, rivals: [Offer]) -> Bool {
+  rivals.any(faster => {
+    beats_outright(faster, offer)
+      or mix_beats(stopped, faster, offer)
+      or rivals.any(slower => mix_beats(slower, faster, offer))
+  })
+}
+
+fn beats_outright(rival: Offer, offer: Offer) -> Bool {
+  rival.pace >= offer.pace and rival.cost <= offer.cost and rival != offer
+}
+
+// Whether the mix of slower and faster that averages the offer's pace costs less than the offer.
+fn mix_beats(slower: Offer, faster: Offer, offer: Offer) -> Bool {
+  if not (slower.pace < offer.pace < faster.pace) { return false }
+
+  slower_share = faster.pace - offer.pace
+  faster_share = offer.pace - slower.pace
+  mix_cost = slower_share * slower.cost + faster_share * faster.cost
+  mix_cost < (slower_share + faster_share) * offer.cost
+}

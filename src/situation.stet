@@ -1,0 +1,91 @@
+// All that a plan depends on, and the rule that says how long a slower level may be used.
+
+import ./frontier { Offer }
+import ./units { Cost, Grains, Pace, PositiveTicks, Ticks }
+
+// A level as it stands now.
+pub data Speed {
+  cost: Cost,
+  changeover: Ticks,
+  // How long it would take to start work if it were chosen now. For the level in use, that's only
+  // what's left of its changeover.
+  wait: Ticks,
+  listed_pace: Pace,
+  pace: Pace,
+  pessimistic_pace: Pace,
+  // The working time after which its paces will next be revised.
+  next_estimate_in: PositiveTicks,
+} where wait <= changeover and pessimistic_pace <= pace
+
+pub fn Speed.offer(self) -> Offer { Offer { pace: @pace, cost: @cost } }
+
+// A job that isn't finished. A level is a position in speeds.
+pub data Situation { speeds: List<Speed>, current: Size?, remaining: Grains, time_left: Ticks }
+  where speeds.size > 0 and remaining > 0
+
+// How long a level is expected to take by itself, or none if it's making no progress.
+pub fn Situation.time_alone(self, speed: Speed) -> i128? {
+  speed.wait + (try ticks_for(@remaining, speed.pace))
+}
+
+pub fn Situation.pessimistic_time_alone(self, speed: Speed) -> i128? {
+  speed.wait + (try ticks_for(@remaining, speed.pessimistic_pace))
+}
+
+// Whether a level is expected to meet the deadline by itself.
+pub fn Situation.should_finish(self, speed: Speed) -> Bool {
+  @remaining <= speed.pace * (@time_left - speed.wait)
+}
+
+// Whether it would even at its pessimistic pace.
+pub fn Situation.safely_finishes(self, speed: Speed) -> Bool {
+  @remaining <= speed.pessimistic_pace * (@time_left - speed.wait)
+}
+
+// The level to escalate to, or none if no level is expected to meet the deadline. One whose
+// changeover is too long for that would be no help, however fast it is.
+pub fn Situation.fastest(self) -> Size? {
+  var best: Size? = none
+  for level, speed in @speeds {
+    if not @should_finish(speed) { continue }
+    if best is some(other) and not @is_faster(speed, @speeds[other]) { continue }
+    best = level
+  }
+
+  best
+}
+
+// Of two levels with the same pace, the better is the one that can be left until later.
+fn Situation.is_faster(self, a: Speed, b: Speed) -> Bool {
+  if a.pace != b.pace { return a.pace > b.pace }
+  a_time = never_last(@pessimistic_time_alone(a))
+  b_time = never_last(@pessimistic_time_alone(b))
+  (a_time, a.cost) < (b_time, b.cost)
+}
+
+// The level that's expected to finish first. If all have stalled, it's the one listed as fastest.
+pub fn Situation.soonest(self) -> Size {
+  found = @speeds.find_min_by(speed => match @time_alone(speed) {
+    some(time) => (false, time, speed.cost)
+    none => (true, -speed.listed_pace, speed.cost)
+  })
+
+  found else panic("a situation always has a level")
+}
+
+// The most ticks that could pass at another level, with no progress at all, and still leave time to
+// change to the fastest and finish at its pessimistic pace. It's none if there isn't time even now.
+pub fn Situation.slack(self, fastest: Speed) -> Ticks? {
+  Ticks.of(@time_left - fastest.changeover - (try ticks_for(@remaining, fastest.pessimistic_pace)))
+}
+
+// The fewest whole ticks that do the work, or none at a pace of zero.
+pub fn ticks_for(work: Grains, pace: Pace) -> i128? {
+  claim (result is none) == (pace == 0)
+  claim if result is some(ticks) { pace * (ticks - 1) < work <= pace * ticks }
+
+  if pace == 0 { none } else { (work + pace - 1) / pace }
+}
+
+// A sort key for a time that may never come.
+fn never_last(time: i128?) -> i128 { time else i128.max_value() }

@@ -1,0 +1,37 @@
+import ./samples { situation_of, speed_of }
+
+test "slack leaves room for the changeover and for all the work at the pessimistic pace" {
+  fast = speed_of(10, cost: 30, changeover: 5, pessimistic: 8)
+  expect situation_of([fast], 81, time_left: 100).slack(fast) == 84
+  expect situation_of([fast], 81, time_left: 16).slack(fast) == 0
+  expect situation_of([fast], 81, time_left: 15).slack(fast) is none
+}
+
+test "there's no slack if the fastest level might make no progress" {
+  fast = speed_of(10, cost: 30, pessimistic: 0)
+  expect situation_of([fast], 1, time_left: 100).slack(fast) is none
+}
+
+test "the fastest level is the fastest of those that can be reached in time" {
+  speeds = [speed_of(5, cost: 9), speed_of(50, cost: 99, changeover: 30), speed_of(2, cost: 1)]
+  expect situation_of(speeds, 100, time_left: 32).fastest() == 1
+  expect situation_of(speeds, 100, time_left: 31).fastest() == 0
+  expect situation_of(speeds, 100, time_left: 19).fastest() is none
+}
+
+test "of equally fast levels, the fastest is the one that's safe for longer, and then the cheaper" {
+  erratic = speed_of(5, cost: 1, pessimistic: 1)
+  speeds = [erratic, speed_of(5, cost: 9), speed_of(5, cost: 8)]
+  expect situation_of(speeds, 100, time_left: 50).fastest() == 2
+}
+
+test "the soonest level counts its changeover" {
+  speeds = [speed_of(0, cost: 0), speed_of(5, cost: 9), speed_of(50, cost: 99, changeover: 30)]
+  expect situation_of(speeds, 100, time_left: 0).soonest() == 1
+  expect situation_of(speeds, 200, time_left: 0).soonest() == 2
+}
+
+test "when every level has stalled, the soonest is the one that was listed as fastest" {
+  speeds = [Speed { ..speed_of(0, 1), listed_pace: 2 }, Speed { ..speed_of(0, 9), listed_pace: 5 }]
+  expect situation_of(speeds, 100, time_left: 50).soonest() == 1
+}

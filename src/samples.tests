@@ -1,5 +1,6 @@
 // Situations for the tests of the planner, with work counted in grains.
 
+import random
 import ./situation { Situation, Speed }
 import ./units { Cost, Grains, Pace, Ticks }
 
@@ -18,4 +19,23 @@ pub fn speed_of(pace: Pace, cost: Cost, changeover: Ticks = 0, pessimistic: Pace
 
 pub fn situation_of(speeds: [Speed], remaining: Grains, time_left: Ticks) -> Situation {
   Situation { speeds, current: none, remaining, time_left }
+}
+
+// A job that's small enough to try every schedule for, with its deadline near what's possible.
+pub fn random_situation(seed: Int) -> Situation {
+  var rng = random.new(seed)
+  var speeds = List.filled_by(1 + rng.below(4), _ => {
+    pace = rng.below(13)
+    changeover = if rng.chance(0.5) { 0 } else { rng.below(8) }
+    speed_of(pace, pace * pace / 2 + rng.below(12), changeover, pace - rng.below(pace / 2 + 1))
+  })
+
+  var current: Size? = none
+  if rng.chance(0.7) {
+    level = rng.below(speeds.size)
+    speeds[level].wait = rng.below(speeds[level].changeover + 1)
+    current = level
+  }
+
+  Situation { speeds, current, remaining: 1 + rng.below(120), time_left: rng.below(40) }
 }

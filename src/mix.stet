@@ -1,0 +1,157 @@
+// Finds the cheapest way to finish on time with one level, or with one level and then another.
+//
+// Only safe mixes count: those that would never be cut short by an escalation if all went as
+// expected. Any other would quote a cost that the controller won't let the job achieve.
+
+import ./frontier { is_beaten }
+import ./situation { Situation, Speed, ticks_for }
+import ./staircase { Prices, Staircase }
+import ./units { Grains, Pace, PositiveTicks, Ticks }
+
+// A change to a level, and then some ticks of work at it.
+pub data Period { level: Size, changeover: Ticks, ticks: PositiveTicks }
+
+pub fn Period.length(self) -> Int { @changeover + @ticks }
+
+// A changeover is charged like work at the level that it leads to.
+pub fn cost_of(period: Period, speeds: [Speed]) -> i128 {
+  i128(speeds[period.level].cost) * period.length()
+}
+
+pub data Mix { first: Period, second: Period? = none }
+
+pub fn Mix.cost(self, speeds: [Speed]) -> i128 {
+  cost_of(@first, speeds) + if @second is some(second) { cost_of(second, speeds) } else { 0 }
+}
+
+pub fn cheapest_mix(job: Situation, fastest: Size) -> Mix {
+  require fastest < job.speeds.size and job.should_finish(job.speeds[fastest])
+
+  levels = levels_to_price(job, fastest)
+  var best = alone(job, fastest, fastest) else panic("the fastest level finishes in time")
+  for first in levels {
+    for second in levels {
+      found = if first == second {
+        alone(job, fastest, first)
+      } else {
+        cheapest_pair(job, fastest, first, second)
+      }
+
+      if found is some(mix) and rank(job, mix) < rank(job, best) { best = mix }
+    }
+  }
+
+  best
+}
+
+// Leaves out each level that's beaten by levels with no changeover. If it takes a changeover to
+// beat a level, that may cost more than it saves, and only pricing the level can tell.
+fn levels_to_price(job: Situation, fastest: Size) -> List<Size> {
+  rivals = job.speeds.filter(speed => speed.changeover == 0).map(speed => speed.offer())
+  var levels = List<Size>()
+  for level, speed in job.speeds {
+    if level == fastest or not is_beaten(speed.offer(), rivals) { levels.push(level) }
+  }
+
+  levels
+}
+
+// Of equally cheap mixes, prefer to stay at the current level, and then to get ahead early.
+fn rank(job: Situation, mix: Mix) -> (i128, Bool, Bool, i128) {
+  level = mix.first.level
+  (mix.cost(job.speeds), job.current != level, mix.second is not none, -job.speeds[level].pace)
+}
+
+fn alone(job: Situation, fastest: Size, level: Size) -> Mix? {
+  speed = job.speeds[level]
+  if not job.should_finish(speed) { return none }
+
+  if level != fastest {
+    // As for the second period of a pair, below.
+    time = rescue_time(job, fastest) - speed.wait
+    if job.remaining > min(speed.pace, job.speeds[fastest].pessimistic_pace) * time { return none }
+  }
+
+  ticks = PositiveTicks(try ticks_for(job.remaining, speed.pace))
+  Mix { first: Period { level, changeover: speed.wait, ticks } }
+}
+
+fn cheapest_pair(job: Situation, fastest: Size, first: Size, second: Size) -> Mix? {
+  a = job.speeds[first]
+  b = job.speeds[second]
+  if b.pace == 0 { return none }
+
+  allowed = first_ticks_allowed(job, fastest, first, second)
+  if allowed.low > allowed.high { return none }
+
+  first_ticks = PositiveTicks(cheapest_first_ticks(job.remaining, a, b, allowed))
+  second_ticks = PositiveTicks(try ticks_for(job.remaining - a.pace * first_ticks, b.pace))
+  Mix {
+    first: Period { level: first, changeover: a.wait, ticks: first_ticks },
+    second: Period { level: second, changeover: b.changeover, ticks: second_ticks },
+  }
+}
+
+// How long the first level may work, if the pair is to be safe and on time.
+fn first_ticks_allowed(job: Situation, fastest: Size, first: Size, second: Size) -> Span {
+  a = job.speeds[first]
+  b = job.speeds[second]
+  work = job.remaining
+  changeovers = a.wait + b.changeover
+  rescue_pace = job.speeds[fastest].pessimistic_pace
+
+  // It has to leave some work, but no more than the second level can do by the deadline.
+  var span = Span { low: 1, high: job.time_left }.at_least(-a.pace, 1 - work)
+  span = span.leaving_time(work, a.pace, then: b.pace, time: job.time_left - changeovers)
+
+  // Slack changes steadily through a period, so it's enough to test the first tick and the last.
+  if first != fastest {
+    time = rescue_time(job, fastest) - a.wait
+    if work > rescue_pace * time { return empty_span }
+    span = span.leaving_time(work + a.pace, a.pace, then: rescue_pace, time: time + 1)
+  }
+
+  // In the period that ends the job, those two tests come to finishing at the lower of two paces.
+  if second != fastest {
+    time = rescue_time(job, fastest) - changeovers
+    span = span.leaving_time(work, a.pace, then: min(b.pace, rescue_pace), time: time)
+  }
+
+  span
+}
+
+// The working time that the fastest level would have, if the next tick were lost at another.
+fn rescue_time(job: Situation, fastest: Size) -> Int {
+  job.time_left - 1 - job.speeds[fastest].changeover
+}
+
+fn cheapest_first_ticks(work: Grains, a: Speed, b: Speed, allowed: Span) -> i128 {
+  require b.pace > 0 and allowed.low <= allowed.high
+
+  left = work - a.pace * allowed.low
+  second_ticks = Staircase { rise: -a.pace, offset: left + b.pace - 1, run: b.pace }
+  allowed.low + second_ticks.cheapest(Prices { x: a.cost, y: b.cost }, allowed.high - allowed.low)
+}
+
+// The whole numbers from low to high, including both.
+data Span { low: i128, high: i128 }
+
+const empty_span = Span { low: 1, high: 0 }
+
+// Keeps each x for which x ticks at one pace, and the rest of the time at another, do the work.
+fn Span.leaving_time(self, work: i128, pace: Pace, then: Pace, time: Int) -> Span {
+  @at_least(pace - then, work - then * time)
+}
+
+// Keeps each x for which slope * x >= bound.
+fn Span.at_least(self, slope: i128, bound: i128) -> Span {
+  if slope > 0 {
+    return Span { ..self, low: max(@low, (bound + slope - 1).floor_div(slope)) }
+  }
+
+  if slope < 0 {
+    return Span { ..self, high: min(@high, (-bound).floor_div(-slope)) }
+  }
+
+  if bound <= 0 { self } else { empty_span }
+}

@@ -20,6 +20,10 @@ pub fn cost_of(period: Period, speeds: [Speed]) -> i128 {
 
 pub data Mix { first: Period, second: Period? = none }
 
+pub fn Mix.periods(self) -> List<Period> {
+  if @second is some(second) { [@first, second] } else { [@first] }
+}
+
 pub fn Mix.cost(self, speeds: [Speed]) -> i128 {
   cost_of(@first, speeds) + if @second is some(second) { cost_of(second, speeds) } else { 0 }
 }

@@ -1,13 +1,9 @@
 import ./samples { random_situation, situation_of, speed_of }
 
-fn periods_of(mix: Mix) -> List<Period> {
-  if mix.second is some(second) { [mix.first, second] } else { [mix.first] }
-}
-
 // Each period's level and working ticks.
 fn planned(job: Situation) -> List<(Int, Int)> {
   fastest = job.fastest() else panic("the job can't finish")
-  periods_of(cheapest_mix(job, fastest)).map(period => (Int(period.level), Int(period.ticks)))
+  cheapest_mix(job, fastest).periods().map(period => (Int(period.level), Int(period.ticks)))
 }
 
 test "with plenty of time, the cheap level does it all" {

@@ -1,0 +1,58 @@
+import ./samples { random_situation, situation_of, speed_of }
+
+const slow = speed_of(2, cost: 1)
+const overpriced = speed_of(5, cost: 25)
+const fast = speed_of(10, cost: 30, changeover: 5, pessimistic: 8)
+
+test "a slow level is checked when the fastest could only just take over" {
+  expect plan_for(situation_of([slow, overpriced, fast], 160, time_left: 100), now: 7) == Plan {
+    level: 0,
+    check_at: 7 + 100 - 5 - 20,
+    outlook: :on_track,
+    periods: [Period { level: 0, changeover: 0, ticks: 80 }],
+    cost: 80,
+    finish_at: 87,
+    discarded: [1],
+  }
+}
+
+test "it's checked sooner if its period ends first" {
+  expect plan_for(situation_of([slow, fast], 20, time_left: 100), now: 0).check_at == 10
+}
+
+test "the fastest level is checked when its estimate is next revised" {
+  job = situation_of([Speed { ..fast, next_estimate_in: 3 }], 160, time_left: 100)
+  expect plan_for(job, now: 0).check_at == 8
+}
+
+test "the outlook changes at the exact tick" {
+  (time_left, outlook) =
+    each((25, Outlook.on_track), (24, Outlook.at_risk), (21, Outlook.at_risk), (20, Outlook.missed))
+
+  plan = plan_for(situation_of([slow, fast], 160, time_left), now: 0)
+  expect plan.outlook == outlook and plan.level == 1
+}
+
+test "a late plan stops at the deadline, and says when the job should finish" {
+  plan = plan_for(situation_of([slow, fast], 160, time_left: 12), now: 100)
+  expect plan.periods == [Period { level: 1, changeover: 5, ticks: 7 }]
+  expect plan.cost == 360 and plan.finish_at == 121 and plan.check_at == 121
+}
+
+test "a changeover that doesn't fit isn't among the periods" {
+  plan = plan_for(situation_of([slow, fast], 160, time_left: each(0..=5)), now: 0)
+  expect plan.level == 1 and plan.periods.is_empty() and plan.cost == 0
+}
+
+test "a job whose levels have all stalled has no finish, but is still checked" {
+  plan = plan_for(situation_of([speed_of(0, cost: 1)], 1, time_left: 5000), now: 0)
+  expect plan.outlook == :missed and plan.finish_at is none and plan.check_at == 1000
+}
+
+test "a discarded level is never planned" {
+  for seed in 0..3000 {
+    plan = plan_for(random_situation(seed), now: 0)
+    expect not plan.discarded.has(plan.level)
+    expect plan.periods.all(period => not plan.discarded.has(period.level))
+  }
+}

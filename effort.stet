@@ -1,3 +1,198 @@
-// Chooses the cheapest mix of speeds that should finish a job on time.
+// Chooses the cheapest mix of speeds that should finish a job on time, relearning each speed's real
+// rate and escalating when progress falls behind.
+//
+// The controller has no clock and runs nothing. The caller follows its advice and reports progress.
 
 pub module
+
+import ./src/estimate { Estimate }
+import ./src/mix
+import ./src/plan as planning
+import ./src/situation { Situation, Speed }
+import ./src/units { grains_per_unit, pace_of, to_grains, units_per_tick }
+
+pub type Ticks = units.Ticks
+pub type PositiveTicks = units.PositiveTicks
+pub type Work = units.Work
+pub type Cost = units.Cost
+pub type Percent = units.Percent
+pub type Rate = units.Rate
+pub type Period = mix.Period
+pub type Outlook = planning.Outlook
+pub type Plan = planning.Plan
+
+pub data Level {
+  name: Text,
+  // A first guess, which is replaced by what's learned.
+  rate: Rate,
+  // The cost of each tick, including those of the changeover.
+  cost: Cost,
+  // The ticks without progress that it takes to start this level, or to change to it.
+  changeover: Ticks = 0,
+}
+
+pub data Job {
+  levels: List<Level>,
+  total: Work,
+  // The tick by which the work has to be done.
+  deadline: Ticks,
+  // How much working time to measure a rate over. The slowest level should do several units in it.
+  window: PositiveTicks,
+  // How far a pessimistic rate is below the slowest recent window.
+  margin_percent: Percent = 20,
+  start: Ticks = 0,
+  // For a job that's already under way at the start, its progress and the level that's running.
+  done: Work = 0,
+  running: Size? = none,
+}
+
+pub type Advice = run(Plan) | finished
+
+// What has been learned about a level, in units of work per tick.
+pub data LearnedRate { expected: F64, pessimistic: F64 }
+
+pub type JobError = no_levels | no_such_level(Size) | window_too_short(Text)
+
+JobError is Shown {
+  fn text(self) -> Text {
+    match self {
+      :no_levels => "a job needs at least one level"
+      :no_such_level(level) => "the job has no level {level}"
+      :window_too_short(name) => "the window is too short for level {name} to do a unit of work"
+    }
+  }
+}
+
+pub type ReportError = time_went_back | progress_went_back
+
+ReportError is Shown {
+  fn text(self) -> Text {
+    match self {
+      :time_went_back => "the report is earlier than the last one"
+      :progress_went_back => "the report has less work done than the last one"
+    }
+  }
+}
+
+// The level in use, and how much of its changeover is left.
+data Running { level: Size, wait: Ticks }
+
+pub type Controller {
+  pub readonly levels: List<Level>,
+  pub readonly deadline: Ticks,
+  margin_percent: Percent,
+  estimates: List<Estimate>,
+  running: Running?,
+  // These are as of the latest report.
+  pub readonly now: Ticks,
+  pub readonly done: Work,
+  pub readonly total: Work,
+  pub readonly spent: i128,
+  pub readonly advice: Advice,
+} where levels.size > 0 and estimates.size == levels.size
+
+// Starts a job. Its first advice is ready at once, and may already be that it will be late.
+pub fn Controller.new(job: Job) -> Controller fails JobError {
+  if job.problem() is some(problem) { fail problem }
+
+  var controller = Controller {
+    levels: job.levels,
+    deadline: job.deadline,
+    margin_percent: job.margin_percent,
+    estimates: job.levels.map(level => Estimate.new(pace_of(level.rate), job.window)),
+    running: job.running.map(level => Running { level, wait: 0 }),
+    now: job.start,
+    done: job.done,
+    total: job.total,
+    spent: 0,
+    advice: :finished,
+  }
+
+  controller.replan()
+  controller
+}
+
+fn Job.problem(self) -> JobError? {
+  if @levels.is_empty() { return :no_levels }
+  if @running is some(level) and level >= @levels.size { return :no_such_level(level) }
+
+  // A level that can't finish a unit in a window would seem to have stalled, and be abandoned.
+  too_slow = try @levels.first_where(level => pace_of(level.rate) * @window < grains_per_unit)
+  :window_too_short(too_slow.name)
+}
+
+// Reports all the work that's done so far, and the job's new total if that has changed. It assumes
+// that the last advice was followed from when it was given until now.
+pub fn Controller.report(edit self, now: Ticks, done: Work, total: Work? = none) fails ReportError {
+  if now < @now { fail :time_went_back }
+  if done < @done { fail :progress_went_back }
+
+  revised_total = total else @total
+  elapsed = now - @now
+  if edit @running is some(running) {
+    @spent += i128(@levels[running.level].cost) * elapsed
+
+    // The report that ends a job says little about the rate, since the work ran out before it.
+    was_working = running.wait == 0 or elapsed > running.wait
+    if was_working and done < revised_total {
+      @estimates[running.level].observe(done - @done, elapsed - running.wait)
+    }
+
+    running.wait = max(running.wait - elapsed, 0)
+  }
+
+  @now = now
+  @done = done
+  @total = revised_total
+  @replan()
+}
+
+// What has been learned about each level, in the order that they were listed.
+pub fn Controller.rates(self) -> List<LearnedRate> {
+  @estimates.map(estimate => LearnedRate {
+    expected: units_per_tick(estimate.expected()),
+    pessimistic: units_per_tick(estimate.pessimistic(@margin_percent)),
+  })
+}
+
+fn Controller.replan(edit self) {
+  if @done >= @total {
+    @running = none
+    @advice = :finished
+    return
+  }
+
+  plan = planning.plan_for(@situation(), @now)
+  @running = Running { level: plan.level, wait: @wait_for(plan.level) }
+  @advice = :run(plan)
+}
+
+fn Controller.situation(self) -> Situation {
+  require @done < @total
+
+  Situation {
+    speeds: List.filled_by(@levels.size, level => @speed(level)),
+    current: @running?.level,
+    remaining: to_grains(@total - @done),
+    time_left: max(@deadline - @now, 0),
+  }
+}
+
+fn Controller.speed(self, level: Size) -> Speed {
+  listed = @levels[level]
+  estimate = @estimates[level]
+  Speed {
+    cost: listed.cost,
+    changeover: listed.changeover,
+    wait: @wait_for(level),
+    listed_pace: pace_of(listed.rate),
+    pace: estimate.expected(),
+    pessimistic_pace: estimate.pessimistic(@margin_percent),
+    next_estimate_in: estimate.revised_in(),
+  }
+}
+
+fn Controller.wait_for(self, level: Size) -> Ticks {
+  if @running is some(running) and running.level == level { return running.wait }
+  @levels[level].changeover
+}

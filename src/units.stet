@@ -30,3 +30,6 @@ pub data Rate { work: Work, ticks: PositiveTicks = 1 }
 pub fn pace_of(rate: Rate) -> Pace { to_grains(rate.work) / rate.ticks }
 
 pub fn to_grains(work: Work) -> Grains { grains_per_unit * work }
+
+// For showing a pace to people. Plans never use floats.
+pub fn units_per_tick(pace: Pace) -> F64 { F64(pace) / F64(grains_per_unit) }

@@ -1,0 +1,122 @@
+const slow = 0
+const fast = 1
+
+fn job_of(total: Work, deadline: Ticks) -> Job {
+  levels = [
+    Level { name: "slow", rate: Rate { work: 2 }, cost: 1 },
+    Level { name: "fast", rate: Rate { work: 10 }, cost: 30, changeover: 5 },
+  ]
+
+  Job { levels, total, deadline, window: 10 }
+}
+
+fn Controller.plan(self) -> Plan {
+  :run(plan) = @advice else panic("the job has finished")
+  plan
+}
+
+test "a job that goes as listed stays at the cheap level, and costs what was planned" {
+  var controller = Controller(job_of(160, deadline: 100))
+  expect controller.plan() is Plan { level: 0, check_at: 75, cost: 80, .. }
+  controller.report(75, done: 150)
+  expect controller.plan() is Plan { level: 0, check_at: 80, cost: 5, .. }
+  controller.report(80, done: 160)
+  expect controller.advice == :finished and controller.spent == 80
+}
+
+test "a stalled job escalates while the fastest level can still finish" {
+  var controller = Controller(job_of(160, deadline: 100))
+  controller.report(75, done: 0)
+  expect controller.plan().level == fast and controller.plan().outlook == :on_track
+  expect controller.rates()[slow].expected == 0.0
+}
+
+test "a changeover is paid for once, and isn't held against the level's rate" {
+  var controller = Controller(job_of(400, deadline: 50))
+  controller.report(3, done: 0)
+  expect controller.plan().periods[0] is Period { level: 1, changeover: 2, .. }
+  controller.report(15, done: 100)
+  expect controller.rates()[fast] == LearnedRate { expected: 10.0, pessimistic: 8.0 }
+  expect controller.spent == 450
+}
+
+test "work that's reported before a level has had a tick isn't credited to it" {
+  var controller = Controller(job_of(400, deadline: 50))
+  controller.report(each(0, 3, 5), done: 20)
+  controller.report(15, done: 120)
+  expect controller.rates()[fast].expected == 10.0
+}
+
+test "several reports in one tick all count toward the rate" {
+  var controller = Controller(job_of(160, deadline: 100))
+  for done in 1..=80 { controller.report(done / 2, done) }
+  expect controller.rates()[slow].expected == 2.0
+}
+
+test "a hopeless job is reported before it starts" {
+  expect Controller(job_of(951, deadline: 100)).plan().outlook == :missed
+  expect Controller(Job { ..job_of(1, deadline: 100), start: 101 }).plan().outlook == :missed
+}
+
+test "a revised total changes the outlook at once, in either direction" {
+  var controller = Controller(job_of(160, deadline: 100))
+  controller.report(1, done: 2, total: 1002)
+  expect controller.plan().outlook == :missed and controller.plan().finish_at == 106
+  controller.report(1, done: 2, total: 100)
+  expect controller.plan().outlook == :on_track and controller.plan().level == slow
+}
+
+test "a slow window predicts a miss long before the deadline" {
+  var controller = Controller(job_of(9000, deadline: 1000))
+  expect controller.plan().check_at == 15
+  controller.report(15, done: 50)
+  expect controller.plan().outlook == :missed
+}
+
+test "a finished job costs nothing more, until its total is raised" {
+  var controller = Controller(job_of(160, deadline: 100))
+  controller.report(10, done: 20, total: 15)
+  controller.report(60, done: 20)
+  expect controller.advice == :finished and controller.spent == 10
+
+  controller.report(70, done: 20, total: 30)
+  expect controller.spent == 10 and controller.plan().cost == 5
+}
+
+test "a late last report doesn't spoil the rate" {
+  var controller = Controller(job_of(20, deadline: 100))
+  controller.report(90, done: 20)
+  expect controller.rates()[slow].expected == 2.0
+}
+
+test "a job with no work is finished from the start" {
+  expect Controller(job_of(0, deadline: 0)).advice == :finished
+}
+
+test "a job that's under way needs no changeover to stay at its level" {
+  job = Job { ..job_of(400, deadline: 1010), start: 1000, done: 300, running: fast }
+  expect Controller(job).plan().periods == [Period { level: fast, changeover: 0, ticks: 10 }]
+}
+
+test "an everyday fraction is exact" {
+  levels = [Level { name: "third", rate: Rate { work: 1, ticks: 3 }, cost: 1 }]
+  expect Controller(Job { levels, total: 100, deadline: 300, window: 30 }).plan().finish_at == 300
+}
+
+test "a job that makes no sense is refused" {
+  job = job_of(100, deadline: 100)
+  expect Controller(Job { ..job, levels: [] }) fails :no_levels
+  expect Controller(Job { ..job, running: 2 }) fails :no_such_level(2)
+
+  levels = [Level { name: "crawl", rate: Rate { work: each(0, 1), ticks: 11 }, cost: 1 }]
+  expect Controller(Job { ..job, levels }) fails :window_too_short("crawl")
+}
+
+test "a report that goes backward is refused, and changes nothing" {
+  var controller = Controller(job_of(160, deadline: 100))
+  controller.report(10, done: 20)
+  before = controller
+  expect controller.report(9, done: 30, total: 1) fails :time_went_back
+  expect controller.report(11, done: 19, total: 1) fails :progress_went_back
+  expect controller == before
+}

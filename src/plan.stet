@@ -13,6 +13,8 @@ pub type Outlook =
 pub data Plan {
   // The level to use now, as a position in the job's list.
   level: Size,
+  // When its changeover ends, which is now if it's already working.
+  working_from: Int,
   // The latest safe tick for the next report. It's always in the future.
   check_at: Int,
   outlook: Outlook,
@@ -47,6 +49,7 @@ fn timely_plan(job: Situation, now: Ticks, fastest: Size) -> Plan {
   periods = mix.periods()
   Plan {
     level: mix.first.level,
+    working_from: now + mix.first.changeover,
     check_at: now + min(unwatched, mix.first.length()),
     outlook: if job.safely_finishes(rescue) { :on_track } else { :at_risk },
     periods,
@@ -70,6 +73,7 @@ fn late_plan(job: Situation, now: Ticks) -> Plan {
 
   Plan {
     level,
+    working_from: now + speed.wait,
     check_at: now + if time_needed is some(time) { Int(min(time, unwatched)) } else { unwatched },
     outlook: :missed,
     periods,

@@ -7,6 +7,7 @@ const fast = speed_of(10, cost: 30, changeover: 5, pessimistic: 8)
 test "a slow level is checked when the fastest could only just take over" {
   expect plan_for(situation_of([slow, overpriced, fast], 160, time_left: 100), now: 7) == Plan {
     level: 0,
+    working_from: 7,
     check_at: 7 + 100 - 5 - 20,
     outlook: :on_track,
     periods: [Period { level: 0, changeover: 0, ticks: 80 }],

@@ -1,0 +1,108 @@
+// Runs whole jobs through the public interface, against workers whose real rates are known.
+
+import effort { Controller, Job, Level, Plan, Rate }
+import random
+
+// Rates rise along the list, so the last level is the fastest.
+fn random_job(edit rng: random.Rng) -> Job {
+  var levels = List<Level>(), work = 0
+  for level in 0..=rng.below(4) {
+    work += 5 + 5 * rng.below(4)
+    changeover = if rng.chance(0.4) { 0 } else { rng.below(15) }
+    cost = work * work / 20 + rng.below(20)
+    levels.push(Level { name: "{level}", rate: Rate { work }, cost, changeover })
+  }
+
+  deadline = 20 + rng.below(400)
+  Job { levels, total: 1 + rng.below(work * deadline), deadline, window: 1 + rng.below(30) }
+}
+
+fn plan_of(controller: Controller) -> Plan {
+  :run(plan) = controller.advice else panic("the job has finished")
+  plan
+}
+
+// Works at `rate` until the check, or sometimes for less, and then reports.
+fn follow(edit controller: Controller, plan: Plan, rate: Int, edit rng: random.Rng) {
+  longest = plan.check_at - controller.now
+  now = controller.now + if rng.chance(0.5) { longest } else { 1 + rng.below(longest) }
+  controller.report(now, controller.done + rate * max(now - plan.working_from, 0))
+}
+
+test "a job that goes as listed costs no more than its first plan, and is late only if predicted" {
+  for seed in 0..1500 {
+    var rng = random.new(seed)
+    job = random_job(edit rng)
+    var controller = Controller(job)
+    first = plan_of(controller)
+    while controller.advice is :run(plan) {
+      expect (plan.outlook == :missed) == (first.outlook == :missed)
+      follow(edit controller, plan, job.levels[plan.level].rate.work, edit rng)
+    }
+
+    if first.outlook == :missed {
+      expect controller.now > job.deadline and first.finish_at == controller.now
+    } else {
+      expect controller.now <= job.deadline and controller.spent <= first.cost
+    }
+  }
+}
+
+test "if the fastest level keeps its pessimistic rate, no slump in the others makes the job late" {
+  var promised = 0
+  for seed in 0..1500 {
+    var rng = random.new(seed)
+    var job = random_job(edit rng)
+    fastest = job.levels.size - 1
+    pessimistic = job.levels[fastest].rate.work * 4 / 5
+    job.total = 1 + rng.below(pessimistic * (job.deadline - job.levels[fastest].changeover))
+
+    // If another level's estimate overtakes this one's, the promise passes to that level.
+    var controller = Controller(job), was_overtaken = false
+    while controller.advice is :run(plan) {
+      rates = controller.rates().map(rate => rate.expected)
+      if rates[..fastest].any(rate => rate >= rates[fastest]) { was_overtaken = true }
+      slump = if rng.chance(0.3) { 0 } else { rng.below(job.levels[plan.level].rate.work + 1) }
+      follow(
+        edit controller,
+        plan,
+        if plan.level == fastest { pessimistic } else { slump },
+        edit rng,
+      )
+    }
+
+    if not was_overtaken {
+      expect controller.now <= job.deadline
+      promised += 1
+    }
+  }
+
+  expect promised > 1000
+}
+
+data Step { ticks: u8, work: u16, total: u16? }
+
+test "whatever is reported, plans fit the time left and each tick is charged once" (
+  seed: Int,
+  steps: List<Step>,
+) {
+  var rng = random.new(seed)
+  job = random_job(edit rng)
+  var controller = Controller(job), bill = 0
+  for step in steps {
+    expect (controller.advice == :finished) == (controller.done >= controller.total)
+    if controller.advice is :run(plan) {
+      planned = plan.periods.sum(period => period.changeover + period.ticks)
+      expect planned <= max(job.deadline - controller.now, 0)
+      expect plan.check_at > controller.now
+      bill += job.levels[plan.level].cost * step.ticks
+    }
+
+    controller.report(
+      controller.now + step.ticks,
+      controller.done + step.work,
+      step.total.map(n => Int(n)),
+    )
+    expect controller.spent == bill
+  }
+}

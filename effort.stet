@@ -155,6 +155,15 @@ pub fn Controller.rates(self) -> List<LearnedRate> {
   })
 }
 
+// Goes back to a level's listed rate. A level that seems slow isn't used, and so isn't measured
+// again, so call this when whatever held it back has been fixed.
+pub fn Controller.reset_rate(edit self, level: Size) {
+  require level < @levels.size
+
+  @estimates[level] = Estimate.new(pace_of(@levels[level].rate), @estimates[level].window)
+  @replan()
+}
+
 fn Controller.replan(edit self) {
   if @done >= @total {
     @running = none

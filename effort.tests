@@ -73,6 +73,16 @@ test "a slow window predicts a miss long before the deadline" {
   expect controller.plan().outlook == :missed
 }
 
+test "after an outage, resetting a level's rate brings it back into use" {
+  var controller = Controller(job_of(160, deadline: 300))
+  controller.report(80, done: 0)
+  controller.report(95, done: 100)
+  expect controller.plan().level == fast and controller.plan().discarded == [slow]
+
+  controller.reset_rate(slow)
+  expect controller.plan().level == slow and controller.plan().discarded.is_empty()
+}
+
 test "a finished job costs nothing more, until its total is raised" {
   var controller = Controller(job_of(160, deadline: 100))
   controller.report(10, done: 20, total: 15)

@@ -8,7 +8,7 @@ import ./units { Pace, Percent, PositiveTicks, Rate, Ticks, Work, pace_of }
 const windows_remembered = 4
 
 pub type Estimate {
-  window: PositiveTicks,
+  pub readonly window: PositiveTicks,
   // The pace in each of the latest windows, oldest first. The listed pace counts as the first.
   recent: List<Pace>,
   // What has been seen since the last window closed.

@@ -12,6 +12,8 @@ const stopped = Offer { pace: 0, cost: 0 }
 // Whether a rival, or a mix of two, is better than the offer tick for tick. An offer doesn't beat
 // itself or its equal, so it may be among the rivals.
 pub fn is_beaten(offer: Offer, rivals: [Offer]) -> Bool {
+  if beats_outright(stopped, offer) { return true }
+
   rivals.any(faster => {
     beats_outright(faster, offer)
       or mix_beats(stopped, faster, offer)

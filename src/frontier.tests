@@ -21,6 +21,10 @@ test "a level is beaten by one that's as fast for less, or faster for the same" 
   expect beaten([(4, 0), (5, 0)]) == [true, false]
 }
 
+test "a stalled level is beaten by not working at all" {
+  expect beaten([(0, 1), (5, 10)]) == [true, false]
+}
+
 test "a lone level is kept, and so are twins" {
   expect beaten([(5, 10)]) == [false]
   expect beaten([(5, 10), (5, 10)]) == [false, false]

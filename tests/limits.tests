@@ -1,0 +1,52 @@
+// The arithmetic has to hold for every number that the public types allow.
+
+import effort { Controller, Job, Level, Rate }
+import random
+
+// A number from 1 to 10^digits. Every magnitude is likely, and so is the limit itself.
+fn any_size(edit rng: random.Rng, digits: Int) -> Int {
+  if rng.chance(0.2) {
+    10.pow(digits) - rng.below(2)
+  } else {
+    1 + rng.below(10.pow(rng.below(digits + 1)))
+  }
+}
+
+test "numbers of every size give plans that fit" {
+  var accepted = 0
+  for seed in 0..20_000 {
+    var rng = random.new(seed)
+    levels = List.filled_by(3, level => Level {
+      name: "{level}",
+      rate: Rate { work: any_size(edit rng, 15), ticks: any_size(edit rng, 13) },
+      cost: any_size(edit rng, 12),
+      changeover: any_size(edit rng, 13) - rng.below(2),
+    })
+
+    total = any_size(edit rng, 15)
+    job = Job { levels, total, deadline: any_size(edit rng, 13), window: any_size(edit rng, 13) }
+    var controller = Controller(job) catch :window_too_short(_) { continue }
+    accepted += 1
+    for _ in 0..4 {
+      now = max(controller.now, any_size(edit rng, 13))
+      controller.report(now, max(controller.done, any_size(edit rng, 15)), any_size(edit rng, 15))
+      :run(plan) = controller.advice else continue
+      expect plan.periods.sum(period => period.length()) <= max(job.deadline - now, 0)
+    }
+  }
+
+  expect accepted > 5000
+}
+
+test "the largest job is planned to the tick" {
+  (total, deadline, dearest) = (10.pow(15), 10.pow(13), 10.pow(12))
+  levels = [
+    Level { name: "slow", rate: Rate { work: 50 }, cost: 1 },
+    Level { name: "fast", rate: Rate { work: 150 }, cost: dearest },
+  ]
+
+  // One more tick of the fast level does three of the slow, which leaves room for a rescue.
+  :run(plan) = Controller(Job { levels, total, deadline, window: 1 }).advice else panic("finished")
+  expect plan.periods.map(period => period.length()) == [deadline / 2 + 1, deadline / 2 - 3]
+  expect plan.cost == i128(dearest) * (deadline / 2 + 1) + deadline / 2 - 3
+}

@@ -3,16 +3,43 @@
 // This is how two levels share a job in whole ticks: x ticks at one leave y ticks for the other.
 // Because y is rounded, the cheapest x may be anywhere in its range, and there may be trillions.
 
+part proofs/staircase
+
 // The points where y = floor((rise * x + offset) / run).
 pub data Staircase { rise: i128, offset: i128, run: i128 } where run > 0
 
 // What each step along x and along y costs.
 pub data Prices { x: i128, y: i128 }
 
-pub fn Staircase.height(self, x: i128) -> i128 { (@rise * x + @offset).floor_div(@run) }
+fn Staircase.height(self, x: i128) -> i128 {
+  claim result == @exact_height(x)
 
-pub fn Staircase.cost(self, prices: Prices, x: i128) -> i128 {
+  (@rise * x + @offset).floor_div(@run)
+}
+
+fn Staircase.cost(self, prices: Prices, x: i128) -> i128 {
+  claim result == @exact_cost(prices, x)
+
   prices.x * x + prices.y * @height(x)
+}
+
+// The same height and cost for claims, where nothing overflows.
+pub spec fn Staircase.exact_height(self, x: Int) -> Int {
+  opaque
+
+  claim @run * result <= @rise * x + @offset < @run * (result + 1)
+
+  rounded_down(@rise * x + @offset, @run)
+}
+
+pub spec fn Staircase.exact_cost(self, prices: Prices, x: Int) -> Int {
+  prices.x * x + prices.y * @exact_height(x)
+}
+
+spec fn rounded_down(dividend: Int, divisor: Int) -> Int {
+  require divisor > 0
+
+  dividend.floor_div(divisor)
 }
 
 // Returns the cheapest x from 0 to last. Each call swaps the axes and keeps a remainder, as in
@@ -20,20 +47,35 @@ pub fn Staircase.cost(self, prices: Prices, x: i128) -> i128 {
 pub fn Staircase.cheapest(self, prices: Prices, last: i128) -> i128 {
   require last >= 0
   claim 0 <= result <= last
+  claim every x in 0..=last { @exact_cost(prices, result) <= @exact_cost(prices, x) }
+  claim terminates
+  decreases @run
 
   if last == 0 { return 0 }
 
   // Move the whole part of the slope into the price of x, which leaves steps of height one.
   gentle = Staircase { rise: @rise.floor_mod(@run), offset: @offset.floor_mod(@run), run: @run }
-  x_price = prices.x + prices.y * @rise.floor_div(@run)
-  cheaper_end = if x_price >= 0 { 0 } else { last }
+  adjusted = Prices { x: prices.x + prices.y * @rise.floor_div(@run), y: prices.y }
+  proof costs_shift_equally(self, prices, gentle, adjusted, last)
+
+  cheaper_end = if adjusted.x >= 0 { 0 } else { last }
   steps = gentle.height(last)
-  if steps == 0 { return cheaper_end }
+  if steps == 0 {
+    proof end_is_best(gentle, adjusted, last, cheaper_end)
+    return cheaper_end
+  }
 
   // Along a tread the cost only rises or only falls, so the best x is at an end or beside a step.
   positions = gentle.step_positions()
-  best_step = positions.cheapest(Prices { x: prices.y, y: x_price }, steps - 1)
-  beside_step = positions.height(best_step) - if x_price >= 0 { 0 } else { 1 }
+  swapped = Prices { x: adjusted.y, y: adjusted.x }
+
+  // allow(deep-input): Euclid's algorithm takes fewer than 200 rounds on 128-bit numbers.
+  step = positions.cheapest(swapped, steps - 1)
+  beside_step = positions.height(step) - if adjusted.x >= 0 { 0 } else { 1 }
+  proof end_or_step_is_best(
+    gentle, adjusted, positions, swapped, last, step, cheaper_end, beside_step,
+  )
+
   if @cost(prices, beside_step) < @cost(prices, cheaper_end) { beside_step } else { cheaper_end }
 }
 

@@ -3,6 +3,8 @@
 // Only safe mixes count: those that would never be cut short by an escalation if all went as
 // expected. Any other would quote a cost that the controller won't let the job achieve.
 
+part mix_rules, proofs/mix
+
 import ./frontier { is_beaten }
 import ./situation { Situation, Speed, ticks_for }
 import ./staircase { Prices, Staircase }
@@ -30,11 +32,30 @@ pub fn Mix.cost(self, speeds: [Speed]) -> i128 {
 
 pub fn cheapest_mix(job: Situation, fastest: Size) -> Mix {
   require fastest < job.speeds.size and job.should_finish(job.speeds[fastest])
+  claim is_workable(job, fastest, result)
+  claim every other: Mix {
+    if is_workable(job, fastest, other) and other.keeps_to(levels_to_price(job, fastest)) {
+      result.exact_cost(job.speeds) <= other.exact_cost(job.speeds)
+    }
+  }
 
   levels = levels_to_price(job, fastest)
   var best = alone(job, fastest, fastest) else panic("the fastest level finishes in time")
-  for first in levels {
-    for second in levels {
+  for i, first in levels {
+    invariant is_workable(job, fastest, best)
+    invariant every a in 0..i {
+      every second in levels {
+        is_floor(job, fastest, levels[a], second, best.exact_cost(job.speeds))
+      }
+    }
+
+    spec cost_before = best.exact_cost(job.speeds)
+    for j, second in levels {
+      invariant is_workable(job, fastest, best) and best.exact_cost(job.speeds) <= cost_before
+      invariant every b in 0..j {
+        is_floor(job, fastest, first, levels[b], best.exact_cost(job.speeds))
+      }
+
       found = if first == second {
         alone(job, fastest, first)
       } else {
@@ -67,6 +88,11 @@ fn rank(job: Situation, mix: Mix) -> (i128, Bool, Bool, i128) {
 }
 
 fn alone(job: Situation, fastest: Size, level: Size) -> Mix? {
+  require fastest < job.speeds.size and level < job.speeds.size
+  claim is_best(job, fastest, level, level, result)
+  claim if level == fastest and job.should_finish(job.speeds[level]) { result is not none }
+
+  proof tests_of_alone_are_exact(job, fastest, level)
   speed = job.speeds[level]
   if not job.should_finish(speed) { return none }
 
@@ -81,8 +107,12 @@ fn alone(job: Situation, fastest: Size, level: Size) -> Mix? {
 }
 
 fn cheapest_pair(job: Situation, fastest: Size, first: Size, second: Size) -> Mix? {
+  require max(fastest, max(first, second)) < job.speeds.size and first != second
+  claim is_best(job, fastest, first, second, result)
+
   a = job.speeds[first]
   b = job.speeds[second]
+  proof tests_of_pair_are_exact(job, fastest, first, second)
   if b.pace == 0 { return none }
 
   allowed = first_ticks_allowed(job, fastest, first, second)
@@ -98,6 +128,10 @@ fn cheapest_pair(job: Situation, fastest: Size, first: Size, second: Size) -> Mi
 
 // How long the first level may work, if the pair is to be safe and on time.
 fn first_ticks_allowed(job: Situation, fastest: Size, first: Size, second: Size) -> Span {
+  require max(fastest, max(first, second)) < job.speeds.size
+  claim result.low >= 1 and result.high <= job.time_left
+  claim every x: Int { result.has(x) == is_allowed(job, fastest, first, second, x) }
+
   a = job.speeds[first]
   b = job.speeds[second]
   work = job.remaining
@@ -111,7 +145,7 @@ fn first_ticks_allowed(job: Situation, fastest: Size, first: Size, second: Size)
   // Slack changes steadily through a period, so it's enough to test the first tick and the last.
   if first != fastest {
     time = rescue_time(job, fastest) - a.wait
-    if work > rescue_pace * time { return empty_span }
+    if work > rescue_pace * time { return span.emptied() }
     span = span.leaving_time(work + a.pace, a.pace, then: rescue_pace, time: time + 1)
   }
 
@@ -131,24 +165,38 @@ fn rescue_time(job: Situation, fastest: Size) -> Int {
 
 fn cheapest_first_ticks(work: Grains, a: Speed, b: Speed, allowed: Span) -> i128 {
   require b.pace > 0 and allowed.low <= allowed.high
+  claim allowed.has(result)
+  claim every x: Int {
+    if allowed.has(x) { pair_cost(work, a, b, result) <= pair_cost(work, a, b, x) }
+  }
 
   left = work - a.pace * allowed.low
   second_ticks = Staircase { rise: -a.pace, offset: left + b.pace - 1, run: b.pace }
-  allowed.low + second_ticks.cheapest(Prices { x: a.cost, y: b.cost }, allowed.high - allowed.low)
+  prices = Prices { x: a.cost, y: b.cost }
+  proof staircase_prices_pair(work, a, b, allowed, second_ticks, prices)
+  allowed.low + second_ticks.cheapest(prices, allowed.high - allowed.low)
 }
 
 // The whole numbers from low to high, including both.
 data Span { low: i128, high: i128 }
 
-const empty_span = Span { low: 1, high: 0 }
+fn Span.emptied(self) -> Span { Span { ..self, high: min(@high, @low - 1) } }
 
 // Keeps each x for which x ticks at one pace, and the rest of the time at another, do the work.
 fn Span.leaving_time(self, work: i128, pace: Pace, then: Pace, time: Int) -> Span {
+  claim result.is_within(self)
+  claim every x: Int {
+    result.has(x) == (@has(x) and is_in_reach(work, pace, x, then, time))
+  }
+
   @at_least(pace - then, work - then * time)
 }
 
 // Keeps each x for which slope * x >= bound.
 fn Span.at_least(self, slope: i128, bound: i128) -> Span {
+  claim result.is_within(self)
+  claim every x: Int { result.has(x) == (@has(x) and slope * x >= bound) }
+
   if slope > 0 {
     return Span { ..self, low: max(@low, (bound + slope - 1).floor_div(slope)) }
   }
@@ -157,5 +205,5 @@ fn Span.at_least(self, slope: i128, bound: i128) -> Span {
     return Span { ..self, high: min(@high, (-bound).floor_div(-slope)) }
   }
 
-  if bound <= 0 { self } else { empty_span }
+  if bound <= 0 { self } else { @emptied() }
 }

@@ -1,0 +1,58 @@
+// What a mix has to be, tick by tick. The search in mix.stet is proved against these definitions.
+
+part of mix
+
+pub spec fn Mix.exact_cost(self, speeds: [Speed]) -> Int {
+  charge(@first, speeds) + if @second is some(second) { charge(second, speeds) } else { 0 }
+}
+
+pub spec fn charge(period: Period, speeds: [Speed]) -> Int {
+  speed = speeds.get(period.level) else return 0
+  speed.cost * (period.changeover + period.ticks)
+}
+
+spec fn Mix.keeps_to(self, levels: [Size]) -> Bool {
+  levels.has(@first.level) and if @second is some(second) { levels.has(second.level) } else { true }
+}
+
+// The mix allows for each changeover, is safe throughout, and finishes the job on time.
+pub spec fn is_workable(job: Situation, fastest: Size, mix: Mix) -> Bool {
+  first = mix.first
+  if not is_safe(job, fastest, first, 0, job.remaining) { return false }
+  if first.changeover != job.speeds[first.level].wait { return false }
+  second = mix.second else return ends_job(job, first, 0, job.remaining)
+
+  start = first.changeover + first.ticks
+  left = job.remaining - job.speeds[first.level].pace * first.ticks
+  is_safe(job, fastest, second, start, left)
+    and second.level != first.level
+    and second.changeover == job.speeds[second.level].changeover
+    and ends_job(job, second, start, left)
+}
+
+// For a period that begins `start` ticks from now, with `left` to do: if any tick at a slower level
+// were lost, the fastest could still take over and finish at its pessimistic pace.
+spec fn is_safe(job: Situation, fastest: Size, period: Period, start: Int, left: Int) -> Bool {
+  speed = job.speeds.get(period.level) else return false
+  rescue = job.speeds.get(fastest) else return false
+  time = job.time_left - start - period.changeover - 1 - rescue.changeover
+  period.level == fastest
+    or stays_in_reach(left, speed.pace, period.ticks, rescue.pessimistic_pace, time)
+}
+
+spec fn stays_in_reach(left: Int, pace: Int, ticks: Int, rescue_pace: Int, time: Int) -> Bool {
+  opaque
+
+  every tick in 0..ticks { is_in_reach(left, pace, tick, rescue_pace, time) }
+}
+
+spec fn is_in_reach(left: Int, pace: Int, tick: Int, rescue_pace: Int, time: Int) -> Bool {
+  left - pace * tick <= rescue_pace * (time - tick)
+}
+
+// The period does what's left by the deadline, and has no tick after the work has run out.
+spec fn ends_job(job: Situation, period: Period, start: Int, left: Int) -> Bool {
+  speed = job.speeds.get(period.level) else return false
+  speed.pace * (period.ticks - 1) < left <= speed.pace * period.ticks
+    and start + period.changeover + period.ticks <= job.time_left
+}

@@ -1,0 +1,232 @@
+part of mix
+
+spec fn Span.has(self, x: Int) -> Bool { @low <= x <= @high }
+
+spec fn Span.is_within(self, outer: Span) -> Bool { outer.low <= @low and @high <= outer.high }
+
+spec fn Mix.goes(self, first: Size, last: Size) -> Bool {
+  @first.level == first and (@second else @first).level == last
+}
+
+// No workable mix from `first` to `last` costs less than `cost`.
+spec fn is_floor(job: Situation, fastest: Size, first: Size, last: Size, cost: Int) -> Bool {
+  every other: Mix {
+    if is_workable(job, fastest, other) and other.goes(first, last) {
+      cost <= other.exact_cost(job.speeds)
+    }
+  }
+}
+
+spec fn is_best(job: Situation, fastest: Size, first: Size, last: Size, found: Mix?) -> Bool {
+  match found {
+    some(mix) => is_workable(job, fastest, mix)
+      and is_floor(job, fastest, first, last, mix.exact_cost(job.speeds))
+    none => every other: Mix {
+      not (is_workable(job, fastest, other) and other.goes(first, last))
+    }
+  }
+}
+
+spec fn rounded_up(work: Int, pace: Int) -> Int {
+  opaque
+
+  claim if pace > 0 { pace * (result - 1) < work <= pace * result }
+
+  if pace > 0 { (work + pace - 1).floor_div(pace) } else { 0 }
+}
+
+// The cost of x ticks at a and the rest of the work at b, apart from changeovers.
+spec fn pair_cost(work: Int, a: Speed, b: Speed, x: Int) -> Int {
+  a.cost * x + b.cost * rounded_up(work - a.pace * x, b.pace)
+}
+
+proof fn rounding_is_unique(work: Int, pace: Int, ticks: Int) {
+  require pace * (ticks - 1) < work <= pace * ticks
+  claim pace > 0 and ticks == rounded_up(work, pace)
+}
+
+proof fn staircase_prices_pair(
+  work: Int,
+  a: Speed,
+  b: Speed,
+  span: Span,
+  stairs: Staircase,
+  prices: Prices,
+) {
+  require stairs.rise == -a.pace and stairs.run == b.pace
+  require stairs.offset == work - a.pace * span.low + b.pace - 1
+  require prices.x == a.cost and prices.y == b.cost
+  claim every x in span.low..=span.high {
+    pair_cost(work, a, b, x) == a.cost * span.low + stairs.exact_cost(prices, x - span.low)
+  } by {
+    rounding_is_unique(work - a.pace * x, b.pace, stairs.exact_height(x - span.low))
+  }
+}
+
+proof fn ends_decide_reach(left: Int, pace: Int, ticks: Int, rescue_pace: Int, time: Int) {
+  require ticks >= 1
+  claim stays_in_reach(left, pace, ticks, rescue_pace, time)
+    == (is_in_reach(left, pace, 0, rescue_pace, time)
+      and is_in_reach(left, pace, ticks - 1, rescue_pace, time))
+
+  if is_in_reach(left, pace, 0, rescue_pace, time)
+      and is_in_reach(left, pace, ticks - 1, rescue_pace, time) {
+    prove every tick in 0..ticks { is_in_reach(left, pace, tick, rescue_pace, time) } by {
+      prove (rescue_pace - pace) * tick <= max(0, (rescue_pace - pace) * (ticks - 1))
+    }
+  }
+}
+
+proof fn fits_if_pace_allows(left: Int, pace: Int, ticks: Int, time: Int) {
+  require pace * (ticks - 1) < left <= pace * ticks
+  claim (ticks <= time) == (left <= pace * time)
+}
+
+proof fn lower_pace_decides_reach(left: Int, pace: Int, ticks: Int, rescue_pace: Int, time: Int) {
+  require ticks >= 1, rescue_pace >= 0, pace * (ticks - 1) < left <= pace * ticks
+  claim stays_in_reach(left, pace, ticks, rescue_pace, time)
+    == (left <= min(pace, rescue_pace) * time)
+
+  ends_decide_reach(left, pace, ticks, rescue_pace, time)
+  fits_if_pace_allows(left, pace, ticks, time)
+  prove left > 0
+  prove if ticks > time {
+    rescue_pace * (time - ticks + 1) <= 0
+  } else {
+    rescue_pace * (time - ticks + 1) >= rescue_pace
+  }
+
+  if pace <= rescue_pace {
+    prove if time >= 0 { pace * time <= rescue_pace * time }
+  } else {
+    prove rescue_pace * (ticks - 1) <= pace * (ticks - 1)
+  }
+}
+
+spec fn is_allowed_alone(job: Situation, fastest: Size, level: Size) -> Bool {
+  require fastest < job.speeds.size and level < job.speeds.size
+
+  speed = job.speeds[level]
+  rescue = job.speeds[fastest]
+  time = job.time_left - 1 - rescue.changeover - speed.wait
+  job.remaining <= speed.pace * (job.time_left - speed.wait)
+    and (level == fastest or job.remaining <= min(speed.pace, rescue.pessimistic_pace) * time)
+}
+
+// The mix is one level for just as long as the work takes.
+spec fn is_lone(job: Situation, level: Size, mix: Mix) -> Bool {
+  require level < job.speeds.size
+
+  speed = job.speeds[level]
+  mix.second is none
+    and mix.first.level == level
+    and mix.first.changeover == speed.wait
+    and speed.pace * (mix.first.ticks - 1) < job.remaining <= speed.pace * mix.first.ticks
+}
+
+proof fn tests_of_alone_are_exact(job: Situation, fastest: Size, level: Size) {
+  require fastest < job.speeds.size and level < job.speeds.size
+  claim every mix: Mix {
+    (is_workable(job, fastest, mix) and mix.goes(level, level))
+      == (is_lone(job, level, mix) and is_allowed_alone(job, fastest, level))
+  } by {
+    if is_lone(job, level, mix) {
+      speed = job.speeds[level]
+      rescue = job.speeds[fastest]
+      time = job.time_left - 1 - rescue.changeover - speed.wait
+      fits_if_pace_allows(job.remaining, speed.pace, mix.first.ticks, job.time_left - speed.wait)
+      lower_pace_decides_reach(
+        job.remaining, speed.pace, mix.first.ticks, rescue.pessimistic_pace, time,
+      )
+    }
+  }
+}
+
+// The tests that first_ticks_allowed makes, for x ticks at the first level.
+spec fn is_allowed(job: Situation, fastest: Size, first: Size, second: Size, x: Int) -> Bool {
+  require max(fastest, max(first, second)) < job.speeds.size
+
+  a = job.speeds[first]
+  b = job.speeds[second]
+  work = job.remaining
+  rescue_pace = job.speeds[fastest].pessimistic_pace
+  time = job.time_left - 1 - job.speeds[fastest].changeover - a.wait
+  1 <= x <= job.time_left
+    and a.pace * x < work
+    and is_in_reach(work, a.pace, x, b.pace, job.time_left - a.wait - b.changeover)
+    and (first == fastest
+      or (work <= rescue_pace * time
+        and is_in_reach(work + a.pace, a.pace, x, rescue_pace, time + 1)))
+    and (second == fastest
+      or is_in_reach(work, a.pace, x, min(b.pace, rescue_pace), time - b.changeover))
+}
+
+// The mix is one level and then another, for just as long as the work takes.
+spec fn is_pair(job: Situation, first: Size, second: Size, mix: Mix) -> Bool {
+  require max(first, second) < job.speeds.size
+
+  a = job.speeds[first]
+  b = job.speeds[second]
+  last = mix.second else return false
+  mix.goes(first, second)
+    and mix.first.changeover == a.wait
+    and last.changeover == b.changeover
+    and b.pace * (last.ticks - 1) < job.remaining - a.pace * mix.first.ticks <= b.pace * last.ticks
+}
+
+spec fn pair_is_tested_exactly(
+  job: Situation,
+  fastest: Size,
+  first: Size,
+  second: Size,
+  mix: Mix,
+) -> Bool {
+  require max(fastest, max(first, second)) < job.speeds.size
+
+  (is_workable(job, fastest, mix) and mix.goes(first, second))
+    == (is_pair(job, first, second, mix)
+      and is_allowed(job, fastest, first, second, mix.first.ticks))
+}
+
+proof fn tests_of_one_pair(job: Situation, fastest: Size, first: Size, second: Size, mix: Mix) {
+  require max(fastest, max(first, second)) < job.speeds.size and first != second
+  claim pair_is_tested_exactly(job, fastest, first, second, mix)
+
+  if is_pair(job, first, second, mix) and mix.second is some(last) {
+    a = job.speeds[first]
+    b = job.speeds[second]
+    x = mix.first.ticks
+    left = job.remaining - a.pace * x
+    rescue_pace = job.speeds[fastest].pessimistic_pace
+    time = job.time_left - 1 - job.speeds[fastest].changeover - a.wait
+    prove left > 0
+    ends_decide_reach(job.remaining, a.pace, x, rescue_pace, time)
+    fits_if_pace_allows(left, b.pace, last.ticks, job.time_left - a.wait - b.changeover - x)
+    lower_pace_decides_reach(left, b.pace, last.ticks, rescue_pace, time - b.changeover - x)
+  }
+}
+
+proof fn tests_of_pair_are_exact(job: Situation, fastest: Size, first: Size, second: Size) {
+  require max(fastest, max(first, second)) < job.speeds.size and first != second
+
+  spec a = job.speeds[first]
+  spec b = job.speeds[second]
+  claim every mix: Mix {
+    (is_workable(job, fastest, mix) and mix.goes(first, second))
+      == (is_pair(job, first, second, mix)
+        and is_allowed(job, fastest, first, second, mix.first.ticks))
+  } by {
+    tests_of_one_pair(job, fastest, first, second, mix)
+  }
+
+  claim every mix: Mix {
+    if is_pair(job, first, second, mix) {
+      mix.exact_cost(job.speeds)
+        == a.cost * a.wait + b.cost * b.changeover + pair_cost(job.remaining, a, b, mix.first.ticks)
+    }
+  } by {
+    if is_pair(job, first, second, mix) and mix.second is some(last) {
+      rounding_is_unique(job.remaining - a.pace * mix.first.ticks, b.pace, last.ticks)
+    }
+  }
+}

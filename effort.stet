@@ -5,6 +5,8 @@
 
 pub module
 
+part src/promises, src/proofs/effort
+
 import ./src/estimate { Estimate }
 import ./src/mix
 import ./src/plan as planning
@@ -93,6 +95,16 @@ pub type Controller {
 
 // Starts a job. Its first advice is ready at once, and may already be that it will be late.
 pub fn Controller.new(job: Job) -> Controller fails JobError {
+  claim fails == (job.problem() is not none)
+  claim if succeeds { result.keeps_promises() and result.spent == 0 }
+  claim if succeeds {
+    result.levels == job.levels and result.deadline == job.deadline
+  }
+
+  claim if succeeds {
+    (result.now, result.done, result.total) == (job.start, job.done, job.total)
+  }
+
   if job.problem() is some(problem) { fail problem }
 
   var controller = Controller {
@@ -124,6 +136,15 @@ fn Job.problem(self) -> JobError? {
 // Reports all the work that's done so far, and the job's new total if that has changed. It assumes
 // that the last advice was followed from when it was given until now.
 pub fn Controller.report(edit self, now: Ticks, done: Work, total: Work? = none) fails ReportError {
+  claim fails == (now < old @now or done < old @done)
+  claim if fails { identical(self, old self) } else { @keeps_promises() }
+  claim if succeeds {
+    @now == now and @done == done and @total == (total else old @total)
+  }
+
+  claim @levels == old @levels and @deadline == old @deadline
+  claim if (old self).stops_when_done() and old @advice == :finished { @spent == old @spent }
+
   if now < @now { fail :time_went_back }
   if done < @done { fail :progress_went_back }
 
@@ -159,25 +180,34 @@ pub fn Controller.rates(self) -> List<LearnedRate> {
 // again, so call this when whatever held it back has been fixed.
 pub fn Controller.reset_rate(edit self, level: Size) {
   require level < @levels.size
+  claim @keeps_promises() and @spent == old @spent
 
   @estimates[level] = Estimate.new(pace_of(@levels[level].rate), @estimates[level].window)
   @replan()
 }
 
 fn Controller.replan(edit self) {
+  claim @keeps_promises()
+  claim identical(self, Controller { ..old self, running: @running, advice: @advice })
+
   if @done >= @total {
     @running = none
     @advice = :finished
     return
   }
 
-  plan = planning.plan_for(@situation(), @now)
+  job = @situation()
+  plan = planning.plan_for(job, @now)
+  spec before = self
+  spec chosen = plan
   @running = Running { level: plan.level, wait: @wait_for(plan.level) }
   @advice = :run(plan)
+  proof plan_carries_over(before, self, job, chosen, job.fastest())
 }
 
 fn Controller.situation(self) -> Situation {
   require @done < @total
+  claim @is_described_by(result)
 
   Situation {
     speeds: List.filled_by(@levels.size, level => @speed(level)),

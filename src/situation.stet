@@ -45,14 +45,27 @@ pub fn Situation.safely_finishes(self, speed: Speed) -> Bool {
 // The level to escalate to, or none if no level is expected to meet the deadline. One whose
 // changeover is too long for that would be no help, however fast it is.
 pub fn Situation.fastest(self) -> Size? {
+  claim @is_fastest_of_first(@speeds.size, result)
+
   var best: Size? = none
   for level, speed in @speeds {
+    invariant @is_fastest_of_first(level, best)
+
     if not @should_finish(speed) { continue }
     if best is some(other) and not @is_faster(speed, @speeds[other]) { continue }
     best = level
   }
 
   best
+}
+
+pub spec fn Situation.is_fastest_of_first(self, count: Int, found: Size?) -> Bool {
+  require 0 <= count <= @speeds.size
+
+  best = found else return every level in 0..count { not @should_finish(@speeds[level]) }
+  best < count and @should_finish(@speeds[best]) and every level in 0..count {
+    if @should_finish(@speeds[level]) { @speeds[level].pace <= @speeds[best].pace }
+  }
 }
 
 // Of two levels with the same pace, the better is the one that can be left until later.
@@ -76,6 +89,12 @@ pub fn Situation.soonest(self) -> Size {
 // The most ticks that could pass at another level, with no progress at all, and still leave time to
 // change to the fastest and finish at its pessimistic pace. It's none if there isn't time even now.
 pub fn Situation.slack(self, fastest: Speed) -> Ticks? {
+  claim if result is some(ticks) {
+    fastest.pessimistic_pace * (@time_left - ticks - fastest.changeover - 1)
+      < @remaining
+      <= fastest.pessimistic_pace * (@time_left - ticks - fastest.changeover)
+  }
+
   Ticks.of(@time_left - fastest.changeover - (try ticks_for(@remaining, fastest.pessimistic_pace)))
 }
 

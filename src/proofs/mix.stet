@@ -230,3 +230,15 @@ proof fn tests_of_pair_are_exact(job: Situation, fastest: Size, first: Size, sec
     }
   }
 }
+
+pub proof fn first_tick_is_safe(job: Situation, fastest: Size, mix: Mix) {
+  require is_workable(job, fastest, mix)
+
+  spec rescue = job.speeds[fastest]
+  claim mix.first.level == fastest
+    or job.remaining <= rescue.pessimistic_pace * (job.time_left - 1 - rescue.changeover)
+
+  time = job.time_left - 1 - rescue.changeover - mix.first.changeover
+  pace = job.speeds[mix.first.level].pace
+  ends_decide_reach(job.remaining, pace, mix.first.ticks, rescue.pessimistic_pace, time)
+}

@@ -1,0 +1,65 @@
+part of effort
+
+spec fn Controller.is_described_by(self, job: Situation) -> Bool {
+  job.remaining == @grains_left()
+    and job.time_left == max(@deadline - @now, 0)
+    and job.speeds.size == @levels.size
+    and every level, speed in job.speeds {
+      speed.cost == @levels[level].cost
+        and speed.changeover == @levels[level].changeover
+        and speed.wait == @delay(level)
+        and speed.pace == @estimates[level].expected()
+        and speed.pessimistic_pace == @estimates[level].pessimistic(@margin_percent)
+    }
+}
+
+proof fn more_is_enough(work: Int, pace: Int, time: Int, faster: Int, longer: Int) {
+  claim if 0 < work <= pace * time and 0 <= pace <= faster and time <= longer {
+    time > 0 and work <= faster * longer
+  }
+}
+
+// Leaving a level only makes it harder to reach, so the plan's promises still hold after the
+// change.
+proof fn plan_carries_over(
+  before: Controller,
+  after: Controller,
+  job: Situation,
+  plan: Plan,
+  fastest: Size?,
+) {
+  require before.is_described_by(job), plan.level < job.speeds.size, plan.check_at > before.now
+  require identical(after, Controller { ..before, running: after.running, advice: after.advice })
+  require after.running is some(running)
+    and running.level == plan.level
+    and running.wait == before.delay(plan.level)
+  require job.is_fastest_of_first(job.speeds.size, fastest)
+  require (plan.outlook == :missed) == (fastest is none)
+  require if fastest is some(level) {
+    plan.level == level or planning.leaves_time_for(plan, job, before.now, job.speeds[level])
+  }
+
+  claim after.reports_a_miss(plan) and after.escalates_in_time(plan)
+
+  prove every level in 0..job.speeds.size {
+    if after.could_finish(level) { job.should_finish(job.speeds[level]) }
+  } by {
+    speed = job.speeds[level]
+    time = after.deadline - after.now - after.delay(level)
+    more_is_enough(job.remaining, speed.pace, time, speed.pace, job.time_left - speed.wait)
+  }
+
+  if fastest is some(level) {
+    speed = job.speeds[level]
+    rescue_time = before.now + job.time_left - plan.check_at - speed.changeover
+    prove job.time_left > 0
+    more_is_enough(
+      job.remaining,
+      speed.pessimistic_pace,
+      rescue_time,
+      speed.pace,
+      job.time_left - after.delay(level),
+    )
+    prove after.is_fastest(level)
+  }
+}

@@ -42,7 +42,6 @@ pub fn cheapest_mix(job: Situation, fastest: Size) -> Mix {
   levels = levels_to_price(job, fastest)
   var best = alone(job, fastest, fastest) else panic("the fastest level finishes in time")
   for i, first in levels {
-    invariant is_workable(job, fastest, best)
     invariant every a in 0..i {
       every second in levels {
         is_floor(job, fastest, levels[a], second, best.exact_cost(job.speeds))

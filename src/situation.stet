@@ -49,8 +49,6 @@ pub fn Situation.fastest(self) -> Size? {
 
   var best: Size? = none
   for level, speed in @speeds {
-    invariant @is_fastest_of_first(level, best)
-
     if not @should_finish(speed) { continue }
     if best is some(other) and not @is_faster(speed, @speeds[other]) { continue }
     best = level

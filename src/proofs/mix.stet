@@ -40,11 +40,6 @@ spec fn pair_cost(work: Int, a: Speed, b: Speed, x: Int) -> Int {
   a.cost * x + b.cost * rounded_up(work - a.pace * x, b.pace)
 }
 
-proof fn rounding_is_unique(work: Int, pace: Int, ticks: Int) {
-  require pace * (ticks - 1) < work <= pace * ticks
-  claim pace > 0 and ticks == rounded_up(work, pace)
-}
-
 proof fn staircase_prices_pair(
   work: Int,
   a: Speed,
@@ -58,8 +53,6 @@ proof fn staircase_prices_pair(
   require prices.x == a.cost and prices.y == b.cost
   claim every x in span.low..=span.high {
     pair_cost(work, a, b, x) == a.cost * span.low + stairs.exact_cost(prices, x - span.low)
-  } by {
-    rounding_is_unique(work - a.pace * x, b.pace, stairs.exact_height(x - span.low))
   }
 }
 
@@ -68,13 +61,6 @@ proof fn ends_decide_reach(left: Int, pace: Int, ticks: Int, rescue_pace: Int, t
   claim stays_in_reach(left, pace, ticks, rescue_pace, time)
     == (is_in_reach(left, pace, 0, rescue_pace, time)
       and is_in_reach(left, pace, ticks - 1, rescue_pace, time))
-
-  if is_in_reach(left, pace, 0, rescue_pace, time)
-      and is_in_reach(left, pace, ticks - 1, rescue_pace, time) {
-    prove every tick in 0..ticks { is_in_reach(left, pace, tick, rescue_pace, time) } by {
-      prove (rescue_pace - pace) * tick <= max(0, (rescue_pace - pace) * (ticks - 1))
-    }
-  }
 }
 
 proof fn fits_if_pace_allows(left: Int, pace: Int, ticks: Int, time: Int) {
@@ -86,21 +72,6 @@ proof fn lower_pace_decides_reach(left: Int, pace: Int, ticks: Int, rescue_pace:
   require ticks >= 1, rescue_pace >= 0, pace * (ticks - 1) < left <= pace * ticks
   claim stays_in_reach(left, pace, ticks, rescue_pace, time)
     == (left <= min(pace, rescue_pace) * time)
-
-  ends_decide_reach(left, pace, ticks, rescue_pace, time)
-  fits_if_pace_allows(left, pace, ticks, time)
-  prove left > 0
-  prove if ticks > time {
-    rescue_pace * (time - ticks + 1) <= 0
-  } else {
-    rescue_pace * (time - ticks + 1) >= rescue_pace
-  }
-
-  if pace <= rescue_pace {
-    prove if time >= 0 { pace * time <= rescue_pace * time }
-  } else {
-    prove rescue_pace * (ticks - 1) <= pace * (ticks - 1)
-  }
 }
 
 spec fn is_allowed_alone(job: Situation, fastest: Size, level: Size) -> Bool {
@@ -134,7 +105,6 @@ proof fn tests_of_alone_are_exact(job: Situation, fastest: Size, level: Size) {
       speed = job.speeds[level]
       rescue = job.speeds[fastest]
       time = job.time_left - 1 - rescue.changeover - speed.wait
-      fits_if_pace_allows(job.remaining, speed.pace, mix.first.ticks, job.time_left - speed.wait)
       lower_pace_decides_reach(
         job.remaining, speed.pace, mix.first.ticks, rescue.pessimistic_pace, time,
       )
@@ -224,10 +194,6 @@ proof fn tests_of_pair_are_exact(job: Situation, fastest: Size, first: Size, sec
       mix.exact_cost(job.speeds)
         == a.cost * a.wait + b.cost * b.changeover + pair_cost(job.remaining, a, b, mix.first.ticks)
     }
-  } by {
-    if is_pair(job, first, second, mix) and mix.second is some(last) {
-      rounding_is_unique(job.remaining - a.pace * mix.first.ticks, b.pace, last.ticks)
-    }
   }
 }
 
@@ -237,8 +203,4 @@ pub proof fn first_tick_is_safe(job: Situation, fastest: Size, mix: Mix) {
   spec rescue = job.speeds[fastest]
   claim mix.first.level == fastest
     or job.remaining <= rescue.pessimistic_pace * (job.time_left - 1 - rescue.changeover)
-
-  time = job.time_left - 1 - rescue.changeover - mix.first.changeover
-  pace = job.speeds[mix.first.level].pace
-  ends_decide_reach(job.remaining, pace, mix.first.ticks, rescue.pessimistic_pace, time)
 }

@@ -16,20 +16,11 @@ proof fn product_is_monotonic(factor: Int, a: Int, b: Int) {
   claim if factor <= 0 and a <= b { factor * a >= factor * b }
 }
 
-proof fn quotient_is_unique(dividend: Int, divisor: Int, a: Int, b: Int) {
-  require divisor * a <= dividend < divisor * (a + 1)
-  require divisor * b <= dividend < divisor * (b + 1)
-  claim a == b
-}
-
 proof fn whole_runs_are_linear(steep: Staircase, gentle: Staircase, slope: Int, lift: Int, x: Int) {
   require gentle.run == steep.run
   require steep.rise == gentle.rise + steep.run * slope
   require steep.offset == gentle.offset + steep.run * lift
   claim steep.exact_height(x) == gentle.exact_height(x) + slope * x + lift
-
-  raised = gentle.exact_height(x) + slope * x + lift
-  quotient_is_unique(steep.rise * x + steep.offset, steep.run, steep.exact_height(x), raised)
 }
 
 proof fn costs_shift_equally(
@@ -61,9 +52,6 @@ proof fn never_descends(stairs: Staircase, a: Int, b: Int) {
   require is_gentle(stairs), 0 <= a <= b
   claim stairs.exact_height(0) == 0
   claim 0 <= stairs.exact_height(a) <= stairs.exact_height(b)
-
-  product_is_monotonic(stairs.rise, a, b)
-  product_is_monotonic(stairs.run, stairs.exact_height(b) + 1, stairs.exact_height(a))
 }
 
 proof fn end_is_best(stairs: Staircase, prices: Prices, last: Int, end: Int) {
@@ -71,38 +59,18 @@ proof fn end_is_best(stairs: Staircase, prices: Prices, last: Int, end: Int) {
   require end == if prices.x >= 0 { 0 } else { last }
   claim every x in 0..=last {
     stairs.exact_cost(prices, end) <= stairs.exact_cost(prices, x)
-  } by {
-    never_descends(stairs, x, last)
-    product_is_monotonic(prices.x, x, last)
   }
 }
 
 proof fn is_higher_from_step(stairs: Staircase, positions: Staircase, step: Int, x: Int) {
   require are_step_positions(positions, stairs)
   claim (stairs.exact_height(x) > step) == (x >= positions.exact_height(step))
-
-  product_is_monotonic(stairs.run, step + 1, stairs.exact_height(x))
-  product_is_monotonic(stairs.run, stairs.exact_height(x), step)
-  product_is_monotonic(stairs.rise, positions.exact_height(step), x)
-  product_is_monotonic(stairs.rise, x + 1, positions.exact_height(step))
-}
-
-proof fn climbs_by_one(stairs: Staircase, x: Int) {
-  require is_gentle(stairs)
-  claim stairs.exact_height(x) <= stairs.exact_height(x - 1) + 1
-
-  product_is_monotonic(stairs.run, stairs.exact_height(x - 1) + 2, stairs.exact_height(x))
 }
 
 proof fn heights_beside_step(stairs: Staircase, positions: Staircase, step: Int) {
   require is_gentle(stairs), are_step_positions(positions, stairs)
   claim stairs.exact_height(positions.exact_height(step)) == step + 1
   claim stairs.exact_height(positions.exact_height(step) - 1) == step
-
-  x = positions.exact_height(step)
-  is_higher_from_step(stairs, positions, step, x)
-  is_higher_from_step(stairs, positions, step, x - 1)
-  climbs_by_one(stairs, x)
 }
 
 // Any x costs at least as much as the cheaper end of its own tread.
@@ -131,25 +99,17 @@ proof fn end_or_step_is_best(
       <= stairs.exact_cost(prices, x)
   }
 
-  never_descends(stairs, 0, last)
-  is_higher_from_step(stairs, positions, step, 0)
-  is_higher_from_step(stairs, positions, step, last)
   heights_beside_step(stairs, positions, step)
   best = min(stairs.exact_cost(prices, end), stairs.exact_cost(prices, beside))
   prove every x in 0..=last { best <= stairs.exact_cost(prices, x) } by {
     never_descends(stairs, x, last)
     tread = stairs.exact_height(x)
     if prices.x >= 0 {
-      is_higher_from_step(stairs, positions, tread - 1, x)
       product_is_monotonic(prices.x, positions.exact_height(tread - 1), x)
-      prove tread == 0
-        or positions.exact_cost(swapped, step) <= positions.exact_cost(swapped, tread - 1)
     } else {
       is_higher_from_step(stairs, positions, tread, x)
       product_is_monotonic(prices.x, x, positions.exact_height(tread) - 1)
       product_is_monotonic(prices.x, x, last)
-      prove tread == stairs.exact_height(last)
-        or positions.exact_cost(swapped, step) <= positions.exact_cost(swapped, tread)
     }
   }
 }

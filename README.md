@@ -1,3 +1,94 @@
 # effort
 
-Chooses the cheapest mix of speeds that should finish a job on time.
+A Stet package that chooses the cheapest mix of speeds that should finish a job on time. You list
+the effort levels and report progress. It learns each level's real rate, and tells you which level
+to use now and the latest safe moment to check again. It has no clock, and runs nothing itself.
+
+Add it to a program, where DIR is this folder:
+
+    stet add DIR local/effort
+
+```stet
+import local/effort { Controller, Job, Level, Rate }
+
+fn main() {
+  levels = [
+    Level { name: "slow", rate: Rate { work: 2 }, cost: 1 },
+    Level { name: "fast", rate: Rate { work: 10 }, cost: 30, changeover: 5 },
+  ]
+
+  real_rates = [1, 10]  // The slow level is half as fast as we thought.
+  var controller = Controller(Job { levels, total: 160, deadline: 100, window: 10 })
+  while controller.advice is :run(plan) {
+    if plan.outlook == :missed { Console.print("this will be late") }
+    Console.print("{levels[plan.level].name} until {plan.check_at}")
+
+    // A real program would do the work here, and measure its progress.
+    ticks_worked = max(plan.check_at - plan.working_from, 0)
+    controller.report(plan.check_at, done: controller.done + real_rates[plan.level] * ticks_worked)
+  }
+
+  Console.print("finished at {controller.now}, for {controller.spent}")
+}
+```
+
+[demo/main.stet](demo/main.stet) is an overnight render whose total grows partway through.
+
+## Using it
+
+Time, work and cost are whole numbers, in units that you choose. So that the arithmetic is exact,
+their types stop at 10^13 ticks, 10^15 units of work and a cost of 10^12 a tick. Passing a number
+outside its type panics, so check one from outside with `Ticks.of(n)`, `Work.of(n)` or `Cost.of(n)`.
+
+A **Level** has a first guess at its `rate`, such as `Rate { work: 3, ticks: 60 }`, and a `cost` for
+each tick. Its `changeover` is how long it takes to start it or change to it. Those ticks are
+charged at its cost, and make no progress.
+
+A **Job** has `levels`, a `total`, a `deadline` and a `window`, which is how much working time a
+rate is measured over. Make it long enough for the slowest level to do several units. A level's
+expected rate is the mean of its last four windows, with your guess as the first. Its pessimistic
+rate is the slowest of them, less `margin_percent` (20 by default). For a job that doesn't begin at
+tick 0 with nothing done, set `start`, `done` and `running`.
+
+| Call | What it does |
+|-|-|
+| `Controller(job)` | Starts a job. It fails if there are no levels, if `running` isn't one, or if a level couldn't do one unit in a window. |
+| `advice` | Is `:run(plan)` or `:finished`, as of the latest report. |
+| `report(now, done, total)` | Takes all the work done so far, and optionally a new total. It fails if time or progress goes backward. |
+| `rates()` | Returns each level's expected and pessimistic rate. |
+| `reset_rate(level)` | Goes back to a level's listed rate. Call it after an outage, since a level that seems slow isn't used, and so isn't measured again. |
+| `now`, `done`, `total`, `spent` | Say where the job stands. |
+
+| In a plan | Meaning |
+|-|-|
+| `level` | The level to use now, as a position in `levels`. |
+| `working_from` | When its changeover ends. |
+| `check_at` | Report by this tick. Reporting sooner finds a wrong rate while it's cheap to make up for. |
+| `outlook` | `:on_track`; `:at_risk` if the fastest level would be late at its pessimistic rate; or `:missed` if no level is expected to finish in time. |
+| `periods`, `cost` | Up to two periods, each a `level`, a `changeover` and some `ticks` of work, and what they cost. In a late plan they stop at the deadline. |
+| `finish_at` | When the job should finish, or none if every level has stalled. |
+| `discarded` | The levels that were passed over because others, alone or mixed, are better value. |
+
+## What's proved
+
+These hold whenever a call returns. src/promises.stet and src/mix_rules.stet have the exact terms.
+
+- Unless the fastest level is in use or the deadline is reported missed, you could make no progress
+  at all until `check_at`, and the fastest could still take over and finish at its pessimistic rate.
+  "Fastest" means the highest expected rate of the levels that could still finish in time.
+- The outlook is `:missed` exactly when no level is expected to finish in time, from the first
+  advice on.
+- A plan's periods and changeovers are whole ticks that fit the time left, and its check is in the
+  future.
+- The advice is `:finished` exactly when the work is done, and a finished job isn't charged.
+- A report is refused only if it goes backward, and then it changes nothing.
+- For the rates and costs that it's given, the search finds a mix that does just the remaining work,
+  on time, and would need no escalation at the expected rates. No other such mix of one or two
+  periods is cheaper, among the levels that weren't ruled out as poor value.
+
+These are only tested: how rates are learned, which levels are poor value, that `check_at` is no
+earlier than it needs to be, `:at_risk`, `finish_at`, the choice of level for a late job, the running
+total in `spent`, and which jobs are refused. Overflow is checked at run time, and tested up to the
+limits above.
+
+A report takes about 20 µs with 4 levels, 20 ms with 100, and 3 s with 1,000.

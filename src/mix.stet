@@ -5,7 +5,7 @@
 
 part mix_rules, proofs/mix
 
-import ./frontier { is_beaten }
+import ./frontier { is_beaten, is_poor_value }
 import ./situation { Situation, Speed, ticks_for }
 import ./staircase { Prices, Staircase }
 import ./units { Grains, Pace, PositiveTicks, Ticks }
@@ -32,12 +32,7 @@ pub fn Mix.cost(self, speeds: [Speed]) -> i128 {
 
 pub fn cheapest_mix(job: Situation, fastest: Size) -> Mix {
   require fastest < job.speeds.size and job.should_finish(job.speeds[fastest])
-  claim is_workable(job, fastest, result)
-  claim every other: Mix {
-    if is_workable(job, fastest, other) and other.keeps_to(levels_to_price(job, fastest)) {
-      result.exact_cost(job.speeds) <= other.exact_cost(job.speeds)
-    }
-  }
+  claim is_cheapest(job, fastest, result)
 
   levels = levels_to_price(job, fastest)
   var best = alone(job, fastest, fastest) else panic("the fastest level finishes in time")
@@ -51,6 +46,7 @@ pub fn cheapest_mix(job: Situation, fastest: Size) -> Mix {
     spec cost_before = best.exact_cost(job.speeds)
     for j, second in levels {
       invariant is_workable(job, fastest, best) and best.exact_cost(job.speeds) <= cost_before
+      invariant best.keeps_to_candidates(job, fastest)
       invariant every b in 0..j {
         is_floor(job, fastest, first, levels[b], best.exact_cost(job.speeds))
       }
@@ -71,9 +67,15 @@ pub fn cheapest_mix(job: Situation, fastest: Size) -> Mix {
 // Leaves out each level that's beaten by levels with no changeover. If it takes a changeover to
 // beat a level, that may cost more than it saves, and only pricing the level can tell.
 fn levels_to_price(job: Situation, fastest: Size) -> List<Size> {
+  claim every level: Size { result.has(level) == is_candidate(job, fastest, level) }
+
   rivals = job.speeds.filter(speed => speed.changeover == 0).map(speed => speed.offer())
   var levels = List<Size>()
   for level, speed in job.speeds {
+    invariant every other: Size {
+      levels.has(other) == (other < level and is_candidate(job, fastest, other))
+    }
+
     if level == fastest or not is_beaten(speed.offer(), rivals) { levels.push(level) }
   }
 

@@ -21,6 +21,13 @@ test "an overpriced level is used if it saves a dear changeover" {
   expect planned(situation_of(speeds, 10_039, time_left: 10_000)) == [(1, 35), (0, 9864)]
 }
 
+test "the best buy is found wherever it's listed" {
+  position = each(0..=7)
+  var speeds = List.filled_by(7, level => speed_of(level + 2, cost: (level + 2).pow(2)))
+  speeds.insert(position, speed_of(1, cost: 1))
+  expect planned(situation_of(speeds, 100, time_left: 500)) == [(position, 100)]
+}
+
 test "the level in use goes first if the order doesn't change the cost" {
   job = situation_of([speed_of(1, cost: 1), speed_of(10, cost: 30)], 500, time_left: 100)
   expect planned(Situation { ..job, current: 0 }) == [(0, 50), (1, 45)]
@@ -56,16 +63,41 @@ fn play(job: Situation, fastest: Size, first: Size, ticks: Int, second: Size) ->
   none
 }
 
+// Tries every way of sharing a few ticks between two levels with no changeover, or one and
+// stopping. No sample's pace is above 12, so that many ticks are enough to match one exactly.
+fn is_outdone(job: Situation, speed: Speed) -> Bool {
+  rivals = job.speeds.filter(rival => rival.changeover == 0) + [speed_of(0, cost: 0)]
+  for i, a in rivals {
+    for b in rivals[..=i] {
+      for ticks in 1..=12 {
+        for share in 0..=ticks {
+          gained = a.pace * share + b.pace * (ticks - share) - speed.pace * ticks
+          saved = speed.cost * ticks - a.cost * share - b.cost * (ticks - share)
+          if gained >= 0 and saved >= 0 and gained + saved > 0 { return true }
+        }
+      }
+    }
+  }
+
+  false
+}
+
 test "the mix is safe, and no schedule of two levels is cheaper" {
-  for seed in 0..5000 {
-    job = random_situation(seed)
+  (max_levels, seeds) = each((4, 5000), (8, 1000))
+  for seed in 0..seeds {
+    job = random_situation(seed, max_levels)
     fastest = job.fastest() else continue
     mix = cheapest_mix(job, fastest)
     cost = mix.cost(job.speeds)
     last = mix.second else mix.first
     expect play(job, fastest, mix.first.level, mix.first.ticks, last.level) == cost
 
-    levels = levels_to_price(job, fastest)
+    var levels = List<Size>()
+    for level, speed in job.speeds {
+      if level == fastest or not is_outdone(job, speed) { levels.push(level) }
+    }
+
+    expect levels.has(mix.first.level) and levels.has(last.level)
     for first in levels {
       for second in levels {
         for ticks in 1..=job.time_left {

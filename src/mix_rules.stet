@@ -11,8 +11,25 @@ pub spec fn charge(period: Period, speeds: [Speed]) -> Int {
   speed.cost * (period.changeover + period.ticks)
 }
 
-spec fn Mix.keeps_to(self, levels: [Size]) -> Bool {
-  levels.has(@first.level) and if @second is some(second) { levels.has(second.level) } else { true }
+// The mix is workable and uses no level that's ruled out, and no other such mix costs less.
+pub spec fn is_cheapest(job: Situation, fastest: Size, mix: Mix) -> Bool {
+  is_workable(job, fastest, mix) and mix.keeps_to_candidates(job, fastest) and every other: Mix {
+    if is_workable(job, fastest, other) and other.keeps_to_candidates(job, fastest) {
+      mix.exact_cost(job.speeds) <= other.exact_cost(job.speeds)
+    }
+  }
+}
+
+spec fn Mix.keeps_to_candidates(self, job: Situation, fastest: Size) -> Bool {
+  last = @second else @first
+  is_candidate(job, fastest, @first.level) and is_candidate(job, fastest, last.level)
+}
+
+// A level is ruled out only if it isn't the fastest, and levels with no changeover beat it.
+spec fn is_candidate(job: Situation, fastest: Size, level: Size) -> Bool {
+  speed = job.speeds.get(level) else return false
+  rivals = job.speeds.filter(rival => rival.changeover == 0).map(rival => rival.offer())
+  level == fastest or not is_poor_value(speed.offer(), rivals)
 }
 
 // The mix allows for each changeover, is safe throughout, and finishes the job on time.

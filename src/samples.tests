@@ -22,9 +22,9 @@ pub fn situation_of(speeds: [Speed], remaining: Grains, time_left: Ticks) -> Sit
 }
 
 // A job that's small enough to try every schedule for, with its deadline near what's possible.
-pub fn random_situation(seed: Int) -> Situation {
+pub fn random_situation(seed: Int, max_levels: Int = 4) -> Situation {
   var rng = random.new(seed)
-  var speeds = List.filled_by(1 + rng.below(4), _ => {
+  var speeds = List.filled_by(1 + rng.below(max_levels), _ => {
     pace = rng.below(13)
     changeover = if rng.chance(0.5) { 0 } else { rng.below(8) }
     speed_of(pace, pace * pace / 2 + rng.below(12), changeover, pace - rng.below(pace / 2 + 1))

@@ -17,7 +17,11 @@ pub data Speed {
   next_estimate_in: PositiveTicks,
 } where wait <= changeover and pessimistic_pace <= pace
 
-pub fn Speed.offer(self) -> Offer { Offer { pace: @pace, cost: @cost } }
+pub fn Speed.offer(self) -> Offer {
+  claim result.pace == @pace and result.cost == @cost
+
+  Offer { pace: @pace, cost: @cost }
+}
 
 // A job that isn't finished. A level is a position in speeds.
 pub data Situation { speeds: List<Speed>, current: Size?, remaining: Grains, time_left: Ticks }

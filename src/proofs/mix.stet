@@ -20,6 +20,7 @@ spec fn is_floor(job: Situation, fastest: Size, first: Size, last: Size, cost: I
 spec fn is_best(job: Situation, fastest: Size, first: Size, last: Size, found: Mix?) -> Bool {
   match found {
     some(mix) => is_workable(job, fastest, mix)
+      and mix.goes(first, last)
       and is_floor(job, fastest, first, last, mix.exact_cost(job.speeds))
     none => every other: Mix {
       not (is_workable(job, fastest, other) and other.goes(first, last))

@@ -38,18 +38,14 @@ pub fn cheapest_mix(job: Situation, fastest: Size) -> Mix {
   var best = alone(job, fastest, fastest) else panic("the fastest level finishes in time")
   for i, first in levels {
     invariant every a in 0..i {
-      every second in levels {
-        is_floor(job, fastest, levels[a], second, best.exact_cost(job.speeds))
-      }
+      every second in levels { wins_over_all(job, fastest, best, levels[a], second) }
     }
 
-    spec cost_before = best.exact_cost(job.speeds)
+    spec best_before = best
     for j, second in levels {
-      invariant is_workable(job, fastest, best) and best.exact_cost(job.speeds) <= cost_before
+      invariant is_workable(job, fastest, best) and is_as_good(job, best, best_before)
       invariant best.keeps_to_candidates(job, fastest)
-      invariant every b in 0..j {
-        is_floor(job, fastest, first, levels[b], best.exact_cost(job.speeds))
-      }
+      invariant every b in 0..j { wins_over_all(job, fastest, best, first, levels[b]) }
 
       found = if first == second {
         alone(job, fastest, first)

@@ -34,6 +34,12 @@ test "the level in use goes first if the order doesn't change the cost" {
   expect planned(Situation { ..job, current: 1 }) == [(1, 45), (0, 50)]
 }
 
+test "at the same cost, one period wins over two, and then the faster start wins" {
+  speeds = [speed_of(1, cost: 1), speed_of(10, cost: 10)]
+  expect planned(situation_of(speeds, 25, time_left: 100)) == [(0, 25)]
+  expect planned(situation_of(speeds, 30, time_left: 100)) == [(1, 3)]
+}
+
 // Plays a schedule a tick at a time: `first` for `ticks` of work, and then `second`. Returns its
 // cost, or none if it's late, or if losing a tick at a slower level would put rescue out of reach.
 fn play(job: Situation, fastest: Size, first: Size, ticks: Int, second: Size) -> i128? {

@@ -11,13 +11,30 @@ pub spec fn charge(period: Period, speeds: [Speed]) -> Int {
   speed.cost * (period.changeover + period.ticks)
 }
 
-// The mix is workable and uses no level that's ruled out, and no other such mix costs less.
+// The mix is workable and uses no level that's ruled out, and no other such mix is better.
 pub spec fn is_cheapest(job: Situation, fastest: Size, mix: Mix) -> Bool {
   is_workable(job, fastest, mix) and mix.keeps_to_candidates(job, fastest) and every other: Mix {
     if is_workable(job, fastest, other) and other.keeps_to_candidates(job, fastest) {
-      mix.exact_cost(job.speeds) <= other.exact_cost(job.speeds)
+      is_as_good(job, mix, other)
     }
   }
+}
+
+// The cheaper mix is better. Of two that cost the same, it's the one that stays at the current
+// level, then one with a single period, and then the one that starts faster.
+spec fn is_as_good(job: Situation, mix: Mix, other: Mix) -> Bool {
+  saved = other.exact_cost(job.speeds) - mix.exact_cost(job.speeds)
+  if saved != 0 { return saved > 0 }
+
+  stays = job.current == mix.first.level
+  if stays != (job.current == other.first.level) { return stays }
+  if (mix.second is none) != (other.second is none) { return mix.second is none }
+  mix.starting_pace(job.speeds) >= other.starting_pace(job.speeds)
+}
+
+spec fn Mix.starting_pace(self, speeds: [Speed]) -> Int {
+  speed = speeds.get(@first.level) else return 0
+  speed.pace
 }
 
 spec fn Mix.keeps_to_candidates(self, job: Situation, fastest: Size) -> Bool {

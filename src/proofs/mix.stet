@@ -17,6 +17,13 @@ spec fn is_floor(job: Situation, fastest: Size, first: Size, last: Size, cost: I
   }
 }
 
+// No workable mix from `first` to `last` is better than `mix`.
+spec fn wins_over_all(job: Situation, fastest: Size, mix: Mix, first: Size, last: Size) -> Bool {
+  every other: Mix {
+    if is_workable(job, fastest, other) and other.goes(first, last) { is_as_good(job, mix, other) }
+  }
+}
+
 spec fn is_best(job: Situation, fastest: Size, first: Size, last: Size, found: Mix?) -> Bool {
   match found {
     some(mix) => is_workable(job, fastest, mix)

@@ -1,7 +1,9 @@
 // Turns a situation into what the caller is told: the level to use, and when to check again.
 
-import ./frontier { is_beaten }
-import ./mix { Period, charge, cheapest_mix, cost_of, first_tick_is_safe }
+part plan_rules
+
+import ./frontier { is_beaten, is_poor_value }
+import ./mix { Mix, Period, charge, cheapest_mix, cost_of, first_tick_is_safe, is_cheapest }
 import ./situation { Situation, Speed }
 import ./units { PositiveTicks, Ticks }
 
@@ -28,28 +30,8 @@ pub data Plan {
   discarded: List<Size>,
 }
 
-pub spec fn Plan.length(self) -> Int { @periods.sum(period => period.changeover + period.ticks) }
-
-// The plan can be acted on, fits the time left and is priced in full.
-pub spec fn is_well_formed(plan: Plan, job: Situation, now: Int) -> Bool {
-  plan.level < job.speeds.size
-    and plan.check_at > now
-    and plan.length() <= job.time_left
-    and plan.cost == plan.periods.sum(period => charge(period, job.speeds))
-}
-
-// Even with no progress until the check, the fastest could then finish at its pessimistic pace.
-pub spec fn leaves_time_for(plan: Plan, job: Situation, now: Int, fastest: Speed) -> Bool {
-  job.remaining
-    <= fastest.pessimistic_pace * (now + job.time_left - plan.check_at - fastest.changeover)
-}
-
 pub fn plan_for(job: Situation, now: Ticks) -> Plan {
-  claim is_well_formed(result, job, now)
-  claim (result.outlook == :missed) == (job.fastest() is none)
-  claim if job.fastest() is some(fastest) {
-    result.level == fastest or leaves_time_for(result, job, now, job.speeds[fastest])
-  }
+  claim is_right(result, job, now, job.fastest())
 
   match job.fastest() {
     some(fastest) => timely_plan(job, now, fastest)
@@ -59,10 +41,7 @@ pub fn plan_for(job: Situation, now: Ticks) -> Plan {
 
 fn timely_plan(job: Situation, now: Ticks, fastest: Size) -> Plan {
   require fastest < job.speeds.size and job.should_finish(job.speeds[fastest])
-  claim is_well_formed(result, job, now) and result.outlook != :missed
-  claim result.periods == cheapest_mix(job, fastest).periods()
-    and result.level == result.periods[0].level
-  claim result.level == fastest or leaves_time_for(result, job, now, job.speeds[fastest])
+  claim is_right(result, job, now, fastest)
 
   rescue = job.speeds[fastest]
   mix = cheapest_mix(job, fastest)
@@ -88,7 +67,7 @@ fn timely_plan(job: Situation, now: Ticks, fastest: Size) -> Plan {
 
 // A job that will be late still has to be done, so it's finished as soon as it can be.
 fn late_plan(job: Situation, now: Ticks) -> Plan {
-  claim is_well_formed(result, job, now) and result.outlook == :missed
+  claim is_right(result, job, now, none)
 
   level = job.soonest()
   speed = job.speeds[level]
@@ -117,9 +96,17 @@ fn late_plan(job: Situation, now: Ticks) -> Plan {
 fn time_to_next_estimate(speed: Speed) -> Int { speed.wait + speed.next_estimate_in }
 
 fn beaten_levels(job: Situation, except: [Size]) -> List<Size> {
+  claim every level: Size {
+    result.has(level) == (is_outvalued(job, level) and not except.has(level))
+  }
+
   offers = job.speeds.map(speed => speed.offer())
   var levels = List<Size>()
   for level, offer in offers {
+    invariant every other: Size {
+      levels.has(other) == (other < level and is_outvalued(job, other) and not except.has(other))
+    }
+
     if not except.has(level) and is_beaten(offer, offers) { levels.push(level) }
   }
 

@@ -36,6 +36,10 @@ pub fn Situation.pessimistic_time_alone(self, speed: Speed) -> i128? {
   speed.wait + (try ticks_for(@remaining, speed.pessimistic_pace))
 }
 
+pub spec fn Situation.is_done_in(self, speed: Speed, ticks: Int) -> Bool {
+  @remaining <= speed.pace * (ticks - speed.wait)
+}
+
 // Whether a level is expected to meet the deadline by itself.
 pub fn Situation.should_finish(self, speed: Speed) -> Bool {
   @remaining <= speed.pace * (@time_left - speed.wait)

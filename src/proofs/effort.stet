@@ -34,10 +34,7 @@ proof fn plan_carries_over(
     and running.level == plan.level
     and running.wait == before.delay(plan.level)
   require job.is_fastest_of_first(job.speeds.size, fastest)
-  require (plan.outlook == :missed) == (fastest is none)
-  require if fastest is some(level) {
-    plan.level == level or planning.leaves_time_for(plan, job, before.now, job.speeds[level])
-  }
+  require planning.is_right(plan, job, before.now, fastest)
 
   claim after.reports_a_miss(plan) and after.escalates_in_time(plan)
 
@@ -53,6 +50,7 @@ proof fn plan_carries_over(
     speed = job.speeds[level]
     rescue_time = before.now + job.time_left - plan.check_at - speed.changeover
     prove job.time_left > 0
+    prove plan.level == level or job.remaining <= speed.pessimistic_pace * rescue_time
     more_is_enough(
       job.remaining,
       speed.pessimistic_pace,
@@ -60,6 +58,7 @@ proof fn plan_carries_over(
       speed.pace,
       job.time_left - after.delay(level),
     )
+    prove after.could_finish(level) by { cases plan.level == level }
     prove after.is_fastest(level)
   }
 }

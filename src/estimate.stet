@@ -3,7 +3,7 @@
 // Progress is measured over windows of working time, and not from one report to the next, since a
 // report that comes soon after another may show no progress even when the job is going well.
 
-import ./units { Pace, Percent, PositiveTicks, Rate, Ticks, Work, pace_of }
+import ./units { Pace, Percent, PositiveTicks, Rate, Ticks, Work, grains_per_unit, pace_of }
 
 const windows_remembered = 4
 
@@ -17,11 +17,20 @@ pub type Estimate {
 } where 1 <= recent.size <= windows_remembered and pending_ticks < window
 
 pub fn Estimate.new(listed: Pace, window: PositiveTicks) -> Estimate {
+  claim result.is_fresh(listed, window)
+
   Estimate { window, recent: [listed] }
+}
+
+// Nothing has been measured yet.
+pub spec fn Estimate.is_fresh(self, listed: Pace, window: Int) -> Bool {
+  @window == window and @recent == [listed] and @pending_work == 0 and @pending_ticks == 0
 }
 
 // Records that the level did `work` in `ticks` of working time.
 pub fn Estimate.observe(edit self, work: Work, ticks: Ticks) {
+  claim @has_observed(old self, work, ticks)
+
   @pending_work += work
   measured = @pending_ticks + ticks
   if measured < @window {
@@ -37,15 +46,46 @@ pub fn Estimate.observe(edit self, work: Work, ticks: Ticks) {
   @pending_ticks = 0
 }
 
+// Progress adds up until a window closes. Its pace then joins the history once for each window that
+// it spans, and the last four are kept.
+pub spec fn Estimate.has_observed(self, before: Estimate, work: Int, ticks: Int) -> Bool {
+  all_work = before.pending_work + work
+  all_ticks = before.pending_ticks + ticks
+  if @window != before.window { return false }
+  if all_ticks < @window {
+    return @recent == before.recent and @pending_work == all_work and @pending_ticks == all_ticks
+  }
+
+  history_size = before.recent.size + all_ticks / @window
+  forgotten = max(history_size - 4, 0)
+  measured = all_work * grains_per_unit / all_ticks
+  @pending_work == 0
+    and @pending_ticks == 0
+    and @recent.size == history_size - forgotten
+    and every at, pace in @recent { pace == (before.recent.get(forgotten + at) else measured) }
+}
+
 // The working time until the estimate is next revised.
-pub fn Estimate.revised_in(self) -> PositiveTicks { @window - @pending_ticks }
+pub fn Estimate.revised_in(self) -> PositiveTicks {
+  claim @pending_ticks + result == @window
+
+  @window - @pending_ticks
+}
 
 // The mean of the recent windows.
-pub fn Estimate.expected(self) -> Pace { @recent.sum() / @recent.size }
+pub fn Estimate.expected(self) -> Pace {
+  claim result * @recent.size <= @recent.sum() < (result + 1) * @recent.size
+
+  // A plan never counts on a pace above all those that were listed or seen.
+  claim any pace in @recent { result <= pace }
+
+  @recent.sum() / @recent.size
+}
 
 // The slowest of the recent windows, less the margin.
 pub fn Estimate.pessimistic(self, margin: Percent) -> Pace {
   claim every pace in @recent { result * 100 <= pace * (100 - margin) }
+  claim any pace in @recent { pace * (100 - margin) < (result + 1) * 100 }
   claim result <= @expected()
 
   slowest = @recent.min() else panic("an estimate always has a window")

@@ -27,7 +27,11 @@ pub type Pace = i128 where 0 <= it <= max_grains
 pub data Rate { work: Work, ticks: PositiveTicks = 1 }
 
 // Rounds down, so that a plan never counts on more work than the rate gives.
-pub fn pace_of(rate: Rate) -> Pace { to_grains(rate.work) / rate.ticks }
+pub fn pace_of(rate: Rate) -> Pace {
+  claim result * rate.ticks <= rate.work * grains_per_unit < (result + 1) * rate.ticks
+
+  to_grains(rate.work) / rate.ticks
+}
 
 pub fn to_grains(work: Work) -> Grains { grains_per_unit * work }
 

@@ -5,7 +5,7 @@
 
 pub module
 
-part src/promises, src/proofs/effort
+part src/accounts, src/promises, src/proofs/effort
 
 import ./src/estimate { Estimate }
 import ./src/mix
@@ -92,18 +92,15 @@ pub type Controller {
   pub readonly spent: i128,
   pub readonly advice: Advice,
 } where levels.size > 0 and estimates.size == levels.size
+  claim every pub method {
+    if (old self).keeps_promises() { @keeps_promises() }
+  }
+  claim every pub method { @has_terms_of(old self) }
 
 // Starts a job. Its first advice is ready at once, and may already be that it will be late.
 pub fn Controller.new(job: Job) -> Controller fails JobError {
-  claim fails == (job.problem() is not none)
-  claim if succeeds { result.keeps_promises() and result.spent == 0 }
-  claim if succeeds {
-    result.levels == job.levels and result.deadline == job.deadline
-  }
-
-  claim if succeeds {
-    (result.now, result.done, result.total) == (job.start, job.done, job.total)
-  }
+  claim succeeds == job.makes_sense()
+  claim if succeeds { result.starts(job) and result.keeps_promises() }
 
   if job.problem() is some(problem) { fail problem }
 
@@ -142,7 +139,7 @@ pub fn Controller.report(edit self, now: Ticks, done: Work, total: Work? = none)
     @now == now and @done == done and @total == (total else old @total)
   }
 
-  claim @levels == old @levels and @deadline == old @deadline
+  claim if succeeds and (old self).keeps_promises() { @accounts_for_advice(old self) }
   claim if (old self).stops_when_done() and old @advice == :finished { @spent == old @spent }
 
   if now < @now { fail :time_went_back }
@@ -181,6 +178,9 @@ pub fn Controller.rates(self) -> List<LearnedRate> {
 pub fn Controller.reset_rate(edit self, level: Size) {
   require level < @levels.size
   claim @keeps_promises() and @spent == old @spent
+  claim @now == old @now and @done == old @done and @total == old @total
+  claim @estimates[level].is_fresh(pace_of(@levels[level].rate), old @estimates[level].window)
+  claim @keeps_estimates_of(old self, except: level)
 
   @estimates[level] = Estimate.new(pace_of(@levels[level].rate), @estimates[level].window)
   @replan()

@@ -31,6 +31,18 @@ test "a stalled job escalates while the fastest level can still finish" {
   expect controller.rates()[slow].expected == 0.0
 }
 
+test "a wider margin brings the check forward" {
+  (margin_percent, pessimistic, check_at) = each((0, 10.0, 79), (50, 5.0, 63), (80, 2.0, 15))
+  controller = Controller(Job { ..job_of(160, deadline: 100), margin_percent })
+  expect controller.rates()[fast].pessimistic == pessimistic
+  expect controller.plan().level == slow and controller.plan().check_at == check_at
+}
+
+test "with a margin of 100 percent, only the fastest level is safe" {
+  controller = Controller(Job { ..job_of(1, deadline: 1000), margin_percent: 100 })
+  expect controller.plan().level == fast and controller.plan().outlook == :at_risk
+}
+
 test "a changeover is paid for once, and isn't held against the level's rate" {
   var controller = Controller(job_of(400, deadline: 50))
   controller.report(3, done: 0)
@@ -81,6 +93,17 @@ test "after an outage, resetting a level's rate brings it back into use" {
 
   controller.reset_rate(slow)
   expect controller.plan().level == slow and controller.plan().discarded.is_empty()
+}
+
+test "a reset leaves the other level's rate alone" {
+  var controller = Controller(job_of(160, deadline: 300))
+  controller.report(80, done: 0)
+  controller.report(95, done: 60)
+  expect controller.rates().map(rate => rate.expected) == [0.0, 8.0]
+
+  (level, expected) = each((slow, [2.0, 8.0]), (fast, [0.0, 10.0]))
+  controller.reset_rate(level)
+  expect controller.rates().map(rate => rate.expected) == expected
 }
 
 test "a finished job costs nothing more, until its total is raised" {

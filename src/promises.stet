@@ -5,7 +5,16 @@ part of effort
 
 spec fn Controller.keeps_promises(self) -> Bool {
   :run(plan) = @advice else return @stops_when_done()
-  @stops_when_done() and @fits(plan) and @reports_a_miss(plan) and @escalates_in_time(plan)
+  @stops_when_done()
+    and @is_running(plan)
+    and @fits(plan)
+    and @reports_a_miss(plan)
+    and @escalates_in_time(plan)
+}
+
+spec fn Controller.is_running(self, plan: Plan) -> Bool {
+  running = @running else return false
+  running.level == plan.level and plan.working_from == @now + running.wait
 }
 
 spec fn Controller.stops_when_done(self) -> Bool {

@@ -1,0 +1,44 @@
+// How each call may change what the controller knows. The promises are about that state, so these
+// are what tie them to the job and the reports that the caller gave.
+
+part of effort
+
+spec fn Job.makes_sense(self) -> Bool {
+  (@running else 0) < @levels.size
+    and every level in @levels { pace_of(level.rate) * @window >= grains_per_unit }
+}
+
+spec fn Controller.starts(self, job: Job) -> Bool {
+  (@levels, @deadline, @margin_percent) == (job.levels, job.deadline, job.margin_percent)
+    and (@now, @done, @total) == (job.start, job.done, job.total)
+    and @spent == 0
+    and every level, estimate in @estimates {
+      estimate.is_fresh(pace_of(@levels[level].rate), job.window)
+    }
+}
+
+spec fn Controller.has_terms_of(self, before: Controller) -> Bool {
+  (@levels, @deadline, @margin_percent) == (before.levels, before.deadline, before.margin_percent)
+}
+
+// The level that was advised is the one that's charged and measured. It's measured from the end of
+// its changeover, and not by the report that finishes the job.
+spec fn Controller.accounts_for_advice(self, before: Controller) -> Bool {
+  :run(plan) = before.advice else return @spent == before.spent and @estimates == before.estimates
+  if plan.level >= min(@levels.size, before.levels.size) { return false }
+  if @spent != before.spent + @levels[plan.level].cost * (@now - before.now) { return false }
+
+  was_changing_over = before.now < plan.working_from and @now <= plan.working_from
+  if was_changing_over or @done >= @total { return @estimates == before.estimates }
+
+  @keeps_estimates_of(before, except: plan.level)
+    and @estimates[plan.level].has_observed(
+      before.estimates[plan.level],
+      @done - before.done,
+      @now - plan.working_from,
+    )
+}
+
+spec fn Controller.keeps_estimates_of(self, before: Controller, except: Size) -> Bool {
+  every level, estimate in @estimates { level == except or before.estimates.get(level) == estimate }
+}

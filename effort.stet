@@ -101,6 +101,7 @@ pub type Controller {
 pub fn Controller.new(job: Job) -> Controller fails JobError {
   claim succeeds == job.makes_sense()
   claim if succeeds { result.starts(job) and result.keeps_promises() }
+  claim if succeeds { result.advises_best(job.running_at_start()) }
 
   if job.problem() is some(problem) { fail problem }
 
@@ -139,6 +140,7 @@ pub fn Controller.report(edit self, now: Ticks, done: Work, total: Work? = none)
     @now == now and @done == done and @total == (total else old @total)
   }
 
+  claim if succeeds { @advises_best((old self).running_at(now)) }
   claim if succeeds and (old self).keeps_promises() { @accounts_for_advice(old self) }
   claim if (old self).stops_when_done() and old @advice == :finished { @spent == old @spent }
 
@@ -177,8 +179,8 @@ pub fn Controller.rates(self) -> List<LearnedRate> {
 // again, so call this when whatever held it back has been fixed.
 pub fn Controller.reset_rate(edit self, level: Size) {
   require level < @levels.size
-  claim @keeps_promises() and @spent == old @spent
-  claim @now == old @now and @done == old @done and @total == old @total
+  claim @keeps_promises() and @advises_best(old @running)
+  claim @now == old @now and @done == old @done and @total == old @total and @spent == old @spent
   claim @estimates[level].is_fresh(pace_of(@levels[level].rate), old @estimates[level].window)
   claim @keeps_estimates_of(old self, except: level)
 
@@ -188,6 +190,7 @@ pub fn Controller.reset_rate(edit self, level: Size) {
 
 fn Controller.replan(edit self) {
   claim @keeps_promises()
+  claim @advises_best(old @running)
   claim identical(self, Controller { ..old self, running: @running, advice: @advice })
 
   if @done >= @total {
@@ -203,11 +206,12 @@ fn Controller.replan(edit self) {
   @running = Running { level: plan.level, wait: @wait_for(plan.level) }
   @advice = :run(plan)
   proof plan_carries_over(before, self, job, chosen, job.fastest())
+  proof plan_is_best(before, self, job, chosen, job.fastest())
 }
 
 fn Controller.situation(self) -> Situation {
   require @done < @total
-  claim @is_described_by(result)
+  claim @is_described_by(result, @running)
 
   Situation {
     speeds: List.filled_by(@levels.size, level => @speed(level)),

@@ -85,6 +85,20 @@ test "a slow window predicts a miss long before the deadline" {
   expect controller.plan().outlook == :missed
 }
 
+test "an early report doesn't put off the check at the end of the window" {
+  var controller = Controller(job_of(each(9000, 99_000), deadline: 1000))
+  controller.report(12, done: 70)
+  expect controller.plan() is Plan { level: 1, working_from: 12, check_at: 15, .. }
+}
+
+test "when every level has stalled, the job stays at the one listed as fastest" {
+  var controller = Controller(job_of(160, deadline: 300))
+  controller.report(80, done: 0)
+  controller.report(125, done: 0)
+  expect controller.rates().all(rate => rate.expected == 0.0)
+  expect controller.plan() is Plan { level: 1, outlook: :missed, finish_at: none, .. }
+}
+
 test "after an outage, resetting a level's rate brings it back into use" {
   var controller = Controller(job_of(160, deadline: 300))
   controller.report(80, done: 0)

@@ -17,6 +17,14 @@ spec fn Controller.starts(self, job: Job) -> Bool {
     }
 }
 
+spec fn Job.running_at_start(self) -> Running? { Running { level: try @running, wait: 0 } }
+
+// The level in use stays so until the next report, while its changeover runs down.
+spec fn Controller.running_at(self, later: Int) -> Running? {
+  running = try @running
+  Running { level: running.level, wait: try Ticks.of(max(@now + running.wait - later, 0)) }
+}
+
 spec fn Controller.has_terms_of(self, before: Controller) -> Bool {
   (@levels, @deadline, @margin_percent) == (before.levels, before.deadline, before.margin_percent)
 }

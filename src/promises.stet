@@ -1,8 +1,8 @@
-// What every piece of advice promises, in terms of the controller's own state and not the
-// planner's.
+// What every piece of advice promises.
 
 part of effort
 
+// The harms that never happen, in terms of the controller's own state and not the planner's.
 spec fn Controller.keeps_promises(self) -> Bool {
   :run(plan) = @advice else return @stops_when_done()
   @stops_when_done()
@@ -61,10 +61,45 @@ spec fn Controller.could_rescue(self, level: Int, from: Int) -> Bool {
 spec fn Controller.delay(self, level: Int) -> Int {
   require 0 <= level < @levels.size
 
-  match @running {
+  @delay_from(@running, level)
+}
+
+spec fn Controller.delay_from(self, in_use: Running?, level: Int) -> Int {
+  require 0 <= level < @levels.size
+
+  match in_use {
     some(running) if running.level == level => running.wait
     else => @levels[level].changeover
   }
 }
 
 spec fn Controller.grains_left(self) -> Int { (@total - @done) * grains_per_unit }
+
+// The advice is the plan that plan_rules.stet asks for. It's judged from the level that was in use
+// when it was made, since staying there was one of the choices.
+spec fn Controller.advises_best(self, in_use: Running?) -> Bool {
+  :run(plan) = @advice else return @done >= @total
+  any job: Situation {
+    @is_described_by(job, in_use) and any fastest: Size? {
+      job.is_fastest_of_first(job.speeds.size, fastest)
+        and planning.is_right(plan, job, @now, fastest)
+    }
+  }
+}
+
+// This has to name every field of a Situation and a Speed, or the planner could be told anything.
+spec fn Controller.is_described_by(self, job: Situation, in_use: Running?) -> Bool {
+  job.remaining == @grains_left()
+    and job.time_left == max(@deadline - @now, 0)
+    and job.current == in_use?.level
+    and job.speeds.size == @levels.size
+    and every level, speed in job.speeds {
+      speed.cost == @levels[level].cost
+        and speed.changeover == @levels[level].changeover
+        and speed.wait == @delay_from(in_use, level)
+        and speed.listed_pace == pace_of(@levels[level].rate)
+        and speed.pace == @estimates[level].expected()
+        and speed.pessimistic_pace == @estimates[level].pessimistic(@margin_percent)
+        and speed.next_estimate_in == @estimates[level].revised_in()
+    }
+}

@@ -1,18 +1,5 @@
 part of effort
 
-spec fn Controller.is_described_by(self, job: Situation) -> Bool {
-  job.remaining == @grains_left()
-    and job.time_left == max(@deadline - @now, 0)
-    and job.speeds.size == @levels.size
-    and every level, speed in job.speeds {
-      speed.cost == @levels[level].cost
-        and speed.changeover == @levels[level].changeover
-        and speed.wait == @delay(level)
-        and speed.pace == @estimates[level].expected()
-        and speed.pessimistic_pace == @estimates[level].pessimistic(@margin_percent)
-    }
-}
-
 proof fn more_is_enough(work: Int, pace: Int, time: Int, faster: Int, longer: Int) {
   claim if 0 < work <= pace * time and 0 <= pace <= faster and time <= longer {
     time > 0 and work <= faster * longer
@@ -28,7 +15,7 @@ proof fn plan_carries_over(
   plan: Plan,
   fastest: Size?,
 ) {
-  require before.is_described_by(job), plan.level < job.speeds.size, plan.check_at > before.now
+  require before.is_described_by(job, before.running), plan.level < job.speeds.size
   require identical(after, Controller { ..before, running: after.running, advice: after.advice })
   require after.running is some(running)
     and running.level == plan.level
@@ -61,4 +48,20 @@ proof fn plan_carries_over(
     prove after.could_finish(level) by { cases plan.level == level }
     prove after.is_fastest(level)
   }
+}
+
+proof fn plan_is_best(
+  before: Controller,
+  after: Controller,
+  job: Situation,
+  plan: Plan,
+  fastest: Size?,
+) {
+  require before.is_described_by(job, before.running)
+  require identical(after, Controller { ..before, running: after.running, advice: :run(plan) })
+  require job.is_fastest_of_first(job.speeds.size, fastest)
+  require planning.is_right(plan, job, before.now, fastest)
+  claim after.advises_best(before.running)
+
+  prove after.is_described_by(job, before.running)
 }

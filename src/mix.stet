@@ -8,7 +8,7 @@ part mix_rules, proofs/mix
 import ./frontier { is_beaten, is_poor_value }
 import ./situation { Situation, Speed, ticks_for }
 import ./staircase { Prices, Staircase }
-import ./units { Grains, Pace, PositiveTicks, Ticks }
+import ./units { Grains, Pace, PositiveTicks, Ticks, max_ticks }
 
 // A change to a level, and then some ticks of work at it.
 pub data Period { level: Size, changeover: Ticks, ticks: PositiveTicks }
@@ -162,6 +162,7 @@ fn rescue_time(job: Situation, fastest: Size) -> Int {
 
 fn cheapest_first_ticks(work: Grains, a: Speed, b: Speed, allowed: Span) -> i128 {
   require b.pace > 0 and allowed.low <= allowed.high
+  proved require allowed.low >= 1 and allowed.high <= max_ticks and a.pace * allowed.high < work
   claim allowed.has(result)
   claim every x: Int {
     if allowed.has(x) { pair_cost(work, a, b, result) <= pair_cost(work, a, b, x) }

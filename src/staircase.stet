@@ -5,6 +5,8 @@
 
 part proofs/staircase
 
+import ./units { max_cost, max_grains, max_ticks }
+
 // The points where y = floor((rise * x + offset) / run).
 pub data Staircase { rise: i128, offset: i128, run: i128 } where run > 0
 
@@ -42,12 +44,43 @@ spec fn rounded_down(dividend: Int, divisor: Int) -> Int {
   dividend.floor_div(divisor)
 }
 
+const max_gross: i128 = 8 * max_grains * max_cost
+
+// The numbers for which the search can't overflow.
+pub spec fn Staircase.is_in_range(self, prices: Prices, last: Int) -> Bool {
+  max(magnitude(@rise), @run) <= max_grains
+    and magnitude(@offset) <= 2 * max_grains
+    and 0 <= last <= max_ticks
+    and (@can_start(prices, last) or @can_continue(prices, last))
+}
+
+// The search starts with two levels' costs, and with the work of one job.
+spec fn Staircase.can_start(self, prices: Prices, last: Int) -> Bool {
+  max(magnitude(prices.x), magnitude(prices.y)) <= max_cost
+    and magnitude(@rise) * last <= max_grains
+}
+
+// As it recurses, the prices grow only as fast as the other numbers shrink.
+spec fn Staircase.can_continue(self, prices: Prices, last: Int) -> Bool {
+  @rise > 0
+    and @offset >= 0
+    and prices.gross(@run, @rise) <= max_gross
+    and prices.gross(last, @exact_height(last)) <= max_gross
+}
+
+// What a point would cost if neither price were negative.
+spec fn Prices.gross(self, x: Int, y: Int) -> Int { magnitude(@x) * x + magnitude(@y) * y }
+
+spec fn magnitude(n: Int) -> Int { max(n, -n) }
+
 // Returns the cheapest x from 0 to last. Each call swaps the axes and keeps a remainder, as in
 // Euclid's algorithm, so it takes a logarithmic number of calls.
 pub fn Staircase.cheapest(self, prices: Prices, last: i128) -> i128 {
   require last >= 0
+  proved require @is_in_range(prices, last)
   claim 0 <= result <= last
   claim every x in 0..=last { @exact_cost(prices, result) <= @exact_cost(prices, x) }
+  claim never panics except ["deep recursion"]
   claim terminates
   decreases @run
 
@@ -55,6 +88,7 @@ pub fn Staircase.cheapest(self, prices: Prices, last: i128) -> i128 {
 
   // Move the whole part of the slope into the price of x, which leaves steps of height one.
   gentle = Staircase { rise: @rise.floor_mod(@run), offset: @offset.floor_mod(@run), run: @run }
+  proof adjusted_price_fits(self, prices, gentle, last)
   adjusted = Prices { x: prices.x + prices.y * @rise.floor_div(@run), y: prices.y }
   proof costs_shift_equally(self, prices, gentle, adjusted, last)
 
@@ -68,6 +102,7 @@ pub fn Staircase.cheapest(self, prices: Prices, last: i128) -> i128 {
   // Along a tread the cost only rises or only falls, so the best x is at an end or beside a step.
   positions = gentle.step_positions()
   swapped = Prices { x: adjusted.y, y: adjusted.x }
+  proof swap_stays_in_range(gentle, adjusted, positions, swapped, last)
 
   // allow(deep-input): Euclid's algorithm takes fewer than 200 rounds on 128-bit numbers.
   step = positions.cheapest(swapped, steps - 1)
@@ -76,6 +111,8 @@ pub fn Staircase.cheapest(self, prices: Prices, last: i128) -> i128 {
     gentle, adjusted, positions, swapped, last, step, cheaper_end, beside_step,
   )
 
+  proof cost_fits(self, prices, last, beside_step)
+  proof cost_fits(self, prices, last, cheaper_end)
   if @cost(prices, beside_step) < @cost(prices, cheaper_end) { beside_step } else { cheaper_end }
 }
 

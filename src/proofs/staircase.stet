@@ -113,3 +113,79 @@ proof fn end_or_step_is_best(
     }
   }
 }
+
+proof fn adjusted_price_fits(stairs: Staircase, prices: Prices, gentle: Staircase, last: Int) {
+  require stairs.is_in_range(prices, last), gentle.run == stairs.run
+  require gentle.rise == stairs.rise.floor_mod(stairs.run)
+  require gentle.offset == stairs.offset.floor_mod(stairs.run)
+
+  spec whole = rounded_down(stairs.rise, stairs.run)
+  spec moved = prices.y * whole
+  spec x_size = magnitude(prices.x + moved)
+  spec y_size = magnitude(prices.y)
+  claim magnitude(moved) <= max_gross and x_size <= max_gross
+  claim x_size * gentle.run + y_size * gentle.rise <= max_gross
+  claim x_size * last + y_size * gentle.exact_height(last) <= max_gross
+
+  steps = gentle.exact_height(last)
+  prove stairs.rise == whole * stairs.run + gentle.rise
+  prove 0 <= steps <= last
+  prove magnitude(moved) == y_size * magnitude(whole)
+  if stairs.can_start(prices, last) {
+    most = max_cost * (1 + magnitude(whole))
+    product_grows(y_size, max_cost, magnitude(whole))
+    product_grows(magnitude(whole), magnitude(stairs.rise), last)
+    product_grows(x_size, most, last)
+    product_grows(x_size, most, stairs.run)
+  } else {
+    most = magnitude(prices.x) + y_size * whole
+    prove whole >= 0
+    product_grows(x_size, most, last)
+    product_grows(x_size, most, stairs.run)
+    product_grows(whole * last + steps, stairs.exact_height(last), y_size)
+  }
+}
+
+proof fn product_grows(smaller: Int, larger: Int, factor: Int) {
+  require smaller <= larger, factor >= 0
+  claim smaller * factor <= larger * factor
+}
+
+proof fn swap_stays_in_range(
+  gentle: Staircase,
+  adjusted: Prices,
+  positions: Staircase,
+  swapped: Prices,
+  last: Int,
+) {
+  spec steps = gentle.exact_height(last)
+
+  require 0 < gentle.rise < gentle.run <= max_grains, 0 <= gentle.offset < gentle.run
+  require 0 <= last <= max_ticks, steps > 0
+  require positions.rise == gentle.run and positions.run == gentle.rise
+  require positions.offset == gentle.run - gentle.offset + gentle.rise - 1
+  require swapped.x == adjusted.y and swapped.y == adjusted.x
+  require adjusted.gross(gentle.run, gentle.rise) <= max_gross
+  require adjusted.gross(last, steps) <= max_gross
+
+  claim positions.is_in_range(swapped, steps - 1)
+
+  prove steps <= last
+  product_grows(positions.exact_height(steps - 1), last, magnitude(adjusted.x))
+}
+
+proof fn cost_fits(stairs: Staircase, prices: Prices, last: Int, x: Int) {
+  require stairs.is_in_range(prices, last), 0 <= x <= last
+  claim magnitude(stairs.rise * x) <= max_grains * max_ticks
+  claim magnitude(prices.x * x) <= max_gross
+  claim magnitude(prices.y * stairs.exact_height(x)) <= max_gross
+
+  product_grows(x, last, magnitude(prices.x))
+  if stairs.can_start(prices, last) {
+    product_grows(x, last, magnitude(stairs.rise))
+    prove magnitude(stairs.exact_height(x)) <= 3 * max_grains
+  } else {
+    prove stairs.exact_height(x) >= 0
+    product_grows(stairs.exact_height(x), stairs.exact_height(last), magnitude(prices.y))
+  }
+}

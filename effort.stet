@@ -92,6 +92,7 @@ pub type Controller {
   pub readonly spent: i128,
   pub readonly advice: Advice,
 } where levels.size > 0 and estimates.size == levels.size
+  claim @is_consistent()
   claim every pub method {
     if (old self).keeps_promises() { @keeps_promises() }
   }
@@ -102,6 +103,8 @@ pub fn Controller.new(job: Job) -> Controller fails JobError {
   claim succeeds == job.makes_sense()
   claim if succeeds { result.starts(job) and result.keeps_promises() }
   claim if succeeds { result.advises_best(job.running_at_start()) }
+  claim never panics except ["deep recursion"]
+  claim terminates
 
   if job.problem() is some(problem) { fail problem }
 
@@ -143,6 +146,8 @@ pub fn Controller.report(edit self, now: Ticks, done: Work, total: Work? = none)
   claim if succeeds { @advises_best((old self).running_at(now)) }
   claim if succeeds and (old self).keeps_promises() { @accounts_for_advice(old self) }
   claim if (old self).stops_when_done() and old @advice == :finished { @spent == old @spent }
+  claim never panics except ["deep recursion"]
+  claim terminates
 
   if now < @now { fail :time_went_back }
   if done < @done { fail :progress_went_back }
@@ -169,6 +174,8 @@ pub fn Controller.report(edit self, now: Ticks, done: Work, total: Work? = none)
 
 // What has been learned about each level, in the order that they were listed.
 pub fn Controller.rates(self) -> List<LearnedRate> {
+  claim never panics
+
   @estimates.map(estimate => LearnedRate {
     expected: units_per_tick(estimate.expected()),
     pessimistic: units_per_tick(estimate.pessimistic(@margin_percent)),
@@ -183,6 +190,8 @@ pub fn Controller.reset_rate(edit self, level: Size) {
   claim @now == old @now and @done == old @done and @total == old @total and @spent == old @spent
   claim @estimates[level].is_fresh(pace_of(@levels[level].rate), old @estimates[level].window)
   claim @keeps_estimates_of(old self, except: level)
+  claim never panics except ["deep recursion"]
+  claim terminates
 
   @estimates[level] = Estimate.new(pace_of(@levels[level].rate), @estimates[level].window)
   @replan()

@@ -3,6 +3,17 @@
 
 part of effort
 
+// This is what keeps each index and each running total in range.
+spec fn Controller.is_consistent(self) -> Bool {
+  if @running is some(running) {
+    level = @levels.get(running.level) else return false
+    if running.wait > level.changeover { return false }
+  }
+
+  0 <= @spent <= units.max_cost * @now
+    and every estimate in @estimates { estimate.has_seen_at_most(@done, @now) }
+}
+
 spec fn Job.makes_sense(self) -> Bool {
   (@running else 0) < @levels.size
     and every level in @levels { pace_of(level.rate) * @window >= grains_per_unit }

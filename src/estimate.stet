@@ -27,6 +27,10 @@ pub spec fn Estimate.is_fresh(self, listed: Pace, window: Int) -> Bool {
   @window == window and @recent == [listed] and @pending_work == 0 and @pending_ticks == 0
 }
 
+pub spec fn Estimate.has_seen_at_most(self, work: Int, ticks: Int) -> Bool {
+  @pending_work <= work and @pending_ticks <= ticks
+}
+
 // Records that the level did `work` in `ticks` of working time.
 pub fn Estimate.observe(edit self, work: Work, ticks: Ticks) {
   claim @has_observed(old self, work, ticks)

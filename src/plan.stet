@@ -32,6 +32,8 @@ pub data Plan {
 
 pub fn plan_for(job: Situation, now: Ticks) -> Plan {
   claim is_right(result, job, now, job.fastest())
+  claim never panics except ["deep recursion"]
+  claim terminates
 
   match job.fastest() {
     some(fastest) => timely_plan(job, now, fastest)

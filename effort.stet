@@ -130,7 +130,10 @@ fn Job.problem(self) -> JobError? {
   if @running is some(level) and level >= @levels.size { return :no_such_level(level) }
 
   // A level that can't finish a unit in a window would seem to have stalled, and be abandoned.
-  too_slow = try @levels.first_where(level => pace_of(level.rate) * @window < grains_per_unit)
+  too_slow = try @levels.first_where(level => {
+    i128(level.rate.work) * @window < level.rate.ticks or pace_of(level.rate) == 0
+  })
+
   :window_too_short(too_slow.name)
 }
 

@@ -159,6 +159,28 @@ test "a job that makes no sense is refused" {
   expect Controller(Job { ..job, levels }) fails :window_too_short("crawl")
 }
 
+test "a window in which a level does exactly one unit is long enough" {
+  window = each(10, 11, 604_800_000)
+  levels = [Level { name: "crawl", rate: Rate { work: 1, ticks: window }, cost: 1 }]
+  expect Controller(Job { levels, total: 1, deadline: 2 * window, window }).plan().outlook
+    != :missed
+}
+
+test "a rate that rounds down to nothing is refused, however long the window" {
+  levels = [Level { name: "crawl", rate: Rate { work: 1, ticks: 604_800_001 }, cost: 1 }]
+  job = Job { levels, total: 1, deadline: 100, window: units.max_ticks }
+  expect Controller(job) fails :window_too_short("crawl")
+}
+
+test "each refusal says what was wrong" {
+  expect "{JobError.no_levels}" == "a job needs at least one level"
+  expect "{JobError.no_such_level(2)}" == "the job has no level 2"
+  expect "{JobError.window_too_short("crawl")}"
+    == "the window is too short for level crawl to do a unit of work"
+  expect "{ReportError.time_went_back}" == "the report is earlier than the last one"
+  expect "{ReportError.progress_went_back}" == "the report has less work done than the last one"
+}
+
 test "a report that goes backward is refused, and changes nothing" {
   var controller = Controller(job_of(160, deadline: 100))
   controller.report(10, done: 20)

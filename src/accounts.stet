@@ -14,9 +14,11 @@ spec fn Controller.is_consistent(self) -> Bool {
     and every estimate in @estimates { estimate.has_seen_at_most(@done, @now) }
 }
 
+// Each level does at least a unit in a window, and at least a grain in a tick.
 spec fn Job.makes_sense(self) -> Bool {
-  (@running else 0) < @levels.size
-    and every level in @levels { pace_of(level.rate) * @window >= grains_per_unit }
+  (@running else 0) < @levels.size and every level in @levels {
+    level.rate.work * min(@window, grains_per_unit) >= level.rate.ticks
+  }
 }
 
 spec fn Controller.starts(self, job: Job) -> Bool {

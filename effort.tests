@@ -31,6 +31,16 @@ test "a stalled job escalates while the fastest level can still finish" {
   expect controller.rates()[slow].expected == 0.0
 }
 
+// This is the first open question in NOTES.md.
+test "a job that's nearly done still escalates, even to a level that will finish later" {
+  var job = job_of(2, deadline: 100)
+  job.levels[fast].changeover = 99
+  expect Controller(job).plan() is Plan { level: 1, cost: 3000, finish_at: some(100), .. }
+
+  job.deadline = each(99, 101)
+  expect Controller(job).plan() is Plan { level: 0, cost: 1, finish_at: some(1), .. }
+}
+
 test "a wider margin brings the check forward" {
   (margin_percent, pessimistic, check_at) = each((0, 10.0, 79), (50, 5.0, 63), (80, 2.0, 15))
   controller = Controller(Job { ..job_of(160, deadline: 100), margin_percent })

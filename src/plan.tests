@@ -50,6 +50,11 @@ test "a job whose levels have all stalled has no finish, but is still checked" {
   expect plan.outlook == :missed and plan.finish_at is none and plan.check_at == 1000
 }
 
+test "discarded levels are listed once each, in order" {
+  job = situation_of([overpriced, slow, overpriced, fast], 160, time_left: 100)
+  expect plan_for(job, now: 0).discarded == [0, 2]
+}
+
 test "a discarded level is never planned" {
   for seed in 0..3000 {
     plan = plan_for(random_situation(seed), now: 0)

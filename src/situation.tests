@@ -25,6 +25,23 @@ test "of equally fast levels, the fastest is the one that's safe for longer, and
   expect situation_of(speeds, 100, time_left: 50).fastest() == 2
 }
 
+test "of equally fast levels, one that might make no progress is the last choice" {
+  speeds = [speed_of(5, cost: 1, pessimistic: 0), speed_of(5, cost: 9, pessimistic: 1)]
+  expect situation_of(speeds, 100, time_left: 500).fastest() == 1
+}
+
+test "of equally fast levels, one whose changeover is over can be left until later" {
+  in_use = Speed { ..speed_of(5, cost: 9, changeover: 10), wait: 0 }
+  speeds = [speed_of(5, cost: 1, changeover: 3), in_use]
+  expect situation_of(speeds, 100, time_left: 50).fastest() == 1
+}
+
+test "of levels that would be equally late, the cheapest is used" {
+  pace = each(0, 5)
+  speeds = [speed_of(pace, cost: 9), speed_of(pace, cost: 2), speed_of(pace, cost: 4)]
+  expect situation_of(speeds, 100, time_left: 0).soonest() == 1
+}
+
 test "the soonest level counts its changeover" {
   speeds = [speed_of(0, cost: 0), speed_of(5, cost: 9), speed_of(50, cost: 99, changeover: 30)]
   expect situation_of(speeds, 100, time_left: 0).soonest() == 1

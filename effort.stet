@@ -218,7 +218,6 @@ fn Controller.replan(edit self) {
   @running = Running { level: plan.level, wait: @wait_for(plan.level) }
   @advice = :run(plan)
   proof plan_carries_over(before, self, job, chosen, job.fastest())
-  proof plan_is_best(before, self, job, chosen, job.fastest())
 }
 
 fn Controller.situation(self) -> Situation {

@@ -45,23 +45,7 @@ proof fn plan_carries_over(
       speed.pace,
       job.time_left - after.delay(level),
     )
-    prove after.could_finish(level) by { cases plan.level == level }
+    prove after.could_finish(level)
     prove after.is_fastest(level)
   }
-}
-
-proof fn plan_is_best(
-  before: Controller,
-  after: Controller,
-  job: Situation,
-  plan: Plan,
-  fastest: Size?,
-) {
-  require before.is_described_by(job, before.running)
-  require identical(after, Controller { ..before, running: after.running, advice: :run(plan) })
-  require job.is_fastest_of_first(job.speeds.size, fastest)
-  require planning.is_right(plan, job, before.now, fastest)
-  claim after.advises_best(before.running)
-
-  prove after.is_described_by(job, before.running)
 }

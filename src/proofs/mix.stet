@@ -108,15 +108,6 @@ proof fn tests_of_alone_are_exact(job: Situation, fastest: Size, level: Size) {
   claim every mix: Mix {
     (is_workable(job, fastest, mix) and mix.goes(level, level))
       == (is_lone(job, level, mix) and is_allowed_alone(job, fastest, level))
-  } by {
-    if is_lone(job, level, mix) {
-      speed = job.speeds[level]
-      rescue = job.speeds[fastest]
-      time = job.time_left - 1 - rescue.changeover - speed.wait
-      lower_pace_decides_reach(
-        job.remaining, speed.pace, mix.first.ticks, rescue.pessimistic_pace, time,
-      )
-    }
   }
 }
 

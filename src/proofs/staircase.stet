@@ -136,11 +136,9 @@ proof fn adjusted_price_fits(stairs: Staircase, prices: Prices, gentle: Staircas
     product_grows(y_size, max_cost, magnitude(whole))
     product_grows(magnitude(whole), magnitude(stairs.rise), last)
     product_grows(x_size, most, last)
-    product_grows(x_size, most, stairs.run)
   } else {
     most = magnitude(prices.x) + y_size * whole
     prove whole >= 0
-    product_grows(x_size, most, last)
     product_grows(x_size, most, stairs.run)
     product_grows(whole * last + steps, stairs.exact_height(last), y_size)
   }
@@ -170,7 +168,6 @@ proof fn swap_stays_in_range(
 
   claim positions.is_in_range(swapped, steps - 1)
 
-  prove steps <= last
   product_grows(positions.exact_height(steps - 1), last, magnitude(adjusted.x))
 }
 
@@ -183,9 +180,7 @@ proof fn cost_fits(stairs: Staircase, prices: Prices, last: Int, x: Int) {
   product_grows(x, last, magnitude(prices.x))
   if stairs.can_start(prices, last) {
     product_grows(x, last, magnitude(stairs.rise))
-    prove magnitude(stairs.exact_height(x)) <= 3 * max_grains
   } else {
-    prove stairs.exact_height(x) >= 0
     product_grows(stairs.exact_height(x), stairs.exact_height(last), magnitude(prices.y))
   }
 }

@@ -1,7 +1,7 @@
 # Notes
 
 ## Open questions about the spec
-- **Should a job that's nearly done still escalate?** The spec says "never", so it does, even if the slower level is expected to finish a few ticks later. The cheapest plan often has no slack to spare, so a small slip near the end can cost a changeover, and checks can come every tick.
+- **Should a job that's nearly done still escalate?** The spec says "never", so it does, even if the slower level is expected to finish a few ticks later. The cheapest plan often has no slack to spare, so a small slip near the end can cost a changeover, and checks can come every tick. It even escalates to a level that will finish later: with one tick of work left, 100 ticks to go and a fastest level whose changeover is 99, it changes over, though with 99 or 101 to go it wouldn't.
 - **Should a beaten level be discarded even when it's the cheapest choice?** A mix that's better tick for tick can cost more once its changeovers are paid. A level is ruled out only if levels with no changeover beat it. Any other beaten level is priced, and discarded unless the cheapest plan uses it.
 - **Which level is "the fastest" if its changeover is too long to help?** It's taken to be the one with the highest expected rate of those that are expected to finish in time. So it can change as rates are learned, even to a level that's still only a guess.
 - **Is a stall the level's fault?** Reports can't say, so it's held against the level in use. A level that's abandoned keeps its poor estimate until the others look worse, or the caller resets it.
@@ -14,15 +14,17 @@
 4. Finished work costs me nothing more.
 5. I don't pay for speed that I don't need: the plan is the cheapest safe mix, of up to two of the levels that aren't ruled out, that does all the work.
 6. A report that's refused changes nothing.
+7. The level that I'm advised to use is the one that's charged and measured.
 
 ## Other rules
 - Finishing exactly at the deadline is on time.
 - A job that will be late carries on at the level that should finish soonest, whatever it costs. If all have stalled, it uses the one listed as fastest.
 - A check is never later than the end of the current period, or a late job's expected finish. At the fastest level, or in a late job, it's also no later than the end of the current window.
 - Of equally cheap plans, the one that stays at the current level wins, then one with a single period, then the one that starts faster.
+- Of equally fast levels, the fastest is the one that would finish first at its pessimistic rate, and then the cheaper. Of levels that would be equally late, the cheapest is used.
 - The controller assumes that its advice was followed, and charges for it until the next report, even a late one.
 - A changeover that's abandoned starts from the beginning next time.
 - A total at or below the work that's done finishes the job. Raising it reopens the job, with a new changeover.
 - A rate changes only when a window closes. A long gap between reports counts once for each window that it spans. Nothing is learned during a changeover, or from the report that finishes the job.
-- Rates are rounded down to 1/604,800,000 of a unit a tick.
+- Rates are rounded down to 1/604,800,000 of a unit a tick. A listed rate that rounds to nothing is refused as `window_too_short`, whatever the window.
 - The fastest level is never discarded, and nor is one that others only equal.

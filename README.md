@@ -52,7 +52,7 @@ tick 0 with nothing done, set `start`, `done` and `running`.
 
 | Call | What it does |
 |-|-|
-| `Controller(job)` | Starts a job. It fails if there are no levels, if `running` isn't one, or if a level couldn't do one unit in a window. |
+| `Controller(job)` | Starts a job. It fails if there are no levels, if `running` isn't one, or if a level couldn't do one unit in a window, or in 604,800,000 ticks. |
 | `advice` | Is `:run(plan)` or `:finished`, as of the latest report. |
 | `report(now, done, total)` | Takes all the work done so far, and optionally a new total. It fails if time or progress goes backward. |
 | `rates()` | Returns each level's expected and pessimistic rate. |
@@ -71,24 +71,60 @@ tick 0 with nothing done, set `start`, `done` and `running`.
 
 ## What's proved
 
-These hold whenever a call returns. src/promises.stet and src/mix_rules.stet have the exact terms.
+These hold for the advice that you get from starting a job, reporting or resetting a rate.
 
 - Unless the fastest level is in use or the deadline is reported missed, you could make no progress
   at all until `check_at`, and the fastest could still take over and finish at its pessimistic rate.
   "Fastest" means the highest expected rate of the levels that could still finish in time.
-- The outlook is `:missed` exactly when no level is expected to finish in time, from the first
-  advice on.
-- A plan's periods and changeovers are whole ticks that fit the time left, and its check is in the
-  future.
+- The outlook is `:missed` exactly when no level is expected to finish in time. Otherwise it's
+  `:at_risk` exactly when the fastest would be late at its pessimistic rate.
+- A plan's periods and changeovers are whole ticks that fit the time left, and `cost` is their cost.
+- A plan that isn't `:missed` starts at `level`, does just the remaining work by `finish_at`, and
+  would need no escalation at the expected rates. No other such mix of one or two periods is
+  cheaper, among the levels that aren't ruled out. A level is ruled out exactly when it isn't the
+  fastest, and is beaten tick for tick by one or two levels with no changeover, or by stopping.
+- A `:missed` plan uses the level that should finish soonest, and `finish_at` says when. If all have
+  stalled, it uses the one listed as fastest.
+- `check_at` is in the future, and is the latest tick that the first rule above and those in
+  [NOTES.md](NOTES.md) allow.
+- `discarded` has just the levels that are beaten tick for tick by one or two others, or by
+  stopping, apart from the fastest and those that the plan uses.
 - The advice is `:finished` exactly when the work is done, and a finished job isn't charged.
-- A report is refused only if it goes backward, and then it changes nothing.
-- For the rates and costs that it's given, the search finds a mix that does just the remaining work,
-  on time, and would need no escalation at the expected rates. No other such mix of one or two
-  periods is cheaper, among the levels that weren't ruled out as poor value.
 
-These are only tested: how rates are learned, which levels are poor value, that `check_at` is no
-earlier than it needs to be, `:at_risk`, `finish_at`, the choice of level for a late job, the running
-total in `spent`, and which jobs are refused. Overflow is checked at run time, and tested up to the
-limits above.
+These hold for the calls themselves.
+
+- A job starts with the levels, deadline, window and margin that you gave it. It's refused only for
+  the reasons in the table of calls.
+- The level that's advised is the one that's charged for every tick until the next report, and the
+  only one that's measured. It's measured from `working_from`, which is when its changeover ends.
+- Its expected and pessimistic rates are worked out from its last four windows, as described above.
+- A report is refused only if it goes backward, and then it changes nothing.
+- `reset_rate` resets the level that you name, and leaves the others, the progress and the bill.
+- No call overflows, panics or runs forever, if its numbers are within their types and `reset_rate`
+  is given one of the job's levels.
+
+src/promises.stet, src/accounts.stet, src/plan_rules.stet and src/mix_rules.stet have the exact
+terms.
+
+### Where the proofs stop
+
+- They're about estimated rates, so they can't promise that a real job is on time. Rates are also
+  rounded down to 1/604,800,000 of a unit a tick. A job that only just fits may be called late, and
+  a rate near that size needs smaller units of work.
+- Three or more periods may be cheaper than the plan. So may a level that's ruled out, as when the
+  work that's left is much less than one tick of the level that beats it.
+- They don't cover running out of memory, or out of stack in the search's one recursion.
+
+### What's only tested or checked
+
+These are only tested: the choice between levels that are equally fast or would be equally late,
+the order of `discarded`, the numbers that `rates()` shows, and which error a refusal gives. So is
+how a whole job turns out: that one which goes as listed costs no more than its first plan, unless
+that plan was late, and that slumps in slower levels don't make a job late while the same level
+stays fastest and keeps its pessimistic rate. tests/model.tests also compares the controller with a
+plain model.
+
+The limits on the numbers that you pass, and the level given to `reset_rate`, are checked at run
+time.
 
 A report takes about 20 µs with 4 levels, 20 ms with 100, and 3 s with 1,000.

@@ -41,6 +41,20 @@ test "a job that's nearly done still escalates, even to a level that will finish
   expect Controller(job).plan() is Plan { level: 0, cost: 1, finish_at: some(1), .. }
 }
 
+test "of two equally fast levels that would safely finish, the cheaper is used" {
+  levels = [
+    Level { name: "dear", rate: Rate { work: 10 }, cost: 30, changeover: 20 },
+    Level { name: "cheap", rate: Rate { work: 10 }, cost: 1, changeover: 21 },
+  ]
+
+  var job = Job { levels, total: 400, deadline: each(71, 80), window: 10 }
+  expect Controller(job).plan() is Plan { level: 1, cost: 61, outlook: :on_track, .. }
+
+  // Now only the dear one would finish at its pessimistic rate.
+  job.deadline = 70
+  expect Controller(job).plan() is Plan { level: 0, cost: 1800, outlook: :on_track, .. }
+}
+
 test "a wider margin brings the check forward" {
   (margin_percent, pessimistic, check_at) = each((0, 10.0, 79), (50, 5.0, 63), (80, 2.0, 15))
   controller = Controller(Job { ..job_of(160, deadline: 100), margin_percent })

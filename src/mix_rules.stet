@@ -13,7 +13,24 @@ pub spec fn charge(period: Period, speeds: [Speed]) -> Int {
 
 // The mix is workable and uses no level that's ruled out, and no other such mix is better.
 pub spec fn is_cheapest(job: Situation, fastest: Size, mix: Mix) -> Bool {
-  is_workable(job, fastest, mix) and mix.keeps_to_candidates(job, fastest) and every other: Mix {
+  is_workable(job, fastest, mix)
+    and mix.keeps_to_candidates(job, fastest)
+    and is_unbeaten(job, fastest, mix)
+}
+
+// Nothing is lost by the choice among equally fast levels. If another would safely finish then so
+// would this one, and counting on the other would allow no better mix.
+pub spec fn wins_ties(job: Situation, fastest: Size, mix: Mix) -> Bool {
+  rescue = job.speeds.get(fastest) else return false
+  every level, speed in job.speeds {
+    if speed.pace == rescue.pace and job.safely_finishes(speed) {
+      job.safely_finishes(rescue) and is_unbeaten(job, level, mix)
+    }
+  }
+}
+
+spec fn is_unbeaten(job: Situation, fastest: Size, mix: Mix) -> Bool {
+  every other: Mix {
     if is_workable(job, fastest, other) and other.keeps_to_candidates(job, fastest) {
       is_as_good(job, mix, other)
     }

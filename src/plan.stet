@@ -3,7 +3,9 @@
 part plan_rules
 
 import ./frontier { is_beaten, is_poor_value }
-import ./mix { Mix, Period, charge, cheapest_mix, cost_of, first_tick_is_safe, is_cheapest }
+import ./mix {
+  Mix, Period, charge, cheapest_mix, cost_of, first_tick_is_safe, is_cheapest, wins_ties,
+}
 import ./situation { Situation, Speed }
 import ./units { PositiveTicks, Ticks }
 

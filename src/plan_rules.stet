@@ -42,8 +42,10 @@ spec fn is_timely(plan: Plan, job: Situation, now: Int, fastest: Size) -> Bool {
   rescue = job.speeds.get(fastest) else return false
   first = plan.periods.first() else return false
   is_safe = job.remaining <= rescue.pessimistic_pace * (job.time_left - rescue.wait)
+  mix = Mix { first, second: plan.periods.get(1) }
   plan.periods.size <= 2
-    and is_cheapest(job, fastest, Mix { first, second: plan.periods.get(1) })
+    and is_cheapest(job, fastest, mix)
+    and wins_ties(job, fastest, mix)
     and plan.level == first.level
     and plan.outlook == (if is_safe { :on_track } else { :at_risk })
     and may_go_unchecked(job, fastest, first, plan.check_at - now)

@@ -17,6 +17,13 @@ fn random_job(edit rng: random.Rng) -> Job {
   Job { levels, total: 1 + rng.below(work * deadline), deadline, window: 1 + rng.below(30) }
 }
 
+// Adds a level that's as fast as the fastest, with its own cost and changeover.
+fn with_twin(job: Job, edit rng: random.Rng) -> Job {
+  fastest = job.levels[job.levels.size - 1]
+  twin = Level { ..fastest, cost: rng.below(2 * fastest.cost), changeover: 1 + rng.below(40) }
+  Job { ..job, levels: job.levels + [twin] }
+}
+
 fn plan_of(controller: Controller) -> Plan {
   :run(plan) = controller.advice else panic("the job has finished")
   plan
@@ -30,9 +37,11 @@ fn follow(edit controller: Controller, plan: Plan, rate: Int, edit rng: random.R
 }
 
 test "a job that goes as listed costs no more than its first plan, and is late only if predicted" {
+  twins = each(0..=2)
   for seed in 0..1500 {
     var rng = random.new(seed)
-    job = random_job(edit rng)
+    var job = random_job(edit rng)
+    for _ in 0..twins { job = with_twin(job, edit rng) }
     var controller = Controller(job)
     first = plan_of(controller)
     while controller.advice is :run(plan) {
@@ -44,6 +53,18 @@ test "a job that goes as listed costs no more than its first plan, and is late o
       expect controller.now > job.deadline and first.finish_at == controller.now
     } else {
       expect controller.now <= job.deadline and controller.spent <= first.cost
+    }
+  }
+}
+
+test "offering another equally fast level never makes a job that's on track dearer, or at risk" {
+  for seed in 0..5000 {
+    var rng = random.new(seed)
+    job = random_job(edit rng)
+    before = plan_of(Controller(job))
+    after = plan_of(Controller(with_twin(job, edit rng)))
+    if before.outlook == :on_track {
+      expect after.outlook == :on_track and after.cost <= before.cost
     }
   }
 }

@@ -21,7 +21,7 @@
 - A job that will be late carries on at the level that should finish soonest, whatever it costs. If all have stalled, it uses the one listed as fastest.
 - A check is never later than the end of the current period, or a late job's expected finish. At the fastest level, or in a late job, it's also no later than the end of the current window.
 - Of equally cheap plans, the one that stays at the current level wins, then one with a single period, then the one that starts faster.
-- Of equally fast levels, the fastest is the one that would finish first at its pessimistic rate, and then the cheaper. Of levels that would be equally late, the cheapest is used.
+- Of equally fast levels that would finish at their pessimistic rates, the fastest is the one that allows the best plan, then the one that the plan starts at, then the one that can be left until later. If none would, it's the one that would come closest, and then the cheaper. Of levels that would be equally late, the cheapest is used.
 - The controller assumes that its advice was followed, and charges for it until the next report, even a late one.
 - A changeover that's abandoned starts from the beginning next time.
 - A total at or below the work that's done finishes the job. Raising it reopens the job, with a new changeover.

@@ -83,6 +83,8 @@ These hold for the advice that you get from starting a job, reporting or resetti
   would need no escalation at the expected rates. No other such mix of one or two periods is
   cheaper, among the levels that aren't ruled out. A level is ruled out exactly when it isn't the
   fastest, and is beaten tick for tick by one or two levels with no changeover, or by stopping.
+- If several levels are equally fastest, and any would finish at its pessimistic rate, the plan
+  counts on one of those. Counting on another of them wouldn't make it cheaper.
 - A `:missed` plan uses the level that should finish soonest, and `finish_at` says when. If all have
   stalled, it uses the one listed as fastest.
 - `check_at` is in the future, and is the latest tick that the first rule above and those in
@@ -117,7 +119,7 @@ terms.
 
 ### What's only tested or checked
 
-These are only tested: the choice between levels that are equally fast or would be equally late,
+These are only tested: other ties between levels that are equally fast or would be equally late,
 the order of `discarded`, the numbers that `rates()` shows, and which error a refusal gives. So is
 how a whole job turns out: that one which goes as listed costs no more than its first plan, unless
 that plan was late, and that slumps in slower levels don't make a job late while the same level
@@ -127,4 +129,5 @@ plain model.
 The limits on the numbers that you pass, and the level given to `reset_rate`, are checked at run
 time.
 
-A report takes about 20 µs with 4 levels, 20 ms with 100, and 3 s with 1,000.
+A report takes about 20 µs with 4 levels, 20 ms with 100, and 3 s with 1,000. Multiply that by the
+number of levels that tie for fastest.

@@ -217,7 +217,7 @@ fn Controller.replan(edit self) {
   spec chosen = plan
   @running = Running { level: plan.level, wait: @wait_for(plan.level) }
   @advice = :run(plan)
-  proof plan_carries_over(before, self, job, chosen, job.fastest())
+  proof plan_carries_over(before, self, job, chosen, mix.best_strategy(job)?.fastest)
 }
 
 fn Controller.situation(self) -> Situation {

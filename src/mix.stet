@@ -30,9 +30,49 @@ pub fn Mix.cost(self, speeds: [Speed]) -> i128 {
   cost_of(@first, speeds) + if @second is some(second) { cost_of(second, speeds) } else { 0 }
 }
 
-pub fn cheapest_mix(job: Situation, fastest: Size) -> Mix {
+// A mix, and the level to escalate to if it falls behind.
+pub data Strategy { fastest: Size, mix: Mix }
+
+// It's none if no level is expected to meet the deadline. If several levels are equally fast, each
+// that would safely finish is tried as the fastest.
+pub fn best_strategy(job: Situation) -> Strategy? {
+  claim job.is_fastest_of_first(job.speeds.size, result?.fastest)
+  claim if result is some(found) {
+    is_cheapest(job, found.fastest, found.mix) and wins_ties(job, found.fastest, found.mix)
+  }
+
+  fastest = try job.fastest()
+  top_pace = job.speeds[fastest].pace
+  var best = Strategy { fastest, mix: cheapest_mix(job, fastest) }
+  for level, speed in job.speeds {
+    invariant is_cheapest(job, best.fastest, best.mix) and is_unbeaten(job, fastest, best.mix)
+    invariant best.fastest == fastest or job.is_safe_at(top_pace, job.speeds[best.fastest])
+    invariant every other in 0..level {
+      if job.is_safe_at(top_pace, job.speeds[other]) { is_unbeaten(job, other, best.mix) }
+    }
+
+    if level == fastest or not job.is_safe_at(top_pace, speed) { continue }
+    rival = Strategy { fastest: level, mix: cheapest_mix(job, level) }
+    if rival.rank(job) < best.rank(job) { best = rival }
+  }
+
+  best
+}
+
+// If the mixes are equally good, prefer to count on the level that's put to work, and then on the
+// one that allows the later check.
+fn Strategy.rank(self, job: Situation) -> (Rank, Bool, Int) {
+  proved require is_workable(job, @fastest, @mix)
+  claim never panics
+
+  slack = job.slack(job.speeds[@fastest]) else 0
+  (rank(job, @mix), @mix.first.level != @fastest, -slack)
+}
+
+fn cheapest_mix(job: Situation, fastest: Size) -> Mix {
   require fastest < job.speeds.size and job.should_finish(job.speeds[fastest])
   claim is_cheapest(job, fastest, result)
+  claim never panics except ["deep recursion"]
 
   levels = levels_to_price(job, fastest)
   var best = alone(job, fastest, fastest) else panic("the fastest level finishes in time")
@@ -78,8 +118,10 @@ fn levels_to_price(job: Situation, fastest: Size) -> List<Size> {
   levels
 }
 
+type Rank = (i128, Bool, Bool, i128)
+
 // Of equally cheap mixes, prefer to stay at the current level, and then to get ahead early.
-fn rank(job: Situation, mix: Mix) -> (i128, Bool, Bool, i128) {
+fn rank(job: Situation, mix: Mix) -> Rank {
   level = mix.first.level
   (mix.cost(job.speeds), job.current != level, mix.second is not none, -job.speeds[level].pace)
 }

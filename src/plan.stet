@@ -4,7 +4,7 @@ part plan_rules
 
 import ./frontier { is_beaten, is_poor_value }
 import ./mix {
-  Mix, Period, charge, cheapest_mix, cost_of, first_tick_is_safe, is_cheapest, wins_ties,
+  Mix, Period, best_strategy, charge, cost_of, first_tick_is_safe, is_cheapest, wins_ties,
 }
 import ./situation { Situation, Speed }
 import ./units { PositiveTicks, Ticks }
@@ -33,22 +33,22 @@ pub data Plan {
 }
 
 pub fn plan_for(job: Situation, now: Ticks) -> Plan {
-  claim is_right(result, job, now, job.fastest())
+  claim is_right(result, job, now, best_strategy(job)?.fastest)
   claim never panics except ["deep recursion"]
   claim terminates
 
-  match job.fastest() {
-    some(fastest) => timely_plan(job, now, fastest)
+  match best_strategy(job) {
+    some(best) => timely_plan(job, now, best.fastest, best.mix)
     none => late_plan(job, now)
   }
 }
 
-fn timely_plan(job: Situation, now: Ticks, fastest: Size) -> Plan {
-  require fastest < job.speeds.size and job.should_finish(job.speeds[fastest])
+fn timely_plan(job: Situation, now: Ticks, fastest: Size, mix: Mix) -> Plan {
+  proved require is_cheapest(job, fastest, mix) and wins_ties(job, fastest, mix)
   claim is_right(result, job, now, fastest)
+  claim never panics
 
   rescue = job.speeds[fastest]
-  mix = cheapest_mix(job, fastest)
   proof first_tick_is_safe(job, fastest, mix)
   unwatched = if mix.first.level == fastest {
     time_to_next_estimate(rescue)

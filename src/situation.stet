@@ -33,6 +33,8 @@ pub fn Situation.time_alone(self, speed: Speed) -> i128? {
 }
 
 pub fn Situation.pessimistic_time_alone(self, speed: Speed) -> i128? {
+  claim @safely_finishes(speed) == (result is some(time) and time <= @time_left)
+
   speed.wait + (try ticks_for(@remaining, speed.pessimistic_pace))
 }
 
@@ -50,7 +52,11 @@ pub fn Situation.safely_finishes(self, speed: Speed) -> Bool {
   @remaining <= speed.pessimistic_pace * (@time_left - speed.wait)
 }
 
-// The level to escalate to, or none if no level is expected to meet the deadline. One whose
+pub fn Situation.is_safe_at(self, pace: Pace, speed: Speed) -> Bool {
+  speed.pace == pace and @safely_finishes(speed)
+}
+
+// The fastest of the levels that are expected to meet the deadline, if there are any. One whose
 // changeover is too long for that would be no help, however fast it is.
 pub fn Situation.fastest(self) -> Size? {
   claim @is_fastest_of_first(@speeds.size, result)
@@ -70,8 +76,12 @@ pub spec fn Situation.is_fastest_of_first(self, count: Int, found: Size?) -> Boo
 
   best = found else return every level in 0..count { not @should_finish(@speeds[level]) }
   best < count and @should_finish(@speeds[best]) and every level in 0..count {
-    if @should_finish(@speeds[level]) { @speeds[level].pace <= @speeds[best].pace }
+    if @should_finish(@speeds[level]) { @is_as_fast(@speeds[best], @speeds[level]) }
   }
+}
+
+spec fn Situation.is_as_fast(self, a: Speed, b: Speed) -> Bool {
+  a.pace >= b.pace and if @is_safe_at(a.pace, b) { @safely_finishes(a) }
 }
 
 // Of two levels with the same pace, the better is the one that can be left until later.

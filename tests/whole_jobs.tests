@@ -17,10 +17,20 @@ fn random_job(edit rng: random.Rng) -> Job {
   Job { levels, total: 1 + rng.below(work * deadline), deadline, window: 1 + rng.below(30) }
 }
 
+// A job that the fastest level would finish at its pessimistic rate.
+fn safe_job(edit rng: random.Rng) -> Job {
+  job = random_job(edit rng)
+  fastest = job.levels[job.levels.size - 1]
+  most = pessimistic_rate(fastest) * (job.deadline - fastest.changeover)
+  Job { ..job, total: 1 + rng.below(most) }
+}
+
+fn pessimistic_rate(level: Level) -> Int { level.rate.work * 4 / 5 }
+
 // Adds a level that's as fast as the fastest, with its own cost and changeover.
 fn with_twin(job: Job, edit rng: random.Rng) -> Job {
   fastest = job.levels[job.levels.size - 1]
-  twin = Level { ..fastest, cost: rng.below(2 * fastest.cost), changeover: 1 + rng.below(40) }
+  twin = Level { ..fastest, cost: 1 + rng.below(2 * fastest.cost), changeover: 1 + rng.below(40) }
   Job { ..job, levels: job.levels + [twin] }
 }
 
@@ -57,15 +67,12 @@ test "a job that goes as listed costs no more than its first plan, and is late o
   }
 }
 
-test "offering another equally fast level never makes a job that's on track dearer, or at risk" {
+test "offering another equally fast level never makes a safe job dearer, or at risk" {
   for seed in 0..5000 {
     var rng = random.new(seed)
-    job = random_job(edit rng)
-    before = plan_of(Controller(job))
-    after = plan_of(Controller(with_twin(job, edit rng)))
-    if before.outlook == :on_track {
-      expect after.outlook == :on_track and after.cost <= before.cost
-    }
+    job = safe_job(edit rng)
+    plan = plan_of(Controller(with_twin(job, edit rng)))
+    expect plan.outlook == :on_track and plan.cost <= plan_of(Controller(job)).cost
   }
 }
 
@@ -73,10 +80,9 @@ test "if the fastest level keeps its pessimistic rate, no slump in the others ma
   var promised = 0
   for seed in 0..1500 {
     var rng = random.new(seed)
-    var job = random_job(edit rng)
+    job = safe_job(edit rng)
     fastest = job.levels.size - 1
-    pessimistic = job.levels[fastest].rate.work * 4 / 5
-    job.total = 1 + rng.below(pessimistic * (job.deadline - job.levels[fastest].changeover))
+    pessimistic = pessimistic_rate(job.levels[fastest])
 
     // If another level's estimate overtakes this one's, the promise passes to that level.
     var controller = Controller(job), was_overtaken = false

@@ -144,6 +144,18 @@ test "a reset leaves the other level's rate alone" {
   expect controller.rates().map(rate => rate.expected) == expected
 }
 
+test "a reset between reports leaves the work before it with the level that did it" {
+  var controller = Controller(job_of(1000, deadline: 1000))
+  controller.report(80, done: 0)
+  controller.report(95, done: 100)
+
+  // The outage ends at 104, when the fast level has brought the job to 190.
+  controller.reset_rate(slow)
+  controller.report(114, done: 210)
+  expect controller.rates().map(rate => rate.expected) == [2.0, 10.0]
+  expect controller.spent == 80 + 24 * 30 + 10
+}
+
 test "a finished job costs nothing more, until its total is raised" {
   var controller = Controller(job_of(160, deadline: 100))
   controller.report(10, done: 20, total: 15)

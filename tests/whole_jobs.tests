@@ -107,6 +107,32 @@ test "if the fastest level keeps its pessimistic rate, no slump in the others ma
   expect promised > 1000
 }
 
+// This worker has its own clock, and changes level at the tick when it's told to.
+test "whenever calls are made, each tick is charged and credited to the level that worked it" {
+  for seed in 0..1000 {
+    var rng = random.new(seed)
+    job = safe_job(edit rng)
+    real_rates = job.levels.map(level => rng.below(level.rate.work) + 1)
+    var controller = Controller(job), now = 0, done = 0, bill = 0
+    while controller.advice is :run(plan) {
+      if now >= plan.working_from { done += real_rates[plan.level] }
+      bill += job.levels[plan.level].cost
+      now += 1
+      if now >= plan.check_at or done >= job.total {
+        controller.report(now, done)
+      } else if rng.chance(0.05) {
+        controller.reset_rate(rng.below(job.levels.size))
+      }
+
+      for level, rate in controller.rates() {
+        expect F64(real_rates[level]) <= rate.expected <= F64(job.levels[level].rate.work)
+      }
+    }
+
+    expect controller.spent == bill
+  }
+}
+
 data Step { ticks: u8, work: u16, total: u16? }
 
 test "whatever is reported, plans fit the time left and each tick is charged once" (

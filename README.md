@@ -56,7 +56,7 @@ tick 0 with nothing done, set `start`, `done` and `running`.
 | `advice` | Is `:run(plan)` or `:finished`, as of the latest report. |
 | `report(now, done, total)` | Takes all the work done so far, and optionally a new total. It fails if time or progress goes backward. |
 | `rates()` | Returns each level's expected and pessimistic rate. |
-| `reset_rate(level)` | Goes back to a level's listed rate. Call it after an outage, since a level that seems slow isn't used, and so isn't measured again. |
+| `reset_rate(level, now, done)` | Reports progress, and then goes back to a level's listed rate. Call it after an outage, since a level that seems slow isn't used, and so isn't measured again. |
 | `now`, `done`, `total`, `spent` | Say where the job stands. |
 
 | In a plan | Meaning |
@@ -101,7 +101,7 @@ These hold for the calls themselves.
   only one that's measured. It's measured from `working_from`, which is when its changeover ends.
 - Its expected and pessimistic rates are worked out from its last four windows, as described above.
 - A report is refused only if it goes backward, and then it changes nothing.
-- `reset_rate` resets the level that you name, and leaves the others, the progress and the bill.
+- `reset_rate` counts as a report, and resets only the level that you name.
 - No call overflows, panics or runs forever, if its numbers are within their types and `reset_rate`
   is given one of the job's levels.
 

@@ -147,22 +147,28 @@ pub fn Controller.report(edit self, now: Ticks, done: Work, total: Work? = none)
   }
 
   claim if succeeds { @advises_best((old self).running_at(now)) }
-  claim if succeeds and (old self).keeps_promises() { @accounts_for_advice(old self) }
+  claim if succeeds and (old self).keeps_promises() { @accounts_for_advice(old self, reset: none) }
   claim if (old self).stops_when_done() and old @advice == :finished { @spent == old @spent }
   claim never panics except ["deep recursion"]
   claim terminates
 
+  @record(now, done, total else @total)
+  @replan()
+}
+
+// Brings the bill and the estimates up to date. New advice counts from `now`, so this has to come
+// before it.
+fn Controller.record(edit self, now: Ticks, done: Work, total: Work) fails ReportError {
   if now < @now { fail :time_went_back }
   if done < @done { fail :progress_went_back }
 
-  revised_total = total else @total
   elapsed = now - @now
   if edit @running is some(running) {
     @spent += i128(@levels[running.level].cost) * elapsed
 
     // The report that ends a job says little about the rate, since the work ran out before it.
     was_working = running.wait == 0 or elapsed > running.wait
-    if was_working and done < revised_total {
+    if was_working and done < total {
       @estimates[running.level].observe(done - @done, elapsed - running.wait)
     }
 
@@ -171,8 +177,7 @@ pub fn Controller.report(edit self, now: Ticks, done: Work, total: Work? = none)
 
   @now = now
   @done = done
-  @total = revised_total
-  @replan()
+  @total = total
 }
 
 // What has been learned about each level, in the order that they were listed.
@@ -185,17 +190,23 @@ pub fn Controller.rates(self) -> List<LearnedRate> {
   })
 }
 
-// Goes back to a level's listed rate. A level that seems slow isn't used, and so isn't measured
-// again, so call this when whatever held it back has been fixed.
-pub fn Controller.reset_rate(edit self, level: Size) {
+// Reports progress, and then goes back to a level's listed rate. A level that seems slow isn't
+// used, and so isn't measured again, so call this when whatever held it back has been fixed.
+pub fn Controller.reset_rate(edit self, level: Size, now: Ticks, done: Work) fails ReportError {
   require level < @levels.size
-  claim @keeps_promises() and @advises_best(old @running)
-  claim @now == old @now and @done == old @done and @total == old @total and @spent == old @spent
-  claim @estimates[level].is_fresh(pace_of(@levels[level].rate), old @estimates[level].window)
-  claim @keeps_estimates_of(old self, except: level)
+  claim fails == (now < old @now or done < old @done)
+  claim if fails { identical(self, old self) } else { @keeps_promises() }
+  claim if succeeds { @now == now and @done == done and @total == old @total }
+  claim if succeeds { @advises_best((old self).running_at(now)) }
+  claim if succeeds and (old self).keeps_promises() { @accounts_for_advice(old self, reset: level) }
+  claim if succeeds {
+    @estimates[level].is_fresh(pace_of(@levels[level].rate), old @estimates[level].window)
+  }
+
   claim never panics except ["deep recursion"]
   claim terminates
 
+  @record(now, done, @total)
   @estimates[level] = Estimate.new(pace_of(@levels[level].rate), @estimates[level].window)
   @replan()
 }

@@ -129,7 +129,7 @@ test "after an outage, resetting a level's rate brings it back into use" {
   controller.report(95, done: 100)
   expect controller.plan().level == fast and controller.plan().discarded == [slow]
 
-  controller.reset_rate(slow)
+  controller.reset_rate(slow, now: 95, done: 100)
   expect controller.plan().level == slow and controller.plan().discarded.is_empty()
 }
 
@@ -140,7 +140,7 @@ test "a reset leaves the other level's rate alone" {
   expect controller.rates().map(rate => rate.expected) == [0.0, 8.0]
 
   (level, expected) = each((slow, [2.0, 8.0]), (fast, [0.0, 10.0]))
-  controller.reset_rate(level)
+  controller.reset_rate(level, now: 95, done: 60)
   expect controller.rates().map(rate => rate.expected) == expected
 }
 
@@ -148,12 +148,16 @@ test "a reset between reports leaves the work before it with the level that did 
   var controller = Controller(job_of(1000, deadline: 1000))
   controller.report(80, done: 0)
   controller.report(95, done: 100)
-
-  // The outage ends at 104, when the fast level has brought the job to 190.
-  controller.reset_rate(slow)
+  controller.reset_rate(slow, now: 104, done: 190)
   controller.report(114, done: 210)
   expect controller.rates().map(rate => rate.expected) == [2.0, 10.0]
   expect controller.spent == 80 + 24 * 30 + 10
+}
+
+test "a level that's reset after stalling in use needs no second changeover" {
+  var controller = Controller(Job { ..job_of(400, deadline: 100), running: fast })
+  controller.reset_rate(fast, now: 60, done: 0)
+  expect controller.plan() is Plan { level: 1, working_from: 60, outlook: :at_risk, .. }
 }
 
 test "a finished job costs nothing more, until its total is raised" {
@@ -223,5 +227,7 @@ test "a report that goes backward is refused, and changes nothing" {
   before = controller
   expect controller.report(9, done: 30, total: 1) fails :time_went_back
   expect controller.report(11, done: 19, total: 1) fails :progress_went_back
+  expect controller.reset_rate(slow, now: 9, done: 30) fails :time_went_back
+  expect controller.reset_rate(slow, now: 11, done: 19) fails :progress_went_back
   expect controller == before
 }

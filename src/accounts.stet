@@ -42,24 +42,25 @@ spec fn Controller.has_terms_of(self, before: Controller) -> Bool {
   (@levels, @deadline, @margin_percent) == (before.levels, before.deadline, before.margin_percent)
 }
 
-// The level that was advised is the one that's charged and measured. It's measured from the end of
-// its changeover, and not by the report that finishes the job.
-spec fn Controller.accounts_for_advice(self, before: Controller) -> Bool {
-  :run(plan) = before.advice else return @spent == before.spent and @estimates == before.estimates
-  if plan.level >= min(@levels.size, before.levels.size) { return false }
-  if @spent != before.spent + @levels[plan.level].cost * (@now - before.now) { return false }
-
-  was_changing_over = before.now < plan.working_from and @now <= plan.working_from
-  if was_changing_over or @done >= @total { return @estimates == before.estimates }
-
-  @keeps_estimates_of(before, except: plan.level)
-    and @estimates[plan.level].has_observed(
-      before.estimates[plan.level],
-      @done - before.done,
-      @now - plan.working_from,
-    )
+// The level that was advised is the one that's charged and measured.
+spec fn Controller.accounts_for_advice(self, before: Controller, reset: Size?) -> Bool {
+  @charges_for_advice(before) and every level, estimate in @estimates {
+    reset == level or @has_measured(before, level, estimate)
+  }
 }
 
-spec fn Controller.keeps_estimates_of(self, before: Controller, except: Size) -> Bool {
-  every level, estimate in @estimates { level == except or before.estimates.get(level) == estimate }
+spec fn Controller.charges_for_advice(self, before: Controller) -> Bool {
+  :run(plan) = before.advice else return @spent == before.spent
+  level = @levels.get(plan.level) else return false
+  @spent == before.spent + level.cost * (@now - before.now)
+}
+
+// A level is measured from the end of its changeover, and not by the report that finishes the job.
+spec fn Controller.has_measured(self, before: Controller, level: Int, estimate: Estimate) -> Bool {
+  earlier = before.estimates.get(level) else return false
+  :run(plan) = before.advice else return estimate == earlier
+  was_changing_over = before.now < plan.working_from and @now <= plan.working_from
+  if level != plan.level or was_changing_over or @done >= @total { return estimate == earlier }
+
+  estimate.has_observed(earlier, @done - before.done, @now - plan.working_from)
 }

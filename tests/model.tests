@@ -170,15 +170,16 @@ test "through reports, stalls, new totals and resets, the controller agrees with
     for _ in 0..30 {
       model.check_and_follow(controller)
       if controller.advice is :run(plan) { outlooks.add(plan.outlook) }
+      ticks = rng.below(if rng.chance(0.8) { 10 } else { 100 })
+      done = model.done + if rng.chance(0.3) { 0 } else { rng.below(10 * ticks + 3) }
       if rng.chance(0.1) {
         level = rng.below(job.levels.size)
-        controller.reset_rate(level)
+        controller.reset_rate(level, model.now + ticks, done)
+        model.report(model.now + ticks, done, model.total)
         model.histories[level] = listed_history(job.levels[level])
         continue
       }
 
-      ticks = rng.below(if rng.chance(0.8) { 10 } else { 100 })
-      done = model.done + if rng.chance(0.3) { 0 } else { rng.below(10 * ticks + 3) }
       total = if rng.chance(0.1) { rng.below(3000) } else { model.total }
       controller.report(model.now + ticks, done, total)
       model.report(model.now + ticks, done, total)

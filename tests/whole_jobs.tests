@@ -121,7 +121,7 @@ test "whenever calls are made, each tick is charged and credited to the level th
       if now >= plan.check_at or done >= job.total {
         controller.report(now, done)
       } else if rng.chance(0.05) {
-        controller.reset_rate(rng.below(job.levels.size))
+        controller.reset_rate(rng.below(job.levels.size), now, done)
       }
 
       for level, rate in controller.rates() {

@@ -190,6 +190,15 @@ test "an everyday fraction is exact" {
   expect Controller(Job { levels, total: 100, deadline: 300, window: 30 }).plan().finish_at == 300
 }
 
+test "slow work can be timed in microseconds" {
+  minute = 60_000_000
+  minutes_each = each(6, 20)
+  levels = [Level { name: "render", rate: Rate { work: 1, ticks: minutes_each * minute }, cost: 1 }]
+  job = Job { levels, total: 360 / minutes_each, deadline: 540 * minute, window: 60 * minute }
+  plan = Controller(job).plan()
+  expect plan.outlook == :on_track and plan.finish_at.map(tick => tick / minute) == 360
+}
+
 test "a job that makes no sense is refused" {
   job = job_of(100, deadline: 100)
   expect Controller(Job { ..job, levels: [] }) fails :no_levels

@@ -26,5 +26,4 @@
 - A changeover that's abandoned starts from the beginning next time.
 - A total at or below the work that's done finishes the job. Raising it reopens the job, with a new changeover.
 - A rate changes only when a window closes. A long gap between reports counts once for each window that it spans. Nothing is learned during a changeover, or from the report that finishes the job.
-- Rates are rounded down to 1/604,800,000 of a unit a tick. A listed rate that rounds to nothing is refused as `window_too_short`, whatever the window.
 - The fastest level is never discarded, and nor is one that others only equal.

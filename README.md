@@ -52,7 +52,7 @@ tick 0 with nothing done, set `start`, `done` and `running`.
 
 | Call | What it does |
 |-|-|
-| `Controller(job)` | Starts a job. It fails if there are no levels, if `running` isn't one, or if a level couldn't do one unit in a window, or in 604,800,000 ticks. |
+| `Controller(job)` | Starts a job. It fails if there are no levels, if `running` isn't one, or if a level couldn't do one unit in a window. |
 | `advice` | Is `:run(plan)` or `:finished`, as of the latest report. |
 | `report(now, done, total)` | Takes all the work done so far, and optionally a new total. It fails if time or progress goes backward. |
 | `rates()` | Returns each level's expected and pessimistic rate. |
@@ -110,9 +110,10 @@ terms.
 
 ### Where the proofs stop
 
-- They're about estimated rates, so they can't promise that a real job is on time. Rates are also
-  rounded down to 1/604,800,000 of a unit a tick. A job that only just fits may be called late, and
-  a rate near that size needs smaller units of work.
+- They're about estimated rates, so they can't promise that a real job is on time.
+- Rates are rounded down, to a step of at most 10^-20 of the work that's left, or of the highest
+  expected rate if that's more. So a rate that doesn't divide evenly, such as 1 in 11 ticks, may be
+  given one tick too many, and an exact fit called late. A rate below one step counts as stalled.
 - Three or more periods may be cheaper than the plan. So may a level that's ruled out, as when the
   work that's left is much less than one tick of the level that beats it.
 - They don't cover running out of memory, or out of stack in the search's one recursion.
@@ -120,7 +121,7 @@ terms.
 ### What's only tested or checked
 
 These are only tested: other ties between levels that are equally fast or would be equally late,
-the order of `discarded`, the numbers that `rates()` shows, and which error a refusal gives. So is
+the order of `discarded`, how little rounding delays a finish, the numbers that `rates()` shows, and which error a refusal gives. So is
 how a whole job turns out: that one which goes as listed costs no more than its first plan, unless
 that plan was late, and that slumps in slower levels don't make a job late while the same level
 stays fastest and keeps its pessimistic rate. tests/model.tests also compares the controller with a

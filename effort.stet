@@ -11,7 +11,7 @@ import ./src/estimate { Estimate }
 import ./src/mix
 import ./src/plan as planning
 import ./src/situation { Situation, Speed }
-import ./src/units { grains_per_unit, pace_of, to_grains, units_per_tick }
+import ./src/units { GrainSize, grain_size_for, parts_per_tick, to_grains, to_parts, to_units }
 
 pub type Ticks = units.Ticks
 pub type PositiveTicks = units.PositiveTicks
@@ -112,7 +112,7 @@ pub fn Controller.new(job: Job) -> Controller fails JobError {
     levels: job.levels,
     deadline: job.deadline,
     margin_percent: job.margin_percent,
-    estimates: job.levels.map(level => Estimate.new(pace_of(level.rate), job.window)),
+    estimates: job.levels.map(level => Estimate.new(parts_per_tick(level.rate), job.window)),
     running: job.running.map(level => Running { level, wait: 0 }),
     now: job.start,
     done: job.done,
@@ -130,10 +130,7 @@ fn Job.problem(self) -> JobError? {
   if @running is some(level) and level >= @levels.size { return :no_such_level(level) }
 
   // A level that can't finish a unit in a window would seem to have stalled, and be abandoned.
-  too_slow = try @levels.first_where(level => {
-    i128(level.rate.work) * @window < level.rate.ticks or pace_of(level.rate) == 0
-  })
-
+  too_slow = try @levels.first_where(level => i128(level.rate.work) * @window < level.rate.ticks)
   :window_too_short(too_slow.name)
 }
 
@@ -185,8 +182,8 @@ pub fn Controller.rates(self) -> List<LearnedRate> {
   claim never panics
 
   @estimates.map(estimate => LearnedRate {
-    expected: units_per_tick(estimate.expected()),
-    pessimistic: units_per_tick(estimate.pessimistic(@margin_percent)),
+    expected: to_units(estimate.expected()),
+    pessimistic: to_units(estimate.pessimistic(@margin_percent)),
   })
 }
 
@@ -200,14 +197,14 @@ pub fn Controller.reset_rate(edit self, level: Size, now: Ticks, done: Work) fai
   claim if succeeds { @advises_best((old self).running_at(now)) }
   claim if succeeds and (old self).keeps_promises() { @accounts_for_advice(old self, reset: level) }
   claim if succeeds {
-    @estimates[level].is_fresh(pace_of(@levels[level].rate), old @estimates[level].window)
+    @estimates[level].is_fresh(parts_per_tick(@levels[level].rate), old @estimates[level].window)
   }
 
   claim never panics except ["deep recursion"]
   claim terminates
 
   @record(now, done, @total)
-  @estimates[level] = Estimate.new(pace_of(@levels[level].rate), @estimates[level].window)
+  @estimates[level] = Estimate.new(parts_per_tick(@levels[level].rate), @estimates[level].window)
   @replan()
 }
 
@@ -235,24 +232,43 @@ fn Controller.situation(self) -> Situation {
   require @done < @total
   claim @is_described_by(result, @running)
 
+  size = grain_size(@total - @done, @estimates)
   Situation {
-    speeds: List.filled_by(@levels.size, level => @speed(level)),
+    speeds: List.filled_by(@levels.size, level => @speed(level, size)),
     current: @running?.level,
-    remaining: to_grains(@total - @done),
+    remaining: to_grains(to_parts(@total - @done), size),
     time_left: max(@deadline - @now, 0),
   }
 }
 
-fn Controller.speed(self, level: Size) -> Speed {
+// A plan has to count the work that's left, and a tick's work at each level.
+fn grain_size(left: Work, estimates: [Estimate]) -> GrainSize {
+  claim to_parts(left) <= result * units.max_grains
+  claim every estimate in estimates { estimate.expected() <= result * units.max_grains }
+  claim result * units.precision <= to_parts(max(left, 1))
+    or any estimate in estimates { result * units.precision <= estimate.expected() }
+  claim units.parts_per_unit % result == 0
+
+  var largest = to_parts(left)
+  for level, estimate in estimates {
+    invariant every earlier in estimates[..level] { earlier.expected() <= largest }
+
+    largest = max(largest, estimate.expected())
+  }
+
+  grain_size_for(largest)
+}
+
+fn Controller.speed(self, level: Size, size: GrainSize) -> Speed {
   listed = @levels[level]
   estimate = @estimates[level]
   Speed {
     cost: listed.cost,
     changeover: listed.changeover,
     wait: @wait_for(level),
-    listed_pace: pace_of(listed.rate),
-    pace: estimate.expected(),
-    pessimistic_pace: estimate.pessimistic(@margin_percent),
+    listed_pace: parts_per_tick(listed.rate),
+    pace: to_grains(estimate.expected(), size),
+    pessimistic_pace: to_grains(estimate.pessimistic(@margin_percent), size),
     next_estimate_in: estimate.revised_in(),
   }
 }

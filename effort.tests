@@ -190,6 +190,15 @@ test "an everyday fraction is exact" {
   expect Controller(Job { levels, total: 100, deadline: 300, window: 30 }).plan().finish_at == 300
 }
 
+test "a listed rate is shown just as it was given" {
+  ticks = each(1, 3, 100)
+  for work in 1..=5000 {
+    levels = [Level { name: "only", rate: Rate { work, ticks }, cost: 1 }]
+    controller = Controller(Job { levels, total: 1, deadline: 100, window: 100 })
+    expect controller.rates()[0].expected == F64(work) / F64(ticks)
+  }
+}
+
 test "slow work can be timed in microseconds" {
   minute = 60_000_000
   minutes_each = each(6, 20)
@@ -209,16 +218,10 @@ test "a job that makes no sense is refused" {
 }
 
 test "a window in which a level does exactly one unit is long enough" {
-  window = each(10, 11, 604_800_000)
+  window = each(10, 11, 604_800_000, 604_800_001, units.max_ticks / 2)
   levels = [Level { name: "crawl", rate: Rate { work: 1, ticks: window }, cost: 1 }]
   expect Controller(Job { levels, total: 1, deadline: 2 * window, window }).plan().outlook
     != :missed
-}
-
-test "a rate that rounds down to nothing is refused, however long the window" {
-  levels = [Level { name: "crawl", rate: Rate { work: 1, ticks: 604_800_001 }, cost: 1 }]
-  job = Job { levels, total: 1, deadline: 100, window: units.max_ticks }
-  expect Controller(job) fails :window_too_short("crawl")
 }
 
 test "each refusal says what was wrong" {

@@ -14,11 +14,10 @@ spec fn Controller.is_consistent(self) -> Bool {
     and every estimate in @estimates { estimate.has_seen_at_most(@done, @now) }
 }
 
-// Each level does at least a unit in a window, and at least a grain in a tick.
+// Each level does at least a unit in a window.
 spec fn Job.makes_sense(self) -> Bool {
-  (@running else 0) < @levels.size and every level in @levels {
-    level.rate.work * min(@window, grains_per_unit) >= level.rate.ticks
-  }
+  (@running else 0) < @levels.size
+    and every level in @levels { level.rate.work * @window >= level.rate.ticks }
 }
 
 spec fn Controller.starts(self, job: Job) -> Bool {
@@ -26,7 +25,7 @@ spec fn Controller.starts(self, job: Job) -> Bool {
     and (@now, @done, @total) == (job.start, job.done, job.total)
     and @spent == 0
     and every level, estimate in @estimates {
-      estimate.is_fresh(pace_of(@levels[level].rate), job.window)
+      estimate.is_fresh(parts_per_tick(@levels[level].rate), job.window)
     }
 }
 

@@ -1,29 +1,29 @@
-// Learns one level's real pace from the progress that's made at it.
+// Learns one level's real pace, in parts a tick, from the progress that's made at it.
 //
 // Progress is measured over windows of working time, and not from one report to the next, since a
 // report that comes soon after another may show no progress even when the job is going well.
 
-import ./units { Pace, Percent, PositiveTicks, Rate, Ticks, Work, grains_per_unit, pace_of }
+import ./units { Parts, Percent, PositiveTicks, Rate, Ticks, Work, parts_per_tick, parts_per_unit }
 
 const windows_remembered = 4
 
 pub type Estimate {
   pub readonly window: PositiveTicks,
   // The pace in each of the latest windows, oldest first. The listed pace counts as the first.
-  recent: List<Pace>,
+  recent: List<Parts>,
   // What has been seen since the last window closed.
   pending_work: Work = 0,
   pending_ticks: Ticks = 0,
 } where 1 <= recent.size <= windows_remembered and pending_ticks < window
 
-pub fn Estimate.new(listed: Pace, window: PositiveTicks) -> Estimate {
+pub fn Estimate.new(listed: Parts, window: PositiveTicks) -> Estimate {
   claim result.is_fresh(listed, window)
 
   Estimate { window, recent: [listed] }
 }
 
 // Nothing has been measured yet.
-pub spec fn Estimate.is_fresh(self, listed: Pace, window: Int) -> Bool {
+pub spec fn Estimate.is_fresh(self, listed: Parts, window: Int) -> Bool {
   @window == window and @recent == [listed] and @pending_work == 0 and @pending_ticks == 0
 }
 
@@ -43,7 +43,7 @@ pub fn Estimate.observe(edit self, work: Work, ticks: Ticks) {
   }
 
   // A long stretch between reports counts once for each window that it spans.
-  pace = pace_of(Rate { work: @pending_work, ticks: measured })
+  pace = parts_per_tick(Rate { work: @pending_work, ticks: measured })
   spanned = min(measured / @window, windows_remembered)
   @recent = @recent.last_items(windows_remembered - spanned) + List.filled(spanned, pace)
   @pending_work = 0
@@ -62,7 +62,7 @@ pub spec fn Estimate.has_observed(self, before: Estimate, work: Int, ticks: Int)
 
   history_size = before.recent.size + all_ticks / @window
   forgotten = max(history_size - 4, 0)
-  measured = all_work * grains_per_unit / all_ticks
+  measured = all_work * parts_per_unit / all_ticks
   @pending_work == 0
     and @pending_ticks == 0
     and @recent.size == history_size - forgotten
@@ -77,7 +77,7 @@ pub fn Estimate.revised_in(self) -> PositiveTicks {
 }
 
 // The mean of the recent windows.
-pub fn Estimate.expected(self) -> Pace {
+pub fn Estimate.expected(self) -> Parts {
   claim result * @recent.size <= @recent.sum() < (result + 1) * @recent.size
 
   // A plan never counts on a pace above all those that were listed or seen.
@@ -87,7 +87,7 @@ pub fn Estimate.expected(self) -> Pace {
 }
 
 // The slowest of the recent windows, less the margin.
-pub fn Estimate.pessimistic(self, margin: Percent) -> Pace {
+pub fn Estimate.pessimistic(self, margin: Percent) -> Parts {
   claim every pace in @recent { result * 100 <= pace * (100 - margin) }
   claim any pace in @recent { pace * (100 - margin) < (result + 1) * 100 }
   claim result <= @expected()

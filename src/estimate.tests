@@ -1,6 +1,6 @@
 import ./units { max_ticks, max_work }
 
-fn per_tick(work: Work) -> Pace { pace_of(Rate { work }) }
+fn per_tick(work: Work) -> Parts { parts_per_tick(Rate { work }) }
 
 test "the listed pace stands until a window has been seen" {
   var estimate = Estimate.new(per_tick(10), window: 10)

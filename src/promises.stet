@@ -41,21 +41,20 @@ spec fn Controller.is_fastest(self, level: Int) -> Bool {
   require 0 <= level < @levels.size
 
   @could_finish(level) and every other in 0..@levels.size {
-    if @could_finish(other) { @estimates[other].expected() <= @estimates[level].expected() }
+    if @could_finish(other) { @pace(other) <= @pace(level) }
   }
 }
 
 spec fn Controller.could_finish(self, level: Int) -> Bool {
   require 0 <= level < @levels.size
 
-  @grains_left() <= @estimates[level].expected() * (@deadline - @now - @delay(level))
+  @grains_left() <= @pace(level) * (@deadline - @now - @delay(level))
 }
 
 spec fn Controller.could_rescue(self, level: Int, from: Int) -> Bool {
   require 0 <= level < @levels.size
 
-  pace = @estimates[level].pessimistic(@margin_percent)
-  @grains_left() <= pace * (@deadline - from - @levels[level].changeover)
+  @grains_left() <= @pessimistic_pace(level) * (@deadline - from - @levels[level].changeover)
 }
 
 spec fn Controller.delay(self, level: Int) -> Int {
@@ -73,7 +72,23 @@ spec fn Controller.delay_from(self, in_use: Running?, level: Int) -> Int {
   }
 }
 
-spec fn Controller.grains_left(self) -> Int { (@total - @done) * grains_per_unit }
+spec fn Controller.grains_left(self) -> Int { @in_grains((@total - @done) * units.parts_per_unit) }
+
+spec fn Controller.pace(self, level: Int) -> Int {
+  require 0 <= level < @levels.size
+
+  @in_grains(@estimates[level].expected())
+}
+
+spec fn Controller.pessimistic_pace(self, level: Int) -> Int {
+  require 0 <= level < @levels.size
+
+  @in_grains(@estimates[level].pessimistic(@margin_percent))
+}
+
+spec fn Controller.in_grains(self, parts: Int) -> Int {
+  parts / grain_size(max(@total - @done, 0), @estimates)
+}
 
 // The advice is the plan that plan_rules.stet asks for. It's judged from the level that was in use
 // when it was made, since staying there was one of the choices.
@@ -97,9 +112,9 @@ spec fn Controller.is_described_by(self, job: Situation, in_use: Running?) -> Bo
       speed.cost == @levels[level].cost
         and speed.changeover == @levels[level].changeover
         and speed.wait == @delay_from(in_use, level)
-        and speed.listed_pace == pace_of(@levels[level].rate)
-        and speed.pace == @estimates[level].expected()
-        and speed.pessimistic_pace == @estimates[level].pessimistic(@margin_percent)
+        and speed.listed_pace == parts_per_tick(@levels[level].rate)
+        and speed.pace == @pace(level)
+        and speed.pessimistic_pace == @pessimistic_pace(level)
         and speed.next_estimate_in == @estimates[level].revised_in()
     }
 }

@@ -1,7 +1,7 @@
 // All that a plan depends on, and the rule that says how long a slower level may be used.
 
 import ./frontier { Offer }
-import ./units { Cost, Grains, Pace, PositiveTicks, Ticks }
+import ./units { Cost, Grains, Pace, Parts, PositiveTicks, Ticks }
 
 // A level as it stands now.
 pub data Speed {
@@ -10,7 +10,8 @@ pub data Speed {
   // How long it would take to start work if it were chosen now. For the level in use, that's only
   // what's left of its changeover.
   wait: Ticks,
-  listed_pace: Pace,
+  // In parts a tick, since it's only compared with other listed paces.
+  listed_pace: Parts,
   pace: Pace,
   pessimistic_pace: Pace,
   // The working time after which its paces will next be revised.

@@ -13,27 +13,68 @@ pub type Work = Int where 0 <= it <= max_work
 pub type Cost = Int where 0 <= it <= max_cost
 pub type Percent = Int where 0 <= it <= 100
 
-// A unit of work is split into grains, so that a fractional rate is a whole number of grains a
-// tick. This is the number of milliseconds in a week, which most everyday fractions divide exactly.
-pub const grains_per_unit: i128 = 604_800_000
-pub const max_grains: i128 = grains_per_unit * max_work
+// So much work in so many ticks.
+pub data Rate { work: Work, ticks: PositiveTicks = 1 }
 
+// A unit of work is split into parts, so that any rate is very nearly a whole number of parts a
+// tick. The first factor is the number of milliseconds in a week, which most everyday fractions
+// divide exactly.
+pub const parts_per_unit: i128 = 604_800_000 * max_grain_size
+const max_parts: i128 = parts_per_unit * max_work
+
+pub type Parts = i128 where 0 <= it <= max_parts
+
+// Parts are too fine to multiply by ticks, so each plan counts them in grains that suit its size.
+const max_grain_size: i128 = 1_000_000_000_000
+pub const max_grains: i128 = max_parts / max_grain_size
+
+// The parts in a grain.
+pub type GrainSize = i128 where 1 <= it <= max_grain_size
 pub type Grains = i128 where 0 <= it <= max_grains
 
 // Grains per tick.
 pub type Pace = i128 where 0 <= it <= max_grains
 
-// So much work in so many ticks.
-pub data Rate { work: Work, ticks: PositiveTicks = 1 }
+pub fn to_parts(work: Work) -> Parts { parts_per_unit * work }
 
 // Rounds down, so that a plan never counts on more work than the rate gives.
-pub fn pace_of(rate: Rate) -> Pace {
-  claim result * rate.ticks <= rate.work * grains_per_unit < (result + 1) * rate.ticks
+pub fn parts_per_tick(rate: Rate) -> Parts {
+  claim result * rate.ticks <= rate.work * parts_per_unit < (result + 1) * rate.ticks
 
-  to_grains(rate.work) / rate.ticks
+  to_parts(rate.work) / rate.ticks
 }
 
-pub fn to_grains(work: Work) -> Grains { grains_per_unit * work }
+// The largest amount in a plan is at least this many grains.
+pub const precision: i128 = 100_000_000_000_000_000_000
 
-// For showing a pace to people. Plans never use floats.
-pub fn units_per_tick(pace: Pace) -> F64 { F64(pace) / F64(grains_per_unit) }
+// The finest grain that can count this much. It's a power of ten, to keep everyday fractions exact.
+pub fn grain_size_for(largest: Parts) -> GrainSize {
+  claim largest <= result * max_grains and parts_per_unit % result == 0
+  claim result * precision <= max(largest, parts_per_unit)
+
+  var size: GrainSize = 1
+  while size * max_grains < largest {
+    invariant any zeros in 0..=12 { size == 10.pow(zeros) }
+    invariant size == 1 or size * max_grains < 10 * largest
+    decreases max_grain_size - size
+
+    size *= 10
+  }
+
+  size
+}
+
+// Rounds down, which loses nothing of a whole number of units.
+pub fn to_grains(parts: Parts, size: GrainSize) -> Grains {
+  require parts <= size * max_grains
+  claim result * size <= parts < (result + 1) * size
+
+  parts / size
+}
+
+// For showing a rate to people. Plans never use floats. A float can't hold all the digits of a
+// number of parts, so dividing in one step would show 63 as 63.00000000000001.
+pub fn to_units(parts: Parts) -> F64 {
+  grains = F64(parts / max_grain_size) + F64(parts % max_grain_size) / F64(max_grain_size)
+  grains / F64(parts_per_unit / max_grain_size)
+}

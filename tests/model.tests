@@ -5,10 +5,14 @@ import effort { Controller, Job, Level, Outlook, Plan, Rate }
 import random
 
 // Rates are rounded down to this fraction of a unit a tick.
-const parts = 604_800_000
+const parts: i128 = 604_800_000_000_000_000_000
+
+fn shown(rate: i128) -> F64 {
+  (F64(rate / 10.pow(12)) + F64(rate % 10.pow(12)) / 1e12) / 604_800_000.0
+}
 
 // The rate in every window so far, and the progress in the one that's open.
-data History { rates: List<Int>, work: Int = 0, ticks: Int = 0 }
+data History { rates: List<i128>, work: Int = 0, ticks: Int = 0 }
 
 data Model {
   job: Job,
@@ -61,12 +65,12 @@ fn History.add(edit self, work: Int, ticks: Int, window: Int) {
   if @ticks >= window { self = History { rates: @rates } }
 }
 
-fn Model.expected(self, level: Int) -> Int {
+fn Model.expected(self, level: Int) -> i128 {
   recent = @histories[level].rates.last_items(4)
   recent.sum() / recent.size
 }
 
-fn Model.pessimistic(self, level: Int) -> Int {
+fn Model.pessimistic(self, level: Int) -> i128 {
   @histories[level].rates.last_items(4).sorted()[0] * (100 - @job.margin_percent) / 100
 }
 
@@ -74,7 +78,7 @@ fn Model.ready_at(self, level: Size) -> Int {
   if @level == level { max(@working_from, @now) } else { @now + @job.levels[level].changeover }
 }
 
-fn Model.is_in_time(self, rate: Int, from: Int) -> Bool {
+fn Model.is_in_time(self, rate: i128, from: Int) -> Bool {
   rate * (@job.deadline - from) >= (@total - @done) * parts
 }
 
@@ -125,8 +129,8 @@ fn Model.latest_check(self, plan: Plan, fastest: Size, window_end: Int) -> Int {
 fn Model.check_and_follow(edit self, controller: Controller) {
   expect controller.spent == @spent and controller.rates().size == @job.levels.size
   for level, rate in controller.rates() {
-    expect rate.expected == F64(@expected(level)) / F64(parts)
-    expect rate.pessimistic == F64(@pessimistic(level)) / F64(parts)
+    expect rate.expected == shown(@expected(level))
+    expect rate.pessimistic == shown(@pessimistic(level))
   }
 
   expect (controller.advice == :finished) == (@done >= @total)

@@ -25,6 +25,10 @@ proof fn plan_carries_over(
 
   claim after.reports_a_miss(plan) and after.escalates_in_time(plan)
 
+  prove after.grains_left() == job.remaining and every level, speed in job.speeds {
+    after.pace(level) == speed.pace and after.pessimistic_pace(level) == speed.pessimistic_pace
+  }
+
   prove every level in 0..job.speeds.size {
     if after.could_finish(level) { job.should_finish(job.speeds[level]) }
   } by {
@@ -47,5 +51,6 @@ proof fn plan_carries_over(
     )
     prove after.could_finish(level)
     prove after.is_fastest(level)
+    prove plan.level == level or after.could_rescue(level, plan.check_at)
   }
 }

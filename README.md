@@ -48,7 +48,11 @@ A **Job** has `levels`, a `total`, a `deadline` and a `window`, which is how muc
 rate is measured over. Make it long enough for the slowest level to do several units. A level's
 expected rate is the mean of its last four windows, with your guess as the first. Its pessimistic
 rate is the slowest of them, less `margin_percent` (20 by default). For a job that doesn't begin at
-tick 0 with nothing done, set `start`, `done` and `running`.
+tick 0 with nothing done, set `start`, `done` and `running`, since any work that you report counts
+toward a rate.
+
+Choose a small unit of work. One that's partly done counts for nothing, so if a tick doesn't do a
+whole number of units, a job can seem behind, and escalate, when it isn't.
 
 | Call | What it does |
 |-|-|
@@ -88,7 +92,7 @@ These hold for the advice that you get from starting a job, reporting or resetti
 - A `:missed` plan uses the level that should finish soonest, and `finish_at` says when. If all have
   stalled, it uses the one listed as fastest.
 - `check_at` is in the future, and is the latest tick that the first rule above and those in
-  [NOTES.md](NOTES.md) allow.
+  [NOTES.md](NOTES.md) allow, given the fastest level that the plan counts on.
 - `discarded` has just the levels that are beaten tick for tick by one or two others, or by
   stopping, apart from the fastest and those that the plan uses.
 - The advice is `:finished` exactly when the work is done, and a finished job isn't charged.
@@ -116,16 +120,17 @@ terms.
   given one tick too many, and an exact fit called late. A rate below one step counts as stalled.
 - Three or more periods may be cheaper than the plan. So may a level that's ruled out, as when the
   work that's left is much less than one tick of the level that beats it.
+- If a late job would run past tick 10^13, its `check_at` can be too large to pass to `report`.
 - They don't cover running out of memory, or out of stack in the search's one recursion.
 
 ### What's only tested or checked
 
-These are only tested: other ties between levels that are equally fast or would be equally late,
-the order of `discarded`, how little rounding delays a finish, the numbers that `rates()` shows, and which error a refusal gives. So is
-how a whole job turns out: that one which goes as listed costs no more than its first plan, unless
-that plan was late, and that slumps in slower levels don't make a job late while the same level
-stays fastest and keeps its pessimistic rate. tests/model.tests also compares the controller with a
-plain model.
+These are only tested: other ties between levels that are equally fast or would be equally late, the
+order of `discarded`, how little rounding delays a finish, the numbers that `rates()` shows, and
+which error a refusal gives. So is how a whole job turns out: that one which goes as listed, at
+whole units a tick, costs no more than its first plan, unless that plan was late, and that slumps in
+slower levels don't make a job late while the same level stays fastest and keeps its pessimistic
+rate. tests/model.tests also compares the controller with a plain model.
 
 The limits on the numbers that you pass, and the level given to `reset_rate`, are checked at run
 time.

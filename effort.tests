@@ -41,6 +41,17 @@ test "a job that's nearly done still escalates, even to a level that will finish
   expect Controller(job).plan() is Plan { level: 0, cost: 1, finish_at: some(1), .. }
 }
 
+// So is this.
+test "a job that a slower level would safely finish still goes to the fastest, even at risk" {
+  var job = job_of(480, deadline: 100)
+  job.levels[slow].rate.work = 8
+  job.levels[fast].changeover = 50
+  expect Controller(job).plan() is Plan { level: 1, cost: 2940, outlook: :at_risk, .. }
+
+  job.levels.truncate(1)
+  expect Controller(job).plan() is Plan { cost: 60, outlook: :on_track, .. }
+}
+
 test "of two equally fast levels that would safely finish, the cheaper is used" {
   levels = [
     Level { name: "dear", rate: Rate { work: 10 }, cost: 30, changeover: 20 },
@@ -76,7 +87,7 @@ test "a changeover is paid for once, and isn't held against the level's rate" {
   expect controller.spent == 450
 }
 
-test "work that's reported before a level has had a tick isn't credited to it" {
+test "work that's reported during a level's changeover isn't credited to it" {
   var controller = Controller(job_of(400, deadline: 50))
   controller.report(each(0, 3, 5), done: 20)
   controller.report(15, done: 120)
@@ -87,6 +98,24 @@ test "several reports in one tick all count toward the rate" {
   var controller = Controller(job_of(160, deadline: 100))
   for done in 1..=80 { controller.report(done / 2, done) }
   expect controller.rates()[slow].expected == 2.0
+}
+
+// This is an open question in NOTES.md.
+test "work that's reported in the tick that a level starts is credited to it" {
+  var controller = Controller(job_of(1000, deadline: 1000))
+  controller.report(0, done: 500)
+  controller.report(10, done: 520)
+  expect controller.rates()[slow].expected == 27.0
+}
+
+// This is an open question in NOTES.md.
+test "a unit that's partly done counts for nothing" {
+  levels = [Level { name: "third", rate: Rate { work: 1, ticks: 3 }, cost: 1 }]
+  var controller = Controller(Job { levels, total: 100, deadline: 300, window: 30 })
+  controller.report(2, done: 0)
+  expect controller.plan().outlook == :missed
+  controller.report(3, done: 1)
+  expect controller.plan().outlook == :at_risk
 }
 
 test "a hopeless job is reported before it starts" {

@@ -1,6 +1,6 @@
 // The arithmetic has to hold for every number that the public types allow.
 
-import effort { Controller, Job, Level, Rate }
+import effort { Controller, Job, Level, Rate, Ticks }
 import random
 
 // A number from 1 to 10^digits. Every magnitude is likely, and so is the limit itself.
@@ -49,6 +49,13 @@ test "the largest job is planned to the tick" {
   :run(plan) = Controller(Job { levels, total, deadline, window: 1 }).advice else panic("finished")
   expect plan.periods.map(period => period.length()) == [deadline / 2 + 1, deadline / 2 - 3]
   expect plan.cost == i128(dearest) * (deadline / 2 + 1) + deadline / 2 - 3
+}
+
+test "a late job that would outlast the clock has a check that can't be reported" {
+  levels = [Level { name: "only", rate: Rate { work: 1 }, cost: 1 }]
+  job = Job { levels, total: 100, start: 10.pow(13) - 5, deadline: 10.pow(13), window: 10 }
+  :run(plan) = Controller(job).advice else panic("finished")
+  expect plan.outlook == :missed and Ticks.of(plan.check_at) is none
 }
 
 test "whatever the units, rounding delays a finish by at most a tick and a ten-millionth" {

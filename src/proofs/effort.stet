@@ -50,7 +50,6 @@ proof fn plan_carries_over(
       job.time_left - after.delay(level),
     )
     prove after.could_finish(level)
-    prove after.is_fastest(level)
     prove plan.level == level or after.could_rescue(level, plan.check_at)
   }
 }

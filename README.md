@@ -51,6 +51,9 @@ rate is the slowest of them, less `margin_percent` (20 by default). For a job th
 tick 0 with nothing done, set `start`, `done` and `running`, since any work that you report counts
 toward a rate.
 
+Guess each rate with care. A level that has never been measured can be the one that a job escalates
+to, so a bad guess can make a job late that would have been on time where it was.
+
 Choose a small unit of work. One that's partly done counts for nothing, so if a tick doesn't do a
 whole number of units, a job can seem behind, and escalate, when it isn't.
 

@@ -31,7 +31,6 @@ test "a stalled job escalates while the fastest level can still finish" {
   expect controller.rates()[slow].expected == 0.0
 }
 
-// This is the first open question in NOTES.md.
 test "a job that's nearly done still escalates, even to a level that will finish later" {
   var job = job_of(2, deadline: 100)
   job.levels[fast].changeover = 99
@@ -41,7 +40,6 @@ test "a job that's nearly done still escalates, even to a level that will finish
   expect Controller(job).plan() is Plan { level: 0, cost: 1, finish_at: some(1), .. }
 }
 
-// So is this.
 test "a job that a slower level would safely finish still goes to the fastest, even at risk" {
   var job = job_of(480, deadline: 100)
   job.levels[slow].rate.work = 8
@@ -50,6 +48,18 @@ test "a job that a slower level would safely finish still goes to the fastest, e
 
   job.levels.truncate(1)
   expect Controller(job).plan() is Plan { cost: 60, outlook: :on_track, .. }
+}
+
+test "a level that's only a guess may be the fastest, and a bad guess makes the job late" {
+  var controller = Controller(job_of(196, deadline: 100))
+  real_rates = [2, 0]
+  while controller.advice is :run(plan) {
+    ticks_worked = max(plan.check_at - plan.working_from, 0)
+    controller.report(plan.check_at, controller.done + real_rates[plan.level] * ticks_worked)
+  }
+
+  // The slow level alone would have finished at 98.
+  expect controller.now > 100
 }
 
 test "of two equally fast levels that would safely finish, the cheaper is used" {
@@ -108,7 +118,6 @@ test "work that's reported in the tick that a level starts is credited to it" {
   expect controller.rates()[slow].expected == 27.0
 }
 
-// This is an open question in NOTES.md.
 test "a unit that's partly done counts for nothing" {
   levels = [Level { name: "third", rate: Rate { work: 1, ticks: 3 }, cost: 1 }]
   var controller = Controller(Job { levels, total: 100, deadline: 300, window: 30 })

@@ -10,6 +10,15 @@ fn job_of(total: Work, deadline: Ticks) -> Job {
   Job { levels, total, deadline, window: 10 }
 }
 
+// Takes each level as its work a tick, its cost and its changeover.
+fn job_with(listed: [(Work, Cost, Ticks)], total: Work) -> Job {
+  levels = listed.map(((work, cost, changeover)) => {
+    Level { name: "{work} a tick", rate: Rate { work }, cost, changeover }
+  })
+
+  Job { levels, total, deadline: 100, window: 5 }
+}
+
 fn Controller.plan(self) -> Plan {
   :run(plan) = @advice else panic("the job has finished")
   plan
@@ -40,14 +49,19 @@ test "a job that's nearly done still escalates, even to a level that will finish
   expect Controller(job).plan() is Plan { level: 0, cost: 1, finish_at: some(1), .. }
 }
 
-test "a job that a slower level would safely finish still goes to the fastest, even at risk" {
-  var job = job_of(480, deadline: 100)
-  job.levels[slow].rate.work = 8
-  job.levels[fast].changeover = 50
-  expect Controller(job).plan() is Plan { level: 1, cost: 2940, outlook: :at_risk, .. }
+test "a job that a steady level would safely finish isn't sent to a faster one that might not" {
+  job = Job { ..job_with([(8, 1, 0), (10, 30, 50)], total: 480), deadline: each(98, 100, 109) }
+  plan = Controller(job).plan()
+  expect plan is Plan { level: 0, outlook: :on_track, cost: 60, check_at: 5, .. }
+  expect plan.periods == [Period { level: 0, changeover: 0, ticks: 60 }] and plan.finish_at == 60
+}
 
-  job.levels.truncate(1)
-  expect Controller(job).plan() is Plan { cost: 60, outlook: :on_track, .. }
+test "the faster level is used if both would safely finish, or neither would" {
+  (deadline, margin_percent, outlook) =
+    each((110, 20, Outlook.on_track), (100, 50, Outlook.at_risk))
+  job = Job { ..job_with([(8, 1, 0), (10, 30, 50)], total: 480), deadline, margin_percent }
+  plan = Controller(job).plan()
+  expect plan is Plan { level: 1, cost: 2940, finish_at: some(98), .. } and plan.outlook == outlook
 }
 
 test "a level that's only a guess may be the fastest, and a bad guess makes the job late" {

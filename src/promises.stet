@@ -10,6 +10,7 @@ spec fn Controller.keeps_promises(self) -> Bool {
     and @fits(plan)
     and @reports_a_miss(plan)
     and @escalates_in_time(plan)
+    and @keeps_a_safe_finish(plan)
 }
 
 spec fn Controller.is_running(self, plan: Plan) -> Bool {
@@ -37,6 +38,17 @@ spec fn Controller.escalates_in_time(self, plan: Plan) -> Bool {
   }
 }
 
+// A job is on track exactly when some level could finish at its pessimistic rate. Then such a level
+// is in use, or could take over at the check with no more work done.
+spec fn Controller.keeps_a_safe_finish(self, plan: Plan) -> Bool {
+  is_safe = any level in 0..@levels.size { @could_safely_finish(level) }
+  if not is_safe { return plan.outlook != :on_track }
+
+  plan.outlook == :on_track and any level in 0..@levels.size {
+    @could_safely_finish(level) and (plan.level == level or @could_rescue(level, plan.check_at))
+  }
+}
+
 spec fn Controller.is_fastest(self, level: Int) -> Bool {
   require 0 <= level < @levels.size
 
@@ -49,6 +61,12 @@ spec fn Controller.could_finish(self, level: Int) -> Bool {
   require 0 <= level < @levels.size
 
   @grains_left() <= @pace(level) * (@deadline - @now - @delay(level))
+}
+
+spec fn Controller.could_safely_finish(self, level: Int) -> Bool {
+  require 0 <= level < @levels.size
+
+  @grains_left() <= @pessimistic_pace(level) * (@deadline - @now - @delay(level))
 }
 
 spec fn Controller.could_rescue(self, level: Int, from: Int) -> Bool {

@@ -34,6 +34,15 @@ fn with_twin(job: Job, edit rng: random.Rng) -> Job {
   Job { ..job, levels: job.levels + [twin] }
 }
 
+// These often leave a faster level unable to finish safely, when a slower one can.
+fn with_long_changeovers(take job: Job, edit rng: random.Rng) -> Job {
+  for edit level in job.levels {
+    if rng.chance(0.5) { level.changeover = rng.below(job.deadline) }
+  }
+
+  job
+}
+
 fn plan_of(controller: Controller) -> Plan {
   :run(plan) = controller.advice else panic("the job has finished")
   plan
@@ -73,6 +82,18 @@ test "offering another equally fast level never makes a safe job dearer, or at r
     job = safe_job(edit rng)
     plan = plan_of(Controller(with_twin(job, edit rng)))
     expect plan.outlook == :on_track and plan.cost <= plan_of(Controller(job)).cost
+  }
+}
+
+test "a job is on track exactly when one of its levels would be by itself" {
+  for seed in 0..5000 {
+    var rng = random.new(seed)
+    job = with_long_changeovers(random_job(edit rng), edit rng)
+    is_safe = job.levels.any(level => {
+      job.total <= pessimistic_rate(level) * (job.deadline - level.changeover)
+    })
+
+    expect (plan_of(Controller(job)).outlook == :on_track) == is_safe
   }
 }
 

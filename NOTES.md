@@ -11,6 +11,7 @@
 5. I don't pay for speed that I don't need: the plan is the cheapest safe mix, of up to two of the levels that aren't ruled out, that does all the work.
 6. A report that's refused changes nothing.
 7. The level that I'm advised to use is the one that's charged and measured.
+8. If any level could finish at its pessimistic rate, I'm either on such a level, or one could still take over at my next check with no more work done.
 
 ## Other rules
 - Finishing exactly at the deadline is on time.

@@ -51,8 +51,17 @@ rate is the slowest of them, less `margin_percent` (20 by default). For a job th
 tick 0 with nothing done, set `start`, `done` and `running`, since any work that you report counts
 toward a rate.
 
-Guess each rate with care. A level that has never been measured can be the one that a job escalates
-to, so a bad guess can make a job late that would have been on time where it was.
+"The fastest" is the level that a job escalates to. It has the highest expected rate of those that
+would finish in time at their pessimistic rates, or if none would, of those that are expected to.
+Every other level, even one with a higher expected rate, may be used for as long as the fastest could
+still take over.
+
+The fastest is chosen afresh at each call, and a plan is judged against that choice alone. So a
+faster level that comes back within reach is the fastest again, and may be escalated to. Such a job
+can cost far more than its first plan, even though it goes as listed.
+
+Guess each rate with care. A level that has never been measured can be the fastest, so a bad guess
+can make a job late that would have been on time where it was.
 
 Choose a small unit of work. One that's partly done counts for nothing, so if a tick doesn't do a
 whole number of units, a job can seem behind, and escalate, when it isn't.
@@ -71,7 +80,7 @@ whole number of units, a job can seem behind, and escalate, when it isn't.
 | `level` | The level to use now, as a position in `levels`. |
 | `working_from` | When its changeover ends. |
 | `check_at` | Report by this tick. Reporting sooner finds a wrong rate while it's cheap to make up for. |
-| `outlook` | `:on_track`; `:at_risk` if the fastest level would be late at its pessimistic rate; or `:missed` if no level is expected to finish in time. |
+| `outlook` | `:on_track` if some level would finish in time at its pessimistic rate; `:missed` if no level is expected to finish in time; otherwise `:at_risk`. |
 | `periods`, `cost` | Up to two periods, each a `level`, a `changeover` and some `ticks` of work, and what they cost. In a late plan they stop at the deadline. |
 | `finish_at` | When the job should finish, or none if every level has stalled. |
 | `discarded` | The levels that were passed over because others, alone or mixed, are better value. |
@@ -82,9 +91,10 @@ These hold for the advice that you get from starting a job, reporting or resetti
 
 - Unless the fastest level is in use or the deadline is reported missed, you could make no progress
   at all until `check_at`, and the fastest could still take over and finish at its pessimistic rate.
-  "Fastest" means the highest expected rate of the levels that could still finish in time.
-- The outlook is `:missed` exactly when no level is expected to finish in time. Otherwise it's
-  `:at_risk` exactly when the fastest would be late at its pessimistic rate.
+- If any level could finish at its pessimistic rate, you're either on such a level, or one could
+  still take over at `check_at` with no more work done.
+- The outlook is `:on_track` exactly when some level would finish at its pessimistic rate, and
+  `:missed` exactly when no level is expected to finish in time.
 - A plan's periods and changeovers are whole ticks that fit the time left, and `cost` is their cost.
 - A plan that isn't `:missed` starts at `level`, does just the remaining work by `finish_at`, and
   would need no escalation at the expected rates. No other such mix of one or two periods is
@@ -131,9 +141,10 @@ terms.
 These are only tested: other ties between levels that are equally fast or would be equally late, the
 order of `discarded`, how little rounding delays a finish, the numbers that `rates()` shows, and
 which error a refusal gives. So is how a whole job turns out: that one which goes as listed, at
-whole units a tick, costs no more than its first plan, unless that plan was late, and that slumps in
-slower levels don't make a job late while the same level stays fastest and keeps its pessimistic
-rate. tests/model.tests also compares the controller with a plain model.
+whole units a tick, costs no more than its first plan, unless that plan was late or a faster level
+comes back within reach, and that slumps in slower levels don't make a job late while the same level
+stays fastest and keeps its pessimistic rate. tests/model.tests also compares the controller with a
+plain model.
 
 The limits on the numbers that you pass, and the level given to `reset_rate`, are checked at run
 time.

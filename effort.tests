@@ -64,6 +64,43 @@ test "the faster level is used if both would safely finish, or neither would" {
   expect plan is Plan { level: 1, cost: 2940, finish_at: some(98), .. } and plan.outlook == outlook
 }
 
+test "a slower level may be used for as long as the steady one could take over" {
+  plan = Controller(job_with([(2, 1, 0), (8, 10, 0), (10, 30, 50)], total: 480)).plan()
+  expect plan is Plan { outlook: :on_track, cost: 522, finish_at: some(99), check_at: 5, .. }
+  expect plan.periods == [
+    Period { level: 1, changeover: 0, ticks: 47 },
+    Period { level: 0, changeover: 0, ticks: 52 },
+  ]
+}
+
+test "an erratic level with a higher expected rate is used and checked as a slower one is" {
+  job = job_with([(8, 30, 0), (12, 1, 0)], total: 600)
+  var controller = Controller(Job { ..job, deadline: 120, window: 10, running: 1 })
+  controller.report(10, done: 60)
+  expect controller.rates()[1] == LearnedRate { expected: 9.0, pessimistic: 4.8 }
+  expect controller.plan() == Plan {
+    level: 1,
+    working_from: 10,
+    check_at: 35,
+    outlook: :on_track,
+    periods: [Period { level: 1, changeover: 0, ticks: 60 }],
+    cost: 60,
+    finish_at: 70,
+    discarded: [],
+  }
+}
+
+test "a faster level that comes back within reach is the fastest again" {
+  var controller = Controller(job_with([(9, 1, 0), (10, 30, 50)], total: 410))
+  expect controller.plan() is Plan { outlook: :on_track, cost: 46, .. }
+  expect controller.plan().periods == [Period { level: 0, changeover: 0, ticks: 46 }]
+  controller.report(5, done: 45)
+  expect controller.plan() is Plan { level: 0, check_at: 10, .. }
+  controller.report(10, done: 90)
+  expect controller.plan() is Plan { level: 1, working_from: 60, outlook: :on_track, .. }
+  expect controller.plan() is Plan { cost: 2460, finish_at: some(92), .. }
+}
+
 test "a level that's only a guess may be the fastest, and a bad guess makes the job late" {
   var controller = Controller(job_of(196, deadline: 100))
   real_rates = [2, 0]

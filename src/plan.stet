@@ -10,8 +10,8 @@ import ./situation { Situation, Speed }
 import ./units { PositiveTicks, Ticks }
 
 pub type Outlook =
-  | on_track  // The fastest level could finish in time even at its pessimistic rate.
-  | at_risk   // It's expected to finish in time, but wouldn't at its pessimistic rate.
+  | on_track  // Some level could finish in time even at its pessimistic rate.
+  | at_risk   // Some level is expected to finish in time, but none would at its pessimistic rate.
   | missed    // No level is expected to finish in time, or the deadline has passed.
 
 pub data Plan {

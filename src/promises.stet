@@ -52,8 +52,14 @@ spec fn Controller.keeps_a_safe_finish(self, plan: Plan) -> Bool {
 spec fn Controller.is_fastest(self, level: Int) -> Bool {
   require 0 <= level < @levels.size
 
+  if @could_safely_finish(level) {
+    return every other in 0..@levels.size {
+      if @could_safely_finish(other) { @pace(other) <= @pace(level) }
+    }
+  }
+
   @could_finish(level) and every other in 0..@levels.size {
-    if @could_finish(other) { @pace(other) <= @pace(level) }
+    not @could_safely_finish(other) and if @could_finish(other) { @pace(other) <= @pace(level) }
   }
 }
 

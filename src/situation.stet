@@ -57,8 +57,8 @@ pub fn Situation.is_safe_at(self, pace: Pace, speed: Speed) -> Bool {
   speed.pace == pace and @safely_finishes(speed)
 }
 
-// The fastest of the levels that are expected to meet the deadline, if there are any. One whose
-// changeover is too long for that would be no help, however fast it is.
+// The fastest of the levels that would safely finish, or if none would, of those that are expected
+// to. Every other level counts as slower, even if its pace is higher.
 pub fn Situation.fastest(self) -> Size? {
   claim @is_fastest_of_first(@speeds.size, result)
 
@@ -82,12 +82,18 @@ pub spec fn Situation.is_fastest_of_first(self, count: Int, found: Size?) -> Boo
 }
 
 spec fn Situation.is_as_fast(self, a: Speed, b: Speed) -> Bool {
-  a.pace >= b.pace and if @is_safe_at(a.pace, b) { @safely_finishes(a) }
+  if @safely_finishes(b) {
+    @safely_finishes(a) and a.pace >= b.pace
+  } else {
+    @safely_finishes(a) or a.pace >= b.pace
+  }
 }
 
-// Of two levels with the same pace, the better is the one that can be left until later.
 fn Situation.is_faster(self, a: Speed, b: Speed) -> Bool {
+  if @safely_finishes(a) != @safely_finishes(b) { return @safely_finishes(a) }
   if a.pace != b.pace { return a.pace > b.pace }
+
+  // Of two levels with the same pace, the better is the one that can be left until later.
   a_time = never_last(@pessimistic_time_alone(a))
   b_time = never_last(@pessimistic_time_alone(b))
   (a_time, a.cost) < (b_time, b.cost)

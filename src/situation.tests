@@ -19,6 +19,13 @@ test "the fastest level is the fastest of those that can be reached in time" {
   expect situation_of(speeds, 100, time_left: 19).fastest() is none
 }
 
+test "the fastest level is one that would safely finish, wherever it's listed" {
+  position = each(0..=2)
+  var speeds: List<Speed> = [speed_of(9, cost: 1, pessimistic: 1), speed_of(4, cost: 1)]
+  speeds.insert(position, speed_of(5, cost: 9, pessimistic: 2))
+  expect situation_of(speeds, 100, time_left: 50).fastest() == position
+}
+
 test "of equally fast levels, the fastest is the one that's safe for longer, and then the cheaper" {
   erratic = speed_of(5, cost: 1, pessimistic: 1)
   speeds = [erratic, speed_of(5, cost: 9), speed_of(5, cost: 8)]

@@ -82,20 +82,25 @@ fn Model.is_in_time(self, rate: i128, from: Int) -> Bool {
   rate * (@job.deadline - from) >= (@total - @done) * parts
 }
 
-// The fastest of the levels that should finish in time. There's more than one only if they tie.
-fn Model.fastest_levels(self) -> List<Size> {
-  timely = List
+fn Model.is_safe(self, level: Size) -> Bool { @is_in_time(@pessimistic(level), @ready_at(level)) }
+
+fn Model.timely_levels(self) -> List<Size> {
+  List
     .filled_by(@job.levels.size, level => Size(level))
     .filter(level => @is_in_time(@expected(level), @ready_at(level)))
+}
 
-  timely.filter(level => timely.all(other => @expected(other) <= @expected(level)))
+// There's more than one only if they tie.
+fn Model.fastest_levels(self) -> List<Size> {
+  safe = @timely_levels().filter(level => @is_safe(level))
+  choices = if safe.is_empty() { @timely_levels() } else { safe }
+  choices.filter(level => choices.all(other => @expected(other) <= @expected(level)))
 }
 
 fn Model.outlook(self) -> Outlook {
-  fastest = @fastest_levels()
-  if fastest.is_empty() { return :missed }
-  is_safe = fastest.any(level => @is_in_time(@pessimistic(level), @ready_at(level)))
-  if is_safe { :on_track } else { :at_risk }
+  timely = @timely_levels()
+  if timely.is_empty() { return :missed }
+  if timely.any(level => @is_safe(level)) { :on_track } else { :at_risk }
 }
 
 fn Model.check_plan(self, plan: Plan) {

@@ -55,23 +55,49 @@ fn follow(edit controller: Controller, plan: Plan, rate: Int, edit rng: random.R
   controller.report(now, controller.done + rate * max(now - plan.working_from, 0))
 }
 
-test "a job that goes as listed costs no more than its first plan, and is late only if predicted" {
+// The highest listed rate of the levels that would finish at their pessimistic rates, or 0 if none
+// would. `followed` is the plan that led up to the latest report.
+fn top_safe_rate(controller: Controller, followed: Plan?) -> Int {
+  var top = 0
+  for level, rate in controller.rates() {
+    ready_at = match followed {
+      some(plan) if plan.level == level => max(plan.working_from, controller.now)
+      else => controller.now + controller.levels[level].changeover
+    }
+
+    most = rate.pessimistic * F64(controller.deadline - ready_at)
+    if most >= F64(controller.total - controller.done) {
+      top = max(top, controller.levels[level].rate.work)
+    }
+  }
+
+  top
+}
+
+test "a job that goes as listed is late only if predicted, and dearer only if the fastest changes" {
   twins = each(0..=2)
+  has_long_changeovers = each(false, true)
   for seed in 0..1500 {
     var rng = random.new(seed)
     var job = random_job(edit rng)
     for _ in 0..twins { job = with_twin(job, edit rng) }
-    var controller = Controller(job)
+    if has_long_changeovers { job = with_long_changeovers(job, edit rng) }
+    var controller = Controller(job), came_within_reach = false
     first = plan_of(controller)
-    while controller.advice is :run(plan) {
+    first_top = top_safe_rate(controller, none)
+    while copy controller.advice is :run(plan) {
       expect (plan.outlook == :missed) == (first.outlook == :missed)
       follow(edit controller, plan, job.levels[plan.level].rate.work, edit rng)
+      if controller.done < job.total and first.outlook == :on_track {
+        if top_safe_rate(controller, plan) > first_top { came_within_reach = true }
+      }
     }
 
     if first.outlook == :missed {
       expect controller.now > job.deadline and first.finish_at == controller.now
     } else {
-      expect controller.now <= job.deadline and controller.spent <= first.cost
+      expect controller.now <= job.deadline
+      expect controller.spent <= first.cost or came_within_reach
     }
   }
 }
@@ -105,9 +131,10 @@ test "if the fastest level keeps its pessimistic rate, no slump in the others ma
     fastest = job.levels.size - 1
     pessimistic = pessimistic_rate(job.levels[fastest])
 
-    // If another level's estimate overtakes this one's, the promise passes to that level.
+    // The promise passes to another level if its estimate overtakes this one's, or if it would
+    // safely finish when this one wouldn't.
     var controller = Controller(job), was_overtaken = false
-    while controller.advice is :run(plan) {
+    while copy controller.advice is :run(plan) {
       rates = controller.rates().map(rate => rate.expected)
       if rates[..fastest].any(rate => rate >= rates[fastest]) { was_overtaken = true }
       slump = if rng.chance(0.3) { 0 } else { rng.below(job.levels[plan.level].rate.work + 1) }
@@ -117,6 +144,11 @@ test "if the fastest level keeps its pessimistic rate, no slump in the others ma
         if plan.level == fastest { pessimistic } else { slump },
         edit rng,
       )
+
+      if plan.level == fastest and controller.done < job.total {
+        top = top_safe_rate(controller, plan)
+        if 0 < top < job.levels[fastest].rate.work { was_overtaken = true }
+      }
     }
 
     if not was_overtaken {

@@ -19,6 +19,10 @@ fn job_with(listed: [(Work, Cost, Ticks)], total: Work) -> Job {
   Job { levels, total, deadline: 100, window: 5 }
 }
 
+fn job_running_fast(total: Work) -> Job {
+  Job { ..job_with([(2, 1, 0), (10, 30, 20)], total), running: fast }
+}
+
 fn Controller.plan(self) -> Plan {
   :run(plan) = @advice else panic("the job has finished")
   plan
@@ -247,6 +251,29 @@ test "a level that's reset after stalling in use needs no second changeover" {
   var controller = Controller(Job { ..job_of(400, deadline: 100), running: fast })
   controller.reset_rate(fast, now: 60, done: 0)
   expect controller.plan() is Plan { level: 1, working_from: 60, outlook: :at_risk, .. }
+}
+
+test "a reset in the same tick as a report needs no second changeover either" {
+  var controller = Controller(job_running_fast(700))
+  controller.report(20, done: 0)
+  expect controller.plan() is Plan { level: 0, outlook: :missed, .. }
+
+  controller.reset_rate(fast, now: 20, done: 0)
+  expect controller.plan() is Plan { level: 1, working_from: 20, outlook: :at_risk, .. }
+  expect controller.plan() is Plan { cost: 2100, finish_at: some(90), check_at: 25, .. }
+  expect controller.spent == 600
+}
+
+test "work that a second call in a tick adds isn't credited to the level that was just advised" {
+  var controller = Controller(job_running_fast(540))
+  for (now, done) in [(50, 500), (50, 510), (55, 520)] {
+    controller.report(now, done)
+    expect controller.plan().level == slow
+  }
+
+  expect controller.rates()[slow].expected == 2.0
+  expect controller.plan().periods == [Period { level: slow, changeover: 0, ticks: 10 }]
+  expect controller.plan().finish_at == 65 and controller.spent == 1505
 }
 
 test "a finished job costs nothing more, until its total is raised" {

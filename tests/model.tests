@@ -21,8 +21,10 @@ data Model {
   done: Int,
   total: Int,
   spent: Int = 0,
+  // The level that the last whole tick was spent at.
   level: Size?,
   working_from: Int,
+  advised: Size? = none,
 }
 
 fn listed_history(level: Level) -> History {
@@ -42,6 +44,11 @@ fn Model.new(job: Job) -> Model {
 }
 
 fn Model.report(edit self, now: Int, done: Int, total: Int) {
+  if now > @now {
+    if @advised is some(level) { @working_from = @ready_at(level) }
+    @level = @advised
+  }
+
   if @level is some(level) {
     var worked = 0
     for tick in @now..now {
@@ -142,10 +149,9 @@ fn Model.check_and_follow(edit self, controller: Controller) {
   if controller.advice is :run(plan) {
     expect plan.check_at > @now
     @check_plan(plan)
-    @level = plan.level
-    @working_from = plan.working_from
+    @advised = plan.level
   } else {
-    @level = none
+    @advised = none
   }
 }
 
@@ -171,6 +177,7 @@ fn random_job(edit rng: random.Rng) -> Job {
 }
 
 test "through reports, stalls, new totals and resets, the controller agrees with the model" {
+  has_busy_ticks = each(false, true)
   var outlooks = Set<Outlook>()
   for seed in 0..1000 {
     var rng = random.new(seed)
@@ -179,7 +186,8 @@ test "through reports, stalls, new totals and resets, the controller agrees with
     for _ in 0..30 {
       model.check_and_follow(controller)
       if controller.advice is :run(plan) { outlooks.add(plan.outlook) }
-      ticks = rng.below(if rng.chance(0.8) { 10 } else { 100 })
+      var ticks = rng.below(if rng.chance(0.8) { 10 } else { 100 })
+      if has_busy_ticks and rng.chance(0.6) { ticks = 0 }
       done = model.done + if rng.chance(0.3) { 0 } else { rng.below(10 * ticks + 3) }
       if rng.chance(0.1) {
         level = rng.below(job.levels.size)

@@ -60,6 +60,9 @@ The fastest is chosen afresh at each call, and a plan is judged against that cho
 faster level that comes back within reach is the fastest again, and may be escalated to. Such a job
 can cost far more than its first plan, even though it goes as listed.
 
+Make all of a tick's calls before acting on the advice. Advice that's replaced within its own tick
+counts as never followed, even a job's first advice, or `:finished`.
+
 Guess each rate with care. A level that has never been measured can be the fastest, so a bad guess
 can make a job late that would have been on time where it was.
 
@@ -114,9 +117,14 @@ These hold for the calls themselves.
 
 - A job starts with the levels, deadline, window and margin that you gave it. It's refused only for
   the reasons in the table of calls.
-- The level that's advised is the one that's charged for every tick until the next report, and the
-  only one that's measured. It's measured from `working_from`, which is when its changeover ends.
-- Its expected and pessimistic rates are worked out from its last four windows, as described above.
+- The level that's last advised in a tick is the one that's charged for every tick until the next
+  report, and the only one that the report measures. It's measured from `working_from`, which is
+  when its changeover ends.
+- Advice that's replaced within its own tick costs no changeover, and never decides which level is
+  measured. Each call plans from the level that was in use when its tick began, with what's left of
+  that changeover. In a job's first tick, that's `running`. Work that a later call in the tick adds
+  is measured as that level's, unless its changeover isn't over or the call finishes the job.
+- A level's expected and pessimistic rates come from its last four windows, as described above.
 - A report is refused only if it goes backward, and then it changes nothing.
 - `reset_rate` counts as a report, and resets only the level that you name.
 - No call overflows, panics or runs forever, if its numbers are within their types and `reset_rate`

@@ -84,6 +84,7 @@ pub type Controller {
   pub readonly deadline: Ticks,
   margin_percent: Percent,
   estimates: List<Estimate>,
+  // As it was when this tick began. The advice takes its place only once a tick has passed.
   running: Running?,
   // These are as of the latest report.
   pub readonly now: Ticks,
@@ -102,7 +103,10 @@ pub type Controller {
 pub fn Controller.new(job: Job) -> Controller fails JobError {
   claim succeeds == job.makes_sense()
   claim if succeeds { result.starts(job) and result.keeps_promises() }
-  claim if succeeds { result.advises_best(job.running_at_start()) }
+  claim if succeeds {
+    result.running == job.running_at_start() and result.advises_best()
+  }
+
   claim never panics except ["deep recursion"]
   claim terminates
 
@@ -135,7 +139,8 @@ fn Job.problem(self) -> JobError? {
 }
 
 // Reports all the work that's done so far, and the job's new total if that has changed. It assumes
-// that the last advice was followed from when it was given until now.
+// that the last advice was followed from when it was given until now. So advice that's replaced
+// within its own tick was never followed.
 pub fn Controller.report(edit self, now: Ticks, done: Work, total: Work? = none) fails ReportError {
   claim fails == (now < old @now or done < old @done)
   claim if fails { identical(self, old self) } else { @keeps_promises() }
@@ -143,9 +148,9 @@ pub fn Controller.report(edit self, now: Ticks, done: Work, total: Work? = none)
     @now == now and @done == done and @total == (total else old @total)
   }
 
-  claim if succeeds { @advises_best((old self).running_at(now)) }
+  claim if succeeds { @running == (old self).running_at(now) and @advises_best() }
   claim if succeeds and (old self).keeps_promises() { @accounts_for_advice(old self, reset: none) }
-  claim if (old self).stops_when_done() and old @advice == :finished { @spent == old @spent }
+  claim if old @advice == :finished { @spent == old @spent }
   claim never panics except ["deep recursion"]
   claim terminates
 
@@ -160,6 +165,7 @@ fn Controller.record(edit self, now: Ticks, done: Work, total: Work) fails Repor
   if done < @done { fail :progress_went_back }
 
   elapsed = now - @now
+  if elapsed > 0 { @running = @advised_level() }
   if edit @running is some(running) {
     @spent += i128(@levels[running.level].cost) * elapsed
 
@@ -175,6 +181,11 @@ fn Controller.record(edit self, now: Ticks, done: Work, total: Work) fails Repor
   @now = now
   @done = done
   @total = total
+}
+
+fn Controller.advised_level(self) -> Running? {
+  :run(plan) = @advice else return none
+  Running { level: plan.level, wait: @wait_for(plan.level) }
 }
 
 // What has been learned about each level, in the order that they were listed.
@@ -194,7 +205,7 @@ pub fn Controller.reset_rate(edit self, level: Size, now: Ticks, done: Work) fai
   claim fails == (now < old @now or done < old @done)
   claim if fails { identical(self, old self) } else { @keeps_promises() }
   claim if succeeds { @now == now and @done == done and @total == old @total }
-  claim if succeeds { @advises_best((old self).running_at(now)) }
+  claim if succeeds { @running == (old self).running_at(now) and @advises_best() }
   claim if succeeds and (old self).keeps_promises() { @accounts_for_advice(old self, reset: level) }
   claim if succeeds {
     @estimates[level].is_fresh(parts_per_tick(@levels[level].rate), old @estimates[level].window)
@@ -210,27 +221,23 @@ pub fn Controller.reset_rate(edit self, level: Size, now: Ticks, done: Work) fai
 
 fn Controller.replan(edit self) {
   claim @keeps_promises()
-  claim @advises_best(old @running)
-  claim identical(self, Controller { ..old self, running: @running, advice: @advice })
+  claim @advises_best()
+  claim identical(self, Controller { ..old self, advice: @advice })
 
   if @done >= @total {
-    @running = none
     @advice = :finished
     return
   }
 
   job = @situation()
   plan = planning.plan_for(job, @now)
-  spec before = self
-  spec chosen = plan
-  @running = Running { level: plan.level, wait: @wait_for(plan.level) }
+  proof plan_carries_over(self, job, plan, mix.best_strategy(job)?.fastest)
   @advice = :run(plan)
-  proof plan_carries_over(before, self, job, chosen, mix.best_strategy(job)?.fastest)
 }
 
 fn Controller.situation(self) -> Situation {
   require @done < @total
-  claim @is_described_by(result, @running)
+  claim @is_described_by(result)
 
   size = grain_size(@total - @done, @estimates)
   Situation {

@@ -160,17 +160,19 @@ test "work that's reported during a level's changeover isn't credited to it" {
 }
 
 test "several reports in one tick all count toward the rate" {
-  var controller = Controller(job_of(160, deadline: 100))
+  var controller = Controller(Job { ..job_of(160, deadline: 100), running: slow })
   for done in 1..=80 { controller.report(done / 2, done) }
   expect controller.rates()[slow].expected == 2.0
 }
 
-// This is an open question in NOTES.md.
-test "work that's reported in the tick that a level starts is credited to it" {
-  var controller = Controller(job_of(1000, deadline: 1000))
+test "work that's added in a job's first tick is credited only to the level given as running" {
+  var job = job_of(1000, deadline: 1000)
+  (is_running, expected) = each((true, 27.0), (false, 2.0))
+  if is_running { job.running = slow }
+  var controller = Controller(job)
   controller.report(0, done: 500)
   controller.report(10, done: 520)
-  expect controller.rates()[slow].expected == 27.0
+  expect controller.rates()[slow].expected == expected
 }
 
 test "a unit that's partly done counts for nothing" {
@@ -264,6 +266,50 @@ test "a reset in the same tick as a report needs no second changeover either" {
   expect controller.spent == 600
 }
 
+test "advice to slow down or to stop costs no changeover if it's replaced within its tick" {
+  total = each(540, 500)
+  var controller = Controller(job_running_fast(total))
+  controller.report(50, done: 500)
+  if total == 500 {
+    expect controller.advice == :finished
+  } else {
+    expect controller.plan().periods == [Period { level: slow, changeover: 0, ticks: 20 }]
+  }
+
+  controller.report(50, done: 500, total: 900)
+  expect controller.plan() is Plan { level: 1, working_from: 50, outlook: :on_track, .. }
+  expect controller.plan() is Plan { cost: 1200, finish_at: some(90), check_at: 55, .. }
+}
+
+test "a level that's left for one tick needs a whole new changeover" {
+  var controller = Controller(job_running_fast(each(540, 500)))
+  controller.report(50, done: 500)
+  controller.report(51, done: 502, total: 900)
+  expect controller.plan() is Plan { level: 1, working_from: 71, outlook: :missed, .. }
+  expect controller.plan().finish_at == 111
+}
+
+test "a changeover carries on if the advice to abandon it is replaced within its tick" {
+  var controller = Controller(Job { ..job_running_fast(700), running: none })
+  expect controller.plan() is Plan { level: 1, working_from: 20, .. }
+  controller.report(12, done: 0, total: 10)
+  expect controller.plan().periods == [Period { level: slow, changeover: 0, ticks: 5 }]
+
+  controller.report(12, done: 0, total: 700)
+  expect controller.plan().periods == [Period { level: fast, changeover: 8, ticks: 70 }]
+  expect controller.plan() is Plan { working_from: 20, outlook: :at_risk, cost: 2340, .. }
+  expect controller.plan().finish_at == 90 and controller.spent == 360
+}
+
+test "the level that was in use when the tick began is the one that wins a tie" {
+  var controller =
+    Controller(Job { ..job_with([(1, 1, 0), (10, 10, 0)], total: 35), running: slow })
+  controller.report(5, done: 5, total: 900)
+  expect controller.plan().level == fast
+  controller.report(5, done: 5, total: 35)
+  expect controller.plan() is Plan { level: 0, cost: 30, .. }
+}
+
 test "work that a second call in a tick adds isn't credited to the level that was just advised" {
   var controller = Controller(job_running_fast(540))
   for (now, done) in [(50, 500), (50, 510), (55, 520)] {
@@ -289,6 +335,14 @@ test "a finished job costs nothing more, until its total is raised" {
 test "a late last report doesn't spoil the rate" {
   var controller = Controller(job_of(20, deadline: 100))
   controller.report(90, done: 20)
+  expect controller.rates()[slow].expected == 2.0
+}
+
+// This is the open question in NOTES.md.
+test "nothing is learned from a last report, even if the job is reopened in the same tick" {
+  var controller = Controller(job_of(20, deadline: 1000))
+  controller.report(90, done: 20)
+  controller.report(90, done: 20, total: 40)
   expect controller.rates()[slow].expected == 2.0
 }
 

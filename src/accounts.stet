@@ -10,6 +10,8 @@ spec fn Controller.is_consistent(self) -> Bool {
     if running.wait > level.changeover { return false }
   }
 
+  if @advice is :run(plan) and plan.level >= @levels.size { return false }
+
   0 <= @spent <= units.max_cost * @now
     and every estimate in @estimates { estimate.has_seen_at_most(@done, @now) }
 }
@@ -31,10 +33,12 @@ spec fn Controller.starts(self, job: Job) -> Bool {
 
 spec fn Job.running_at_start(self) -> Running? { Running { level: try @running, wait: 0 } }
 
-// The level in use stays so until the next report, while its changeover runs down.
-spec fn Controller.running_at(self, later: Int) -> Running? {
-  running = try @running
-  Running { level: running.level, wait: try Ticks.of(max(@now + running.wait - later, 0)) }
+// The level in use doesn't change within a tick. After that it's the one that was last advised.
+spec fn Controller.running_at(self, tick: Int) -> Running? {
+  if tick == @now { return @running }
+
+  :run(plan) = @advice else return none
+  Running { level: plan.level, wait: try Ticks.of(max(@now + @delay(plan.level) - tick, 0)) }
 }
 
 spec fn Controller.has_terms_of(self, before: Controller) -> Bool {
@@ -55,11 +59,18 @@ spec fn Controller.charges_for_advice(self, before: Controller) -> Bool {
 }
 
 // A level is measured from the end of its changeover, and not by the report that finishes the job.
+// Work that's added within a tick belongs to the level in use when it began, whatever was advised.
 spec fn Controller.has_measured(self, before: Controller, level: Int, estimate: Estimate) -> Bool {
   earlier = before.estimates.get(level) else return false
-  :run(plan) = before.advice else return estimate == earlier
-  was_changing_over = before.now < plan.working_from and @now <= plan.working_from
-  if level != plan.level or was_changing_over or @done >= @total { return estimate == earlier }
+  if @done >= @total { return estimate == earlier }
 
-  estimate.has_observed(earlier, @done - before.done, @now - plan.working_from)
+  work = @done - before.done
+  if @now == before.now {
+    was_working = before.running is some(running) and running.level == level and running.wait == 0
+    return if was_working { estimate.has_observed(earlier, work, 0) } else { estimate == earlier }
+  }
+
+  :run(plan) = before.advice else return estimate == earlier
+  if level != plan.level or @now <= plan.working_from { return estimate == earlier }
+  estimate.has_observed(earlier, work, @now - plan.working_from)
 }

@@ -6,21 +6,18 @@ part of effort
 spec fn Controller.keeps_promises(self) -> Bool {
   :run(plan) = @advice else return @stops_when_done()
   @stops_when_done()
-    and @is_running(plan)
+    and @waits_only_for_changeover(plan)
     and @fits(plan)
     and @reports_a_miss(plan)
     and @escalates_in_time(plan)
     and @keeps_a_safe_finish(plan)
 }
 
-spec fn Controller.is_running(self, plan: Plan) -> Bool {
-  running = @running else return false
-  running.level == plan.level and plan.working_from == @now + running.wait
+spec fn Controller.waits_only_for_changeover(self, plan: Plan) -> Bool {
+  plan.level < @levels.size and plan.working_from == @now + @delay(plan.level)
 }
 
-spec fn Controller.stops_when_done(self) -> Bool {
-  (@advice == :finished) == (@done >= @total) and (@running is none) == (@done >= @total)
-}
+spec fn Controller.stops_when_done(self) -> Bool { (@advice == :finished) == (@done >= @total) }
 
 spec fn Controller.fits(self, plan: Plan) -> Bool {
   plan.level < @levels.size and plan.check_at > @now and plan.length() <= max(@deadline - @now, 0)
@@ -81,16 +78,11 @@ spec fn Controller.could_rescue(self, level: Int, from: Int) -> Bool {
   @grains_left() <= @pessimistic_pace(level) * (@deadline - from - @levels[level].changeover)
 }
 
+// Only what's left of its changeover, for the level that was in use when this tick began.
 spec fn Controller.delay(self, level: Int) -> Int {
   require 0 <= level < @levels.size
 
-  @delay_from(@running, level)
-}
-
-spec fn Controller.delay_from(self, in_use: Running?, level: Int) -> Int {
-  require 0 <= level < @levels.size
-
-  match in_use {
+  match @running {
     some(running) if running.level == level => running.wait
     else => @levels[level].changeover
   }
@@ -114,12 +106,11 @@ spec fn Controller.in_grains(self, parts: Int) -> Int {
   parts / grain_size(max(@total - @done, 0), @estimates)
 }
 
-// The advice is the plan that plan_rules.stet asks for. It's judged from the level that was in use
-// when it was made, since staying there was one of the choices.
-spec fn Controller.advises_best(self, in_use: Running?) -> Bool {
+// The advice is the plan that plan_rules.stet asks for.
+spec fn Controller.advises_best(self) -> Bool {
   :run(plan) = @advice else return @done >= @total
   any job: Situation {
-    @is_described_by(job, in_use) and any fastest: Size? {
+    @is_described_by(job) and any fastest: Size? {
       job.is_fastest_of_first(job.speeds.size, fastest)
         and planning.is_right(plan, job, @now, fastest)
     }
@@ -127,15 +118,15 @@ spec fn Controller.advises_best(self, in_use: Running?) -> Bool {
 }
 
 // This has to name every field of a Situation and a Speed, or the planner could be told anything.
-spec fn Controller.is_described_by(self, job: Situation, in_use: Running?) -> Bool {
+spec fn Controller.is_described_by(self, job: Situation) -> Bool {
   job.remaining == @grains_left()
     and job.time_left == max(@deadline - @now, 0)
-    and job.current == in_use?.level
+    and job.current == @running?.level
     and job.speeds.size == @levels.size
     and every level, speed in job.speeds {
       speed.cost == @levels[level].cost
         and speed.changeover == @levels[level].changeover
-        and speed.wait == @delay_from(in_use, level)
+        and speed.wait == @delay(level)
         and speed.listed_pace == parts_per_tick(@levels[level].rate)
         and speed.pace == @pace(level)
         and speed.pessimistic_pace == @pessimistic_pace(level)

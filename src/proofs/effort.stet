@@ -1,55 +1,41 @@
 part of effort
 
-proof fn more_is_enough(work: Int, pace: Int, time: Int, faster: Int, longer: Int) {
-  claim if 0 < work <= pace * time and 0 <= pace <= faster and time <= longer {
-    time > 0 and work <= faster * longer
-  }
-}
-
-// Leaving a level only makes it harder to reach, so the plan's promises still hold after the
-// change.
-proof fn plan_carries_over(
-  before: Controller,
-  after: Controller,
-  job: Situation,
-  plan: Plan,
-  fastest: Size?,
-) {
-  require before.is_described_by(job, before.running), plan.level < job.speeds.size
-  require identical(after, Controller { ..before, running: after.running, advice: after.advice })
-  require after.running is some(running)
-    and running.level == plan.level
-    and running.wait == before.delay(plan.level)
+// What the planner promises of a situation holds for the controller that it describes.
+proof fn plan_carries_over(controller: Controller, job: Situation, plan: Plan, fastest: Size?) {
+  require controller.is_described_by(job)
   require job.is_fastest_of_first(job.speeds.size, fastest)
-  require planning.is_right(plan, job, before.now, fastest)
+  require planning.is_right(plan, job, controller.now, fastest)
 
-  claim after.reports_a_miss(plan) and after.escalates_in_time(plan)
+  claim controller.reports_a_miss(plan)
+  claim controller.escalates_in_time(plan)
+  claim controller.keeps_a_safe_finish(plan)
 
-  prove after.grains_left() == job.remaining and every level, speed in job.speeds {
-    after.pace(level) == speed.pace and after.pessimistic_pace(level) == speed.pessimistic_pace
-  }
-
-  prove every level in 0..job.speeds.size {
-    if after.could_finish(level) { job.should_finish(job.speeds[level]) }
-  } by {
-    speed = job.speeds[level]
-    time = after.deadline - after.now - after.delay(level)
-    more_is_enough(job.remaining, speed.pace, time, speed.pace, job.time_left - speed.wait)
+  prove every level in 0..job.speeds.size { agrees_on(controller, job, level, plan.check_at) } by {
+    level_carries_over(controller, job, level, plan.check_at)
   }
 
   if fastest is some(level) {
-    speed = job.speeds[level]
-    rescue_time = before.now + job.time_left - plan.check_at - speed.changeover
-    prove job.time_left > 0
-    prove plan.level == level or job.remaining <= speed.pessimistic_pace * rescue_time
-    more_is_enough(
-      job.remaining,
-      speed.pessimistic_pace,
-      rescue_time,
-      speed.pace,
-      job.time_left - after.delay(level),
-    )
-    prove after.could_finish(level)
-    prove plan.level == level or after.could_rescue(level, plan.check_at)
+    prove plan.level == level or controller.could_rescue(level, plan.check_at)
+    prove controller.is_fastest(level)
+  }
+}
+
+spec fn agrees_on(controller: Controller, job: Situation, level: Int, check_at: Int) -> Bool {
+  require 0 <= level < min(job.speeds.size, controller.levels.size)
+
+  speed = job.speeds[level]
+  rescue_time = job.time_left - (check_at - controller.now) - speed.changeover
+  controller.could_finish(level) == job.should_finish(speed)
+    and controller.could_safely_finish(level) == job.safely_finishes(speed)
+    and (job.should_finish(speed) or not job.safely_finishes(speed))
+    and if job.remaining <= speed.pessimistic_pace * rescue_time {
+      controller.could_rescue(level, check_at)
+    }
+}
+
+proof fn level_carries_over(controller: Controller, job: Situation, level: Int, check_at: Int) {
+  require controller.is_described_by(job), 0 <= level < job.speeds.size, check_at > controller.now
+  claim agrees_on(controller, job, level, check_at) by {
+    cases controller.deadline >= controller.now
   }
 }

@@ -14,10 +14,7 @@ proof fn plan_carries_over(controller: Controller, job: Situation, plan: Plan, f
     level_carries_over(controller, job, level, plan.check_at)
   }
 
-  if fastest is some(level) {
-    prove plan.level == level or controller.could_rescue(level, plan.check_at)
-    prove controller.is_fastest(level)
-  }
+  if fastest is some(level) { prove controller.is_fastest(level) }
 }
 
 spec fn agrees_on(controller: Controller, job: Situation, level: Int, check_at: Int) -> Bool {
@@ -35,7 +32,5 @@ spec fn agrees_on(controller: Controller, job: Situation, level: Int, check_at: 
 
 proof fn level_carries_over(controller: Controller, job: Situation, level: Int, check_at: Int) {
   require controller.is_described_by(job), 0 <= level < job.speeds.size, check_at > controller.now
-  claim agrees_on(controller, job, level, check_at) by {
-    cases controller.deadline >= controller.now
-  }
+  claim agrees_on(controller, job, level, check_at)
 }

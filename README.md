@@ -53,8 +53,8 @@ toward a rate.
 
 "The fastest" is the level that a job escalates to. It has the highest expected rate of those that
 would finish in time at their pessimistic rates, or if none would, of those that are expected to.
-Every other level, even one with a higher expected rate, may be used for as long as the fastest could
-still take over.
+Every other level, even one with a higher expected rate, may be used for as long as the fastest
+could still take over.
 
 The fastest is chosen afresh at each call, and a plan is judged against that choice alone. So a
 faster level that comes back within reach is the fastest again, and may be escalated to. Such a job
@@ -64,7 +64,8 @@ Make all of a tick's calls before acting on the advice. Advice that's replaced w
 counts as never followed, even a job's first advice, or `:finished`.
 
 Guess each rate with care. A level that has never been measured can be the fastest, so a bad guess
-can make a job late that would have been on time where it was.
+can make a job late that would have been on time where it was. That includes a level that's listed
+as slower, if it seems safe when the one in use no longer does.
 
 Choose a small unit of work. One that's partly done counts for nothing, so if a tick doesn't do a
 whole number of units, a job can seem behind, and escalate, when it isn't.
@@ -119,7 +120,7 @@ These hold for the calls themselves.
   the reasons in the table of calls.
 - The level that's last advised in a tick is the one that's charged for every tick until the next
   report, and the only one that the report measures. It's measured from `working_from`, which is
-  when its changeover ends.
+  when its changeover ends, and not at all by a report that finishes the job.
 - Advice that's replaced within its own tick costs no changeover, and never decides which level is
   measured. Each call plans from the level that was in use when its tick began, with what's left of
   that changeover. In a job's first tick, that's `running`. Work that a later call in the tick adds

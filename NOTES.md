@@ -1,35 +1,53 @@
 # Notes
 
 ## Open questions about the spec
-- **Should a report that finishes a job be measured after all, if the total is raised in the same tick?** It isn't, since the work may have run out long before the report, and the level would seem slow. So two such calls can leave a different rate, or check, from one report with the new total. The alternative is to measure it once the job is reopened.
+- **Does a plan that waits for the level that was just taken out "stay" at it, in a tie?** It doesn't, since that level has to be left and started again. So of two equally cheap plans that wait equally long, the one with a single period wins, and then the one that starts faster.
+- **After an outage is reported with its beginning, which tick is "the last report"?** It's the tick of the call, and not the beginning. So a second call in that tick can't give an earlier beginning, and levels that broke together should be taken out together.
 
 ## Rules that must always hold
-1. I'm never left at a slower level past the point where the fastest, estimated pessimistically, could still finish.
+1. I'm never left at a slower level, or waiting, past the point where the fastest, estimated pessimistically, could still finish.
 2. If my deadline is predicted to be missed, I'm told at once.
 3. A plan's periods and changeovers are whole ticks that fit the time left.
 4. Finished work costs me nothing more.
-5. I don't pay for speed that I don't need: the plan is the cheapest safe mix, of up to two of the levels that aren't ruled out, that does all the work.
+5. I don't pay for speed that I don't need: the plan is the cheapest safe mix, of up to two of the levels that aren't ruled out, that does all the work. If no level can be the fastest, it's the plan that should finish soonest.
 6. A report that's refused changes nothing.
-7. The level that I'm last advised to use in a tick is the one that's charged and measured until my next report.
-8. If any level could finish at its pessimistic rate, I'm either on such a level, or one could still take over at my next check with no more work done.
+7. The level that I'm last advised to use in a tick is the one that's charged and measured until my next report, or until the beginning that I give for its outage.
+8. If any level could finish at its pessimistic rate, I'm either on such a level, or one could still take over with no more work done: at my next check, or when it's due back if that's later.
 9. Advice that's replaced within its own tick costs me no changeover, and never decides which level is measured.
+10. I'm never advised to use a level that's out, and no period starts before its level is back.
+11. Ticks spent waiting, or lost to an outage that I report, cost nothing and count toward no rate.
 
 ## Other rules
 - Finishing exactly at the deadline is on time.
 - A job that's nearly done still escalates while the fastest would finish pessimistically, even if it then finishes later. So a small slip near the end can cost a changeover, and checks can come every tick.
-- A beaten level may be used if changeovers make it the cheapest. It's ruled out only if levels with no changeover beat it.
+- A beaten level may be used if changeovers make it the cheapest. It's ruled out only if levels in service with no changeover beat it. That goes for a level that's out too.
 - A level whose rate is only a guess may be the fastest.
 - A stall is held against the level in use. A level that's abandoned keeps its poor estimate until the others look worse, or the caller resets it.
 - A partly done unit counts for nothing.
 - A plan has at most two periods.
 - A changeover doesn't depend on the level being left.
-- A job that will be late carries on at the level that should finish soonest, whatever it costs. If all have stalled, it uses the one listed as fastest.
-- A check is never later than the end of the current period, or a late job's expected finish. At the fastest level, or in a late job, it's also no later than the end of the current window.
-- Of equally cheap plans, the one that stays at the level that was in use when the tick began wins, then one with a single period, then the one that starts faster.
+- A check is never later than the end of the current period, a late job's expected finish, or the next tick at which any level is due back. At the fastest level, or if there's no fastest, it's also no later than the end of the current window. A wait is checked when the next level is due back, and has no check if none is due.
+- Of equally cheap plans, the one that starts sooner wins, then the one that stays at the level that was in use when the tick began, then one with a single period, then the one that starts faster.
 - Of equally fast levels that would finish at their pessimistic rates, the fastest is the one that allows the best plan, then the one that the plan starts at, then the one that can be left until later. If none would, it's the one that would come closest, and then the cheaper. Of levels that would be equally late, the cheapest is used.
-- The controller assumes that a tick's last advice was followed, and charges for it until the next report, even a late one.
-- A level that's left for a tick or more needs a whole new changeover, even if it was partway through one.
+- The controller assumes that a tick's last advice was followed, and charges for it until the next report, even a late one. Advice to wait lasts as long, and work that's reported after it counts toward no rate.
+- A level that's left, or is out, for a tick or more needs a whole new changeover, even if it was partway through one.
 - A total at or below the work that's done finishes the job. Raising it reopens the job, with a new changeover unless that's in the same tick.
 - Work that a later call in a tick adds is measured as that of the level in use when the tick began. If there was none, or its changeover isn't over, the work counts toward no rate. A changeover that ends at that tick is over.
-- A rate changes only when a window closes. A long gap between reports counts once for each window that it spans. Nothing is learned during a changeover, or from the report that finishes the job.
+- A rate changes only when a window closes. A long gap between reports counts once for each window that it spans. Nothing is learned during a changeover, or from the report that finishes the job, even if the job is reopened in that tick.
 - The fastest level is never discarded, and nor is one that others only equal.
+
+### Outages
+- A level is in service again from its due tick, or when it's brought back. Taking it out again replaces its due tick, or removes it. It keeps what was learned.
+- If the advised level is taken out with a beginning, the progress counts as reported at that tick. For any other level, or during a wait, the beginning is checked but makes no difference.
+- Taking levels out or bringing them back is refused as a report is, and then for an unknown level, a due tick that isn't in the future, or a beginning that's before the last report or after now.
+- It's harmless to name no levels, to name one twice, or to bring back one that's in service.
+- Finishing or reopening the job, or resetting a rate, doesn't change which levels are out.
+- A level that's out with no due tick is planned as if it weren't listed. No level that's out beats another, or is listed as discarded.
+- A plan may wait before either period, but only until that period's level is due back. If it begins by waiting, the advice is to wait.
+
+### Which plan is given
+The first of these that applies gives the plan.
+1. Some level would finish pessimistically by itself, allowing for any wait. The fastest is one of those, and may be out. The plan is the cheapest safe mix, on track. Waiting is safe on the same terms as a slower level.
+2. Some level in service is expected to finish by itself. The fastest is one of those, and the plan is the cheapest safe mix, at risk.
+3. There's no fastest, and the plan is whichever should finish soonest, whatever it costs: one level alone, or one until another is due back and then that one. It's at risk if that's in time, and otherwise missed. In a tie a single period wins, and then the pair that's cheaper to finish, counting any ticks after the deadline.
+4. Nothing would ever finish, so it's missed, with no finish. It uses the level in service that's listed as fastest. With none, it waits, with no periods.

@@ -85,7 +85,7 @@ whole number of units, a job can seem behind, and escalate, when it isn't.
 | `working_from` | When its changeover ends. |
 | `check_at` | Report by this tick. Reporting sooner finds a wrong rate while it's cheap to make up for. |
 | `outlook` | `:on_track` if some level would finish in time at its pessimistic rate; `:missed` if no level is expected to finish in time; otherwise `:at_risk`. |
-| `periods`, `cost` | Up to two periods, each a `level`, a `changeover` and some `ticks` of work, and what they cost. In a late plan they stop at the deadline. |
+| `periods`, `cost` | Up to two periods, each a `level`, a `changeover` that begins at `start` and some `ticks` of work, and what they cost. In a late plan they stop at the deadline. |
 | `finish_at` | When the job should finish, or none if every level has stalled. |
 | `discarded` | The levels that were passed over because others, alone or mixed, are better value. |
 

@@ -230,7 +230,7 @@ fn Controller.replan(edit self) {
   }
 
   job = @situation()
-  plan = planning.plan_for(job, @now)
+  plan = planning.plan_for(job)
   proof plan_carries_over(self, job, plan, mix.best_strategy(job)?.fastest)
   @advice = :run(plan)
 }
@@ -244,6 +244,7 @@ fn Controller.situation(self) -> Situation {
     speeds: List.filled_by(@levels.size, level => @speed(level, size)),
     current: @running?.level,
     remaining: to_grains(to_parts(@total - @done), size),
+    now: @now,
     time_left: max(@deadline - @now, 0),
   }
 }

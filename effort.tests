@@ -57,7 +57,8 @@ test "a job that a steady level would safely finish isn't sent to a faster one t
   job = Job { ..job_with([(8, 1, 0), (10, 30, 50)], total: 480), deadline: each(98, 100, 109) }
   plan = Controller(job).plan()
   expect plan is Plan { level: 0, outlook: :on_track, cost: 60, check_at: 5, .. }
-  expect plan.periods == [Period { level: 0, changeover: 0, ticks: 60 }] and plan.finish_at == 60
+  expect plan.periods == [Period { level: 0, start: 0, changeover: 0, ticks: 60 }]
+    and plan.finish_at == 60
 }
 
 test "the faster level is used if both would safely finish, or neither would" {
@@ -72,8 +73,8 @@ test "a slower level may be used for as long as the steady one could take over" 
   plan = Controller(job_with([(2, 1, 0), (8, 10, 0), (10, 30, 50)], total: 480)).plan()
   expect plan is Plan { outlook: :on_track, cost: 522, finish_at: some(99), check_at: 5, .. }
   expect plan.periods == [
-    Period { level: 1, changeover: 0, ticks: 47 },
-    Period { level: 0, changeover: 0, ticks: 52 },
+    Period { level: 1, start: 0, changeover: 0, ticks: 47 },
+    Period { level: 0, start: 47, changeover: 0, ticks: 52 },
   ]
 }
 
@@ -87,7 +88,7 @@ test "an erratic level with a higher expected rate is used and checked as a slow
     working_from: 10,
     check_at: 35,
     outlook: :on_track,
-    periods: [Period { level: 1, changeover: 0, ticks: 60 }],
+    periods: [Period { level: 1, start: 10, changeover: 0, ticks: 60 }],
     cost: 60,
     finish_at: 70,
     discarded: [],
@@ -97,7 +98,7 @@ test "an erratic level with a higher expected rate is used and checked as a slow
 test "a faster level that comes back within reach is the fastest again" {
   var controller = Controller(job_with([(9, 1, 0), (10, 30, 50)], total: 410))
   expect controller.plan() is Plan { outlook: :on_track, cost: 46, .. }
-  expect controller.plan().periods == [Period { level: 0, changeover: 0, ticks: 46 }]
+  expect controller.plan().periods == [Period { level: 0, start: 0, changeover: 0, ticks: 46 }]
   controller.report(5, done: 45)
   expect controller.plan() is Plan { level: 0, check_at: 10, .. }
   controller.report(10, done: 90)
@@ -273,7 +274,8 @@ test "advice to slow down or to stop costs no changeover if it's replaced within
   if total == 500 {
     expect controller.advice == :finished
   } else {
-    expect controller.plan().periods == [Period { level: slow, changeover: 0, ticks: 20 }]
+    expect controller.plan().periods
+      == [Period { level: slow, start: 50, changeover: 0, ticks: 20 }]
   }
 
   controller.report(50, done: 500, total: 900)
@@ -293,10 +295,10 @@ test "a changeover carries on if the advice to abandon it is replaced within its
   var controller = Controller(Job { ..job_running_fast(700), running: none })
   expect controller.plan() is Plan { level: 1, working_from: 20, .. }
   controller.report(12, done: 0, total: 10)
-  expect controller.plan().periods == [Period { level: slow, changeover: 0, ticks: 5 }]
+  expect controller.plan().periods == [Period { level: slow, start: 12, changeover: 0, ticks: 5 }]
 
   controller.report(12, done: 0, total: 700)
-  expect controller.plan().periods == [Period { level: fast, changeover: 8, ticks: 70 }]
+  expect controller.plan().periods == [Period { level: fast, start: 12, changeover: 8, ticks: 70 }]
   expect controller.plan() is Plan { working_from: 20, outlook: :at_risk, cost: 2340, .. }
   expect controller.plan().finish_at == 90 and controller.spent == 360
 }
@@ -318,7 +320,7 @@ test "work that a second call in a tick adds isn't credited to the level that wa
   }
 
   expect controller.rates()[slow].expected == 2.0
-  expect controller.plan().periods == [Period { level: slow, changeover: 0, ticks: 10 }]
+  expect controller.plan().periods == [Period { level: slow, start: 55, changeover: 0, ticks: 10 }]
   expect controller.plan().finish_at == 65 and controller.spent == 1505
 }
 
@@ -338,7 +340,6 @@ test "a late last report doesn't spoil the rate" {
   expect controller.rates()[slow].expected == 2.0
 }
 
-// This is the open question in NOTES.md.
 test "nothing is learned from a last report, even if the job is reopened in the same tick" {
   var controller = Controller(job_of(20, deadline: 1000))
   controller.report(90, done: 20)
@@ -352,7 +353,8 @@ test "a job with no work is finished from the start" {
 
 test "a job that's under way needs no changeover to stay at its level" {
   job = Job { ..job_of(400, deadline: 1010), start: 1000, done: 300, running: fast }
-  expect Controller(job).plan().periods == [Period { level: fast, changeover: 0, ticks: 10 }]
+  expect Controller(job).plan().periods
+    == [Period { level: fast, start: 1000, changeover: 0, ticks: 10 }]
 }
 
 test "an everyday fraction is exact" {

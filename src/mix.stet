@@ -10,10 +10,12 @@ import ./situation { Situation, Speed, ticks_for }
 import ./staircase { Prices, Staircase }
 import ./units { Grains, Pace, PositiveTicks, Ticks, max_ticks }
 
-// A change to a level, and then some ticks of work at it.
-pub data Period { level: Size, changeover: Ticks, ticks: PositiveTicks }
+// A change to a level, which begins at the tick `start`, and then some ticks of work at it.
+pub data Period { level: Size, start: Int, changeover: Ticks, ticks: PositiveTicks }
 
 pub fn Period.length(self) -> Int { @changeover + @ticks }
+
+pub fn Period.end(self) -> Int { @start + @length() }
 
 // A changeover is charged like work at the level that it leads to.
 pub fn cost_of(period: Period, speeds: [Speed]) -> i128 {
@@ -142,7 +144,7 @@ fn alone(job: Situation, fastest: Size, level: Size) -> Mix? {
   }
 
   ticks = PositiveTicks(try ticks_for(job.remaining, speed.pace))
-  Mix { first: Period { level, changeover: speed.wait, ticks } }
+  Mix { first: Period { level, start: job.now, changeover: speed.wait, ticks } }
 }
 
 fn cheapest_pair(job: Situation, fastest: Size, first: Size, second: Size) -> Mix? {
@@ -159,9 +161,11 @@ fn cheapest_pair(job: Situation, fastest: Size, first: Size, second: Size) -> Mi
 
   first_ticks = PositiveTicks(cheapest_first_ticks(job.remaining, a, b, allowed))
   second_ticks = PositiveTicks(try ticks_for(job.remaining - a.pace * first_ticks, b.pace))
+  opening = Period { level: first, start: job.now, changeover: a.wait, ticks: first_ticks }
+  start = opening.end()
   Mix {
-    first: Period { level: first, changeover: a.wait, ticks: first_ticks },
-    second: Period { level: second, changeover: b.changeover, ticks: second_ticks },
+    first: opening,
+    second: Period { level: second, start, changeover: b.changeover, ticks: second_ticks },
   }
 }
 

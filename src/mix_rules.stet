@@ -2,6 +2,8 @@
 
 part of mix
 
+pub spec fn Period.exact_end(self) -> Int { @start + @changeover + @ticks }
+
 pub spec fn Mix.exact_cost(self, speeds: [Speed]) -> Int {
   charge(@first, speeds) + if @second is some(second) { charge(second, speeds) } else { 0 }
 }
@@ -69,24 +71,25 @@ spec fn is_candidate(job: Situation, fastest: Size, level: Size) -> Bool {
 // The mix allows for each changeover, is safe throughout, and finishes the job on time.
 pub spec fn is_workable(job: Situation, fastest: Size, mix: Mix) -> Bool {
   first = mix.first
-  if not is_safe(job, fastest, first, 0, job.remaining) { return false }
+  if not is_safe(job, fastest, first, job.remaining) { return false }
+  if first.start != job.now { return false }
   if first.changeover != job.speeds[first.level].wait { return false }
-  second = mix.second else return ends_job(job, first, 0, job.remaining)
+  second = mix.second else return ends_job(job, first, job.remaining)
 
-  start = first.changeover + first.ticks
   left = job.remaining - job.speeds[first.level].pace * first.ticks
-  is_safe(job, fastest, second, start, left)
+  is_safe(job, fastest, second, left)
     and second.level != first.level
+    and second.start == first.exact_end()
     and second.changeover == job.speeds[second.level].changeover
-    and ends_job(job, second, start, left)
+    and ends_job(job, second, left)
 }
 
-// For a period that begins `start` ticks from now, with `left` to do: if any tick at a slower level
-// were lost, the fastest could still take over and finish at its pessimistic pace.
-spec fn is_safe(job: Situation, fastest: Size, period: Period, start: Int, left: Int) -> Bool {
+// For a period that begins with `left` to do: if any tick at a slower level were lost, the fastest
+// could still take over and finish at its pessimistic pace.
+spec fn is_safe(job: Situation, fastest: Size, period: Period, left: Int) -> Bool {
   speed = job.speeds.get(period.level) else return false
   rescue = job.speeds.get(fastest) else return false
-  time = job.time_left - start - period.changeover - 1 - rescue.changeover
+  time = job.deadline() - period.start - period.changeover - 1 - rescue.changeover
   period.level == fastest
     or stays_in_reach(left, speed.pace, period.ticks, rescue.pessimistic_pace, time)
 }
@@ -102,8 +105,8 @@ spec fn is_in_reach(left: Int, pace: Int, tick: Int, rescue_pace: Int, time: Int
 }
 
 // The period does what's left by the deadline, and has no tick after the work has run out.
-spec fn ends_job(job: Situation, period: Period, start: Int, left: Int) -> Bool {
+spec fn ends_job(job: Situation, period: Period, left: Int) -> Bool {
   speed = job.speeds.get(period.level) else return false
   speed.pace * (period.ticks - 1) < left <= speed.pace * period.ticks
-    and start + period.changeover + period.ticks <= job.time_left
+    and period.exact_end() <= job.deadline()
 }

@@ -32,20 +32,20 @@ pub data Plan {
   discarded: List<Size>,
 }
 
-pub fn plan_for(job: Situation, now: Ticks) -> Plan {
-  claim is_right(result, job, now, best_strategy(job)?.fastest)
+pub fn plan_for(job: Situation) -> Plan {
+  claim is_right(result, job, best_strategy(job)?.fastest)
   claim never panics except ["deep recursion"]
   claim terminates
 
   match best_strategy(job) {
-    some(best) => timely_plan(job, now, best.fastest, best.mix)
-    none => late_plan(job, now)
+    some(best) => timely_plan(job, best.fastest, best.mix)
+    none => late_plan(job)
   }
 }
 
-fn timely_plan(job: Situation, now: Ticks, fastest: Size, mix: Mix) -> Plan {
+fn timely_plan(job: Situation, fastest: Size, mix: Mix) -> Plan {
   proved require is_cheapest(job, fastest, mix) and wins_ties(job, fastest, mix)
-  claim is_right(result, job, now, fastest)
+  claim is_right(result, job, fastest)
   claim never panics
 
   rescue = job.speeds[fastest]
@@ -59,19 +59,19 @@ fn timely_plan(job: Situation, now: Ticks, fastest: Size, mix: Mix) -> Plan {
   periods = mix.periods()
   Plan {
     level: mix.first.level,
-    working_from: now + mix.first.changeover,
-    check_at: now + min(unwatched, mix.first.length()),
+    working_from: job.now + mix.first.changeover,
+    check_at: job.now + min(unwatched, mix.first.length()),
     outlook: if job.safely_finishes(rescue) { :on_track } else { :at_risk },
     periods,
     cost: mix.cost(job.speeds),
-    finish_at: now + periods.sum(period => period.length()),
+    finish_at: (mix.second else mix.first).end(),
     discarded: beaten_levels(job, except: periods.map(period => period.level) + [fastest]),
   }
 }
 
 // A job that will be late still has to be done, so it's finished as soon as it can be.
-fn late_plan(job: Situation, now: Ticks) -> Plan {
-  claim is_right(result, job, now, none)
+fn late_plan(job: Situation) -> Plan {
+  claim is_right(result, job, none)
 
   level = job.soonest()
   speed = job.speeds[level]
@@ -80,17 +80,18 @@ fn late_plan(job: Situation, now: Ticks) -> Plan {
 
   var periods = List<Period>()
   if PositiveTicks.of(job.time_left - speed.wait) is some(ticks) {
-    periods.push(Period { level, changeover: speed.wait, ticks })
+    periods.push(Period { level, start: job.now, changeover: speed.wait, ticks })
   }
 
   Plan {
     level,
-    working_from: now + speed.wait,
-    check_at: now + if time_needed is some(time) { Int(min(time, unwatched)) } else { unwatched },
+    working_from: job.now + speed.wait,
+    check_at: job.now
+      + if time_needed is some(time) { Int(min(time, unwatched)) } else { unwatched },
     outlook: :missed,
     periods,
     cost: periods.sum(period => cost_of(period, job.speeds)),
-    finish_at: time_needed.map(time => now + time),
+    finish_at: time_needed.map(time => job.now + time),
     discarded: beaten_levels(job, except: [level]),
   }
 }

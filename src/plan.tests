@@ -5,12 +5,13 @@ const overpriced = speed_of(5, cost: 25)
 const fast = speed_of(10, cost: 30, changeover: 5, pessimistic: 8)
 
 test "a slow level is checked when the fastest could only just take over" {
-  expect plan_for(situation_of([slow, overpriced, fast], 160, time_left: 100), now: 7) == Plan {
+  job = Situation { ..situation_of([slow, overpriced, fast], 160, time_left: 100), now: 7 }
+  expect plan_for(job) == Plan {
     level: 0,
     working_from: 7,
     check_at: 7 + 100 - 5 - 20,
     outlook: :on_track,
-    periods: [Period { level: 0, changeover: 0, ticks: 80 }],
+    periods: [Period { level: 0, start: 7, changeover: 0, ticks: 80 }],
     cost: 80,
     finish_at: 87,
     discarded: [1],
@@ -18,58 +19,58 @@ test "a slow level is checked when the fastest could only just take over" {
 }
 
 test "it's checked sooner if its period ends first" {
-  expect plan_for(situation_of([slow, fast], 20, time_left: 100), now: 0).check_at == 10
+  expect plan_for(situation_of([slow, fast], 20, time_left: 100)).check_at == 10
 }
 
 test "the fastest level is checked when its estimate is next revised" {
   job = situation_of([Speed { ..fast, next_estimate_in: 3 }], 160, time_left: 100)
-  expect plan_for(job, now: 0).check_at == 8
+  expect plan_for(job).check_at == 8
 }
 
 test "of equally fast levels, the one that can be left until later is counted on" {
   in_use = Speed { ..fast, changeover: 10, wait: 0 }
   job = Situation { ..situation_of([slow, in_use, fast], 160, time_left: 100), current: 1 }
-  expect plan_for(job, now: 0) is Plan { level: 0, check_at: 75, .. }
+  expect plan_for(job) is Plan { level: 0, check_at: 75, .. }
 }
 
 test "a fastest level is checked after its window, even if its equal could take over later" {
   cheaper = Speed { ..fast, cost: 1, changeover: 6, wait: 6, next_estimate_in: 3 }
   job = situation_of([fast, cheaper], 160, time_left: 100)
-  expect plan_for(job, now: 0) is Plan { level: 1, check_at: 9, .. }
+  expect plan_for(job) is Plan { level: 1, check_at: 9, .. }
 }
 
 test "the outlook changes at the exact tick" {
   (time_left, outlook) =
     each((25, Outlook.on_track), (24, Outlook.at_risk), (21, Outlook.at_risk), (20, Outlook.missed))
 
-  plan = plan_for(situation_of([slow, fast], 160, time_left), now: 0)
+  plan = plan_for(situation_of([slow, fast], 160, time_left))
   expect plan.outlook == outlook and plan.level == 1
 }
 
 test "a late plan stops at the deadline, and says when the job should finish" {
-  plan = plan_for(situation_of([slow, fast], 160, time_left: 12), now: 100)
-  expect plan.periods == [Period { level: 1, changeover: 5, ticks: 7 }]
+  plan = plan_for(Situation { ..situation_of([slow, fast], 160, time_left: 12), now: 100 })
+  expect plan.periods == [Period { level: 1, start: 100, changeover: 5, ticks: 7 }]
   expect plan.cost == 360 and plan.finish_at == 121 and plan.check_at == 121
 }
 
 test "a changeover that doesn't fit isn't among the periods" {
-  plan = plan_for(situation_of([slow, fast], 160, time_left: each(0..=5)), now: 0)
+  plan = plan_for(situation_of([slow, fast], 160, time_left: each(0..=5)))
   expect plan.level == 1 and plan.periods.is_empty() and plan.cost == 0
 }
 
 test "a job whose levels have all stalled has no finish, but is still checked" {
-  plan = plan_for(situation_of([speed_of(0, cost: 1)], 1, time_left: 5000), now: 0)
+  plan = plan_for(situation_of([speed_of(0, cost: 1)], 1, time_left: 5000))
   expect plan.outlook == :missed and plan.finish_at is none and plan.check_at == 1000
 }
 
 test "discarded levels are listed once each, in order" {
   job = situation_of([overpriced, slow, overpriced, fast], 160, time_left: 100)
-  expect plan_for(job, now: 0).discarded == [0, 2]
+  expect plan_for(job).discarded == [0, 2]
 }
 
 test "a discarded level is never planned" {
   for seed in 0..3000 {
-    plan = plan_for(random_situation(seed), now: 0)
+    plan = plan_for(random_situation(seed))
     expect not plan.discarded.has(plan.level)
     expect plan.periods.all(period => not plan.discarded.has(period.level))
   }

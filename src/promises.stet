@@ -111,8 +111,7 @@ spec fn Controller.advises_best(self) -> Bool {
   :run(plan) = @advice else return @done >= @total
   any job: Situation {
     @is_described_by(job) and any fastest: Size? {
-      job.is_fastest_of_first(job.speeds.size, fastest)
-        and planning.is_right(plan, job, @now, fastest)
+      job.is_fastest_of_first(job.speeds.size, fastest) and planning.is_right(plan, job, fastest)
     }
   }
 }
@@ -120,6 +119,7 @@ spec fn Controller.advises_best(self) -> Bool {
 // This has to name every field of a Situation and a Speed, or the planner could be told anything.
 spec fn Controller.is_described_by(self, job: Situation) -> Bool {
   job.remaining == @grains_left()
+    and job.now == @now
     and job.time_left == max(@deadline - @now, 0)
     and job.current == @running?.level
     and job.speeds.size == @levels.size

@@ -18,7 +18,7 @@ pub fn speed_of(pace: Pace, cost: Cost, changeover: Ticks = 0, pessimistic: Pace
 }
 
 pub fn situation_of(speeds: [Speed], remaining: Grains, time_left: Ticks) -> Situation {
-  Situation { speeds, current: none, remaining, time_left }
+  Situation { speeds, current: none, remaining, now: 0, time_left }
 }
 
 // A job that's small enough to try every schedule for, with its deadline near what's possible.
@@ -37,5 +37,5 @@ pub fn random_situation(seed: Int, max_levels: Int = 4) -> Situation {
     current = level
   }
 
-  Situation { speeds, current, remaining: 1 + rng.below(120), time_left: rng.below(40) }
+  Situation { speeds, current, remaining: 1 + rng.below(120), now: 0, time_left: rng.below(40) }
 }

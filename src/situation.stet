@@ -25,8 +25,16 @@ pub fn Speed.offer(self) -> Offer {
 }
 
 // A job that isn't finished. A level is a position in speeds.
-pub data Situation { speeds: List<Speed>, current: Size?, remaining: Grains, time_left: Ticks }
-  where speeds.size > 0 and remaining > 0
+pub data Situation {
+  speeds: List<Speed>,
+  current: Size?,
+  remaining: Grains,
+  now: Ticks,
+  time_left: Ticks,
+} where speeds.size > 0 and remaining > 0
+
+// It's now if the deadline has passed.
+pub spec fn Situation.deadline(self) -> Int { @now + @time_left }
 
 // How long a level is expected to take by itself, or none if it's making no progress.
 pub fn Situation.time_alone(self, speed: Speed) -> i128? {

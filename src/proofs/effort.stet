@@ -4,7 +4,7 @@ part of effort
 proof fn plan_carries_over(controller: Controller, job: Situation, plan: Plan, fastest: Size?) {
   require controller.is_described_by(job)
   require job.is_fastest_of_first(job.speeds.size, fastest)
-  require planning.is_right(plan, job, controller.now, fastest)
+  require planning.is_right(plan, job, fastest)
 
   claim controller.reports_a_miss(plan)
   claim controller.escalates_in_time(plan)

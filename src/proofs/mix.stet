@@ -99,6 +99,7 @@ spec fn is_lone(job: Situation, level: Size, mix: Mix) -> Bool {
   speed = job.speeds[level]
   mix.second is none
     and mix.first.level == level
+    and mix.first.start == job.now
     and mix.first.changeover == speed.wait
     and speed.pace * (mix.first.ticks - 1) < job.remaining <= speed.pace * mix.first.ticks
 }
@@ -138,7 +139,9 @@ spec fn is_pair(job: Situation, first: Size, second: Size, mix: Mix) -> Bool {
   b = job.speeds[second]
   last = mix.second else return false
   mix.goes(first, second)
+    and mix.first.start == job.now
     and mix.first.changeover == a.wait
+    and last.start == mix.first.exact_end()
     and last.changeover == b.changeover
     and b.pace * (last.ticks - 1) < job.remaining - a.pace * mix.first.ticks <= b.pace * last.ticks
 }

@@ -273,6 +273,7 @@ fn Controller.speed(self, level: Size, size: GrainSize) -> Speed {
   Speed {
     cost: listed.cost,
     changeover: listed.changeover,
+    service: :in_service,
     wait: @wait_for(level),
     listed_pace: parts_per_tick(listed.rate),
     pace: to_grains(estimate.expected(), size),

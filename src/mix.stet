@@ -2,6 +2,8 @@
 //
 // Only safe mixes count: those that would never be cut short by an escalation if all went as
 // expected. Any other would quote a cost that the controller won't let the job achieve.
+//
+// A period starts as soon as it can, so a mix only waits for a level that's due back.
 
 part mix_rules, proofs/mix
 
@@ -35,8 +37,8 @@ pub fn Mix.cost(self, speeds: [Speed]) -> i128 {
 // A mix, and the level to escalate to if it falls behind.
 pub data Strategy { fastest: Size, mix: Mix }
 
-// It's none if no level is expected to meet the deadline. If several levels are equally fast, each
-// that would safely finish is tried as the fastest.
+// It's none if no level may be the fastest. If several levels are equally fast, each that would
+// safely finish is tried as the fastest.
 pub fn best_strategy(job: Situation) -> Strategy? {
   claim job.is_fastest_of_first(job.speeds.size, result?.fastest)
   claim if result is some(found) {
@@ -102,30 +104,41 @@ fn cheapest_mix(job: Situation, fastest: Size) -> Mix {
   best
 }
 
-// Leaves out each level that's beaten by levels with no changeover. If it takes a changeover to
-// beat a level, that may cost more than it saves, and only pricing the level can tell.
+// Leaves out each level that's beaten by levels in service with no changeover. If it takes a
+// changeover to beat a level, that may cost more than it saves, and only pricing the level can
+// tell.
 fn levels_to_price(job: Situation, fastest: Size) -> List<Size> {
   claim every level: Size { result.has(level) == is_candidate(job, fastest, level) }
 
-  rivals = job.speeds.filter(speed => speed.changeover == 0).map(speed => speed.offer())
+  rivals = job.speeds
+    .filter(speed => speed.changeover == 0 and not speed.is_out())
+    .map(speed => speed.offer())
   var levels = List<Size>()
   for level, speed in job.speeds {
     invariant every other: Size {
       levels.has(other) == (other < level and is_candidate(job, fastest, other))
     }
 
+    if speed.service == :out_indefinitely { continue }
     if level == fastest or not is_beaten(speed.offer(), rivals) { levels.push(level) }
   }
 
   levels
 }
 
-type Rank = (i128, Bool, Bool, i128)
+type Rank = (i128, Int, Bool, Bool, i128)
 
-// Of equally cheap mixes, prefer to stay at the current level, and then to get ahead early.
+// Of equally cheap mixes, prefer to start sooner, then to stay at the current level, and then to
+// get ahead early.
 fn rank(job: Situation, mix: Mix) -> Rank {
   level = mix.first.level
-  (mix.cost(job.speeds), job.current != level, mix.second is not none, -job.speeds[level].pace)
+  (
+    mix.cost(job.speeds),
+    mix.first.start,
+    job.current != level,
+    mix.second is not none,
+    -job.speeds[level].pace,
+  )
 }
 
 fn alone(job: Situation, fastest: Size, level: Size) -> Mix? {
@@ -139,12 +152,12 @@ fn alone(job: Situation, fastest: Size, level: Size) -> Mix? {
 
   if level != fastest {
     // As for the second period of a pair, below.
-    time = rescue_time(job, fastest) - speed.wait
+    time = rescue_time(job, fastest) - speed.ready_in()
     if job.remaining > min(speed.pace, job.speeds[fastest].pessimistic_pace) * time { return none }
   }
 
   ticks = PositiveTicks(try ticks_for(job.remaining, speed.pace))
-  Mix { first: Period { level, start: job.now, changeover: speed.wait, ticks } }
+  Mix { first: Period { level, start: job.now + speed.due_in(), changeover: speed.wait, ticks } }
 }
 
 fn cheapest_pair(job: Situation, fastest: Size, first: Size, second: Size) -> Mix? {
@@ -161,8 +174,14 @@ fn cheapest_pair(job: Situation, fastest: Size, first: Size, second: Size) -> Mi
 
   first_ticks = PositiveTicks(cheapest_first_ticks(job.remaining, a, b, allowed))
   second_ticks = PositiveTicks(try ticks_for(job.remaining - a.pace * first_ticks, b.pace))
-  opening = Period { level: first, start: job.now, changeover: a.wait, ticks: first_ticks }
-  start = opening.end()
+  opening = Period {
+    level: first,
+    start: job.now + a.due_in(),
+    changeover: a.wait,
+    ticks: first_ticks,
+  }
+
+  start = max(opening.end(), job.now + b.due_in())
   Mix {
     first: opening,
     second: Period { level: second, start, changeover: b.changeover, ticks: second_ticks },
@@ -178,24 +197,31 @@ fn first_ticks_allowed(job: Situation, fastest: Size, first: Size, second: Size)
   a = job.speeds[first]
   b = job.speeds[second]
   work = job.remaining
-  changeovers = a.wait + b.changeover
+  delays = a.ready_in() + b.changeover
   rescue_pace = job.speeds[fastest].pessimistic_pace
 
   // It has to leave some work, but no more than the second level can do by the deadline.
   var span = Span { low: 1, high: job.time_left }.at_least(-a.pace, 1 - work)
-  span = span.leaving_time(work, a.pace, then: b.pace, time: job.time_left - changeovers)
+  span = span.leaving_time(work, a.pace, then: b.pace, time: job.time_left - delays)
+  if b.is_out() {
+    span = span.at_least(a.pace, work - b.pace * (job.time_left - b.ready_in()))
+  }
 
   // Slack changes steadily through a period, so it's enough to test the first tick and the last.
   if first != fastest {
-    time = rescue_time(job, fastest) - a.wait
+    time = rescue_time(job, fastest) - a.ready_in()
     if work > rescue_pace * time { return span.emptied() }
     span = span.leaving_time(work + a.pace, a.pace, then: rescue_pace, time: time + 1)
   }
 
   // In the period that ends the job, those two tests come to finishing at the lower of two paces.
   if second != fastest {
-    time = rescue_time(job, fastest) - changeovers
-    span = span.leaving_time(work, a.pace, then: min(b.pace, rescue_pace), time: time)
+    time = rescue_time(job, fastest)
+    pace = min(b.pace, rescue_pace)
+    span = span.leaving_time(work, a.pace, then: pace, time: time - delays)
+    if b.is_out() {
+      span = span.at_least(a.pace, work - pace * (time - b.ready_in()))
+    }
   }
 
   span

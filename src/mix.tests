@@ -1,4 +1,4 @@
-import ./samples { random_situation, situation_of, speed_of }
+import ./samples { due_back, random_outages, random_situation, situation_of, speed_of }
 
 // Each period's level and working ticks.
 fn planned(job: Situation) -> List<(Int, Int)> {
@@ -40,15 +40,25 @@ test "at the same cost, one period wins over two, and then the faster start wins
   expect planned(situation_of(speeds, 30, time_left: 100)) == [(1, 3)]
 }
 
+test "at the same cost, the sooner start wins before any other tie" {
+  speeds = [due_back(speed_of(10, cost: 10), 2), due_back(speed_of(1, cost: 1), 1)]
+  expect planned(situation_of(speeds, 30, time_left: 100)) == [(1, 30)]
+  expect planned(situation_of(speeds, 30, time_left: 15)) == [(1, 10), (0, 2)]
+}
+
 // Plays a schedule a tick at a time: `first` for `ticks` of work, and then `second`. Returns its
-// cost, or none if it's late, or if losing a tick at a slower level would put rescue out of reach.
+// cost, or none if it's late, or if waiting, or losing a tick at a slower level, would put rescue
+// out of reach.
 fn play(job: Situation, fastest: Size, first: Size, ticks: Int, second: Size) -> i128? {
   rescue = job.speeds[fastest]
   var level = first, wait: Int = job.speeds[first].wait, worked = 0
   var left: i128 = job.remaining, cost: i128 = 0
   for tick in 1..=job.time_left {
-    rescue_ticks = job.time_left - tick - rescue.changeover
-    if level != fastest and rescue.pessimistic_pace * rescue_ticks < left { return none }
+    is_waiting = tick <= job.speeds[level].due_in()
+    rescue_ticks = job.time_left - max(tick, rescue.due_in()) - rescue.changeover
+    can_rescue = rescue.pessimistic_pace * rescue_ticks >= left
+    if (is_waiting or level != fastest) and not can_rescue { return none }
+    if is_waiting { continue }
 
     cost += job.speeds[level].cost
     if wait > 0 {
@@ -72,7 +82,8 @@ fn play(job: Situation, fastest: Size, first: Size, ticks: Int, second: Size) ->
 // Tries every way of sharing a few ticks between two levels with no changeover, or one and
 // stopping. No sample's pace is above 12, so that many ticks are enough to match one exactly.
 fn is_outdone(job: Situation, speed: Speed) -> Bool {
-  rivals = job.speeds.filter(rival => rival.changeover == 0) + [speed_of(0, cost: 0)]
+  rivals = job.speeds.filter(rival => rival.changeover == 0 and not rival.is_out())
+    + [speed_of(0, cost: 0)]
   for i, a in rivals {
     for b in rivals[..=i] {
       for ticks in 1..=12 {
@@ -90,8 +101,14 @@ fn is_outdone(job: Situation, speed: Speed) -> Bool {
 
 test "the mix is safe, and no schedule of two levels is cheaper" {
   (max_levels, seeds) = each((4, 5000), (8, 1000))
+  has_outages = each(false, true)
   for seed in 0..seeds {
-    job = random_situation(seed, max_levels)
+    job = if has_outages {
+      random_outages(seed, max_levels)
+    } else {
+      random_situation(seed, max_levels)
+    }
+
     fastest = job.fastest() else continue
     mix = cheapest_mix(job, fastest)
     cost = mix.cost(job.speeds)
@@ -100,6 +117,7 @@ test "the mix is safe, and no schedule of two levels is cheaper" {
 
     var levels = List<Size>()
     for level, speed in job.speeds {
+      if speed.service == :out_indefinitely { continue }
       if level == fastest or not is_outdone(job, speed) { levels.push(level) }
     }
 

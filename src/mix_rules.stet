@@ -39,11 +39,12 @@ spec fn is_unbeaten(job: Situation, fastest: Size, mix: Mix) -> Bool {
   }
 }
 
-// The cheaper mix is better. Of two that cost the same, it's the one that stays at the current
-// level, then one with a single period, and then the one that starts faster.
+// The cheaper mix is better. Of two that cost the same, it's the one that starts sooner, then the
+// one that stays at the current level, then one with a single period, and then the faster start.
 spec fn is_as_good(job: Situation, mix: Mix, other: Mix) -> Bool {
   saved = other.exact_cost(job.speeds) - mix.exact_cost(job.speeds)
   if saved != 0 { return saved > 0 }
+  if mix.first.start != other.first.start { return mix.first.start < other.first.start }
 
   stays = job.current == mix.first.level
   if stays != (job.current == other.first.level) { return stays }
@@ -61,25 +62,30 @@ spec fn Mix.keeps_to_candidates(self, job: Situation, fastest: Size) -> Bool {
   is_candidate(job, fastest, @first.level) and is_candidate(job, fastest, last.level)
 }
 
-// A level is ruled out only if it isn't the fastest, and levels with no changeover beat it.
+// A level is ruled out only if it's out with no due tick, or if it isn't the fastest, and levels in
+// service with no changeover beat it.
 spec fn is_candidate(job: Situation, fastest: Size, level: Size) -> Bool {
   speed = job.speeds.get(level) else return false
-  rivals = job.speeds.filter(rival => rival.changeover == 0).map(rival => rival.offer())
+  if speed.service == :out_indefinitely { return false }
+
+  rivals = job.speeds
+    .filter(rival => rival.changeover == 0 and not rival.is_out())
+    .map(rival => rival.offer())
   level == fastest or not is_poor_value(speed.offer(), rivals)
 }
 
-// The mix allows for each changeover, is safe throughout, and finishes the job on time.
+// The mix allows for each outage and changeover, is safe throughout, and finishes the job on time.
 pub spec fn is_workable(job: Situation, fastest: Size, mix: Mix) -> Bool {
   first = mix.first
   if not is_safe(job, fastest, first, job.remaining) { return false }
-  if first.start != job.now { return false }
+  if first.start != job.now + job.speeds[first.level].due_in() { return false }
   if first.changeover != job.speeds[first.level].wait { return false }
   second = mix.second else return ends_job(job, first, job.remaining)
 
   left = job.remaining - job.speeds[first.level].pace * first.ticks
   is_safe(job, fastest, second, left)
     and second.level != first.level
-    and second.start == first.exact_end()
+    and second.start == max(first.exact_end(), job.now + job.speeds[second.level].due_in())
     and second.changeover == job.speeds[second.level].changeover
     and ends_job(job, second, left)
 }

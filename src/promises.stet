@@ -126,6 +126,7 @@ spec fn Controller.is_described_by(self, job: Situation) -> Bool {
     and every level, speed in job.speeds {
       speed.cost == @levels[level].cost
         and speed.changeover == @levels[level].changeover
+        and speed.service == :in_service
         and speed.wait == @delay(level)
         and speed.listed_pace == parts_per_tick(@levels[level].rate)
         and speed.pace == @pace(level)

@@ -2,18 +2,33 @@
 
 import random
 import ./situation { Situation, Speed }
-import ./units { Cost, Grains, Pace, Ticks }
+import ./units { Cost, Grains, Pace, PositiveTicks, Ticks }
 
 // A level that isn't in use, and whose pace is certain unless a pessimistic one is given.
 pub fn speed_of(pace: Pace, cost: Cost, changeover: Ticks = 0, pessimistic: Pace? = none) -> Speed {
   Speed {
     cost,
     changeover,
+    service: :in_service,
     wait: changeover,
     listed_pace: pace,
     pace,
     pessimistic_pace: pessimistic else pace,
     next_estimate_in: 1000,
+  }
+}
+
+pub fn due_back(speed: Speed, ticks: PositiveTicks) -> Speed {
+  Speed { ..speed, service: :due_in(ticks), wait: speed.changeover }
+}
+
+pub fn out_indefinitely(speed: Speed) -> Speed {
+  Speed {
+    ..speed,
+    service: :out_indefinitely,
+    wait: speed.changeover,
+    pace: 0,
+    pessimistic_pace: 0,
   }
 }
 
@@ -38,4 +53,22 @@ pub fn random_situation(seed: Int, max_levels: Int = 4) -> Situation {
   }
 
   Situation { speeds, current, remaining: 1 + rng.below(120), now: 0, time_left: rng.below(40) }
+}
+
+// The same, with about half of its levels out.
+pub fn random_outages(seed: Int, max_levels: Int = 4) -> Situation {
+  var job = random_situation(seed, max_levels), rng = random.new(-1 - seed)
+  for level in 0..job.speeds.size {
+    if rng.chance(0.5) { continue }
+    speed = job.speeds[level]
+    job.speeds[level] = if rng.chance(0.2) {
+      out_indefinitely(speed)
+    } else {
+      due_back(speed, 1 + rng.below(25))
+    }
+
+    if job.current == level { job.current = none }
+  }
+
+  job
 }

@@ -3,12 +3,14 @@
 import ./frontier { Offer }
 import ./units { Cost, Grains, Pace, Parts, PositiveTicks, Ticks }
 
+pub type Service = in_service | due_in(PositiveTicks) | out_indefinitely
+
 // A level as it stands now.
 pub data Speed {
   cost: Cost,
   changeover: Ticks,
-  // How long it would take to start work if it were chosen now. For the level in use, that's only
-  // what's left of its changeover.
+  service: Service,
+  // The changeover that it needs if it goes first. For the level in use, that's only what's left.
   wait: Ticks,
   // In parts a tick, since it's only compared with other listed paces.
   listed_pace: Parts,
@@ -16,7 +18,21 @@ pub data Speed {
   pessimistic_pace: Pace,
   // The working time after which its paces will next be revised.
   next_estimate_in: PositiveTicks,
-} where wait <= changeover and pessimistic_pace <= pace
+}
+  where wait <= changeover
+    and pessimistic_pace <= pace
+    and (service == :in_service or wait == changeover)
+    and (service != :out_indefinitely or pace == 0)
+
+pub fn Speed.is_out(self) -> Bool { @service != :in_service }
+
+// The ticks until it's due back, or 0 if it isn't due.
+pub fn Speed.due_in(self) -> Ticks {
+  if @service is :due_in(ticks) { ticks } else { 0 }
+}
+
+// The ticks until it would start work, if it went first.
+pub fn Speed.ready_in(self) -> Int { @due_in() + @wait }
 
 pub fn Speed.offer(self) -> Offer {
   claim result.pace == @pace and result.cost == @cost
@@ -38,41 +54,47 @@ pub spec fn Situation.deadline(self) -> Int { @now + @time_left }
 
 // How long a level is expected to take by itself, or none if it's making no progress.
 pub fn Situation.time_alone(self, speed: Speed) -> i128? {
-  speed.wait + (try ticks_for(@remaining, speed.pace))
+  speed.ready_in() + (try ticks_for(@remaining, speed.pace))
 }
 
 pub fn Situation.pessimistic_time_alone(self, speed: Speed) -> i128? {
   claim @safely_finishes(speed) == (result is some(time) and time <= @time_left)
 
-  speed.wait + (try ticks_for(@remaining, speed.pessimistic_pace))
+  speed.ready_in() + (try ticks_for(@remaining, speed.pessimistic_pace))
 }
 
 pub spec fn Situation.is_done_in(self, speed: Speed, ticks: Int) -> Bool {
-  @remaining <= speed.pace * (ticks - speed.wait)
+  @remaining <= speed.pace * (ticks - speed.ready_in())
 }
 
 // Whether a level is expected to meet the deadline by itself.
 pub fn Situation.should_finish(self, speed: Speed) -> Bool {
-  @remaining <= speed.pace * (@time_left - speed.wait)
+  @remaining <= speed.pace * (@time_left - speed.ready_in())
 }
 
 // Whether it would even at its pessimistic pace.
 pub fn Situation.safely_finishes(self, speed: Speed) -> Bool {
-  @remaining <= speed.pessimistic_pace * (@time_left - speed.wait)
+  @remaining <= speed.pessimistic_pace * (@time_left - speed.ready_in())
+}
+
+// A level that's out is only counted on if it would safely finish. So whenever there's time to
+// change to the fastest, there's also time to wait for it, and slack doesn't depend on its return.
+pub fn Situation.may_be_fastest(self, speed: Speed) -> Bool {
+  @should_finish(speed) and (not speed.is_out() or @safely_finishes(speed))
 }
 
 pub fn Situation.is_safe_at(self, pace: Pace, speed: Speed) -> Bool {
   speed.pace == pace and @safely_finishes(speed)
 }
 
-// The fastest of the levels that would safely finish, or if none would, of those that are expected
-// to. Every other level counts as slower, even if its pace is higher.
+// The fastest of the levels that would safely finish, or if none would, of those in service that
+// are expected to. Every other level counts as slower, even if its pace is higher.
 pub fn Situation.fastest(self) -> Size? {
   claim @is_fastest_of_first(@speeds.size, result)
 
   var best: Size? = none
   for level, speed in @speeds {
-    if not @should_finish(speed) { continue }
+    if not @may_be_fastest(speed) { continue }
     if best is some(other) and not @is_faster(speed, @speeds[other]) { continue }
     best = level
   }
@@ -83,9 +105,9 @@ pub fn Situation.fastest(self) -> Size? {
 pub spec fn Situation.is_fastest_of_first(self, count: Int, found: Size?) -> Bool {
   require 0 <= count <= @speeds.size
 
-  best = found else return every level in 0..count { not @should_finish(@speeds[level]) }
-  best < count and @should_finish(@speeds[best]) and every level in 0..count {
-    if @should_finish(@speeds[level]) { @is_as_fast(@speeds[best], @speeds[level]) }
+  best = found else return every level in 0..count { not @may_be_fastest(@speeds[level]) }
+  best < count and @may_be_fastest(@speeds[best]) and every level in 0..count {
+    if @may_be_fastest(@speeds[level]) { @is_as_fast(@speeds[best], @speeds[level]) }
   }
 }
 

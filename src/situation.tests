@@ -1,4 +1,4 @@
-import ./samples { situation_of, speed_of }
+import ./samples { due_back, situation_of, speed_of }
 
 test "slack leaves room for the changeover and for all the work at the pessimistic pace" {
   fast = speed_of(10, cost: 30, changeover: 5, pessimistic: 8)
@@ -24,6 +24,14 @@ test "the fastest level is one that would safely finish, wherever it's listed" {
   var speeds: List<Speed> = [speed_of(9, cost: 1, pessimistic: 1), speed_of(4, cost: 1)]
   speeds.insert(position, speed_of(5, cost: 9, pessimistic: 2))
   expect situation_of(speeds, 100, time_left: 50).fastest() == position
+}
+
+test "a level that's out is the fastest only if it would safely finish once it's back" {
+  fast = speed_of(10, cost: 30, changeover: 5, pessimistic: 8)
+  unsafe = speed_of(2, cost: 1, pessimistic: 1)
+  expect situation_of([unsafe, due_back(fast, 75)], 160, time_left: 100).fastest() == 1
+  expect situation_of([unsafe, due_back(fast, 76)], 160, time_left: 100).fastest() == 0
+  expect situation_of([due_back(fast, 76)], 160, time_left: 100).fastest() is none
 }
 
 test "of equally fast levels, the fastest is the one that's safe for longer, and then the cheaper" {

@@ -87,8 +87,8 @@ spec fn is_allowed_alone(job: Situation, fastest: Size, level: Size) -> Bool {
 
   speed = job.speeds[level]
   rescue = job.speeds[fastest]
-  time = job.time_left - 1 - rescue.changeover - speed.wait
-  job.remaining <= speed.pace * (job.time_left - speed.wait)
+  time = job.time_left - 1 - rescue.changeover - speed.ready_in()
+  job.remaining <= speed.pace * (job.time_left - speed.ready_in())
     and (level == fastest or job.remaining <= min(speed.pace, rescue.pessimistic_pace) * time)
 }
 
@@ -99,7 +99,7 @@ spec fn is_lone(job: Situation, level: Size, mix: Mix) -> Bool {
   speed = job.speeds[level]
   mix.second is none
     and mix.first.level == level
-    and mix.first.start == job.now
+    and mix.first.start == job.now + speed.due_in()
     and mix.first.changeover == speed.wait
     and speed.pace * (mix.first.ticks - 1) < job.remaining <= speed.pace * mix.first.ticks
 }
@@ -120,15 +120,28 @@ spec fn is_allowed(job: Situation, fastest: Size, first: Size, second: Size, x: 
   b = job.speeds[second]
   work = job.remaining
   rescue_pace = job.speeds[fastest].pessimistic_pace
-  time = job.time_left - 1 - job.speeds[fastest].changeover - a.wait
+  time = job.time_left - 1 - job.speeds[fastest].changeover - a.ready_in()
   1 <= x <= job.time_left
     and a.pace * x < work
-    and is_in_reach(work, a.pace, x, b.pace, job.time_left - a.wait - b.changeover)
+    and is_in_reach(work, a.pace, x, b.pace, job.time_left - a.ready_in() - b.changeover)
+    and (not b.is_out() or is_back_in_time(job, fastest, second, work - a.pace * x))
     and (first == fastest
       or (work <= rescue_pace * time
         and is_in_reach(work + a.pace, a.pace, x, rescue_pace, time + 1)))
     and (second == fastest
       or is_in_reach(work, a.pace, x, min(b.pace, rescue_pace), time - b.changeover))
+}
+
+// A last period that started when its level is due back would be safe and on time.
+spec fn is_back_in_time(job: Situation, fastest: Size, level: Size, left: Int) -> Bool {
+  require max(fastest, level) < job.speeds.size
+
+  speed = job.speeds[level]
+  rescue = job.speeds[fastest]
+  time = job.time_left - speed.ready_in()
+  left <= speed.pace * time
+    and (level == fastest
+      or left <= min(speed.pace, rescue.pessimistic_pace) * (time - 1 - rescue.changeover))
 }
 
 // The mix is one level and then another, for just as long as the work takes.
@@ -139,9 +152,9 @@ spec fn is_pair(job: Situation, first: Size, second: Size, mix: Mix) -> Bool {
   b = job.speeds[second]
   last = mix.second else return false
   mix.goes(first, second)
-    and mix.first.start == job.now
+    and mix.first.start == job.now + a.due_in()
     and mix.first.changeover == a.wait
-    and last.start == mix.first.exact_end()
+    and last.start == max(mix.first.exact_end(), job.now + b.due_in())
     and last.changeover == b.changeover
     and b.pace * (last.ticks - 1) < job.remaining - a.pace * mix.first.ticks <= b.pace * last.ticks
 }
@@ -170,11 +183,17 @@ proof fn tests_of_one_pair(job: Situation, fastest: Size, first: Size, second: S
     x = mix.first.ticks
     left = job.remaining - a.pace * x
     rescue_pace = job.speeds[fastest].pessimistic_pace
-    time = job.time_left - 1 - job.speeds[fastest].changeover - a.wait
+    time = job.time_left - 1 - job.speeds[fastest].changeover - a.ready_in()
     prove left > 0
     ends_decide_reach(job.remaining, a.pace, x, rescue_pace, time)
-    fits_if_pace_allows(left, b.pace, last.ticks, job.time_left - a.wait - b.changeover - x)
-    lower_pace_decides_reach(left, b.pace, last.ticks, rescue_pace, time - b.changeover - x)
+    fits_if_pace_allows(left, b.pace, last.ticks, job.deadline() - last.start - b.changeover)
+    lower_pace_decides_reach(
+      left,
+      b.pace,
+      last.ticks,
+      rescue_pace,
+      job.deadline() - last.start - b.changeover - 1 - job.speeds[fastest].changeover,
+    )
   }
 }
 

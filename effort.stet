@@ -22,6 +22,8 @@ pub type Rate = units.Rate
 pub type Period = mix.Period
 pub type Outlook = planning.Outlook
 pub type Plan = planning.Plan
+pub type Wait = planning.Wait
+pub type Advice = planning.Advice
 
 pub data Level {
   name: Text,
@@ -47,8 +49,6 @@ pub data Job {
   done: Work = 0,
   running: Size? = none,
 }
-
-pub type Advice = run(Plan) | finished
 
 // What has been learned about a level, in units of work per tick.
 pub data LearnedRate { expected: F64, pessimistic: F64 }
@@ -230,9 +230,9 @@ fn Controller.replan(edit self) {
   }
 
   job = @situation()
-  plan = planning.plan_for(job)
-  proof plan_carries_over(self, job, plan, mix.best_strategy(job)?.fastest)
-  @advice = :run(plan)
+  advice = planning.advice_for(job)
+  proof advice_carries_over(self, job, advice, mix.best_strategy(job)?.fastest)
+  @advice = advice
 }
 
 fn Controller.situation(self) -> Situation {

@@ -100,6 +100,22 @@ spec fn is_safe(job: Situation, fastest: Size, period: Period, left: Int) -> Boo
     or stays_in_reach(left, speed.pace, period.ticks, rescue.pessimistic_pace, time)
 }
 
+// After each wait, the fastest could still take over once it's back, and finish at its pessimistic
+// pace. The search doesn't test this, since it's true of every workable mix.
+pub spec fn waits_safely(job: Situation, fastest: Size, mix: Mix) -> Bool {
+  speed = job.speeds.get(mix.first.level) else return false
+  if not may_wait(job, fastest, job.now, mix.first.start, job.remaining) { return false }
+  second = mix.second else return true
+  left = job.remaining - speed.pace * mix.first.ticks
+  may_wait(job, fastest, mix.first.exact_end(), second.start, left)
+}
+
+spec fn may_wait(job: Situation, fastest: Size, from: Int, to: Int, left: Int) -> Bool {
+  rescue = job.speeds.get(fastest) else return false
+  takeover = max(to, job.now + rescue.due_in())
+  from == to or left <= rescue.pessimistic_pace * (job.deadline() - takeover - rescue.changeover)
+}
+
 spec fn stays_in_reach(left: Int, pace: Int, ticks: Int, rescue_pace: Int, time: Int) -> Bool {
   opaque
 

@@ -1,18 +1,19 @@
-// Turns a situation into what the caller is told: the level to use, and when to check again.
+// Turns a situation into what the caller is told: what to do now, and when to check again.
 
 part plan_rules
 
 import ./frontier { is_beaten, is_poor_value }
 import ./mix {
-  Mix, Period, best_strategy, charge, cost_of, first_tick_is_safe, is_cheapest, wins_ties,
+  Mix, Period, best_strategy, charge, cost_of, first_tick_is_safe, is_cheapest, waits_safely,
+  wins_ties,
 }
 import ./situation { Situation, Speed }
-import ./units { PositiveTicks, Ticks }
+import ./sprint { Sprint, is_soonest, soonest_sprint }
 
 pub type Outlook =
   | on_track  // Some level could finish in time even at its pessimistic rate.
-  | at_risk   // Some level is expected to finish in time, but none would at its pessimistic rate.
-  | missed    // No level is expected to finish in time, or the deadline has passed.
+  | at_risk   // The plan should finish in time, but no level would at its pessimistic rate.
+  | missed    // No plan is expected to finish in time, or the deadline has passed.
 
 pub data Plan {
   // The level to use now, as a position in the job's list.
@@ -32,19 +33,35 @@ pub data Plan {
   discarded: List<Size>,
 }
 
-pub fn plan_for(job: Situation) -> Plan {
+// A plan that begins by waiting for a level that's out. Its fields mean what a Plan's do.
+pub data Wait {
+  // The next tick at which any level is due back, or none if none is.
+  check_at: Int?,
+  outlook: Outlook,
+  periods: List<Period>,
+  cost: i128,
+  finish_at: i128?,
+}
+
+pub type Advice = run(Plan) | wait(Wait) | finished
+
+// What a Plan and a Wait have in common.
+pub data Forecast { outlook: Outlook, periods: List<Period>, cost: i128, finish_at: i128? }
+
+pub fn advice_for(job: Situation) -> Advice {
   claim is_right(result, job, best_strategy(job)?.fastest)
   claim never panics except ["deep recursion"]
   claim terminates
 
   match best_strategy(job) {
-    some(best) => timely_plan(job, best.fastest, best.mix)
-    none => late_plan(job)
+    some(best) => timely_advice(job, best.fastest, best.mix)
+    none => hurried_advice(job)
   }
 }
 
-fn timely_plan(job: Situation, fastest: Size, mix: Mix) -> Plan {
+fn timely_advice(job: Situation, fastest: Size, mix: Mix) -> Advice {
   proved require is_cheapest(job, fastest, mix) and wins_ties(job, fastest, mix)
+  proved require job.may_be_fastest(job.speeds[fastest])
   claim is_right(result, job, fastest)
   claim never panics
 
@@ -56,44 +73,62 @@ fn timely_plan(job: Situation, fastest: Size, mix: Mix) -> Plan {
     job.slack(rescue) else panic("a safe mix only starts at a slower level if there's slack")
   }
 
-  periods = mix.periods()
-  Plan {
-    level: mix.first.level,
-    working_from: job.now + mix.first.changeover,
-    check_at: job.now + min(unwatched, mix.first.length()),
+  forecast = Forecast {
     outlook: if job.safely_finishes(rescue) { :on_track } else { :at_risk },
-    periods,
+    periods: mix.periods(),
     cost: mix.cost(job.speeds),
     finish_at: (mix.second else mix.first).end(),
-    discarded: beaten_levels(job, except: periods.map(period => period.level) + [fastest]),
   }
+
+  advise(job, forecast, mix.first.level, min(unwatched, mix.first.length()), fastest)
 }
 
-// A job that will be late still has to be done, so it's finished as soon as it can be.
-fn late_plan(job: Situation) -> Plan {
+// With no level to count on, the job still has to be done, so it's finished as soon as it can be.
+fn hurried_advice(job: Situation) -> Advice {
   claim is_right(result, job, none)
 
-  level = job.soonest()
-  speed = job.speeds[level]
-  time_needed = job.time_alone(speed)
-  unwatched = time_to_next_estimate(speed)
-
-  var periods = List<Period>()
-  if PositiveTicks.of(job.time_left - speed.wait) is some(ticks) {
-    periods.push(Period { level, start: job.now, changeover: speed.wait, ticks })
-  }
-
-  Plan {
-    level,
-    working_from: job.now + speed.wait,
-    check_at: job.now
-      + if time_needed is some(time) { Int(min(time, unwatched)) } else { unwatched },
-    outlook: :missed,
+  sprint = soonest_sprint(job)
+  periods = sprint.periods(job)
+  forecast = Forecast {
+    outlook: if sprint.time is some(time) and time <= job.time_left { :at_risk } else { :missed },
     periods,
     cost: periods.sum(period => cost_of(period, job.speeds)),
-    finish_at: time_needed.map(time => job.now + time),
-    discarded: beaten_levels(job, except: [level]),
+    finish_at: sprint.time.map(time => job.now + time),
   }
+
+  window = time_to_next_estimate(job.speeds[sprint.first])
+  unwatched = if sprint.time is some(time) { Int(min(time, window)) } else { window }
+  advise(job, forecast, sprint.first, unwatched, fastest: none)
+}
+
+// Says to use the plan's first level for up to `unwatched` ticks, or to wait if it's out.
+fn advise(
+  job: Situation,
+  take forecast: Forecast,
+  level: Size,
+  unwatched: Int,
+  fastest: Size?,
+) -> Advice {
+  Forecast { outlook, periods, cost, finish_at } = take forecast
+  speed = job.speeds[level]
+  next_due = job.next_due()
+  if speed.is_out() {
+    return :wait(Wait { check_at: next_due, outlook, periods, cost, finish_at })
+  }
+
+  latest = job.now + unwatched
+  discarded =
+    beaten_levels(job, except: periods.map(period => period.level) + [level, fastest else level])
+  :run(Plan {
+    level,
+    working_from: job.now + speed.wait,
+    check_at: min(latest, next_due else latest),
+    outlook,
+    periods,
+    cost,
+    finish_at,
+    discarded,
+  })
 }
 
 // At full effort there's nothing left to escalate to, so the reason to check is a new estimate,
@@ -105,14 +140,15 @@ fn beaten_levels(job: Situation, except: [Size]) -> List<Size> {
     result.has(level) == (is_outvalued(job, level) and not except.has(level))
   }
 
-  offers = job.speeds.map(speed => speed.offer())
+  offers = job.speeds.filter(speed => not speed.is_out()).map(speed => speed.offer())
   var levels = List<Size>()
-  for level, offer in offers {
+  for level, speed in job.speeds {
     invariant every other: Size {
       levels.has(other) == (other < level and is_outvalued(job, other) and not except.has(other))
     }
 
-    if not except.has(level) and is_beaten(offer, offers) { levels.push(level) }
+    if speed.is_out() or except.has(level) { continue }
+    if is_beaten(speed.offer(), offers) { levels.push(level) }
   }
 
   levels

@@ -1,8 +1,15 @@
-import ./samples { random_situation, situation_of, speed_of }
+import ./samples {
+  due_back, out_indefinitely, random_outages, random_situation, situation_of, speed_of,
+}
 
 const slow = speed_of(2, cost: 1)
 const overpriced = speed_of(5, cost: 25)
 const fast = speed_of(10, cost: 30, changeover: 5, pessimistic: 8)
+
+fn plan_for(job: Situation) -> Plan {
+  :run(plan) = advice_for(job) else panic("the advice isn't to run")
+  plan
+}
 
 test "a slow level is checked when the fastest could only just take over" {
   job = Situation { ..situation_of([slow, overpriced, fast], 160, time_left: 100), now: 7 }
@@ -73,5 +80,57 @@ test "a discarded level is never planned" {
     plan = plan_for(random_situation(seed))
     expect not plan.discarded.has(plan.level)
     expect plan.periods.all(period => not plan.discarded.has(period.level))
+  }
+}
+
+test "a wait is checked when any level is due back, even one that isn't planned" {
+  job = situation_of([due_back(slow, 30), due_back(overpriced, 12), fast], 100, time_left: 100)
+  expect advice_for(Situation { ..job, now: 7 }) == :wait(Wait {
+    check_at: 19,
+    outlook: :on_track,
+    periods: [Period { level: 0, start: 37, changeover: 0, ticks: 50 }],
+    cost: 50,
+    finish_at: 87,
+  })
+}
+
+test "the outlook of a wait changes at the exact tick" {
+  (due, outlook, ticks) = each(
+    (75, Outlook.on_track, 16),
+    (76, Outlook.at_risk, 16),
+    (79, Outlook.at_risk, 16),
+    (80, Outlook.missed, 15),
+  )
+
+  expect advice_for(situation_of([due_back(fast, due)], 160, time_left: 100)) == :wait(Wait {
+    check_at: due,
+    outlook,
+    periods: [Period { level: 0, start: due, changeover: 5, ticks }],
+    cost: 30 * (5 + ticks),
+    finish_at: due + 21,
+  })
+}
+
+test "a level that's due after the deadline is waited for, with a finish but no periods" {
+  job = situation_of([speed_of(0, cost: 1), due_back(fast, 200)], 160, time_left: 100)
+  expect advice_for(job)
+    == :wait(Wait { check_at: 200, outlook: :missed, periods: [], cost: 0, finish_at: 221 })
+}
+
+test "if nothing would ever finish, a level in service is used, and otherwise there are no periods" {
+  stalled = Speed { ..fast, pace: 0, pessimistic_pace: 0 }
+  speeds: List<Speed> = [out_indefinitely(fast), due_back(stalled, 40)]
+  expect advice_for(situation_of(speeds, 160, time_left: 100))
+    == :wait(Wait { check_at: 40, outlook: :missed, periods: [], cost: 0, finish_at: none })
+
+  plan = plan_for(situation_of(speeds + [speed_of(0, cost: 1)], 160, time_left: 100))
+  expect plan is Plan { level: 2, check_at: 40, outlook: :missed, cost: 100, finish_at: none, .. }
+}
+
+test "a level that's out is neither used now nor discarded" {
+  for seed in 0..3000 {
+    job = random_outages(seed)
+    :run(plan) = advice_for(job) else continue
+    expect (plan.discarded + [plan.level]).all(level => not job.speeds[level].is_out())
   }
 }

@@ -2,23 +2,66 @@
 
 part of plan
 
-// `fastest` is the level to escalate to, or none if no level is expected to meet the deadline.
-pub spec fn is_right(plan: Plan, job: Situation, fastest: Size?) -> Bool {
-  is_well_formed(plan, job) and lists_discards(plan, job, fastest) and match fastest {
-    some(level) => is_timely(plan, job, level)
-    none => is_late(plan, job)
+// `fastest` is the level to escalate to, or none if no level may be the fastest.
+pub spec fn is_right(advice: Advice, job: Situation, fastest: Size?) -> Bool {
+  forecast = forecast_of(advice) else return false
+  if advice is :run(plan) and not lists_discards(plan, job, fastest) { return false }
+
+  is_well_formed(forecast, job) and match fastest {
+    some(level) => is_timely(advice, job, level)
+    none => any sprint: Sprint { is_soonest(job, sprint) and is_hurried(advice, job, sprint) }
   }
 }
 
-pub spec fn Plan.length(self) -> Int { @periods.sum(period => period.changeover + period.ticks) }
+pub spec fn forecast_of(advice: Advice) -> Forecast? {
+  match advice {
+    :run(Plan { outlook, periods, cost, finish_at, .. }) => Forecast {
+      outlook,
+      periods,
+      cost,
+      finish_at,
+    }
+    :wait(Wait { outlook, periods, cost, finish_at, .. }) => Forecast {
+      outlook,
+      periods,
+      cost,
+      finish_at,
+    }
+    :finished => none
+  }
+}
 
-// The plan can be acted on, fits the time left and is priced in full.
-spec fn is_well_formed(plan: Plan, job: Situation) -> Bool {
-  plan.level < job.speeds.size
-    and plan.working_from == job.now + job.speeds[plan.level].wait
-    and plan.check_at > job.now
-    and plan.length() <= job.time_left
-    and plan.cost == plan.periods.sum(period => charge(period, job.speeds))
+// The periods come one after another, between two ticks.
+pub spec fn Forecast.fits(self, from: Int, to: Int) -> Bool {
+  every at, period in @periods {
+    period.start >= (if at == 0 { from } else { @periods[at - 1].exact_end() })
+      and period.exact_end() <= to
+  }
+}
+
+// The periods fit the time left, use levels that are back by then, and are priced in full.
+spec fn is_well_formed(forecast: Forecast, job: Situation) -> Bool {
+  forecast.fits(job.now, job.deadline())
+    and forecast.cost == forecast.periods.sum(period => charge(period, job.speeds))
+    and every period in forecast.periods { is_in_service_for(job, period) }
+}
+
+spec fn is_in_service_for(job: Situation, period: Period) -> Bool {
+  speed = job.speeds.get(period.level) else return false
+  speed.service != :out_indefinitely and period.start >= job.now + speed.due_in()
+}
+
+// The advice is to use the level, or if it's out, to wait until the next level is due back.
+spec fn begins_with(advice: Advice, job: Situation, level: Size) -> Bool {
+  speed = job.speeds.get(level) else return false
+  match advice {
+    :run(plan) => not speed.is_out()
+      and plan.level == level
+      and plan.working_from == job.now + speed.wait
+      and plan.check_at > job.now
+    :wait(wait) => speed.is_out() and job.is_next_due(wait.check_at)
+    :finished => false
+  }
 }
 
 spec fn lists_discards(plan: Plan, job: Situation, fastest: Size?) -> Bool {
@@ -34,31 +77,41 @@ spec fn Plan.includes(self, level: Size) -> Bool {
 
 spec fn is_outvalued(job: Situation, level: Size) -> Bool {
   speed = job.speeds.get(level) else return false
-  is_poor_value(speed.offer(), job.speeds.map(rival => rival.offer()))
+  rivals = job.speeds.filter(rival => not rival.is_out()).map(rival => rival.offer())
+  not speed.is_out() and is_poor_value(speed.offer(), rivals)
 }
 
 // The plan is the cheapest safe mix, and its check is as late as it can be.
-spec fn is_timely(plan: Plan, job: Situation, fastest: Size) -> Bool {
+spec fn is_timely(advice: Advice, job: Situation, fastest: Size) -> Bool {
+  forecast = forecast_of(advice) else return false
   rescue = job.speeds.get(fastest) else return false
-  first = plan.periods.first() else return false
-  is_safe = job.remaining <= rescue.pessimistic_pace * (job.time_left - rescue.wait)
-  mix = Mix { first, second: plan.periods.get(1) }
-  plan.periods.size <= 2
+  first = forecast.periods.first() else return false
+  if advice is :run(plan) {
+    ticks = plan.check_at - job.now
+    if not may_go_unchecked(job, fastest, first, ticks) { return false }
+    if may_go_unchecked(job, fastest, first, ticks + 1) { return false }
+  }
+
+  working_time = job.time_left - rescue.due_in() - rescue.wait
+  is_safe = job.remaining <= rescue.pessimistic_pace * working_time
+  mix = Mix { first, second: forecast.periods.get(1) }
+  forecast.periods.size <= 2
     and is_cheapest(job, fastest, mix)
     and wins_ties(job, fastest, mix)
-    and plan.level == first.level
-    and plan.outlook == (if is_safe { :on_track } else { :at_risk })
-    and may_go_unchecked(job, fastest, first, plan.check_at - job.now)
-    and not may_go_unchecked(job, fastest, first, plan.check_at - job.now + 1)
-    and plan.finish_at is some(finish)
-    and finish == job.now + plan.length()
+    and waits_safely(job, fastest, mix)
+    and begins_with(advice, job, first.level)
+    and forecast.outlook == (if is_safe { :on_track } else { :at_risk })
+    and forecast.finish_at is some(finish)
+    and finish == (mix.second else first).exact_end()
 }
 
-// A check comes by the end of the period. At the fastest level it comes by the end of the window.
-// At any other, the fastest could take over with no more done, and finish at its pessimistic pace.
+// A check comes by the end of the period, and by the time that any level is due back. At the
+// fastest level it comes by the end of the window. At any other, the fastest could take over with
+// no more done, and finish at its pessimistic pace.
 spec fn may_go_unchecked(job: Situation, fastest: Size, period: Period, ticks: Int) -> Bool {
   rescue = job.speeds.get(fastest) else return false
   ticks <= period.changeover + period.ticks
+    and job.has_none_due_before(job.now + ticks)
     and if period.level == fastest {
       ticks <= rescue.wait + rescue.next_estimate_in
     } else {
@@ -66,24 +119,28 @@ spec fn may_go_unchecked(job: Situation, fastest: Size, period: Period, ticks: I
     }
 }
 
-// The plan works up to the deadline at the level that should finish soonest, or if all have
-// stalled, at the one listed as fastest. It's checked when the window or the job should end.
-spec fn is_late(plan: Plan, job: Situation) -> Bool {
-  speed = job.speeds.get(plan.level) else return false
-  window_end = plan.working_from + speed.next_estimate_in
-  plan.outlook == :missed and stops_at_deadline(plan, job, speed) and match plan.finish_at {
-    some(finish) => job.is_done_in(speed, finish - job.now)
-      and plan.check_at == min(finish, window_end)
-      and every other in job.speeds { not job.is_done_in(other, finish - job.now - 1) }
-    none => plan.check_at == window_end
-      and every other in job.speeds { other.pace == 0 and other.listed_pace <= speed.listed_pace }
+// The plan follows the sprint. A level in use is checked when the window or the job should end, or
+// any level is due back.
+spec fn is_hurried(advice: Advice, job: Situation, sprint: Sprint) -> Bool {
+  forecast = forecast_of(advice) else return false
+  if advice is :run(plan) {
+    ticks = plan.check_at - job.now
+    if not may_sprint_unchecked(job, sprint, ticks) { return false }
+    if may_sprint_unchecked(job, sprint, ticks + 1) { return false }
   }
+
+  begins_with(advice, job, sprint.first)
+    and sprint.is_laid_out_as(job, forecast.periods)
+    and match sprint.time {
+      some(time) => forecast.outlook == (if time <= job.time_left { :at_risk } else { :missed })
+        and forecast.finish_at is some(finish)
+        and finish == job.now + time
+      none => forecast.outlook == :missed and forecast.finish_at is none
+    }
 }
 
-spec fn stops_at_deadline(plan: Plan, job: Situation, speed: Speed) -> Bool {
-  [period] = plan.periods else return plan.periods.is_empty() and job.time_left <= speed.wait
-  period.level == plan.level
-    and period.start == job.now
-    and period.changeover == speed.wait
-    and period.changeover + period.ticks == job.time_left
+spec fn may_sprint_unchecked(job: Situation, sprint: Sprint, ticks: Int) -> Bool {
+  speed = job.speeds.get(sprint.first) else return false
+  if sprint.time is some(time) and ticks > time { return false }
+  ticks <= speed.wait + speed.next_estimate_in and job.has_none_due_before(job.now + ticks)
 }

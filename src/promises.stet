@@ -4,45 +4,62 @@ part of effort
 
 // The harms that never happen, in terms of the controller's own state and not the planner's.
 spec fn Controller.keeps_promises(self) -> Bool {
-  :run(plan) = @advice else return @stops_when_done()
-  @stops_when_done()
-    and @waits_only_for_changeover(plan)
-    and @fits(plan)
-    and @reports_a_miss(plan)
-    and @escalates_in_time(plan)
-    and @keeps_a_safe_finish(plan)
+  @stops_when_done() and (@advice == :finished or @may_give(@advice))
 }
 
-spec fn Controller.waits_only_for_changeover(self, plan: Plan) -> Bool {
-  plan.level < @levels.size and plan.working_from == @now + @delay(plan.level)
+spec fn Controller.may_give(self, advice: Advice) -> Bool {
+  forecast = planning.forecast_of(advice) else return false
+  @can_act_on(advice)
+    and forecast.fits(@now, max(@deadline, @now))
+    and @reports_a_miss(forecast.outlook)
+    and @escalates_in_time(advice)
+    and @keeps_a_safe_finish(advice, forecast.outlook)
 }
 
 spec fn Controller.stops_when_done(self) -> Bool { (@advice == :finished) == (@done >= @total) }
 
-spec fn Controller.fits(self, plan: Plan) -> Bool {
-  plan.level < @levels.size and plan.check_at > @now and plan.length() <= max(@deadline - @now, 0)
-}
-
-spec fn Controller.reports_a_miss(self, plan: Plan) -> Bool {
-  (plan.outlook == :missed) == every level in 0..@levels.size { not @could_finish(level) }
-}
-
-// Unless the fastest level is in use, it could take over at the check with no more work done, and
-// still finish at its pessimistic rate.
-spec fn Controller.escalates_in_time(self, plan: Plan) -> Bool {
-  plan.outlook == :missed or any level in 0..@levels.size {
-    @is_fastest(level) and (plan.level == level or @could_rescue(level, plan.check_at))
+// The level starts work as soon as its changeover ends, and the check is in the future.
+spec fn Controller.can_act_on(self, advice: Advice) -> Bool {
+  match advice {
+    :run(plan) => plan.level < @levels.size
+      and plan.working_from == @now + @delay(plan.level)
+      and plan.check_at > @now
+    :wait(wait) => if wait.check_at is some(tick) { tick > @now } else { true }
+    :finished => true
   }
 }
 
-// A job is on track exactly when some level could finish at its pessimistic rate. Then such a level
-// is in use, or could take over at the check with no more work done.
-spec fn Controller.keeps_a_safe_finish(self, plan: Plan) -> Bool {
-  is_safe = any level in 0..@levels.size { @could_safely_finish(level) }
-  if not is_safe { return plan.outlook != :on_track }
+spec fn Controller.reports_a_miss(self, outlook: Outlook) -> Bool {
+  (outlook == :missed) == every level in 0..@levels.size { not @could_finish(level) }
+}
 
-  plan.outlook == :on_track and any level in 0..@levels.size {
-    @could_safely_finish(level) and (plan.level == level or @could_rescue(level, plan.check_at))
+// If any level is expected to finish, the fastest is in use or within reach.
+spec fn Controller.escalates_in_time(self, advice: Advice) -> Bool {
+  has_fastest = any level in 0..@levels.size { @could_finish(level) }
+  not has_fastest
+    or any level in 0..@levels.size { @is_fastest(level) and @keeps_within_reach(advice, level) }
+}
+
+// A job is on track exactly when some level could finish at its pessimistic rate. Then such a level
+// is in use or within reach.
+spec fn Controller.keeps_a_safe_finish(self, advice: Advice, outlook: Outlook) -> Bool {
+  is_safe = any level in 0..@levels.size { @could_safely_finish(level) }
+  if not is_safe { return outlook != :on_track }
+
+  outlook == :on_track and any level in 0..@levels.size {
+    @could_safely_finish(level) and @keeps_within_reach(advice, level)
+  }
+}
+
+// Unless the level is in use, it could take over after the check with no more work done, and still
+// finish at its pessimistic rate.
+spec fn Controller.keeps_within_reach(self, advice: Advice, level: Int) -> Bool {
+  require 0 <= level < @levels.size
+
+  match advice {
+    :run(plan) => plan.level == level or @could_rescue(level, plan.check_at)
+    :wait(wait) => wait.check_at is some(tick) and @could_rescue(level, tick)
+    :finished => false
   }
 }
 
@@ -108,10 +125,10 @@ spec fn Controller.in_grains(self, parts: Int) -> Int {
 
 // The advice is the plan that plan_rules.stet asks for.
 spec fn Controller.advises_best(self) -> Bool {
-  :run(plan) = @advice else return @done >= @total
+  if @advice == :finished { return @done >= @total }
   any job: Situation {
     @is_described_by(job) and any fastest: Size? {
-      job.is_fastest_of_first(job.speeds.size, fastest) and planning.is_right(plan, job, fastest)
+      job.is_fastest_of_first(job.speeds.size, fastest) and planning.is_right(@advice, job, fastest)
     }
   }
 }

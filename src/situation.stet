@@ -129,14 +129,32 @@ fn Situation.is_faster(self, a: Speed, b: Speed) -> Bool {
   (a_time, a.cost) < (b_time, b.cost)
 }
 
-// The level that's expected to finish first. If all have stalled, it's the one listed as fastest.
+// The level that's expected to finish first. If all have stalled, it's the one listed as fastest,
+// and is only out if all of them are.
 pub fn Situation.soonest(self) -> Size {
   found = @speeds.find_min_by(speed => match @time_alone(speed) {
-    some(time) => (false, time, speed.cost)
-    none => (true, -speed.listed_pace, speed.cost)
+    some(time) => (false, false, time, speed.cost)
+    none => (true, speed.is_out(), -speed.listed_pace, speed.cost)
   })
 
   found else panic("a situation always has a level")
+}
+
+// The next tick at which any level is due back.
+pub fn Situation.next_due(self) -> Int? {
+  claim @is_next_due(result)
+
+  first = try @speeds.filter(speed => speed.due_in() > 0).min_by(speed => speed.due_in())
+  @now + first.due_in()
+}
+
+pub spec fn Situation.is_next_due(self, found: Int?) -> Bool {
+  tick = found else return every speed in @speeds { speed.due_in() == 0 }
+  @has_none_due_before(tick) and not @has_none_due_before(tick + 1)
+}
+
+pub spec fn Situation.has_none_due_before(self, tick: Int) -> Bool {
+  every speed in @speeds { speed.due_in() == 0 or @now + speed.due_in() >= tick }
 }
 
 // The most ticks that could pass at another level, with no progress at all, and still leave time to

@@ -3,17 +3,79 @@
 part sprint_rules
 
 import ./mix { Period }
-import ./situation { Situation }
-import ./units { PositiveTicks }
+import ./situation { Situation, ticks_for }
+import ./units { Grains, PositiveTicks }
 
-// `time` is how long it takes to finish the job, or none if it never would.
-pub data Sprint { first: Size, time: i128? }
+// One level alone, or a relay: one until a second is due back, and then that one. `time` is how
+// long it takes to finish the job, or none if it never would.
+pub data Sprint { first: Size, second: Size? = none, time: i128? }
+
+// Its cost is that of finishing, even after the deadline.
+data Relay { first: Size, second: Size, time: i128, cost: i128 }
 
 pub fn soonest_sprint(job: Situation) -> Sprint {
   claim is_soonest(job, result)
 
   level = job.soonest()
-  Sprint { first: level, time: job.time_alone(job.speeds[level]) }
+  alone = Sprint { first: level, time: job.time_alone(job.speeds[level]) }
+  relay = soonest_relay(job) else return alone
+  if alone.time is some(time) and time <= relay.time { return alone }
+  Sprint { first: relay.first, second: relay.second, time: relay.time }
+}
+
+fn soonest_relay(job: Situation) -> Relay? {
+  claim if result is some(found) { is_relay(job, found) }
+  claim every other: Relay {
+    if is_relay(job, other) { is_as_soon(result, other) }
+  }
+
+  var best: Relay? = none
+  for second, speed in job.speeds {
+    invariant if best is some(found) { is_relay(job, found) }
+    invariant every other: Relay {
+      if is_relay(job, other) and other.second < second { is_as_soon(best, other) }
+    }
+
+    if speed.due_in() == 0 { continue }
+    for first, _ in job.speeds {
+      invariant if best is some(found) { is_relay(job, found) }
+      invariant every other: Relay {
+        if is_relay(job, other) and (other.second, other.first) < (second, first) {
+          is_as_soon(best, other)
+        }
+      }
+
+      relay = relay_of(job, first, second) else continue
+      if best is some(other) and other.rank(job) <= relay.rank(job) { continue }
+      best = relay
+    }
+  }
+
+  best
+}
+
+// It's none unless each level does some of the work, since one alone would be as soon.
+fn relay_of(job: Situation, first: Size, second: Size) -> Relay? {
+  require max(first, second) < job.speeds.size
+  claim every relay: Relay {
+    (result == relay) == (is_relay(job, relay) and relay.first == first and relay.second == second)
+  }
+
+  a = job.speeds[first]
+  b = job.speeds[second]
+  first_ticks = try PositiveTicks.of(b.due_in() - a.ready_in())
+  left = job.remaining - a.pace * first_ticks
+  if not (0 < left < job.remaining) { return none }
+
+  second_ticks = try ticks_for(Grains(left), b.pace)
+  cost = i128(a.cost) * (a.wait + first_ticks) + b.cost * (b.changeover + second_ticks)
+  Relay { first, second, time: b.ready_in() + second_ticks, cost }
+}
+
+// The sooner relay wins, and then the cheaper. After that, ties go as they do between mixes.
+fn Relay.rank(self, job: Situation) -> (i128, i128, Int, Bool, i128, Size) {
+  speed = job.speeds[@first]
+  (@time, @cost, speed.due_in(), job.current != @first, -speed.pace, @first)
 }
 
 // They stop at the deadline, if the job isn't done by then.
@@ -25,7 +87,9 @@ pub fn Sprint.periods(self, job: Situation) -> List<Period> {
   if @time is none and job.speeds[@first].is_out() { return [] }
 
   end = Int(min(@time else job.time_left, job.time_left))
-  period_until(job, @first, end)
+  second = @second else return period_until(job, @first, end)
+  handover = min(job.speeds[second].due_in(), end)
+  period_until(job, @first, handover) + period_until(job, second, end)
 }
 
 // A level's period from when it's in service until `end` ticks from now, if it would do any work.

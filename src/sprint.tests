@@ -1,0 +1,93 @@
+import ./samples { due_back, random_outages, situation_of, speed_of }
+import ./situation { Speed }
+import ./units { Ticks }
+
+const slow = speed_of(2, cost: 1)
+const fast = speed_of(10, cost: 30, changeover: 5)
+
+test "a relay is used only if it saves a tick" {
+  job = situation_of([slow, due_back(fast, 4)], 108, time_left: 0)
+  expect soonest_sprint(job) == Sprint { first: 0, second: 1, time: 19 }
+  expect soonest_sprint(Situation { ..job, remaining: 109 }) == Sprint { first: 1, time: 20 }
+}
+
+test "a relay may wait for its first level, and its periods stop at the deadline" {
+  first = Period { level: 0, start: 10, changeover: 0, ticks: 40 }
+  second = Period { level: 1, start: 50, changeover: 5, ticks: 12 }
+  cases: List<(Ticks, List<Period>)> = [
+    (10, []),
+    (11, [Period { ..first, ticks: 1 }]),
+    (55, [first]),
+    (56, [first, Period { ..second, ticks: 1 }]),
+    (68, [first, second]),
+  ]
+
+  for (time_left, periods) in cases {
+    job = situation_of([due_back(slow, 10), due_back(fast, 50)], 200, time_left)
+    expect soonest_sprint(job) == Sprint { first: 0, second: 1, time: 67 }
+    expect soonest_sprint(job).periods(job) == periods
+  }
+}
+
+test "of equally soon relays, the cheaper to finish wins, though it's no cheaper by the deadline" {
+  speeds = [slow, due_back(fast, 50), due_back(Speed { ..fast, cost: 29 }, 50)]
+  expect soonest_sprint(situation_of(speeds, 500, time_left: 20)).second == 2
+}
+
+test "of equally soon and cheap relays, the sooner start wins, then staying, then the faster start" {
+  // Each of these does 40 for 20 by tick 20.
+  late_starter = due_back(speed_of(8, cost: 4), 15)
+  faster = speed_of(4, cost: 1, changeover: 10)
+  job = situation_of(
+    [late_starter, slow, faster, due_back(speed_of(99, 1), 20)],
+    1030,
+    time_left: 0,
+  )
+  expect soonest_sprint(job) == Sprint { first: 2, second: 3, time: 30 }
+  expect soonest_sprint(Situation { ..job, current: 1 }).first == 1
+}
+
+// Plays `first` until the tick `handover`, and then `second`, waiting for either while it's out.
+// Returns the time that it takes and its cost. Any sample that can finish does so in 200 ticks.
+fn play(job: Situation, first: Size, handover: Int, second: Size) -> (i128, Int)? {
+  var speed = job.speeds[first], wait: Int = speed.wait, left: i128 = job.remaining, cost = 0
+  for tick in 0..200 {
+    if tick == handover and second != first {
+      speed = job.speeds[second]
+      wait = speed.changeover
+    }
+
+    if tick < speed.due_in() { continue }
+    cost += speed.cost
+    if wait > 0 { wait -= 1 } else { left -= speed.pace }
+    if left <= 0 { return (tick + 1, cost) }
+  }
+
+  none
+}
+
+test "no schedule of two levels is sooner, whenever it changes over" {
+  var relays = 0
+  for seed in 0..3000 {
+    job = random_outages(seed)
+    sprint = soonest_sprint(job)
+    last = sprint.second else sprint.first
+    played = play(job, sprint.first, job.speeds[last].due_in(), last)
+    expect played.map(outcome => outcome.0) == sprint.time
+    if sprint.second is not none { relays += 1 }
+
+    for first, _ in job.speeds {
+      for second, speed in job.speeds {
+        for handover in 0..30 {
+          (time, cost) = play(job, first, handover, second) else continue
+          expect played is some(best) and best.0 <= time
+          if sprint.second is not none and sprint.time == time and handover == speed.due_in() {
+            expect first != second and played is some(best) and best.1 <= cost
+          }
+        }
+      }
+    }
+  }
+
+  expect relays > 100
+}

@@ -10,7 +10,7 @@ part src/accounts, src/promises, src/proofs/effort
 import ./src/estimate { Estimate }
 import ./src/mix
 import ./src/plan as planning
-import ./src/situation { Situation, Speed }
+import ./src/situation { Service, Situation, Speed }
 import ./src/units { GrainSize, grain_size_for, parts_per_tick, to_grains, to_parts, to_units }
 
 pub type Ticks = units.Ticks
@@ -53,6 +53,9 @@ pub data Job {
 // What has been learned about a level, in units of work per tick.
 pub data LearnedRate { expected: F64, pessimistic: F64 }
 
+// A level that's out of service, and the tick at which it's due back, if it has one.
+pub data Outage { level: Size, due: Ticks? }
+
 pub type JobError = no_levels | no_such_level(Size) | window_too_short(Text)
 
 JobError is Shown {
@@ -76,6 +79,17 @@ ReportError is Shown {
   }
 }
 
+pub type OutageError = unknown_level(Size) | due_not_in_future
+
+OutageError is Shown {
+  fn text(self) -> Text {
+    match self {
+      :unknown_level(level) => "the job has no level {level}"
+      :due_not_in_future => "the due tick isn't in the future"
+    }
+  }
+}
+
 // The level in use, and how much of its changeover is left.
 data Running { level: Size, wait: Ticks }
 
@@ -84,6 +98,8 @@ pub type Controller {
   pub readonly deadline: Ticks,
   margin_percent: Percent,
   estimates: List<Estimate>,
+  // The tick from which each level is in service, or none if it's out with no due tick.
+  back_at: List<Ticks?>,
   // As it was when this tick began. The advice takes its place only once a tick has passed.
   running: Running?,
   // These are as of the latest report.
@@ -92,7 +108,7 @@ pub type Controller {
   pub readonly total: Work,
   pub readonly spent: i128,
   pub readonly advice: Advice,
-} where levels.size > 0 and estimates.size == levels.size
+} where levels.size > 0 and estimates.size == levels.size and back_at.size == levels.size
   claim @is_consistent()
   claim every pub method {
     if (old self).keeps_promises() { @keeps_promises() }
@@ -117,6 +133,7 @@ pub fn Controller.new(job: Job) -> Controller fails JobError {
     deadline: job.deadline,
     margin_percent: job.margin_percent,
     estimates: job.levels.map(level => Estimate.new(parts_per_tick(level.rate), job.window)),
+    back_at: List<Ticks?>.filled(job.levels.size, job.start),
     running: job.running.map(level => Running { level, wait: 0 }),
     now: job.start,
     done: job.done,
@@ -151,6 +168,7 @@ pub fn Controller.report(edit self, now: Ticks, done: Work, total: Work? = none)
   claim if succeeds { @running == (old self).running_at(now) and @advises_best() }
   claim if succeeds and (old self).keeps_promises() { @accounts_for_advice(old self, reset: none) }
   claim if old @advice == :finished { @spent == old @spent }
+  claim @back_at == old @back_at
   claim never panics except ["deep recursion"]
   claim terminates
 
@@ -158,11 +176,15 @@ pub fn Controller.report(edit self, now: Ticks, done: Work, total: Work? = none)
   @replan()
 }
 
+fn Controller.check_report(self, now: Ticks, done: Work) fails ReportError {
+  if now < @now { fail :time_went_back }
+  if done < @done { fail :progress_went_back }
+}
+
 // Brings the bill and the estimates up to date. New advice counts from `now`, so this has to come
 // before it.
 fn Controller.record(edit self, now: Ticks, done: Work, total: Work) fails ReportError {
-  if now < @now { fail :time_went_back }
-  if done < @done { fail :progress_went_back }
+  @check_report(now, done)
 
   elapsed = now - @now
   if elapsed > 0 { @running = @advised_level() }
@@ -207,6 +229,7 @@ pub fn Controller.reset_rate(edit self, level: Size, now: Ticks, done: Work) fai
   claim if succeeds { @now == now and @done == done and @total == old @total }
   claim if succeeds { @running == (old self).running_at(now) and @advises_best() }
   claim if succeeds and (old self).keeps_promises() { @accounts_for_advice(old self, reset: level) }
+  claim @back_at == old @back_at
   claim if succeeds {
     @estimates[level].is_fresh(parts_per_tick(@levels[level].rate), old @estimates[level].window)
   }
@@ -217,6 +240,76 @@ pub fn Controller.reset_rate(edit self, level: Size, now: Ticks, done: Work) fai
   @record(now, done, @total)
   @estimates[level] = Estimate.new(parts_per_tick(@levels[level].rate), @estimates[level].window)
   @replan()
+}
+
+// Reports progress, and then takes levels out of service until `due`, or until they're brought
+// back. That replaces any due tick that they had.
+pub fn Controller.take_out(edit self, levels: [Size], now: Ticks, done: Work, due: Ticks? = none)
+    fails ReportError | OutageError {
+  claim succeeds == ((old self).accepts(levels, now, done) and (due else now + 1) > now)
+  claim if fails { identical(self, old self) } else { @keeps_promises() }
+  claim if succeeds { @now == now and @done == done and @total == old @total }
+  claim if succeeds { @has_set_back_at(old self, levels, due) and @advises_best() }
+  claim if succeeds { @running == (old self).running_at(now) }
+  claim if succeeds and (old self).keeps_promises() { @accounts_for_advice(old self, reset: none) }
+  claim never panics except ["deep recursion"]
+  claim terminates
+
+  @check_report(now, done)
+  @check_levels(levels)
+  if due is some(tick) and tick <= now { fail OutageError.due_not_in_future }
+
+  @record(now, done, @total)
+  for level in levels { @back_at[level] = due }
+  @replan()
+}
+
+// Reports progress, and then puts levels back in service at once.
+pub fn Controller.bring_back(edit self, levels: [Size], now: Ticks, done: Work)
+    fails ReportError | OutageError {
+  claim succeeds == (old self).accepts(levels, now, done)
+  claim if fails { identical(self, old self) } else { @keeps_promises() }
+  claim if succeeds { @now == now and @done == done and @total == old @total }
+  claim if succeeds { @has_set_back_at(old self, levels, now) and @advises_best() }
+  claim if succeeds { @running == (old self).running_at(now) }
+  claim if succeeds and (old self).keeps_promises() { @accounts_for_advice(old self, reset: none) }
+  claim never panics except ["deep recursion"]
+  claim terminates
+
+  @check_report(now, done)
+  @check_levels(levels)
+
+  @record(now, done, @total)
+  for level in levels { @back_at[level] = now }
+  @replan()
+}
+
+fn Controller.check_levels(self, levels: [Size]) fails OutageError {
+  if levels.first_where(level => level >= @levels.size) is some(unknown) {
+    fail :unknown_level(unknown)
+  }
+}
+
+// The levels that are out as of the latest report, in the order that they were listed.
+pub fn Controller.outages(self) -> List<Outage> {
+  claim every outage: Outage { result.has(outage) == @has_outage(outage) }
+  claim never panics
+
+  var outages = List<Outage>()
+  for level, due in @back_at {
+    invariant every outage: Outage {
+      outages.has(outage) == (outage.level < level and @has_outage(outage))
+    }
+
+    if @service(level) != :in_service { outages.push(Outage { level, due }) }
+  }
+
+  outages
+}
+
+fn Controller.service(self, level: Size) -> Service {
+  due = @back_at[level] else return :out_indefinitely
+  if due > @now { :due_in(due - @now) } else { :in_service }
 }
 
 fn Controller.replan(edit self) {
@@ -239,29 +332,37 @@ fn Controller.situation(self) -> Situation {
   require @done < @total
   claim @is_described_by(result)
 
-  size = grain_size(@total - @done, @estimates)
+  size = grain_size(@total - @done, @estimates, @back_at)
   Situation {
     speeds: List.filled_by(@levels.size, level => @speed(level, size)),
-    current: @running?.level,
+    current: @still_running()?.level,
     remaining: to_grains(to_parts(@total - @done), size),
     now: @now,
     time_left: max(@deadline - @now, 0),
   }
 }
 
-// A plan has to count the work that's left, and a tick's work at each level.
-fn grain_size(left: Work, estimates: [Estimate]) -> GrainSize {
+// A plan has to count the work that's left, and a tick's work at each level that it could use.
+fn grain_size(left: Work, estimates: [Estimate], back_at: [Ticks?]) -> GrainSize {
+  require back_at.size == estimates.size
   claim to_parts(left) <= result * units.max_grains
-  claim every estimate in estimates { estimate.expected() <= result * units.max_grains }
-  claim result * units.precision <= to_parts(max(left, 1))
-    or any estimate in estimates { result * units.precision <= estimate.expected() }
+  claim every level, estimate in estimates {
+    back_at[level] is none or estimate.expected() <= result * units.max_grains
+  }
+
+  claim result * units.precision <= to_parts(max(left, 1)) or any level, estimate in estimates {
+    back_at[level] is not none and result * units.precision <= estimate.expected()
+  }
+
   claim units.parts_per_unit % result == 0
 
   var largest = to_parts(left)
   for level, estimate in estimates {
-    invariant every earlier in estimates[..level] { earlier.expected() <= largest }
+    invariant every earlier in 0..level {
+      back_at[earlier] is none or estimates[earlier].expected() <= largest
+    }
 
-    largest = max(largest, estimate.expected())
+    if back_at[level] is not none { largest = max(largest, estimate.expected()) }
   }
 
   grain_size_for(largest)
@@ -270,19 +371,32 @@ fn grain_size(left: Work, estimates: [Estimate]) -> GrainSize {
 fn Controller.speed(self, level: Size, size: GrainSize) -> Speed {
   listed = @levels[level]
   estimate = @estimates[level]
+  service = @service(level)
+  can_work = service != :out_indefinitely
   Speed {
     cost: listed.cost,
     changeover: listed.changeover,
-    service: :in_service,
+    service,
     wait: @wait_for(level),
     listed_pace: parts_per_tick(listed.rate),
-    pace: to_grains(estimate.expected(), size),
-    pessimistic_pace: to_grains(estimate.pessimistic(@margin_percent), size),
+    pace: if can_work { to_grains(estimate.expected(), size) } else { 0 },
+    pessimistic_pace: if can_work {
+      to_grains(estimate.pessimistic(@margin_percent), size)
+    } else {
+      0
+    },
     next_estimate_in: estimate.revised_in(),
   }
 }
 
 fn Controller.wait_for(self, level: Size) -> Ticks {
-  if @running is some(running) and running.level == level { return running.wait }
+  if @still_running() is some(running) and running.level == level { return running.wait }
   @levels[level].changeover
+}
+
+// A level that's taken out stays as `running` for the rest of the tick, so that bringing it back in
+// that tick costs no changeover. But a plan can't carry on at it.
+fn Controller.still_running(self) -> Running? {
+  running = try @running
+  if @service(running.level) == :in_service { running } else { none }
 }

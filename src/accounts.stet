@@ -26,6 +26,7 @@ spec fn Controller.starts(self, job: Job) -> Bool {
   (@levels, @deadline, @margin_percent) == (job.levels, job.deadline, job.margin_percent)
     and (@now, @done, @total) == (job.start, job.done, job.total)
     and @spent == 0
+    and (every tick in @back_at { tick == job.start })
     and every level, estimate in @estimates {
       estimate.is_fresh(parts_per_tick(@levels[level].rate), job.window)
     }
@@ -43,6 +44,24 @@ spec fn Controller.running_at(self, tick: Int) -> Running? {
 
 spec fn Controller.has_terms_of(self, before: Controller) -> Bool {
   (@levels, @deadline, @margin_percent) == (before.levels, before.deadline, before.margin_percent)
+}
+
+// The report doesn't go backward, and each level is one of the job's.
+spec fn Controller.accepts(self, levels: [Size], now: Int, done: Int) -> Bool {
+  now >= @now and done >= @done and every level in levels { level < @levels.size }
+}
+
+// The levels that were named are in service from `tick`, and the others are as they were.
+spec fn Controller.has_set_back_at(self, before: Controller, levels: [Size], tick: Ticks?) -> Bool {
+  @back_at.size == before.back_at.size and every level, back_at in @back_at {
+    back_at == if levels.has(level) { tick } else { before.back_at[level] }
+  }
+}
+
+spec fn Controller.has_outage(self, outage: Outage) -> Bool {
+  outage.level < @levels.size
+    and not @is_back_by(outage.level, @now)
+    and outage.due == @back_at[outage.level]
 }
 
 // The level that was advised is the one that's charged and measured.

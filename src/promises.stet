@@ -11,6 +11,7 @@ spec fn Controller.may_give(self, advice: Advice) -> Bool {
   forecast = planning.forecast_of(advice) else return false
   @can_act_on(advice)
     and forecast.fits(@now, max(@deadline, @now))
+    and (every period in forecast.periods { @is_back_by(period.level, period.start) })
     and @reports_a_miss(forecast.outlook)
     and @escalates_in_time(advice)
     and @keeps_a_safe_finish(advice, forecast.outlook)
@@ -18,10 +19,14 @@ spec fn Controller.may_give(self, advice: Advice) -> Bool {
 
 spec fn Controller.stops_when_done(self) -> Bool { (@advice == :finished) == (@done >= @total) }
 
-// The level starts work as soon as its changeover ends, and the check is in the future.
+spec fn Controller.is_back_by(self, level: Int, tick: Int) -> Bool {
+  0 <= level < @levels.size and @back_at[level] is some(back_at) and back_at <= tick
+}
+
+// The level is in service and starts work when its changeover ends, and the check is in the future.
 spec fn Controller.can_act_on(self, advice: Advice) -> Bool {
   match advice {
-    :run(plan) => plan.level < @levels.size
+    :run(plan) => @is_back_by(plan.level, @now)
       and plan.working_from == @now + @delay(plan.level)
       and plan.check_at > @now
     :wait(wait) => if wait.check_at is some(tick) { tick > @now } else { true }
@@ -30,12 +35,17 @@ spec fn Controller.can_act_on(self, advice: Advice) -> Bool {
 }
 
 spec fn Controller.reports_a_miss(self, outlook: Outlook) -> Bool {
-  (outlook == :missed) == every level in 0..@levels.size { not @could_finish(level) }
+  (outlook == :missed) == every level in 0..@levels.size {
+    not @could_finish(level) and every relief in 0..@levels.size { not @could_relay(level, relief) }
+  }
 }
 
-// If any level is expected to finish, the fastest is in use or within reach.
+// If there's a fastest level, it's in use or within reach.
 spec fn Controller.escalates_in_time(self, advice: Advice) -> Bool {
-  has_fastest = any level in 0..@levels.size { @could_finish(level) }
+  has_fastest = any level in 0..@levels.size {
+    @could_safely_finish(level) or @could_finish_from_now(level)
+  }
+
   not has_fastest
     or any level in 0..@levels.size { @is_fastest(level) and @keeps_within_reach(advice, level) }
 }
@@ -51,8 +61,8 @@ spec fn Controller.keeps_a_safe_finish(self, advice: Advice, outlook: Outlook) -
   }
 }
 
-// Unless the level is in use, it could take over after the check with no more work done, and still
-// finish at its pessimistic rate.
+// Unless the level is in use, it could take over after the check, once it's back, with no more work
+// done, and still finish at its pessimistic rate.
 spec fn Controller.keeps_within_reach(self, advice: Advice, level: Int) -> Bool {
   require 0 <= level < @levels.size
 
@@ -72,36 +82,76 @@ spec fn Controller.is_fastest(self, level: Int) -> Bool {
     }
   }
 
-  @could_finish(level) and every other in 0..@levels.size {
-    not @could_safely_finish(other) and if @could_finish(other) { @pace(other) <= @pace(level) }
+  @could_finish_from_now(level) and every other in 0..@levels.size {
+    not @could_safely_finish(other)
+      and if @could_finish_from_now(other) { @pace(other) <= @pace(level) }
   }
 }
 
 spec fn Controller.could_finish(self, level: Int) -> Bool {
   require 0 <= level < @levels.size
 
-  @grains_left() <= @pace(level) * (@deadline - @now - @delay(level))
+  back_at = @back_at[level] else return false
+  start = max(@now, back_at)
+  @grains_left() <= @pace(level) * (@deadline - start - @delay(level))
+}
+
+spec fn Controller.could_finish_from_now(self, level: Int) -> Bool {
+  @is_back_by(level, @now) and @could_finish(level)
 }
 
 spec fn Controller.could_safely_finish(self, level: Int) -> Bool {
   require 0 <= level < @levels.size
 
-  @grains_left() <= @pessimistic_pace(level) * (@deadline - @now - @delay(level))
+  back_at = @back_at[level] else return false
+  start = max(@now, back_at)
+  @grains_left() <= @pessimistic_pace(level) * (@deadline - start - @delay(level))
 }
 
 spec fn Controller.could_rescue(self, level: Int, from: Int) -> Bool {
   require 0 <= level < @levels.size
 
-  @grains_left() <= @pessimistic_pace(level) * (@deadline - from - @levels[level].changeover)
+  back_at = @back_at[level] else return false
+  start = max(from, back_at)
+  @grains_left() <= @pessimistic_pace(level) * (@deadline - start - @levels[level].changeover)
 }
 
-// Only what's left of its changeover, for the level that was in use when this tick began.
+// One level could work until another is due back, and that one could do the rest in time.
+spec fn Controller.could_relay(self, level: Int, relief: Int) -> Bool {
+  require 0 <= level < @levels.size and 0 <= relief < @levels.size
+
+  back_at = @back_at[level] else return false
+  start = max(@now, back_at)
+  handover = @back_at[relief] else return false
+  first_ticks = handover - start - @delay(level)
+  second_ticks = @deadline - handover - @levels[relief].changeover
+  min(first_ticks, second_ticks) > 0
+    and @grains_left() <= @pace(level) * first_ticks + @pace(relief) * second_ticks
+}
+
+// The level that was in use when this tick began, unless it's out.
+spec fn Controller.level_to_stay_at(self) -> Size? {
+  running = try @running
+  if @is_back_by(running.level, @now) { running.level } else { none }
+}
+
+// Only what's left of its changeover, for that level.
 spec fn Controller.delay(self, level: Int) -> Int {
   require 0 <= level < @levels.size
 
   match @running {
-    some(running) if running.level == level => running.wait
+    some(running) if running.level == level and @is_back_by(level, @now) => running.wait
     else => @levels[level].changeover
+  }
+}
+
+spec fn Controller.has_service(self, level: Int, service: Service) -> Bool {
+  require 0 <= level < @levels.size
+
+  match service {
+    :in_service => @is_back_by(level, @now)
+    :due_in(ticks) => @back_at[level] is some(due) and due == @now + ticks
+    :out_indefinitely => @back_at[level] is none
   }
 }
 
@@ -110,17 +160,19 @@ spec fn Controller.grains_left(self) -> Int { @in_grains((@total - @done) * unit
 spec fn Controller.pace(self, level: Int) -> Int {
   require 0 <= level < @levels.size
 
+  if @back_at[level] is none { return 0 }
   @in_grains(@estimates[level].expected())
 }
 
 spec fn Controller.pessimistic_pace(self, level: Int) -> Int {
   require 0 <= level < @levels.size
 
+  if @back_at[level] is none { return 0 }
   @in_grains(@estimates[level].pessimistic(@margin_percent))
 }
 
 spec fn Controller.in_grains(self, parts: Int) -> Int {
-  parts / grain_size(max(@total - @done, 0), @estimates)
+  parts / grain_size(max(@total - @done, 0), @estimates, @back_at)
 }
 
 // The advice is the plan that plan_rules.stet asks for.
@@ -138,12 +190,12 @@ spec fn Controller.is_described_by(self, job: Situation) -> Bool {
   job.remaining == @grains_left()
     and job.now == @now
     and job.time_left == max(@deadline - @now, 0)
-    and job.current == @running?.level
+    and job.current == @level_to_stay_at()
     and job.speeds.size == @levels.size
     and every level, speed in job.speeds {
       speed.cost == @levels[level].cost
         and speed.changeover == @levels[level].changeover
-        and speed.service == :in_service
+        and @has_service(level, speed.service)
         and speed.wait == @delay(level)
         and speed.listed_pace == parts_per_tick(@levels[level].rate)
         and speed.pace == @pace(level)

@@ -1,0 +1,210 @@
+// Examples of taking levels out of service, and of bringing them back.
+
+import effort {
+  Controller, Job, LearnedRate, Level, Outage, OutageError, Period, Plan, PositiveTicks, Rate,
+  Ticks, Wait, Work,
+}
+
+const slow = 0
+const fast = 1
+
+fn job_of(total: Work, running: Size? = none) -> Job {
+  levels = [
+    Level { name: "slow", rate: Rate { work: 2 }, cost: 1 },
+    Level { name: "fast", rate: Rate { work: 10 }, cost: 30, changeover: 5 },
+  ]
+
+  Job { levels, total, deadline: 100, window: 10, running }
+}
+
+fn started_without(level: Size, due: Ticks, total: Work) -> Controller {
+  var controller = Controller(job_of(total))
+  controller.take_out([level], now: 0, done: 0, due)
+  controller
+}
+
+fn period(level: Size, changeover: Ticks, ticks: PositiveTicks, start: Int) -> Period {
+  Period { level, start, changeover, ticks }
+}
+
+fn plan_of(controller: Controller) -> Plan {
+  :run(plan) = controller.advice else panic("the advice isn't to run")
+  plan
+}
+
+test "the fastest level may be out, and is checked on when it's due back" {
+  expect plan_of(started_without(fast, due: 40, total: 400)) == Plan {
+    level: slow,
+    working_from: 0,
+    check_at: 40,
+    outlook: :on_track,
+    periods: [period(slow, 0, 55, start: 0), period(fast, 5, 29, start: 55)],
+    cost: 1075,
+    finish_at: 89,
+    discarded: [],
+  }
+}
+
+test "if neither level would finish by itself, one works until the other is back" {
+  plan = plan_of(started_without(fast, due: 50, total: 520))
+  expect plan.periods == [period(slow, 0, 50, start: 0), period(fast, 5, 42, start: 50)]
+  expect plan is Plan { level: 0, outlook: :at_risk, cost: 1460, check_at: 10, .. }
+  expect plan.finish_at == 97
+
+  late = plan_of(started_without(fast, due: 50, total: 560))
+  expect late.periods == [period(slow, 0, 50, start: 0), period(fast, 5, 45, start: 50)]
+  expect late is Plan { level: 0, outlook: :missed, cost: 1550, check_at: 10, .. }
+  expect late.finish_at == 101
+}
+
+test "a cheap level is waited for, at no cost, until the next report" {
+  var controller = started_without(slow, due: 30, total: 100)
+  periods: List<Period> = [period(slow, 0, 50, start: 30)]
+  expect controller.advice
+    == :wait(Wait { check_at: 30, outlook: :on_track, periods, cost: 50, finish_at: 80 })
+
+  controller.report(34, done: 0)
+  expect plan_of(controller) is Plan { level: 0, finish_at: some(84), check_at: 82, .. }
+  expect controller.spent == 0 and controller.outages().is_empty()
+  expect controller.rates()[slow].expected == 2.0
+}
+
+test "a plan may wait between its periods" {
+  plan = plan_of(started_without(slow, due: 60, total: 300))
+  expect plan.periods == [period(fast, 5, 24, start: 0), period(slow, 0, 30, start: 60)]
+  expect plan is Plan { level: 1, outlook: :on_track, cost: 900, check_at: 15, .. }
+  expect plan.finish_at == 90
+}
+
+test "a slower level is waited for only if the fastest could still take over from it" {
+  periods: List<Period> = [period(slow, 0, 2, start: 92)]
+  expect started_without(slow, due: 92, total: 4).advice
+    == :wait(Wait { check_at: 92, outlook: :on_track, periods, cost: 2, finish_at: 94 })
+
+  plan = plan_of(started_without(slow, due: 93, total: 4))
+  expect plan.level == fast and plan.periods == [period(fast, 5, 1, start: 0)] and plan.cost == 180
+}
+
+fn without_fast_from_tick_10() -> Controller {
+  var controller = Controller(job_of(500, running: fast))
+  controller.take_out([fast], now: 10, done: 100)
+  controller
+}
+
+test "a level with no due tick isn't counted on" {
+  controller = without_fast_from_tick_10()
+  expect plan_of(controller) is Plan { level: 0, outlook: :missed, check_at: 20, .. }
+  expect plan_of(controller).finish_at == 210
+  expect controller.outages() == [Outage { level: fast, due: none }]
+}
+
+test "a level that's brought back in the same tick needs no changeover" {
+  var controller = without_fast_from_tick_10()
+  controller.bring_back([fast], now: 10, done: 100)
+  plan = plan_of(controller)
+  expect plan.periods == [period(fast, 0, 29, start: 10), period(slow, 0, 55, start: 39)]
+  expect plan is Plan { level: 1, outlook: :on_track, cost: 925, .. }
+}
+
+test "a level that's out for one tick needs a whole changeover" {
+  var controller = without_fast_from_tick_10()
+  controller.bring_back([fast], now: 11, done: 102)
+  plan = plan_of(controller)
+  expect plan.periods == [period(slow, 0, 44, start: 11), period(fast, 5, 31, start: 55)]
+  expect plan is Plan { level: 0, outlook: :on_track, cost: 1124, check_at: 45, .. }
+}
+
+test "the level in use is planned with a whole changeover as soon as it's taken out" {
+  var controller = Controller(job_of(940, running: fast))
+  controller.take_out([slow, fast], now: 0, done: 0, due: 1)
+  expect controller.advice is :wait(wait) and wait.periods == [period(fast, 5, 94, start: 1)]
+}
+
+// This is an open question in NOTES.md.
+test "waiting for the level that was in use doesn't count as staying at it" {
+  var job = job_of(30, running: slow)
+  job.levels[fast] = Level { name: "fast", rate: Rate { work: 10 }, cost: 5 }
+  var controller = Controller(job)
+  expect plan_of(controller).periods == [period(slow, 0, 15, start: 0)]
+  controller.take_out([slow, fast], now: 0, done: 0, due: 1)
+  expect controller.advice is :wait(wait) and wait.periods == [period(fast, 0, 3, start: 1)]
+}
+
+test "a level that's out doesn't beat another" {
+  (cheap, spare) = (0, 1)
+  var job = job_of(240)
+  job.levels[cheap] = Level { name: "cheap", rate: Rate { work: 4 }, cost: 1 }
+  job.levels.insert(spare, Level { name: "spare", rate: Rate { work: 3 }, cost: 2 })
+  var controller = Controller(job)
+  expect plan_of(controller).periods == [period(cheap, 0, 60, start: 0)]
+  expect plan_of(controller).discarded == [spare]
+
+  controller.take_out([cheap], now: 0, done: 0, due: 40)
+  expect plan_of(controller) == Plan {
+    level: spare,
+    working_from: 0,
+    check_at: 8,
+    outlook: :on_track,
+    periods: [period(spare, 0, 8, start: 0), period(cheap, 0, 54, start: 40)],
+    cost: 70,
+    finish_at: 94,
+    discarded: [],
+  }
+}
+
+test "a level with no due tick doesn't even affect how rates are rounded" {
+  crawl = Level { name: "crawl", rate: Rate { work: 1, ticks: 10.pow(10) }, cost: 1 }
+  flash = Level { name: "flash", rate: Rate { work: 10.pow(15) }, cost: 1 }
+  job = Job { levels: [crawl], total: 1, deadline: 10.pow(11), window: 10.pow(10) }
+  var controller = Controller(Job { ..job, levels: [crawl, flash] })
+  controller.take_out([1], now: 0, done: 0)
+  expect controller.advice == Controller(job).advice and plan_of(controller).outlook == :on_track
+}
+
+test "a level is out until its due tick, even if the job is finished, reopened or reset" {
+  var controller = started_without(fast, due: 40, total: 20)
+  for (now, total) in [(10, 20), (20, 500), (30, 0)] {
+    controller.report(now, done: 20, total)
+    expect controller.outages() == [Outage { level: fast, due: 40 }]
+  }
+
+  controller.take_out([slow, slow], now: 35, done: 20)
+  controller.reset_rate(slow, now: 39, done: 20)
+  expect controller.outages()
+    == [Outage { level: slow, due: none }, Outage { level: fast, due: 40 }]
+  controller.report(40, done: 20)
+  expect controller.outages() == [Outage { level: slow, due: none }]
+  expect controller.advice == :finished
+}
+
+test "naming no levels, or bringing back one that's in service, is just a report" {
+  var plain = Controller(job_of(900))
+  var controller = copy plain
+  plain.report(3, done: 0)
+  if each(false, true) {
+    controller.bring_back([slow, fast], now: 3, done: 0)
+  } else {
+    controller.take_out([], now: 3, done: 0)
+  }
+
+  expect controller.advice == plain.advice and controller.spent == plain.spent
+}
+
+test "a call that makes no sense is refused, and changes nothing" {
+  var controller = Controller(job_of(100))
+  controller.report(10, done: 20)
+  before = controller
+  expect controller.take_out([slow, 2], now: 20, done: 40) fails :unknown_level(2)
+  expect controller.bring_back([2], now: 20, done: 40) fails :unknown_level(2)
+  expect controller.take_out([slow], now: 20, done: 40, due: 20) fails :due_not_in_future
+  expect controller.take_out([slow], now: 20, done: 19) fails :progress_went_back
+  expect controller.take_out([slow], now: 9, done: 40) fails :time_went_back
+  expect controller.bring_back([slow], now: 20, done: 19) fails :progress_went_back
+  expect controller.bring_back([slow], now: 9, done: 40) fails :time_went_back
+  expect controller == before
+}
+
+test "each refusal says what was wrong" {
+  expect "{OutageError.unknown_level(2)}" == "the job has no level 2"
+  expect "{OutageError.due_not_in_future}" == "the due tick isn't in the future"
+}

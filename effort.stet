@@ -79,13 +79,14 @@ ReportError is Shown {
   }
 }
 
-pub type OutageError = unknown_level(Size) | due_not_in_future
+pub type OutageError = unknown_level(Size) | due_not_in_future | since_out_of_range
 
 OutageError is Shown {
   fn text(self) -> Text {
     match self {
       :unknown_level(level) => "the job has no level {level}"
       :due_not_in_future => "the due tick isn't in the future"
+      :since_out_of_range => "the outage's beginning is before the last report or after now"
     }
   }
 }
@@ -166,7 +167,10 @@ pub fn Controller.report(edit self, now: Ticks, done: Work, total: Work? = none)
   }
 
   claim if succeeds { @running == (old self).running_at(now) and @advises_best() }
-  claim if succeeds and (old self).keeps_promises() { @accounts_for_advice(old self, reset: none) }
+  claim if succeeds and (old self).keeps_promises() {
+    @accounts_for_advice(old self, until: now, reset: none)
+  }
+
   claim if old @advice == :finished { @spent == old @spent }
   claim @back_at == old @back_at
   claim never panics except ["deep recursion"]
@@ -228,7 +232,10 @@ pub fn Controller.reset_rate(edit self, level: Size, now: Ticks, done: Work) fai
   claim if fails { identical(self, old self) } else { @keeps_promises() }
   claim if succeeds { @now == now and @done == done and @total == old @total }
   claim if succeeds { @running == (old self).running_at(now) and @advises_best() }
-  claim if succeeds and (old self).keeps_promises() { @accounts_for_advice(old self, reset: level) }
+  claim if succeeds and (old self).keeps_promises() {
+    @accounts_for_advice(old self, until: now, reset: level)
+  }
+
   claim @back_at == old @back_at
   claim if succeeds {
     @estimates[level].is_fresh(parts_per_tick(@levels[level].rate), old @estimates[level].window)
@@ -243,23 +250,51 @@ pub fn Controller.reset_rate(edit self, level: Size, now: Ticks, done: Work) fai
 }
 
 // Reports progress, and then takes levels out of service until `due`, or until they're brought
-// back. That replaces any due tick that they had.
-pub fn Controller.take_out(edit self, levels: [Size], now: Ticks, done: Work, due: Ticks? = none)
-    fails ReportError | OutageError {
-  claim succeeds == ((old self).accepts(levels, now, done) and (due else now + 1) > now)
+// back. That replaces any due tick that they had. `since` is when the outage began. If it stopped
+// the advised level, the progress counts as reported then, and the ticks after it count for
+// nothing.
+pub fn Controller.take_out(
+  edit self,
+  levels: [Size],
+  now: Ticks,
+  done: Work,
+  due: Ticks? = none,
+  since: Ticks? = none,
+) fails ReportError | OutageError {
+  spec stopped = (old self).stops_at(levels, now, since)
+
+  claim succeeds
+    == ((old self).accepts(levels, now, done)
+      and (due else now + 1) > now
+      and old @now <= (since else now) <= now)
   claim if fails { identical(self, old self) } else { @keeps_promises() }
   claim if succeeds { @now == now and @done == done and @total == old @total }
   claim if succeeds { @has_set_back_at(old self, levels, due) and @advises_best() }
-  claim if succeeds { @running == (old self).running_at(now) }
-  claim if succeeds and (old self).keeps_promises() { @accounts_for_advice(old self, reset: none) }
+  claim if succeeds {
+    @running == if stopped < now { none } else { (old self).running_at(now) }
+  }
+
+  claim if succeeds and (old self).keeps_promises() {
+    @accounts_for_advice(old self, until: stopped, reset: none)
+  }
+
   claim never panics except ["deep recursion"]
   claim terminates
 
   @check_report(now, done)
   @check_levels(levels)
   if due is some(tick) and tick <= now { fail OutageError.due_not_in_future }
+  began = since else now
+  if not (@now <= began <= now) { fail OutageError.since_out_of_range }
 
-  @record(now, done, @total)
+  if began < now and @advice is :run(plan) and levels.has(plan.level) {
+    @record(began, done, @total)
+    @running = none
+    @now = now
+  } else {
+    @record(now, done, @total)
+  }
+
   for level in levels { @back_at[level] = due }
   @replan()
 }
@@ -272,7 +307,10 @@ pub fn Controller.bring_back(edit self, levels: [Size], now: Ticks, done: Work)
   claim if succeeds { @now == now and @done == done and @total == old @total }
   claim if succeeds { @has_set_back_at(old self, levels, now) and @advises_best() }
   claim if succeeds { @running == (old self).running_at(now) }
-  claim if succeeds and (old self).keeps_promises() { @accounts_for_advice(old self, reset: none) }
+  claim if succeeds and (old self).keeps_promises() {
+    @accounts_for_advice(old self, until: now, reset: none)
+  }
+
   claim never panics except ["deep recursion"]
   claim terminates
 

@@ -64,32 +64,45 @@ spec fn Controller.has_outage(self, outage: Outage) -> Bool {
     and outage.due == @back_at[outage.level]
 }
 
-// The level that was advised is the one that's charged and measured.
-spec fn Controller.accounts_for_advice(self, before: Controller, reset: Size?) -> Bool {
-  @charges_for_advice(before) and every level, estimate in @estimates {
-    reset == level or @has_measured(before, level, estimate)
+// An outage only cuts the advice short if it's the advised level that's taken out.
+spec fn Controller.stops_at(self, levels: [Size], now: Ticks, since: Ticks?) -> Int {
+  :run(plan) = @advice else return now
+  if levels.has(plan.level) { since else now } else { now }
+}
+
+// The level that was advised is the one that's charged and measured, up to the tick `until` and no
+// further. Advice to wait isn't charged or measured at all.
+spec fn Controller.accounts_for_advice(self, before: Controller, until: Int, reset: Size?) -> Bool {
+  @charges_for_advice(before, until) and every level, estimate in @estimates {
+    reset == level or @has_measured(before, until, level, estimate)
   }
 }
 
-spec fn Controller.charges_for_advice(self, before: Controller) -> Bool {
+spec fn Controller.charges_for_advice(self, before: Controller, until: Int) -> Bool {
   :run(plan) = before.advice else return @spent == before.spent
   level = @levels.get(plan.level) else return false
-  @spent == before.spent + level.cost * (@now - before.now)
+  @spent == before.spent + level.cost * (until - before.now)
 }
 
 // A level is measured from the end of its changeover, and not by the report that finishes the job.
 // Work that's added within a tick belongs to the level in use when it began, whatever was advised.
-spec fn Controller.has_measured(self, before: Controller, level: Int, estimate: Estimate) -> Bool {
+spec fn Controller.has_measured(
+  self,
+  before: Controller,
+  until: Int,
+  level: Int,
+  estimate: Estimate,
+) -> Bool {
   earlier = before.estimates.get(level) else return false
   if @done >= @total { return estimate == earlier }
 
   work = @done - before.done
-  if @now == before.now {
+  if until == before.now {
     was_working = before.running is some(running) and running.level == level and running.wait == 0
     return if was_working { estimate.has_observed(earlier, work, 0) } else { estimate == earlier }
   }
 
   :run(plan) = before.advice else return estimate == earlier
-  if level != plan.level or @now <= plan.working_from { return estimate == earlier }
-  estimate.has_observed(earlier, work, @now - plan.working_from)
+  if level != plan.level or until <= plan.working_from { return estimate == earlier }
+  estimate.has_observed(earlier, work, until - plan.working_from)
 }

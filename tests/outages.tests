@@ -85,6 +85,54 @@ test "a slower level is waited for only if the fastest could still take over fro
   expect plan.level == fast and plan.periods == [period(fast, 5, 1, start: 0)] and plan.cost == 180
 }
 
+test "the ticks since an outage began are neither charged nor measured, and its end can change" {
+  var controller = Controller(job_of(500, running: fast))
+  controller.take_out([slow, fast], now: 20, done: 90, due: 30, since: 10)
+  expect controller.advice == :wait(Wait {
+    check_at: 30,
+    outlook: :on_track,
+    periods: [period(fast, 5, 39, start: 30), period(slow, 0, 20, start: 74)],
+    cost: 1340,
+    finish_at: 94,
+  })
+
+  expect controller.spent == 300
+  expect controller.rates()[fast] == LearnedRate { expected: 9.5, pessimistic: 7.2 }
+
+  controller.take_out([slow, fast], now: 25, done: 90, due: 60)
+  periods: List<Period> = [period(fast, 5, 35, start: 60)]
+  expect controller.advice
+    == :wait(Wait { check_at: 60, outlook: :missed, periods, cost: 1200, finish_at: 109 })
+
+  controller.take_out([slow, fast], now: 25, done: 90)
+  expect controller.advice
+    == :wait(Wait { check_at: none, outlook: :missed, periods: [], cost: 0, finish_at: none })
+  expect controller.spent == 300
+}
+
+test "when an outage began makes no difference if the advised level kept working" {
+  var controller = Controller(job_of(500, running: fast))
+  controller.take_out([slow], now: 20, done: 200, since: 10)
+  expect controller.spent == 600 and controller.rates()[fast].expected == 10.0
+  expect plan_of(controller) is Plan { level: 1, working_from: 20, .. }
+}
+
+test "an outage that's over when it's reported costs a changeover if it lasted a tick" {
+  (since, working_from) = each((10, 10), (9, 15), (0, 15))
+  var controller = Controller(job_of(900, running: fast))
+  controller.take_out([fast], now: 10, done: 10 * since, since: since)
+  controller.bring_back([fast], now: 10, done: 10 * since)
+  expect plan_of(controller).level == fast and plan_of(controller).working_from == working_from
+  expect controller.spent == 30 * since
+}
+
+// This is an open question in NOTES.md.
+test "the last report is the tick of the call, and not the beginning that it gave" {
+  var controller = Controller(job_of(500, running: fast))
+  controller.take_out([fast], now: 20, done: 90, since: 10)
+  expect controller.take_out([slow], now: 20, done: 90, since: 10) fails :since_out_of_range
+}
+
 fn without_fast_from_tick_10() -> Controller {
   var controller = Controller(job_of(500, running: fast))
   controller.take_out([fast], now: 10, done: 100)
@@ -197,6 +245,8 @@ test "a call that makes no sense is refused, and changes nothing" {
   expect controller.take_out([slow, 2], now: 20, done: 40) fails :unknown_level(2)
   expect controller.bring_back([2], now: 20, done: 40) fails :unknown_level(2)
   expect controller.take_out([slow], now: 20, done: 40, due: 20) fails :due_not_in_future
+  expect controller.take_out([slow], now: 20, done: 40, since: 9) fails :since_out_of_range
+  expect controller.take_out([slow], now: 20, done: 40, since: 21) fails :since_out_of_range
   expect controller.take_out([slow], now: 20, done: 19) fails :progress_went_back
   expect controller.take_out([slow], now: 9, done: 40) fails :time_went_back
   expect controller.bring_back([slow], now: 20, done: 19) fails :progress_went_back
@@ -207,4 +257,6 @@ test "a call that makes no sense is refused, and changes nothing" {
 test "each refusal says what was wrong" {
   expect "{OutageError.unknown_level(2)}" == "the job has no level 2"
   expect "{OutageError.due_not_in_future}" == "the due tick isn't in the future"
+  expect "{OutageError.since_out_of_range}"
+    == "the outage's beginning is before the last report or after now"
 }

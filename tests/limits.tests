@@ -13,6 +13,7 @@ fn any_size(edit rng: random.Rng, digits: Int) -> Int {
 }
 
 test "numbers of every size give plans that fit" {
+  has_outages = each(false, true)
   var accepted = 0
   for seed in 0..20_000 {
     var rng = random.new(seed)
@@ -30,8 +31,19 @@ test "numbers of every size give plans that fit" {
     for _ in 0..4 {
       now = max(controller.now, any_size(edit rng, 13))
       controller.report(now, max(controller.done, any_size(edit rng, 15)), any_size(edit rng, 15))
-      :run(plan) = controller.advice else continue
-      expect plan.periods.sum(period => period.length()) <= max(job.deadline - now, 0)
+      if has_outages {
+        due = Ticks.of(now + any_size(edit rng, 13))
+        controller.take_out([rng.below(3)], now, controller.done, due)
+      }
+
+      periods = match controller.advice {
+        :run(plan) => plan.periods
+        :wait(wait) => wait.periods
+        :finished => continue
+      }
+
+      expect periods.sum(period => period.length()) <= max(job.deadline - now, 0)
+      expect periods.all(period => period.start >= now and period.end() <= job.deadline)
     }
   }
 

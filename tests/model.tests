@@ -1,7 +1,8 @@
 // Compares the public interface with a plain model that's written from README.md, and goes a tick
-// at a time. The model follows the controller's choice of level, which src/mix.tests checks.
+// at a time. The model follows the controller's choice of level, which src/mix.tests and
+// src/sprint.tests check.
 
-import effort { Controller, Job, Level, Outlook, Plan, Rate }
+import effort { Controller, Job, Level, Outage, Outlook, Period, Plan, Rate, Ticks, Wait }
 import random
 
 // Rates are rounded down to this fraction of a unit a tick.
@@ -25,6 +26,7 @@ data Model {
   level: Size?,
   working_from: Int,
   advised: Size? = none,
+  outages: List<Outage> = [],
 }
 
 fn listed_history(level: Level) -> History {
@@ -63,6 +65,22 @@ fn Model.report(edit self, now: Int, done: Int, total: Int) {
   @now = now
   @done = done
   @total = total
+  @outages.retain(outage => (outage.due else now + 1) > now)
+}
+
+fn Model.take_out(edit self, levels: [Size], now: Int, done: Int, due: Ticks?, since: Ticks?) {
+  if since is some(began) and @advised is some(level) and levels.has(level) {
+    @report(began, done, @total)
+    @advised = none
+  }
+
+  @bring_back(levels, now, done)
+  for level in levels { @outages.push_unique(Outage { level, due }) }
+}
+
+fn Model.bring_back(edit self, levels: [Size], now: Int, done: Int) {
+  @report(now, done, @total)
+  @outages.retain(outage => not levels.has(outage.level))
 }
 
 fn History.add(edit self, work: Int, ticks: Int, window: Int) {
@@ -81,8 +99,27 @@ fn Model.pessimistic(self, level: Int) -> i128 {
   @histories[level].rates.last_items(4).sorted()[0] * (100 - @job.margin_percent) / 100
 }
 
+fn Model.is_out(self, level: Size) -> Bool { @outages.any(outage => outage.level == level) }
+
+// It leaves out those that are out with no due tick.
+fn Model.listed_levels(self) -> List<Size> {
+  List
+    .filled_by(@job.levels.size, level => Size(level))
+    .filter(level => not @outages.has(Outage { level, due: none }))
+}
+
+fn Model.back_at(self, level: Size) -> Int {
+  outage = @outages.first_where(outage => outage.level == level) else return @now
+  outage.due else panic("level {level} isn't due back")
+}
+
+fn Model.next_due(self) -> Int? { Int(try @outages.filter_map(outage => outage.due).min()) }
+
+fn Model.by_next_due(self, tick: i128) -> i128 { min(tick, @next_due() else tick) }
+
 fn Model.ready_at(self, level: Size) -> Int {
-  if @level == level { max(@working_from, @now) } else { @now + @job.levels[level].changeover }
+  if @level == level and not @is_out(level) { return max(@working_from, @now) }
+  @back_at(level) + @job.levels[level].changeover
 }
 
 fn Model.is_in_time(self, rate: i128, from: Int) -> Bool {
@@ -91,40 +128,71 @@ fn Model.is_in_time(self, rate: i128, from: Int) -> Bool {
 
 fn Model.is_safe(self, level: Size) -> Bool { @is_in_time(@pessimistic(level), @ready_at(level)) }
 
-fn Model.timely_levels(self) -> List<Size> {
-  List
-    .filled_by(@job.levels.size, level => Size(level))
-    .filter(level => @is_in_time(@expected(level), @ready_at(level)))
-}
-
 // There's more than one only if they tie.
 fn Model.fastest_levels(self) -> List<Size> {
-  safe = @timely_levels().filter(level => @is_safe(level))
-  choices = if safe.is_empty() { @timely_levels() } else { safe }
+  timely = @listed_levels().filter(level => @is_in_time(@expected(level), @ready_at(level)))
+  safe = timely.filter(level => @is_safe(level))
+  choices = if safe.is_empty() { timely.filter(level => not @is_out(level)) } else { safe }
   choices.filter(level => choices.all(other => @expected(other) <= @expected(level)))
 }
 
+// For one level alone, or one until another is due back and then that one.
+fn Model.soonest_finish(self) -> i128? {
+  var finishes = List<i128>()
+  for last in @listed_levels().filter(level => @expected(level) > 0) {
+    for first in @listed_levels() {
+      head_start = @expected(first) * max(@back_at(last) - @ready_at(first), 0)
+      left = (@total - @done) * parts - head_start
+      if left > 0 {
+        finishes.push(@ready_at(last) + (left - 1) / @expected(last) + 1)
+      }
+    }
+  }
+
+  finishes.min()
+}
+
 fn Model.outlook(self) -> Outlook {
-  timely = @timely_levels()
-  if timely.is_empty() { return :missed }
-  if timely.any(level => @is_safe(level)) { :on_track } else { :at_risk }
+  if @listed_levels().any(level => @is_safe(level)) { return :on_track }
+  if @soonest_finish() is some(tick) and tick <= @job.deadline { :at_risk } else { :missed }
+}
+
+fn Model.check_forecast(self, outlook: Outlook, periods: [Period], cost: i128, finish_at: i128?) {
+  expect outlook == @outlook()
+  expect cost == periods.sum(period => @job.levels[period.level].cost * period.length())
+  if @fastest_levels().is_empty() { expect finish_at == @soonest_finish() }
+
+  var end = @now
+  for period in periods {
+    expect period.start == max(end, @back_at(period.level))
+    end = period.start + period.length()
+    expect end <= @job.deadline
+  }
+
+  work = periods.sum(period => @expected(period.level) * period.ticks)
+  if outlook != :missed { expect work >= (@total - @done) * parts and finish_at == end }
+}
+
+fn Model.check_wait(self, wait: Wait) {
+  @check_forecast(wait.outlook, wait.periods, wait.cost, wait.finish_at)
+  expect wait.check_at == @next_due() and wait.periods.all(period => period.start > @now)
+  if wait.finish_at is none {
+    expect @outages.size == @job.levels.size and wait.periods.is_empty()
+  }
 }
 
 fn Model.check_plan(self, plan: Plan) {
-  expect plan.outlook == @outlook() and plan.working_from == @ready_at(plan.level)
-  expect plan.cost == plan.periods.sum(period => @job.levels[period.level].cost * period.length())
+  @check_forecast(plan.outlook, plan.periods, plan.cost, plan.finish_at)
+  expect not @is_out(plan.level) and plan.working_from == @ready_at(plan.level)
 
   window_end = plan.working_from + @job.window - @histories[plan.level].ticks
-  if plan.outlook == :missed {
-    expect plan.check_at == min(plan.finish_at else window_end, window_end)
+  if @fastest_levels().is_empty() {
+    expect plan.check_at == @by_next_due(min(plan.finish_at else window_end, window_end))
     return
   }
 
-  work = plan.periods.sum(period => @expected(period.level) * period.ticks)
-  finish = @now + plan.periods.sum(period => period.length())
-  expect work >= (@total - @done) * parts and plan.finish_at == finish and finish <= @job.deadline
   expect any fastest in @fastest_levels() {
-    plan.check_at == @latest_check(plan, fastest, window_end)
+    plan.check_at == @by_next_due(@latest_check(plan, fastest, window_end))
   }
 }
 
@@ -132,7 +200,8 @@ fn Model.latest_check(self, plan: Plan, fastest: Size, window_end: Int) -> Int {
   period_end = plan.working_from + plan.periods[0].ticks
   if plan.level == fastest { return min(period_end, window_end) }
   for tick in reverse @now..=period_end {
-    if @is_in_time(@pessimistic(fastest), tick + @job.levels[fastest].changeover) { return tick }
+    ready_at = max(tick, @back_at(fastest)) + @job.levels[fastest].changeover
+    if @is_in_time(@pessimistic(fastest), ready_at) { return tick }
   }
 
   @now
@@ -145,12 +214,14 @@ fn Model.check_and_follow(edit self, controller: Controller) {
     expect rate.pessimistic == shown(@pessimistic(level))
   }
 
+  expect controller.outages() == @outages.sorted_by(outage => outage.level)
   expect (controller.advice == :finished) == (@done >= @total)
   if controller.advice is :run(plan) {
     expect plan.check_at > @now
     @check_plan(plan)
     @advised = plan.level
   } else {
+    if controller.advice is :wait(wait) { @check_wait(wait) }
     @advised = none
   }
 }
@@ -176,7 +247,30 @@ fn random_job(edit rng: random.Rng) -> Job {
   }
 }
 
-test "through reports, stalls, new totals and resets, the controller agrees with the model" {
+fn change_service(
+  edit controller: Controller,
+  edit model: Model,
+  ticks: Int,
+  done: Int,
+  edit rng: random.Rng,
+) {
+  levels = List.filled_by(1 + rng.below(3), _ => Size(rng.below(model.job.levels.size)))
+  now = model.now + ticks
+  if rng.chance(0.3) {
+    controller.bring_back(levels, now, done)
+    model.bring_back(levels, now, done)
+    return
+  }
+
+  longest = if rng.chance(0.5) { 10 } else { 300 }
+  due: Ticks? = if rng.chance(0.8) { now + 1 + rng.below(longest) } else { none }
+  since: Ticks? = if rng.chance(0.5) { now - rng.below(ticks + 1) } else { none }
+  controller.take_out(levels, now, done, due, since)
+  model.take_out(levels, now, done, due, since)
+}
+
+test "through reports, stalls, new totals, resets and outages, the model agrees" {
+  has_outages = each(false, true)
   has_busy_ticks = each(false, true)
   var outlooks = Set<Outlook>()
   for seed in 0..1000 {
@@ -189,6 +283,11 @@ test "through reports, stalls, new totals and resets, the controller agrees with
       var ticks = rng.below(if rng.chance(0.8) { 10 } else { 100 })
       if has_busy_ticks and rng.chance(0.6) { ticks = 0 }
       done = model.done + if rng.chance(0.3) { 0 } else { rng.below(10 * ticks + 3) }
+      if has_outages and rng.chance(0.4) {
+        change_service(edit controller, edit model, ticks, done, edit rng)
+        continue
+      }
+
       if rng.chance(0.1) {
         level = rng.below(job.levels.size)
         controller.reset_rate(level, model.now + ticks, done)

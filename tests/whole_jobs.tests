@@ -1,6 +1,6 @@
 // Runs whole jobs through the public interface, against workers whose real rates are known.
 
-import effort { Controller, Job, Level, Plan, Rate }
+import effort { Controller, Job, Level, Plan, Rate, Wait }
 import random
 
 // Rates rise along the list, so the last level is the fastest.
@@ -206,6 +206,89 @@ test "advice that's replaced within its tick makes no difference to anything" {
       :run(plan) = direct.advice else break
       follow(edit direct, plan, rng.below(job.levels[plan.level].rate.work + 1), edit rng)
       hesitant.report(direct.now, direct.done)
+    }
+  }
+}
+
+test "a job that goes as listed, with its levels back when due, is late only if predicted" {
+  var waits = 0
+  for seed in 0..1500 {
+    var rng = random.new(seed)
+    job = safe_job(edit rng)
+    var controller = Controller(job)
+    for level, _ in job.levels {
+      if rng.chance(0.6) {
+        controller.take_out([level], 0, 0, due: 1 + rng.below(job.deadline))
+      }
+    }
+
+    is_missed = controller.advice is :run(Plan { outlook: :missed, .. })
+      | :wait(Wait { outlook: :missed, .. })
+    loop {
+      match copy controller.advice {
+        :run(plan) => follow(edit controller, plan, job.levels[plan.level].rate.work, edit rng)
+        :wait(wait) => {
+          controller.report(wait.check_at else panic("a level is due"), controller.done)
+          waits += 1
+        }
+        :finished => break
+      }
+    }
+
+    expect (controller.now > job.deadline) == is_missed
+  }
+
+  expect waits > 500
+}
+
+// This worker only notices a breakdown some ticks after it happens.
+test "breakdowns and waits cost nothing, and spoil no rate" {
+  for seed in 0..500 {
+    var rng = random.new(seed)
+    job = safe_job(edit rng)
+    var controller = Controller(job), mended_at = List.filled(job.levels.size, 0)
+    var now = 0, done = 0, bill = 0
+    while controller.advice != :finished {
+      :run(plan) = copy controller.advice else {
+        now += 1 + rng.below(20)
+        controller.report(now, done)
+        continue
+      }
+
+      expect mended_at[plan.level] <= now
+      if rng.chance(0.05) {
+        since = now
+        now += rng.below(20)
+        mended_at[plan.level] = now + 1 + rng.below(40)
+        controller.take_out([plan.level], now, done, due: mended_at[plan.level], since: since)
+        continue
+      }
+
+      if now >= plan.working_from { done += job.levels[plan.level].rate.work }
+      bill += job.levels[plan.level].cost
+      now += 1
+      if now >= plan.check_at or done >= job.total { controller.report(now, done) }
+      expect controller.rates().map(rate => rate.expected)
+        == job.levels.map(level => F64(level.rate.work))
+    }
+
+    expect controller.spent == bill
+  }
+}
+
+test "a level that's out with no due tick might as well not be listed" {
+  for seed in 0..1000 {
+    var rng = random.new(seed)
+    job = random_job(edit rng)
+    extra = Level { name: "extra", rate: Rate { work: 1 + rng.below(99) }, cost: rng.below(3) }
+    var without = Controller(job)
+    var with_extra = Controller(Job { ..job, levels: job.levels + [extra] })
+    with_extra.take_out([job.levels.size], now: 0, done: 0)
+    for _ in 0..20 {
+      expect with_extra.advice == without.advice and with_extra.spent == without.spent
+      :run(plan) = without.advice else break
+      follow(edit without, plan, rng.below(2) * job.levels[plan.level].rate.work, edit rng)
+      with_extra.report(without.now, without.done)
     }
   }
 }

@@ -11,6 +11,7 @@ import ./src/estimate { Estimate }
 import ./src/mix
 import ./src/plan as planning
 import ./src/situation { Service, Situation, Speed }
+import ./src/sprint
 import ./src/units { GrainSize, grain_size_for, parts_per_tick, to_grains, to_parts, to_units }
 
 pub type Ticks = units.Ticks
@@ -172,6 +173,10 @@ pub fn Controller.report(edit self, now: Ticks, done: Work, total: Work? = none)
   }
 
   claim if old @advice == :finished { @spent == old @spent }
+  claim if (old @advice) is :wait(_) and now > old @now {
+    @spent == old @spent and @estimates == old @estimates
+  }
+
   claim @back_at == old @back_at
   claim never panics except ["deep recursion"]
   claim terminates

@@ -4,11 +4,11 @@ part plan_rules
 
 import ./frontier { is_beaten, is_poor_value }
 import ./mix {
-  Mix, Period, best_strategy, charge, cost_of, first_tick_is_safe, is_cheapest, waits_safely,
-  wins_ties,
+  Mix, Period, best_strategy, charge, cost_of, first_tick_is_safe, is_cheapest, waits_are_safe,
+  waits_safely, wins_ties,
 }
 import ./situation { Situation, Speed }
-import ./sprint { Sprint, is_soonest, soonest_sprint }
+import ./sprint { Sprint, is_hopeless, is_soonest, late_only_if_hopeless, soonest_sprint }
 
 pub type Outlook =
   | on_track  // Some level could finish in time even at its pessimistic rate.
@@ -67,6 +67,7 @@ fn timely_advice(job: Situation, fastest: Size, mix: Mix) -> Advice {
 
   rescue = job.speeds[fastest]
   proof first_tick_is_safe(job, fastest, mix)
+  proof waits_are_safe(job, fastest, mix)
   unwatched = if mix.first.level == fastest {
     time_to_next_estimate(rescue)
   } else {
@@ -80,6 +81,12 @@ fn timely_advice(job: Situation, fastest: Size, mix: Mix) -> Advice {
     finish_at: (mix.second else mix.first).end(),
   }
 
+  prove forecast.periods.first() == mix.first and forecast.periods.get(1) == mix.second
+  prove every ticks: Int {
+    may_go_unchecked(job, fastest, mix.first, ticks)
+      == (ticks <= min(unwatched, mix.first.length()) and job.has_none_due_before(job.now + ticks))
+  }
+
   advise(job, forecast, mix.first.level, min(unwatched, mix.first.length()), fastest)
 }
 
@@ -88,6 +95,7 @@ fn hurried_advice(job: Situation) -> Advice {
   claim is_right(result, job, none)
 
   sprint = soonest_sprint(job)
+  proof late_only_if_hopeless(job, sprint)
   periods = sprint.periods(job)
   forecast = Forecast {
     outlook: if sprint.time is some(time) and time <= job.time_left { :at_risk } else { :missed },
@@ -109,6 +117,12 @@ fn advise(
   unwatched: Int,
   fastest: Size?,
 ) -> Advice {
+  proved require level < job.speeds.size and unwatched > 0
+  claim forecast_of(result) == old forecast and begins_with(result, job, level)
+  claim if result is :run(plan) {
+    lists_discards(plan, job, fastest) and is_last_check(job, plan.check_at, job.now + unwatched)
+  }
+
   Forecast { outlook, periods, cost, finish_at } = take forecast
   speed = job.speeds[level]
   next_due = job.next_due()

@@ -6,6 +6,7 @@ part of plan
 pub spec fn is_right(advice: Advice, job: Situation, fastest: Size?) -> Bool {
   forecast = forecast_of(advice) else return false
   if advice is :run(plan) and not lists_discards(plan, job, fastest) { return false }
+  if (forecast.outlook == :missed) != is_hopeless(job) { return false }
 
   is_well_formed(forecast, job) and match fastest {
     some(level) => is_timely(advice, job, level)
@@ -62,6 +63,13 @@ spec fn begins_with(advice: Advice, job: Situation, level: Size) -> Bool {
     :wait(wait) => speed.is_out() and job.is_next_due(wait.check_at)
     :finished => false
   }
+}
+
+// The check is at `latest`, or at the next tick that a level is due back if that's sooner.
+spec fn is_last_check(job: Situation, check_at: Int, latest: Int) -> Bool {
+  check_at <= latest
+    and job.has_none_due_before(check_at)
+    and (check_at == latest or not job.has_none_due_before(check_at + 1))
 }
 
 spec fn lists_discards(plan: Plan, job: Situation, fastest: Size?) -> Bool {

@@ -1,9 +1,9 @@
 // Finds the way to finish soonest, whatever it costs, for a job that has no level to count on.
 
-part sprint_rules
+part sprint_rules, proofs/sprint
 
 import ./mix { Period }
-import ./situation { Situation, ticks_for }
+import ./situation { Situation, Speed, ticks_for }
 import ./units { Grains, PositiveTicks }
 
 // One level alone, or a relay: one until a second is due back, and then that one. `time` is how

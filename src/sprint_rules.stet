@@ -6,10 +6,11 @@ part of sprint
 // nothing would finish at all, it's the level in service that's listed as fastest, if there is one.
 pub spec fn is_soonest(job: Situation, sprint: Sprint) -> Bool {
   speed = job.speeds.get(sprint.first) else return false
-  time = sprint.time else return every other in job.speeds {
-    other.pace == 0
-      and (other.is_out() or (not speed.is_out() and other.listed_pace <= speed.listed_pace))
-  }
+  time = sprint.time
+    else return sprint.second is none and every other in job.speeds {
+      other.pace == 0
+        and (other.is_out() or (not speed.is_out() and other.listed_pace <= speed.listed_pace))
+    }
 
   second = sprint.second
     else return job.is_done_in(speed, time)
@@ -45,6 +46,21 @@ spec fn is_relay(job: Situation, relay: Relay) -> Bool {
 spec fn is_as_soon(found: Relay?, other: Relay) -> Bool {
   relay = found else return false
   relay.time < other.time or (relay.time == other.time and relay.cost <= other.cost)
+}
+
+// No level is expected to meet the deadline, by itself or by handing over to one that's due back.
+pub spec fn is_hopeless(job: Situation) -> Bool {
+  every a in job.speeds {
+    not job.should_finish(a) and every b in job.speeds { not should_relay(job, a, b) }
+  }
+}
+
+pub spec fn should_relay(job: Situation, a: Speed, b: Speed) -> Bool {
+  first_ticks = b.due_in() - a.ready_in()
+  second_ticks = job.time_left - b.ready_in()
+  a.service != :out_indefinitely
+    and min(first_ticks, second_ticks) > 0
+    and job.remaining <= a.pace * first_ticks + b.pace * second_ticks
 }
 
 pub spec fn Sprint.is_laid_out_as(self, job: Situation, periods: [Period]) -> Bool {

@@ -17,6 +17,14 @@ proof fn advice_carries_over(
     level_carries_over(controller, job, level)
   }
 
+  prove every level, a in job.speeds {
+    every relief, b in job.speeds {
+      controller.could_relay(level, relief) == sprint.should_relay(job, a, b)
+    }
+  } by {
+    relay_carries_over(controller, job, level, relief)
+  }
+
   if fastest is some(level) {
     prove controller.is_fastest(level)
     prove controller.keeps_within_reach(advice, level)
@@ -35,4 +43,32 @@ spec fn agrees_on(controller: Controller, job: Situation, level: Int) -> Bool {
 proof fn level_carries_over(controller: Controller, job: Situation, level: Int) {
   require controller.is_described_by(job), 0 <= level < job.speeds.size
   claim agrees_on(controller, job, level)
+
+  speed = job.speeds[level]
+  if controller.back_at[level] is some(back_at) {
+    prove max(controller.now, back_at) == job.now + speed.due_in()
+  }
+}
+
+proof fn relay_carries_over(controller: Controller, job: Situation, level: Int, relief: Int) {
+  require controller.is_described_by(job),
+    0 <= level < job.speeds.size,
+    0 <= relief < job.speeds.size
+  claim controller.could_relay(level, relief)
+    == sprint.should_relay(job, job.speeds[level], job.speeds[relief])
+
+  a = job.speeds[level]
+  b = job.speeds[relief]
+  prove controller.has_service(level, a.service) and controller.has_service(relief, b.service)
+  prove a.pace == controller.pace(level) and b.pace == controller.pace(relief)
+  if controller.back_at[level] is some(back_at) and controller.back_at[relief] is some(handover) {
+    first_ticks = handover - max(controller.now, back_at) - controller.delay(level)
+    second_ticks = controller.deadline - handover - controller.levels[relief].changeover
+    if min(first_ticks, second_ticks) > 0 {
+      prove first_ticks == b.due_in() - a.ready_in()
+      prove second_ticks == job.time_left - b.ready_in()
+      prove controller.pace(level) * first_ticks == a.pace * (b.due_in() - a.ready_in())
+      prove controller.pace(relief) * second_ticks == b.pace * (job.time_left - b.ready_in())
+    }
+  }
 }

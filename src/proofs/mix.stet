@@ -109,6 +109,21 @@ proof fn tests_of_alone_are_exact(job: Situation, fastest: Size, level: Size) {
   claim every mix: Mix {
     (is_workable(job, fastest, mix) and mix.goes(level, level))
       == (is_lone(job, level, mix) and is_allowed_alone(job, fastest, level))
+  } by {
+    if is_lone(job, level, mix) {
+      speed = job.speeds[level]
+      rescue = job.speeds[fastest]
+      ticks = mix.first.ticks
+      time = job.time_left - speed.ready_in()
+      fits_if_pace_allows(job.remaining, speed.pace, ticks, time)
+      lower_pace_decides_reach(
+        job.remaining,
+        speed.pace,
+        ticks,
+        rescue.pessimistic_pace,
+        time - 1 - rescue.changeover,
+      )
+    }
   }
 }
 
@@ -224,4 +239,34 @@ pub proof fn first_tick_is_safe(job: Situation, fastest: Size, mix: Mix) {
   spec rescue = job.speeds[fastest]
   claim mix.first.level == fastest
     or job.remaining <= rescue.pessimistic_pace * (job.time_left - 1 - rescue.changeover)
+}
+
+// A wait ends with a slower level's first tick, which is safe, or with the return of the fastest,
+// which would safely finish from there.
+pub proof fn waits_are_safe(job: Situation, fastest: Size, mix: Mix) {
+  require is_workable(job, fastest, mix) and job.may_be_fastest(job.speeds[fastest])
+  claim waits_safely(job, fastest, mix)
+
+  wait_is_safe(job, fastest, job.now, mix.first, job.remaining)
+  if mix.second is some(second) {
+    left = job.remaining - job.speeds[mix.first.level].pace * mix.first.ticks
+    wait_is_safe(job, fastest, mix.first.exact_end(), second, left)
+  }
+}
+
+proof fn wait_is_safe(job: Situation, fastest: Size, from: Int, period: Period, left: Int) {
+  require is_safe(job, fastest, period, left) and job.may_be_fastest(job.speeds[fastest])
+  require period.start == max(from, job.now + job.speeds[period.level].due_in())
+  require from >= job.now, left <= job.remaining
+  claim may_wait(job, fastest, from, period.start, left)
+
+  rescue = job.speeds[fastest]
+  time = job.deadline() - period.start - period.changeover - 1 - rescue.changeover
+  ends_decide_reach(
+    left,
+    job.speeds[period.level].pace,
+    period.ticks,
+    rescue.pessimistic_pace,
+    time,
+  )
 }

@@ -29,6 +29,7 @@ fn soonest_relay(job: Situation) -> Relay? {
     if is_relay(job, other) { is_as_soon(result, other) }
   }
 
+  // Both loops keep the same two facts: this is a relay, and none that was tried is better.
   var best: Relay? = none
   for second, speed in job.speeds {
     invariant if best is some(found) { is_relay(job, found) }

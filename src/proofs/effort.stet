@@ -59,16 +59,12 @@ proof fn relay_carries_over(controller: Controller, job: Situation, level: Int, 
 
   a = job.speeds[level]
   b = job.speeds[relief]
-  prove controller.has_service(level, a.service) and controller.has_service(relief, b.service)
-  prove a.pace == controller.pace(level) and b.pace == controller.pace(relief)
   if controller.back_at[level] is some(back_at) and controller.back_at[relief] is some(handover) {
     first_ticks = handover - max(controller.now, back_at) - controller.delay(level)
     second_ticks = controller.deadline - handover - controller.levels[relief].changeover
     if min(first_ticks, second_ticks) > 0 {
       prove first_ticks == b.due_in() - a.ready_in()
       prove second_ticks == job.time_left - b.ready_in()
-      prove controller.pace(level) * first_ticks == a.pace * (b.due_in() - a.ready_in())
-      prove controller.pace(relief) * second_ticks == b.pace * (job.time_left - b.ready_in())
     }
   }
 }

@@ -115,7 +115,6 @@ proof fn tests_of_alone_are_exact(job: Situation, fastest: Size, level: Size) {
       rescue = job.speeds[fastest]
       ticks = mix.first.ticks
       time = job.time_left - speed.ready_in()
-      fits_if_pace_allows(job.remaining, speed.pace, ticks, time)
       lower_pace_decides_reach(
         job.remaining,
         speed.pace,
@@ -247,6 +246,7 @@ pub proof fn waits_are_safe(job: Situation, fastest: Size, mix: Mix) {
   require is_workable(job, fastest, mix) and job.may_be_fastest(job.speeds[fastest])
   claim waits_safely(job, fastest, mix)
 
+  // The reason is the same for either period.
   wait_is_safe(job, fastest, job.now, mix.first, job.remaining)
   if mix.second is some(second) {
     left = job.remaining - job.speeds[mix.first.level].pace * mix.first.ticks

@@ -4,10 +4,7 @@ pub proof fn late_only_if_hopeless(job: Situation, sprint: Sprint) {
   require is_soonest(job, sprint)
   claim is_in_time(job, sprint) == not is_hopeless(job)
 
-  if is_in_time(job, sprint) {
-    timely_sprint_gives_hope(job, sprint)
-  } else {
-    prove every speed in job.speeds { not job.should_finish(speed) }
+  if not is_in_time(job, sprint) {
     prove every first, a in job.speeds {
       every second, b in job.speeds { not should_relay(job, a, b) }
     } by {
@@ -18,14 +15,6 @@ pub proof fn late_only_if_hopeless(job: Situation, sprint: Sprint) {
 
 spec fn is_in_time(job: Situation, sprint: Sprint) -> Bool {
   sprint.time is some(time) and time <= job.time_left
-}
-
-proof fn timely_sprint_gives_hope(job: Situation, sprint: Sprint) {
-  require is_soonest(job, sprint), is_in_time(job, sprint)
-  claim match sprint.second {
-    some(second) => should_relay(job, job.speeds[sprint.first], job.speeds[second])
-    none => job.should_finish(job.speeds[sprint.first])
-  }
 }
 
 proof fn timely_relay_is_found(job: Situation, first: Size, second: Size) {

@@ -34,6 +34,44 @@ fn main() {
 
 [demo/main.stet](demo/main.stet) is an overnight render whose total grows partway through.
 
+A job can also plan around levels that are out of service. The advice may then be to wait, so a loop
+like the one above would stop too soon.
+
+```stet
+import local/effort { Controller, Job, Level, Rate }
+
+fn main() {
+  levels = [
+    Level { name: "slow", rate: Rate { work: 2 }, cost: 1 },
+    Level { name: "fast", rate: Rate { work: 10 }, cost: 30, changeover: 5 },
+  ]
+
+  var controller = Controller(Job { levels, total: 100, deadline: 100, window: 10 })
+
+  // At tick 20, we find that the slow level broke down at 10. It should be mended by 30.
+  controller.take_out([0], now: 20, done: 20, due: 30, since: 10)
+  loop {
+    match controller.advice {
+      :run(plan) => {
+        Console.print("{levels[plan.level].name} until {plan.check_at}")
+        work = levels[plan.level].rate.work * max(plan.check_at - plan.working_from, 0)
+        controller.report(plan.check_at, done: controller.done + work)
+      }
+      :wait(wait) => {
+        check_at = wait.check_at else return Console.print("no level is due back")
+        Console.print("wait until {check_at}")
+        controller.report(check_at, controller.done)
+      }
+      :finished => break
+    }
+  }
+
+  Console.print("finished at {controller.now}, for {controller.spent}")
+}
+```
+
+It waits until 30, uses the slow level until 70, and costs 50.
+
 ## Using it
 
 Time, work and cost are whole numbers, in units that you choose. So that the arithmetic is exact,
@@ -52,9 +90,11 @@ tick 0 with nothing done, set `start`, `done` and `running`, since any work that
 toward a rate.
 
 "The fastest" is the level that a job escalates to. It has the highest expected rate of those that
-would finish in time at their pessimistic rates, or if none would, of those that are expected to.
-Every other level, even one with a higher expected rate, may be used for as long as the fastest
-could still take over.
+would finish in time at their pessimistic rates, even if they're out for now, or if none would, of
+those in service that are expected to. The job may wait, or use any other level, even one with a
+higher expected rate, for as long as the fastest could still take over. If there's no fastest, the
+plan is whichever should finish soonest: one level alone, or a *relay*, which is one level until
+another is due back and then that one.
 
 The fastest is chosen afresh at each call, and a plan is judged against that choice alone. So a
 faster level that comes back within reach is the fastest again, and may be escalated to. Such a job
@@ -67,16 +107,24 @@ Guess each rate with care. A level that has never been measured can be the faste
 can make a job late that would have been on time where it was. That includes a level that's listed
 as slower, if it seems safe when the one in use no longer does.
 
+Due ticks are trusted. A level is back in service at its due tick without your saying so, and a job
+may wait or go slowly because it counts on that. So a level that comes back late can make a job late
+that would have been on time without it. Take it out again as soon as you know. If you aren't sure
+when it will be back, give no due tick.
+
 Choose a small unit of work. One that's partly done counts for nothing, so if a tick doesn't do a
 whole number of units, a job can seem behind, and escalate, when it isn't.
 
 | Call | What it does |
 |-|-|
 | `Controller(job)` | Starts a job. It fails if there are no levels, if `running` isn't one, or if a level couldn't do one unit in a window. |
-| `advice` | Is `:run(plan)` or `:finished`, as of the latest report. |
+| `advice` | Is `:run(plan)`, `:wait(wait)` or `:finished`, as of the latest report. |
 | `report(now, done, total)` | Takes all the work done so far, and optionally a new total. It fails if time or progress goes backward. |
+| `take_out(levels, now, done, due, since)` | Reports progress, and takes levels out until the tick `due`, or if that's left out, until they're brought back. It replaces any due tick that they had. `since` is when the outage began, and is optional too. If the advised level is among them, your progress counts as reported then, and the ticks since are neither charged nor measured. It fails as a report does, or for an unknown level, a `due` that isn't after `now`, or a `since` that's before the last report or after `now`. |
+| `bring_back(levels, now, done)` | Reports progress, and puts levels back in service at once. One that was out for a tick or more needs a whole changeover. It fails as a report does, or for an unknown level. |
+| `outages()` | Returns each `level` that's out as of the latest report, and its `due` tick, if it has one. |
 | `rates()` | Returns each level's expected and pessimistic rate. |
-| `reset_rate(level, now, done)` | Reports progress, and then goes back to a level's listed rate. Call it after an outage, since a level that seems slow isn't used, and so isn't measured again. |
+| `reset_rate(level, now, done)` | Reports progress, and then goes back to a level's listed rate. Call it after a slump, or an outage that you didn't report, since a level that seems slow isn't used, and so isn't measured again. |
 | `now`, `done`, `total`, `spent` | Say where the job stands. |
 
 | In a plan | Meaning |
@@ -84,76 +132,94 @@ whole number of units, a job can seem behind, and escalate, when it isn't.
 | `level` | The level to use now, as a position in `levels`. |
 | `working_from` | When its changeover ends. |
 | `check_at` | Report by this tick. Reporting sooner finds a wrong rate while it's cheap to make up for. |
-| `outlook` | `:on_track` if some level would finish in time at its pessimistic rate; `:missed` if no level is expected to finish in time; otherwise `:at_risk`. |
-| `periods`, `cost` | Up to two periods, each a `level`, a `changeover` that begins at `start` and some `ticks` of work, and what they cost. In a late plan they stop at the deadline. |
-| `finish_at` | When the job should finish, or none if every level has stalled. |
-| `discarded` | The levels that were passed over because others, alone or mixed, are better value. |
+| `outlook` | `:on_track` if some level would finish in time at its pessimistic rate; `:missed` if no level or relay is expected to finish in time; otherwise `:at_risk`. |
+| `periods`, `cost` | Up to two periods, each a `level`, a `changeover` that begins at `start` and some `ticks` of work, and what they cost. There's a gap before one whose level isn't back yet. In a late plan they stop at the deadline. |
+| `finish_at` | When the job should finish, or none if every level has stalled or is out with no due tick. |
+| `discarded` | The levels in service that were passed over because others in service, alone or mixed, are better value. |
+
+A **Wait** has `outlook`, `periods`, `cost` and `finish_at`, as a plan does. Its `check_at` is the
+next tick at which any level is due back, or none if none is. You're taken to wait until your next
+report, even a late one.
 
 ## What's proved
 
-These hold for the advice that you get from starting a job, reporting or resetting a rate.
+These hold for the advice that you get from starting a job, and from every call that reports.
 
-- Unless the fastest level is in use or the deadline is reported missed, you could make no progress
-  at all until `check_at`, and the fastest could still take over and finish at its pessimistic rate.
+- You're never advised to use a level that's out, and no period starts before its level is back.
+- If there's a fastest level and it isn't in use, you could make no progress at all until
+  `check_at`, and it could still take over, once it's back, and finish at its pessimistic rate.
 - If any level could finish at its pessimistic rate, you're either on such a level, or one could
-  still take over at `check_at` with no more work done.
+  still take over with no more work done, at `check_at` or when it's due back if that's later.
 - The outlook is `:on_track` exactly when some level would finish at its pessimistic rate, and
-  `:missed` exactly when no level is expected to finish in time.
+  `:missed` exactly when no level or relay is expected to finish in time.
 - A plan's periods and changeovers are whole ticks that fit the time left, and `cost` is their cost.
-- A plan that isn't `:missed` starts at `level`, does just the remaining work by `finish_at`, and
-  would need no escalation at the expected rates. No other such mix of one or two periods is
-  cheaper, among the levels that aren't ruled out. A level is ruled out exactly when it isn't the
-  fastest, and is beaten tick for tick by one or two levels with no changeover, or by stopping.
+- If there's a fastest level, the plan starts at `level` or waits for one that's out, does just the
+  remaining work by `finish_at`, and would need no escalation at the expected rates, even while it
+  waits. Each period starts as soon as it can. No other such mix of one or two periods is cheaper,
+  or as cheap and starts sooner, among the levels that aren't ruled out. A level is ruled out
+  exactly when it's out with no due tick, or isn't the fastest and is beaten tick for tick by one or
+  two levels in service with no changeover, or by stopping.
 - If several levels are equally fastest, and any would finish at its pessimistic rate, the plan
   counts on one of those. Counting on another of them wouldn't make it cheaper.
-- A `:missed` plan uses the level that should finish soonest, and `finish_at` says when. If all have
-  stalled, it uses the one listed as fastest.
-- `check_at` is in the future, and is the latest tick that the first rule above and those in
-  [NOTES.md](NOTES.md) allow, given the fastest level that the plan counts on.
-- `discarded` has just the levels that are beaten tick for tick by one or two others, or by
-  stopping, apart from the fastest and those that the plan uses.
+- If there's no fastest, the plan is the level or relay that should finish soonest, and `finish_at`
+  says when. In a tie one level alone wins, and then the relay that's cheaper to finish. If nothing
+  would finish, it uses the level in service that's listed as fastest, or with none, waits.
+- `check_at` is in the future. In a plan it's the latest tick that the rules above and those in
+  [NOTES.md](NOTES.md) allow, given the fastest level that the plan counts on. In a wait it's the
+  next tick at which any level is due back.
+- `discarded` has just the levels in service that are beaten tick for tick by one or two others in
+  service, or by stopping, apart from the fastest and those that the plan uses.
 - The advice is `:finished` exactly when the work is done, and a finished job isn't charged.
 
 These hold for the calls themselves.
 
-- A job starts with the levels, deadline, window and margin that you gave it. It's refused only for
-  the reasons in the table of calls.
+- A job starts with the levels, deadline, window and margin that you gave it, and with no level out.
+  It's refused only for the reasons in the table of calls.
 - The level that's last advised in a tick is the one that's charged for every tick until the next
   report, and the only one that the report measures. It's measured from `working_from`, which is
   when its changeover ends, and not at all by a report that finishes the job.
+- The exception is an outage of that level with a `since`: nothing is charged or measured after that
+  tick. Nor is anything while you wait.
 - Advice that's replaced within its own tick costs no changeover, and never decides which level is
   measured. Each call plans from the level that was in use when its tick began, with what's left of
-  that changeover. In a job's first tick, that's `running`. Work that a later call in the tick adds
-  is measured as that level's, unless its changeover isn't over or the call finishes the job.
+  that changeover, unless it's out. In a job's first tick, that's `running`. Work that a later call
+  in the tick adds is measured as that level's, unless its changeover isn't over or the call
+  finishes the job.
 - A level's expected and pessimistic rates come from its last four windows, as described above.
 - A report is refused only if it goes backward, and then it changes nothing.
 - `reset_rate` counts as a report, and resets only the level that you name.
+- `take_out` and `bring_back` count as reports. They're refused only for the reasons in the table,
+  and then change nothing. They change only the named levels' outages, and no other call changes
+  one, except by reaching its due tick. `outages()` has just the levels that are out.
 - No call overflows, panics or runs forever, if its numbers are within their types and `reset_rate`
   is given one of the job's levels.
 
-src/promises.stet, src/accounts.stet, src/plan_rules.stet and src/mix_rules.stet have the exact
-terms.
+src/promises.stet, src/accounts.stet, src/plan_rules.stet, src/mix_rules.stet and
+src/sprint_rules.stet have the exact terms.
 
 ### Where the proofs stop
 
-- They're about estimated rates, so they can't promise that a real job is on time.
+- They're about estimated rates and due ticks, so they can't promise that a real job is on time.
 - Rates are rounded down, to a step of at most 10^-20 of the work that's left, or of the highest
   expected rate if that's more. So a rate that doesn't divide evenly, such as 1 in 11 ticks, may be
   given one tick too many, and an exact fit called late. A rate below one step counts as stalled.
 - Three or more periods may be cheaper than the plan. So may a level that's ruled out, as when the
   work that's left is much less than one tick of the level that beats it.
+- If levels are due back at different ticks, three or more periods may also be sooner, so a job
+  that's called `:missed` can turn out to be on time.
 - If a late job would run past tick 10^13, its `check_at` can be too large to pass to `report`.
 - They don't cover running out of memory, or out of stack in the search's one recursion.
 
 ### What's only tested or checked
 
-These are only tested: other ties between levels that are equally fast or would be equally late, the
-order of `discarded`, how little rounding delays a finish, the numbers that `rates()` shows, and
-which error a refusal gives. So is how a whole job turns out: that one which goes as listed, at
-whole units a tick, costs no more than its first plan, unless that plan was late or a faster level
-comes back within reach, and that slumps in slower levels don't make a job late while the same level
-stays fastest and keeps its pessimistic rate. tests/model.tests also compares the controller with a
-plain model.
+These are only tested: other ties between levels or relays that are equally fast or would be equally
+late, the order of `discarded` and of `outages()`, how little rounding delays a finish, the numbers
+that `rates()` shows, and which error a refusal gives. So is how a whole job turns out: that one
+with no outages which goes as listed, at whole units a tick, costs no more than its first plan,
+unless that plan was late or a faster level comes back within reach; that one whose levels come back
+when due is late only if that was predicted; and that slumps in slower levels don't make a job late
+while the same level stays fastest and keeps its pessimistic rate. tests/model.tests also compares
+the controller with a plain model, and test/readme.sh runs the examples above.
 
 The limits on the numbers that you pass, and the level given to `reset_rate`, are checked at run
 time.

@@ -27,9 +27,9 @@ pub data Plan {
   periods: List<Period>,
   // What those periods cost.
   cost: i128,
-  // When the job is expected to finish, or none if every level has stalled.
+  // When the job is expected to finish, or none if it never would.
   finish_at: i128?,
-  // The levels that were passed over because another, or a mix of others, is better value.
+  // The levels in service that were passed over because others, alone or mixed, are better value.
   discarded: List<Size>,
 }
 

@@ -117,7 +117,7 @@ test "a level that's due after the deadline is waited for, with a finish but no 
     == :wait(Wait { check_at: 200, outlook: :missed, periods: [], cost: 0, finish_at: 221 })
 }
 
-test "if nothing would ever finish, a level in service is used, and otherwise there are no periods" {
+test "if nothing would ever finish, a level in service is used, or else there are no periods" {
   stalled = Speed { ..fast, pace: 0, pessimistic_pace: 0 }
   speeds: List<Speed> = [out_indefinitely(fast), due_back(stalled, 40)]
   expect advice_for(situation_of(speeds, 160, time_left: 100))

@@ -57,6 +57,17 @@ test "if neither level would finish by itself, one works until the other is back
   expect late.finish_at == 101
 }
 
+test "a job that needs three periods is called missed, until it only needs two" {
+  var job = job_of(590)
+  job.levels.push(Level { name: "medium", rate: Rate { work: 5 }, cost: 10 })
+  var controller = Controller(job)
+  controller.take_out([fast], now: 0, done: 0, due: 50)
+  controller.take_out([2], now: 0, done: 0, due: 35)
+  expect plan_of(controller) is Plan { level: 0, outlook: :missed, .. }
+  controller.report(35, done: 70)
+  expect plan_of(controller) is Plan { level: 2, outlook: :at_risk, .. }
+}
+
 test "a cheap level is waited for, at no cost, until the next report" {
   var controller = started_without(slow, due: 30, total: 100)
   periods: List<Period> = [period(slow, 0, 50, start: 30)]

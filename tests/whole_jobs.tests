@@ -222,6 +222,7 @@ test "a job that goes as listed, with its levels back when due, is late only if 
       }
     }
 
+    may_need_three_periods = controller.outages().size >= 2 and job.levels.size >= 3
     is_missed = controller.advice is :run(Plan { outlook: :missed, .. })
       | :wait(Wait { outlook: :missed, .. })
     loop {
@@ -235,7 +236,11 @@ test "a job that goes as listed, with its levels back when due, is late only if 
       }
     }
 
-    expect (controller.now > job.deadline) == is_missed
+    if controller.now > job.deadline {
+      expect is_missed
+    } else {
+      expect not is_missed or may_need_three_periods
+    }
   }
 
   expect waits > 500

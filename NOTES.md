@@ -1,8 +1,7 @@
 # Notes
 
 ## Open questions about the spec
-- **Does a plan that waits for the level that was just taken out "stay" at it, in a tie?** It doesn't, since that level has to be left and started again. So of two equally cheap plans that wait equally long, the one with a single period wins, and then the one that starts faster.
-- **After an outage is reported with its beginning, which tick is "the last report"?** It's the tick of the call, and not the beginning. So a second call in that tick can't give an earlier beginning, and levels that broke together should be taken out together.
+- **May the least gap put a check off past the point where the fastest could still take over?** The ticket stops it only at the plan's finish or change of level. But rules 1 and 8 forbid that, and the ticket doesn't lift them, so at a slower level the check stops at that point too, even if it's sooner than the gap. In the ticket's case 4, any gap of 45 or more gives a check at 45, where the ticket's words alone would allow up to 55.
 
 ## Rules that must always hold
 1. I'm never left at a slower level, or waiting, past the point where the fastest, estimated pessimistically, could still finish.
@@ -16,18 +15,19 @@
 9. Advice that's replaced within its own tick costs me no changeover, and never decides which level is measured.
 10. I'm never advised to use a level that's out, and no period starts before its level is back.
 11. Ticks spent waiting, or lost to an outage that I report, cost nothing and count toward no rate.
+12. From the same calls, the least gap changes nothing but the check: not the level, outlook, periods, cost, finish, discards, rates, outages or bill.
+13. The least gap never makes a check sooner, or later than the plan's finish or its change of level.
 
 ## Other rules
 - Finishing exactly at the deadline is on time.
-- A job that's nearly done still escalates while the fastest would finish pessimistically, even if it then finishes later. So a small slip near the end can cost a changeover, and checks can come every tick.
+- A job that's nearly done still escalates while the fastest would finish pessimistically, even if it then finishes later. So a small slip near the end can cost a changeover, and checks can come every tick, whatever the least gap.
 - A beaten level may be used if changeovers make it the cheapest. It's ruled out only if levels in service with no changeover beat it. That goes for a level that's out too.
 - A level whose rate is only a guess may be the fastest.
 - A stall is held against the level in use. A level that's abandoned keeps its poor estimate until the others look worse, or the caller resets it.
 - A partly done unit counts for nothing.
 - A plan has at most two periods.
 - A changeover doesn't depend on the level being left.
-- A check is never later than the end of the current period, a late job's expected finish, or the next tick at which any level is due back. At the fastest level, or if there's no fastest, it's also no later than the end of the current window. A wait is checked when the next level is due back, and has no check if none is due.
-- Of equally cheap plans, the one that starts sooner wins, then the one that stays at the level that was in use when the tick began, then one with a single period, then the one that starts faster.
+- Of equally cheap plans, the one that starts sooner wins, then the one that stays at the level that was in use when the tick began, then one with a single period, then the one that starts faster. Waiting for a level that was just taken out isn't staying at it.
 - Of equally fast levels that would finish at their pessimistic rates, the fastest is the one that allows the best plan, then the one that the plan starts at, then the one that can be left until later. If none would, it's the one that would come closest, and then the cheaper. Of levels that would be equally late, the cheapest is used.
 - The controller assumes that a tick's last advice was followed, and charges for it until the next report, even a late one. Advice to wait lasts as long, and work that's reported after it counts toward no rate.
 - A level that's left, or is out, for a tick or more needs a whole new changeover, even if it was partway through one.
@@ -36,9 +36,15 @@
 - A rate changes only when a window closes. A long gap between reports counts once for each window that it spans. Nothing is learned during a changeover, or from the report that finishes the job, even if the job is reopened in that tick.
 - The fastest level is never discarded, and nor is one that others only equal.
 
+### Checks
+- A plan's check is never later than the tick at which it finishes or leaves its level, even if that's after the deadline. If nothing would ever finish, there's no such tick. At any level but the fastest, even one that ties with it, the check is also never later than the last tick at which the fastest could take over.
+- Within those limits, it's at the next tick at which any level is due back. At the fastest level, or if there's no fastest, it's at the end of the current window if that's sooner.
+- Within the same limits, a check that would come sooner than the least gap after the latest report is put off until the gap has passed. The gap is 1 unless the job gives one, and counts from the job's start and from each accepted call that reports. A report may still come sooner.
+- A wait is checked when the next level is due back, whatever the gap, and has no check if none is due.
+
 ### Outages
 - A level is in service again from its due tick, or when it's brought back. Taking it out again replaces its due tick, or removes it. It keeps what was learned.
-- If the advised level is taken out with a beginning, the progress counts as reported at that tick. For any other level, or during a wait, the beginning is checked but makes no difference.
+- If the advised level is taken out with a beginning, the progress counts as reported at that tick. For any other level, or during a wait, the beginning is checked but makes no difference. Either way, the last report is then the tick of the call, so a second call in that tick can't give an earlier beginning.
 - Taking levels out or bringing them back is refused as a report is, and then for an unknown level, a due tick that isn't in the future, or a beginning that's before the last report or after now.
 - It's harmless to name no levels, to name one twice, or to bring back one that's in service.
 - Finishing or reopening the job, or resetting a rate, doesn't change which levels are out.

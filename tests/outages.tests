@@ -137,7 +137,6 @@ test "an outage that's over when it's reported costs a changeover if it lasted a
   expect controller.spent == 30 * since
 }
 
-// This is an open question in NOTES.md.
 test "the last report is the tick of the call, and not the beginning that it gave" {
   var controller = Controller(job_of(500, running: fast))
   controller.take_out([fast], now: 20, done: 90, since: 10)
@@ -179,7 +178,6 @@ test "the level in use is planned with a whole changeover as soon as it's taken 
   expect controller.advice is :wait(wait) and wait.periods == [period(fast, 5, 94, start: 1)]
 }
 
-// This is an open question in NOTES.md.
 test "waiting for the level that was in use doesn't count as staying at it" {
   var job = job_of(30, running: slow)
   job.levels[fast] = Level { name: "fast", rate: Rate { work: 10 }, cost: 5 }

@@ -45,6 +45,9 @@ pub data Job {
   window: PositiveTicks,
   // How far a pessimistic rate is below the slowest recent window.
   margin_percent: Percent = 20,
+  // How long to leave between a report and a plan's check. A check still comes sooner if the plan
+  // finishes or leaves its level, or if the fastest level couldn't take over any later.
+  least_gap: PositiveTicks = 1,
   start: Ticks = 0,
   // For a job that's already under way at the start, its progress and the level that's running.
   done: Work = 0,
@@ -99,6 +102,7 @@ pub type Controller {
   pub readonly levels: List<Level>,
   pub readonly deadline: Ticks,
   margin_percent: Percent,
+  least_gap: PositiveTicks,
   estimates: List<Estimate>,
   // The tick from which each level is in service, or none if it's out with no due tick.
   back_at: List<Ticks?>,
@@ -134,6 +138,7 @@ pub fn Controller.new(job: Job) -> Controller fails JobError {
     levels: job.levels,
     deadline: job.deadline,
     margin_percent: job.margin_percent,
+    least_gap: job.least_gap,
     estimates: job.levels.map(level => Estimate.new(parts_per_tick(level.rate), job.window)),
     back_at: List<Ticks?>.filled(job.levels.size, job.start),
     running: job.running.map(level => Running { level, wait: 0 }),
@@ -366,7 +371,7 @@ fn Controller.replan(edit self) {
   }
 
   job = @situation()
-  advice = planning.advice_for(job)
+  advice = planning.advice_for(job, @least_gap)
   proof advice_carries_over(self, job, advice, mix.best_strategy(job)?.fastest)
   @advice = advice
 }

@@ -24,6 +24,7 @@ spec fn Job.makes_sense(self) -> Bool {
 
 spec fn Controller.starts(self, job: Job) -> Bool {
   (@levels, @deadline, @margin_percent) == (job.levels, job.deadline, job.margin_percent)
+    and @least_gap == job.least_gap
     and (@now, @done, @total) == (job.start, job.done, job.total)
     and @spent == 0
     and (every tick in @back_at { tick == job.start })
@@ -44,6 +45,7 @@ spec fn Controller.running_at(self, tick: Int) -> Running? {
 
 spec fn Controller.has_terms_of(self, before: Controller) -> Bool {
   (@levels, @deadline, @margin_percent) == (before.levels, before.deadline, before.margin_percent)
+    and @least_gap == before.least_gap
 }
 
 // The report doesn't go backward, and each level is one of the job's.

@@ -9,6 +9,7 @@ import ./mix {
 }
 import ./situation { Situation, Speed }
 import ./sprint { Sprint, is_hopeless, is_soonest, late_only_if_hopeless, soonest_sprint }
+import ./units { PositiveTicks }
 
 pub type Outlook =
   | on_track  // Some level could finish in time even at its pessimistic rate.
@@ -48,30 +49,39 @@ pub type Advice = run(Plan) | wait(Wait) | finished
 // What a Plan and a Wait have in common.
 pub data Forecast { outlook: Outlook, periods: List<Period>, cost: i128, finish_at: i128? }
 
-pub fn advice_for(job: Situation) -> Advice {
-  claim is_right(result, job, best_strategy(job)?.fastest)
+// The ticks until a plan's check. It comes after `wanted`, or when any level is due back if that's
+// sooner. But it's put off until `least` have passed, and above all, never comes after `most`.
+data Pause { wanted: Int, least: PositiveTicks, most: i128? }
+
+// The least gap isn't part of the situation, so that it can't affect the choice of a plan.
+pub fn advice_for(job: Situation, least_gap: PositiveTicks = 1) -> Advice {
+  claim is_right(result, job, best_strategy(job)?.fastest, least_gap)
   claim never panics except ["deep recursion"]
   claim terminates
 
   match best_strategy(job) {
-    some(best) => timely_advice(job, best.fastest, best.mix)
-    none => hurried_advice(job)
+    some(best) => timely_advice(job, best.fastest, best.mix, least_gap)
+    none => hurried_advice(job, least_gap)
   }
 }
 
-fn timely_advice(job: Situation, fastest: Size, mix: Mix) -> Advice {
+fn timely_advice(job: Situation, fastest: Size, mix: Mix, least_gap: PositiveTicks) -> Advice {
   proved require is_cheapest(job, fastest, mix) and wins_ties(job, fastest, mix)
   proved require job.may_be_fastest(job.speeds[fastest])
-  claim is_right(result, job, fastest)
+  claim is_right(result, job, fastest, least_gap)
   claim never panics
 
   rescue = job.speeds[fastest]
   proof first_tick_is_safe(job, fastest, mix)
   proof waits_are_safe(job, fastest, mix)
-  unwatched = if mix.first.level == fastest {
-    time_to_next_estimate(rescue)
+  length = mix.first.length()
+  pause = if mix.first.level == fastest {
+    Pause { wanted: time_to_next_estimate(rescue), least: least_gap, most: length }
   } else {
-    job.slack(rescue) else panic("a safe mix only starts at a slower level if there's slack")
+    // However long the gap, the fastest level has to be left time to take over.
+    slack =
+      job.slack(rescue) else panic("a safe mix only starts at a slower level if there's slack")
+    Pause { wanted: length, least: least_gap, most: min(length, slack) }
   }
 
   forecast = Forecast {
@@ -83,16 +93,15 @@ fn timely_advice(job: Situation, fastest: Size, mix: Mix) -> Advice {
 
   prove forecast.periods.first() == mix.first and forecast.periods.get(1) == mix.second
   prove every ticks: Int {
-    may_go_unchecked(job, fastest, mix.first, ticks)
-      == (ticks <= min(unwatched, mix.first.length()) and job.has_none_due_before(job.now + ticks))
+    may_go_unchecked(job, fastest, mix.first, least_gap, ticks) == pause.allows(job, ticks)
   }
 
-  advise(job, forecast, mix.first.level, min(unwatched, mix.first.length()), fastest)
+  advise(job, forecast, mix.first.level, pause, fastest)
 }
 
 // With no level to count on, the job still has to be done, so it's finished as soon as it can be.
-fn hurried_advice(job: Situation) -> Advice {
-  claim is_right(result, job, none)
+fn hurried_advice(job: Situation, least_gap: PositiveTicks) -> Advice {
+  claim is_right(result, job, none, least_gap)
 
   sprint = soonest_sprint(job)
   proof late_only_if_hopeless(job, sprint)
@@ -104,45 +113,55 @@ fn hurried_advice(job: Situation) -> Advice {
     finish_at: sprint.time.map(time => job.now + time),
   }
 
-  window = time_to_next_estimate(job.speeds[sprint.first])
-  unwatched = if sprint.time is some(time) { Int(min(time, window)) } else { window }
-  advise(job, forecast, sprint.first, unwatched, fastest: none)
+  pause = Pause {
+    wanted: time_to_next_estimate(job.speeds[sprint.first]),
+    least: least_gap,
+    most: sprint.time_at_first(job),
+  }
+
+  advise(job, forecast, sprint.first, pause, fastest: none)
 }
 
-// Says to use the plan's first level for up to `unwatched` ticks, or to wait if it's out.
+// Says to use the plan's first level until the pause is over, or to wait if it's out.
 fn advise(
   job: Situation,
   take forecast: Forecast,
   level: Size,
-  unwatched: Int,
+  pause: Pause,
   fastest: Size?,
 ) -> Advice {
-  proved require level < job.speeds.size and unwatched > 0
+  proved require level < job.speeds.size and (pause.most else 1) > 0
   claim forecast_of(result) == old forecast and begins_with(result, job, level)
   claim if result is :run(plan) {
-    lists_discards(plan, job, fastest) and is_last_check(job, plan.check_at, job.now + unwatched)
+    lists_discards(plan, job, fastest) and pause.ends_at(job, plan.check_at)
   }
 
   Forecast { outlook, periods, cost, finish_at } = take forecast
   speed = job.speeds[level]
-  next_due = job.next_due()
   if speed.is_out() {
-    return :wait(Wait { check_at: next_due, outlook, periods, cost, finish_at })
+    return :wait(Wait { check_at: job.next_due(), outlook, periods, cost, finish_at })
   }
 
-  latest = job.now + unwatched
   discarded =
     beaten_levels(job, except: periods.map(period => period.level) + [level, fastest else level])
   :run(Plan {
     level,
     working_from: job.now + speed.wait,
-    check_at: min(latest, next_due else latest),
+    check_at: pause.end(job),
     outlook,
     periods,
     cost,
     finish_at,
     discarded,
   })
+}
+
+fn Pause.end(self, job: Situation) -> Int {
+  claim @ends_at(job, result)
+
+  wanted = min(job.now + @wanted, job.next_due() else job.now + @wanted)
+  put_off = max(wanted, job.now + @least)
+  if @most is some(most) { Int(min(put_off, job.now + most)) } else { put_off }
 }
 
 // At full effort there's nothing left to escalate to, so the reason to check is a new estimate,

@@ -2,15 +2,18 @@
 
 part of plan
 
-// `fastest` is the level to escalate to, or none if no level may be the fastest.
-pub spec fn is_right(advice: Advice, job: Situation, fastest: Size?) -> Bool {
+// `fastest` is the level to escalate to, or none if no level may be the fastest. `gap` is the job's
+// least gap.
+pub spec fn is_right(advice: Advice, job: Situation, fastest: Size?, gap: Int) -> Bool {
   forecast = forecast_of(advice) else return false
   if advice is :run(plan) and not lists_discards(plan, job, fastest) { return false }
   if (forecast.outlook == :missed) != is_hopeless(job) { return false }
 
   is_well_formed(forecast, job) and match fastest {
-    some(level) => is_timely(advice, job, level)
-    none => any sprint: Sprint { is_soonest(job, sprint) and is_hurried(advice, job, sprint) }
+    some(level) => is_timely(advice, job, level, gap)
+    none => any sprint: Sprint {
+      is_soonest(job, sprint) and is_hurried(advice, job, sprint, gap)
+    }
   }
 }
 
@@ -65,11 +68,13 @@ spec fn begins_with(advice: Advice, job: Situation, level: Size) -> Bool {
   }
 }
 
-// The check is at `latest`, or at the next tick that a level is due back if that's sooner.
-spec fn is_last_check(job: Situation, check_at: Int, latest: Int) -> Bool {
-  check_at <= latest
-    and job.has_none_due_before(check_at)
-    and (check_at == latest or not job.has_none_due_before(check_at + 1))
+spec fn Pause.ends_at(self, job: Situation, tick: Int) -> Bool {
+  @allows(job, tick - job.now) and not @allows(job, tick - job.now + 1)
+}
+
+spec fn Pause.allows(self, job: Situation, ticks: Int) -> Bool {
+  if @most is some(most) and ticks > most { return false }
+  ticks <= @least or (ticks <= @wanted and job.has_none_due_before(job.now + ticks))
 }
 
 spec fn lists_discards(plan: Plan, job: Situation, fastest: Size?) -> Bool {
@@ -90,14 +95,14 @@ spec fn is_outvalued(job: Situation, level: Size) -> Bool {
 }
 
 // The plan is the cheapest safe mix, and its check is as late as it can be.
-spec fn is_timely(advice: Advice, job: Situation, fastest: Size) -> Bool {
+spec fn is_timely(advice: Advice, job: Situation, fastest: Size, gap: Int) -> Bool {
   forecast = forecast_of(advice) else return false
   rescue = job.speeds.get(fastest) else return false
   first = forecast.periods.first() else return false
   if advice is :run(plan) {
     ticks = plan.check_at - job.now
-    if not may_go_unchecked(job, fastest, first, ticks) { return false }
-    if may_go_unchecked(job, fastest, first, ticks + 1) { return false }
+    if not may_go_unchecked(job, fastest, first, gap, ticks) { return false }
+    if may_go_unchecked(job, fastest, first, gap, ticks + 1) { return false }
   }
 
   working_time = job.time_left - rescue.due_in() - rescue.wait
@@ -113,28 +118,33 @@ spec fn is_timely(advice: Advice, job: Situation, fastest: Size) -> Bool {
     and finish == (mix.second else first).exact_end()
 }
 
-// A check comes by the end of the period, and by the time that any level is due back. At the
-// fastest level it comes by the end of the window. At any other, the fastest could take over with
-// no more done, and finish at its pessimistic pace.
-spec fn may_go_unchecked(job: Situation, fastest: Size, period: Period, ticks: Int) -> Bool {
+// A check comes by the end of the period. At any level but the fastest, that one could then take
+// over with no more done, and finish at its pessimistic pace. Unless it's within the gap, a check
+// also comes by the time that any level is due back, and at the fastest, by the end of the window.
+spec fn may_go_unchecked(
+  job: Situation,
+  fastest: Size,
+  period: Period,
+  gap: Int,
+  ticks: Int,
+) -> Bool {
   rescue = job.speeds.get(fastest) else return false
   ticks <= period.changeover + period.ticks
-    and job.has_none_due_before(job.now + ticks)
+    and (ticks <= gap or job.has_none_due_before(job.now + ticks))
     and if period.level == fastest {
-      ticks <= rescue.wait + rescue.next_estimate_in
+      ticks <= gap or ticks <= rescue.wait + rescue.next_estimate_in
     } else {
       job.remaining <= rescue.pessimistic_pace * (job.time_left - ticks - rescue.changeover)
     }
 }
 
-// The plan follows the sprint. A level in use is checked when the window or the job should end, or
-// any level is due back.
-spec fn is_hurried(advice: Advice, job: Situation, sprint: Sprint) -> Bool {
+// The plan follows the sprint. A level in use is checked as late as it can be.
+spec fn is_hurried(advice: Advice, job: Situation, sprint: Sprint, gap: Int) -> Bool {
   forecast = forecast_of(advice) else return false
   if advice is :run(plan) {
     ticks = plan.check_at - job.now
-    if not may_sprint_unchecked(job, sprint, ticks) { return false }
-    if may_sprint_unchecked(job, sprint, ticks + 1) { return false }
+    if not may_sprint_unchecked(job, sprint, gap, ticks) { return false }
+    if may_sprint_unchecked(job, sprint, gap, ticks + 1) { return false }
   }
 
   begins_with(advice, job, sprint.first)
@@ -147,8 +157,16 @@ spec fn is_hurried(advice: Advice, job: Situation, sprint: Sprint) -> Bool {
     }
 }
 
-spec fn may_sprint_unchecked(job: Situation, sprint: Sprint, ticks: Int) -> Bool {
+// A check comes by the finish, and by a relay's handover. Unless it's within the gap, it also comes
+// by the end of the window, and by the time that any level is due back.
+spec fn may_sprint_unchecked(job: Situation, sprint: Sprint, gap: Int, ticks: Int) -> Bool {
   speed = job.speeds.get(sprint.first) else return false
   if sprint.time is some(time) and ticks > time { return false }
-  ticks <= speed.wait + speed.next_estimate_in and job.has_none_due_before(job.now + ticks)
+  if sprint.second is some(second) {
+    relief = job.speeds.get(second) else return false
+    if ticks > relief.due_in() { return false }
+  }
+
+  ticks <= gap
+    or (ticks <= speed.wait + speed.next_estimate_in and job.has_none_due_before(job.now + ticks))
 }

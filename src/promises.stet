@@ -180,7 +180,8 @@ spec fn Controller.advises_best(self) -> Bool {
   if @advice == :finished { return @done >= @total }
   any job: Situation {
     @is_described_by(job) and any fastest: Size? {
-      job.is_fastest_of_first(job.speeds.size, fastest) and planning.is_right(@advice, job, fastest)
+      job.is_fastest_of_first(job.speeds.size, fastest)
+        and planning.is_right(@advice, job, fastest, @least_gap)
     }
   }
 }

@@ -79,6 +79,12 @@ fn Relay.rank(self, job: Situation) -> (i128, i128, Int, Bool, i128, Size) {
   (@time, @cost, speed.due_in(), job.current != @first, -speed.pace, @first)
 }
 
+// The ticks until it finishes or leaves its first level, even if that's after the deadline. It's
+// none if it never would.
+pub fn Sprint.time_at_first(self, job: Situation) -> i128? {
+  if @second is some(second) { job.speeds[second].due_in() } else { @time }
+}
+
 // They stop at the deadline, if the job isn't done by then.
 pub fn Sprint.periods(self, job: Situation) -> List<Period> {
   proved require is_soonest(job, self)

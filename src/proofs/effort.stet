@@ -9,7 +9,7 @@ proof fn advice_carries_over(
 ) {
   require controller.is_described_by(job)
   require job.is_fastest_of_first(job.speeds.size, fastest)
-  require planning.is_right(advice, job, fastest)
+  require planning.is_right(advice, job, fastest, controller.least_gap)
 
   claim controller.may_give(advice)
 

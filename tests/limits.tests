@@ -14,6 +14,7 @@ fn any_size(edit rng: random.Rng, digits: Int) -> Int {
 
 test "numbers of every size give plans that fit" {
   has_outages = each(false, true)
+  has_gap = each(false, true)
   var accepted = 0
   for seed in 0..20_000 {
     var rng = random.new(seed)
@@ -25,7 +26,14 @@ test "numbers of every size give plans that fit" {
     })
 
     total = any_size(edit rng, 15)
-    job = Job { levels, total, deadline: any_size(edit rng, 13), window: any_size(edit rng, 13) }
+    var job = Job {
+      levels,
+      total,
+      deadline: any_size(edit rng, 13),
+      window: any_size(edit rng, 13),
+    }
+
+    if has_gap { job.least_gap = any_size(edit rng, 13) }
     var controller = Controller(job) catch :window_too_short(_) { continue }
     accepted += 1
     for _ in 0..4 {
@@ -34,6 +42,10 @@ test "numbers of every size give plans that fit" {
       if has_outages {
         due = Ticks.of(now + any_size(edit rng, 13))
         controller.take_out([rng.below(3)], now, controller.done, due)
+      }
+
+      if controller.advice is :run(plan) {
+        expect now < plan.check_at <= (plan.finish_at else plan.check_at)
       }
 
       periods = match controller.advice {
@@ -68,6 +80,15 @@ test "a late job that would outlast the clock has a check that can't be reported
   job = Job { levels, total: 100, start: 10.pow(13) - 5, deadline: 10.pow(13), window: 10 }
   :run(plan) = Controller(job).advice else panic("finished")
   expect plan.outlook == :missed and Ticks.of(plan.check_at) is none
+}
+
+test "the longest gap stops at the finish, but with no finish it outlasts the clock" {
+  levels = [Level { name: "only", rate: Rate { work: 1 }, cost: 1 }]
+  job = Job { levels, total: 100, deadline: 200, window: 10, least_gap: 10.pow(13) }
+  var controller = Controller(job)
+  expect controller.advice is :run(first) and first.check_at == 100
+  controller.report(100, done: 0)
+  expect controller.advice is :run(plan) and plan.check_at == 100 + 10.pow(13)
 }
 
 test "whatever the units, rounding delays a finish by at most a tick and a ten-millionth" {

@@ -136,20 +136,32 @@ fn Model.fastest_levels(self) -> List<Size> {
   choices.filter(level => choices.all(other => @expected(other) <= @expected(level)))
 }
 
-// For one level alone, or one until another is due back and then that one.
-fn Model.soonest_finish(self) -> i128? {
-  var finishes = List<i128>()
-  for last in @listed_levels().filter(level => @expected(level) > 0) {
-    for first in @listed_levels() {
-      head_start = @expected(first) * max(@back_at(last) - @ready_at(first), 0)
-      left = (@total - @done) * parts - head_start
-      if left > 0 {
-        finishes.push(@ready_at(last) + (left - 1) / @expected(last) + 1)
-      }
-    }
-  }
+// For one level until another is due back, and then that one. If they're the same, it works alone.
+fn Model.finish_with(self, first: Size, last: Size) -> i128? {
+  head_start = @expected(first) * max(@back_at(last) - @ready_at(first), 0)
+  left = (@total - @done) * parts - head_start
+  if left <= 0 or @expected(last) == 0 { return none }
+  @ready_at(last) + (left - 1) / @expected(last) + 1
+}
 
-  finishes.min()
+fn Model.soonest_finish(self) -> i128? {
+  levels = @listed_levels()
+  levels.flat_map(first => levels.filter_map(last => @finish_with(first, last))).min()
+}
+
+// When a plan with no fastest level finishes or leaves its level. There's more than one such tick
+// only if relays tie.
+fn Model.leaving_ticks(self, level: Size, finish: i128) -> List<i128> {
+  if @finish_with(level, level) == finish { return [finish] }
+  @listed_levels()
+    .filter(last => @finish_with(level, last) == finish)
+    .map(last => i128(@back_at(last)))
+}
+
+// A check that would come sooner than the gap is put off, but never past the limit.
+fn Model.put_off(self, check: i128, limit: i128?) -> i128 {
+  gap_end = @now + @job.least_gap
+  if check >= gap_end { check } else { min(gap_end, limit else gap_end) }
 }
 
 fn Model.outlook(self) -> Outlook {
@@ -187,18 +199,26 @@ fn Model.check_plan(self, plan: Plan) {
 
   window_end = plan.working_from + @job.window - @histories[plan.level].ticks
   if @fastest_levels().is_empty() {
-    expect plan.check_at == @by_next_due(min(plan.finish_at else window_end, window_end))
+    check = @by_next_due(min(plan.finish_at else window_end, window_end))
+    if plan.finish_at is some(finish) {
+      expect @leaving_ticks(plan.level, finish).any(tick => plan.check_at == @put_off(check, tick))
+    } else {
+      expect plan.check_at == @put_off(check, limit: none)
+    }
+
     return
   }
 
-  expect any fastest in @fastest_levels() {
-    plan.check_at == @by_next_due(@latest_check(plan, fastest, window_end))
-  }
+  expect @fastest_levels().any(fastest => {
+    latest = @latest_check(plan, fastest)
+    check = @by_next_due(if plan.level == fastest { min(latest, window_end) } else { latest })
+    plan.check_at == @put_off(check, latest)
+  })
 }
 
-fn Model.latest_check(self, plan: Plan, fastest: Size, window_end: Int) -> Int {
+fn Model.latest_check(self, plan: Plan, fastest: Size) -> Int {
   period_end = plan.working_from + plan.periods[0].ticks
-  if plan.level == fastest { return min(period_end, window_end) }
+  if plan.level == fastest { return period_end }
   for tick in reverse @now..=period_end {
     ready_at = max(tick, @back_at(fastest)) + @job.levels[fastest].changeover
     if @is_in_time(@pessimistic(fastest), ready_at) { return tick }
@@ -272,10 +292,15 @@ fn change_service(
 test "through reports, stalls, new totals, resets and outages, the model agrees" {
   has_outages = each(false, true)
   has_busy_ticks = each(false, true)
+  has_gap = each(false, true)
   var outlooks = Set<Outlook>()
   for seed in 0..1000 {
     var rng = random.new(seed)
-    job = random_job(edit rng)
+    var job = random_job(edit rng)
+    if has_gap {
+      job.least_gap = 1 + rng.below(if rng.chance(0.5) { 40 } else { 1000 })
+    }
+
     var controller = Controller(job), model = Model(job)
     for _ in 0..30 {
       model.check_and_follow(controller)

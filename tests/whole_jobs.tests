@@ -43,6 +43,11 @@ fn with_long_changeovers(take job: Job, edit rng: random.Rng) -> Job {
   job
 }
 
+// Half of these gaps are about as long as a window, and the others may outlast the job.
+fn with_gap(job: Job, edit rng: random.Rng) -> Job {
+  Job { ..job, least_gap: 1 + rng.below(if rng.chance(0.5) { 40 } else { 2 * job.deadline }) }
+}
+
 fn plan_of(controller: Controller) -> Plan {
   :run(plan) = controller.advice else panic("the job has finished")
   plan
@@ -77,11 +82,13 @@ fn top_safe_rate(controller: Controller, followed: Plan?) -> Int {
 test "a job that goes as listed is late only if predicted, and dearer only if the fastest changes" {
   twins = each(0..=2)
   has_long_changeovers = each(false, true)
+  has_gap = each(false, true)
   for seed in 0..1500 {
     var rng = random.new(seed)
     var job = random_job(edit rng)
     for _ in 0..twins { job = with_twin(job, edit rng) }
     if has_long_changeovers { job = with_long_changeovers(job, edit rng) }
+    if has_gap { job = with_gap(job, edit rng) }
     var controller = Controller(job), came_within_reach = false
     first = plan_of(controller)
     first_top = top_safe_rate(controller, none)
@@ -124,10 +131,12 @@ test "a job is on track exactly when one of its levels would be by itself" {
 }
 
 test "if the fastest level keeps its pessimistic rate, no slump in the others makes the job late" {
+  has_gap = each(false, true)
   var promised = 0
   for seed in 0..1500 {
     var rng = random.new(seed)
-    job = safe_job(edit rng)
+    var job = safe_job(edit rng)
+    if has_gap { job = with_gap(job, edit rng) }
     fastest = job.levels.size - 1
     pessimistic = pessimistic_rate(job.levels[fastest])
 
@@ -211,10 +220,12 @@ test "advice that's replaced within its tick makes no difference to anything" {
 }
 
 test "a job that goes as listed, with its levels back when due, is late only if predicted" {
+  has_gap = each(false, true)
   var waits = 0
   for seed in 0..1500 {
     var rng = random.new(seed)
-    job = safe_job(edit rng)
+    var job = safe_job(edit rng)
+    if has_gap { job = with_gap(job, edit rng) }
     var controller = Controller(job)
     for level, _ in job.levels {
       if rng.chance(0.6) {
@@ -296,6 +307,50 @@ test "a level that's out with no due tick might as well not be listed" {
       with_extra.report(without.now, without.done)
     }
   }
+}
+
+// Any kind of call, at any tick from the latest report on, whatever the advice was.
+fn make_any_call(edit controller: Controller, seed: Int) {
+  var rng = random.new(seed)
+  ticks = if rng.chance(0.2) { 0 } else { rng.below(30) }
+  now = controller.now + ticks
+  done = controller.done + rng.below(20 * ticks + 1)
+  level = rng.below(controller.levels.size)
+  due = now + 1 + rng.below(200)
+  match rng.below(8) {
+    0 => controller.take_out([level], now, done)
+    1 | 2 => controller.take_out([level], now, done, due, since: now - rng.below(ticks + 1))
+    3 => controller.bring_back([level], now, done)
+    4 => controller.reset_rate(level, now, done)
+    5 => controller.report(now, done, total: rng.below(2 * controller.total + 1))
+    else => controller.report(now, done)
+  }
+}
+
+test "from the same calls, a gap changes nothing but a plan's check, which is never sooner" {
+  var put_off = 0
+  for seed in 0..1000 {
+    var rng = random.new(seed)
+    job = with_twin(random_job(edit rng), edit rng)
+    var plain = Controller(job), spaced = Controller(with_gap(job, edit rng))
+    for step in 0..20 {
+      expect spaced.rates() == plain.rates() and spaced.outages() == plain.outages()
+      expect spaced.spent == plain.spent
+      if plain.advice is :run(plan) {
+        check_at = plan_of(spaced).check_at
+        expect plan_of(spaced) == Plan { ..plan, check_at }
+        expect plan.check_at <= check_at <= (plan.finish_at else check_at)
+        if check_at > plan.check_at { put_off += 1 }
+      } else {
+        expect spaced.advice == plain.advice
+      }
+
+      make_any_call(edit plain, 20 * seed + step)
+      make_any_call(edit spaced, 20 * seed + step)
+    }
+  }
+
+  expect put_off > 2000
 }
 
 data Step { ticks: u8, work: u16, total: u16? }

@@ -374,6 +374,7 @@ fn Controller.replan(edit self) {
   advice = planning.advice_for(job, @least_gap)
   proof advice_carries_over(self, job, advice, mix.best_strategy(job)?.fastest)
   @advice = advice
+  prove @may_give(@advice)
 }
 
 fn Controller.situation(self) -> Situation {

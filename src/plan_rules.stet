@@ -17,6 +17,18 @@ pub spec fn is_right(advice: Advice, job: Situation, fastest: Size?, gap: Int) -
   }
 }
 
+// The advice is the same as `plain`, except that a plan's check may be later.
+pub spec fn is_put_off(advice: Advice, plain: Advice) -> Bool {
+  :run(plan) = advice else return advice == plain
+  plain is :run(sooner)
+    and plan == Plan { ..sooner, check_at: plan.check_at }
+    and plan.check_at >= sooner.check_at
+}
+
+pub proof fn gap_only_puts_off(job: Situation, gap: PositiveTicks) {
+  claim is_put_off(advice_for(job, gap), advice_for(job, least_gap: 1))
+}
+
 pub spec fn forecast_of(advice: Advice) -> Forecast? {
   match advice {
     :run(Plan { outlook, periods, cost, finish_at, .. }) => Forecast {

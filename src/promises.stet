@@ -12,6 +12,7 @@ spec fn Controller.may_give(self, advice: Advice) -> Bool {
   @can_act_on(advice)
     and forecast.fits(@now, max(@deadline, @now))
     and (every period in forecast.periods { @is_back_by(period.level, period.start) })
+    and checks_before_any_change(advice)
     and @reports_a_miss(forecast.outlook)
     and @escalates_in_time(advice)
     and @keeps_a_safe_finish(advice, forecast.outlook)
@@ -32,6 +33,17 @@ spec fn Controller.can_act_on(self, advice: Advice) -> Bool {
     :wait(wait) => if wait.check_at is some(tick) { tick > @now } else { true }
     :finished => true
   }
+}
+
+// However long the gap, a level isn't left running after the job should finish, or its period ends.
+// A late plan's periods are cut short at the deadline, so there it's the next one's start that
+// counts.
+spec fn checks_before_any_change(advice: Advice) -> Bool {
+  :run(plan) = advice else return true
+  if plan.finish_at is some(finish) and plan.check_at > finish { return false }
+  if plan.periods.get(1) is some(next) and plan.check_at > next.start { return false }
+  plan.outlook == :missed
+    or (plan.periods.first() is some(first) and plan.check_at <= first.exact_end())
 }
 
 spec fn Controller.reports_a_miss(self, outlook: Outlook) -> Bool {

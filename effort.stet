@@ -5,7 +5,7 @@
 
 pub module
 
-part src/accounts, src/promises, src/proofs/effort
+part src/accounts, src/gaps, src/promises, src/proofs/effort
 
 import ./src/estimate { Estimate }
 import ./src/mix

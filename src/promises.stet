@@ -187,14 +187,18 @@ spec fn Controller.in_grains(self, parts: Int) -> Int {
   parts / grain_size(max(@total - @done, 0), @estimates, @back_at)
 }
 
-// The advice is the plan that plan_rules.stet asks for.
+// The advice is the plan that plan_rules.stet asks for. Even in a tie that those rules leave open,
+// it depends on nothing but the situation and the gap.
 spec fn Controller.advises_best(self) -> Bool {
   if @advice == :finished { return @done >= @total }
   any job: Situation {
-    @is_described_by(job) and any fastest: Size? {
-      job.is_fastest_of_first(job.speeds.size, fastest)
-        and planning.is_right(@advice, job, fastest, @least_gap)
-    }
+    @is_described_by(job)
+      and planning.advice_for(job, @least_gap) returns _
+      and planning.advice_for(job, @least_gap) == @advice
+      and any fastest: Size? {
+        job.is_fastest_of_first(job.speeds.size, fastest)
+          and planning.is_right(@advice, job, fastest, @least_gap)
+      }
   }
 }
 

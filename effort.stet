@@ -371,10 +371,8 @@ fn Controller.replan(edit self) {
   }
 
   job = @situation()
-  advice = planning.advice_for(job, @least_gap)
-  proof advice_carries_over(self, job, advice, mix.best_strategy(job)?.fastest)
-  @advice = advice
-  prove @may_give(@advice)
+  @advice = planning.advice_for(job, @least_gap)
+  proof advice_carries_over(self, job, @advice, mix.best_strategy(job)?.fastest)
 }
 
 fn Controller.situation(self) -> Situation {

@@ -100,6 +100,20 @@ The fastest is chosen afresh at each call, and a plan is judged against that cho
 faster level that comes back within reach is the fastest again, and may be escalated to. Such a job
 can cost far more than its first plan, even though it goes as listed.
 
+If reports are costly, give the job a `least_gap`, in ticks. It has the same limits as the window,
+and is 1 by default. A plan's check that would come sooner than that after the latest report is put
+off until the gap has passed, even past the end of a window or a tick at which a level is due back.
+The gap counts afresh from the job's start and from each accepted call that reports, and you may
+still report sooner. It changes nothing but `check_at`. But the controller only learns when you
+report, so it may be that much later in finding a wrong rate or a miss, or in using a level that's
+back. Some checks can still come sooner than the gap:
+
+- A check is never put off past the tick at which the plan finishes or leaves its level, even if
+  that's after the deadline. If nothing would ever finish, there's no such tick.
+- At any level but the fastest, it's never put off past the last tick at which the fastest could
+  take over. So a job with little time to spare may still be checked often.
+- A wait is checked when the next level is due back, whatever the gap.
+
 Make all of a tick's calls before acting on the advice. Advice that's replaced within its own tick
 counts as never followed, even a job's first advice, or `:finished`.
 
@@ -111,6 +125,10 @@ Due ticks are trusted. A level is back in service at its due tick without your s
 may wait or go slowly because it counts on that. So a level that comes back late can make a job late
 that would have been on time without it. Take it out again as soon as you know. If you aren't sure
 when it will be back, give no due tick.
+
+Take levels that broke together out in one call. That call's tick is then the last report, even if
+it gave an earlier `since`, so a second call couldn't give the same beginning. You can then give
+each level its own due tick, by taking it out again in the same tick, with no `since`.
 
 Choose a small unit of work. One that's partly done counts for nothing, so if a tick doesn't do a
 whole number of units, a job can seem behind, and escalate, when it isn't.
@@ -165,16 +183,19 @@ These hold for the advice that you get from starting a job, and from every call 
   says when. In a tie one level alone wins, and then the relay that's cheaper to finish. If nothing
   would finish, it uses the level in service that's listed as fastest, or with none, waits.
 - `check_at` is in the future. In a plan it's the latest tick that the rules above and those in
-  [NOTES.md](NOTES.md) allow, given the fastest level that the plan counts on. In a wait it's the
-  next tick at which any level is due back.
+  [NOTES.md](NOTES.md) allow, given the least gap and the fastest level that the plan counts on.
+  It's never later than the plan's finish or its change of level. In a wait it's the next tick at
+  which any level is due back.
 - `discarded` has just the levels in service that are beaten tick for tick by one or two others in
   service, or by stopping, apart from the fastest and those that the plan uses.
 - The advice is `:finished` exactly when the work is done, and a finished job isn't charged.
 
 These hold for the calls themselves.
 
-- A job starts with the levels, deadline, window and margin that you gave it, and with no level out.
-  It's refused only for the reasons in the table of calls.
+- A job starts with the levels, deadline, window, margin and least gap that you gave it, and with no
+  level out. It's refused only for the reasons in the table of calls.
+- From the same calls, a job with a least gap has the same advice, rates, outages and bill as one
+  with none, except that a plan's `check_at` may be later. It's never sooner.
 - The level that's last advised in a tick is the one that's charged for every tick until the next
   report, and the only one that the report measures. It's measured from `working_from`, which is
   when its changeover ends, and not at all by a report that finishes the job.
@@ -194,7 +215,7 @@ These hold for the calls themselves.
 - No call overflows, panics or runs forever, if its numbers are within their types and `reset_rate`
   is given one of the job's levels.
 
-src/promises.stet, src/accounts.stet, src/plan_rules.stet, src/mix_rules.stet and
+src/promises.stet, src/accounts.stet, src/gaps.stet, src/plan_rules.stet, src/mix_rules.stet and
 src/sprint_rules.stet have the exact terms.
 
 ### Where the proofs stop
@@ -207,7 +228,8 @@ src/sprint_rules.stet have the exact terms.
   work that's left is much less than one tick of the level that beats it.
 - If levels are due back at different ticks, three or more periods may also be sooner, so a job
   that's called `:missed` can turn out to be on time.
-- If a late job would run past tick 10^13, its `check_at` can be too large to pass to `report`.
+- If a late job would run past tick 10^13, or never finish, its `check_at` can be too large to pass
+  to `report`.
 - They don't cover running out of memory, or out of stack in the search's one recursion.
 
 ### What's only tested or checked

@@ -143,6 +143,15 @@ test "the last report is the tick of the call, and not the beginning that it gav
   expect controller.take_out([slow], now: 20, done: 90, since: 10) fails :since_out_of_range
 }
 
+test "levels that broke together are taken out in one call, and then given their own due ticks" {
+  var controller = Controller(job_of(500, running: fast))
+  controller.take_out([slow, fast], now: 20, done: 90, since: 10)
+  controller.take_out([slow], now: 20, done: 90, due: 25)
+  controller.take_out([fast], now: 20, done: 90, due: 30)
+  expect controller.outages() == [Outage { level: slow, due: 25 }, Outage { level: fast, due: 30 }]
+  expect controller.spent == 300 and controller.rates()[fast].expected == 9.5
+}
+
 fn without_fast_from_tick_10() -> Controller {
   var controller = Controller(job_of(500, running: fast))
   controller.take_out([fast], now: 10, done: 100)

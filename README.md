@@ -171,24 +171,27 @@ These hold for the advice that you get from starting a job, and from every call 
 - The outlook is `:on_track` exactly when some level would finish at its pessimistic rate, and
   `:missed` exactly when no level or relay is expected to finish in time.
 - A plan's periods and changeovers are whole ticks that fit the time left, and `cost` is their cost.
-- If there's a fastest level, the plan starts at `level` or waits for one that's out, does just the
-  remaining work by `finish_at`, and would need no escalation at the expected rates, even while it
-  waits. Each period starts as soon as it can. No other such mix of one or two periods is cheaper,
-  or as cheap and starts sooner, among the levels that aren't ruled out. A level is ruled out
-  exactly when it's out with no due tick, or isn't the fastest and is beaten tick for tick by one or
-  two levels in service with no changeover, or by stopping.
+- If there's a fastest level, the plan starts at `level` or waits for one that's out, and does just
+  the remaining work by `finish_at`. Each period starts as soon as it can. The plan is *safe*: at
+  the expected rates, that fastest level could still take over from any other level, or any wait.
+- No other safe plan of one or two periods is cheaper, or as cheap and starts sooner, unless it uses
+  a level that's *ruled out*. Those are the levels that are out with no due tick, and any but the
+  fastest that's beaten tick for tick, by stopping or by one or two levels in service with no
+  changeover.
 - If several levels are equally fastest, and any would finish at its pessimistic rate, the plan
-  counts on one of those. Counting on another of them wouldn't make it cheaper.
+  counts on one of those. Counting on another of them wouldn't make it cheaper. If none would, the
+  plan may count on one that's far dearer.
 - If there's no fastest, the plan is the level or relay that should finish soonest, and `finish_at`
   says when. In a tie one level alone wins, and then the relay that's cheaper to finish. If nothing
   would finish, it uses the level in service that's listed as fastest, or with none, waits.
-- `check_at` is in the future. In a plan it's the latest tick that the rules above and those in
-  [NOTES.md](NOTES.md) allow, given the least gap and the fastest level that the plan counts on.
-  It's never later than the plan's finish or its change of level. In a wait it's the next tick at
-  which any level is due back.
+- `check_at` is in the future, and never later than the plan's finish or its change of level. It's
+  the latest tick that the rules under "Checks" in [NOTES.md](NOTES.md) allow for that plan, though
+  an equally cheap plan might allow a much later one. In a wait it's the next tick at which any
+  level is due back.
 - `discarded` has just the levels in service that are beaten tick for tick by one or two others in
   service, or by stopping, apart from the fastest and those that the plan uses.
-- The advice is `:finished` exactly when the work is done, and a finished job isn't charged.
+- The advice is `:finished` exactly when the work that you've reported reaches the total. Nothing is
+  charged after that report, but the ticks up to it are, even if the work ran out sooner.
 
 These hold for the calls themselves.
 
@@ -206,7 +209,9 @@ These hold for the calls themselves.
   that changeover, unless it's out. In a job's first tick, that's `running`. Work that a later call
   in the tick adds is measured as that level's, unless its changeover isn't over or the call
   finishes the job.
-- A level's expected and pessimistic rates come from its last four windows, as described above.
+- A level's expected and pessimistic rates come from its last four windows, as described above. A
+  window only closes at a report, so several that pass between reports all get their average rate,
+  and a slow one among them isn't seen.
 - A report is refused only if it goes backward, and then it changes nothing.
 - `reset_rate` counts as a report, and resets only the level that you name.
 - `take_out` and `bring_back` count as reports. They're refused only for the reasons in the table,
@@ -221,13 +226,18 @@ src/sprint_rules.stet have the exact terms.
 ### Where the proofs stop
 
 - They're about estimated rates and due ticks, so they can't promise that a real job is on time.
+- They're about one plan at a time. A later plan may count on a different fastest level, and cost
+  far more.
+- They compare a job with a least gap to one that gets the same reports. If the gap leads you to
+  report less often, the job may cost more, or be late when it would have been on time.
 - Rates are rounded down, to a step of at most 10^-20 of the work that's left, or of the highest
   expected rate if that's more. So a rate that doesn't divide evenly, such as 1 in 11 ticks, may be
   given one tick too many, and an exact fit called late. A rate below one step counts as stalled.
 - Three or more periods may be cheaper than the plan. So may a level that's ruled out, as when the
   work that's left is much less than one tick of the level that beats it.
-- If levels are due back at different ticks, three or more periods may also be sooner, so a job
-  that's called `:missed` can turn out to be on time.
+- If levels are due back at different ticks, three or more periods may also be sooner. So a job
+  that's called `:missed` can turn out to be on time. It can also be told to wait, and end late,
+  when working on would have saved it.
 - If a late job would run past tick 10^13, or never finish, its `check_at` can be too large to pass
   to `report`.
 - They don't cover running out of memory, or out of stack in the search's one recursion.
@@ -236,12 +246,17 @@ src/sprint_rules.stet have the exact terms.
 
 These are only tested: other ties between levels or relays that are equally fast or would be equally
 late, the order of `discarded` and of `outages()`, how little rounding delays a finish, the numbers
-that `rates()` shows, and which error a refusal gives. So is how a whole job turns out: that one
-with no outages which goes as listed, at whole units a tick, costs no more than its first plan,
-unless that plan was late or a faster level comes back within reach; that one whose levels come back
-when due is late only if that was predicted; and that slumps in slower levels don't make a job late
-while the same level stays fastest and keeps its pessimistic rate. tests/model.tests also compares
-the controller with a plain model, and test/readme.sh runs the examples above.
+that `rates()` shows, and which error a refusal gives. So is how a whole job turns out:
+
+- If it goes as listed, at whole units a tick, and its levels come back when due, it's late only if
+  that was predicted.
+- If it also has no outages, it costs no more than its first plan, unless that plan was late or a
+  faster level comes back within reach.
+- Slumps in slower levels don't make it late, while the same level stays fastest and keeps its
+  pessimistic rate.
+
+tests/model.tests also compares the controller with a plain model, and test/readme.sh runs the
+examples above.
 
 The limits on the numbers that you pass, and the level given to `reset_rate`, are checked at run
 time.

@@ -1,6 +1,7 @@
 // A tick's work may be reported by its first call, or by later ones.
 
-import effort { Controller, Job, LearnedRate, Level, Period, Plan, Rate }
+import effort { Controller, Job, LearnedRate, Level, Period, Plan, Rate, Ticks, Work }
+import random
 
 const slow = 0
 const fast = 1
@@ -52,4 +53,48 @@ test "work that's added after its level's rate was reset counts toward no rate" 
   controller.report(40, done: 80)
   controller.report(50, done: 100)
   expect controller.rates()[slow].expected == 2.0
+}
+
+// Any kind of call that doesn't finish the job. The seed decides which.
+fn make_call(edit controller: Controller, now: Ticks, done: Work, seed: Int) {
+  var rng = random.new(seed)
+  level = rng.below(controller.levels.size)
+  since = if rng.chance(0.3) { controller.now } else { now - rng.below(now - controller.now + 1) }
+  match rng.below(7) {
+    0 | 1 => controller.take_out([level], now, done, due: now + 1 + rng.below(20), since: since)
+    2 => controller.bring_back([level], now, done)
+    3 => controller.reset_rate(level, now, done)
+    4 => controller.report(now, done, total: controller.total + rng.below(100))
+    else => controller.report(now, done)
+  }
+}
+
+// Both callers make the same calls. One reports all of a tick's work in the first of them.
+test "it makes no difference which of a tick's calls reports its work" {
+  for seed in 0..2000 {
+    var rng = random.new(seed)
+    levels = List.filled_by(1 + rng.below(3), level => Level {
+      name: "{level}",
+      rate: Rate { work: 1 + rng.below(12) },
+      cost: rng.below(30),
+      changeover: rng.below(2) * rng.below(8),
+    })
+
+    running: Size? = if rng.chance(0.5) { rng.below(levels.size) } else { none }
+    job = Job { levels, total: 1500, deadline: rng.below(600), window: 1 + rng.below(12), running }
+    var prompt = Controller(job), piecemeal = Controller(job), now = 0
+    for _ in 0..12 {
+      done = prompt.done + rng.below(120)
+      for calls_left in reverse 0..1 + rng.below(4) {
+        call = rng.below(1_000_000)
+        held_back = if calls_left == 0 { 0 } else { rng.below(done - piecemeal.done + 1) }
+        make_call(edit prompt, now, done, call)
+        make_call(edit piecemeal, now, done - held_back, call)
+      }
+
+      expect piecemeal.rates() == prompt.rates() and piecemeal.spent == prompt.spent
+      expect piecemeal.advice == prompt.advice
+      now += 1 + rng.below(20)
+    }
+  }
 }

@@ -17,6 +17,7 @@
 11. Ticks spent waiting, or lost to an outage that I report, cost nothing and count toward no rate.
 12. From the same calls, the least gap changes nothing but the check: not the level, outlook, periods, cost, finish, discards, rates, outages or bill.
 13. The least gap never makes a check sooner, or later than the plan's finish or its change of level.
+14. It makes no difference which of a tick's calls reports that tick's work, unless one finishes the job.
 
 ## Other rules
 - Finishing exactly at the deadline is on time.
@@ -32,8 +33,8 @@
 - The controller assumes that a tick's last advice was followed, and charges for it until the next report, even a late one. Advice to wait lasts as long, and work that's reported after it counts toward no rate.
 - A level that's left, or is out, for a tick or more needs a whole new changeover, even if it was partway through one.
 - A total at or below the work that's done finishes the job. Raising it reopens the job, with a new changeover unless that's in the same tick.
-- Work that a later call in a tick adds is measured as that of the level in use when the tick began. If there was none, or its changeover isn't over, the work counts toward no rate. A changeover that ends at that tick is over.
-- A rate changes only when a window closes. A long gap between reports counts once for each window that it spans. Nothing is learned during a changeover, or from the report that finishes the job, even if the job is reopened in that tick.
+- Work that a later call in a tick adds belongs with that tick's first call: to the same level and the same windows, even ones that it closed. It counts toward no rate if the first call measured no ticks of work, if that level's rate has since been reset, or in the job's first tick.
+- A rate changes only when a window closes, or when work is added to it in that tick. A long gap between reports counts once for each window that it spans. Nothing is learned during a changeover, or from the report that finishes the job, even if the job is reopened in that tick.
 - The fastest level is never discarded, and nor is one that others only equal.
 
 ### Checks
@@ -44,7 +45,7 @@
 
 ### Outages
 - A level is in service again from its due tick, or when it's brought back. Taking it out again replaces its due tick, or removes it. It keeps what was learned.
-- If the advised level is taken out with a beginning, the progress counts as reported at that tick. For any other level, or during a wait, the beginning is checked but makes no difference. Either way, the last report is then the tick of the call, so a second call in that tick can't give an earlier beginning.
+- If the advised level is taken out with a beginning, the progress counts as done by that tick. If that leaves no ticks of work since the last report, it counts toward no rate. For any other level, or during a wait, the beginning is checked but makes no difference. Either way, the last report is then the tick of the call, so a second call in that tick can't give an earlier beginning.
 - Taking levels out or bringing them back is refused as a report is, and then for an unknown level, a due tick that isn't in the future, or a beginning that's before the last report or after now.
 - It's harmless to name no levels, to name one twice, or to bring back one that's in service.
 - Finishing or reopening the job, or resetting a rate, doesn't change which levels are out.

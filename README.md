@@ -86,8 +86,8 @@ A **Job** has `levels`, a `total`, a `deadline` and a `window`, which is how muc
 rate is measured over. Make it long enough for the slowest level to do several units. A level's
 expected rate is the mean of its last four windows, with your guess as the first. Its pessimistic
 rate is the slowest of them, less `margin_percent` (20 by default). For a job that doesn't begin at
-tick 0 with nothing done, set `start`, `done` and `running`, since any work that you report counts
-toward a rate.
+tick 0 with nothing done, set `start`, `done` and `running`, since the work that you report at later
+ticks counts toward a rate.
 
 "The fastest" is the level that a job escalates to. It has the highest expected rate of those that
 would finish in time at their pessimistic rates, even if they're out for now, or if none would, of
@@ -115,7 +115,8 @@ back. Some checks can still come sooner than the gap:
 - A wait is checked when the next level is due back, whatever the gap.
 
 Make all of a tick's calls before acting on the advice. Advice that's replaced within its own tick
-counts as never followed, even a job's first advice, or `:finished`.
+counts as never followed, even a job's first advice, or `:finished`. It makes no difference which
+of a tick's calls reports that tick's work, unless one finishes the job.
 
 Guess each rate with care. A level that has never been measured can be the fastest, so a bad guess
 can make a job late that would have been on time where it was. That includes a level that's listed
@@ -138,7 +139,7 @@ whole number of units, a job can seem behind, and escalate, when it isn't.
 | `Controller(job)` | Starts a job. It fails if there are no levels, if `running` isn't one, or if a level couldn't do one unit in a window. |
 | `advice` | Is `:run(plan)`, `:wait(wait)` or `:finished`, as of the latest report. |
 | `report(now, done, total)` | Takes all the work done so far, and optionally a new total. It fails if time or progress goes backward. |
-| `take_out(levels, now, done, due, since)` | Reports progress, and takes levels out until the tick `due`, or if that's left out, until they're brought back. It replaces any due tick that they had. `since` is when the outage began, and is optional too. If the advised level is among them, your progress counts as reported then, and the ticks since are neither charged nor measured. It fails as a report does, or for an unknown level, a `due` that isn't after `now`, or a `since` that's before the last report or after `now`. |
+| `take_out(levels, now, done, due, since)` | Reports progress, and takes levels out until the tick `due`, or if that's left out, until they're brought back. It replaces any due tick that they had. `since` is when the outage began, and is optional too. If the advised level is among them, your progress counts as done by then, and the ticks since are neither charged nor measured. It fails as a report does, or for an unknown level, a `due` that isn't after `now`, or a `since` that's before the last report or after `now`. |
 | `bring_back(levels, now, done)` | Reports progress, and puts levels back in service at once. One that was out for a tick or more needs a whole changeover. It fails as a report does, or for an unknown level. |
 | `outages()` | Returns each `level` that's out as of the latest report, and its `due` tick, if it has one. |
 | `rates()` | Returns each level's expected and pessimistic rate. |
@@ -206,9 +207,10 @@ These hold for the calls themselves.
   tick. Nor is anything while you wait.
 - Advice that's replaced within its own tick costs no changeover, and never decides which level is
   measured. Each call plans from the level that was in use when its tick began, with what's left of
-  that changeover, unless it's out. In a job's first tick, that's `running`. Work that a later call
-  in the tick adds is measured as that level's, unless its changeover isn't over or the call
-  finishes the job.
+  that changeover, unless it's out. In a job's first tick, that's `running`.
+- Work that a later call in a tick adds is measured just as if the tick's first call had reported
+  it, even in windows that have closed. It counts toward no rate if that call measured no ticks of
+  work, if the level's rate has since been reset, in a job's first tick, or if it finishes the job.
 - A level's expected and pessimistic rates come from its last four windows, as described above. A
   window only closes at a report, so several that pass between reports all get their average rate,
   and a slow one among them isn't seen.

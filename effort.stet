@@ -98,6 +98,10 @@ OutageError is Shown {
 // The level in use, and how much of its changeover is left.
 data Running { level: Size, wait: Ticks }
 
+// The work that a level did in the ticks that led up to this one, and its estimate from before
+// them.
+data Measurement { level: Size, before: Estimate, work: Work, ticks: PositiveTicks }
+
 pub type Controller {
   pub readonly levels: List<Level>,
   pub readonly deadline: Ticks,
@@ -108,6 +112,8 @@ pub type Controller {
   back_at: List<Ticks?>,
   // As it was when this tick began. The advice takes its place only once a tick has passed.
   running: Running?,
+  // What this tick's first call measured, which a later call in the tick may add work to.
+  measurement: Measurement?,
   // These are as of the latest report.
   pub readonly now: Ticks,
   pub readonly done: Work,
@@ -142,6 +148,7 @@ pub fn Controller.new(job: Job) -> Controller fails JobError {
     estimates: job.levels.map(level => Estimate.new(parts_per_tick(level.rate), job.window)),
     back_at: List<Ticks?>.filled(job.levels.size, job.start),
     running: job.running.map(level => Running { level, wait: 0 }),
+    measurement: none,
     now: job.start,
     done: job.done,
     total: job.total,
@@ -186,7 +193,7 @@ pub fn Controller.report(edit self, now: Ticks, done: Work, total: Work? = none)
   claim never panics except ["deep recursion"]
   claim terminates
 
-  @record(now, done, total else @total)
+  @record(now, done, total else @total, until: now)
   @replan()
 }
 
@@ -195,23 +202,38 @@ fn Controller.check_report(self, now: Ticks, done: Work) fails ReportError {
   if done < @done { fail :progress_went_back }
 }
 
-// Brings the bill and the estimates up to date. New advice counts from `now`, so this has to come
-// before it.
-fn Controller.record(edit self, now: Ticks, done: Work, total: Work) fails ReportError {
+// Brings the bill and the estimates up to date, given that the advice was followed up to the tick
+// `until`. New advice counts from `now`, so this has to come before it.
+fn Controller.record(edit self, now: Ticks, done: Work, total: Work, until: Ticks)
+    fails ReportError {
+  proved require min(@now, now) <= until <= now
+
   @check_report(now, done)
 
-  elapsed = now - @now
-  if elapsed > 0 { @running = @advised_level() }
-  if edit @running is some(running) {
-    @spent += i128(@levels[running.level].cost) * elapsed
+  // The report that ends a job says little about the rate, since the work ran out before it.
+  is_measured = done < total
+  if now > @now {
+    @running = @advised_level()
+    @measurement = none
+    if edit @running is some(running) {
+      level = running.level
+      elapsed = until - @now
+      @spent += i128(@levels[level].cost) * elapsed
+      if is_measured and PositiveTicks.of(elapsed - running.wait) is some(ticks) {
+        @measurement = Measurement { level, before: @estimates[level], work: 0, ticks }
+      }
 
-    // The report that ends a job says little about the rate, since the work ran out before it.
-    was_working = running.wait == 0 or elapsed > running.wait
-    if was_working and done < total {
-      @estimates[running.level].observe(done - @done, elapsed - running.wait)
+      running.wait = max(running.wait - elapsed, 0)
     }
 
-    running.wait = max(running.wait - elapsed, 0)
+    if until < now { @running = none }
+  }
+
+  // The ticks are observed afresh, so that added work counts even in windows that they closed.
+  if is_measured and edit @measurement is some(measurement) {
+    measurement.work += done - @done
+    @estimates[measurement.level] = measurement.before
+    @estimates[measurement.level].observe(measurement.work, measurement.ticks)
   }
 
   @now = now
@@ -254,14 +276,15 @@ pub fn Controller.reset_rate(edit self, level: Size, now: Ticks, done: Work) fai
   claim never panics except ["deep recursion"]
   claim terminates
 
-  @record(now, done, @total)
+  @record(now, done, @total, until: now)
+  if @measurement?.level == level { @measurement = none }
   @estimates[level] = Estimate.new(parts_per_tick(@levels[level].rate), @estimates[level].window)
   @replan()
 }
 
 // Reports progress, and then takes levels out of service until `due`, or until they're brought
 // back. That replaces any due tick that they had. `since` is when the outage began. If it stopped
-// the advised level, the progress counts as reported then, and the ticks after it count for
+// the advised level, the progress counts as done by then, and the ticks after it count for
 // nothing.
 pub fn Controller.take_out(
   edit self,
@@ -297,14 +320,8 @@ pub fn Controller.take_out(
   began = since else now
   if not (@now <= began <= now) { fail OutageError.since_out_of_range }
 
-  if began < now and @advice is :run(plan) and levels.has(plan.level) {
-    @record(began, done, @total)
-    @running = none
-    @now = now
-  } else {
-    @record(now, done, @total)
-  }
-
+  is_stopped = @advice is :run(plan) and levels.has(plan.level)
+  @record(now, done, @total, until: if is_stopped { began } else { now })
   for level in levels { @back_at[level] = due }
   @replan()
 }
@@ -327,7 +344,7 @@ pub fn Controller.bring_back(edit self, levels: [Size], now: Ticks, done: Work)
   @check_report(now, done)
   @check_levels(levels)
 
-  @record(now, done, @total)
+  @record(now, done, @total, until: now)
   for level in levels { @back_at[level] = now }
   @replan()
 }

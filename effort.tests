@@ -162,18 +162,17 @@ test "work that's reported during a level's changeover isn't credited to it" {
 
 test "several reports in one tick all count toward the rate" {
   var controller = Controller(Job { ..job_of(160, deadline: 100), running: slow })
-  for done in 1..=80 { controller.report(done / 2, done) }
+  for done in 1..=80 { controller.report((done + 1) / 2, done) }
   expect controller.rates()[slow].expected == 2.0
 }
 
-test "work that's added in a job's first tick is credited only to the level given as running" {
+test "work that's added in a job's first tick counts toward no rate" {
   var job = job_of(1000, deadline: 1000)
-  (is_running, expected) = each((true, 27.0), (false, 2.0))
-  if is_running { job.running = slow }
+  if each(true, false) { job.running = slow }
   var controller = Controller(job)
   controller.report(0, done: 500)
   controller.report(10, done: 520)
-  expect controller.rates()[slow].expected == expected
+  expect controller.rates()[slow].expected == 2.0
 }
 
 test "a unit that's partly done counts for nothing" {

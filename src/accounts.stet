@@ -12,8 +12,17 @@ spec fn Controller.is_consistent(self) -> Bool {
 
   if @advice is :run(plan) and plan.level >= @levels.size { return false }
 
+  if @measurement is some(measurement) and not @has_learned_from(measurement) { return false }
+
   0 <= @spent <= units.max_cost * @now
     and every estimate in @estimates { estimate.has_seen_at_most(@done, @now) }
+}
+
+// However many calls reported the work, the level's estimate is what one report would have made it.
+spec fn Controller.has_learned_from(self, measurement: Measurement) -> Bool {
+  Measurement { level, before, work, ticks } = measurement
+  estimate = @estimates.get(level) else return false
+  estimate.has_observed(before, work, ticks) and before.has_seen_at_most(@done - work, @now - ticks)
 }
 
 // Each level does at least a unit in a window.
@@ -27,6 +36,7 @@ spec fn Controller.starts(self, job: Job) -> Bool {
     and @least_gap == job.least_gap
     and (@now, @done, @total) == (job.start, job.done, job.total)
     and @spent == 0
+    and @measurement is none
     and (every tick in @back_at { tick == job.start })
     and every level, estimate in @estimates {
       estimate.is_fresh(parts_per_tick(@levels[level].rate), job.window)
@@ -75,9 +85,15 @@ spec fn Controller.stops_at(self, levels: [Size], now: Ticks, since: Ticks?) -> 
 // The level that was advised is the one that's charged and measured, up to the tick `until` and no
 // further. Advice to wait isn't charged or measured at all.
 spec fn Controller.accounts_for_advice(self, before: Controller, until: Int, reset: Size?) -> Bool {
-  @charges_for_advice(before, until) and every level, estimate in @estimates {
-    reset == level or @has_measured(before, until, level, estimate)
-  }
+  @charges_for_advice(before, until)
+    and (if @now > before.now {
+      @begins_measurement(before, until, reset)
+    } else {
+      @adds_to_measurement(before, reset)
+    })
+    and every level, estimate in @estimates {
+      reset == level or @measurement?.level == level or before.estimates.get(level) == estimate
+    }
 }
 
 spec fn Controller.charges_for_advice(self, before: Controller, until: Int) -> Bool {
@@ -86,25 +102,27 @@ spec fn Controller.charges_for_advice(self, before: Controller, until: Int) -> B
   @spent == before.spent + level.cost * (until - before.now)
 }
 
-// A level is measured from the end of its changeover, and not by the report that finishes the job.
-// Work that's added within a tick belongs to the level in use when it began, whatever was advised.
-spec fn Controller.has_measured(
-  self,
-  before: Controller,
-  until: Int,
-  level: Int,
-  estimate: Estimate,
-) -> Bool {
-  earlier = before.estimates.get(level) else return false
-  if @done >= @total { return estimate == earlier }
-
-  work = @done - before.done
-  if until == before.now {
-    was_working = before.running is some(running) and running.level == level and running.wait == 0
-    return if was_working { estimate.has_observed(earlier, work, 0) } else { estimate == earlier }
+// A tick's first call measures a level from the end of its changeover, unless it finishes the job.
+spec fn Controller.begins_measurement(self, before: Controller, until: Int, reset: Size?) -> Bool {
+  :run(plan) = before.advice else return @measurement is none
+  if until <= plan.working_from or @done >= @total or reset == plan.level {
+    return @measurement is none
   }
 
-  :run(plan) = before.advice else return estimate == earlier
-  if level != plan.level or until <= plan.working_from { return estimate == earlier }
-  estimate.has_observed(earlier, work, until - plan.working_from)
+  @measurement is some(measurement)
+    and measurement.level == plan.level
+    and before.estimates.get(plan.level) == measurement.before
+    and measurement.work == @done - before.done
+    and measurement.ticks == until - plan.working_from
+}
+
+// A later call's work belongs to the same level and the same ticks, unless it finishes the job.
+spec fn Controller.adds_to_measurement(self, before: Controller, reset: Size?) -> Bool {
+  first = before.measurement else return @measurement is none
+  if reset == first.level { return @measurement is none }
+
+  added = if @done >= @total { 0 } else { @done - before.done }
+  @measurement is some(measurement)
+    and measurement == Measurement { ..first, work: measurement.work }
+    and measurement.work == first.work + added
 }

@@ -12,12 +12,16 @@ fn shown(rate: i128) -> F64 {
   (F64(rate / 10.pow(12)) + F64(rate % 10.pow(12)) / 1e12) / 604_800_000.0
 }
 
+// The work that a level did between one tick with reports and the next.
+data Stretch { work: Int, ticks: Int }
+
 // The rate in every window so far, and the progress in the one that's open.
 data History { rates: List<i128>, work: Int = 0, ticks: Int = 0 }
 
 data Model {
   job: Job,
-  histories: List<History>,
+  // For each level, since its rate was last reset.
+  stretches: List<List<Stretch>>,
   now: Int,
   done: Int,
   total: Int,
@@ -26,17 +30,15 @@ data Model {
   level: Size?,
   working_from: Int,
   advised: Size? = none,
+  // The level whose last stretch was measured by this tick's first call.
+  measured: Size? = none,
   outages: List<Outage> = [],
-}
-
-fn listed_history(level: Level) -> History {
-  History { rates: [level.rate.work * parts / level.rate.ticks] }
 }
 
 fn Model.new(job: Job) -> Model {
   Model {
     job,
-    histories: job.levels.map(listed_history),
+    stretches: job.levels.map(_ => List<Stretch>()),
     now: job.start,
     done: job.done,
     total: job.total,
@@ -49,6 +51,7 @@ fn Model.report(edit self, now: Int, done: Int, total: Int) {
   if now > @now {
     if @advised is some(level) { @working_from = @ready_at(level) }
     @level = @advised
+    @measured = none
   }
 
   if @level is some(level) {
@@ -58,8 +61,15 @@ fn Model.report(edit self, now: Int, done: Int, total: Int) {
       if tick >= @working_from { worked += 1 }
     }
 
-    has_started = worked > 0 or @now >= @working_from
-    if has_started and done < total { @histories[level].add(done - @done, worked, @job.window) }
+    if worked > 0 and done < total {
+      @stretches[level].push(Stretch { work: 0, ticks: worked })
+      @measured = level
+    }
+  }
+
+  if @measured is some(level) and done < total {
+    edit stretches = @stretches[level]
+    stretches[stretches.size - 1].work += done - @done
   }
 
   @now = now
@@ -69,9 +79,11 @@ fn Model.report(edit self, now: Int, done: Int, total: Int) {
 }
 
 fn Model.take_out(edit self, levels: [Size], now: Int, done: Int, due: Ticks?, since: Ticks?) {
-  if since is some(began) and @advised is some(level) and levels.has(level) {
+  if since is some(began) and began < now and @advised is some(level) and levels.has(level) {
+    @measured = none
     @report(began, done, @total)
-    @advised = none
+    @level = none
+    @now = now
   }
 
   @bring_back(levels, now, done)
@@ -83,6 +95,19 @@ fn Model.bring_back(edit self, levels: [Size], now: Int, done: Int) {
   @outages.retain(outage => not levels.has(outage.level))
 }
 
+fn Model.reset_rate(edit self, level: Size, now: Int, done: Int) {
+  @report(now, done, @total)
+  @stretches[level].clear()
+  if @measured == level { @measured = none }
+}
+
+fn Model.history(self, level: Int) -> History {
+  listed = @job.levels[level].rate
+  var history = History { rates: [listed.work * parts / listed.ticks] }
+  for stretch in @stretches[level] { history.add(stretch.work, stretch.ticks, @job.window) }
+  history
+}
+
 fn History.add(edit self, work: Int, ticks: Int, window: Int) {
   @work += work
   @ticks += ticks
@@ -91,12 +116,12 @@ fn History.add(edit self, work: Int, ticks: Int, window: Int) {
 }
 
 fn Model.expected(self, level: Int) -> i128 {
-  recent = @histories[level].rates.last_items(4)
+  recent = copy @history(level).rates.last_items(4)
   recent.sum() / recent.size
 }
 
 fn Model.pessimistic(self, level: Int) -> i128 {
-  @histories[level].rates.last_items(4).sorted()[0] * (100 - @job.margin_percent) / 100
+  @history(level).rates.last_items(4).sorted()[0] * (100 - @job.margin_percent) / 100
 }
 
 fn Model.is_out(self, level: Size) -> Bool { @outages.any(outage => outage.level == level) }
@@ -197,7 +222,7 @@ fn Model.check_plan(self, plan: Plan) {
   @check_forecast(plan.outlook, plan.periods, plan.cost, plan.finish_at)
   expect not @is_out(plan.level) and plan.working_from == @ready_at(plan.level)
 
-  window_end = plan.working_from + @job.window - @histories[plan.level].ticks
+  window_end = plan.working_from + @job.window - @history(plan.level).ticks
   if @fastest_levels().is_empty() {
     check = @by_next_due(min(plan.finish_at else window_end, window_end))
     if plan.finish_at is some(finish) {
@@ -316,8 +341,7 @@ test "through reports, stalls, new totals, resets and outages, the model agrees"
       if rng.chance(0.1) {
         level = rng.below(job.levels.size)
         controller.reset_rate(level, model.now + ticks, done)
-        model.report(model.now + ticks, done, model.total)
-        model.histories[level] = listed_history(job.levels[level])
+        model.reset_rate(level, model.now + ticks, done)
         continue
       }
 

@@ -55,6 +55,31 @@ test "work that's added after its level's rate was reset counts toward no rate" 
   expect controller.rates()[slow].expected == 2.0
 }
 
+test "work counts toward no rate if its tick's first call measured no ticks of work" {
+  var controller = Controller(Job { ..slow_and_fast(), total: 900 })
+  controller.report(5, done: 0)
+  controller.report(5, done: 50)  // The changeover has only just ended.
+  controller.report(15, done: 150)
+  controller.take_out([fast], now: 20, done: each(150, 170), since: 15)
+  controller.report(20, done: 170)
+  expect controller.rates().map(rate => rate.expected) == [2.0, 10.0]
+}
+
+test "work that's added after an outage is reported belongs to the ticks before it began" {
+  var controller = Controller(Job { ..slow_and_fast(), total: 900, running: fast })
+  controller.take_out([fast], now: 60, done: 100, since: 40)
+  controller.report(60, done: 360)
+  expect controller.rates().map(rate => rate.expected) == [2.0, 9.0]
+}
+
+test "the work in a call that finishes the job isn't measured, though the tick's other work is" {
+  var controller = Controller(slow_and_fast())
+  controller.report(40, done: 40)
+  controller.report(40, done: 150)
+  controller.report(40, done: 190, total: 200)
+  expect controller.rates()[slow].expected == 2.0
+}
+
 // Any kind of call that doesn't finish the job. The seed decides which.
 fn make_call(edit controller: Controller, now: Ticks, done: Work, seed: Int) {
   var rng = random.new(seed)

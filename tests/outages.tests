@@ -68,6 +68,34 @@ test "a job that needs three periods is called missed, until it only needs two" 
   expect plan_of(controller) is Plan { level: 2, outlook: :at_risk, .. }
 }
 
+test "a late job works on until a faster level is back, and so is saved" {
+  levels = [
+    Level { name: "slow", rate: Rate { work: 4 }, cost: 2 },
+    Level { name: "medium", rate: Rate { work: 6 }, cost: 2 },
+    Level { name: "fast", rate: Rate { work: 8 }, cost: 3 },
+  ]
+
+  var controller = Controller(Job { levels, total: 1240, deadline: 191, window: 10 })
+  controller.take_out([1], now: 0, done: 0, due: 32)
+  controller.take_out([2], now: 0, done: 0, due: 90)
+  rest: List<Period> = [period(1, 0, 58, start: 32), period(2, 0, 96, start: 90)]
+  expect plan_of(controller).periods == [period(0, 0, 32, start: 0)] + rest
+  expect plan_of(controller)
+    is Plan { level: 0, outlook: :at_risk, cost: 468, finish_at: some(186), check_at: 10, .. }
+
+  controller.report(10, done: 40)
+  expect plan_of(controller).periods == [period(0, 0, 22, start: 10)] + rest
+  expect plan_of(controller)
+    is Plan { level: 0, outlook: :at_risk, cost: 448, finish_at: some(186), .. }
+
+  while controller.advice is :run(plan) {
+    work = levels[plan.level].rate.work * (plan.check_at - plan.working_from)
+    controller.report(plan.check_at, controller.done + work)
+  }
+
+  expect controller.advice == :finished and controller.now <= 191
+}
+
 test "a cheap level is waited for, at no cost, until the next report" {
   var controller = started_without(slow, due: 30, total: 100)
   periods: List<Period> = [period(slow, 0, 50, start: 30)]

@@ -91,3 +91,44 @@ test "no schedule of two levels is sooner, whenever it changes over" {
 
   expect relays > 100
 }
+
+// The work that a level does if it's chosen at the tick `from`, and kept until `to`.
+fn work_between(speed: Speed, from: Int, to: Int) -> i128 {
+  delay = if from == 0 { speed.wait } else { speed.changeover }
+  speed.pace * max(to - max(from, speed.due_in()) - delay, 0)
+}
+
+// The most that could be done by the tick `end`, by starting at `first` and changing level up to
+// twice. Every sample's level is back by tick 25.
+fn most_work(job: Situation, first: Speed, end: Int) -> i128 {
+  var most = work_between(first, 0, end)
+  for handover in 0..=min(end, 30) {
+    for second in job.speeds {
+      for next_handover in handover..=min(end, 30) {
+        lead = work_between(first, 0, handover) + work_between(second, handover, next_handover)
+        most = max(most, lead + work_between(second, next_handover, end))
+        for third in job.speeds {
+          most = max(most, lead + work_between(third, next_handover, end))
+        }
+      }
+    }
+  }
+
+  most
+}
+
+test "no schedule that works first is sooner, whenever it changes over" {
+  var waits = 0
+  for seed in 0..1500 {
+    job = random_outages(seed, max_levels: 5)
+    sprint = soonest_sprint(job)
+    time = sprint.time else continue
+    for first in job.speeds {
+      if first.is_out() { continue }
+      expect most_work(job, first, Int(time) - 1) < job.remaining
+      if job.speeds[sprint.first].is_out() { waits += 1 }
+    }
+  }
+
+  expect waits > 20
+}

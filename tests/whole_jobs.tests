@@ -233,7 +233,8 @@ test "a job that goes as listed, with its levels back when due, is late only if 
       }
     }
 
-    may_need_three_periods = controller.outages().size >= 2 and job.levels.size >= 3
+    // A plan can count on two levels that are due back, but not on three.
+    may_need_more_periods = controller.outages().size >= 3
     is_missed = controller.advice is :run(Plan { outlook: :missed, .. })
       | :wait(Wait { outlook: :missed, .. })
     loop {
@@ -250,7 +251,7 @@ test "a job that goes as listed, with its levels back when due, is late only if 
     if controller.now > job.deadline {
       expect is_missed
     } else {
-      expect not is_missed or may_need_three_periods
+      expect not is_missed or may_need_more_periods
     }
   }
 

@@ -2,6 +2,7 @@
 
 ## Open questions about the spec
 - **May the least gap put a check off past the point where the fastest could still take over?** The ticket stops it only at the plan's finish or change of level. But rules 1 and 8 forbid that, and the ticket doesn't lift them, so at a slower level the check stops at that point too, even if it's sooner than the gap. In the ticket's case 4, any gap of 45 or more gives a check at 45, where the ticket's words alone would allow up to 55.
+- **Should rule 15 look beyond three levels?** It's kept among the plans that may be given, and a tie goes to the one with fewer levels. So if three or more levels are due back, a job may wait because working first saves no tick in a relay of three, though it would in one of four.
 
 ## Rules that must always hold
 1. I'm never left at a slower level, or waiting, past the point where the fastest, estimated pessimistically, could still finish.
@@ -18,6 +19,7 @@
 12. From the same calls, the least gap changes nothing but the check: not the level, outlook, periods, cost, finish, discards, rates, outages or bill.
 13. The least gap never makes a check sooner, or later than the plan's finish or its change of level.
 14. It makes no difference which of a tick's calls reports that tick's work, unless one finishes the job.
+15. With no fastest, I'm never told to wait when working first would finish sooner.
 
 ## Other rules
 - Finishing exactly at the deadline is on time.
@@ -26,7 +28,7 @@
 - A level whose rate is only a guess may be the fastest.
 - A stall is held against the level in use. A level that's abandoned keeps its poor estimate until the others look worse, or the caller resets it.
 - A partly done unit counts for nothing.
-- A plan has at most two periods.
+- A plan has at most two periods, unless it's a relay of three levels.
 - A changeover doesn't depend on the level being left.
 - Of equally cheap plans, the one that starts sooner wins, then the one that stays at the level that was in use when the tick began, then one with a single period, then the one that starts faster. Waiting for a level that was just taken out isn't staying at it.
 - Of equally fast levels that would finish at their pessimistic rates, the fastest is the one that allows the best plan, then the one that the plan starts at, then the one that can be left until later. If none would, it's the one that would come closest, and then the cheaper. Of levels that would be equally late, the cheapest is used.
@@ -50,11 +52,11 @@
 - It's harmless to name no levels, to name one twice, or to bring back one that's in service.
 - Finishing or reopening the job, or resetting a rate, doesn't change which levels are out.
 - A level that's out with no due tick is planned as if it weren't listed. No level that's out beats another, or is listed as discarded.
-- A plan may wait before either period, but only until that period's level is due back. If it begins by waiting, the advice is to wait.
+- A plan may wait before its first or second period, but only until that period's level is due back. If it begins by waiting, the advice is to wait.
 
 ### Which plan is given
 The first of these that applies gives the plan.
 1. Some level would finish pessimistically by itself, allowing for any wait. The fastest is one of those, and may be out. The plan is the cheapest safe mix, on track. Waiting is safe on the same terms as a slower level.
 2. Some level in service is expected to finish by itself. The fastest is one of those, and the plan is the cheapest safe mix, at risk.
-3. There's no fastest, and the plan is whichever should finish soonest, whatever it costs: one level alone, or one until another is due back and then that one. It's at risk if that's in time, and otherwise missed. In a tie a single period wins, and then the pair that's cheaper to finish, counting any ticks after the deadline.
+3. There's no fastest, and the plan is whichever should finish soonest, whatever it costs: one level alone, or a relay, in which each level is used until the next is due back, and must be expected to do some work. A relay has two levels, or may have three if the first is in service now. It's at risk if that's in time, and otherwise missed. In a tie the one with fewer levels wins, and then the relay that's cheaper to finish, counting any ticks after the deadline.
 4. Nothing would ever finish, so it's missed, with no finish. It uses the level in service that's listed as fastest. With none, it waits, with no periods.

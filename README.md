@@ -93,8 +93,9 @@ ticks counts toward a rate.
 would finish in time at their pessimistic rates, even if they're out for now, or if none would, of
 those in service that are expected to. The job may wait, or use any other level, even one with a
 higher expected rate, for as long as the fastest could still take over. If there's no fastest, the
-plan is whichever should finish soonest: one level alone, or a *relay*, which is one level until
-another is due back and then that one.
+plan is whichever should finish soonest: one level alone, or a *relay*, in which each level does some
+work until the next is due back. A relay has two levels, or may have three if the first is in
+service now.
 
 The fastest is chosen afresh at each call, and a plan is judged against that choice alone. So a
 faster level that comes back within reach is the fastest again, and may be escalated to. Such a job
@@ -152,7 +153,7 @@ whole number of units, a job can seem behind, and escalate, when it isn't.
 | `working_from` | When its changeover ends. |
 | `check_at` | Report by this tick. Reporting sooner finds a wrong rate while it's cheap to make up for. |
 | `outlook` | `:on_track` if some level would finish in time at its pessimistic rate; `:missed` if no level or relay is expected to finish in time; otherwise `:at_risk`. |
-| `periods`, `cost` | Up to two periods, each a `level`, a `changeover` that begins at `start` and some `ticks` of work, and what they cost. There's a gap before one whose level isn't back yet. In a late plan they stop at the deadline. |
+| `periods`, `cost` | Up to two periods, or three in a relay, each a `level`, a `changeover` that begins at `start` and some `ticks` of work, and what they cost. There's a gap before one whose level isn't back yet. In a late plan they stop at the deadline. |
 | `finish_at` | When the job should finish, or none if every level has stalled or is out with no due tick. |
 | `discarded` | The levels in service that were passed over because others in service, alone or mixed, are better value. |
 
@@ -183,7 +184,7 @@ These hold for the advice that you get from starting a job, and from every call 
   counts on one of those. Counting on another of them wouldn't make it cheaper. If none would, the
   plan may count on one that's far dearer.
 - If there's no fastest, the plan is the level or relay that should finish soonest, and `finish_at`
-  says when. In a tie one level alone wins, and then the relay that's cheaper to finish. If nothing
+  says when. In a tie fewer levels win, and then the relay that's cheaper to finish. If nothing
   would finish, it uses the level in service that's listed as fastest, or with none, waits.
 - `check_at` is in the future, and never later than the plan's finish or its change of level. It's
   the latest tick that the rules under "Checks" in [NOTES.md](NOTES.md) allow for that plan, though
@@ -237,9 +238,8 @@ src/sprint_rules.stet have the exact terms.
   given one tick too many, and an exact fit called late. A rate below one step counts as stalled.
 - Three or more periods may be cheaper than the plan. So may a level that's ruled out, as when the
   work that's left is much less than one tick of the level that beats it.
-- If levels are due back at different ticks, three or more periods may also be sooner. So a job
-  that's called `:missed` can turn out to be on time. It can also be told to wait, and end late,
-  when working on would have saved it.
+- If three or more levels are due back at different ticks, a relay that counts on three of them may
+  be sooner than any that's allowed. So a job that's called `:missed` can turn out to be on time.
 - If a late job would run past tick 10^13, or never finish, its `check_at` can be too large to pass
   to `report`.
 - They don't cover running out of memory, or out of stack in the search's one recursion.
@@ -248,7 +248,9 @@ src/sprint_rules.stet have the exact terms.
 
 These are only tested: other ties between levels or relays that are equally fast or would be equally
 late, the order of `discarded` and of `outages()`, how little rounding delays a finish, the numbers
-that `rates()` shows, and which error a refusal gives. So is how a whole job turns out:
+that `rates()` shows, and which error a refusal gives. So is that, with no fastest, no schedule of up
+to three periods that begins with work is sooner, at whatever ticks it changes level. So is how a
+whole job turns out:
 
 - If it goes as listed, at whole units a tick, and its levels come back when due, it's late only if
   that was predicted.

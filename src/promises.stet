@@ -48,7 +48,10 @@ spec fn checks_before_any_change(advice: Advice) -> Bool {
 
 spec fn Controller.reports_a_miss(self, outlook: Outlook) -> Bool {
   (outlook == :missed) == every level in 0..@levels.size {
-    not @could_finish(level) and every relief in 0..@levels.size { not @could_relay(level, relief) }
+    not @could_finish(level) and every relief in 0..@levels.size {
+      not @could_relay(level, relief)
+        and every last in 0..@levels.size { not @could_relay_twice(level, relief, last) }
+    }
   }
 }
 
@@ -139,6 +142,22 @@ spec fn Controller.could_relay(self, level: Int, relief: Int) -> Bool {
   second_ticks = @deadline - handover - @levels[relief].changeover
   min(first_ticks, second_ticks) > 0
     and @grains_left() <= @pace(level) * first_ticks + @pace(relief) * second_ticks
+}
+
+// A level in service could work until a second is due back, that one until a third is, and the
+// third could do the rest in time.
+spec fn Controller.could_relay_twice(self, level: Int, relief: Int, last: Int) -> Bool {
+  require 0 <= level < @levels.size and 0 <= relief < @levels.size and 0 <= last < @levels.size
+
+  handover = @back_at[relief] else return false
+  next_handover = @back_at[last] else return false
+  first_ticks = handover - @now - @delay(level)
+  second_ticks = next_handover - handover - @levels[relief].changeover
+  third_ticks = @deadline - next_handover - @levels[last].changeover
+  @is_back_by(level, @now)
+    and min(first_ticks, min(second_ticks, third_ticks)) > 0
+    and @grains_left()
+      <= @pace(level) * first_ticks + @pace(relief) * second_ticks + @pace(last) * third_ticks
 }
 
 // The level that was in use when this tick began, unless it's out.

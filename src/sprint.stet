@@ -4,14 +4,14 @@ part sprint_rules, proofs/sprint
 
 import ./mix { Period }
 import ./situation { Situation, Speed, ticks_for }
-import ./units { Grains, PositiveTicks }
+import ./units { Grains, PositiveTicks, Ticks }
 
-// One level alone, or a relay: one until a second is due back, and then that one. `time` is how
-// long it takes to finish the job, or none if it never would.
-pub data Sprint { first: Size, second: Size? = none, time: i128? }
+// One level alone, or a relay of two or three, in which each works until the next is due back.
+// `time` is how long it takes to finish the job, or none if it never would.
+pub data Sprint { first: Size, second: Size? = none, third: Size? = none, time: i128? }
 
 // Its cost is that of finishing, even after the deadline.
-data Relay { first: Size, second: Size, time: i128, cost: i128 }
+data Relay { first: Size, second: Size, third: Size?, time: i128, cost: i128 }
 
 pub fn soonest_sprint(job: Situation) -> Sprint {
   claim is_soonest(job, result)
@@ -20,7 +20,7 @@ pub fn soonest_sprint(job: Situation) -> Sprint {
   alone = Sprint { first: level, time: job.time_alone(job.speeds[level]) }
   relay = soonest_relay(job) else return alone
   if alone.time is some(time) and time <= relay.time { return alone }
-  Sprint { first: relay.first, second: relay.second, time: relay.time }
+  Sprint { first: relay.first, second: relay.second, third: relay.third, time: relay.time }
 }
 
 fn soonest_relay(job: Situation) -> Relay? {
@@ -46,37 +46,83 @@ fn soonest_relay(job: Situation) -> Relay? {
         }
       }
 
-      relay = relay_of(job, first, second) else continue
-      if best is some(other) and other.rank(job) <= relay.rank(job) { continue }
-      best = relay
+      relay = soonest_relay_from(job, first, second) else continue
+      if relay.beats(job, best) { best = relay }
     }
   }
 
   best
 }
 
-// It's none unless each level does some of the work, since one alone would be as soon.
-fn relay_of(job: Situation, first: Size, second: Size) -> Relay? {
+// The best relay that begins with these two levels.
+fn soonest_relay_from(job: Situation, first: Size, second: Size) -> Relay? {
   require max(first, second) < job.speeds.size
-  claim every relay: Relay {
-    (result == relay) == (is_relay(job, relay) and relay.first == first and relay.second == second)
+  claim if result is some(found) { is_relay(job, found) }
+  claim every other: Relay {
+    if is_relay(job, other) and other.first == first and other.second == second {
+      is_as_soon(result, other)
+    }
+  }
+
+  var best = relay_of(job, first, second, third: none)
+  if job.speeds[first].is_out() { return best }
+
+  for third, _ in job.speeds {
+    invariant if best is some(found) { is_relay(job, found) }
+    invariant every other: Relay {
+      if is_relay(job, other) and other.first == first and other.second == second {
+        (other.third else -1) >= third or is_as_soon(best, other)
+      }
+    }
+
+    relay = relay_of(job, first, second, third) else continue
+    if relay.beats(job, best) { best = relay }
+  }
+
+  best
+}
+
+// It's none unless each level does some of the work, since fewer would be as soon.
+fn relay_of(job: Situation, first: Size, second: Size, third: Size?) -> Relay? {
+  require max(max(first, second), third else 0) < job.speeds.size
+  require third is none or not job.speeds[first].is_out()
+  claim every other: Relay {
+    (result == other) == (is_relay(job, other) and other.has_levels(first, second, third))
   }
 
   a = job.speeds[first]
   b = job.speeds[second]
-  first_ticks = try PositiveTicks.of(b.due_in() - a.ready_in())
-  left = job.remaining - a.pace * first_ticks
-  if not (0 < left < job.remaining) { return none }
+  last = job.speeds[third else second]
+  first_ticks = try ticks_until(a, b)
+  middle_ticks: Ticks = if third is none { 0 } else { try ticks_until(b, last) }
+  left = job.remaining - a.pace * first_ticks - b.pace * middle_ticks
+  if left <= 0 { return none }
 
-  second_ticks = try ticks_for(Grains(left), b.pace)
-  cost = i128(a.cost) * (a.wait + first_ticks) + b.cost * (b.changeover + second_ticks)
-  Relay { first, second, time: b.ready_in() + second_ticks, cost }
+  time = last.ready_in() + (try ticks_for(Grains(left), last.pace))
+  lead_cost = i128(a.cost) * (b.due_in() - a.due_in()) + i128(b.cost) * (last.due_in() - b.due_in())
+  relay = Relay { first, second, third, time, cost: lead_cost + last.cost * (time - last.due_in()) }
+  proof relay_ends_one_way(job, relay, left, lead_cost)
+  relay
 }
 
-// The sooner relay wins, and then the cheaper. After that, ties go as they do between mixes.
-fn Relay.rank(self, job: Situation) -> (i128, i128, Int, Bool, i128, Size) {
+// How long one level can work before the next is due back. It's none if it would get nothing done.
+fn ticks_until(speed: Speed, next: Speed) -> PositiveTicks? {
+  claim (result is none) == (work_until(speed, next) <= 0)
+  claim if result is some(ticks) { ticks == next.due_in() - speed.ready_in() }
+
+  if speed.pace == 0 { none } else { PositiveTicks.of(next.due_in() - speed.ready_in()) }
+}
+
+fn Relay.beats(self, job: Situation, best: Relay?) -> Bool {
+  other = best else return true
+  @rank(job) < other.rank(job)
+}
+
+// The sooner relay wins, then the one with fewer levels, and then the cheaper. After that, ties go
+// as they do between mixes.
+fn Relay.rank(self, job: Situation) -> (i128, Bool, i128, Int, Bool, i128, Size) {
   speed = job.speeds[@first]
-  (@time, @cost, speed.due_in(), job.current != @first, -speed.pace, @first)
+  (@time, @third is not none, @cost, speed.due_in(), job.current != @first, -speed.pace, @first)
 }
 
 // The ticks until it finishes or leaves its first level, even if that's after the deadline. It's
@@ -94,14 +140,17 @@ pub fn Sprint.periods(self, job: Situation) -> List<Period> {
   if @time is none and job.speeds[@first].is_out() { return [] }
 
   end = Int(min(@time else job.time_left, job.time_left))
-  second = @second else return period_until(job, @first, end)
-  handover = min(job.speeds[second].due_in(), end)
-  period_until(job, @first, handover) + period_until(job, second, end)
+  period_until(job, @first, @second, end)
+    + period_until(job, @second, @third, end)
+    + period_until(job, @third, none, end)
 }
 
-// A level's period from when it's in service until `end` ticks from now, if it would do any work.
-fn period_until(job: Situation, level: Size, end: Int) -> List<Period> {
+// A level's period, from when it's in service until the next is due back, or `end` ticks from now
+// if that's sooner. It has none unless it would do some work.
+fn period_until(job: Situation, used: Size?, next: Size?, end: Int) -> List<Period> {
+  level = used else return []
   speed = job.speeds[level]
-  ticks = PositiveTicks.of(end - speed.ready_in()) else return []
+  stop = if next is some(relief) { min(job.speeds[relief].due_in(), end) } else { end }
+  ticks = PositiveTicks.of(stop - speed.ready_in()) else return []
   [Period { level, start: job.now + speed.due_in(), changeover: speed.wait, ticks }]
 }

@@ -29,6 +29,25 @@ test "a relay may wait for its first level, and its periods stop at the deadline
   }
 }
 
+test "a third level is used only if it saves a tick, and its period stops at the deadline too" {
+  speeds = [slow, due_back(speed_of(3, cost: 0), 10), due_back(fast, 15)]
+  job = situation_of(speeds, 95, time_left: each(10, 15, 20, 21))
+  expect soonest_sprint(job) == Sprint { first: 0, second: 1, third: 2, time: 26 }
+  expect soonest_sprint(Situation { ..job, remaining: 96 })
+    == Sprint { first: 0, second: 2, time: 27 }
+
+  var periods: List<Period> = [Period { level: 0, start: 0, changeover: 0, ticks: 10 }]
+  if job.time_left > 10 {
+    periods.push(Period { level: 1, start: 10, changeover: 0, ticks: 5 })
+  }
+
+  if job.time_left > 20 {
+    periods.push(Period { level: 2, start: 15, changeover: 5, ticks: 1 })
+  }
+
+  expect soonest_sprint(job).periods(job) == periods
+}
+
 test "of equally soon relays, the cheaper to finish wins, though it's no cheaper by the deadline" {
   speeds = [slow, due_back(fast, 50), due_back(Speed { ..fast, cost: 29 }, 50)]
   expect soonest_sprint(situation_of(speeds, 500, time_left: 20)).second == 2
@@ -47,16 +66,18 @@ test "if relays tie on cost too, the sooner start wins, then staying, then the f
   expect soonest_sprint(Situation { ..job, current: 1 }).first == 1
 }
 
-// Plays `first` until the tick `handover`, and then `second`, waiting for either while it's out.
-// Returns the time that it takes and its cost. Any sample that can finish does so in 200 ticks.
-fn play(job: Situation, first: Size, handover: Int, second: Size) -> (i128, Int)? {
-  var speed = job.speeds[first], wait: Int = speed.wait, left: i128 = job.remaining, cost = 0
+// Plays each level from its own tick, waiting for it while it's out. Returns the time that it takes
+// and its cost. Any sample that can finish does so in 200 ticks.
+fn play(job: Situation, first: Size, changes: [(Int, Size)]) -> (i128, Int)? {
+  var level = first, wait: Int = job.speeds[first].wait, left: i128 = job.remaining, cost = 0
   for tick in 0..200 {
-    if tick == handover and second != first {
-      speed = job.speeds[second]
-      wait = speed.changeover
+    for (handover, next) in changes {
+      if tick != handover or next == level { continue }
+      level = next
+      wait = job.speeds[next].changeover
     }
 
+    speed = job.speeds[level]
     if tick < speed.due_in() { continue }
     cost += speed.cost
     if wait > 0 { wait -= 1 } else { left -= speed.pace }
@@ -71,16 +92,17 @@ test "no schedule of two levels is sooner, whenever it changes over" {
   for seed in 0..3000 {
     job = random_outages(seed)
     sprint = soonest_sprint(job)
-    last = sprint.second else sprint.first
-    played = play(job, sprint.first, job.speeds[last].due_in(), last)
+    reliefs = [sprint.second, sprint.third].filter_map(level => level)
+    played = play(job, sprint.first, reliefs.map(level => (Int(job.speeds[level].due_in()), level)))
     expect played.map(outcome => outcome.0) == sprint.time
     if sprint.second is not none { relays += 1 }
 
     for first, _ in job.speeds {
       for second, speed in job.speeds {
         for handover in 0..30 {
-          (time, cost) = play(job, first, handover, second) else continue
+          (time, cost) = play(job, first, [(handover, Size(second))]) else continue
           expect played is some(best) and best.0 <= time
+          if sprint.third is not none { expect sprint.time != time }
           if sprint.second is not none and sprint.time == time and handover == speed.due_in() {
             expect first != second and played is some(best) and best.1 <= cost
           }

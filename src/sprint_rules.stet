@@ -2,10 +2,12 @@
 
 part of sprint
 
-// Nothing would finish sooner. In a tie one level alone wins, and then the cheaper relay. If
+// Nothing would finish sooner. In a tie fewer levels win, and then the cheaper relay. If
 // nothing would finish at all, it's the level in service that's listed as fastest, if there is one.
 pub spec fn is_soonest(job: Situation, sprint: Sprint) -> Bool {
   speed = job.speeds.get(sprint.first) else return false
+  if sprint.second is none and sprint.third is not none { return false }
+
   time = sprint.time
     else return sprint.second is none and every other in job.speeds {
       other.pace == 0
@@ -21,37 +23,58 @@ pub spec fn is_soonest(job: Situation, sprint: Sprint) -> Bool {
 
   (every other in job.speeds { not job.is_done_in(other, time) }) and any relay: Relay {
     is_relay(job, relay)
-      and (relay.first, relay.second, relay.time) == (sprint.first, second, time)
+      and (relay.first, relay.second, relay.third) == (sprint.first, second, sprint.third)
+      and relay.time == time
       and every other: Relay {
         if is_relay(job, other) { is_as_soon(relay, other) }
       }
   }
 }
 
-// The first level does some of the work by the time that the second is due back. That one needs a
-// whole changeover, and then works for just as long as the rest takes.
+// Each level but the last does some of the work by the time that the next is due back. There are
+// three only if the first is in service.
 spec fn is_relay(job: Situation, relay: Relay) -> Bool {
   a = job.speeds.get(relay.first) else return false
   b = job.speeds.get(relay.second) else return false
-  first_length = b.due_in() - a.due_in()
-  second_length = relay.time - b.due_in()
-  left = job.remaining - a.pace * (first_length - a.wait)
-  ticks = second_length - b.changeover
-  first_length > a.wait
-    and 0 < left < job.remaining
-    and b.pace * (ticks - 1) < left <= b.pace * ticks
-    and relay.cost == a.cost * first_length + b.cost * second_length
+  if work_until(a, b) <= 0 { return false }
+
+  left = job.remaining - work_until(a, b)
+  cost = a.cost * (b.due_in() - a.due_in())
+  third = relay.third else return ends_relay(relay, b, left, cost)
+  c = job.speeds.get(third) else return false
+  not a.is_out()
+    and work_until(b, c) > 0
+    and ends_relay(relay, c, left - work_until(b, c), cost + b.cost * (c.due_in() - b.due_in()))
+}
+
+// What one level does by the time that the next is due back. It's 0 or less if that's too soon.
+spec fn work_until(speed: Speed, next: Speed) -> Int {
+  speed.pace * (next.due_in() - speed.due_in() - speed.wait)
+}
+
+// The last level needs a whole changeover, and then works for just as long as the rest takes.
+spec fn ends_relay(relay: Relay, last: Speed, left: Int, cost_so_far: Int) -> Bool {
+  length = relay.time - last.due_in()
+  ticks = length - last.changeover
+  left > 0
+    and last.pace * (ticks - 1) < left <= last.pace * ticks
+    and relay.cost == cost_so_far + last.cost * length
 }
 
 spec fn is_as_soon(found: Relay?, other: Relay) -> Bool {
   relay = found else return false
-  relay.time < other.time or (relay.time == other.time and relay.cost <= other.cost)
+  if relay.time != other.time { return relay.time < other.time }
+  if (relay.third is none) != (other.third is none) { return relay.third is none }
+  relay.cost <= other.cost
 }
 
-// No level is expected to meet the deadline, by itself or by handing over to one that's due back.
+// No level is expected to meet the deadline, by itself or by handing over to those that are due
+// back.
 pub spec fn is_hopeless(job: Situation) -> Bool {
   every a in job.speeds {
-    not job.should_finish(a) and every b in job.speeds { not should_relay(job, a, b) }
+    not job.should_finish(a) and every b in job.speeds {
+      not should_relay(job, a, b) and every c in job.speeds { not should_relay_twice(job, a, b, c) }
+    }
   }
 }
 
@@ -63,16 +86,29 @@ pub spec fn should_relay(job: Situation, a: Speed, b: Speed) -> Bool {
     and job.remaining <= a.pace * first_ticks + b.pace * second_ticks
 }
 
+pub spec fn should_relay_twice(job: Situation, a: Speed, b: Speed, c: Speed) -> Bool {
+  first_ticks = b.due_in() - a.ready_in()
+  second_ticks = c.due_in() - b.ready_in()
+  third_ticks = job.time_left - c.ready_in()
+  not a.is_out()
+    and min(first_ticks, min(second_ticks, third_ticks)) > 0
+    and job.remaining <= a.pace * first_ticks + b.pace * second_ticks + c.pace * third_ticks
+}
+
 pub spec fn Sprint.is_laid_out_as(self, job: Situation, periods: [Period]) -> Bool {
   speed = job.speeds.get(@first) else return false
   if @time is none and speed.is_out() { return periods.is_empty() }
 
   end = min(@time else job.time_left, job.time_left)
   second = @second else return works_until(job, @first, end, periods.get(0)) and periods.size <= 1
-  relief = job.speeds.get(second) else return false
-  works_until(job, @first, min(relief.due_in(), end), periods.get(0))
-    and works_until(job, second, end, periods.get(1))
-    and periods.size <= 2
+  b = job.speeds.get(second) else return false
+  if not works_until(job, @first, min(b.due_in(), end), periods.get(0)) { return false }
+
+  third = @third else return works_until(job, second, end, periods.get(1)) and periods.size <= 2
+  c = job.speeds.get(third) else return false
+  works_until(job, second, min(c.due_in(), end), periods.get(1))
+    and works_until(job, third, end, periods.get(2))
+    and periods.size <= 3
 }
 
 // The level is used from when it's in service until `end` ticks from now. If its changeover

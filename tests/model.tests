@@ -161,26 +161,45 @@ fn Model.fastest_levels(self) -> List<Size> {
   choices.filter(level => choices.all(other => @expected(other) <= @expected(level)))
 }
 
-// For one level until another is due back, and then that one. If they're the same, it works alone.
-fn Model.finish_with(self, first: Size, last: Size) -> i128? {
-  head_start = @expected(first) * max(@back_at(last) - @ready_at(first), 0)
-  left = (@total - @done) * parts - head_start
-  if left <= 0 or @expected(last) == 0 { return none }
+// For each level until the next is due back, and then the last. It's none if one would do no work.
+fn Model.finish_with(self, levels: [Size]) -> i128? {
+  var left = (@total - @done) * parts
+  for at in 1..levels.size {
+    work = @expected(levels[at - 1]) * (@back_at(levels[at]) - @ready_at(levels[at - 1]))
+    if work <= 0 or work >= left { return none }
+    left -= work
+  }
+
+  last = levels[levels.size - 1]
+  if @expected(last) == 0 { return none }
   @ready_at(last) + (left - 1) / @expected(last) + 1
 }
 
+// The orders of levels that a plan with no fastest may use, if it begins with `first`.
+fn Model.sprints_from(self, first: Size) -> List<List<Size>> {
+  reliefs = @listed_levels().filter(level => @is_out(level))
+  var sprints: List<List<Size>> = [[first]]
+  for second in reliefs {
+    sprints.push([first, second])
+    if @is_out(first) { continue }
+    for third in reliefs { sprints.push([first, second, third]) }
+  }
+
+  sprints
+}
+
 fn Model.soonest_finish(self) -> i128? {
-  levels = @listed_levels()
-  levels.flat_map(first => levels.filter_map(last => @finish_with(first, last))).min()
+  sprints = @listed_levels().flat_map(first => @sprints_from(first))
+  sprints.filter_map(levels => @finish_with(levels)).min()
 }
 
 // When a plan with no fastest level finishes or leaves its level. There's more than one such tick
 // only if relays tie.
 fn Model.leaving_ticks(self, level: Size, finish: i128) -> List<i128> {
-  if @finish_with(level, level) == finish { return [finish] }
-  @listed_levels()
-    .filter(last => @finish_with(level, last) == finish)
-    .map(last => i128(@back_at(last)))
+  soonest = @sprints_from(level).filter(levels => @finish_with(levels) == finish)
+  soonest
+    .filter(levels => soonest.all(other => levels.size <= other.size))
+    .map(levels => if levels.size == 1 { finish } else { i128(@back_at(levels[1])) })
 }
 
 // A check that would come sooner than the gap is put off, but never past the limit.

@@ -57,13 +57,18 @@ test "if neither level would finish by itself, one works until the other is back
   expect late.finish_at == 101
 }
 
-test "a job that needs three periods is called missed, until it only needs two" {
+test "a relay has three levels only if the first is in service" {
   var job = job_of(590)
   job.levels.push(Level { name: "medium", rate: Rate { work: 5 }, cost: 10 })
   var controller = Controller(job)
   controller.take_out([fast], now: 0, done: 0, due: 50)
   controller.take_out([2], now: 0, done: 0, due: 35)
-  expect plan_of(controller) is Plan { level: 0, outlook: :missed, .. }
+  expect plan_of(controller) is Plan { level: 0, outlook: :at_risk, finish_at: some(100), .. }
+
+  controller.take_out([slow], now: 0, done: 0, due: 1)
+  expect controller.advice is :wait(wait) and wait.outlook == :missed and wait.periods.size == 2
+  controller.report(1, done: 0)
+  expect plan_of(controller).outlook == :at_risk and plan_of(controller).periods.size == 3
   controller.report(35, done: 70)
   expect plan_of(controller) is Plan { level: 2, outlook: :at_risk, .. }
 }

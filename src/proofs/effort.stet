@@ -25,6 +25,16 @@ proof fn advice_carries_over(
     relay_carries_over(controller, job, level, relief)
   }
 
+  prove every level, a in job.speeds {
+    every relief, b in job.speeds {
+      every last, c in job.speeds {
+        controller.could_relay_twice(level, relief, last) == sprint.should_relay_twice(job, a, b, c)
+      }
+    }
+  } by {
+    relay_of_three_carries_over(controller, job, level, relief, last)
+  }
+
   if fastest is some(level) {
     prove controller.is_fastest(level)
     prove controller.keeps_within_reach(advice, level)
@@ -65,6 +75,35 @@ proof fn relay_carries_over(controller: Controller, job: Situation, level: Int, 
     if min(first_ticks, second_ticks) > 0 {
       prove first_ticks == b.due_in() - a.ready_in()
       prove second_ticks == job.time_left - b.ready_in()
+    }
+  }
+}
+
+proof fn relay_of_three_carries_over(
+  controller: Controller,
+  job: Situation,
+  level: Int,
+  relief: Int,
+  last: Int,
+) {
+  require controller.is_described_by(job),
+    0 <= level < job.speeds.size,
+    0 <= relief < job.speeds.size,
+    0 <= last < job.speeds.size
+
+  spec a = job.speeds[level]
+  spec b = job.speeds[relief]
+  spec c = job.speeds[last]
+  claim controller.could_relay_twice(level, relief, last) == sprint.should_relay_twice(job, a, b, c)
+
+  if controller.back_at[relief] is some(handover) and controller.back_at[last] is some(next) {
+    first_ticks = handover - controller.now - controller.delay(level)
+    second_ticks = next - handover - controller.levels[relief].changeover
+    third_ticks = controller.deadline - next - controller.levels[last].changeover
+    if not a.is_out() and min(first_ticks, min(second_ticks, third_ticks)) > 0 {
+      prove first_ticks == b.due_in() - a.ready_in()
+      prove second_ticks == c.due_in() - b.ready_in()
+      prove third_ticks == job.time_left - c.ready_in()
     }
   }
 }

@@ -10,6 +10,14 @@ pub proof fn late_only_if_hopeless(job: Situation, sprint: Sprint) {
     } by {
       timely_relay_is_found(job, first, second)
     }
+
+    prove every first, a in job.speeds {
+      every second, b in job.speeds {
+        every third, c in job.speeds { not should_relay_twice(job, a, b, c) }
+      }
+    } by {
+      timely_relay_of_three_is_found(job, first, second, third)
+    }
   }
 }
 
@@ -23,8 +31,57 @@ proof fn timely_relay_is_found(job: Situation, first: Size, second: Size) {
   spec a = job.speeds[first]
   spec b = job.speeds[second]
   claim if should_relay(job, a, b) and not job.should_finish(a) and not job.should_finish(b) {
-    relay_of(job, first, second) is some(relay)
+    relay_of(job, first, second, none) is some(relay)
       and is_relay(job, relay)
       and relay.time <= job.time_left
+  }
+}
+
+proof fn timely_relay_of_three_is_found(job: Situation, first: Size, second: Size, third: Size) {
+  require max(max(first, second), third) < job.speeds.size
+
+  spec a = job.speeds[first]
+  spec b = job.speeds[second]
+  spec c = job.speeds[third]
+  spec needs_all = not (job.should_finish(a)
+    or should_relay(job, a, b)
+    or should_relay(job, a, c)
+    or should_relay(job, b, c))
+  claim if should_relay_twice(job, a, b, c) and needs_all {
+    relay_of(job, first, second, third) is some(relay)
+      and is_relay(job, relay)
+      and relay.time <= job.time_left
+  }
+
+  if should_relay_twice(job, a, b, c) and needs_all {
+    left = job.remaining - work_until(a, b) - work_until(b, c)
+    prove work_until(a, b) > 0
+    prove work_until(b, c) > 0
+    prove left > 0
+    prove c.pace > 0
+  }
+}
+
+spec fn Relay.has_levels(self, first: Size, second: Size, third: Size?) -> Bool {
+  (@first, @second, @third) == (first, second, third)
+}
+
+// A relay's levels decide its time and its cost.
+proof fn relay_ends_one_way(job: Situation, relay: Relay, left: Int, lead_cost: Int) {
+  require max(max(relay.first, relay.second), relay.third else 0) < job.speeds.size
+
+  spec a = job.speeds[relay.first]
+  spec b = job.speeds[relay.second]
+  spec last = job.speeds[relay.third else relay.second]
+  spec middle_work = if relay.third is none { 0 } else { work_until(b, last) }
+
+  require work_until(a, b) > 0 and (relay.third is none or (middle_work > 0 and not a.is_out()))
+  require left == job.remaining - work_until(a, b) - middle_work
+  require lead_cost == a.cost * (b.due_in() - a.due_in()) + b.cost * (last.due_in() - b.due_in())
+  require ends_relay(relay, last, left, lead_cost)
+
+  claim every other: Relay {
+    (relay == other)
+      == (is_relay(job, other) and other.has_levels(relay.first, relay.second, relay.third))
   }
 }

@@ -40,7 +40,8 @@ spec fn is_unbeaten(job: Situation, fastest: Size, mix: Mix) -> Bool {
 }
 
 // The cheaper mix is better. Of two that cost the same, it's the one that starts sooner, then the
-// one that stays at the current level, then one with a single period, and then the faster start.
+// one that stays at the current level, then one with a single period, then the faster start, and
+// then the one that changes level later.
 spec fn is_as_good(job: Situation, mix: Mix, other: Mix) -> Bool {
   saved = other.exact_cost(job.speeds) - mix.exact_cost(job.speeds)
   if saved != 0 { return saved > 0 }
@@ -49,7 +50,10 @@ spec fn is_as_good(job: Situation, mix: Mix, other: Mix) -> Bool {
   stays = job.current == mix.first.level
   if stays != (job.current == other.first.level) { return stays }
   if (mix.second is none) != (other.second is none) { return mix.second is none }
-  mix.starting_pace(job.speeds) >= other.starting_pace(job.speeds)
+
+  lead = mix.starting_pace(job.speeds) - other.starting_pace(job.speeds)
+  if lead != 0 { return lead > 0 }
+  mix.second is none or mix.first.exact_end() >= other.first.exact_end()
 }
 
 spec fn Mix.starting_pace(self, speeds: [Speed]) -> Int {

@@ -30,7 +30,7 @@
 - A partly done unit counts for nothing.
 - A plan has at most two periods, unless it's a relay of three levels.
 - A changeover doesn't depend on the level being left.
-- Of equally cheap plans, the one that starts sooner wins, then the one that stays at the level that was in use when the tick began, then one with a single period, then the one that starts faster. Waiting for a level that was just taken out isn't staying at it.
+- Of equally cheap plans, the one that starts sooner wins, then the one that stays at the level that was in use when the tick began, then one with a single period, then the one that starts faster, then the one that leaves its first level later. A plan with a single period never leaves it. Waiting for a level that was just taken out isn't staying at it.
 - Of equally fast levels that would finish at their pessimistic rates, the fastest is the one that allows the best plan, then the one that the plan starts at, then the one that can be left until later. If none would, it's the one that would come closest, and then the cheaper. Of levels that would be equally late, the cheapest is used.
 - The controller assumes that a tick's last advice was followed, and charges for it until the next report, even a late one. Advice to wait lasts as long, and work that's reported after it counts toward no rate.
 - A level that's left, or is out, for a tick or more needs a whole new changeover, even if it was partway through one.

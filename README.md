@@ -179,7 +179,7 @@ These hold for the advice that you get from starting a job, and from every call 
 - No other safe plan of one or two periods is cheaper, or as cheap and starts sooner, unless it uses
   a level that's *ruled out*. Those are the levels that are out with no due tick, and any but the
   fastest that's beaten tick for tick, by stopping or by one or two levels in service with no
-  changeover.
+  changeover. Other ties go as [NOTES.md](NOTES.md) says, and last to the later change of level.
 - If several levels are equally fastest, and any would finish at its pessimistic rate, the plan
   counts on one of those. Counting on another of them wouldn't make it cheaper. If none would, the
   plan may count on one that's far dearer.

@@ -126,10 +126,10 @@ fn levels_to_price(job: Situation, fastest: Size) -> List<Size> {
   levels
 }
 
-type Rank = (i128, Int, Bool, Bool, i128)
+type Rank = (i128, Int, Bool, Bool, i128, Int)
 
-// Of equally cheap mixes, prefer to start sooner, then to stay at the current level, and then to
-// get ahead early.
+// Of equally cheap mixes, prefer to start sooner, then to stay at the current level, then to get
+// ahead early, and then to change level later, since a change has to be checked.
 fn rank(job: Situation, mix: Mix) -> Rank {
   level = mix.first.level
   (
@@ -138,6 +138,7 @@ fn rank(job: Situation, mix: Mix) -> Rank {
     job.current != level,
     mix.second is not none,
     -job.speeds[level].pace,
+    if mix.second is none { 0 } else { -mix.first.end() },
   )
 }
 
@@ -237,7 +238,7 @@ fn cheapest_first_ticks(work: Grains, a: Speed, b: Speed, allowed: Span) -> i128
   proved require allowed.low >= 1 and allowed.high <= max_ticks and a.pace * allowed.high < work
   claim allowed.has(result)
   claim every x: Int {
-    if allowed.has(x) { pair_cost(work, a, b, result) <= pair_cost(work, a, b, x) }
+    if allowed.has(x) { is_better_split(work, a, b, result, x) }
   }
 
   left = work - a.pace * allowed.low

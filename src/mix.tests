@@ -40,6 +40,13 @@ test "at the same cost, one period wins over two, and then the faster start wins
   expect planned(situation_of(speeds, 30, time_left: 100)) == [(1, 3)]
 }
 
+test "if all of that ties, the later change of level wins, whichever level comes next" {
+  var speeds: List<Speed> = [speed_of(2, cost: 1), speed_of(10, cost: 5), speed_of(6, cost: 3)]
+  if each(false, true) { speeds.swap(1, 2) }
+  job = Situation { ..situation_of(speeds, 300, time_left: 100), current: 0 }
+  expect planned(job) == [(0, 85), (if speeds[1].pace == 10 { 1 } else { 2 }, 13)]
+}
+
 test "at the same cost, the sooner start wins before any other tie" {
   speeds = [due_back(speed_of(10, cost: 10), 2), due_back(speed_of(1, cost: 1), 1)]
   expect planned(situation_of(speeds, 30, time_left: 100)) == [(1, 30)]

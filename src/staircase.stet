@@ -38,6 +38,12 @@ pub spec fn Staircase.exact_cost(self, prices: Prices, x: Int) -> Int {
   prices.x * x + prices.y * @exact_height(x)
 }
 
+// The point at x is cheaper than the one at `other`, or as cheap and no earlier.
+pub spec fn Staircase.prefers(self, prices: Prices, x: Int, other: Int) -> Bool {
+  saved = @exact_cost(prices, other) - @exact_cost(prices, x)
+  saved > 0 or (saved == 0 and x >= other)
+}
+
 spec fn rounded_down(dividend: Int, divisor: Int) -> Int {
   require divisor > 0
 
@@ -73,13 +79,13 @@ spec fn Prices.gross(self, x: Int, y: Int) -> Int { magnitude(@x) * x + magnitud
 
 spec fn magnitude(n: Int) -> Int { max(n, -n) }
 
-// Returns the cheapest x from 0 to last. Each call swaps the axes and keeps a remainder, as in
-// Euclid's algorithm, so it takes a logarithmic number of calls.
+// Returns the cheapest x from 0 to last, and in a tie, the largest. Each call swaps the axes and
+// keeps a remainder, as in Euclid's algorithm, so it takes a logarithmic number of calls.
 pub fn Staircase.cheapest(self, prices: Prices, last: i128) -> i128 {
   require last >= 0
   proved require @is_in_range(prices, last)
   claim 0 <= result <= last
-  claim every x in 0..=last { @exact_cost(prices, result) <= @exact_cost(prices, x) }
+  claim every x in 0..=last { @prefers(prices, result, x) }
   claim never panics except ["deep recursion"]
   claim terminates
   decreases @run
@@ -92,7 +98,7 @@ pub fn Staircase.cheapest(self, prices: Prices, last: i128) -> i128 {
   adjusted = Prices { x: prices.x + prices.y * @rise.floor_div(@run), y: prices.y }
   proof costs_shift_equally(self, prices, gentle, adjusted, last)
 
-  cheaper_end = if adjusted.x >= 0 { 0 } else { last }
+  cheaper_end = if adjusted.x > 0 { 0 } else { last }
   steps = gentle.height(last)
   if steps == 0 {
     proof end_is_best(gentle, adjusted, last, cheaper_end)
@@ -106,14 +112,16 @@ pub fn Staircase.cheapest(self, prices: Prices, last: i128) -> i128 {
 
   // allow(deep-input): Euclid's algorithm takes fewer than 200 rounds on 128-bit numbers.
   step = positions.cheapest(swapped, steps - 1)
-  beside_step = positions.height(step) - if adjusted.x >= 0 { 0 } else { 1 }
+  beside_step = positions.height(step) - if adjusted.x > 0 { 0 } else { 1 }
   proof end_or_step_is_best(
     gentle, adjusted, positions, swapped, last, step, cheaper_end, beside_step,
   )
 
   proof cost_fits(self, prices, last, beside_step)
   proof cost_fits(self, prices, last, cheaper_end)
-  if @cost(prices, beside_step) < @cost(prices, cheaper_end) { beside_step } else { cheaper_end }
+  is_better =
+    (@cost(prices, beside_step), -beside_step) < (@cost(prices, cheaper_end), -cheaper_end)
+  if is_better { beside_step } else { cheaper_end }
 }
 
 // The staircase whose height at n is the first x at which this one is higher than n.

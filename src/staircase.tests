@@ -19,7 +19,9 @@ test "it agrees with trying every point" (
   prices = Prices { x, y: y_price }
   best = stairs.cheapest(prices, last)
   expect 0 <= best <= last
-  expect every other in 0..=Int(last) { stairs.cost(prices, best) <= stairs.cost(prices, other) }
+  expect every other in 0..=Int(last) {
+    (stairs.cost(prices, best), -best) <= (stairs.cost(prices, other), -other)
+  }
 }
 
 test "neighboring Fibonacci numbers, which are Euclid's worst case, are quick" {

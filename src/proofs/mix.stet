@@ -8,15 +8,6 @@ spec fn Mix.goes(self, first: Size, last: Size) -> Bool {
   @first.level == first and (@second else @first).level == last
 }
 
-// No workable mix from `first` to `last` costs less than `cost`.
-spec fn is_floor(job: Situation, fastest: Size, first: Size, last: Size, cost: Int) -> Bool {
-  every other: Mix {
-    if is_workable(job, fastest, other) and other.goes(first, last) {
-      cost <= other.exact_cost(job.speeds)
-    }
-  }
-}
-
 // No workable mix from `first` to `last` is better than `mix`.
 spec fn wins_over_all(job: Situation, fastest: Size, mix: Mix, first: Size, last: Size) -> Bool {
   every other: Mix {
@@ -28,7 +19,7 @@ spec fn is_best(job: Situation, fastest: Size, first: Size, last: Size, found: M
   match found {
     some(mix) => is_workable(job, fastest, mix)
       and mix.goes(first, last)
-      and is_floor(job, fastest, first, last, mix.exact_cost(job.speeds))
+      and wins_over_all(job, fastest, mix, first, last)
     none => every other: Mix {
       not (is_workable(job, fastest, other) and other.goes(first, last))
     }
@@ -46,6 +37,12 @@ spec fn rounded_up(work: Int, pace: Int) -> Int {
 // The cost of x ticks at a and the rest of the work at b, apart from changeovers.
 spec fn pair_cost(work: Int, a: Speed, b: Speed, x: Int) -> Int {
   a.cost * x + b.cost * rounded_up(work - a.pace * x, b.pace)
+}
+
+// It's cheaper to spend x ticks at a than `other` ticks, or as cheap and x is no fewer.
+spec fn is_better_split(work: Int, a: Speed, b: Speed, x: Int, other: Int) -> Bool {
+  saved = pair_cost(work, a, b, other) - pair_cost(work, a, b, x)
+  saved > 0 or (saved == 0 and x >= other)
 }
 
 proof fn staircase_prices_pair(

@@ -56,10 +56,8 @@ proof fn never_descends(stairs: Staircase, a: Int, b: Int) {
 
 proof fn end_is_best(stairs: Staircase, prices: Prices, last: Int, end: Int) {
   require is_gentle(stairs), stairs.exact_height(last) == 0
-  require end == if prices.x >= 0 { 0 } else { last }
-  claim every x in 0..=last {
-    stairs.exact_cost(prices, end) <= stairs.exact_cost(prices, x)
-  }
+  require end == if prices.x > 0 { 0 } else { last }
+  claim every x in 0..=last { stairs.prefers(prices, end, x) }
 }
 
 proof fn is_higher_from_step(stairs: Staircase, positions: Staircase, step: Int, x: Int) {
@@ -87,25 +85,26 @@ proof fn end_or_step_is_best(
   require is_gentle(stairs), are_step_positions(positions, stairs)
   require swapped.x == prices.y and swapped.y == prices.x
   require last >= 0, 0 <= step < stairs.exact_height(last)
-  require every other in 0..stairs.exact_height(last) {
-    positions.exact_cost(swapped, step) <= positions.exact_cost(swapped, other)
-  }
+  require every other in 0..stairs.exact_height(last) { positions.prefers(swapped, step, other) }
 
-  require end == if prices.x >= 0 { 0 } else { last }
-  require beside == positions.exact_height(step) - if prices.x >= 0 { 0 } else { 1 }
+  require end == if prices.x > 0 { 0 } else { last }
+  require beside == positions.exact_height(step) - if prices.x > 0 { 0 } else { 1 }
   claim 0 <= beside <= last
   claim every x in 0..=last {
-    min(stairs.exact_cost(prices, end), stairs.exact_cost(prices, beside))
-      <= stairs.exact_cost(prices, x)
+    stairs.prefers(prices, end, x) or stairs.prefers(prices, beside, x)
   }
 
   heights_beside_step(stairs, positions, step)
-  best = min(stairs.exact_cost(prices, end), stairs.exact_cost(prices, beside))
-  prove every x in 0..=last { best <= stairs.exact_cost(prices, x) } by {
+  prove every x in 0..=last {
+    stairs.prefers(prices, end, x) or stairs.prefers(prices, beside, x)
+  } by {
     never_descends(stairs, x, last)
     tread = stairs.exact_height(x)
-    if prices.x >= 0 {
+    is_higher_from_step(stairs, positions, step, x)
+    if prices.x > 0 {
+      is_higher_from_step(stairs, positions, tread - 1, x)
       product_is_monotonic(prices.x, positions.exact_height(tread - 1), x)
+      product_is_monotonic(prices.x, positions.exact_height(tread - 1) + 1, x)
     } else {
       is_higher_from_step(stairs, positions, tread, x)
       product_is_monotonic(prices.x, x, positions.exact_height(tread) - 1)

@@ -165,3 +165,14 @@ test "a plan that could leave its level at many ticks for the same cost leaves a
 
   expect checks == [500, 625, 656, 664, 665, 765, 865, 932]
 }
+
+test "a free level that has stalled is left at once" {
+  var job = Job { ..job_of(400, least_gap: 100), deadline: 1000 }
+  job.levels[slow].cost = 0
+  var controller = Controller(job)
+  expect plan_of(controller) is Plan { level: 0, check_at: 200, .. }
+
+  controller.report(200, done: 0)
+  expect plan_of(controller).periods == [period(fast, 5, 40, start: 200)]
+  expect plan_of(controller) is Plan { level: 1, outlook: :on_track, cost: 1350, check_at: 245, .. }
+}

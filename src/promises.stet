@@ -12,6 +12,7 @@ spec fn Controller.may_give(self, advice: Advice) -> Bool {
   @can_act_on(advice)
     and forecast.fits(@now, max(@deadline, @now))
     and (every period in forecast.periods { @is_back_by(period.level, period.start) })
+    and @avoids_stalled_levels(forecast)
     and checks_before_any_change(advice)
     and @reports_a_miss(forecast.outlook)
     and @escalates_in_time(advice)
@@ -32,6 +33,13 @@ spec fn Controller.can_act_on(self, advice: Advice) -> Bool {
       and plan.check_at > @now
     :wait(wait) => if wait.check_at is some(tick) { tick > @now } else { true }
     :finished => true
+  }
+}
+
+// No time is planned at a level that's expected to do nothing, unless nothing would ever finish.
+spec fn Controller.avoids_stalled_levels(self, forecast: planning.Forecast) -> Bool {
+  forecast.finish_at is none or every period in forecast.periods {
+    period.level < @levels.size and @pace(period.level) > 0
   }
 }
 

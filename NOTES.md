@@ -25,6 +25,7 @@
 - Finishing exactly at the deadline is on time.
 - A job that's nearly done still escalates while the fastest would finish pessimistically, even if it then finishes later. So a small slip near the end can cost a changeover, and checks can come every tick, whatever the least gap.
 - A beaten level may be used if changeovers make it the cheapest. It's ruled out only if levels in service with no changeover beat it. That goes for a level that's out too.
+- No period is at a level whose expected rate is 0, unless nothing would ever finish.
 - A level whose rate is only a guess may be the fastest.
 - A stall is held against the level in use. A level that's abandoned keeps its poor estimate until the others look worse, or the caller resets it.
 - A partly done unit counts for nothing.

@@ -173,13 +173,15 @@ These hold for the advice that you get from starting a job, and from every call 
 - The outlook is `:on_track` exactly when some level would finish at its pessimistic rate, and
   `:missed` exactly when no level or relay is expected to finish in time.
 - A plan's periods and changeovers are whole ticks that fit the time left, and `cost` is their cost.
+- No period is at a level whose expected rate is 0, unless nothing would ever finish.
 - If there's a fastest level, the plan starts at `level` or waits for one that's out, and does just
   the remaining work by `finish_at`. Each period starts as soon as it can. The plan is *safe*: at
   the expected rates, that fastest level could still take over from any other level, or any wait.
 - No other safe plan of one or two periods is cheaper, or as cheap and starts sooner, unless it uses
-  a level that's *ruled out*. Those are the levels that are out with no due tick, and any but the
-  fastest that's beaten tick for tick, by stopping or by one or two levels in service with no
-  changeover. Other ties go as [NOTES.md](NOTES.md) says, and last to the later change of level.
+  a level that's *ruled out*. Those are the levels that have stalled or are out with no due tick,
+  and any but the fastest that's beaten tick for tick, by stopping or by one or two levels in
+  service with no changeover. Other ties go as [NOTES.md](NOTES.md) says, and last to the later
+  change of level.
 - If several levels are equally fastest, and any would finish at its pessimistic rate, the plan
   counts on one of those. Counting on another of them wouldn't make it cheaper. If none would, the
   plan may count on one that's far dearer.

@@ -104,9 +104,9 @@ fn cheapest_mix(job: Situation, fastest: Size) -> Mix {
   best
 }
 
-// Leaves out each level that's beaten by levels in service with no changeover. If it takes a
-// changeover to beat a level, that may cost more than it saves, and only pricing the level can
-// tell.
+// Leaves out each level that would do no work, or is beaten by levels in service with no
+// changeover. If it takes a changeover to beat a level, that may cost more than it saves, and only
+// pricing the level can tell.
 fn levels_to_price(job: Situation, fastest: Size) -> List<Size> {
   claim every level: Size { result.has(level) == is_candidate(job, fastest, level) }
 
@@ -119,7 +119,7 @@ fn levels_to_price(job: Situation, fastest: Size) -> List<Size> {
       levels.has(other) == (other < level and is_candidate(job, fastest, other))
     }
 
-    if speed.service == :out_indefinitely { continue }
+    if speed.pace == 0 { continue }
     if level == fastest or not is_beaten(speed.offer(), rivals) { levels.push(level) }
   }
 

@@ -128,7 +128,8 @@ test "the mix is safe, and no schedule of two levels is cheaper" {
       if level == fastest or not is_outdone(job, speed) { levels.push(level) }
     }
 
-    expect levels.has(mix.first.level) and levels.has(last.level)
+    expect mix.periods()
+      .all(period => levels.has(period.level) and job.speeds[period.level].pace > 0)
     for first in levels {
       for second in levels {
         for ticks in 1..=job.time_left {

@@ -66,11 +66,11 @@ spec fn Mix.keeps_to_candidates(self, job: Situation, fastest: Size) -> Bool {
   is_candidate(job, fastest, @first.level) and is_candidate(job, fastest, last.level)
 }
 
-// A level is ruled out only if it's out with no due tick, or if it isn't the fastest, and levels in
-// service with no changeover beat it.
+// A level is ruled out only if it has stalled or is out with no due tick, or if it isn't the
+// fastest, and levels in service with no changeover beat it.
 spec fn is_candidate(job: Situation, fastest: Size, level: Size) -> Bool {
   speed = job.speeds.get(level) else return false
-  if speed.service == :out_indefinitely { return false }
+  if speed.pace == 0 or speed.service == :out_indefinitely { return false }
 
   rivals = job.speeds
     .filter(rival => rival.changeover == 0 and not rival.is_out())

@@ -38,9 +38,8 @@ spec fn Controller.can_act_on(self, advice: Advice) -> Bool {
 
 // No time is planned at a level that's expected to do nothing, unless nothing would ever finish.
 spec fn Controller.avoids_stalled_levels(self, forecast: planning.Forecast) -> Bool {
-  forecast.finish_at is none or every period in forecast.periods {
-    period.level < @levels.size and @pace(period.level) > 0
-  }
+  forecast.finish_at is none
+    or every period in forecast.periods { period.level < @levels.size and @pace(period.level) > 0 }
 }
 
 // However long the gap, a level isn't left running after the job should finish, or its period ends.

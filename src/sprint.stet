@@ -26,7 +26,7 @@ pub fn soonest_sprint(job: Situation) -> Sprint {
 fn soonest_relay(job: Situation) -> Relay? {
   claim if result is some(found) { is_relay(job, found) }
   claim every other: Relay {
-    if is_relay(job, other) { is_as_soon(result, other) }
+    if is_relay(job, other) { is_as_soon(job, result, other) }
   }
 
   // Both loops keep the same two facts: this is a relay, and none that was tried is better.
@@ -34,7 +34,7 @@ fn soonest_relay(job: Situation) -> Relay? {
   for second, speed in job.speeds {
     invariant if best is some(found) { is_relay(job, found) }
     invariant every other: Relay {
-      if is_relay(job, other) and other.second < second { is_as_soon(best, other) }
+      if is_relay(job, other) and other.second < second { is_as_soon(job, best, other) }
     }
 
     if speed.due_in() == 0 { continue }
@@ -42,7 +42,7 @@ fn soonest_relay(job: Situation) -> Relay? {
       invariant if best is some(found) { is_relay(job, found) }
       invariant every other: Relay {
         if is_relay(job, other) and (other.second, other.first) < (second, first) {
-          is_as_soon(best, other)
+          is_as_soon(job, best, other)
         }
       }
 
@@ -60,7 +60,7 @@ fn soonest_relay_from(job: Situation, first: Size, second: Size) -> Relay? {
   claim if result is some(found) { is_relay(job, found) }
   claim every other: Relay {
     if is_relay(job, other) and other.first == first and other.second == second {
-      is_as_soon(result, other)
+      is_as_soon(job, result, other)
     }
   }
 
@@ -71,7 +71,7 @@ fn soonest_relay_from(job: Situation, first: Size, second: Size) -> Relay? {
     invariant if best is some(found) { is_relay(job, found) }
     invariant every other: Relay {
       if is_relay(job, other) and other.first == first and other.second == second {
-        (other.third else -1) >= third or is_as_soon(best, other)
+        (other.third else -1) >= third or is_as_soon(job, best, other)
       }
     }
 

@@ -2,33 +2,56 @@
 
 part of sprint
 
-// Nothing would finish sooner. In a tie fewer levels win, and then the cheaper relay. If
-// nothing would finish at all, it's the level in service that's listed as fastest, if there is one.
+// Nothing would finish sooner. In a tie fewer levels win, then the lower cost to finish, and then
+// staying at the current level.
 pub spec fn is_soonest(job: Situation, sprint: Sprint) -> Bool {
-  speed = job.speeds.get(sprint.first) else return false
   if sprint.second is none and sprint.third is not none { return false }
-
-  time = sprint.time
-    else return sprint.second is none and every other in job.speeds {
-      other.pace == 0
-        and (other.is_out() or (not speed.is_out() and other.listed_pace <= speed.listed_pace))
-    }
+  time = sprint.time else return sprint.second is none and is_last_resort(job, sprint.first)
 
   second = sprint.second
-    else return job.is_done_in(speed, time)
-      and (every other in job.speeds { not job.is_done_in(other, time - 1) })
-      and every other: Relay {
-        if is_relay(job, other) { other.time >= time }
-      }
+    else return is_soonest_alone(job, sprint.first, time) and every other: Relay {
+      if is_relay(job, other) { other.time >= time }
+    }
 
   (every other in job.speeds { not job.is_done_in(other, time) }) and any relay: Relay {
     is_relay(job, relay)
       and (relay.first, relay.second, relay.third) == (sprint.first, second, sprint.third)
       and relay.time == time
       and every other: Relay {
-        if is_relay(job, other) { is_as_soon(relay, other) }
+        if is_relay(job, other) { is_as_soon(job, relay, other) }
       }
   }
+}
+
+spec fn is_soonest_alone(job: Situation, level: Size, time: Int) -> Bool {
+  speed = job.speeds.get(level) else return false
+  job.is_done_in(speed, time) and every rival, other in job.speeds {
+    saved = other.cost * (time - other.due_in()) - speed.cost * (time - speed.due_in())
+    not job.is_done_in(other, time - 1)
+      and if job.is_done_in(other, time) { is_no_loss(job, level, rival, saved) }
+  }
+}
+
+// Nothing would finish at all. The level is in service if any is, and is listed as the fastest of
+// those. In a tie the cheaper wins, and then the current level.
+spec fn is_last_resort(job: Situation, level: Size) -> Bool {
+  speed = job.speeds.get(level) else return false
+  every rival, other in job.speeds {
+    other.pace == 0
+      and if not other.is_out() {
+        not speed.is_out()
+          and other.listed_pace <= speed.listed_pace
+          and if other.listed_pace == speed.listed_pace {
+            is_no_loss(job, level, rival, other.cost - speed.cost)
+          }
+      }
+  }
+}
+
+// To begin at `level` and not at `rival` saves something, or costs the same and moves nobody off
+// it.
+spec fn is_no_loss(job: Situation, level: Int, rival: Int, saved: Int) -> Bool {
+  saved > 0 or (saved == 0 and (level == rival or (job.current else -1) != rival))
 }
 
 // Each level but the last does some of the work by the time that the next is due back. There are
@@ -61,11 +84,11 @@ spec fn ends_relay(relay: Relay, last: Speed, left: Int, cost_so_far: Int) -> Bo
     and relay.cost == cost_so_far + last.cost * length
 }
 
-spec fn is_as_soon(found: Relay?, other: Relay) -> Bool {
+spec fn is_as_soon(job: Situation, found: Relay?, other: Relay) -> Bool {
   relay = found else return false
   if relay.time != other.time { return relay.time < other.time }
   if (relay.third is none) != (other.third is none) { return relay.third is none }
-  relay.cost <= other.cost
+  is_no_loss(job, relay.first, other.first, other.cost - relay.cost)
 }
 
 // No level is expected to meet the deadline, by itself or by handing over to those that are due

@@ -32,7 +32,7 @@
 - A plan has at most two periods, unless it's a relay of three levels.
 - A changeover doesn't depend on the level being left.
 - Of equally cheap plans, the one that starts sooner wins, then the one that stays at the level that was in use when the tick began, then one with a single period, then the one that starts faster, then the one that leaves its first level later. A plan with a single period never leaves it. Waiting for a level that was just taken out isn't staying at it.
-- Of equally fast levels that would finish at their pessimistic rates, the fastest is the one that allows the best plan, then the one that the plan starts at, then the one that can be left until later. If none would, it's the one that would come closest, and then the cheaper. Of levels that would be equally late, the cheapest is used.
+- Of equally fast levels that would finish at their pessimistic rates, the fastest is the one that allows the best plan, then the one that the plan starts at, then the one that can be left until later. If none would, the same goes for those in service that are expected to finish, and the one that can be left until later is the one that would come closest.
 - The controller assumes that a tick's last advice was followed, and charges for it until the next report, even a late one. Advice to wait lasts as long, and work that's reported after it counts toward no rate.
 - A level that's left, or is out, for a tick or more needs a whole new changeover, even if it was partway through one.
 - A total at or below the work that's done finishes the job. Raising it reopens the job, with a new changeover unless that's in the same tick.
@@ -59,5 +59,5 @@
 The first of these that applies gives the plan.
 1. Some level would finish pessimistically by itself, allowing for any wait. The fastest is one of those, and may be out. The plan is the cheapest safe mix, on track. Waiting is safe on the same terms as a slower level.
 2. Some level in service is expected to finish by itself. The fastest is one of those, and the plan is the cheapest safe mix, at risk.
-3. There's no fastest, and the plan is whichever should finish soonest, whatever it costs: one level alone, or a relay, in which each level is used until the next is due back, and must be expected to do some work. A relay has two levels, or may have three if the first is in service now. It's at risk if that's in time, and otherwise missed. In a tie the one with fewer levels wins, and then the relay that's cheaper to finish, counting any ticks after the deadline.
-4. Nothing would ever finish, so it's missed, with no finish. It uses the level in service that's listed as fastest. With none, it waits, with no periods.
+3. There's no fastest, and the plan is whichever should finish soonest, whatever it costs: one level alone, or a relay, in which each level is used until the next is due back, and must be expected to do some work. A relay has two levels, or may have three if the first is in service now. It's at risk if that's in time, and otherwise missed. In a tie the one with fewer levels wins, then the one that's cheaper to finish, counting any ticks after the deadline, and then the one that stays at the level in use.
+4. Nothing would ever finish, so it's missed, with no finish. It uses the level in service that's listed as fastest, then the cheaper, and then the level in use. With none, it waits, with no periods.

@@ -183,11 +183,14 @@ These hold for the advice that you get from starting a job, and from every call 
   service with no changeover. Other ties go as [NOTES.md](NOTES.md) says, and last to the later
   change of level.
 - If several levels are equally fastest, and any would finish at its pessimistic rate, the plan
-  counts on one of those. Counting on another of them wouldn't make it cheaper. If none would, the
-  plan may count on one that's far dearer.
+  counts on one of those. If none would, it counts on one in service that's expected to finish.
+  Either way, counting on another of them wouldn't make it cheaper, or let it stay at the level in
+  use for the same cost.
 - If there's no fastest, the plan is the level or relay that should finish soonest, and `finish_at`
-  says when. In a tie fewer levels win, and then the relay that's cheaper to finish. If nothing
-  would finish, it uses the level in service that's listed as fastest, or with none, waits.
+  says when. In a tie fewer levels win, then the plan that's cheaper to finish, counting ticks after
+  the deadline, and then the one that stays at the level in use. If nothing would finish, it uses
+  the level in service that's listed as fastest, then the cheaper, and then the one in use. With
+  none in service, it waits.
 - `check_at` is in the future, and never later than the plan's finish or its change of level. It's
   the latest tick that the rules under "Checks" in [NOTES.md](NOTES.md) allow for that plan, though
   an equally cheap plan might allow a much later one. In a wait it's the next tick at which any

@@ -37,8 +37,8 @@ pub fn Mix.cost(self, speeds: [Speed]) -> i128 {
 // A mix, and the level to escalate to if it falls behind.
 pub data Strategy { fastest: Size, mix: Mix }
 
-// It's none if no level may be the fastest. If several levels are equally fast, each that would
-// safely finish is tried as the fastest.
+// It's none if no level may be the fastest. If several levels are equally fast and equally safe,
+// each is tried as the fastest.
 pub fn best_strategy(job: Situation) -> Strategy? {
   claim job.is_fastest_of_first(job.speeds.size, result?.fastest)
   claim if result is some(found) {
@@ -46,16 +46,16 @@ pub fn best_strategy(job: Situation) -> Strategy? {
   }
 
   fastest = try job.fastest()
-  top_pace = job.speeds[fastest].pace
+  top = job.speeds[fastest]
   var best = Strategy { fastest, mix: cheapest_mix(job, fastest) }
   for level, speed in job.speeds {
     invariant is_cheapest(job, best.fastest, best.mix) and is_unbeaten(job, fastest, best.mix)
-    invariant best.fastest == fastest or job.is_safe_at(top_pace, job.speeds[best.fastest])
+    invariant best.fastest == fastest or job.ties_with(top, job.speeds[best.fastest])
     invariant every other in 0..level {
-      if job.is_safe_at(top_pace, job.speeds[other]) { is_unbeaten(job, other, best.mix) }
+      if job.ties_with(top, job.speeds[other]) { is_unbeaten(job, other, best.mix) }
     }
 
-    if level == fastest or not job.is_safe_at(top_pace, speed) { continue }
+    if level == fastest or not job.ties_with(top, speed) { continue }
     rival = Strategy { fastest: level, mix: cheapest_mix(job, level) }
     if rival.rank(job) < best.rank(job) { best = rival }
   }
@@ -64,13 +64,12 @@ pub fn best_strategy(job: Situation) -> Strategy? {
 }
 
 // If the mixes are equally good, prefer to count on the level that's put to work, and then on the
-// one that allows the later check.
-fn Strategy.rank(self, job: Situation) -> (Rank, Bool, Int) {
+// one that can be left until later.
+fn Strategy.rank(self, job: Situation) -> (Rank, Bool, i128) {
   proved require is_workable(job, @fastest, @mix)
   claim never panics
 
-  slack = job.slack(job.speeds[@fastest]) else 0
-  (rank(job, @mix), @mix.first.level != @fastest, -slack)
+  (rank(job, @mix), @mix.first.level != @fastest, job.takeover_time(job.speeds[@fastest]))
 }
 
 fn cheapest_mix(job: Situation, fastest: Size) -> Mix {

@@ -83,8 +83,11 @@ pub fn Situation.may_be_fastest(self, speed: Speed) -> Bool {
   @should_finish(speed) and (not speed.is_out() or @safely_finishes(speed))
 }
 
-pub fn Situation.is_safe_at(self, pace: Pace, speed: Speed) -> Bool {
-  speed.pace == pace and @safely_finishes(speed)
+// Whether a level has as good a claim to be the fastest as one that is.
+pub fn Situation.ties_with(self, fastest: Speed, speed: Speed) -> Bool {
+  speed.pace == fastest.pace
+    and @may_be_fastest(speed)
+    and @safely_finishes(speed) == @safely_finishes(fastest)
 }
 
 // The fastest of the levels that would safely finish, or if none would, of those in service that
@@ -129,15 +132,20 @@ fn Situation.is_faster(self, a: Speed, b: Speed) -> Bool {
   (a_time, a.cost) < (b_time, b.cost)
 }
 
-// The level that's expected to finish first. If all have stalled, it's the one listed as fastest,
-// and is only out if all of them are.
+// The level that's expected to finish first, or in a tie, for the least. If all have stalled, it's
+// the one listed as fastest, and is only out if all of them are. Other ties go to the current
+// level.
 pub fn Situation.soonest(self) -> Size {
-  found = @speeds.find_min_by(speed => match @time_alone(speed) {
-    some(time) => (false, false, time, speed.cost)
-    none => (true, speed.is_out(), -speed.listed_pace, speed.cost)
+  ranks = List.filled_by(@speeds.size, level => {
+    speed = @speeds[level]
+    moves = @current != level
+    match @time_alone(speed) {
+      some(time) => (false, false, time, speed.cost * (time - speed.due_in()), moves, speed.cost)
+      none => (true, speed.is_out(), -speed.listed_pace, i128(speed.cost), moves, speed.cost)
+    }
   })
 
-  found else panic("a situation always has a level")
+  ranks.find_min_by(rank => rank) else panic("a situation always has a level")
 }
 
 // The next tick at which any level is due back.
@@ -167,6 +175,11 @@ pub fn Situation.slack(self, fastest: Speed) -> Ticks? {
   }
 
   Ticks.of(@time_left - fastest.changeover - (try ticks_for(@remaining, fastest.pessimistic_pace)))
+}
+
+// How long a level would need to take over from another, and finish at its pessimistic pace.
+pub fn Situation.takeover_time(self, speed: Speed) -> i128 {
+  never_last(ticks_for(@remaining, speed.pessimistic_pace).map(ticks => speed.changeover + ticks))
 }
 
 // The fewest whole ticks that do the work, or none at a pace of zero.

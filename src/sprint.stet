@@ -118,11 +118,11 @@ fn Relay.beats(self, job: Situation, best: Relay?) -> Bool {
   @rank(job) < other.rank(job)
 }
 
-// The sooner relay wins, then the one with fewer levels, and then the cheaper. After that, ties go
-// as they do between mixes.
-fn Relay.rank(self, job: Situation) -> (i128, Bool, i128, Int, Bool, i128, Size) {
+// The sooner relay wins, then the one with fewer levels, then the cheaper, and then the one that
+// stays at the current level. After that, the sooner start wins, and then the faster.
+fn Relay.rank(self, job: Situation) -> (i128, Bool, i128, Bool, Int, i128, Size) {
   speed = job.speeds[@first]
-  (@time, @third is not none, @cost, speed.due_in(), job.current != @first, -speed.pace, @first)
+  (@time, @third is not none, @cost, job.current != @first, speed.due_in(), -speed.pace, @first)
 }
 
 // The ticks until it finishes or leaves its first level, even if that's after the deadline. It's

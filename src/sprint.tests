@@ -53,7 +53,7 @@ test "of equally soon relays, the cheaper to finish wins, though it's no cheaper
   expect soonest_sprint(situation_of(speeds, 500, time_left: 20)).second == 2
 }
 
-test "if relays tie on cost too, the sooner start wins, then staying, then the faster start" {
+test "if relays tie on cost too, staying wins, then the sooner start, then the faster start" {
   // Each of these does 40 for 20 by tick 20.
   late_starter = due_back(speed_of(8, cost: 4), 15)
   faster = speed_of(4, cost: 1, changeover: 10)

@@ -1,6 +1,7 @@
 // Rates that don't divide evenly have to give the answers that exact arithmetic would.
 
 import effort { Controller, Cost, Job, Level, Plan, PositiveTicks, Rate, Work }
+import random
 
 fn level_of(work: Work, ticks: PositiveTicks, cost: Cost) -> Level {
   Level { name: "{work} in {ticks}", rate: Rate { work, ticks }, cost }
@@ -18,4 +19,29 @@ test "a level whose windows average its twin's rate is as fast, and isn't left f
   controller.report(220, done: 20)
   expect plan_of(controller) is Plan { level: 0, outlook: :at_risk, .. }
   expect plan_of(controller).periods.size == 1
+}
+
+// Both levels have the same listed rate. Only the first is measured, and it wavers around that
+// rate.
+test "levels with the same mean rate are equally fast, whatever their windows were" {
+  for seed in 0..2000 {
+    var rng = random.new(seed)
+    work = 20 + rng.below(20)
+    ticks = 100 + rng.below(900)
+    levels = [level_of(work, ticks, cost: 1), level_of(work, ticks, cost: 2)]
+    job = Job { levels, total: 900, deadline: 100 * ticks, window: ticks, margin_percent: 100 }
+    var controller = Controller(job)
+    controller.take_out([1], now: 0, done: 0)
+
+    // The last window makes up for the others.
+    var shortfall = 0
+    for _ in 0..=rng.below(2) {
+      slip = rng.below(9) - 4
+      shortfall += slip
+      controller.report(controller.now + ticks, controller.done + work - slip)
+    }
+
+    controller.bring_back([1], controller.now + ticks, controller.done + work + shortfall)
+    expect plan_of(controller).level == 0 and plan_of(controller).discarded == [1]
+  }
 }

@@ -145,7 +145,7 @@ pub fn Controller.new(job: Job) -> Controller fails JobError {
     deadline: job.deadline,
     margin_percent: job.margin_percent,
     least_gap: job.least_gap,
-    estimates: job.levels.map(level => Estimate.new(parts_per_tick(level.rate), job.window)),
+    estimates: job.levels.map(level => Estimate.new(level.rate, job.window)),
     back_at: List<Ticks?>.filled(job.levels.size, job.start),
     running: job.running.map(level => Running { level, wait: 0 }),
     measurement: none,
@@ -251,7 +251,7 @@ pub fn Controller.rates(self) -> List<LearnedRate> {
   claim never panics
 
   @estimates.map(estimate => LearnedRate {
-    expected: to_units(estimate.expected()),
+    expected: to_units(estimate.expected().parts),
     pessimistic: to_units(estimate.pessimistic(@margin_percent)),
   })
 }
@@ -270,7 +270,7 @@ pub fn Controller.reset_rate(edit self, level: Size, now: Ticks, done: Work) fai
 
   claim @back_at == old @back_at
   claim if succeeds {
-    @estimates[level].is_fresh(parts_per_tick(@levels[level].rate), old @estimates[level].window)
+    @estimates[level].is_fresh(@levels[level].rate, old @estimates[level].window)
   }
 
   claim never panics except ["deep recursion"]
@@ -278,7 +278,7 @@ pub fn Controller.reset_rate(edit self, level: Size, now: Ticks, done: Work) fai
 
   @record(now, done, @total, until: now)
   if @measurement?.level == level { @measurement = none }
-  @estimates[level] = Estimate.new(parts_per_tick(@levels[level].rate), @estimates[level].window)
+  @estimates[level] = Estimate.new(@levels[level].rate, @estimates[level].window)
   @replan()
 }
 
@@ -411,11 +411,11 @@ fn grain_size(left: Work, estimates: [Estimate], back_at: [Ticks?]) -> GrainSize
   require back_at.size == estimates.size
   claim to_parts(left) <= result * units.max_grains
   claim every level, estimate in estimates {
-    back_at[level] is none or estimate.expected() <= result * units.max_grains
+    back_at[level] is none or estimate.expected().parts <= result * units.max_grains
   }
 
   claim result * units.precision <= to_parts(max(left, 1)) or any level, estimate in estimates {
-    back_at[level] is not none and result * units.precision <= estimate.expected()
+    back_at[level] is not none and result * units.precision <= estimate.expected().parts
   }
 
   claim units.parts_per_unit % result == 0
@@ -423,10 +423,10 @@ fn grain_size(left: Work, estimates: [Estimate], back_at: [Ticks?]) -> GrainSize
   var largest = to_parts(left)
   for level, estimate in estimates {
     invariant every earlier in 0..level {
-      back_at[earlier] is none or estimates[earlier].expected() <= largest
+      back_at[earlier] is none or estimates[earlier].expected().parts <= largest
     }
 
-    if back_at[level] is not none { largest = max(largest, estimate.expected()) }
+    if back_at[level] is not none { largest = max(largest, estimate.expected().parts) }
   }
 
   grain_size_for(largest)
@@ -443,7 +443,7 @@ fn Controller.speed(self, level: Size, size: GrainSize) -> Speed {
     service,
     wait: @wait_for(level),
     listed_pace: parts_per_tick(listed.rate),
-    pace: if can_work { to_grains(estimate.expected(), size) } else { 0 },
+    pace: if can_work { to_grains(estimate.expected().parts, size) } else { 0 },
     pessimistic_pace: if can_work {
       to_grains(estimate.pessimistic(@margin_percent), size)
     } else {

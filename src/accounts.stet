@@ -38,9 +38,7 @@ spec fn Controller.starts(self, job: Job) -> Bool {
     and @spent == 0
     and @measurement is none
     and (every tick in @back_at { tick == job.start })
-    and every level, estimate in @estimates {
-      estimate.is_fresh(parts_per_tick(@levels[level].rate), job.window)
-    }
+    and every level, estimate in @estimates { estimate.is_fresh(@levels[level].rate, job.window) }
 }
 
 spec fn Job.running_at_start(self) -> Running? { Running { level: try @running, wait: 0 } }

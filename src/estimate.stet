@@ -3,28 +3,33 @@
 // Progress is measured over windows of working time, and not from one report to the next, since a
 // report that comes soon after another may show no progress even when the job is going well.
 
-import ./units { Parts, Percent, PositiveTicks, Rate, Ticks, Work, parts_per_tick, parts_per_unit }
+import ./units {
+  FinePace, Parts, Percent, PositiveTicks, Rate, Ticks, Work, fine_pace, slivers_per_part,
+}
 
 const windows_remembered = 4
 
 pub type Estimate {
   pub readonly window: PositiveTicks,
   // The pace in each of the latest windows, oldest first. The listed pace counts as the first.
-  recent: List<Parts>,
+  recent: List<FinePace>,
   // What has been seen since the last window closed.
   pending_work: Work = 0,
   pending_ticks: Ticks = 0,
 } where 1 <= recent.size <= windows_remembered and pending_ticks < window
 
-pub fn Estimate.new(listed: Parts, window: PositiveTicks) -> Estimate {
+pub fn Estimate.new(listed: Rate, window: PositiveTicks) -> Estimate {
   claim result.is_fresh(listed, window)
 
-  Estimate { window, recent: [listed] }
+  Estimate { window, recent: [fine_pace(listed)] }
 }
 
 // Nothing has been measured yet.
-pub spec fn Estimate.is_fresh(self, listed: Parts, window: Int) -> Bool {
-  @window == window and @recent == [listed] and @pending_work == 0 and @pending_ticks == 0
+pub spec fn Estimate.is_fresh(self, listed: Rate, window: Int) -> Bool {
+  @window == window
+    and @recent == [fine_pace(listed)]
+    and @pending_work == 0
+    and @pending_ticks == 0
 }
 
 pub spec fn Estimate.has_seen_at_most(self, work: Int, ticks: Int) -> Bool {
@@ -43,7 +48,7 @@ pub fn Estimate.observe(edit self, work: Work, ticks: Ticks) {
   }
 
   // A long stretch between reports counts once for each window that it spans.
-  pace = parts_per_tick(Rate { work: @pending_work, ticks: measured })
+  pace = fine_pace(Rate { work: @pending_work, ticks: measured })
   spanned = min(measured / @window, windows_remembered)
   @recent = @recent.last_items(windows_remembered - spanned) + List.filled(spanned, pace)
   @pending_work = 0
@@ -62,11 +67,15 @@ pub spec fn Estimate.has_observed(self, before: Estimate, work: Int, ticks: Int)
 
   history_size = before.recent.size + all_ticks / @window
   forgotten = max(history_size - 4, 0)
-  measured = all_work * parts_per_unit / all_ticks
   @pending_work == 0
     and @pending_ticks == 0
     and @recent.size == history_size - forgotten
-    and every at, pace in @recent { pace == (before.recent.get(forgotten + at) else measured) }
+    and every at, pace in @recent {
+      match before.recent.get(forgotten + at) {
+        some(kept) => pace == kept
+        none => pace.is_pace_of(all_work, all_ticks)
+      }
+    }
 }
 
 // The working time until the estimate is next revised.
@@ -76,22 +85,30 @@ pub fn Estimate.revised_in(self) -> PositiveTicks {
   @window - @pending_ticks
 }
 
-// The mean of the recent windows.
-pub fn Estimate.expected(self) -> Parts {
-  claim result * @recent.size <= @recent.sum() < (result + 1) * @recent.size
+// The mean of the recent windows, to within a sliver. So equal means have the same whole parts.
+pub fn Estimate.expected(self) -> FinePace {
+  spec total = @recent.sum(pace => pace.in_slivers())
+
+  claim result.in_slivers() * @recent.size <= total < (result.in_slivers() + 1) * @recent.size
 
   // A plan never counts on a pace above all those that were listed or seen.
-  claim any pace in @recent { result <= pace }
+  claim any pace in @recent { result.parts <= pace.parts }
 
-  @recent.sum() / @recent.size
+  count = @recent.size
+  parts = @recent.sum(pace => i128(pace.parts))
+  slivers = (parts % count * slivers_per_part + @recent.sum(pace => i128(pace.slivers))) / count
+  FinePace {
+    parts: parts / count + slivers / slivers_per_part,
+    slivers: slivers % slivers_per_part,
+  }
 }
 
 // The slowest of the recent windows, less the margin.
 pub fn Estimate.pessimistic(self, margin: Percent) -> Parts {
-  claim every pace in @recent { result * 100 <= pace * (100 - margin) }
-  claim any pace in @recent { pace * (100 - margin) < (result + 1) * 100 }
-  claim result <= @expected()
+  claim every pace in @recent { result * 100 <= pace.parts * (100 - margin) }
+  claim any pace in @recent { pace.parts * (100 - margin) < (result + 1) * 100 }
+  claim result <= @expected().parts
 
-  slowest = @recent.min() else panic("an estimate always has a window")
-  slowest * (100 - margin) / 100
+  slowest = @recent.min_by(pace => pace.parts) else panic("an estimate always has a window")
+  slowest.parts * (100 - margin) / 100
 }

@@ -199,7 +199,7 @@ spec fn Controller.pace(self, level: Int) -> Int {
   require 0 <= level < @levels.size
 
   if @back_at[level] is none { return 0 }
-  @in_grains(@estimates[level].expected())
+  @in_grains(@estimates[level].expected().parts)
 }
 
 spec fn Controller.pessimistic_pace(self, level: Int) -> Int {

@@ -44,6 +44,36 @@ pub fn parts_per_tick(rate: Rate) -> Parts {
   to_parts(rate.work) / rate.ticks
 }
 
+// A part is split again into slivers, so that a mean can be taken before it's rounded to parts.
+pub const slivers_per_part: i128 = 10_000_000_000_000_000_000_000_000
+
+pub type Slivers = i128 where 0 <= it < slivers_per_part
+
+// So many parts and slivers a tick.
+pub data FinePace { parts: Parts, slivers: Slivers }
+
+pub spec fn FinePace.in_slivers(self) -> Int { @parts * slivers_per_part + @slivers }
+
+// The slivers are rounded up, so that fractions that make a whole part don't fall short of it.
+pub fn fine_pace(rate: Rate) -> FinePace {
+  spec exact = rate.work * parts_per_unit * slivers_per_part
+
+  claim result.is_pace_of(rate.work, rate.ticks)
+  claim (result.in_slivers() - 1) * rate.ticks < exact <= result.in_slivers() * rate.ticks
+
+  left_over = to_parts(rate.work) % rate.ticks
+  FinePace {
+    parts: parts_per_tick(rate),
+    slivers: (left_over * slivers_per_part + rate.ticks - 1) / rate.ticks,
+  }
+}
+
+pub spec fn FinePace.is_pace_of(self, work: Int, ticks: Int) -> Bool {
+  ticks > 0
+    and @parts == work * parts_per_unit / ticks
+    and @slivers == (work * parts_per_unit % ticks * slivers_per_part + ticks - 1) / ticks
+}
+
 // The largest amount in a plan is at least this many grains.
 pub const precision: i128 = 100_000_000_000_000_000_000
 

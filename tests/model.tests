@@ -16,7 +16,7 @@ fn shown(rate: i128) -> F64 {
 data Stretch { work: Int, ticks: Int }
 
 // The rate in every window so far, and the progress in the one that's open.
-data History { rates: List<i128>, work: Int = 0, ticks: Int = 0 }
+data History { rates: List<Rate>, work: Int = 0, ticks: Int = 0 }
 
 data Model {
   job: Job,
@@ -102,8 +102,7 @@ fn Model.reset_rate(edit self, level: Size, now: Int, done: Int) {
 }
 
 fn Model.history(self, level: Int) -> History {
-  listed = @job.levels[level].rate
-  var history = History { rates: [listed.work * parts / listed.ticks] }
+  var history = History { rates: [@job.levels[level].rate] }
   for stretch in @stretches[level] { history.add(stretch.work, stretch.ticks, @job.window) }
   history
 }
@@ -111,17 +110,21 @@ fn Model.history(self, level: Int) -> History {
 fn History.add(edit self, work: Int, ticks: Int, window: Int) {
   @work += work
   @ticks += ticks
-  for _ in 0..@ticks / window { @rates.push(@work * parts / @ticks) }
+  for _ in 0..@ticks / window { @rates.push(Rate { work: @work, ticks: @ticks }) }
   if @ticks >= window { self = History { rates: @rates } }
 }
 
 fn Model.expected(self, level: Int) -> i128 {
   recent = copy @history(level).rates.last_items(4)
-  recent.sum() / recent.size
+  var common_ticks: i128 = 1
+  for rate in recent { common_ticks *= rate.ticks }
+  work = recent.sum(rate => rate.work * common_ticks / rate.ticks)
+  work * parts / (common_ticks * recent.size)
 }
 
 fn Model.pessimistic(self, level: Int) -> i128 {
-  @history(level).rates.last_items(4).sorted()[0] * (100 - @job.margin_percent) / 100
+  recent = @history(level).rates.last_items(4).map(rate => rate.work * parts / rate.ticks)
+  recent.sorted()[0] * (100 - @job.margin_percent) / 100
 }
 
 fn Model.is_out(self, level: Size) -> Bool { @outages.any(outage => outage.level == level) }

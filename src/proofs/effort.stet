@@ -35,6 +35,11 @@ proof fn advice_carries_over(
     relay_of_three_carries_over(controller, job, level, relief, last)
   }
 
+  prove planning.forecast_of(advice) is some(forecast)
+    and controller.avoids_stalled_levels(forecast)
+  prove planning.forecast_of(advice) is some(forecast)
+    and controller.reports_a_miss(forecast.outlook)
+
   if fastest is some(level) {
     prove controller.is_fastest(level)
     prove controller.keeps_within_reach(advice, level)

@@ -45,3 +45,9 @@ test "levels with the same mean rate are equally fast, whatever their windows we
     expect plan_of(controller).level == 0 and plan_of(controller).discarded == [1]
   }
 }
+
+test "a level that costs as much for a unit of work as another is kept, and used" {
+  levels = [level_of(1, 11, cost: 1), level_of(100, 1, cost: 1100)]
+  plan = plan_of(Controller(Job { levels, total: 7, deadline: 1000, window: 110 }))
+  expect plan is Plan { level: 0, outlook: :on_track, .. } and plan.discarded.is_empty()
+}

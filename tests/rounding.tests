@@ -51,3 +51,46 @@ test "a level that costs as much for a unit of work as another is kept, and used
   plan = plan_of(Controller(Job { levels, total: 7, deadline: 1000, window: 110 }))
   expect plan is Plan { level: 0, outlook: :on_track, .. } and plan.discarded.is_empty()
 }
+
+// A number from 1 to 10^digits. Every magnitude is likely, and so is the limit itself.
+fn any_size(edit rng: random.Rng, digits: Int) -> Int {
+  if rng.chance(0.2) {
+    max(10.pow(digits) - rng.below(3), 1)
+  } else {
+    1 + rng.below(10.pow(rng.below(digits + 1)))
+  }
+}
+
+// Levels whose cost rises in a straight line with their rate, so that each only equals the others.
+fn equal_levels(edit rng: random.Rng) -> List<Level> {
+  if rng.chance(0.3) {
+    // These may be as little as 10^-24 of a unit a tick apart.
+    a = any_size(edit rng, 12)
+    b = any_size(edit rng, 12)
+    return [level_of(1, a, cost: b), level_of(1, b, cost: a)]
+  }
+
+  ticks = any_size(edit rng, 13)
+  work_step = any_size(edit rng, 11)
+  cost_step = any_size(edit rng, 8)
+  head_start = if rng.chance(0.5) { 0 } else { any_size(edit rng, 14) }
+  List.filled_by(2 + rng.below(3), _ => {
+    steps = any_size(edit rng, 3)
+    level_of(head_start + steps * work_step, ticks, cost: steps * cost_step)
+  })
+}
+
+test "at any size, a level that others only equal is kept, and its dearer twin is discarded" {
+  for seed in 0..20_000 {
+    var rng = random.new(seed)
+    levels = equal_levels(edit rng)
+    total = any_size(edit rng, 15)
+    job = Job { levels, total, deadline: any_size(edit rng, 13), window: 10.pow(13) }
+    expect plan_of(Controller(job)).discarded.is_empty()
+
+    twin = levels[rng.below(levels.size)]
+    cost = Cost.of(twin.cost + 1) else continue
+    plan = plan_of(Controller(Job { ..job, levels: levels + [Level { ..twin, cost }] }))
+    expect plan.discarded == [levels.size]
+  }
+}

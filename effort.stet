@@ -435,6 +435,7 @@ fn grain_size(left: Work, estimates: [Estimate], back_at: [Ticks?]) -> GrainSize
 fn Controller.speed(self, level: Size, size: GrainSize) -> Speed {
   listed = @levels[level]
   estimate = @estimates[level]
+  expected = estimate.expected()
   service = @service(level)
   can_work = service != :out_indefinitely
   Speed {
@@ -443,7 +444,8 @@ fn Controller.speed(self, level: Size, size: GrainSize) -> Speed {
     service,
     wait: @wait_for(level),
     listed_pace: parts_per_tick(listed.rate),
-    pace: if can_work { to_grains(estimate.expected().parts, size) } else { 0 },
+    fine_pace: expected,
+    pace: if can_work { to_grains(expected.parts, size) } else { 0 },
     pessimistic_pace: if can_work {
       to_grains(estimate.pessimistic(@margin_percent), size)
     } else {

@@ -1,8 +1,10 @@
-import ./units { max_cost, max_grains }
+import ./units { Rate, Work, fine_pace, max_cost, max_work }
 
-// Takes each offer as its pace and its cost.
-fn beaten(pairs: [(Pace, Cost)]) -> List<Bool> {
-  offers = pairs.map(((pace, cost)) => Offer { pace, cost })
+fn offer_of(work: Work, cost: Cost) -> Offer { Offer { pace: fine_pace(Rate { work }), cost } }
+
+// Takes each offer as its work a tick and its cost.
+fn beaten(pairs: [(Work, Cost)]) -> List<Bool> {
+  offers = pairs.map(((work, cost)) => offer_of(work, cost))
   offers.map(offer => is_beaten(offer, offers))
 }
 
@@ -31,18 +33,28 @@ test "a lone level is kept, and so are twins" {
 }
 
 test "the largest paces and costs are compared exactly" {
-  top = (max_grains, max_cost)
-  expect beaten([(max_grains / 2, max_cost / 2), top]) == [false, false]
-  expect beaten([(max_grains / 2 - 1, max_cost / 2), top]) == [true, false]
+  top = (max_work, max_cost)
+  expect beaten([(max_work / 2, max_cost / 2), top]) == [false, false]
+  expect beaten([(max_work / 2 - 1, max_cost / 2), top]) == [true, false]
+  expect beaten([(max_work / 2, max_cost / 2 + 1), top]) == [true, false]
 }
 
-test "whatever a grain of work is worth, a level that's the best buy is kept" (
+test "a mix has to gain a whole part, since the offer's own pace may have been rounded down" {
+  (parts, is_poor) = each((19, true), (20, false))
+  offers = [
+    Offer { pace: FinePace { parts, slivers: 0 }, cost: 1 },
+    Offer { pace: FinePace { parts: 200, slivers: 0 }, cost: 10 },
+  ]
+  expect is_beaten(offers[0], offers) == is_poor
+}
+
+test "whatever a unit of work is worth, a level that's the best buy is kept" (
   pairs: List<(u8, u8)>,
   worth: u8,
-  per_grains: u8,
+  per_units: u8,
 ) {
-  offers = pairs.map(((pace, cost)) => Offer { pace, cost })
-  gains = offers.map(offer => offer.pace * worth - offer.cost * per_grains)
+  offers = pairs.map(((work, cost)) => offer_of(work, cost))
+  gains = pairs.map(((work, cost)) => Int(work) * worth - Int(cost) * per_units)
   if gains.max() is some(best) and best > 0 {
     expect any i, offer in offers { gains[i] == best and not is_beaten(offer, offers) }
   }

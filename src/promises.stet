@@ -241,6 +241,7 @@ spec fn Controller.is_described_by(self, job: Situation) -> Bool {
         and @has_service(level, speed.service)
         and speed.wait == @delay(level)
         and speed.listed_pace == parts_per_tick(@levels[level].rate)
+        and speed.fine_pace == @estimates[level].expected()
         and speed.pace == @pace(level)
         and speed.pessimistic_pace == @pessimistic_pace(level)
         and speed.next_estimate_in == @estimates[level].revised_in()

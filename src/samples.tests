@@ -2,7 +2,7 @@
 
 import random
 import ./situation { Situation, Speed }
-import ./units { Cost, Grains, Pace, PositiveTicks, Ticks }
+import ./units { Cost, FinePace, Grains, Pace, PositiveTicks, Ticks }
 
 // A level that isn't in use, and whose pace is certain unless a pessimistic one is given.
 pub fn speed_of(pace: Pace, cost: Cost, changeover: Ticks = 0, pessimistic: Pace? = none) -> Speed {
@@ -12,6 +12,7 @@ pub fn speed_of(pace: Pace, cost: Cost, changeover: Ticks = 0, pessimistic: Pace
     service: :in_service,
     wait: changeover,
     listed_pace: pace,
+    fine_pace: FinePace { parts: pace * 1_000_000, slivers: 0 },  // A grain is a million parts.
     pace,
     pessimistic_pace: pessimistic else pace,
     next_estimate_in: 1000,

@@ -1,7 +1,7 @@
 // All that a plan depends on, and the rule that says how long a slower level may be used.
 
 import ./frontier { Offer }
-import ./units { Cost, Grains, Pace, Parts, PositiveTicks, Ticks }
+import ./units { Cost, FinePace, Grains, Pace, Parts, PositiveTicks, Ticks }
 
 pub type Service = in_service | due_in(PositiveTicks) | out_indefinitely
 
@@ -14,6 +14,8 @@ pub data Speed {
   wait: Ticks,
   // In parts a tick, since it's only compared with other listed paces.
   listed_pace: Parts,
+  // The expected pace before it's rounded to grains, for comparing its value with the others'.
+  fine_pace: FinePace,
   pace: Pace,
   pessimistic_pace: Pace,
   // The working time after which its paces will next be revised.
@@ -35,9 +37,9 @@ pub fn Speed.due_in(self) -> Ticks {
 pub fn Speed.ready_in(self) -> Int { @due_in() + @wait }
 
 pub fn Speed.offer(self) -> Offer {
-  claim result.pace == @pace and result.cost == @cost
+  claim result.pace == @fine_pace and result.cost == @cost
 
-  Offer { pace: @pace, cost: @cost }
+  Offer { pace: @fine_pace, cost: @cost }
 }
 
 // A job that isn't finished. A level is a position in speeds.

@@ -21,8 +21,9 @@ proof fn tests_of_pair_are_exact(a: Offer, b: Offer, offer: Offer) {
 
   beats_with(a, b, Shares { a: 1, b: 0 }, offer)
   beats_with(a, b, Shares { a: 0, b: 1 }, offer)
-  beats_with(a, b, Shares { a: b.pace - offer.pace, b: offer.pace - a.pace }, offer)
-  beats_with(a, b, Shares { a: offer.pace - b.pace, b: a.pace - offer.pace }, offer)
+  target = offer.pace.parts + 1
+  beats_with(a, b, Shares { a: b.pace.parts - target, b: target - a.pace.parts }, offer)
+  beats_with(a, b, Shares { a: target - b.pace.parts, b: a.pace.parts - target }, offer)
   prove every shares: Shares {
     if is_better(a, b, shares, offer) { passes_a_test(a, b, offer) }
   } by {

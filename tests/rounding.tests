@@ -1,6 +1,6 @@
 // Rates that don't divide evenly have to give the answers that exact arithmetic would.
 
-import effort { Controller, Cost, Job, Level, Plan, PositiveTicks, Rate, Work }
+import effort { Controller, Cost, Job, Level, Outlook, Period, Plan, PositiveTicks, Rate, Work }
 import random
 
 fn level_of(work: Work, ticks: PositiveTicks, cost: Cost) -> Level {
@@ -10,6 +10,13 @@ fn level_of(work: Work, ticks: PositiveTicks, cost: Cost) -> Level {
 fn plan_of(controller: Controller) -> Plan {
   :run(plan) = controller.advice else panic("the advice isn't to run")
   plan
+}
+
+test "an exact fit at an uneven rate is in time, and a tick less isn't" {
+  (deadline, outlook) = each((1100, Outlook.at_risk), (1099, Outlook.missed))
+  levels = [level_of(1, 11, cost: 1)]
+  plan = plan_of(Controller(Job { levels, total: 100, deadline, window: 110 }))
+  expect plan.outlook == outlook and plan.finish_at == 1100
 }
 
 test "a level whose windows average its twin's rate is as fast, and isn't left for it" {
@@ -49,7 +56,8 @@ test "levels with the same mean rate are equally fast, whatever their windows we
 test "a level that costs as much for a unit of work as another is kept, and used" {
   levels = [level_of(1, 11, cost: 1), level_of(100, 1, cost: 1100)]
   plan = plan_of(Controller(Job { levels, total: 7, deadline: 1000, window: 110 }))
-  expect plan is Plan { level: 0, outlook: :on_track, .. } and plan.discarded.is_empty()
+  expect plan is Plan { level: 0, outlook: :on_track, cost: 77, .. } and plan.discarded.is_empty()
+  expect plan.periods == [Period { level: 0, start: 0, changeover: 0, ticks: 77 }]
 }
 
 // A number from 1 to 10^digits. Every magnitude is likely, and so is the limit itself.

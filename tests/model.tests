@@ -5,8 +5,13 @@
 import effort { Controller, Job, Level, Outage, Outlook, Period, Plan, Rate, Ticks, Wait }
 import random
 
-// Rates are rounded down to this fraction of a unit a tick.
+// Rates are shown rounded down to this fraction of a unit a tick. The model plans with them rounded
+// up, which for jobs as small as these gives the same answers as exact fractions.
 const parts: i128 = 604_800_000_000_000_000_000
+
+fn divided(amount: i128, by: i128, rounding: Round) -> i128 {
+  amount.div_round(by, rounding) else panic("can't divide by {by}")
+}
 
 fn shown(rate: i128) -> F64 {
   (F64(rate / 10.pow(12)) + F64(rate % 10.pow(12)) / 1e12) / 604_800_000.0
@@ -114,17 +119,19 @@ fn History.add(edit self, work: Int, ticks: Int, window: Int) {
   if @ticks >= window { self = History { rates: @rates } }
 }
 
-fn Model.expected(self, level: Int) -> i128 {
+fn Model.expected(self, level: Int, rounding: Round = :ceiling) -> i128 {
   recent = copy @history(level).rates.last_items(4)
   var common_ticks: i128 = 1
   for rate in recent { common_ticks *= rate.ticks }
   work = recent.sum(rate => rate.work * common_ticks / rate.ticks)
-  work * parts / (common_ticks * recent.size)
+  divided(work * parts, common_ticks * recent.size, rounding)
 }
 
-fn Model.pessimistic(self, level: Int) -> i128 {
-  recent = @history(level).rates.last_items(4).map(rate => rate.work * parts / rate.ticks)
-  recent.sorted()[0] * (100 - @job.margin_percent) / 100
+fn Model.pessimistic(self, level: Int, rounding: Round = :ceiling) -> i128 {
+  recent = @history(level).rates
+    .last_items(4)
+    .map(rate => divided(rate.work * parts, rate.ticks, rounding))
+  divided(recent.sorted()[0] * (100 - @job.margin_percent), 100, rounding)
 }
 
 fn Model.is_out(self, level: Size) -> Bool { @outages.any(outage => outage.level == level) }
@@ -277,8 +284,8 @@ fn Model.latest_check(self, plan: Plan, fastest: Size) -> Int {
 fn Model.check_and_follow(edit self, controller: Controller) {
   expect controller.spent == @spent and controller.rates().size == @job.levels.size
   for level, rate in controller.rates() {
-    expect rate.expected == shown(@expected(level))
-    expect rate.pessimistic == shown(@pessimistic(level))
+    expect rate.expected == shown(@expected(level, :floor))
+    expect rate.pessimistic == shown(@pessimistic(level, :floor))
   }
 
   expect controller.outages() == @outages.sorted_by(outage => outage.level)

@@ -1,6 +1,6 @@
 // Rates that don't divide evenly have to give the answers that exact arithmetic would.
 
-import effort { Controller, Cost, Job, Level, Outlook, Period, Plan, PositiveTicks, Rate, Work }
+import effort { Advice, Controller, Cost, Job, Level, Outlook, Period, Plan, PositiveTicks, Rate, Wait, Work }
 import random
 
 fn level_of(work: Work, ticks: PositiveTicks, cost: Cost) -> Level {
@@ -58,6 +58,53 @@ test "a level that costs as much for a unit of work as another is kept, and used
   plan = plan_of(Controller(Job { levels, total: 7, deadline: 1000, window: 110 }))
   expect plan is Plan { level: 0, outlook: :on_track, cost: 77, .. } and plan.discarded.is_empty()
   expect plan.periods == [Period { level: 0, start: 0, changeover: 0, ticks: 77 }]
+}
+
+// The same job, in a unit of work that's `scale` times smaller.
+fn in_smaller_units(job: Job, scale: Int) -> Job {
+  levels = job.levels.map(level => {
+    Level { ..level, rate: Rate { work: level.rate.work * scale / level.rate.ticks } }
+  })
+
+  Job { ..job, levels, total: job.total * scale }
+}
+
+// Whole rates aren't rounded at all. Each total is just what one level, or two, would do in a whole
+// number of ticks, and the deadline is often an exact fit.
+test "up to a million, uneven rates get the same advice as whole ones in a smaller unit" {
+  for seed in 0..10_000 {
+    var rng = random.new(seed)
+    ticks = 2 + rng.below(if rng.chance(0.7) { 30 } else { 100_000 })
+    longest = 999_000 / ticks
+    top_work = min(any_size(edit rng, 6), 500_000 / max(longest / 100, 1))
+    levels = List.filled_by(1 + rng.below(4), _ => {
+      work = 1 + rng.below(top_work)
+      cost = if rng.chance(0.5) { work } else { rng.below(2 * work) }
+      Level { ..level_of(work, ticks, cost), changeover: rng.below(2) * rng.below(9) }
+    })
+
+    rounds = 1 + rng.below(min(longest, 1_000_000 / top_work))
+    first_rounds = rng.below(rounds + 1)
+    total = levels[0].rate.work * first_rounds
+      + levels[levels.size - 1].rate.work * (rounds - first_rounds)
+    deadline = if rng.chance(0.7) { rounds * ticks + rng.below(9) } else { rng.below(1_000_000) }
+    job = Job { levels, total, deadline, window: ticks, margin_percent: 20 * rng.below(3) }
+
+    var uneven = Controller(job), whole = Controller(in_smaller_units(job, scale: ticks))
+    for level, _ in levels {
+      if rng.chance(0.7) { continue }
+      due = max(first_rounds * ticks, 1) + rng.below(2) * rng.below(900)
+      uneven.take_out([level], now: 0, done: 0, due)
+      whole.take_out([level], now: 0, done: 0, due)
+    }
+
+    expect uneven.advice == whole.advice or ends_after_a_million(whole.advice)
+  }
+}
+
+fn ends_after_a_million(advice: Advice) -> Bool {
+  advice is :run(Plan { finish_at: some(tick), .. }) | :wait(Wait { finish_at: some(tick), .. })
+    and tick > 1_000_000
 }
 
 // A number from 1 to 10^digits. Every magnitude is likely, and so is the limit itself.

@@ -20,6 +20,7 @@
 13. The least gap never makes a check sooner, or later than the plan's finish or its change of level.
 14. It makes no difference which of a tick's calls reports that tick's work, unless one finishes the job.
 15. With no fastest, I'm never told to wait when working first would finish sooner.
+16. Rounding never hides a miss, beyond a shortfall of under a billionth of a unit.
 
 ## Other rules
 - Finishing exactly at the deadline is on time.

@@ -135,6 +135,20 @@ each level its own due tick, by taking it out again in the same tick, with no `s
 Choose a small unit of work. One that's partly done counts for nothing, so if a tick doesn't do a
 whole number of units, a job can seem behind, and escalate, when it isn't.
 
+### Rounding
+
+While every number, the finish included, is at most a million, rounding adds no tick to a plan, even
+at a rate such as 1 in 11 ticks. At any size, it may overlook a shortfall of under a billionth of a
+unit, and never more. Nor does it discard or rule out a level that others only equal. It errs the
+other way, and may keep one that they beat by under 10^-20 of a unit a tick.
+
+In a larger job, a plan may count on slightly less than each rate, by up to two steps. A step is at
+most 10^-20 of the work that's left, or of the highest expected rate if that's more. So an exact fit
+may be called late. A job with one level that takes up to 10^13 ticks is given at most one tick too
+many, plus a ten-millionth of its time. A rate below one step counts as stalled.
+
+### Calls and plans
+
 | Call | What it does |
 |-|-|
 | `Controller(job)` | Starts a job. It fails if there are no levels, if `running` isn't one, or if a level couldn't do one unit in a window. |
@@ -172,6 +186,8 @@ These hold for the advice that you get from starting a job, and from every call 
   still take over with no more work done, at `check_at` or when it's due back if that's later.
 - The outlook is `:on_track` exactly when some level would finish at its pessimistic rate, and
   `:missed` exactly when no level or relay is expected to finish in time.
+- A plan that isn't `:missed` does all the work at the expected rates, or falls short by under a
+  billionth of a unit.
 - A plan's periods and changeovers are whole ticks that fit the time left, and `cost` is their cost.
 - No period is at a level whose expected rate is 0, unless nothing would ever finish.
 - If there's a fastest level, the plan starts at `level` or waits for one that's out, and does just
@@ -196,7 +212,9 @@ These hold for the advice that you get from starting a job, and from every call 
   an equally cheap plan might allow a much later one. In a wait it's the next tick at which any
   level is due back.
 - `discarded` has just the levels in service that are beaten tick for tick by one or two others in
-  service, or by stopping, apart from the fastest and those that the plan uses.
+  service, or by stopping, apart from the fastest and those that the plan uses. To beat a level, the
+  others have to do more than rounding could explain for no more cost, or one has to do as much for
+  less.
 - The advice is `:finished` exactly when the work that you've reported reaches the total. Nothing is
   charged after that report, but the ticks up to it are, even if the work ran out sooner.
 
@@ -238,9 +256,7 @@ src/sprint_rules.stet have the exact terms.
   far more.
 - They compare a job with a least gap to one that gets the same reports. If the gap leads you to
   report less often, the job may cost more, or be late when it would have been on time.
-- Rates are rounded down, to a step of at most 10^-20 of the work that's left, or of the highest
-  expected rate if that's more. So a rate that doesn't divide evenly, such as 1 in 11 ticks, may be
-  given one tick too many, and an exact fit called late. A rate below one step counts as stalled.
+- Apart from that billionth of a unit, they're about rounded rates. See "Rounding" above.
 - Three or more periods may be cheaper than the plan. So may a level that's ruled out, as when the
   work that's left is much less than one tick of the level that beats it.
 - If three or more levels are due back at different ticks, a relay that counts on three of them may
@@ -251,11 +267,17 @@ src/sprint_rules.stet have the exact terms.
 
 ### What's only tested or checked
 
-These are only tested: other ties between levels or relays that are equally fast or would be equally
-late, the order of `discarded` and of `outages()`, how little rounding delays a finish, the numbers
-that `rates()` shows, and which error a refusal gives. So is that, with no fastest, no schedule of up
-to three periods that begins with work is sooner, at whatever ticks it changes level. So is how a
-whole job turns out:
+These are only tested:
+
+- Other ties between levels or relays that are equally fast or would be equally late, the order of
+  `discarded` and of `outages()`, the numbers that `rates()` shows, and which error a refusal gives.
+- That rounding adds no tick up to a million, how little it adds beyond that, and that it keeps a
+  level which others only equal at their exact rates.
+- That with no fastest, no schedule of up to three periods that begins with work is sooner, at
+  whatever ticks it changes level.
+- That two callers who split a tick's work differently get the same advice.
+
+So is how a whole job turns out:
 
 - If it goes as listed, at whole units a tick, and its levels come back when due, it's late only if
   that was predicted.

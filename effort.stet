@@ -12,7 +12,9 @@ import ./src/mix
 import ./src/plan as planning
 import ./src/situation { Service, Situation, Speed }
 import ./src/sprint
-import ./src/units { GrainSize, grain_size_for, parts_per_tick, to_grains, to_parts, to_units }
+import ./src/units {
+  GrainSize, grain_size_for, grains_to_plan, parts_per_tick, to_grains, to_parts, to_units,
+}
 
 pub type Ticks = units.Ticks
 pub type PositiveTicks = units.PositiveTicks
@@ -400,7 +402,7 @@ fn Controller.situation(self) -> Situation {
   Situation {
     speeds: List.filled_by(@levels.size, level => @speed(level, size)),
     current: @still_running()?.level,
-    remaining: to_grains(to_parts(@total - @done), size),
+    remaining: grains_to_plan(@total - @done, size),
     now: @now,
     time_left: max(@deadline - @now, 0),
   }

@@ -13,6 +13,15 @@ pub spec fn charge(period: Period, speeds: [Speed]) -> Int {
   speed.cost * (period.changeover + period.ticks)
 }
 
+pub spec fn work_of(periods: [Period], speeds: [Speed]) -> Int {
+  periods.sum(period => work_in(period, speeds))
+}
+
+spec fn work_in(period: Period, speeds: [Speed]) -> Int {
+  speed = speeds.get(period.level) else return 0
+  speed.pace * period.ticks
+}
+
 // The mix is workable and uses no level that's ruled out, and no other such mix is better.
 pub spec fn is_cheapest(job: Situation, fastest: Size, mix: Mix) -> Bool {
   is_workable(job, fastest, mix)

@@ -5,10 +5,13 @@ part plan_rules
 import ./frontier { is_beaten, is_poor_value }
 import ./mix {
   Mix, Period, best_strategy, charge, cost_of, first_tick_is_safe, is_cheapest, waits_are_safe,
-  waits_safely, wins_ties,
+  waits_safely, wins_ties, work_of,
 }
 import ./situation { Situation, Speed }
-import ./sprint { Sprint, is_hopeless, is_soonest, late_only_if_hopeless, soonest_sprint }
+import ./sprint {
+  Sprint, is_hopeless, is_soonest, late_only_if_hopeless, soonest_sprint,
+  timely_sprint_does_the_work,
+}
 import ./units { PositiveTicks }
 
 pub type Outlook =
@@ -106,6 +109,7 @@ fn hurried_advice(job: Situation, least_gap: PositiveTicks) -> Advice {
   sprint = soonest_sprint(job)
   proof late_only_if_hopeless(job, sprint)
   periods = sprint.periods(job)
+  proof timely_sprint_does_the_work(job, sprint, periods)
   forecast = Forecast {
     outlook: if sprint.time is some(time) and time <= job.time_left { :at_risk } else { :missed },
     periods,

@@ -55,10 +55,12 @@ pub spec fn Forecast.fits(self, from: Int, to: Int) -> Bool {
   }
 }
 
-// The periods fit the time left, use levels that are back by then, and are priced in full.
+// The periods fit the time left, use levels that are back by then, and are priced in full. They do
+// all the work, unless the plan is late.
 spec fn is_well_formed(forecast: Forecast, job: Situation) -> Bool {
   forecast.fits(job.now, job.deadline())
     and forecast.cost == forecast.periods.sum(period => charge(period, job.speeds))
+    and (forecast.outlook == :missed or job.remaining <= work_of(forecast.periods, job.speeds))
     and every period in forecast.periods { is_in_service_for(job, period) }
 }
 

@@ -15,6 +15,7 @@ spec fn Controller.may_give(self, advice: Advice) -> Bool {
     and @avoids_stalled_levels(forecast)
     and checks_before_any_change(advice)
     and @reports_a_miss(forecast.outlook)
+    and @hides_no_miss(forecast)
     and @escalates_in_time(advice)
     and @keeps_a_safe_finish(advice, forecast.outlook)
 }
@@ -60,6 +61,19 @@ spec fn Controller.reports_a_miss(self, outlook: Outlook) -> Bool {
         and every last in 0..@levels.size { not @could_relay_twice(level, relief, last) }
     }
   }
+}
+
+// Whatever was rounded to grains, a plan that isn't called missed does the work at the expected
+// rates, or falls short by under a billionth of a unit.
+spec fn Controller.hides_no_miss(self, forecast: planning.Forecast) -> Bool {
+  planned = forecast.periods.sum(period => @parts_done_in(period))
+  forecast.outlook == :missed
+    or (@total - @done) * units.parts_per_unit - planned < units.billionth_of_a_unit
+}
+
+spec fn Controller.parts_done_in(self, period: Period) -> Int {
+  estimate = @estimates.get(period.level) else return 0
+  estimate.expected().parts * period.ticks
 }
 
 // If there's a fastest level, it's in use or within reach.
@@ -193,7 +207,9 @@ spec fn Controller.has_service(self, level: Int, service: Service) -> Bool {
   }
 }
 
-spec fn Controller.grains_left(self) -> Int { @in_grains((@total - @done) * units.parts_per_unit) }
+spec fn Controller.grains_left(self) -> Int {
+  if @done >= @total { 0 } else { grains_to_plan(@total - @done, @grain()) }
+}
 
 spec fn Controller.pace(self, level: Int) -> Int {
   require 0 <= level < @levels.size
@@ -209,8 +225,10 @@ spec fn Controller.pessimistic_pace(self, level: Int) -> Int {
   @in_grains(@estimates[level].pessimistic(@margin_percent))
 }
 
-spec fn Controller.in_grains(self, parts: Int) -> Int {
-  parts / grain_size(max(@total - @done, 0), @estimates, @back_at)
+spec fn Controller.in_grains(self, parts: Int) -> Int { parts / @grain() }
+
+spec fn Controller.grain(self) -> GrainSize {
+  grain_size(max(@total - @done, 0), @estimates, @back_at)
 }
 
 // The advice is the plan that plan_rules.stet asks for. Even in a tie that those rules leave open,

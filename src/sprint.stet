@@ -2,7 +2,7 @@
 
 part sprint_rules, proofs/sprint
 
-import ./mix { Period }
+import ./mix { Period, work_of }
 import ./situation { Situation, Speed, ticks_for }
 import ./units { Grains, PositiveTicks, Ticks }
 

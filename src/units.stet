@@ -102,6 +102,21 @@ pub fn to_grains(parts: Parts, size: GrainSize) -> Grains {
   parts / size
 }
 
+pub const billionth_of_a_unit: i128 = parts_per_unit / 1_000_000_000
+
+// Rounding takes under two grains a tick from a pace, so this makes up for a million ticks of it.
+const rounding_allowance: i128 = 2 * 1_000_000
+
+// The work that a plan has to do. It's a hair less than what's left, so that a pace that was
+// rounded down isn't given a tick too many.
+pub fn grains_to_plan(left: Work, size: GrainSize) -> Grains {
+  require left > 0 and to_parts(left) <= size * max_grains
+  proved require parts_per_unit % size == 0
+  claim 0 <= to_parts(left) - result * size < billionth_of_a_unit
+
+  to_grains(to_parts(left), size) - min(rounding_allowance, (billionth_of_a_unit - 1) / size)
+}
+
 // For showing a rate to people. Plans never use floats. A float can't hold all the digits of a
 // number of parts, so dividing in one step would show 63 as 63.00000000000001.
 pub fn to_units(parts: Parts) -> F64 {

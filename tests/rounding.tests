@@ -1,6 +1,8 @@
 // Rates that don't divide evenly have to give the answers that exact arithmetic would.
 
-import effort { Advice, Controller, Cost, Job, Level, Outlook, Period, Plan, PositiveTicks, Rate, Wait, Work }
+import effort {
+  Advice, Controller, Cost, Job, Level, Outlook, Period, Plan, PositiveTicks, Rate, Wait, Work,
+}
 import random
 
 fn level_of(work: Work, ticks: PositiveTicks, cost: Cost) -> Level {
@@ -17,6 +19,18 @@ test "an exact fit at an uneven rate is in time, and a tick less isn't" {
   levels = [level_of(1, 11, cost: 1)]
   plan = plan_of(Controller(Job { levels, total: 100, deadline, window: 110 }))
   expect plan.outlook == outlook and plan.finish_at == 1100
+}
+
+test "a shortfall of a billionth of a unit is a miss, whatever the size of the job" {
+  total = 10.pow(each(0..=6))
+  levels = [level_of(total * 10.pow(9) - 1, 10.pow(9), cost: 1)]
+  var controller = Controller(Job { levels, total, deadline: 1, window: 10 })
+  expect plan_of(controller) is Plan { outlook: :missed, finish_at: some(2), .. }
+
+  // A much faster level makes the rounding coarser, even if it can't be reached in time.
+  distant = Level { ..level_of(10.pow(each(7..=15)), 1, cost: 1), changeover: 9 }
+  controller = Controller(Job { levels: levels + [distant], total, deadline: 1, window: 10 })
+  expect plan_of(controller) is Plan { outlook: :missed, finish_at: some(2), .. }
 }
 
 test "a level whose windows average its twin's rate is as fast, and isn't left for it" {

@@ -40,9 +40,74 @@ proof fn advice_carries_over(
   prove planning.forecast_of(advice) is some(forecast)
     and controller.reports_a_miss(forecast.outlook)
 
+  checks_in_time(job, advice, fastest, controller.least_gap)
+  if planning.forecast_of(advice) is some(planned) { work_carries_over(controller, job, planned) }
   if fastest is some(level) {
     prove controller.is_fastest(level)
-    prove controller.keeps_within_reach(advice, level)
+    reach_carries_over(controller, job, advice, level)
+  }
+}
+
+proof fn reach_carries_over(controller: Controller, job: Situation, advice: Advice, level: Size) {
+  require controller.is_described_by(job), level < job.speeds.size
+  require job.may_be_fastest(job.speeds[level])
+  require planning.is_right(advice, job, level, controller.least_gap)
+  claim controller.keeps_within_reach(advice, level)
+
+  match advice {
+    :run(plan) => rescue_carries_over(controller, job, level, plan.check_at)
+    :wait(wait) => if wait.check_at is some(tick) {
+      rescue_carries_over(controller, job, level, tick)
+    }
+    :finished => {}
+  }
+}
+
+proof fn rescue_carries_over(controller: Controller, job: Situation, level: Size, from: Int) {
+  require controller.is_described_by(job), level < job.speeds.size
+
+  spec rescue = job.speeds[level]
+  spec time = job.deadline() - max(from, job.now + rescue.due_in()) - rescue.changeover
+  claim if from >= job.now and job.remaining <= rescue.pessimistic_pace * time {
+    controller.could_rescue(level, from)
+  }
+
+  if from >= job.now and job.remaining <= rescue.pessimistic_pace * time {
+    prove time > 0
+    prove controller.back_at[level] is some(back_at)
+      and time == controller.deadline - max(from, back_at) - controller.levels[level].changeover
+  }
+}
+
+proof fn checks_in_time(job: Situation, advice: Advice, fastest: Size?, gap: Int) {
+  require planning.is_right(advice, job, fastest, gap)
+  claim checks_before_any_change(advice)
+}
+
+proof fn work_carries_over(controller: Controller, job: Situation, forecast: planning.Forecast) {
+  require controller.is_described_by(job)
+  require forecast.outlook == :missed or job.remaining <= mix.work_of(forecast.periods, job.speeds)
+  claim controller.hides_no_miss(forecast)
+
+  paces_are_rounded_down(controller, job, forecast.periods)
+  if forecast.outlook != :missed {
+    prove job.remaining * controller.grain()
+      <= mix.work_of(forecast.periods, job.speeds) * controller.grain()
+  }
+}
+
+proof fn paces_are_rounded_down(controller: Controller, job: Situation, periods: [Period]) {
+  require controller.is_described_by(job)
+  claim mix.work_of(periods, job.speeds) * controller.grain()
+    <= periods.sum(period => controller.parts_done_in(period))
+
+  if periods.last() is some(period) {
+    paces_are_rounded_down(controller, job, periods[..periods.size - 1])
+    if period.level < job.speeds.size {
+      pace = job.speeds[period.level].pace
+      prove pace * controller.grain() <= controller.estimates[period.level].expected().parts
+      prove pace * period.ticks * controller.grain() <= controller.parts_done_in(period)
+    }
   }
 }
 

@@ -71,12 +71,6 @@ proof fn rescue_carries_over(controller: Controller, job: Situation, level: Size
   claim if from >= job.now and job.remaining <= rescue.pessimistic_pace * time {
     controller.could_rescue(level, from)
   }
-
-  if from >= job.now and job.remaining <= rescue.pessimistic_pace * time {
-    prove time > 0
-    prove controller.back_at[level] is some(back_at)
-      and time == controller.deadline - max(from, back_at) - controller.levels[level].changeover
-  }
 }
 
 proof fn checks_in_time(job: Situation, advice: Advice, fastest: Size?, gap: Int) {
@@ -90,10 +84,6 @@ proof fn work_carries_over(controller: Controller, job: Situation, forecast: pla
   claim controller.hides_no_miss(forecast)
 
   paces_are_rounded_down(controller, job, forecast.periods)
-  if forecast.outlook != :missed {
-    prove job.remaining * controller.grain()
-      <= mix.work_of(forecast.periods, job.speeds) * controller.grain()
-  }
 }
 
 proof fn paces_are_rounded_down(controller: Controller, job: Situation, periods: [Period]) {

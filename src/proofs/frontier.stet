@@ -11,11 +11,6 @@ proof fn beats_with(a: Offer, b: Offer, shares: Shares, offer: Offer) {
   claim if is_better(a, b, shares, offer) { can_beat(a, b, offer) }
 }
 
-proof fn better_mix_passes_a_test(a: Offer, b: Offer, shares: Shares, offer: Offer) {
-  require is_better(a, b, shares, offer)
-  claim passes_a_test(a, b, offer)
-}
-
 proof fn tests_of_pair_are_exact(a: Offer, b: Offer, offer: Offer) {
   claim can_beat(a, b, offer) == passes_a_test(a, b, offer)
 
@@ -24,11 +19,6 @@ proof fn tests_of_pair_are_exact(a: Offer, b: Offer, offer: Offer) {
   target = offer.pace.parts + 1
   beats_with(a, b, Shares { a: b.pace.parts - target, b: target - a.pace.parts }, offer)
   beats_with(a, b, Shares { a: target - b.pace.parts, b: a.pace.parts - target }, offer)
-  prove every shares: Shares {
-    if is_better(a, b, shares, offer) { passes_a_test(a, b, offer) }
-  } by {
-    better_mix_passes_a_test(a, b, shares, offer)
-  }
 }
 
 proof fn tests_are_exact(offer: Offer) {

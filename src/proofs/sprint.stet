@@ -29,26 +29,18 @@ pub proof fn timely_sprint_does_the_work(job: Situation, sprint: Sprint, periods
     a = job.speeds[sprint.first]
     if sprint.second is some(second) {
       b = job.speeds[second]
-      prove a.ready_in() < b.due_in()
       if sprint.third is some(third) {
         c = job.speeds[third]
         prove job.remaining <= work_until(a, b) + work_until(b, c) + c.pace * (time - c.ready_in())
-        prove b.ready_in() < c.due_in() and c.ready_in() < time
         prove periods == [periods[0], periods[1], periods[2]]
         prove periods[0].ticks == b.due_in() - a.ready_in()
         prove periods[1].ticks == c.due_in() - b.ready_in()
         prove periods[2].ticks == time - c.ready_in()
       } else {
         prove job.remaining <= work_until(a, b) + b.pace * (time - b.ready_in())
-        prove b.ready_in() < time
-        prove periods == [periods[0], periods[1]]
         prove periods[0].ticks == b.due_in() - a.ready_in()
         prove periods[1].ticks == time - b.ready_in()
       }
-    } else {
-      prove a.ready_in() < time
-      prove periods == [periods[0]]
-      prove periods[0].ticks == time - a.ready_in()
     }
   }
 }

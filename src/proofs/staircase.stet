@@ -104,7 +104,6 @@ proof fn end_or_step_is_best(
     if prices.x > 0 {
       is_higher_from_step(stairs, positions, tread - 1, x)
       product_is_monotonic(prices.x, positions.exact_height(tread - 1), x)
-      product_is_monotonic(prices.x, positions.exact_height(tread - 1) + 1, x)
     } else {
       is_higher_from_step(stairs, positions, tread, x)
       product_is_monotonic(prices.x, x, positions.exact_height(tread) - 1)

@@ -105,6 +105,7 @@ fn timely_advice(job: Situation, fastest: Size, mix: Mix, least_gap: PositiveTic
 // With no level to count on, the job still has to be done, so it's finished as soon as it can be.
 fn hurried_advice(job: Situation, least_gap: PositiveTicks) -> Advice {
   claim is_right(result, job, none, least_gap)
+  claim never panics
 
   sprint = soonest_sprint(job)
   proof late_only_if_hopeless(job, sprint)

@@ -15,6 +15,7 @@ data Relay { first: Size, second: Size, third: Size?, time: i128, cost: i128 }
 
 pub fn soonest_sprint(job: Situation) -> Sprint {
   claim is_soonest(job, result)
+  claim never panics
 
   level = job.soonest()
   alone = Sprint { first: level, time: job.time_alone(job.speeds[level]) }
@@ -135,6 +136,7 @@ pub fn Sprint.time_at_first(self, job: Situation) -> i128? {
 pub fn Sprint.periods(self, job: Situation) -> List<Period> {
   proved require is_soonest(job, self)
   claim @is_laid_out_as(job, result)
+  claim never panics
 
   // It's no use planning to wait for a level that has stalled.
   if @time is none and job.speeds[@first].is_out() { return [] }

@@ -1,7 +1,6 @@
 # Notes
 
 ## Open questions about the spec
-- **May the least gap put a check off past the point where the fastest could still take over?** The ticket stops it only at the plan's finish or change of level. But rules 1 and 8 forbid that, and the ticket doesn't lift them, so at a slower level the check stops at that point too, even if it's sooner than the gap. In the ticket's case 4, any gap of 45 or more gives a check at 45, where the ticket's words alone would allow up to 55.
 - **Should rule 15 look beyond three levels?** It's kept among the plans that may be given, and a tie goes to the one with fewer levels. So if three or more levels are due back, a job may wait because working first saves no tick in a relay of three, though it would in one of four.
 
 ## Rules that must always hold
@@ -39,7 +38,7 @@
 - A total at or below the work that's done finishes the job. Raising it reopens the job, with a new changeover unless that's in the same tick.
 - Work that a later call in a tick adds belongs with that tick's first call: to the same level and the same windows, even ones that it closed. It counts toward no rate if the first call measured no ticks of work, if that level's rate has since been reset, or in the job's first tick.
 - A rate changes only when a window closes, or when work is added to it in that tick. A long gap between reports counts once for each window that it spans. Nothing is learned during a changeover, or from the report that finishes the job, even if the job is reopened in that tick.
-- The fastest level is never discarded. Nor is one that others only equal, and rounding never rules that one out. So a level may be kept if others beat it by less than 10^-20 of a unit a tick.
+- The fastest level is never discarded. Nor is one that others only equal, and rounding never rules that one out. So a level may be kept if others beat it by less than 10^-20 of a unit a tick. README.md gives the other limits of rounding.
 
 ### Checks
 - A plan's check is never later than the tick at which it finishes or leaves its level, even if that's after the deadline. If nothing would ever finish, there's no such tick. At any level but the fastest, even one that ties with it, the check is also never later than the last tick at which the fastest could take over.

@@ -93,8 +93,8 @@ ticks counts toward a rate.
 would finish in time at their pessimistic rates, even if they're out for now, or if none would, of
 those in service that are expected to. The job may wait, or use any other level, even one with a
 higher expected rate, for as long as the fastest could still take over. If there's no fastest, the
-plan is whichever should finish soonest: one level alone, or a *relay*, in which each level does some
-work until the next is due back. A relay has two levels, or may have three if the first is in
+plan is whichever should finish soonest: one level alone, or a *relay*, in which each level does
+some work until the next is due back. A relay has two levels, or may have three if the first is in
 service now.
 
 The fastest is chosen afresh at each call, and a plan is judged against that choice alone. So a
@@ -145,7 +145,8 @@ other way, and may keep one that they beat by under 10^-20 of a unit a tick.
 In a larger job, a plan may count on slightly less than each rate, by up to two steps. A step is at
 most 10^-20 of the work that's left, or of the highest expected rate if that's more. So an exact fit
 may be called late. A job with one level that takes up to 10^13 ticks is given at most one tick too
-many, plus a ten-millionth of its time. A rate below one step counts as stalled.
+many, plus a ten-millionth of its time. A rate below one step counts as stalled, so its level gets
+no period, even if it isn't discarded.
 
 ### Calls and plans
 
@@ -233,8 +234,9 @@ These hold for the calls themselves.
   measured. Each call plans from the level that was in use when its tick began, with what's left of
   that changeover, unless it's out. In a job's first tick, that's `running`.
 - Work that a later call in a tick adds is measured just as if the tick's first call had reported
-  it, even in windows that have closed. It counts toward no rate if that call measured no ticks of
-  work, if the level's rate has since been reset, in a job's first tick, or if it finishes the job.
+  it, even in windows that have closed. It counts toward no rate if the first call measured no ticks
+  of work, if the level's rate has since been reset, in a job's first tick, or if it finishes the
+  job.
 - A level's expected and pessimistic rates come from its last four windows, as described above. A
   window only closes at a report, so several that pass between reports all get their average rate,
   and a slow one among them isn't seen.
@@ -256,7 +258,8 @@ src/sprint_rules.stet have the exact terms.
   far more.
 - They compare a job with a least gap to one that gets the same reports. If the gap leads you to
   report less often, the job may cost more, or be late when it would have been on time.
-- Apart from that billionth of a unit, they're about rounded rates. See "Rounding" above.
+- Apart from the bound on a shortfall, they're about rates and work that are rounded as described
+  under "Rounding".
 - Three or more periods may be cheaper than the plan. So may a level that's ruled out, as when the
   work that's left is much less than one tick of the level that beats it.
 - If three or more levels are due back at different ticks, a relay that counts on three of them may

@@ -83,7 +83,6 @@ test "a check may be put off past a due tick" {
   expect plan is Plan { level: 0, outlook: :on_track, cost: 1075, .. } and plan.check_at == check_at
 }
 
-// This is an open question in NOTES.md.
 test "no gap leaves a job at a slower level after the fastest could take over" {
   gap = each(45, 46, 55, 1000)
   var controller = started_without(fast, due: 40, job_of(400, gap))

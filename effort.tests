@@ -1,61 +1,37 @@
-const slow = 0
-const fast = 1
-
-fn job_of(total: Work, deadline: Ticks) -> Job {
-  levels = [
-    Level { name: "slow", rate: Rate { work: 2 }, cost: 1 },
-    Level { name: "fast", rate: Rate { work: 10 }, cost: 30, changeover: 5 },
-  ]
-
-  Job { levels, total, deadline, window: 10 }
-}
-
-// Takes each level as its work a tick, its cost and its changeover.
-fn job_with(listed: [(Work, Cost, Ticks)], total: Work) -> Job {
-  levels = listed.map(((work, cost, changeover)) => {
-    Level { name: "{work} a tick", rate: Rate { work }, cost, changeover }
-  })
-
-  Job { levels, total, deadline: 100, window: 5 }
-}
+import ./tests/helpers { fast, job_with, plan_of, slow, slow_and_fast }
 
 fn job_running_fast(total: Work) -> Job {
-  Job { ..job_with([(2, 1, 0), (10, 30, 20)], total), running: fast }
-}
-
-fn Controller.plan(self) -> Plan {
-  :run(plan) = @advice else panic("the job has finished")
-  plan
+  job_with([(2, 1, 0), (10, 30, 20)], total, window: 5, running: fast)
 }
 
 test "a job that goes as listed stays at the cheap level, and costs what was planned" {
-  var controller = Controller(job_of(160, deadline: 100))
-  expect controller.plan() is Plan { level: 0, check_at: 75, cost: 80, .. }
+  var controller = Controller(slow_and_fast(160))
+  expect plan_of(controller) is Plan { level: 0, check_at: 75, cost: 80, .. }
   controller.report(75, done: 150)
-  expect controller.plan() is Plan { level: 0, check_at: 80, cost: 5, .. }
+  expect plan_of(controller) is Plan { level: 0, check_at: 80, cost: 5, .. }
   controller.report(80, done: 160)
   expect controller.advice == :finished and controller.spent == 80
 }
 
 test "a stalled job escalates while the fastest level can still finish" {
-  var controller = Controller(job_of(160, deadline: 100))
+  var controller = Controller(slow_and_fast(160))
   controller.report(75, done: 0)
-  expect controller.plan().level == fast and controller.plan().outlook == :on_track
+  expect plan_of(controller).level == fast and plan_of(controller).outlook == :on_track
   expect controller.rates()[slow].expected == 0.0
 }
 
 test "a job that's nearly done still escalates, even to a level that will finish later" {
-  var job = job_of(2, deadline: 100)
+  var job = slow_and_fast(2)
   job.levels[fast].changeover = 99
-  expect Controller(job).plan() is Plan { level: 1, cost: 3000, finish_at: some(100), .. }
+  expect plan_of(Controller(job)) is Plan { level: 1, cost: 3000, finish_at: some(100), .. }
 
   job.deadline = each(99, 101)
-  expect Controller(job).plan() is Plan { level: 0, cost: 1, finish_at: some(1), .. }
+  expect plan_of(Controller(job)) is Plan { level: 0, cost: 1, finish_at: some(1), .. }
 }
 
 test "a job that a steady level would safely finish isn't sent to a faster one that might not" {
-  job = Job { ..job_with([(8, 1, 0), (10, 30, 50)], total: 480), deadline: each(98, 100, 109) }
-  plan = Controller(job).plan()
+  job = job_with([(8, 1, 0), (10, 30, 50)], total: 480, deadline: each(98, 100, 109), window: 5)
+  plan = plan_of(Controller(job))
   expect plan is Plan { level: 0, outlook: :on_track, cost: 60, check_at: 5, .. }
   expect plan.periods == [Period { level: 0, start: 0, changeover: 0, ticks: 60 }]
     and plan.finish_at == 60
@@ -64,13 +40,13 @@ test "a job that a steady level would safely finish isn't sent to a faster one t
 test "the faster level is used if both would safely finish, or neither would" {
   (deadline, margin_percent, outlook) =
     each((110, 20, Outlook.on_track), (100, 50, Outlook.at_risk))
-  job = Job { ..job_with([(8, 1, 0), (10, 30, 50)], total: 480), deadline, margin_percent }
-  plan = Controller(job).plan()
+  job = job_with([(8, 1, 0), (10, 30, 50)], total: 480, deadline, window: 5)
+  plan = plan_of(Controller(Job { ..job, margin_percent }))
   expect plan is Plan { level: 1, cost: 2940, finish_at: some(98), .. } and plan.outlook == outlook
 }
 
 test "a slower level may be used for as long as the steady one could take over" {
-  plan = Controller(job_with([(2, 1, 0), (8, 10, 0), (10, 30, 50)], total: 480)).plan()
+  plan = plan_of(Controller(job_with([(2, 1, 0), (8, 10, 0), (10, 30, 50)], total: 480, window: 5)))
   expect plan is Plan { outlook: :on_track, cost: 522, finish_at: some(99), check_at: 5, .. }
   expect plan.periods == [
     Period { level: 1, start: 0, changeover: 0, ticks: 47 },
@@ -79,11 +55,11 @@ test "a slower level may be used for as long as the steady one could take over" 
 }
 
 test "an erratic level with a higher expected rate is used and checked as a slower one is" {
-  job = job_with([(8, 30, 0), (12, 1, 0)], total: 600)
-  var controller = Controller(Job { ..job, deadline: 120, window: 10, running: 1 })
+  job = job_with([(8, 30, 0), (12, 1, 0)], total: 600, deadline: 120, running: 1)
+  var controller = Controller(job)
   controller.report(10, done: 60)
   expect controller.rates()[1] == LearnedRate { expected: 9.0, pessimistic: 4.8 }
-  expect controller.plan() == Plan {
+  expect plan_of(controller) == Plan {
     level: 1,
     working_from: 10,
     check_at: 35,
@@ -96,18 +72,18 @@ test "an erratic level with a higher expected rate is used and checked as a slow
 }
 
 test "a faster level that comes back within reach is the fastest again" {
-  var controller = Controller(job_with([(9, 1, 0), (10, 30, 50)], total: 410))
-  expect controller.plan() is Plan { outlook: :on_track, cost: 46, .. }
-  expect controller.plan().periods == [Period { level: 0, start: 0, changeover: 0, ticks: 46 }]
+  var controller = Controller(job_with([(9, 1, 0), (10, 30, 50)], total: 410, window: 5))
+  expect plan_of(controller) is Plan { outlook: :on_track, cost: 46, .. }
+  expect plan_of(controller).periods == [Period { level: 0, start: 0, changeover: 0, ticks: 46 }]
   controller.report(5, done: 45)
-  expect controller.plan() is Plan { level: 0, check_at: 10, .. }
+  expect plan_of(controller) is Plan { level: 0, check_at: 10, .. }
   controller.report(10, done: 90)
-  expect controller.plan() is Plan { level: 1, working_from: 60, outlook: :on_track, .. }
-  expect controller.plan() is Plan { cost: 2460, finish_at: some(92), .. }
+  expect plan_of(controller) is Plan { level: 1, working_from: 60, outlook: :on_track, .. }
+  expect plan_of(controller) is Plan { cost: 2460, finish_at: some(92), .. }
 }
 
 test "a level that's only a guess may be the fastest, and a bad guess makes the job late" {
-  var controller = Controller(job_of(196, deadline: 100))
+  var controller = Controller(slow_and_fast(196))
   real_rates = [2, 0]
   while controller.advice is :run(plan) {
     ticks_worked = max(plan.check_at - plan.working_from, 0)
@@ -125,49 +101,49 @@ test "of two equally fast levels that would safely finish, the cheaper is used" 
   ]
 
   var job = Job { levels, total: 400, deadline: each(71, 80), window: 10 }
-  expect Controller(job).plan() is Plan { level: 1, cost: 61, outlook: :on_track, .. }
+  expect plan_of(Controller(job)) is Plan { level: 1, cost: 61, outlook: :on_track, .. }
 
   // Now only the dear one would finish at its pessimistic rate.
   job.deadline = 70
-  expect Controller(job).plan() is Plan { level: 0, cost: 1800, outlook: :on_track, .. }
+  expect plan_of(Controller(job)) is Plan { level: 0, cost: 1800, outlook: :on_track, .. }
 }
 
 test "a wider margin brings the check forward" {
   (margin_percent, pessimistic, check_at) = each((0, 10.0, 79), (50, 5.0, 63), (80, 2.0, 15))
-  controller = Controller(Job { ..job_of(160, deadline: 100), margin_percent })
+  controller = Controller(Job { ..slow_and_fast(160), margin_percent })
   expect controller.rates()[fast].pessimistic == pessimistic
-  expect controller.plan().level == slow and controller.plan().check_at == check_at
+  expect plan_of(controller).level == slow and plan_of(controller).check_at == check_at
 }
 
 test "with a margin of 100 percent, only the fastest level is safe" {
-  controller = Controller(Job { ..job_of(1, deadline: 1000), margin_percent: 100 })
-  expect controller.plan().level == fast and controller.plan().outlook == :at_risk
+  controller = Controller(Job { ..slow_and_fast(1, deadline: 1000), margin_percent: 100 })
+  expect plan_of(controller).level == fast and plan_of(controller).outlook == :at_risk
 }
 
 test "a changeover is paid for once, and isn't held against the level's rate" {
-  var controller = Controller(job_of(400, deadline: 50))
+  var controller = Controller(slow_and_fast(400, deadline: 50))
   controller.report(3, done: 0)
-  expect controller.plan().periods[0] is Period { level: 1, changeover: 2, .. }
+  expect plan_of(controller).periods[0] is Period { level: 1, changeover: 2, .. }
   controller.report(15, done: 100)
   expect controller.rates()[fast] == LearnedRate { expected: 10.0, pessimistic: 8.0 }
   expect controller.spent == 450
 }
 
 test "work that's reported during a level's changeover isn't credited to it" {
-  var controller = Controller(job_of(400, deadline: 50))
+  var controller = Controller(slow_and_fast(400, deadline: 50))
   controller.report(each(0, 3, 5), done: 20)
   controller.report(15, done: 120)
   expect controller.rates()[fast].expected == 10.0
 }
 
 test "several reports in one tick all count toward the rate" {
-  var controller = Controller(Job { ..job_of(160, deadline: 100), running: slow })
+  var controller = Controller(slow_and_fast(160, running: slow))
   for done in 1..=80 { controller.report((done + 1) / 2, done) }
   expect controller.rates()[slow].expected == 2.0
 }
 
 test "work that's added in a job's first tick counts toward no rate" {
-  var job = job_of(1000, deadline: 1000)
+  var job = slow_and_fast(1000, deadline: 1000)
   if each(true, false) { job.running = slow }
   var controller = Controller(job)
   controller.report(0, done: 500)
@@ -179,57 +155,57 @@ test "a unit that's partly done counts for nothing" {
   levels = [Level { name: "third", rate: Rate { work: 1, ticks: 3 }, cost: 1 }]
   var controller = Controller(Job { levels, total: 100, deadline: 300, window: 30 })
   controller.report(2, done: 0)
-  expect controller.plan().outlook == :missed
+  expect plan_of(controller).outlook == :missed
   controller.report(3, done: 1)
-  expect controller.plan().outlook == :at_risk
+  expect plan_of(controller).outlook == :at_risk
 }
 
 test "a hopeless job is reported before it starts" {
-  expect Controller(job_of(951, deadline: 100)).plan().outlook == :missed
-  expect Controller(Job { ..job_of(1, deadline: 100), start: 101 }).plan().outlook == :missed
+  expect plan_of(Controller(slow_and_fast(951))).outlook == :missed
+  expect plan_of(Controller(Job { ..slow_and_fast(1), start: 101 })).outlook == :missed
 }
 
 test "a revised total changes the outlook at once, in either direction" {
-  var controller = Controller(job_of(160, deadline: 100))
+  var controller = Controller(slow_and_fast(160))
   controller.report(1, done: 2, total: 1002)
-  expect controller.plan().outlook == :missed and controller.plan().finish_at == 106
+  expect plan_of(controller).outlook == :missed and plan_of(controller).finish_at == 106
   controller.report(1, done: 2, total: 100)
-  expect controller.plan().outlook == :on_track and controller.plan().level == slow
+  expect plan_of(controller).outlook == :on_track and plan_of(controller).level == slow
 }
 
 test "a slow window predicts a miss long before the deadline" {
-  var controller = Controller(job_of(9000, deadline: 1000))
-  expect controller.plan().check_at == 15
+  var controller = Controller(slow_and_fast(9000, deadline: 1000))
+  expect plan_of(controller).check_at == 15
   controller.report(15, done: 50)
-  expect controller.plan().outlook == :missed
+  expect plan_of(controller).outlook == :missed
 }
 
 test "an early report doesn't put off the check at the end of the window" {
-  var controller = Controller(job_of(each(9000, 99_000), deadline: 1000))
+  var controller = Controller(slow_and_fast(each(9000, 99_000), deadline: 1000))
   controller.report(12, done: 70)
-  expect controller.plan() is Plan { level: 1, working_from: 12, check_at: 15, .. }
+  expect plan_of(controller) is Plan { level: 1, working_from: 12, check_at: 15, .. }
 }
 
 test "when every level has stalled, the job stays at the one listed as fastest" {
-  var controller = Controller(job_of(160, deadline: 300))
+  var controller = Controller(slow_and_fast(160, deadline: 300))
   controller.report(80, done: 0)
   controller.report(125, done: 0)
   expect controller.rates().all(rate => rate.expected == 0.0)
-  expect controller.plan() is Plan { level: 1, outlook: :missed, finish_at: none, .. }
+  expect plan_of(controller) is Plan { level: 1, outlook: :missed, finish_at: none, .. }
 }
 
 test "after an outage, resetting a level's rate brings it back into use" {
-  var controller = Controller(job_of(160, deadline: 300))
+  var controller = Controller(slow_and_fast(160, deadline: 300))
   controller.report(80, done: 0)
   controller.report(95, done: 100)
-  expect controller.plan().level == fast and controller.plan().discarded == [slow]
+  expect plan_of(controller).level == fast and plan_of(controller).discarded == [slow]
 
   controller.reset_rate(slow, now: 95, done: 100)
-  expect controller.plan().level == slow and controller.plan().discarded.is_empty()
+  expect plan_of(controller).level == slow and plan_of(controller).discarded.is_empty()
 }
 
 test "a reset leaves the other level's rate alone" {
-  var controller = Controller(job_of(160, deadline: 300))
+  var controller = Controller(slow_and_fast(160, deadline: 300))
   controller.report(80, done: 0)
   controller.report(95, done: 60)
   expect controller.rates().map(rate => rate.expected) == [0.0, 8.0]
@@ -240,7 +216,7 @@ test "a reset leaves the other level's rate alone" {
 }
 
 test "a reset between reports leaves the work before it with the level that did it" {
-  var controller = Controller(job_of(1000, deadline: 1000))
+  var controller = Controller(slow_and_fast(1000, deadline: 1000))
   controller.report(80, done: 0)
   controller.report(95, done: 100)
   controller.reset_rate(slow, now: 104, done: 190)
@@ -250,19 +226,19 @@ test "a reset between reports leaves the work before it with the level that did 
 }
 
 test "a level that's reset after stalling in use needs no second changeover" {
-  var controller = Controller(Job { ..job_of(400, deadline: 100), running: fast })
+  var controller = Controller(slow_and_fast(400, running: fast))
   controller.reset_rate(fast, now: 60, done: 0)
-  expect controller.plan() is Plan { level: 1, working_from: 60, outlook: :at_risk, .. }
+  expect plan_of(controller) is Plan { level: 1, working_from: 60, outlook: :at_risk, .. }
 }
 
 test "a reset in the same tick as a report needs no second changeover either" {
   var controller = Controller(job_running_fast(700))
   controller.report(20, done: 0)
-  expect controller.plan() is Plan { level: 0, outlook: :missed, .. }
+  expect plan_of(controller) is Plan { level: 0, outlook: :missed, .. }
 
   controller.reset_rate(fast, now: 20, done: 0)
-  expect controller.plan() is Plan { level: 1, working_from: 20, outlook: :at_risk, .. }
-  expect controller.plan() is Plan { cost: 2100, finish_at: some(90), check_at: 25, .. }
+  expect plan_of(controller) is Plan { level: 1, working_from: 20, outlook: :at_risk, .. }
+  expect plan_of(controller) is Plan { cost: 2100, finish_at: some(90), check_at: 25, .. }
   expect controller.spent == 600
 }
 
@@ -273,92 +249,94 @@ test "advice to slow down or to stop costs no changeover if it's replaced within
   if total == 500 {
     expect controller.advice == :finished
   } else {
-    expect controller.plan().periods
+    expect plan_of(controller).periods
       == [Period { level: slow, start: 50, changeover: 0, ticks: 20 }]
   }
 
   controller.report(50, done: 500, total: 900)
-  expect controller.plan() is Plan { level: 1, working_from: 50, outlook: :on_track, .. }
-  expect controller.plan() is Plan { cost: 1200, finish_at: some(90), check_at: 55, .. }
+  expect plan_of(controller) is Plan { level: 1, working_from: 50, outlook: :on_track, .. }
+  expect plan_of(controller) is Plan { cost: 1200, finish_at: some(90), check_at: 55, .. }
 }
 
 test "a level that's left for one tick needs a whole new changeover" {
   var controller = Controller(job_running_fast(each(540, 500)))
   controller.report(50, done: 500)
   controller.report(51, done: 502, total: 900)
-  expect controller.plan() is Plan { level: 1, working_from: 71, outlook: :missed, .. }
-  expect controller.plan().finish_at == 111
+  expect plan_of(controller) is Plan { level: 1, working_from: 71, outlook: :missed, .. }
+  expect plan_of(controller).finish_at == 111
 }
 
 test "a changeover carries on if the advice to abandon it is replaced within its tick" {
   var controller = Controller(Job { ..job_running_fast(700), running: none })
-  expect controller.plan() is Plan { level: 1, working_from: 20, .. }
+  expect plan_of(controller) is Plan { level: 1, working_from: 20, .. }
   controller.report(12, done: 0, total: 10)
-  expect controller.plan().periods == [Period { level: slow, start: 12, changeover: 0, ticks: 5 }]
+  expect plan_of(controller).periods == [Period { level: slow, start: 12, changeover: 0, ticks: 5 }]
 
   controller.report(12, done: 0, total: 700)
-  expect controller.plan().periods == [Period { level: fast, start: 12, changeover: 8, ticks: 70 }]
-  expect controller.plan() is Plan { working_from: 20, outlook: :at_risk, cost: 2340, .. }
-  expect controller.plan().finish_at == 90 and controller.spent == 360
+  expect plan_of(controller).periods
+    == [Period { level: fast, start: 12, changeover: 8, ticks: 70 }]
+  expect plan_of(controller) is Plan { working_from: 20, outlook: :at_risk, cost: 2340, .. }
+  expect plan_of(controller).finish_at == 90 and controller.spent == 360
 }
 
 test "the level that was in use when the tick began is the one that wins a tie" {
   var controller =
-    Controller(Job { ..job_with([(1, 1, 0), (10, 10, 0)], total: 35), running: slow })
+    Controller(job_with([(1, 1, 0), (10, 10, 0)], total: 35, window: 5, running: slow))
   controller.report(5, done: 5, total: 900)
-  expect controller.plan().level == fast
+  expect plan_of(controller).level == fast
   controller.report(5, done: 5, total: 35)
-  expect controller.plan() is Plan { level: 0, cost: 30, .. }
+  expect plan_of(controller) is Plan { level: 0, cost: 30, .. }
 }
 
 test "work that a second call in a tick adds isn't credited to the level that was just advised" {
   var controller = Controller(job_running_fast(540))
   for (now, done) in [(50, 500), (50, 510), (55, 520)] {
     controller.report(now, done)
-    expect controller.plan().level == slow
+    expect plan_of(controller).level == slow
   }
 
   expect controller.rates()[slow].expected == 2.0
-  expect controller.plan().periods == [Period { level: slow, start: 55, changeover: 0, ticks: 10 }]
-  expect controller.plan().finish_at == 65 and controller.spent == 1505
+  expect plan_of(controller).periods
+    == [Period { level: slow, start: 55, changeover: 0, ticks: 10 }]
+  expect plan_of(controller).finish_at == 65 and controller.spent == 1505
 }
 
 test "a finished job costs nothing more, until its total is raised" {
-  var controller = Controller(job_of(160, deadline: 100))
+  var controller = Controller(slow_and_fast(160))
   controller.report(10, done: 20, total: 15)
   controller.report(60, done: 20)
   expect controller.advice == :finished and controller.spent == 10
 
   controller.report(70, done: 20, total: 30)
-  expect controller.spent == 10 and controller.plan().cost == 5
+  expect controller.spent == 10 and plan_of(controller).cost == 5
 }
 
 test "a late last report doesn't spoil the rate" {
-  var controller = Controller(job_of(20, deadline: 100))
+  var controller = Controller(slow_and_fast(20))
   controller.report(90, done: 20)
   expect controller.rates()[slow].expected == 2.0
 }
 
 test "nothing is learned from a last report, even if the job is reopened in the same tick" {
-  var controller = Controller(job_of(20, deadline: 1000))
+  var controller = Controller(slow_and_fast(20, deadline: 1000))
   controller.report(90, done: 20)
   controller.report(90, done: 20, total: 40)
   expect controller.rates()[slow].expected == 2.0
 }
 
 test "a job with no work is finished from the start" {
-  expect Controller(job_of(0, deadline: 0)).advice == :finished
+  expect Controller(slow_and_fast(0, deadline: 0)).advice == :finished
 }
 
 test "a job that's under way needs no changeover to stay at its level" {
-  job = Job { ..job_of(400, deadline: 1010), start: 1000, done: 300, running: fast }
-  expect Controller(job).plan().periods
+  job = Job { ..slow_and_fast(400, deadline: 1010), start: 1000, done: 300, running: fast }
+  expect plan_of(Controller(job)).periods
     == [Period { level: fast, start: 1000, changeover: 0, ticks: 10 }]
 }
 
 test "an everyday fraction is exact" {
   levels = [Level { name: "third", rate: Rate { work: 1, ticks: 3 }, cost: 1 }]
-  expect Controller(Job { levels, total: 100, deadline: 300, window: 30 }).plan().finish_at == 300
+  expect plan_of(Controller(Job { levels, total: 100, deadline: 300, window: 30 })).finish_at == 300
 }
 
 test "a listed rate is shown just as it was given" {
@@ -375,12 +353,12 @@ test "slow work can be timed in microseconds" {
   minutes_each = each(6, 20)
   levels = [Level { name: "render", rate: Rate { work: 1, ticks: minutes_each * minute }, cost: 1 }]
   job = Job { levels, total: 360 / minutes_each, deadline: 540 * minute, window: 60 * minute }
-  plan = Controller(job).plan()
+  plan = plan_of(Controller(job))
   expect plan.outlook == :on_track and plan.finish_at.map(tick => tick / minute) == 360
 }
 
 test "a job that makes no sense is refused" {
-  job = job_of(100, deadline: 100)
+  job = slow_and_fast(100)
   expect Controller(Job { ..job, levels: [] }) fails :no_levels
   expect Controller(Job { ..job, running: 2 }) fails :no_such_level(2)
 
@@ -391,7 +369,7 @@ test "a job that makes no sense is refused" {
 test "a window in which a level does exactly one unit is long enough" {
   window = each(10, 11, 604_800_000, 604_800_001, units.max_ticks / 2)
   levels = [Level { name: "crawl", rate: Rate { work: 1, ticks: window }, cost: 1 }]
-  expect Controller(Job { levels, total: 1, deadline: 2 * window, window }).plan().outlook
+  expect plan_of(Controller(Job { levels, total: 1, deadline: 2 * window, window })).outlook
     != :missed
 }
 
@@ -405,7 +383,7 @@ test "each refusal says what was wrong" {
 }
 
 test "a report that goes backward is refused, and changes nothing" {
-  var controller = Controller(job_of(160, deadline: 100))
+  var controller = Controller(slow_and_fast(160))
   controller.report(10, done: 20)
   before = controller
   expect controller.report(9, done: 30, total: 1) fails :time_went_back

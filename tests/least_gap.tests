@@ -1,48 +1,22 @@
 // Examples of leaving a least gap between a report and the next check.
 
-import effort { Controller, Job, Level, Period, Plan, PositiveTicks, Rate, Ticks, Wait, Work }
-
-const slow = 0
-const fast = 1
-
-fn job_of(total: Work, least_gap: PositiveTicks) -> Job {
-  levels = [
-    Level { name: "slow", rate: Rate { work: 2 }, cost: 1 },
-    Level { name: "fast", rate: Rate { work: 10 }, cost: 30, changeover: 5 },
-  ]
-
-  Job { levels, total, deadline: 100, window: 10, least_gap }
-}
-
-fn started_without(level: Size, due: Ticks, job: Job) -> Controller {
-  var controller = Controller(job)
-  controller.take_out([level], now: 0, done: 0, due)
-  controller
-}
-
-fn period(level: Size, changeover: Ticks, ticks: PositiveTicks, start: Int) -> Period {
-  Period { level, start, changeover, ticks }
-}
-
-fn plan_of(controller: Controller) -> Plan {
-  :run(plan) = controller.advice else panic("the advice isn't to run")
-  plan
-}
+import effort { Controller, Job, Level, Plan, Rate, Wait }
+import ./helpers { fast, period, plan_of, slow, slow_and_fast, started_without }
 
 test "a check is put off past the end of a window, unless it's far enough off already" {
   (gap, check_at) = each((1, 15), (15, 15), (16, 16))
-  plan = plan_of(Controller(job_of(900, gap)))
+  plan = plan_of(Controller(slow_and_fast(900, least_gap: gap)))
   expect plan is Plan { level: 1, outlook: :at_risk, cost: 2850, finish_at: some(95), .. }
   expect plan.periods == [period(fast, 5, 90, start: 0)] and plan.check_at == check_at
 }
 
 test "a job that gives no gap has a gap of 1" {
-  job = Job { levels: job_of(900, 1).levels, total: 900, deadline: 100, window: 10 }
-  expect job == job_of(900, least_gap: 1) and plan_of(Controller(job)).check_at == 15
+  job = Job { levels: slow_and_fast(900).levels, total: 900, deadline: 100, window: 10 }
+  expect job == slow_and_fast(900, least_gap: 1) and plan_of(Controller(job)).check_at == 15
 }
 
 test "the gap counts afresh from each report, even an early one" {
-  var controller = Controller(job_of(900, least_gap: 25))
+  var controller = Controller(slow_and_fast(900, least_gap: 25))
   expect plan_of(controller).check_at == 25
   controller.report(25, done: 200)
   expect plan_of(controller).check_at == 50
@@ -51,7 +25,7 @@ test "the gap counts afresh from each report, even an early one" {
 }
 
 test "it counts from the job's start, and from every call that's accepted" {
-  var controller = Controller(Job { ..job_of(900, least_gap: 25), start: 3 })
+  var controller = Controller(Job { ..slow_and_fast(900, least_gap: 25), start: 3 })
   expect plan_of(controller).check_at == 28
   controller.reset_rate(slow, now: 8, done: 0)
   expect plan_of(controller).check_at == 33
@@ -64,28 +38,28 @@ test "it counts from the job's start, and from every call that's accepted" {
 }
 
 test "it counts from the call that takes the advised level out, and not from the beginning" {
-  var controller = Controller(job_of(900, least_gap: 25))
+  var controller = Controller(slow_and_fast(900, least_gap: 25))
   controller.take_out([fast], now: 20, done: 50, since: 10)
   expect plan_of(controller) is Plan { level: 0, check_at: 45, .. }
 }
 
 test "a check isn't put off past the end of its period, even if a wait comes next" {
   (gap, check_at) = each((20, 20), (40, 29))
-  plan = plan_of(started_without(slow, due: 60, job_of(300, gap)))
+  plan = plan_of(started_without(slow, due: 60, slow_and_fast(300, least_gap: gap)))
   expect plan.periods == [period(fast, 5, 24, start: 0), period(slow, 0, 30, start: 60)]
   expect plan.level == fast and plan.cost == 900 and plan.check_at == check_at
 }
 
 test "a check may be put off past a due tick" {
   (gap, check_at) = each((30, 40), (43, 43))
-  plan = plan_of(started_without(fast, due: 40, job_of(400, gap)))
+  plan = plan_of(started_without(fast, due: 40, slow_and_fast(400, least_gap: gap)))
   expect plan.periods == [period(slow, 0, 55, start: 0), period(fast, 5, 29, start: 55)]
   expect plan is Plan { level: 0, outlook: :on_track, cost: 1075, .. } and plan.check_at == check_at
 }
 
 test "no gap leaves a job at a slower level after the fastest could take over" {
   gap = each(45, 46, 55, 1000)
-  var controller = started_without(fast, due: 40, job_of(400, gap))
+  var controller = started_without(fast, due: 40, slow_and_fast(400, least_gap: gap))
   expect plan_of(controller) is Plan { level: 0, check_at: 45, .. }
   controller.report(45, done: 0)
   expect plan_of(controller) is Plan { level: 1, outlook: :on_track, .. }
@@ -93,7 +67,8 @@ test "no gap leaves a job at a slower level after the fastest could take over" {
 
 test "so a slower level's checks can still come every tick" {
   // At its pessimistic rate, the fast level only just keeps up with the slow one.
-  var controller = Controller(Job { ..job_of(10, least_gap: 50), start: 89, margin_percent: 80 })
+  var controller =
+    Controller(Job { ..slow_and_fast(10, least_gap: 50), start: 89, margin_percent: 80 })
   for tick in 90..=94 {
     expect plan_of(controller).level == slow and plan_of(controller).check_at == tick
     controller.report(tick, controller.done + 2)
@@ -104,20 +79,20 @@ test "so a slower level's checks can still come every tick" {
 
 test "a check isn't put off past a relay's handover" {
   (gap, check_at) = each((30, 30), (70, 50))
-  plan = plan_of(started_without(fast, due: 50, job_of(520, gap)))
+  plan = plan_of(started_without(fast, due: 50, slow_and_fast(520, least_gap: gap)))
   expect plan.periods == [period(slow, 0, 50, start: 0), period(fast, 5, 42, start: 50)]
   expect plan is Plan { level: 0, outlook: :at_risk, .. } and plan.check_at == check_at
 }
 
 test "a handover after the deadline limits the check, though it isn't among the periods" {
   (gap, check_at) = each((110, 110), (130, 120))
-  plan = plan_of(started_without(fast, due: 120, job_of(900, gap)))
+  plan = plan_of(started_without(fast, due: 120, slow_and_fast(900, least_gap: gap)))
   expect plan.periods == [period(slow, 0, 100, start: 0)] and plan.finish_at == 191
   expect plan.check_at == check_at
 }
 
 test "a late job's check may pass the deadline, but not the finish" {
-  var controller = Controller(job_of(1200, least_gap: 50))
+  var controller = Controller(slow_and_fast(1200, least_gap: 50))
   expect plan_of(controller)
     is Plan { level: 1, outlook: :missed, finish_at: some(125), check_at: 50, .. }
 
@@ -128,14 +103,14 @@ test "a late job's check may pass the deadline, but not the finish" {
 }
 
 test "a wait is checked when a level is due back, whatever the gap" {
-  var controller = started_without(slow, due: 30, job_of(100, least_gap: 50))
+  var controller = started_without(slow, due: 30, slow_and_fast(100, least_gap: 50))
   expect controller.advice is :wait(Wait { check_at: some(30), .. })
   controller.take_out([fast], now: 0, done: 0, due: 12)
   expect controller.advice is :wait(Wait { check_at: some(12), .. })
 }
 
 test "if nothing would ever finish, the whole gap is left" {
-  var job = job_of(100, least_gap: 70)
+  var job = slow_and_fast(100, least_gap: 70)
   job.levels.truncate(1)
   var controller = Controller(job)
   expect plan_of(controller) is Plan { level: 0, finish_at: some(50), check_at: 50, .. }
@@ -166,7 +141,7 @@ test "a plan that could leave its level at many ticks for the same cost leaves a
 }
 
 test "a free level that has stalled is left at once" {
-  var job = Job { ..job_of(400, least_gap: 100), deadline: 1000 }
+  var job = Job { ..slow_and_fast(400, least_gap: 100), deadline: 1000 }
   job.levels[slow].cost = 0
   var controller = Controller(job)
   expect plan_of(controller) is Plan { level: 0, check_at: 200, .. }

@@ -2,6 +2,7 @@
 
 import effort { Controller, Job, Level, Rate, Ticks }
 import random
+import ./helpers { plan_of }
 
 // A number from 1 to 10^digits. Every magnitude is likely, and so is the limit itself.
 fn any_size(edit rng: random.Rng, digits: Int) -> Int {
@@ -70,7 +71,7 @@ test "the largest job is planned to the tick" {
   ]
 
   // One more tick of the fast level does three of the slow, which leaves room for a rescue.
-  :run(plan) = Controller(Job { levels, total, deadline, window: 1 }).advice else panic("finished")
+  plan = plan_of(Controller(Job { levels, total, deadline, window: 1 }))
   expect plan.periods.map(period => period.length()) == [deadline / 2 + 1, deadline / 2 - 3]
   expect plan.cost == i128(dearest) * (deadline / 2 + 1) + deadline / 2 - 3
 }
@@ -78,7 +79,7 @@ test "the largest job is planned to the tick" {
 test "a late job that would outlast the clock has a check that can't be reported" {
   levels = [Level { name: "only", rate: Rate { work: 1 }, cost: 1 }]
   job = Job { levels, total: 100, start: 10.pow(13) - 5, deadline: 10.pow(13), window: 10 }
-  :run(plan) = Controller(job).advice else panic("finished")
+  plan = plan_of(Controller(job))
   expect plan.outlook == :missed and Ticks.of(plan.check_at) is none
 }
 

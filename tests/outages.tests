@@ -1,39 +1,10 @@
 // Examples of taking levels out of service, and of bringing them back.
 
-import effort {
-  Controller, Job, LearnedRate, Level, Outage, OutageError, Period, Plan, PositiveTicks, Rate,
-  Ticks, Wait, Work,
-}
-
-const slow = 0
-const fast = 1
-
-fn job_of(total: Work, running: Size? = none) -> Job {
-  levels = [
-    Level { name: "slow", rate: Rate { work: 2 }, cost: 1 },
-    Level { name: "fast", rate: Rate { work: 10 }, cost: 30, changeover: 5 },
-  ]
-
-  Job { levels, total, deadline: 100, window: 10, running }
-}
-
-fn started_without(level: Size, due: Ticks, total: Work) -> Controller {
-  var controller = Controller(job_of(total))
-  controller.take_out([level], now: 0, done: 0, due)
-  controller
-}
-
-fn period(level: Size, changeover: Ticks, ticks: PositiveTicks, start: Int) -> Period {
-  Period { level, start, changeover, ticks }
-}
-
-fn plan_of(controller: Controller) -> Plan {
-  :run(plan) = controller.advice else panic("the advice isn't to run")
-  plan
-}
+import effort { Controller, Job, LearnedRate, Level, Outage, OutageError, Period, Plan, Rate, Wait }
+import ./helpers { fast, period, plan_of, slow, slow_and_fast, started_without }
 
 test "the fastest level may be out, and is checked on when it's due back" {
-  expect plan_of(started_without(fast, due: 40, total: 400)) == Plan {
+  expect plan_of(started_without(fast, due: 40, slow_and_fast(400))) == Plan {
     level: slow,
     working_from: 0,
     check_at: 40,
@@ -46,19 +17,19 @@ test "the fastest level may be out, and is checked on when it's due back" {
 }
 
 test "if neither level would finish by itself, one works until the other is back" {
-  plan = plan_of(started_without(fast, due: 50, total: 520))
+  plan = plan_of(started_without(fast, due: 50, slow_and_fast(520)))
   expect plan.periods == [period(slow, 0, 50, start: 0), period(fast, 5, 42, start: 50)]
   expect plan is Plan { level: 0, outlook: :at_risk, cost: 1460, check_at: 10, .. }
   expect plan.finish_at == 97
 
-  late = plan_of(started_without(fast, due: 50, total: 560))
+  late = plan_of(started_without(fast, due: 50, slow_and_fast(560)))
   expect late.periods == [period(slow, 0, 50, start: 0), period(fast, 5, 45, start: 50)]
   expect late is Plan { level: 0, outlook: :missed, cost: 1550, check_at: 10, .. }
   expect late.finish_at == 101
 }
 
 test "a relay has three levels only if the first is in service" {
-  var job = job_of(590)
+  var job = slow_and_fast(590)
   job.levels.push(Level { name: "medium", rate: Rate { work: 5 }, cost: 10 })
   var controller = Controller(job)
   controller.take_out([fast], now: 0, done: 0, due: 50)
@@ -102,7 +73,7 @@ test "a late job works on until a faster level is back, and so is saved" {
 }
 
 test "a cheap level is waited for, at no cost, until the next report" {
-  var controller = started_without(slow, due: 30, total: 100)
+  var controller = started_without(slow, due: 30, slow_and_fast(100))
   periods: List<Period> = [period(slow, 0, 50, start: 30)]
   expect controller.advice
     == :wait(Wait { check_at: 30, outlook: :on_track, periods, cost: 50, finish_at: 80 })
@@ -114,7 +85,7 @@ test "a cheap level is waited for, at no cost, until the next report" {
 }
 
 test "a plan may wait between its periods" {
-  plan = plan_of(started_without(slow, due: 60, total: 300))
+  plan = plan_of(started_without(slow, due: 60, slow_and_fast(300)))
   expect plan.periods == [period(fast, 5, 24, start: 0), period(slow, 0, 30, start: 60)]
   expect plan is Plan { level: 1, outlook: :on_track, cost: 900, check_at: 15, .. }
   expect plan.finish_at == 90
@@ -122,15 +93,15 @@ test "a plan may wait between its periods" {
 
 test "a slower level is waited for only if the fastest could still take over from it" {
   periods: List<Period> = [period(slow, 0, 2, start: 92)]
-  expect started_without(slow, due: 92, total: 4).advice
+  expect started_without(slow, due: 92, slow_and_fast(4)).advice
     == :wait(Wait { check_at: 92, outlook: :on_track, periods, cost: 2, finish_at: 94 })
 
-  plan = plan_of(started_without(slow, due: 93, total: 4))
+  plan = plan_of(started_without(slow, due: 93, slow_and_fast(4)))
   expect plan.level == fast and plan.periods == [period(fast, 5, 1, start: 0)] and plan.cost == 180
 }
 
 test "the ticks since an outage began are neither charged nor measured, and its end can change" {
-  var controller = Controller(job_of(500, running: fast))
+  var controller = Controller(slow_and_fast(500, running: fast))
   controller.take_out([slow, fast], now: 20, done: 90, due: 30, since: 10)
   expect controller.advice == :wait(Wait {
     check_at: 30,
@@ -155,7 +126,7 @@ test "the ticks since an outage began are neither charged nor measured, and its 
 }
 
 test "when an outage began makes no difference if the advised level kept working" {
-  var controller = Controller(job_of(500, running: fast))
+  var controller = Controller(slow_and_fast(500, running: fast))
   controller.take_out([slow], now: 20, done: 200, since: 10)
   expect controller.spent == 600 and controller.rates()[fast].expected == 10.0
   expect plan_of(controller) is Plan { level: 1, working_from: 20, .. }
@@ -163,7 +134,7 @@ test "when an outage began makes no difference if the advised level kept working
 
 test "an outage that's over when it's reported costs a changeover if it lasted a tick" {
   (since, working_from) = each((10, 10), (9, 15), (0, 15))
-  var controller = Controller(job_of(900, running: fast))
+  var controller = Controller(slow_and_fast(900, running: fast))
   controller.take_out([fast], now: 10, done: 10 * since, since: since)
   controller.bring_back([fast], now: 10, done: 10 * since)
   expect plan_of(controller).level == fast and plan_of(controller).working_from == working_from
@@ -171,13 +142,13 @@ test "an outage that's over when it's reported costs a changeover if it lasted a
 }
 
 test "the last report is the tick of the call, and not the beginning that it gave" {
-  var controller = Controller(job_of(500, running: fast))
+  var controller = Controller(slow_and_fast(500, running: fast))
   controller.take_out([fast], now: 20, done: 90, since: 10)
   expect controller.take_out([slow], now: 20, done: 90, since: 10) fails :since_out_of_range
 }
 
 test "levels that broke together are taken out in one call, and then given their own due ticks" {
-  var controller = Controller(job_of(500, running: fast))
+  var controller = Controller(slow_and_fast(500, running: fast))
   controller.take_out([slow, fast], now: 20, done: 90, since: 10)
   controller.take_out([slow], now: 20, done: 90, due: 25)
   controller.take_out([fast], now: 20, done: 90, due: 30)
@@ -186,7 +157,7 @@ test "levels that broke together are taken out in one call, and then given their
 }
 
 fn without_fast_from_tick_10() -> Controller {
-  var controller = Controller(job_of(500, running: fast))
+  var controller = Controller(slow_and_fast(500, running: fast))
   controller.take_out([fast], now: 10, done: 100)
   controller
 }
@@ -215,13 +186,13 @@ test "a level that's out for one tick needs a whole changeover" {
 }
 
 test "the level in use is planned with a whole changeover as soon as it's taken out" {
-  var controller = Controller(job_of(940, running: fast))
+  var controller = Controller(slow_and_fast(940, running: fast))
   controller.take_out([slow, fast], now: 0, done: 0, due: 1)
   expect controller.advice is :wait(wait) and wait.periods == [period(fast, 5, 94, start: 1)]
 }
 
 test "waiting for the level that was in use doesn't count as staying at it" {
-  var job = job_of(30, running: slow)
+  var job = slow_and_fast(30, running: slow)
   job.levels[fast] = Level { name: "fast", rate: Rate { work: 10 }, cost: 5 }
   var controller = Controller(job)
   expect plan_of(controller).periods == [period(slow, 0, 15, start: 0)]
@@ -231,7 +202,7 @@ test "waiting for the level that was in use doesn't count as staying at it" {
 
 test "a level that's out doesn't beat another" {
   (cheap, spare) = (0, 1)
-  var job = job_of(240)
+  var job = slow_and_fast(240)
   job.levels[cheap] = Level { name: "cheap", rate: Rate { work: 4 }, cost: 1 }
   job.levels.insert(spare, Level { name: "spare", rate: Rate { work: 3 }, cost: 2 })
   var controller = Controller(job)
@@ -261,7 +232,7 @@ test "a level with no due tick doesn't even affect how rates are rounded" {
 }
 
 test "a level is out until its due tick, even if the job is finished, reopened or reset" {
-  var controller = started_without(fast, due: 40, total: 20)
+  var controller = started_without(fast, due: 40, slow_and_fast(20))
   for (now, total) in [(10, 20), (20, 500), (30, 0)] {
     controller.report(now, done: 20, total)
     expect controller.outages() == [Outage { level: fast, due: 40 }]
@@ -277,7 +248,7 @@ test "a level is out until its due tick, even if the job is finished, reopened o
 }
 
 test "naming no levels, or bringing back one that's in service, is just a report" {
-  var plain = Controller(job_of(900))
+  var plain = Controller(slow_and_fast(900))
   var controller = copy plain
   plain.report(3, done: 0)
   if each(false, true) {
@@ -290,7 +261,7 @@ test "naming no levels, or bringing back one that's in service, is just a report
 }
 
 test "a call that makes no sense is refused, and changes nothing" {
-  var controller = Controller(job_of(100))
+  var controller = Controller(slow_and_fast(100))
   controller.report(10, done: 20)
   before = controller
   expect controller.take_out([slow, 2], now: 20, done: 40) fails :unknown_level(2)

@@ -4,14 +4,10 @@ import effort {
   Advice, Controller, Cost, Job, Level, Outlook, Period, Plan, PositiveTicks, Rate, Wait, Work,
 }
 import random
+import ./helpers { plan_of }
 
 fn level_of(work: Work, ticks: PositiveTicks, cost: Cost) -> Level {
   Level { name: "{work} in {ticks}", rate: Rate { work, ticks }, cost }
-}
-
-fn plan_of(controller: Controller) -> Plan {
-  :run(plan) = controller.advice else panic("the advice isn't to run")
-  plan
 }
 
 test "an exact fit at an uneven rate is in time, and a tick less isn't" {

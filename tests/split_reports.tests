@@ -2,23 +2,7 @@
 
 import effort { Controller, Job, LearnedRate, Level, Period, Plan, Rate, Ticks, Work }
 import random
-
-const slow = 0
-const fast = 1
-
-fn slow_and_fast() -> Job {
-  levels = [
-    Level { name: "slow", rate: Rate { work: 2 }, cost: 1 },
-    Level { name: "fast", rate: Rate { work: 10 }, cost: 30, changeover: 5 },
-  ]
-
-  Job { levels, total: 150, deadline: 100, window: 10 }
-}
-
-fn plan_of(controller: Controller) -> Plan {
-  :run(plan) = controller.advice else panic("the advice isn't to run")
-  plan
-}
+import ./helpers { fast, plan_of, slow, slow_and_fast }
 
 test "work that a second call adds counts in the windows that the first closed, so a miss shows" {
   levels = [Level { name: "steady", rate: Rate { work: 10 }, cost: 1 }]
@@ -32,7 +16,7 @@ test "work that a second call adds counts in the windows that the first closed, 
 }
 
 test "raising the total before reporting the tick's work doesn't make a level look stalled" {
-  var controller = Controller(slow_and_fast())
+  var controller = Controller(slow_and_fast(150))
   controller.report(40, done: 0, total: 160)
   controller.report(40, done: 80)
   plan = plan_of(controller)
@@ -47,7 +31,7 @@ test "raising the total before reporting the tick's work doesn't make a level lo
 }
 
 test "work that's added after its level's rate was reset counts toward no rate" {
-  var controller = Controller(slow_and_fast())
+  var controller = Controller(slow_and_fast(150))
   controller.report(40, done: 0, total: 160)
   controller.reset_rate(slow, now: 40, done: 0)
   controller.report(40, done: 80)
@@ -56,7 +40,7 @@ test "work that's added after its level's rate was reset counts toward no rate" 
 }
 
 test "work counts toward no rate if its tick's first call measured no ticks of work" {
-  var controller = Controller(Job { ..slow_and_fast(), total: 900 })
+  var controller = Controller(slow_and_fast(900))
   controller.report(5, done: 0)
   controller.report(5, done: 50)  // The changeover has only just ended.
   controller.report(15, done: 150)
@@ -66,14 +50,14 @@ test "work counts toward no rate if its tick's first call measured no ticks of w
 }
 
 test "work that's added after an outage is reported belongs to the ticks before it began" {
-  var controller = Controller(Job { ..slow_and_fast(), total: 900, running: fast })
+  var controller = Controller(slow_and_fast(900, running: fast))
   controller.take_out([fast], now: 60, done: 100, since: 40)
   controller.report(60, done: 360)
   expect controller.rates().map(rate => rate.expected) == [2.0, 9.0]
 }
 
 test "the work in a call that finishes the job isn't measured, though the tick's other work is" {
-  var controller = Controller(slow_and_fast())
+  var controller = Controller(slow_and_fast(150))
   controller.report(40, done: 40)
   controller.report(40, done: 150)
   controller.report(40, done: 190, total: 200)

@@ -1,20 +1,7 @@
 // Examples of ties in a job that's at risk or missed.
 
-import effort { Controller, Cost, Job, Level, Period, Plan, Rate, Ticks, Wait, Work }
-
-// Takes each level as its work a tick, its cost and its changeover.
-fn job_with(listed: [(Work, Cost, Ticks)], total: Work, running: Size? = none) -> Job {
-  levels = listed.map(((work, cost, changeover)) => {
-    Level { name: "{work} a tick", rate: Rate { work }, cost, changeover }
-  })
-
-  Job { levels, total, deadline: 100, window: 10, running }
-}
-
-fn plan_of(controller: Controller) -> Plan {
-  :run(plan) = controller.advice else panic("the advice isn't to run")
-  plan
-}
+import effort { Controller, Period, Plan, Wait }
+import ./helpers { job_with, plan_of }
 
 test "a job that's at risk isn't moved to its level's twin" {
   plan = plan_of(Controller(job_with([(10, 3, 0), (10, 3, 0)], total: 900, running: 1)))

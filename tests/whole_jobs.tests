@@ -2,6 +2,7 @@
 
 import effort { Controller, Job, Level, Plan, Rate, Wait }
 import random
+import ./helpers { plan_of }
 
 // Rates rise along the list, so the last level is the fastest.
 fn random_job(edit rng: random.Rng) -> Job {
@@ -46,11 +47,6 @@ fn with_long_changeovers(take job: Job, edit rng: random.Rng) -> Job {
 // Half of these gaps are about as long as a window, and the others may outlast the job.
 fn with_gap(job: Job, edit rng: random.Rng) -> Job {
   Job { ..job, least_gap: 1 + rng.below(if rng.chance(0.5) { 40 } else { 2 * job.deadline }) }
-}
-
-fn plan_of(controller: Controller) -> Plan {
-  :run(plan) = controller.advice else panic("the job has finished")
-  plan
 }
 
 // Works at `rate` until the check, or sometimes for less, and then reports.

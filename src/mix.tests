@@ -56,7 +56,7 @@ test "at the same cost, the sooner start wins before any other tie" {
 // Plays a schedule a tick at a time: `first` for `ticks` of work, and then `second`. Returns its
 // cost, or none if it's late, or if waiting, or losing a tick at a slower level, would put rescue
 // out of reach.
-fn play(job: Situation, fastest: Size, first: Size, ticks: Int, second: Size) -> i128? {
+fn play_mix(job: Situation, fastest: Size, first: Size, ticks: Int, second: Size) -> i128? {
   rescue = job.speeds[fastest]
   var level = first, wait: Int = job.speeds[first].wait, worked = 0
   var left: i128 = job.remaining, cost: i128 = 0
@@ -120,7 +120,7 @@ test "the mix is safe, and no schedule of two levels is cheaper" {
     mix = cheapest_mix(job, fastest)
     cost = mix.cost(job.speeds)
     last = mix.second else mix.first
-    expect play(job, fastest, mix.first.level, mix.first.ticks, last.level) == cost
+    expect play_mix(job, fastest, mix.first.level, mix.first.ticks, last.level) == cost
 
     var levels = List<Size>()
     for level, speed in job.speeds {
@@ -133,7 +133,7 @@ test "the mix is safe, and no schedule of two levels is cheaper" {
     for first in levels {
       for second in levels {
         for ticks in 1..=job.time_left {
-          if play(job, fastest, first, ticks, second) is some(other) { expect cost <= other }
+          if play_mix(job, fastest, first, ticks, second) is some(other) { expect cost <= other }
         }
       }
     }

@@ -68,7 +68,7 @@ test "if relays tie on cost too, staying wins, then the sooner start, then the f
 
 // Plays each level from its own tick, waiting for it while it's out. Returns the time that it takes
 // and its cost. Any sample that can finish does so in 200 ticks.
-fn play(job: Situation, first: Size, changes: [(Int, Size)]) -> (i128, Int)? {
+fn play_sprint(job: Situation, first: Size, changes: [(Int, Size)]) -> (i128, Int)? {
   var level = first, wait: Int = job.speeds[first].wait, left: i128 = job.remaining, cost = 0
   for tick in 0..200 {
     for (handover, next) in changes {
@@ -93,14 +93,15 @@ test "no schedule of two levels is sooner, whenever it changes over" {
     job = random_outages(seed)
     sprint = soonest_sprint(job)
     reliefs = [sprint.second, sprint.third].filter_map(level => level)
-    played = play(job, sprint.first, reliefs.map(level => (Int(job.speeds[level].due_in()), level)))
+    played =
+      play_sprint(job, sprint.first, reliefs.map(level => (Int(job.speeds[level].due_in()), level)))
     expect played.map(outcome => outcome.0) == sprint.time
     if sprint.second is not none { relays += 1 }
 
     for first, _ in job.speeds {
       for second, speed in job.speeds {
         for handover in 0..30 {
-          (time, cost) = play(job, first, [(handover, Size(second))]) else continue
+          (time, cost) = play_sprint(job, first, [(handover, Size(second))]) else continue
           expect played is some(best) and best.0 <= time
           if sprint.third is not none { expect sprint.time != time }
           if sprint.second is not none and sprint.time == time and handover == speed.due_in() {

@@ -2,16 +2,8 @@
 
 import effort { Controller, Job, Level, Rate, Ticks }
 import random
-import ./helpers { plan_of }
-
-// A number from 1 to 10^digits. Every magnitude is likely, and so is the limit itself.
-fn any_size(edit rng: random.Rng, digits: Int) -> Int {
-  if rng.chance(0.2) {
-    10.pow(digits) - rng.below(2)
-  } else {
-    1 + rng.below(10.pow(rng.below(digits + 1)))
-  }
-}
+import ./helpers { fast, plan_of, slow }
+import ./random_inputs { any_size }
 
 test "numbers of every size give plans that fit" {
   has_outages = each(false, true)

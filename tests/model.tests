@@ -301,7 +301,7 @@ fn Model.check_and_follow(edit self, controller: Controller) {
 }
 
 // The levels are in no order, and often tie.
-fn random_job(edit rng: random.Rng) -> Job {
+fn unordered_job(edit rng: random.Rng) -> Job {
   levels = List.filled_by(1 + rng.below(6), level => Level {
     name: "{level}",
     rate: Rate { work: 1 + rng.below(12), ticks: if rng.chance(0.7) { 1 } else { 11 } },
@@ -350,7 +350,7 @@ test "through reports, stalls, new totals, resets and outages, the model agrees"
   var outlooks = Set<Outlook>()
   for seed in 0..1000 {
     var rng = random.new(seed)
-    var job = random_job(edit rng)
+    var job = unordered_job(edit rng)
     if has_gap {
       job.least_gap = 1 + rng.below(if rng.chance(0.5) { 40 } else { 1000 })
     }

@@ -5,6 +5,7 @@ import effort {
 }
 import random
 import ./helpers { plan_of }
+import ./random_inputs { any_size }
 
 fn level_of(work: Work, ticks: PositiveTicks, cost: Cost) -> Level {
   Level { name: "{work} in {ticks}", rate: Rate { work, ticks }, cost }
@@ -115,15 +116,6 @@ test "up to a million, uneven rates get the same advice as whole ones in a small
 fn ends_after_a_million(advice: Advice) -> Bool {
   advice is :run(Plan { finish_at: some(tick), .. }) | :wait(Wait { finish_at: some(tick), .. })
     and tick > 1_000_000
-}
-
-// A number from 1 to 10^digits. Every magnitude is likely, and so is the limit itself.
-fn any_size(edit rng: random.Rng, digits: Int) -> Int {
-  if rng.chance(0.2) {
-    max(10.pow(digits) - rng.below(3), 1)
-  } else {
-    1 + rng.below(10.pow(rng.below(digits + 1)))
-  }
 }
 
 // Levels whose cost rises in a straight line with their rate, so that each only equals the others.

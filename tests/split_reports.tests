@@ -1,8 +1,9 @@
 // A tick's work may be reported by its first call, or by later ones.
 
-import effort { Controller, Job, LearnedRate, Level, Period, Plan, Rate, Ticks, Work }
+import effort { Controller, Job, LearnedRate, Level, Period, Plan, Rate }
 import random
 import ./helpers { fast, plan_of, slow, slow_and_fast }
+import ./random_inputs { make_call }
 
 test "work that a second call adds counts in the windows that the first closed, so a miss shows" {
   levels = [Level { name: "steady", rate: Rate { work: 10 }, cost: 1 }]
@@ -64,21 +65,8 @@ test "the work in a call that finishes the job isn't measured, though the tick's
   expect controller.rates()[slow].expected == 2.0
 }
 
-// Any kind of call that doesn't finish the job. The seed decides which.
-fn make_call(edit controller: Controller, now: Ticks, done: Work, seed: Int) {
-  var rng = random.new(seed)
-  level = rng.below(controller.levels.size)
-  since = if rng.chance(0.3) { controller.now } else { now - rng.below(now - controller.now + 1) }
-  match rng.below(7) {
-    0 | 1 => controller.take_out([level], now, done, due: now + 1 + rng.below(20), since: since)
-    2 => controller.bring_back([level], now, done)
-    3 => controller.reset_rate(level, now, done)
-    4 => controller.report(now, done, total: controller.total + rng.below(100))
-    else => controller.report(now, done)
-  }
-}
-
-// Both callers make the same calls. One reports all of a tick's work in the first of them.
+// Both callers make the same calls, none of which finishes the job. One reports all of a tick's
+// work in the first of them.
 test "it makes no difference which of a tick's calls reports its work" {
   for seed in 0..2000 {
     var rng = random.new(seed)

@@ -3,57 +3,9 @@
 import effort { Controller, Job, Level, Plan, Rate, Wait }
 import random
 import ./helpers { plan_of }
-
-// Rates rise along the list, so the last level is the fastest.
-fn random_job(edit rng: random.Rng) -> Job {
-  var levels = List<Level>(), work = 0
-  for level in 0..=rng.below(4) {
-    work += 5 + 5 * rng.below(4)
-    changeover = if rng.chance(0.4) { 0 } else { rng.below(15) }
-    cost = work * work / 20 + rng.below(20)
-    levels.push(Level { name: "{level}", rate: Rate { work }, cost, changeover })
-  }
-
-  deadline = 20 + rng.below(400)
-  Job { levels, total: 1 + rng.below(work * deadline), deadline, window: 1 + rng.below(30) }
-}
-
-// A job that the fastest level would finish at its pessimistic rate.
-fn safe_job(edit rng: random.Rng) -> Job {
-  job = random_job(edit rng)
-  fastest = job.levels[job.levels.size - 1]
-  most = pessimistic_rate(fastest) * (job.deadline - fastest.changeover)
-  Job { ..job, total: 1 + rng.below(most) }
-}
-
-fn pessimistic_rate(level: Level) -> Int { level.rate.work * 4 / 5 }
-
-// Adds a level that's as fast as the fastest, with its own cost and changeover.
-fn with_twin(job: Job, edit rng: random.Rng) -> Job {
-  fastest = job.levels[job.levels.size - 1]
-  twin = Level { ..fastest, cost: 1 + rng.below(2 * fastest.cost), changeover: 1 + rng.below(40) }
-  Job { ..job, levels: job.levels + [twin] }
-}
-
-// These often leave a faster level unable to finish safely, when a slower one can.
-fn with_long_changeovers(take job: Job, edit rng: random.Rng) -> Job {
-  for edit level in job.levels {
-    if rng.chance(0.5) { level.changeover = rng.below(job.deadline) }
-  }
-
-  job
-}
-
-// Half of these gaps are about as long as a window, and the others may outlast the job.
-fn with_gap(job: Job, edit rng: random.Rng) -> Job {
-  Job { ..job, least_gap: 1 + rng.below(if rng.chance(0.5) { 40 } else { 2 * job.deadline }) }
-}
-
-// Works at `rate` until the check, or sometimes for less, and then reports.
-fn follow(edit controller: Controller, plan: Plan, rate: Int, edit rng: random.Rng) {
-  longest = plan.check_at - controller.now
-  now = controller.now + if rng.chance(0.5) { longest } else { 1 + rng.below(longest) }
-  controller.report(now, controller.done + rate * max(now - plan.working_from, 0))
+import ./random_inputs {
+  follow, make_call, pessimistic_rate, random_job, safe_job, with_gap, with_long_changeovers,
+  with_twin,
 }
 
 // The highest listed rate of the levels that would finish at their pessimistic rates, or 0 if none
@@ -306,24 +258,6 @@ test "a level that's out with no due tick might as well not be listed" {
   }
 }
 
-// Any kind of call, at any tick from the latest report on, whatever the advice was.
-fn make_any_call(edit controller: Controller, seed: Int) {
-  var rng = random.new(seed)
-  ticks = if rng.chance(0.2) { 0 } else { rng.below(30) }
-  now = controller.now + ticks
-  done = controller.done + rng.below(20 * ticks + 1)
-  level = rng.below(controller.levels.size)
-  due = now + 1 + rng.below(200)
-  match rng.below(8) {
-    0 => controller.take_out([level], now, done)
-    1 | 2 => controller.take_out([level], now, done, due, since: now - rng.below(ticks + 1))
-    3 => controller.bring_back([level], now, done)
-    4 => controller.reset_rate(level, now, done)
-    5 => controller.report(now, done, total: rng.below(2 * controller.total + 1))
-    else => controller.report(now, done)
-  }
-}
-
 test "from the same calls, a gap changes nothing but a plan's check, which is never sooner" {
   var put_off = 0
   for seed in 0..1000 {
@@ -342,8 +276,11 @@ test "from the same calls, a gap changes nothing but a plan's check, which is ne
         expect spaced.advice == plain.advice
       }
 
-      make_any_call(edit plain, 20 * seed + step)
-      make_any_call(edit spaced, 20 * seed + step)
+      ticks = if rng.chance(0.2) { 0 } else { rng.below(30) }
+      now = plain.now + ticks
+      done = plain.done + rng.below(20 * ticks + 1)
+      make_call(edit plain, now, done, 20 * seed + step, may_lower_total: true)
+      make_call(edit spaced, now, done, 20 * seed + step, may_lower_total: true)
     }
   }
 

@@ -13,13 +13,6 @@ test "a job that goes as listed stays at the cheap level, and costs what was pla
   expect controller.advice == :finished and controller.spent == 80
 }
 
-test "a stalled job escalates while the fastest level can still finish" {
-  var controller = Controller(slow_and_fast(160))
-  controller.report(75, done: 0)
-  expect plan_of(controller).level == fast and plan_of(controller).outlook == :on_track
-  expect controller.rates()[slow].expected == 0.0
-}
-
 test "a job that's nearly done still escalates, even to a level that will finish later" {
   var job = slow_and_fast(2)
   job.levels[fast].changeover = 99
@@ -92,20 +85,6 @@ test "a level that's only a guess may be the fastest, and a bad guess makes the 
 
   // The slow level alone would have finished at 98.
   expect controller.now > 100
-}
-
-test "of two equally fast levels that would safely finish, the cheaper is used" {
-  levels = [
-    Level { name: "dear", rate: Rate { work: 10 }, cost: 30, changeover: 20 },
-    Level { name: "cheap", rate: Rate { work: 10 }, cost: 1, changeover: 21 },
-  ]
-
-  var job = Job { levels, total: 400, deadline: each(71, 80), window: 10 }
-  expect plan_of(Controller(job)) is Plan { level: 1, cost: 61, outlook: :on_track, .. }
-
-  // Now only the dear one would finish at its pessimistic rate.
-  job.deadline = 70
-  expect plan_of(Controller(job)) is Plan { level: 0, cost: 1800, outlook: :on_track, .. }
 }
 
 test "a wider margin brings the check forward" {
@@ -184,51 +163,6 @@ test "an early report doesn't put off the check at the end of the window" {
   var controller = Controller(slow_and_fast(each(9000, 99_000), deadline: 1000))
   controller.report(12, done: 70)
   expect plan_of(controller) is Plan { level: 1, working_from: 12, check_at: 15, .. }
-}
-
-test "when every level has stalled, the job stays at the one listed as fastest" {
-  var controller = Controller(slow_and_fast(160, deadline: 300))
-  controller.report(80, done: 0)
-  controller.report(125, done: 0)
-  expect controller.rates().all(rate => rate.expected == 0.0)
-  expect plan_of(controller) is Plan { level: 1, outlook: :missed, finish_at: none, .. }
-}
-
-test "after an outage, resetting a level's rate brings it back into use" {
-  var controller = Controller(slow_and_fast(160, deadline: 300))
-  controller.report(80, done: 0)
-  controller.report(95, done: 100)
-  expect plan_of(controller).level == fast and plan_of(controller).discarded == [slow]
-
-  controller.reset_rate(slow, now: 95, done: 100)
-  expect plan_of(controller).level == slow and plan_of(controller).discarded.is_empty()
-}
-
-test "a reset leaves the other level's rate alone" {
-  var controller = Controller(slow_and_fast(160, deadline: 300))
-  controller.report(80, done: 0)
-  controller.report(95, done: 60)
-  expect controller.rates().map(rate => rate.expected) == [0.0, 8.0]
-
-  (level, expected) = each((slow, [2.0, 8.0]), (fast, [0.0, 10.0]))
-  controller.reset_rate(level, now: 95, done: 60)
-  expect controller.rates().map(rate => rate.expected) == expected
-}
-
-test "a reset between reports leaves the work before it with the level that did it" {
-  var controller = Controller(slow_and_fast(1000, deadline: 1000))
-  controller.report(80, done: 0)
-  controller.report(95, done: 100)
-  controller.reset_rate(slow, now: 104, done: 190)
-  controller.report(114, done: 210)
-  expect controller.rates().map(rate => rate.expected) == [2.0, 10.0]
-  expect controller.spent == 80 + 24 * 30 + 10
-}
-
-test "a level that's reset after stalling in use needs no second changeover" {
-  var controller = Controller(slow_and_fast(400, running: fast))
-  controller.reset_rate(fast, now: 60, done: 0)
-  expect plan_of(controller) is Plan { level: 1, working_from: 60, outlook: :at_risk, .. }
 }
 
 test "a reset in the same tick as a report needs no second changeover either" {

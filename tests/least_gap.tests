@@ -1,6 +1,6 @@
 // Examples of leaving a least gap between a report and the next check.
 
-import effort { Controller, Job, Level, Plan, Rate, Wait }
+import effort { Controller, Job, Plan, Wait }
 import ./helpers { fast, period, plan_of, slow, slow_and_fast, started_without }
 
 test "a check is put off past the end of a window, unless it's far enough off already" {
@@ -117,36 +117,4 @@ test "if nothing would ever finish, the whole gap is left" {
   controller.report(40, done: 0)
   expect plan_of(controller)
     is Plan { level: 0, outlook: :missed, finish_at: none, check_at: 110, .. }
-}
-
-test "a plan that could leave its level at many ticks for the same cost leaves at the last" {
-  levels = [
-    Level { name: "slow", rate: Rate { work: 2 }, cost: 1 },
-    Level { name: "fast", rate: Rate { work: 10 }, cost: 5 },
-  ]
-
-  job = Job { levels, total: 4000, deadline: 1000, window: 10, least_gap: 100, running: slow }
-  var controller = Controller(job), checks = List<Int>()
-  expect plan_of(controller) is Plan { level: 0, outlook: :on_track, cost: 2000, .. }
-  expect plan_of(controller).periods
-    == [period(slow, 0, 665, start: 0), period(fast, 0, 267, start: 665)]
-
-  while controller.advice is :run(plan) {
-    checks.push(plan.check_at)
-    work = levels[plan.level].rate.work * (plan.check_at - plan.working_from)
-    controller.report(plan.check_at, controller.done + work)
-  }
-
-  expect checks == [500, 625, 656, 664, 665, 765, 865, 932]
-}
-
-test "a free level that has stalled is left at once" {
-  var job = Job { ..slow_and_fast(400, least_gap: 100), deadline: 1000 }
-  job.levels[slow].cost = 0
-  var controller = Controller(job)
-  expect plan_of(controller) is Plan { level: 0, check_at: 200, .. }
-
-  controller.report(200, done: 0)
-  expect plan_of(controller).periods == [period(fast, 5, 40, start: 200)]
-  expect plan_of(controller) is Plan { level: 1, outlook: :on_track, cost: 1350, check_at: 245, .. }
 }

@@ -191,15 +191,6 @@ test "the level in use is planned with a whole changeover as soon as it's taken 
   expect controller.advice is :wait(wait) and wait.periods == [period(fast, 5, 94, start: 1)]
 }
 
-test "waiting for the level that was in use doesn't count as staying at it" {
-  var job = slow_and_fast(30, running: slow)
-  job.levels[fast] = Level { name: "fast", rate: Rate { work: 10 }, cost: 5 }
-  var controller = Controller(job)
-  expect plan_of(controller).periods == [period(slow, 0, 15, start: 0)]
-  controller.take_out([slow, fast], now: 0, done: 0, due: 1)
-  expect controller.advice is :wait(wait) and wait.periods == [period(fast, 0, 3, start: 1)]
-}
-
 test "a level that's out doesn't beat another" {
   (cheap, spare) = (0, 1)
   var job = slow_and_fast(240)

@@ -1,7 +1,62 @@
-// Examples of ties in a job that's at risk or missed.
+// How ties are broken, between plans and between levels.
 
-import effort { Controller, Period, Plan, Wait }
-import ./helpers { job_with, plan_of }
+import effort { Controller, Job, Level, Period, Plan, Rate, Wait }
+import random
+import ./helpers { fast, job_with, period, plan_of, slow, slow_and_fast }
+import ./random_inputs { safe_job, with_twin }
+
+test "a plan that could leave its level at many ticks for the same cost leaves at the last" {
+  levels = [
+    Level { name: "slow", rate: Rate { work: 2 }, cost: 1 },
+    Level { name: "fast", rate: Rate { work: 10 }, cost: 5 },
+  ]
+
+  job = Job { levels, total: 4000, deadline: 1000, window: 10, least_gap: 100, running: slow }
+  var controller = Controller(job), checks = List<Int>()
+  expect plan_of(controller) is Plan { level: 0, outlook: :on_track, cost: 2000, .. }
+  expect plan_of(controller).periods
+    == [period(slow, 0, 665, start: 0), period(fast, 0, 267, start: 665)]
+
+  while controller.advice is :run(plan) {
+    checks.push(plan.check_at)
+    work = levels[plan.level].rate.work * (plan.check_at - plan.working_from)
+    controller.report(plan.check_at, controller.done + work)
+  }
+
+  expect checks == [500, 625, 656, 664, 665, 765, 865, 932]
+}
+
+test "waiting for the level that was in use doesn't count as staying at it" {
+  var job = slow_and_fast(30, running: slow)
+  job.levels[fast] = Level { name: "fast", rate: Rate { work: 10 }, cost: 5 }
+  var controller = Controller(job)
+  expect plan_of(controller).periods == [period(slow, 0, 15, start: 0)]
+  controller.take_out([slow, fast], now: 0, done: 0, due: 1)
+  expect controller.advice is :wait(wait) and wait.periods == [period(fast, 0, 3, start: 1)]
+}
+
+test "of two equally fast levels that would safely finish, the cheaper is used" {
+  levels = [
+    Level { name: "dear", rate: Rate { work: 10 }, cost: 30, changeover: 20 },
+    Level { name: "cheap", rate: Rate { work: 10 }, cost: 1, changeover: 21 },
+  ]
+
+  var job = Job { levels, total: 400, deadline: each(71, 80), window: 10 }
+  expect plan_of(Controller(job)) is Plan { level: 1, cost: 61, outlook: :on_track, .. }
+
+  // Now only the dear one would finish at its pessimistic rate.
+  job.deadline = 70
+  expect plan_of(Controller(job)) is Plan { level: 0, cost: 1800, outlook: :on_track, .. }
+}
+
+test "offering another equally fast level never makes a safe job dearer, or at risk" {
+  for seed in 0..5000 {
+    var rng = random.new(seed)
+    job = safe_job(edit rng)
+    plan = plan_of(Controller(with_twin(job, edit rng)))
+    expect plan.outlook == :on_track and plan.cost <= plan_of(Controller(job)).cost
+  }
+}
 
 test "a job that's at risk isn't moved to its level's twin" {
   plan = plan_of(Controller(job_with([(10, 3, 0), (10, 3, 0)], total: 900, running: 1)))

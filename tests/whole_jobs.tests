@@ -57,15 +57,6 @@ test "a job that goes as listed is late only if predicted, and dearer only if th
   }
 }
 
-test "offering another equally fast level never makes a safe job dearer, or at risk" {
-  for seed in 0..5000 {
-    var rng = random.new(seed)
-    job = safe_job(edit rng)
-    plan = plan_of(Controller(with_twin(job, edit rng)))
-    expect plan.outlook == :on_track and plan.cost <= plan_of(Controller(job)).cost
-  }
-}
-
 test "a job is on track exactly when one of its levels would be by itself" {
   for seed in 0..5000 {
     var rng = random.new(seed)

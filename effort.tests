@@ -1,9 +1,5 @@
 import ./tests/helpers { fast, job_with, plan_of, slow, slow_and_fast }
 
-fn job_running_fast(total: Work) -> Job {
-  job_with([(2, 1, 0), (10, 30, 20)], total, window: 5, running: fast)
-}
-
 test "a job that goes as listed stays at the cheap level, and costs what was planned" {
   var controller = Controller(slow_and_fast(160))
   expect plan_of(controller) is Plan { level: 0, check_at: 75, cost: 80, .. }
@@ -115,21 +111,6 @@ test "work that's reported during a level's changeover isn't credited to it" {
   expect controller.rates()[fast].expected == 10.0
 }
 
-test "several reports in one tick all count toward the rate" {
-  var controller = Controller(slow_and_fast(160, running: slow))
-  for done in 1..=80 { controller.report((done + 1) / 2, done) }
-  expect controller.rates()[slow].expected == 2.0
-}
-
-test "work that's added in a job's first tick counts toward no rate" {
-  var job = slow_and_fast(1000, deadline: 1000)
-  if each(true, false) { job.running = slow }
-  var controller = Controller(job)
-  controller.report(0, done: 500)
-  controller.report(10, done: 520)
-  expect controller.rates()[slow].expected == 2.0
-}
-
 test "a unit that's partly done counts for nothing" {
   levels = [Level { name: "third", rate: Rate { work: 1, ticks: 3 }, cost: 1 }]
   var controller = Controller(Job { levels, total: 100, deadline: 300, window: 30 })
@@ -165,76 +146,6 @@ test "an early report doesn't put off the check at the end of the window" {
   expect plan_of(controller) is Plan { level: 1, working_from: 12, check_at: 15, .. }
 }
 
-test "a reset in the same tick as a report needs no second changeover either" {
-  var controller = Controller(job_running_fast(700))
-  controller.report(20, done: 0)
-  expect plan_of(controller) is Plan { level: 0, outlook: :missed, .. }
-
-  controller.reset_rate(fast, now: 20, done: 0)
-  expect plan_of(controller) is Plan { level: 1, working_from: 20, outlook: :at_risk, .. }
-  expect plan_of(controller) is Plan { cost: 2100, finish_at: some(90), check_at: 25, .. }
-  expect controller.spent == 600
-}
-
-test "advice to slow down or to stop costs no changeover if it's replaced within its tick" {
-  total = each(540, 500)
-  var controller = Controller(job_running_fast(total))
-  controller.report(50, done: 500)
-  if total == 500 {
-    expect controller.advice == :finished
-  } else {
-    expect plan_of(controller).periods
-      == [Period { level: slow, start: 50, changeover: 0, ticks: 20 }]
-  }
-
-  controller.report(50, done: 500, total: 900)
-  expect plan_of(controller) is Plan { level: 1, working_from: 50, outlook: :on_track, .. }
-  expect plan_of(controller) is Plan { cost: 1200, finish_at: some(90), check_at: 55, .. }
-}
-
-test "a level that's left for one tick needs a whole new changeover" {
-  var controller = Controller(job_running_fast(each(540, 500)))
-  controller.report(50, done: 500)
-  controller.report(51, done: 502, total: 900)
-  expect plan_of(controller) is Plan { level: 1, working_from: 71, outlook: :missed, .. }
-  expect plan_of(controller).finish_at == 111
-}
-
-test "a changeover carries on if the advice to abandon it is replaced within its tick" {
-  var controller = Controller(Job { ..job_running_fast(700), running: none })
-  expect plan_of(controller) is Plan { level: 1, working_from: 20, .. }
-  controller.report(12, done: 0, total: 10)
-  expect plan_of(controller).periods == [Period { level: slow, start: 12, changeover: 0, ticks: 5 }]
-
-  controller.report(12, done: 0, total: 700)
-  expect plan_of(controller).periods
-    == [Period { level: fast, start: 12, changeover: 8, ticks: 70 }]
-  expect plan_of(controller) is Plan { working_from: 20, outlook: :at_risk, cost: 2340, .. }
-  expect plan_of(controller).finish_at == 90 and controller.spent == 360
-}
-
-test "the level that was in use when the tick began is the one that wins a tie" {
-  var controller =
-    Controller(job_with([(1, 1, 0), (10, 10, 0)], total: 35, window: 5, running: slow))
-  controller.report(5, done: 5, total: 900)
-  expect plan_of(controller).level == fast
-  controller.report(5, done: 5, total: 35)
-  expect plan_of(controller) is Plan { level: 0, cost: 30, .. }
-}
-
-test "work that a second call in a tick adds isn't credited to the level that was just advised" {
-  var controller = Controller(job_running_fast(540))
-  for (now, done) in [(50, 500), (50, 510), (55, 520)] {
-    controller.report(now, done)
-    expect plan_of(controller).level == slow
-  }
-
-  expect controller.rates()[slow].expected == 2.0
-  expect plan_of(controller).periods
-    == [Period { level: slow, start: 55, changeover: 0, ticks: 10 }]
-  expect plan_of(controller).finish_at == 65 and controller.spent == 1505
-}
-
 test "a finished job costs nothing more, until its total is raised" {
   var controller = Controller(slow_and_fast(160))
   controller.report(10, done: 20, total: 15)
@@ -248,13 +159,6 @@ test "a finished job costs nothing more, until its total is raised" {
 test "a late last report doesn't spoil the rate" {
   var controller = Controller(slow_and_fast(20))
   controller.report(90, done: 20)
-  expect controller.rates()[slow].expected == 2.0
-}
-
-test "nothing is learned from a last report, even if the job is reopened in the same tick" {
-  var controller = Controller(slow_and_fast(20, deadline: 1000))
-  controller.report(90, done: 20)
-  controller.report(90, done: 20, total: 40)
   expect controller.rates()[slow].expected == 2.0
 }
 

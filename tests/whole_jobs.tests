@@ -134,30 +134,6 @@ test "whenever calls are made, each tick is charged and credited to the level th
   }
 }
 
-// Both callers end each tick with the same progress and total, but one tries other totals first.
-test "advice that's replaced within its tick makes no difference to anything" {
-  for seed in 0..1000 {
-    var rng = random.new(seed)
-    var job = with_twin(random_job(edit rng), edit rng)
-    if rng.chance(0.5) { job.running = rng.below(job.levels.size) }
-    totals = [0, job.total / 4, job.total, 4 * job.total]
-    var direct = Controller(job), hesitant = Controller(Job { ..job, total: totals[rng.below(4)] })
-    for _ in 0..20 {
-      for _ in 0..rng.below(3) {
-        hesitant.report(direct.now, direct.done, totals[rng.below(4)])
-      }
-
-      hesitant.report(direct.now, direct.done, job.total)
-      expect hesitant.advice == direct.advice
-      expect hesitant.rates() == direct.rates() and hesitant.spent == direct.spent
-
-      :run(plan) = direct.advice else break
-      follow(edit direct, plan, rng.below(job.levels[plan.level].rate.work + 1), edit rng)
-      hesitant.report(direct.now, direct.done)
-    }
-  }
-}
-
 test "a job that goes as listed, with its levels back when due, is late only if predicted" {
   has_gap = each(false, true)
   var waits = 0

@@ -172,29 +172,6 @@ test "a job that's under way needs no changeover to stay at its level" {
     == [Period { level: fast, start: 1000, changeover: 0, ticks: 10 }]
 }
 
-test "an everyday fraction is exact" {
-  levels = [Level { name: "third", rate: Rate { work: 1, ticks: 3 }, cost: 1 }]
-  expect plan_of(Controller(Job { levels, total: 100, deadline: 300, window: 30 })).finish_at == 300
-}
-
-test "a listed rate is shown just as it was given" {
-  ticks = each(1, 3, 100)
-  for work in 1..=5000 {
-    levels = [Level { name: "only", rate: Rate { work, ticks }, cost: 1 }]
-    controller = Controller(Job { levels, total: 1, deadline: 100, window: 100 })
-    expect controller.rates()[0].expected == F64(work) / F64(ticks)
-  }
-}
-
-test "slow work can be timed in microseconds" {
-  minute = 60_000_000
-  minutes_each = each(6, 20)
-  levels = [Level { name: "render", rate: Rate { work: 1, ticks: minutes_each * minute }, cost: 1 }]
-  job = Job { levels, total: 360 / minutes_each, deadline: 540 * minute, window: 60 * minute }
-  plan = plan_of(Controller(job))
-  expect plan.outlook == :on_track and plan.finish_at.map(tick => tick / minute) == 360
-}
-
 test "a job that makes no sense is refused" {
   job = slow_and_fast(100)
   expect Controller(Job { ..job, levels: [] }) fails :no_levels

@@ -83,23 +83,3 @@ test "the longest gap stops at the finish, but with no finish it outlasts the cl
   controller.report(100, done: 0)
   expect controller.advice is :run(plan) and plan.check_at == 100 + 10.pow(13)
 }
-
-test "whatever the units, rounding delays a finish by at most a tick and a ten-millionth" {
-  var checked = 0
-  for seed in 0..20_000 {
-    var rng = random.new(seed)
-    rate = Rate { work: any_size(edit rng, 15), ticks: any_size(edit rng, 13) }
-    total = any_size(edit rng, 15)
-    exact = (i128(total) * rate.ticks + rate.work - 1) / rate.work
-    if exact > 10.pow(13) { continue }
-
-    levels = [Level { name: "only", rate, cost: 1 }]
-    job = Job { levels, total, deadline: any_size(edit rng, 13), window: rate.ticks }
-    expect Controller(job).advice is :run(plan)
-      and plan.finish_at is some(finish)
-      and exact <= finish <= exact + 1 + exact / 10_000_000
-    checked += 1
-  }
-
-  expect checked > 10_000
-}

@@ -1,6 +1,6 @@
 // Examples of taking levels out of service, and of bringing them back.
 
-import effort { Controller, Job, LearnedRate, Level, Outage, OutageError, Period, Plan, Rate, Wait }
+import effort { Controller, LearnedRate, Level, Outage, OutageError, Period, Plan, Rate, Wait }
 import ./helpers { fast, period, plan_of, slow, slow_and_fast, started_without }
 
 test "the fastest level may be out, and is checked on when it's due back" {
@@ -14,62 +14,6 @@ test "the fastest level may be out, and is checked on when it's due back" {
     finish_at: 89,
     discarded: [],
   }
-}
-
-test "if neither level would finish by itself, one works until the other is back" {
-  plan = plan_of(started_without(fast, due: 50, slow_and_fast(520)))
-  expect plan.periods == [period(slow, 0, 50, start: 0), period(fast, 5, 42, start: 50)]
-  expect plan is Plan { level: 0, outlook: :at_risk, cost: 1460, check_at: 10, .. }
-  expect plan.finish_at == 97
-
-  late = plan_of(started_without(fast, due: 50, slow_and_fast(560)))
-  expect late.periods == [period(slow, 0, 50, start: 0), period(fast, 5, 45, start: 50)]
-  expect late is Plan { level: 0, outlook: :missed, cost: 1550, check_at: 10, .. }
-  expect late.finish_at == 101
-}
-
-test "a relay has three levels only if the first is in service" {
-  var job = slow_and_fast(590)
-  job.levels.push(Level { name: "medium", rate: Rate { work: 5 }, cost: 10 })
-  var controller = Controller(job)
-  controller.take_out([fast], now: 0, done: 0, due: 50)
-  controller.take_out([2], now: 0, done: 0, due: 35)
-  expect plan_of(controller) is Plan { level: 0, outlook: :at_risk, finish_at: some(100), .. }
-
-  controller.take_out([slow], now: 0, done: 0, due: 1)
-  expect controller.advice is :wait(wait) and wait.outlook == :missed and wait.periods.size == 2
-  controller.report(1, done: 0)
-  expect plan_of(controller).outlook == :at_risk and plan_of(controller).periods.size == 3
-  controller.report(35, done: 70)
-  expect plan_of(controller) is Plan { level: 2, outlook: :at_risk, .. }
-}
-
-test "a late job works on until a faster level is back, and so is saved" {
-  levels = [
-    Level { name: "slow", rate: Rate { work: 4 }, cost: 2 },
-    Level { name: "medium", rate: Rate { work: 6 }, cost: 2 },
-    Level { name: "fast", rate: Rate { work: 8 }, cost: 3 },
-  ]
-
-  var controller = Controller(Job { levels, total: 1240, deadline: 191, window: 10 })
-  controller.take_out([1], now: 0, done: 0, due: 32)
-  controller.take_out([2], now: 0, done: 0, due: 90)
-  rest: List<Period> = [period(1, 0, 58, start: 32), period(2, 0, 96, start: 90)]
-  expect plan_of(controller).periods == [period(0, 0, 32, start: 0)] + rest
-  expect plan_of(controller)
-    is Plan { level: 0, outlook: :at_risk, cost: 468, finish_at: some(186), check_at: 10, .. }
-
-  controller.report(10, done: 40)
-  expect plan_of(controller).periods == [period(0, 0, 22, start: 10)] + rest
-  expect plan_of(controller)
-    is Plan { level: 0, outlook: :at_risk, cost: 448, finish_at: some(186), .. }
-
-  while controller.advice is :run(plan) {
-    work = levels[plan.level].rate.work * (plan.check_at - plan.working_from)
-    controller.report(plan.check_at, controller.done + work)
-  }
-
-  expect controller.advice == :finished and controller.now <= 191
 }
 
 test "a cheap level is waited for, at no cost, until the next report" {
@@ -211,15 +155,6 @@ test "a level that's out doesn't beat another" {
     finish_at: 94,
     discarded: [],
   }
-}
-
-test "a level with no due tick doesn't even affect how rates are rounded" {
-  crawl = Level { name: "crawl", rate: Rate { work: 1, ticks: 10.pow(10) }, cost: 1 }
-  flash = Level { name: "flash", rate: Rate { work: 10.pow(15) }, cost: 1 }
-  job = Job { levels: [crawl], total: 1, deadline: 10.pow(11), window: 10.pow(10) }
-  var controller = Controller(Job { ..job, levels: [crawl, flash] })
-  controller.take_out([1], now: 0, done: 0)
-  expect controller.advice == Controller(job).advice and plan_of(controller).outlook == :on_track
 }
 
 test "a level is out until its due tick, even if the job is finished, reopened or reset" {

@@ -1,4 +1,5 @@
-// Rates that don't divide evenly have to give the answers that exact arithmetic would.
+// Rates that don't divide evenly have to give the answers that exact arithmetic would, or in a very
+// large job, nearly so.
 
 import effort {
   Advice, Controller, Cost, Job, Level, Outlook, Period, Plan, PositiveTicks, Rate, Wait, Work,
@@ -9,6 +10,29 @@ import ./random_inputs { any_size }
 
 fn level_of(work: Work, ticks: PositiveTicks, cost: Cost) -> Level {
   Level { name: "{work} in {ticks}", rate: Rate { work, ticks }, cost }
+}
+
+test "an everyday fraction is exact" {
+  levels = [Level { name: "third", rate: Rate { work: 1, ticks: 3 }, cost: 1 }]
+  expect plan_of(Controller(Job { levels, total: 100, deadline: 300, window: 30 })).finish_at == 300
+}
+
+test "a listed rate is shown just as it was given" {
+  ticks = each(1, 3, 100)
+  for work in 1..=5000 {
+    levels = [Level { name: "only", rate: Rate { work, ticks }, cost: 1 }]
+    controller = Controller(Job { levels, total: 1, deadline: 100, window: 100 })
+    expect controller.rates()[0].expected == F64(work) / F64(ticks)
+  }
+}
+
+test "slow work can be timed in microseconds" {
+  minute = 60_000_000
+  minutes_each = each(6, 20)
+  levels = [Level { name: "render", rate: Rate { work: 1, ticks: minutes_each * minute }, cost: 1 }]
+  job = Job { levels, total: 360 / minutes_each, deadline: 540 * minute, window: 60 * minute }
+  plan = plan_of(Controller(job))
+  expect plan.outlook == :on_track and plan.finish_at.map(tick => tick / minute) == 360
 }
 
 test "an exact fit at an uneven rate is in time, and a tick less isn't" {
@@ -150,4 +174,33 @@ test "at any size, a level that others only equal is kept, and its dearer twin i
     plan = plan_of(Controller(Job { ..job, levels: levels + [Level { ..twin, cost }] }))
     expect plan.discarded == [levels.size]
   }
+}
+
+test "whatever the units, rounding delays a finish by at most a tick and a ten-millionth" {
+  var checked = 0
+  for seed in 0..20_000 {
+    var rng = random.new(seed)
+    rate = Rate { work: any_size(edit rng, 15), ticks: any_size(edit rng, 13) }
+    total = any_size(edit rng, 15)
+    exact = (i128(total) * rate.ticks + rate.work - 1) / rate.work
+    if exact > 10.pow(13) { continue }
+
+    levels = [Level { name: "only", rate, cost: 1 }]
+    job = Job { levels, total, deadline: any_size(edit rng, 13), window: rate.ticks }
+    expect Controller(job).advice is :run(plan)
+      and plan.finish_at is some(finish)
+      and exact <= finish <= exact + 1 + exact / 10_000_000
+    checked += 1
+  }
+
+  expect checked > 10_000
+}
+
+test "a level with no due tick doesn't even affect how rates are rounded" {
+  crawl = Level { name: "crawl", rate: Rate { work: 1, ticks: 10.pow(10) }, cost: 1 }
+  flash = Level { name: "flash", rate: Rate { work: 10.pow(15) }, cost: 1 }
+  job = Job { levels: [crawl], total: 1, deadline: 10.pow(11), window: 10.pow(10) }
+  var controller = Controller(Job { ..job, levels: [crawl, flash] })
+  controller.take_out([1], now: 0, done: 0)
+  expect controller.advice == Controller(job).advice and plan_of(controller).outlook == :on_track
 }

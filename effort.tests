@@ -1,4 +1,4 @@
-import ./tests/helpers { fast, job_with, plan_of, slow, slow_and_fast }
+import ./tests/helpers { fast, job_with, period, plan_of, slow, slow_and_fast }
 
 test "a job that goes as listed stays at the cheap level, and costs what was planned" {
   var controller = Controller(slow_and_fast(160))
@@ -206,4 +206,32 @@ test "a report that goes backward is refused, and changes nothing" {
   expect controller.reset_rate(slow, now: 9, done: 30) fails :time_went_back
   expect controller.reset_rate(slow, now: 11, done: 19) fails :progress_went_back
   expect controller == before
+}
+
+test "a report that's too high can't be taken back, though the rate can be reset" {
+  var controller = Controller(job_with([(10, 1, 0)], total: 2000, deadline: 300))
+  controller.report(10, done: 900)
+  expect controller.rates()[0].expected == 50.0 and plan_of(controller).finish_at == 32
+  expect controller.report(10, done: 90) fails :progress_went_back
+
+  controller.reset_rate(0, now: 10, done: 900)
+  expect plan_of(controller).finish_at == 120
+}
+
+test "a missed job pays any price to finish a tick sooner" {
+  plan = plan_of(Controller(job_with([(100, 1, 0), (101, 1000, 0)], total: 10_200)))
+  expect plan is Plan { level: 1, outlook: :missed, cost: 100_000, finish_at: some(101), .. }
+  expect plan.periods == [period(1, 0, 100, start: 0)]
+}
+
+test "a slow window isn't seen if it passes between two reports" {
+  var often = Controller(job_with([(10, 1, 0)], total: 1000, deadline: 200))
+  var once = copy often
+  for (now, done) in [(10, 100), (20, 100), (30, 200), (40, 400)] { often.report(now, done) }
+  expect often.rates() == [LearnedRate { expected: 10.0, pessimistic: 0.0 }]
+  expect plan_of(often).outlook == :at_risk
+
+  once.report(40, done: 400)
+  expect once.rates() == [LearnedRate { expected: 10.0, pessimistic: 8.0 }]
+  expect plan_of(once).outlook == :on_track
 }

@@ -208,3 +208,17 @@ test "each refusal says what was wrong" {
   expect "{OutageError.since_out_of_range}"
     == "the outage's beginning is before the last report or after now"
 }
+
+test "a breakdown can be backdated only by its tick's first call" {
+  var first = Controller(slow_and_fast(100, deadline: 200))
+  var second = copy first
+  first.take_out([slow], now: 50, done: 20, due: 60, since: 10)
+  expect first.advice is :wait(wait)
+    and wait is Wait { check_at: some(60), outlook: :on_track, .. }
+    and wait.periods == [period(slow, 0, 40, start: 60)]
+  expect first.spent == 10
+
+  second.report(50, done: 20)
+  expect second.take_out([slow], now: 50, done: 20, due: 60, since: 10) fails :since_out_of_range
+  expect second.spent == 50 and second.rates()[slow].expected == 0.4
+}

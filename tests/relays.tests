@@ -1,7 +1,7 @@
 // Examples of relays, in which each level works until the next is due back.
 
-import effort { Controller, Job, Level, Period, Plan, Rate }
-import ./helpers { fast, period, plan_of, slow, slow_and_fast, started_without }
+import effort { Controller, Job, Level, Period, Plan, Rate, Wait }
+import ./helpers { fast, job_with, period, plan_of, slow, slow_and_fast, started_without }
 
 test "if neither level would finish by itself, one works until the other is back" {
   plan = plan_of(started_without(fast, due: 50, slow_and_fast(520)))
@@ -57,4 +57,46 @@ test "a late job works on until a faster level is back, and so is saved" {
   }
 
   expect controller.advice == :finished and controller.now <= 191
+}
+
+test "a relay of three is planned afresh at each level, and a gap doesn't put off a handover" {
+  job = job_with([(4, 2, 3), (6, 2, 4), (8, 3, 5)], total: 1180, deadline: 191)
+  var controller = started_without(1, due: 32, Job { ..job, least_gap: 50 })
+  controller.take_out([2], now: 0, done: 0, due: 90)
+  expect plan_of(controller).periods
+    == [period(0, 3, 29, start: 0), period(1, 4, 54, start: 32), period(2, 5, 93, start: 90)]
+  expect plan_of(controller)
+    is Plan { level: 0, outlook: :at_risk, cost: 474, finish_at: some(188), check_at: 32, .. }
+
+  controller.report(32, done: 116)
+  expect plan_of(controller) is Plan { level: 1, working_from: 36, cost: 410, check_at: 82, .. }
+  expect plan_of(controller).discarded == [0]
+
+  controller.report(82, done: 392)
+  expect plan_of(controller).check_at == 90
+}
+
+test "with three levels due back, a job may be told to wait where working on would have saved it" {
+  job = job_with([(3, 11, 0), (13, 19, 0), (20, 1, 0), (28, 29, 0)], total: 2838, deadline: 186)
+  var controller = Controller(job)
+  for (level, due) in [(1, 46), (2, 118), (3, 135)] {
+    controller.take_out([level], now: 0, done: 0, due)
+  }
+
+  expect plan_of(controller) is Plan { level: 0, outlook: :missed, finish_at: some(191), .. }
+  expect plan_of(controller).periods
+    == [period(0, 0, 46, start: 0), period(1, 0, 89, start: 46), period(3, 0, 51, start: 135)]
+
+  controller.report(40, done: 120)
+  expect controller.advice
+    is :wait(Wait { check_at: some(46), outlook: :missed, finish_at: some(191), .. })
+
+  var worked_on = copy controller
+  controller.report(46, done: 120)
+  expect plan_of(controller) is Plan { level: 1, outlook: :missed, finish_at: some(187), .. }
+  expect plan_of(controller).periods
+    == [period(1, 0, 72, start: 46), period(2, 0, 17, start: 118), period(3, 0, 51, start: 135)]
+
+  worked_on.report(46, done: 138)
+  expect plan_of(worked_on) is Plan { level: 1, outlook: :at_risk, finish_at: some(186), .. }
 }

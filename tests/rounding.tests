@@ -5,7 +5,7 @@ import effort {
   Advice, Controller, Cost, Job, Level, Outlook, Period, Plan, PositiveTicks, Rate, Wait, Work,
 }
 import random
-import ./helpers { plan_of }
+import ./helpers { period, plan_of, started_without }
 import ./random_inputs { any_size }
 
 fn level_of(work: Work, ticks: PositiveTicks, cost: Cost) -> Level {
@@ -203,4 +203,15 @@ test "a level with no due tick doesn't even affect how rates are rounded" {
   var controller = Controller(Job { ..job, levels: [crawl, flash] })
   controller.take_out([1], now: 0, done: 0)
   expect controller.advice == Controller(job).advice and plan_of(controller).outlook == :on_track
+}
+
+test "a rate that's too small to plan with gets no period, even if others only equal it" {
+  levels = [level_of(1, 10.pow(10), cost: 1), level_of(100, 1, cost: 10.pow(12))]
+  job = Job { levels, total: 1, deadline: 10.pow(11), window: 10.pow(10) }
+  expect plan_of(Controller(job)).periods == [period(0, 0, 10.pow(10), start: 0)]
+
+  // A much faster level makes the rounding coarser, even if it's due after the deadline.
+  flash = level_of(10.pow(15), 1, cost: 1)
+  plan = plan_of(started_without(2, due: 10.pow(12), Job { ..job, levels: levels + [flash] }))
+  expect plan.periods == [period(1, 0, 1, start: 0)] and plan.discarded.is_empty()
 }

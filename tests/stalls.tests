@@ -1,7 +1,7 @@
 // Examples of levels that stall, and of resetting their rates.
 
-import effort { Controller, Job, Plan }
-import ./helpers { fast, period, plan_of, slow, slow_and_fast }
+import effort { Controller, Job, Plan, Wait }
+import ./helpers { fast, job_with, period, plan_of, slow, slow_and_fast, started_without }
 
 test "a stalled job escalates while the fastest level can still finish" {
   var controller = Controller(slow_and_fast(160))
@@ -64,4 +64,16 @@ test "a level that's reset after stalling in use needs no second changeover" {
   var controller = Controller(slow_and_fast(400, running: fast))
   controller.reset_rate(fast, now: 60, done: 0)
   expect plan_of(controller) is Plan { level: 1, working_from: 60, outlook: :at_risk, .. }
+}
+
+test "a level that has stalled isn't tried again until it's reset, however long the wait" {
+  job = job_with([(10, 1, 0), (10, 2, 0)], total: 1000, deadline: 200)
+  var controller = started_without(1, due: 5000, job)
+  controller.report(40, done: 0)
+  expect controller.advice
+    == :wait(Wait { check_at: 5000, outlook: :missed, periods: [], cost: 0, finish_at: 5100 })
+
+  controller.reset_rate(0, now: 40, done: 0)
+  expect plan_of(controller) is Plan { level: 0, outlook: :on_track, .. }
+  expect plan_of(controller).periods == [period(0, 0, 100, start: 40)]
 }

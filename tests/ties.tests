@@ -104,3 +104,17 @@ test "if nothing would ever finish, a job stays at its level unless another is l
   controller.report(80, done: 0)
   expect plan_of(controller).finish_at is none and plan_of(controller).level == level
 }
+
+test "of twins that the plan doesn't use, the one in use is the fastest, or else the cheaper" {
+  job = job_with([(2, 1, 0), (10, 31, 5), (10, 30, 5)], total: 160)
+  plan = plan_of(Controller(job))
+  expect plan is Plan { level: 0, outlook: :on_track, check_at: 75, .. }
+  expect plan.periods == [period(0, 0, 80, start: 0)] and plan.discarded == [1]
+  expect plan_of(Controller(Job { ..job, running: 1 })) == Plan { ..plan, discarded: [] }
+}
+
+test "if the level in use would be slower to take over, the twin that's listed first is the fastest" {
+  job = job_with([(2, 1, 0), (10, 31, 5), (10, 30, 5), (10, 32, 8)], total: 160)
+  expect plan_of(Controller(job)).discarded == [1, 3]
+  expect plan_of(Controller(Job { ..job, running: 3 })).discarded == [3]
+}

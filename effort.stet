@@ -98,7 +98,7 @@ OutageError is Shown {
 }
 
 // The level in use, and how much of its changeover is left.
-data Running { level: Size, wait: Ticks }
+data Running { level: Size, changeover_left: Ticks }
 
 // The work that a level did in the ticks that led up to this one, and its estimate from before
 // them.
@@ -149,7 +149,7 @@ pub fn Controller.new(job: Job) -> Controller fails JobError {
     least_gap: job.least_gap,
     estimates: job.levels.map(level => Estimate.new(level.rate, job.window)),
     back_at: List<Ticks?>.filled(job.levels.size, job.start),
-    running: job.running.map(level => Running { level, wait: 0 }),
+    running: job.running.map(level => Running { level, changeover_left: 0 }),
     measurement: none,
     now: job.start,
     done: job.done,
@@ -221,11 +221,11 @@ fn Controller.record(edit self, now: Ticks, done: Work, total: Work, until: Tick
       level = running.level
       elapsed = until - @now
       @spent += i128(@levels[level].cost) * elapsed
-      if is_measured and PositiveTicks.of(elapsed - running.wait) is some(ticks) {
+      if is_measured and PositiveTicks.of(elapsed - running.changeover_left) is some(ticks) {
         @measurement = Measurement { level, before: @estimates[level], work: 0, ticks }
       }
 
-      running.wait = max(running.wait - elapsed, 0)
+      running.changeover_left = max(running.changeover_left - elapsed, 0)
     }
 
     if until < now { @running = none }
@@ -245,7 +245,7 @@ fn Controller.record(edit self, now: Ticks, done: Work, total: Work, until: Tick
 
 fn Controller.advised_level(self) -> Running? {
   :run(plan) = @advice else return none
-  Running { level: plan.level, wait: @wait_for(plan.level) }
+  Running { level: plan.level, changeover_left: @changeover_left(plan.level) }
 }
 
 // What has been learned about each level, in the order that they were listed.
@@ -444,7 +444,7 @@ fn Controller.speed(self, level: Size, size: GrainSize) -> Speed {
     cost: listed.cost,
     changeover: listed.changeover,
     service,
-    wait: @wait_for(level),
+    changeover_left: @changeover_left(level),
     listed_pace: parts_per_tick(listed.rate),
     fine_pace: expected,
     pace: if can_work { to_grains(expected.parts, size) } else { 0 },
@@ -457,8 +457,8 @@ fn Controller.speed(self, level: Size, size: GrainSize) -> Speed {
   }
 }
 
-fn Controller.wait_for(self, level: Size) -> Ticks {
-  if @still_running() is some(running) and running.level == level { return running.wait }
+fn Controller.changeover_left(self, level: Size) -> Ticks {
+  if @still_running() is some(running) and running.level == level { return running.changeover_left }
   @levels[level].changeover
 }
 

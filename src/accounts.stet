@@ -7,7 +7,7 @@ part of effort
 spec fn Controller.is_consistent(self) -> Bool {
   if @running is some(running) {
     level = @levels.get(running.level) else return false
-    if running.wait > level.changeover { return false }
+    if running.changeover_left > level.changeover { return false }
   }
 
   if @advice is :run(plan) and plan.level >= @levels.size { return false }
@@ -41,14 +41,19 @@ spec fn Controller.starts(self, job: Job) -> Bool {
     and every level, estimate in @estimates { estimate.is_fresh(@levels[level].rate, job.window) }
 }
 
-spec fn Job.running_at_start(self) -> Running? { Running { level: try @running, wait: 0 } }
+spec fn Job.running_at_start(self) -> Running? {
+  Running { level: try @running, changeover_left: 0 }
+}
 
 // The level in use doesn't change within a tick. After that it's the one that was last advised.
 spec fn Controller.running_at(self, tick: Int) -> Running? {
   if tick == @now { return @running }
 
   :run(plan) = @advice else return none
-  Running { level: plan.level, wait: try Ticks.of(max(@now + @delay(plan.level) - tick, 0)) }
+  Running {
+    level: plan.level,
+    changeover_left: try Ticks.of(max(@now + @exact_changeover_left(plan.level) - tick, 0)),
+  }
 }
 
 spec fn Controller.has_terms_of(self, before: Controller) -> Bool {

@@ -157,7 +157,8 @@ fn alone(job: Situation, fastest: Size, level: Size) -> Mix? {
   }
 
   ticks = PositiveTicks(try ticks_for(job.remaining, speed.pace))
-  Mix { first: Period { level, start: job.now + speed.due_in(), changeover: speed.wait, ticks } }
+  start = job.now + speed.due_in()
+  Mix { first: Period { level, start, changeover: speed.changeover_left, ticks } }
 }
 
 fn cheapest_pair(job: Situation, fastest: Size, first: Size, second: Size) -> Mix? {
@@ -177,7 +178,7 @@ fn cheapest_pair(job: Situation, fastest: Size, first: Size, second: Size) -> Mi
   opening = Period {
     level: first,
     start: job.now + a.due_in(),
-    changeover: a.wait,
+    changeover: a.changeover_left,
     ticks: first_ticks,
   }
 
@@ -197,12 +198,12 @@ fn first_ticks_allowed(job: Situation, fastest: Size, first: Size, second: Size)
   a = job.speeds[first]
   b = job.speeds[second]
   work = job.remaining
-  delays = a.ready_in() + b.changeover
+  workless_ticks = a.ready_in() + b.changeover
   rescue_pace = job.speeds[fastest].pessimistic_pace
 
   // It has to leave some work, but no more than the second level can do by the deadline.
   var span = Span { low: 1, high: job.time_left }.at_least(-a.pace, 1 - work)
-  span = span.leaving_time(work, a.pace, then: b.pace, time: job.time_left - delays)
+  span = span.leaving_time(work, a.pace, then: b.pace, time: job.time_left - workless_ticks)
   if b.is_out() {
     span = span.at_least(a.pace, work - b.pace * (job.time_left - b.ready_in()))
   }
@@ -218,7 +219,7 @@ fn first_ticks_allowed(job: Situation, fastest: Size, first: Size, second: Size)
   if second != fastest {
     time = rescue_time(job, fastest)
     pace = min(b.pace, rescue_pace)
-    span = span.leaving_time(work, a.pace, then: pace, time: time - delays)
+    span = span.leaving_time(work, a.pace, then: pace, time: time - workless_ticks)
     if b.is_out() {
       span = span.at_least(a.pace, work - pace * (time - b.ready_in()))
     }

@@ -58,7 +58,7 @@ test "at the same cost, the sooner start wins before any other tie" {
 // out of reach.
 fn play_mix(job: Situation, fastest: Size, first: Size, ticks: Int, second: Size) -> i128? {
   rescue = job.speeds[fastest]
-  var level = first, wait: Int = job.speeds[first].wait, worked = 0
+  var level = first, changeover_left: Int = job.speeds[first].changeover_left, worked = 0
   var left: i128 = job.remaining, cost: i128 = 0
   for tick in 1..=job.time_left {
     is_waiting = tick <= job.speeds[level].due_in()
@@ -68,8 +68,8 @@ fn play_mix(job: Situation, fastest: Size, first: Size, ticks: Int, second: Size
     if is_waiting { continue }
 
     cost += job.speeds[level].cost
-    if wait > 0 {
-      wait -= 1
+    if changeover_left > 0 {
+      changeover_left -= 1
       continue
     }
 
@@ -79,7 +79,7 @@ fn play_mix(job: Situation, fastest: Size, first: Size, ticks: Int, second: Size
     worked += 1
     if worked == ticks and second != first {
       level = second
-      wait = job.speeds[second].changeover
+      changeover_left = job.speeds[second].changeover
     }
   }
 

@@ -96,7 +96,7 @@ pub spec fn is_workable(job: Situation, fastest: Size, mix: Mix) -> Bool {
   first = mix.first
   if not is_safe(job, fastest, first, job.remaining) { return false }
   if first.start != job.now + job.speeds[first.level].due_in() { return false }
-  if first.changeover != job.speeds[first.level].wait { return false }
+  if first.changeover != job.speeds[first.level].changeover_left { return false }
   second = mix.second else return ends_job(job, first, job.remaining)
 
   left = job.remaining - job.speeds[first.level].pace * first.ticks

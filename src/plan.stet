@@ -151,7 +151,7 @@ fn advise(
     beaten_levels(job, except: periods.map(period => period.level) + [level, fastest else level])
   :run(Plan {
     level,
-    working_from: job.now + speed.wait,
+    working_from: job.now + speed.changeover_left,
     check_at: pause.end(job),
     outlook,
     periods,
@@ -171,7 +171,7 @@ fn Pause.end(self, job: Situation) -> Int {
 
 // At full effort there's nothing left to escalate to, so the reason to check is a new estimate,
 // which may show that the deadline will be missed, or that it's safe to slow down.
-fn time_to_next_estimate(speed: Speed) -> Int { speed.wait + speed.next_estimate_in }
+fn time_to_next_estimate(speed: Speed) -> Int { speed.changeover_left + speed.next_estimate_in }
 
 fn beaten_levels(job: Situation, except: [Size]) -> List<Size> {
   claim every level: Size {

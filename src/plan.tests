@@ -35,13 +35,13 @@ test "the fastest level is checked when its estimate is next revised" {
 }
 
 test "of equally fast levels, the one that can be left until later is counted on" {
-  in_use = Speed { ..fast, changeover: 10, wait: 0 }
+  in_use = Speed { ..fast, changeover: 10, changeover_left: 0 }
   job = Situation { ..situation_of([slow, in_use, fast], 160, time_left: 100), current: 1 }
   expect plan_for(job) is Plan { level: 0, check_at: 75, .. }
 }
 
 test "a fastest level is checked after its window, even if its equal could take over later" {
-  cheaper = Speed { ..fast, cost: 1, changeover: 6, wait: 6, next_estimate_in: 3 }
+  cheaper = Speed { ..fast, cost: 1, changeover: 6, changeover_left: 6, next_estimate_in: 3 }
   job = situation_of([fast, cheaper], 160, time_left: 100)
   expect plan_for(job) is Plan { level: 1, check_at: 9, .. }
 }

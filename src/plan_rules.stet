@@ -75,7 +75,7 @@ spec fn begins_with(advice: Advice, job: Situation, level: Size) -> Bool {
   match advice {
     :run(plan) => not speed.is_out()
       and plan.level == level
-      and plan.working_from == job.now + speed.wait
+      and plan.working_from == job.now + speed.changeover_left
       and plan.check_at > job.now
     :wait(wait) => speed.is_out() and job.is_next_due(wait.check_at)
     :finished => false
@@ -119,7 +119,7 @@ spec fn is_timely(advice: Advice, job: Situation, fastest: Size, gap: Int) -> Bo
     if may_go_unchecked(job, fastest, first, gap, ticks + 1) { return false }
   }
 
-  working_time = job.time_left - rescue.due_in() - rescue.wait
+  working_time = job.time_left - rescue.due_in() - rescue.changeover_left
   is_safe = job.remaining <= rescue.pessimistic_pace * working_time
   mix = Mix { first, second: forecast.periods.get(1) }
   forecast.periods.size <= 2
@@ -146,7 +146,7 @@ spec fn may_go_unchecked(
   ticks <= period.changeover + period.ticks
     and (ticks <= gap or job.has_none_due_before(job.now + ticks))
     and if period.level == fastest {
-      ticks <= gap or ticks <= rescue.wait + rescue.next_estimate_in
+      ticks <= gap or ticks <= rescue.changeover_left + rescue.next_estimate_in
     } else {
       job.remaining <= rescue.pessimistic_pace * (job.time_left - ticks - rescue.changeover)
     }
@@ -182,5 +182,6 @@ spec fn may_sprint_unchecked(job: Situation, sprint: Sprint, gap: Int, ticks: In
   }
 
   ticks <= gap
-    or (ticks <= speed.wait + speed.next_estimate_in and job.has_none_due_before(job.now + ticks))
+    or (ticks <= speed.changeover_left + speed.next_estimate_in
+      and job.has_none_due_before(job.now + ticks))
 }

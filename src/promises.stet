@@ -30,7 +30,7 @@ spec fn Controller.is_back_by(self, level: Int, tick: Int) -> Bool {
 spec fn Controller.can_act_on(self, advice: Advice) -> Bool {
   match advice {
     :run(plan) => @is_back_by(plan.level, @now)
-      and plan.working_from == @now + @delay(plan.level)
+      and plan.working_from == @now + @exact_changeover_left(plan.level)
       and plan.check_at > @now
     :wait(wait) => if wait.check_at is some(tick) { tick > @now } else { true }
     :finished => true
@@ -129,7 +129,7 @@ spec fn Controller.could_finish(self, level: Int) -> Bool {
 
   back_at = @back_at[level] else return false
   start = max(@now, back_at)
-  @grains_left() <= @pace(level) * (@deadline - start - @delay(level))
+  @grains_left() <= @pace(level) * (@deadline - start - @exact_changeover_left(level))
 }
 
 spec fn Controller.could_finish_from_now(self, level: Int) -> Bool {
@@ -141,7 +141,7 @@ spec fn Controller.could_safely_finish(self, level: Int) -> Bool {
 
   back_at = @back_at[level] else return false
   start = max(@now, back_at)
-  @grains_left() <= @pessimistic_pace(level) * (@deadline - start - @delay(level))
+  @grains_left() <= @pessimistic_pace(level) * (@deadline - start - @exact_changeover_left(level))
 }
 
 spec fn Controller.could_rescue(self, level: Int, from: Int) -> Bool {
@@ -159,7 +159,7 @@ spec fn Controller.could_relay(self, level: Int, relief: Int) -> Bool {
   back_at = @back_at[level] else return false
   start = max(@now, back_at)
   handover = @back_at[relief] else return false
-  first_ticks = handover - start - @delay(level)
+  first_ticks = handover - start - @exact_changeover_left(level)
   second_ticks = @deadline - handover - @levels[relief].changeover
   min(first_ticks, second_ticks) > 0
     and @grains_left() <= @pace(level) * first_ticks + @pace(relief) * second_ticks
@@ -172,7 +172,7 @@ spec fn Controller.could_relay_twice(self, level: Int, relief: Int, last: Int) -
 
   handover = @back_at[relief] else return false
   next_handover = @back_at[last] else return false
-  first_ticks = handover - @now - @delay(level)
+  first_ticks = handover - @now - @exact_changeover_left(level)
   second_ticks = next_handover - handover - @levels[relief].changeover
   third_ticks = @deadline - next_handover - @levels[last].changeover
   @is_back_by(level, @now)
@@ -187,12 +187,12 @@ spec fn Controller.level_to_stay_at(self) -> Size? {
   if @is_back_by(running.level, @now) { running.level } else { none }
 }
 
-// Only what's left of its changeover, for that level.
-spec fn Controller.delay(self, level: Int) -> Int {
+// A level needs its whole changeover, unless it's the one to stay at.
+spec fn Controller.exact_changeover_left(self, level: Int) -> Int {
   require 0 <= level < @levels.size
 
   match @running {
-    some(running) if running.level == level and @is_back_by(level, @now) => running.wait
+    some(running) if running.level == level and @is_back_by(level, @now) => running.changeover_left
     else => @levels[level].changeover
   }
 }
@@ -257,7 +257,7 @@ spec fn Controller.is_described_by(self, job: Situation) -> Bool {
       speed.cost == @levels[level].cost
         and speed.changeover == @levels[level].changeover
         and @has_service(level, speed.service)
-        and speed.wait == @delay(level)
+        and speed.changeover_left == @exact_changeover_left(level)
         and speed.listed_pace == parts_per_tick(@levels[level].rate)
         and speed.fine_pace == @estimates[level].expected()
         and speed.pace == @pace(level)

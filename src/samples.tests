@@ -10,7 +10,7 @@ pub fn speed_of(pace: Pace, cost: Cost, changeover: Ticks = 0, pessimistic: Pace
     cost,
     changeover,
     service: :in_service,
-    wait: changeover,
+    changeover_left: changeover,
     listed_pace: pace,
     fine_pace: FinePace { parts: pace * 1_000_000, slivers: 0 },  // A grain is a million parts.
     pace,
@@ -20,14 +20,14 @@ pub fn speed_of(pace: Pace, cost: Cost, changeover: Ticks = 0, pessimistic: Pace
 }
 
 pub fn due_back(speed: Speed, ticks: PositiveTicks) -> Speed {
-  Speed { ..speed, service: :due_in(ticks), wait: speed.changeover }
+  Speed { ..speed, service: :due_in(ticks), changeover_left: speed.changeover }
 }
 
 pub fn out_indefinitely(speed: Speed) -> Speed {
   Speed {
     ..speed,
     service: :out_indefinitely,
-    wait: speed.changeover,
+    changeover_left: speed.changeover,
     pace: 0,
     pessimistic_pace: 0,
   }
@@ -49,7 +49,7 @@ pub fn random_situation(seed: Int, max_levels: Int = 4) -> Situation {
   var current: Size? = none
   if rng.chance(0.7) {
     level = rng.below(speeds.size)
-    speeds[level].wait = rng.below(speeds[level].changeover + 1)
+    speeds[level].changeover_left = rng.below(speeds[level].changeover + 1)
     current = level
   }
 

@@ -11,7 +11,7 @@ pub data Speed {
   changeover: Ticks,
   service: Service,
   // The changeover that it needs if it goes first. For the level in use, that's only what's left.
-  wait: Ticks,
+  changeover_left: Ticks,
   // In parts a tick, since it's only compared with other listed paces.
   listed_pace: Parts,
   // The expected pace before it's rounded to grains, for comparing its value with the others'.
@@ -21,9 +21,9 @@ pub data Speed {
   // The working time after which its paces will next be revised.
   next_estimate_in: PositiveTicks,
 }
-  where wait <= changeover
+  where changeover_left <= changeover
     and pessimistic_pace <= pace
-    and (service == :in_service or wait == changeover)
+    and (service == :in_service or changeover_left == changeover)
     and (service != :out_indefinitely or pace == 0)
 
 pub fn Speed.is_out(self) -> Bool { @service != :in_service }
@@ -34,7 +34,7 @@ pub fn Speed.due_in(self) -> Ticks {
 }
 
 // The ticks until it would start work, if it went first.
-pub fn Speed.ready_in(self) -> Int { @due_in() + @wait }
+pub fn Speed.ready_in(self) -> Int { @due_in() + @changeover_left }
 
 pub fn Speed.offer(self) -> Offer {
   claim result.pace == @fine_pace and result.cost == @cost

@@ -46,7 +46,7 @@ test "of equally fast levels, one that might make no progress is the last choice
 }
 
 test "of equally fast levels, one whose changeover is over can be left until later" {
-  in_use = Speed { ..speed_of(5, cost: 9, changeover: 10), wait: 0 }
+  in_use = Speed { ..speed_of(5, cost: 9, changeover: 10), changeover_left: 0 }
   speeds = [speed_of(5, cost: 1, changeover: 3), in_use]
   expect situation_of(speeds, 100, time_left: 50).fastest() == 1
 }

@@ -154,5 +154,5 @@ fn period_until(job: Situation, used: Size?, next: Size?, end: Int) -> List<Peri
   speed = job.speeds[level]
   stop = if next is some(relief) { min(job.speeds[relief].due_in(), end) } else { end }
   ticks = PositiveTicks.of(stop - speed.ready_in()) else return []
-  [Period { level, start: job.now + speed.due_in(), changeover: speed.wait, ticks }]
+  [Period { level, start: job.now + speed.due_in(), changeover: speed.changeover_left, ticks }]
 }

@@ -69,18 +69,21 @@ test "if relays tie on cost too, staying wins, then the sooner start, then the f
 // Plays each level from its own tick, waiting for it while it's out. Returns the time that it takes
 // and its cost. Any sample that can finish does so in 200 ticks.
 fn play_sprint(job: Situation, first: Size, changes: [(Int, Size)]) -> (i128, Int)? {
-  var level = first, wait: Int = job.speeds[first].wait, left: i128 = job.remaining, cost = 0
+  var level = first
+  var changeover_left: Int = job.speeds[first].changeover_left
+  var left: i128 = job.remaining
+  var cost = 0
   for tick in 0..200 {
     for (handover, next) in changes {
       if tick != handover or next == level { continue }
       level = next
-      wait = job.speeds[next].changeover
+      changeover_left = job.speeds[next].changeover
     }
 
     speed = job.speeds[level]
     if tick < speed.due_in() { continue }
     cost += speed.cost
-    if wait > 0 { wait -= 1 } else { left -= speed.pace }
+    if changeover_left > 0 { changeover_left -= 1 } else { left -= speed.pace }
     if left <= 0 { return (tick + 1, cost) }
   }
 
@@ -117,8 +120,8 @@ test "no schedule of two levels is sooner, whenever it changes over" {
 
 // The work that a level does if it's chosen at the tick `from`, and kept until `to`.
 fn work_between(speed: Speed, from: Int, to: Int) -> i128 {
-  delay = if from == 0 { speed.wait } else { speed.changeover }
-  speed.pace * max(to - max(from, speed.due_in()) - delay, 0)
+  changeover = if from == 0 { speed.changeover_left } else { speed.changeover }
+  speed.pace * max(to - max(from, speed.due_in()) - changeover, 0)
 }
 
 // The most that could be done by the tick `end`, by starting at `first` and changing level up to

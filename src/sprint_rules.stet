@@ -72,7 +72,7 @@ spec fn is_relay(job: Situation, relay: Relay) -> Bool {
 
 // What one level does by the time that the next is due back. It's 0 or less if that's too soon.
 spec fn work_until(speed: Speed, next: Speed) -> Int {
-  speed.pace * (next.due_in() - speed.due_in() - speed.wait)
+  speed.pace * (next.due_in() - speed.due_in() - speed.changeover_left)
 }
 
 // The last level needs a whole changeover, and then works for just as long as the rest takes.
@@ -138,9 +138,9 @@ pub spec fn Sprint.is_laid_out_as(self, job: Situation, periods: [Period]) -> Bo
 // wouldn't be over before then, it has no period.
 spec fn works_until(job: Situation, level: Size, end: Int, found: Period?) -> Bool {
   speed = job.speeds.get(level) else return false
-  period = found else return end <= speed.due_in() + speed.wait
+  period = found else return end <= speed.due_in() + speed.changeover_left
   period.level == level
     and period.start == job.now + speed.due_in()
-    and period.changeover == speed.wait
+    and period.changeover == speed.changeover_left
     and period.exact_end() == job.now + end
 }

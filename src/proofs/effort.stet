@@ -130,7 +130,7 @@ proof fn relay_carries_over(controller: Controller, job: Situation, level: Int, 
   a = job.speeds[level]
   b = job.speeds[relief]
   if controller.back_at[level] is some(back_at) and controller.back_at[relief] is some(handover) {
-    first_ticks = handover - max(controller.now, back_at) - controller.delay(level)
+    first_ticks = handover - max(controller.now, back_at) - controller.exact_changeover_left(level)
     second_ticks = controller.deadline - handover - controller.levels[relief].changeover
     if min(first_ticks, second_ticks) > 0 {
       prove first_ticks == b.due_in() - a.ready_in()
@@ -157,7 +157,7 @@ proof fn relay_of_three_carries_over(
   claim controller.could_relay_twice(level, relief, last) == sprint.should_relay_twice(job, a, b, c)
 
   if controller.back_at[relief] is some(handover) and controller.back_at[last] is some(next) {
-    first_ticks = handover - controller.now - controller.delay(level)
+    first_ticks = handover - controller.now - controller.exact_changeover_left(level)
     second_ticks = next - handover - controller.levels[relief].changeover
     third_ticks = controller.deadline - next - controller.levels[last].changeover
     if not a.is_out() and min(first_ticks, min(second_ticks, third_ticks)) > 0 {

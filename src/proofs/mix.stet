@@ -97,7 +97,7 @@ spec fn is_lone(job: Situation, level: Size, mix: Mix) -> Bool {
   mix.second is none
     and mix.first.level == level
     and mix.first.start == job.now + speed.due_in()
-    and mix.first.changeover == speed.wait
+    and mix.first.changeover == speed.changeover_left
     and speed.pace * (mix.first.ticks - 1) < job.remaining <= speed.pace * mix.first.ticks
 }
 
@@ -164,7 +164,7 @@ spec fn is_pair(job: Situation, first: Size, second: Size, mix: Mix) -> Bool {
   last = mix.second else return false
   mix.goes(first, second)
     and mix.first.start == job.now + a.due_in()
-    and mix.first.changeover == a.wait
+    and mix.first.changeover == a.changeover_left
     and last.start == max(mix.first.exact_end(), job.now + b.due_in())
     and last.changeover == b.changeover
     and b.pace * (last.ticks - 1) < job.remaining - a.pace * mix.first.ticks <= b.pace * last.ticks
@@ -224,7 +224,9 @@ proof fn tests_of_pair_are_exact(job: Situation, fastest: Size, first: Size, sec
   claim every mix: Mix {
     if is_pair(job, first, second, mix) {
       mix.exact_cost(job.speeds)
-        == a.cost * a.wait + b.cost * b.changeover + pair_cost(job.remaining, a, b, mix.first.ticks)
+        == a.cost * a.changeover_left
+          + b.cost * b.changeover
+          + pair_cost(job.remaining, a, b, mix.first.ticks)
     }
   }
 }

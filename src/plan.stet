@@ -10,7 +10,7 @@ import ./mix {
 import ./situation { Situation, Speed }
 import ./sprint {
   Sprint, is_hopeless, is_soonest, late_only_if_hopeless, soonest_sprint,
-  timely_sprint_does_the_work,
+  sprint_in_time_does_the_work,
 }
 import ./units { PositiveTicks }
 
@@ -54,7 +54,7 @@ pub data Forecast { outlook: Outlook, periods: List<Period>, cost: i128, finish_
 
 // The ticks until a plan's check. It comes after `wanted`, or when any level is due back if that's
 // sooner. But it's put off until `least` have passed, and above all, never comes after `most`.
-data Pause { wanted: Int, least: PositiveTicks, most: i128? }
+data CheckTiming { wanted: Int, least: PositiveTicks, most: i128? }
 
 // The least gap isn't part of the situation, so that it can't affect the choice of a plan.
 pub fn advice_for(job: Situation, least_gap: PositiveTicks = 1) -> Advice {
@@ -63,12 +63,12 @@ pub fn advice_for(job: Situation, least_gap: PositiveTicks = 1) -> Advice {
   claim terminates
 
   match best_strategy(job) {
-    some(best) => timely_advice(job, best.fastest, best.mix, least_gap)
-    none => hurried_advice(job, least_gap)
+    some(best) => strategy_advice(job, best.fastest, best.mix, least_gap)
+    none => sprint_advice(job, least_gap)
   }
 }
 
-fn timely_advice(job: Situation, fastest: Size, mix: Mix, least_gap: PositiveTicks) -> Advice {
+fn strategy_advice(job: Situation, fastest: Size, mix: Mix, least_gap: PositiveTicks) -> Advice {
   proved require is_cheapest(job, fastest, mix) and wins_ties(job, fastest, mix)
   proved require job.may_be_fastest(job.speeds[fastest])
   claim is_right(result, job, fastest, least_gap)
@@ -78,13 +78,13 @@ fn timely_advice(job: Situation, fastest: Size, mix: Mix, least_gap: PositiveTic
   proof first_tick_is_safe(job, fastest, mix)
   proof waits_are_safe(job, fastest, mix)
   length = mix.first.length()
-  pause = if mix.first.level == fastest {
-    Pause { wanted: time_to_next_estimate(rescue), least: least_gap, most: length }
+  timing = if mix.first.level == fastest {
+    CheckTiming { wanted: time_to_next_estimate(rescue), least: least_gap, most: length }
   } else {
     // However long the gap, the fastest level has to be left time to take over.
     slack =
       job.slack(rescue) else panic("a safe mix only starts at a slower level if there's slack")
-    Pause { wanted: length, least: least_gap, most: min(length, slack) }
+    CheckTiming { wanted: length, least: least_gap, most: min(length, slack) }
   }
 
   forecast = Forecast {
@@ -96,21 +96,21 @@ fn timely_advice(job: Situation, fastest: Size, mix: Mix, least_gap: PositiveTic
 
   prove forecast.periods.first() == mix.first and forecast.periods.get(1) == mix.second
   prove every ticks: Int {
-    may_go_unchecked(job, fastest, mix.first, least_gap, ticks) == pause.allows(job, ticks)
+    may_go_unchecked(job, fastest, mix.first, least_gap, ticks) == timing.allows(job, ticks)
   }
 
-  advise(job, forecast, mix.first.level, pause, fastest)
+  advise(job, forecast, mix.first.level, timing, fastest)
 }
 
 // With no level to count on, the job still has to be done, so it's finished as soon as it can be.
-fn hurried_advice(job: Situation, least_gap: PositiveTicks) -> Advice {
+fn sprint_advice(job: Situation, least_gap: PositiveTicks) -> Advice {
   claim is_right(result, job, none, least_gap)
   claim never panics
 
   sprint = soonest_sprint(job)
   proof late_only_if_hopeless(job, sprint)
   periods = sprint.periods(job)
-  proof timely_sprint_does_the_work(job, sprint, periods)
+  proof sprint_in_time_does_the_work(job, sprint, periods)
   forecast = Forecast {
     outlook: if sprint.time is some(time) and time <= job.time_left { :at_risk } else { :missed },
     periods,
@@ -118,27 +118,27 @@ fn hurried_advice(job: Situation, least_gap: PositiveTicks) -> Advice {
     finish_at: sprint.time.map(time => job.now + time),
   }
 
-  pause = Pause {
+  timing = CheckTiming {
     wanted: time_to_next_estimate(job.speeds[sprint.first]),
     least: least_gap,
     most: sprint.time_at_first(job),
   }
 
-  advise(job, forecast, sprint.first, pause, fastest: none)
+  advise(job, forecast, sprint.first, timing, fastest: none)
 }
 
-// Says to use the plan's first level until the pause is over, or to wait if it's out.
+// Says to use the plan's first level until its check, or to wait if it's out.
 fn advise(
   job: Situation,
   take forecast: Forecast,
   level: Size,
-  pause: Pause,
+  timing: CheckTiming,
   fastest: Size?,
 ) -> Advice {
-  proved require level < job.speeds.size and (pause.most else 1) > 0
+  proved require level < job.speeds.size and (timing.most else 1) > 0
   claim forecast_of(result) == old forecast and begins_with(result, job, level)
   claim if result is :run(plan) {
-    lists_discards(plan, job, fastest) and pause.ends_at(job, plan.check_at)
+    lists_discards(plan, job, fastest) and timing.comes_at(job, plan.check_at)
   }
 
   Forecast { outlook, periods, cost, finish_at } = take forecast
@@ -152,7 +152,7 @@ fn advise(
   :run(Plan {
     level,
     working_from: job.now + speed.changeover_left,
-    check_at: pause.end(job),
+    check_at: timing.tick(job),
     outlook,
     periods,
     cost,
@@ -161,8 +161,8 @@ fn advise(
   })
 }
 
-fn Pause.end(self, job: Situation) -> Int {
-  claim @ends_at(job, result)
+fn CheckTiming.tick(self, job: Situation) -> Int {
+  claim @comes_at(job, result)
 
   wanted = min(job.now + @wanted, job.next_due() else job.now + @wanted)
   put_off = max(wanted, job.now + @least)

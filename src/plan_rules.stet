@@ -10,9 +10,9 @@ pub spec fn is_right(advice: Advice, job: Situation, fastest: Size?, gap: Int) -
   if (forecast.outlook == :missed) != is_hopeless(job) { return false }
 
   is_well_formed(forecast, job) and match fastest {
-    some(level) => is_timely(advice, job, level, gap)
+    some(level) => follows_strategy(advice, job, level, gap)
     none => any sprint: Sprint {
-      is_soonest(job, sprint) and is_hurried(advice, job, sprint, gap)
+      is_soonest(job, sprint) and follows_sprint(advice, job, sprint, gap)
     }
   }
 }
@@ -82,11 +82,11 @@ spec fn begins_with(advice: Advice, job: Situation, level: Size) -> Bool {
   }
 }
 
-spec fn Pause.ends_at(self, job: Situation, tick: Int) -> Bool {
+spec fn CheckTiming.comes_at(self, job: Situation, tick: Int) -> Bool {
   @allows(job, tick - job.now) and not @allows(job, tick - job.now + 1)
 }
 
-spec fn Pause.allows(self, job: Situation, ticks: Int) -> Bool {
+spec fn CheckTiming.allows(self, job: Situation, ticks: Int) -> Bool {
   if @most is some(most) and ticks > most { return false }
   ticks <= @least or (ticks <= @wanted and job.has_none_due_before(job.now + ticks))
 }
@@ -109,7 +109,7 @@ spec fn is_outvalued(job: Situation, level: Size) -> Bool {
 }
 
 // The plan is the cheapest safe mix, and its check is as late as it can be.
-spec fn is_timely(advice: Advice, job: Situation, fastest: Size, gap: Int) -> Bool {
+spec fn follows_strategy(advice: Advice, job: Situation, fastest: Size, gap: Int) -> Bool {
   forecast = forecast_of(advice) else return false
   rescue = job.speeds.get(fastest) else return false
   first = forecast.periods.first() else return false
@@ -153,7 +153,7 @@ spec fn may_go_unchecked(
 }
 
 // The plan follows the sprint. A level in use is checked as late as it can be.
-spec fn is_hurried(advice: Advice, job: Situation, sprint: Sprint, gap: Int) -> Bool {
+spec fn follows_sprint(advice: Advice, job: Situation, sprint: Sprint, gap: Int) -> Bool {
   forecast = forecast_of(advice) else return false
   if advice is :run(plan) {
     ticks = plan.check_at - job.now

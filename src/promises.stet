@@ -57,8 +57,8 @@ spec fn checks_before_any_change(advice: Advice) -> Bool {
 spec fn Controller.reports_a_miss(self, outlook: Outlook) -> Bool {
   (outlook == :missed) == every level in 0..@levels.size {
     not @could_finish(level) and every relief in 0..@levels.size {
-      not @could_relay(level, relief)
-        and every last in 0..@levels.size { not @could_relay_twice(level, relief, last) }
+      not @could_finish_relay_of_two(level, relief)
+        and every last in 0..@levels.size { not @could_finish_relay_of_three(level, relief, last) }
     }
   }
 }
@@ -153,7 +153,7 @@ spec fn Controller.could_rescue(self, level: Int, from: Int) -> Bool {
 }
 
 // One level could work until another is due back, and that one could do the rest in time.
-spec fn Controller.could_relay(self, level: Int, relief: Int) -> Bool {
+spec fn Controller.could_finish_relay_of_two(self, level: Int, relief: Int) -> Bool {
   require 0 <= level < @levels.size and 0 <= relief < @levels.size
 
   back_at = @back_at[level] else return false
@@ -167,7 +167,7 @@ spec fn Controller.could_relay(self, level: Int, relief: Int) -> Bool {
 
 // A level in service could work until a second is due back, that one until a third is, and the
 // third could do the rest in time.
-spec fn Controller.could_relay_twice(self, level: Int, relief: Int, last: Int) -> Bool {
+spec fn Controller.could_finish_relay_of_three(self, level: Int, relief: Int, last: Int) -> Bool {
   require 0 <= level < @levels.size and 0 <= relief < @levels.size and 0 <= last < @levels.size
 
   handover = @back_at[relief] else return false

@@ -96,12 +96,13 @@ spec fn is_as_soon(job: Situation, found: Relay?, other: Relay) -> Bool {
 pub spec fn is_hopeless(job: Situation) -> Bool {
   every a in job.speeds {
     not job.should_finish(a) and every b in job.speeds {
-      not should_relay(job, a, b) and every c in job.speeds { not should_relay_twice(job, a, b, c) }
+      not should_finish_relay_of_two(job, a, b)
+        and every c in job.speeds { not should_finish_relay_of_three(job, a, b, c) }
     }
   }
 }
 
-pub spec fn should_relay(job: Situation, a: Speed, b: Speed) -> Bool {
+pub spec fn should_finish_relay_of_two(job: Situation, a: Speed, b: Speed) -> Bool {
   first_ticks = b.due_in() - a.ready_in()
   second_ticks = job.time_left - b.ready_in()
   a.service != :out_indefinitely
@@ -109,7 +110,7 @@ pub spec fn should_relay(job: Situation, a: Speed, b: Speed) -> Bool {
     and job.remaining <= a.pace * first_ticks + b.pace * second_ticks
 }
 
-pub spec fn should_relay_twice(job: Situation, a: Speed, b: Speed, c: Speed) -> Bool {
+pub spec fn should_finish_relay_of_three(job: Situation, a: Speed, b: Speed, c: Speed) -> Bool {
   first_ticks = b.due_in() - a.ready_in()
   second_ticks = c.due_in() - b.ready_in()
   third_ticks = job.time_left - c.ready_in()

@@ -136,8 +136,8 @@ fn Model.pessimistic(self, level: Int, rounding: Round = :ceiling) -> i128 {
 
 fn Model.is_out(self, level: Size) -> Bool { @outages.any(outage => outage.level == level) }
 
-// It leaves out those that are out with no due tick.
-fn Model.listed_levels(self) -> List<Size> {
+// Those that are in service, or due back.
+fn Model.plannable_levels(self) -> List<Size> {
   List
     .filled_by(@job.levels.size, level => Size(level))
     .filter(level => not @outages.has(Outage { level, due: none }))
@@ -165,9 +165,9 @@ fn Model.is_safe(self, level: Size) -> Bool { @is_in_time(@pessimistic(level), @
 
 // There's more than one only if they tie.
 fn Model.fastest_levels(self) -> List<Size> {
-  timely = @listed_levels().filter(level => @is_in_time(@expected(level), @ready_at(level)))
-  safe = timely.filter(level => @is_safe(level))
-  choices = if safe.is_empty() { timely.filter(level => not @is_out(level)) } else { safe }
+  in_time = @plannable_levels().filter(level => @is_in_time(@expected(level), @ready_at(level)))
+  safe = in_time.filter(level => @is_safe(level))
+  choices = if safe.is_empty() { in_time.filter(level => not @is_out(level)) } else { safe }
   choices.filter(level => choices.all(other => @expected(other) <= @expected(level)))
 }
 
@@ -187,7 +187,7 @@ fn Model.finish_with(self, levels: [Size]) -> i128? {
 
 // The orders of levels that a plan with no fastest may use, if it begins with `first`.
 fn Model.sprints_from(self, first: Size) -> List<List<Size>> {
-  reliefs = @listed_levels().filter(level => @is_out(level))
+  reliefs = @plannable_levels().filter(level => @is_out(level))
   var sprints: List<List<Size>> = [[first]]
   for second in reliefs {
     sprints.push([first, second])
@@ -199,7 +199,7 @@ fn Model.sprints_from(self, first: Size) -> List<List<Size>> {
 }
 
 fn Model.soonest_finish(self) -> i128? {
-  sprints = @listed_levels().flat_map(first => @sprints_from(first))
+  sprints = @plannable_levels().flat_map(first => @sprints_from(first))
   sprints.filter_map(levels => @finish_with(levels)).min()
 }
 
@@ -219,7 +219,7 @@ fn Model.put_off(self, check: i128, limit: i128?) -> i128 {
 }
 
 fn Model.outlook(self) -> Outlook {
-  if @listed_levels().any(level => @is_safe(level)) { return :on_track }
+  if @plannable_levels().any(level => @is_safe(level)) { return :on_track }
   if @soonest_finish() is some(tick) and tick <= @job.deadline { :at_risk } else { :missed }
 }
 

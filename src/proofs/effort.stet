@@ -19,16 +19,18 @@ proof fn advice_carries_over(
 
   prove every level, a in job.speeds {
     every relief, b in job.speeds {
-      controller.could_relay(level, relief) == sprint.should_relay(job, a, b)
+      controller.could_finish_relay_of_two(level, relief)
+        == sprint.should_finish_relay_of_two(job, a, b)
     }
   } by {
-    relay_carries_over(controller, job, level, relief)
+    relay_of_two_carries_over(controller, job, level, relief)
   }
 
   prove every level, a in job.speeds {
     every relief, b in job.speeds {
       every last, c in job.speeds {
-        controller.could_relay_twice(level, relief, last) == sprint.should_relay_twice(job, a, b, c)
+        controller.could_finish_relay_of_three(level, relief, last)
+          == sprint.should_finish_relay_of_three(job, a, b, c)
       }
     }
   } by {
@@ -120,12 +122,17 @@ proof fn level_carries_over(controller: Controller, job: Situation, level: Int) 
   }
 }
 
-proof fn relay_carries_over(controller: Controller, job: Situation, level: Int, relief: Int) {
+proof fn relay_of_two_carries_over(
+  controller: Controller,
+  job: Situation,
+  level: Int,
+  relief: Int,
+) {
   require controller.is_described_by(job),
     0 <= level < job.speeds.size,
     0 <= relief < job.speeds.size
-  claim controller.could_relay(level, relief)
-    == sprint.should_relay(job, job.speeds[level], job.speeds[relief])
+  claim controller.could_finish_relay_of_two(level, relief)
+    == sprint.should_finish_relay_of_two(job, job.speeds[level], job.speeds[relief])
 
   a = job.speeds[level]
   b = job.speeds[relief]
@@ -154,7 +161,8 @@ proof fn relay_of_three_carries_over(
   spec a = job.speeds[level]
   spec b = job.speeds[relief]
   spec c = job.speeds[last]
-  claim controller.could_relay_twice(level, relief, last) == sprint.should_relay_twice(job, a, b, c)
+  claim controller.could_finish_relay_of_three(level, relief, last)
+    == sprint.should_finish_relay_of_three(job, a, b, c)
 
   if controller.back_at[relief] is some(handover) and controller.back_at[last] is some(next) {
     first_ticks = handover - controller.now - controller.exact_changeover_left(level)

@@ -6,22 +6,22 @@ pub proof fn late_only_if_hopeless(job: Situation, sprint: Sprint) {
 
   if not is_in_time(job, sprint) {
     prove every first, a in job.speeds {
-      every second, b in job.speeds { not should_relay(job, a, b) }
+      every second, b in job.speeds { not should_finish_relay_of_two(job, a, b) }
     } by {
-      timely_relay_is_found(job, first, second)
+      relay_of_two_is_found(job, first, second)
     }
 
     prove every first, a in job.speeds {
       every second, b in job.speeds {
-        every third, c in job.speeds { not should_relay_twice(job, a, b, c) }
+        every third, c in job.speeds { not should_finish_relay_of_three(job, a, b, c) }
       }
     } by {
-      timely_relay_of_three_is_found(job, first, second, third)
+      relay_of_three_is_found(job, first, second, third)
     }
   }
 }
 
-pub proof fn timely_sprint_does_the_work(job: Situation, sprint: Sprint, periods: [Period]) {
+pub proof fn sprint_in_time_does_the_work(job: Situation, sprint: Sprint, periods: [Period]) {
   require is_soonest(job, sprint) and sprint.is_laid_out_as(job, periods)
   claim if is_in_time(job, sprint) { job.remaining <= work_of(periods, job.speeds) }
 
@@ -49,35 +49,37 @@ spec fn is_in_time(job: Situation, sprint: Sprint) -> Bool {
   sprint.time is some(time) and time <= job.time_left
 }
 
-proof fn timely_relay_is_found(job: Situation, first: Size, second: Size) {
+proof fn relay_of_two_is_found(job: Situation, first: Size, second: Size) {
   require max(first, second) < job.speeds.size
 
   spec a = job.speeds[first]
   spec b = job.speeds[second]
-  claim if should_relay(job, a, b) and not job.should_finish(a) and not job.should_finish(b) {
+  claim if should_finish_relay_of_two(job, a, b)
+      and not job.should_finish(a)
+      and not job.should_finish(b) {
     relay_of(job, first, second, none) is some(relay)
       and is_relay(job, relay)
       and relay.time <= job.time_left
   }
 }
 
-proof fn timely_relay_of_three_is_found(job: Situation, first: Size, second: Size, third: Size) {
+proof fn relay_of_three_is_found(job: Situation, first: Size, second: Size, third: Size) {
   require max(max(first, second), third) < job.speeds.size
 
   spec a = job.speeds[first]
   spec b = job.speeds[second]
   spec c = job.speeds[third]
   spec needs_all = not (job.should_finish(a)
-    or should_relay(job, a, b)
-    or should_relay(job, a, c)
-    or should_relay(job, b, c))
-  claim if should_relay_twice(job, a, b, c) and needs_all {
+    or should_finish_relay_of_two(job, a, b)
+    or should_finish_relay_of_two(job, a, c)
+    or should_finish_relay_of_two(job, b, c))
+  claim if should_finish_relay_of_three(job, a, b, c) and needs_all {
     relay_of(job, first, second, third) is some(relay)
       and is_relay(job, relay)
       and relay.time <= job.time_left
   }
 
-  if should_relay_twice(job, a, b, c) and needs_all {
+  if should_finish_relay_of_three(job, a, b, c) and needs_all {
     left = job.remaining - work_until(a, b) - work_until(b, c)
     prove work_until(a, b) > 0
     prove work_until(b, c) > 0

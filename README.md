@@ -142,10 +142,10 @@ at a rate such as 1 in 11 ticks. At any size, it may overlook a shortfall of und
 unit, and never more. Nor does it discard or rule out a level that others only equal. It errs the
 other way, and may keep one that they beat by under 10^-20 of a unit a tick.
 
-In a larger job, a plan may count on slightly less than each rate, by up to two steps. A step is at
+In a larger job, a plan may count on slightly less than each rate, by up to two *grains*. A grain is at
 most 10^-20 of the work that's left, or of the highest expected rate if that's more. So an exact fit
 may be called late. A job with one level that takes up to 10^13 ticks is given at most one tick too
-many, plus a ten-millionth of its time. A rate below one step counts as stalled, so its level gets
+many, plus a ten-millionth of its time. A rate below one grain counts as stalled, so its level gets
 no period, even if it isn't discarded.
 
 ### Calls and plans

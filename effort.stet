@@ -13,7 +13,7 @@ import ./src/plan as planning
 import ./src/situation { Service, Situation, Speed }
 import ./src/sprint
 import ./src/units {
-  GrainSize, grain_size_for, grains_to_plan, parts_per_tick, to_grains, to_parts, to_units,
+  GrainSize, grain_size_for, work_to_plan, parts_per_tick, to_grains, to_parts, to_units,
 }
 
 pub type Ticks = units.Ticks
@@ -402,7 +402,7 @@ fn Controller.situation(self) -> Situation {
   Situation {
     speeds: List.filled_by(@levels.size, level => @speed(level, size)),
     current: @still_running()?.level,
-    remaining: grains_to_plan(@total - @done, size),
+    work_to_plan: work_to_plan(@total - @done, size),
     now: @now,
     time_left: max(@deadline - @now, 0),
   }
@@ -445,8 +445,8 @@ fn Controller.speed(self, level: Size, size: GrainSize) -> Speed {
     changeover: listed.changeover,
     service,
     changeover_left: @changeover_left(level),
-    listed_pace: parts_per_tick(listed.rate),
-    fine_pace: expected,
+    listed_rate: parts_per_tick(listed.rate),
+    expected_rate: expected,
     pace: if can_work { to_grains(expected.parts, size) } else { 0 },
     pessimistic_pace: if can_work {
       to_grains(estimate.pessimistic(@margin_percent), size)

@@ -1,18 +1,18 @@
-// Learns one level's real pace, in parts a tick, from the progress that's made at it.
+// Learns one level's real rate, in parts a tick, from the progress that's made at it.
 //
 // Progress is measured over windows of working time, and not from one report to the next, since a
 // report that comes soon after another may show no progress even when the job is going well.
 
 import ./units {
-  FinePace, Parts, Percent, PositiveTicks, Rate, Ticks, Work, fine_pace, slivers_per_part,
+  FineRate, Parts, Percent, PositiveTicks, Rate, Ticks, Work, fine_rate, slivers_per_part,
 }
 
 const windows_remembered = 4
 
 pub type Estimate {
   pub readonly window: PositiveTicks,
-  // The pace in each of the latest windows, oldest first. The listed pace counts as the first.
-  recent: List<FinePace>,
+  // The rate in each of the latest windows, oldest first. The listed rate counts as the first.
+  recent: List<FineRate>,
   // What has been seen since the last window closed.
   pending_work: Work = 0,
   pending_ticks: Ticks = 0,
@@ -21,13 +21,13 @@ pub type Estimate {
 pub fn Estimate.new(listed: Rate, window: PositiveTicks) -> Estimate {
   claim result.is_fresh(listed, window)
 
-  Estimate { window, recent: [fine_pace(listed)] }
+  Estimate { window, recent: [fine_rate(listed)] }
 }
 
 // Nothing has been measured yet.
 pub spec fn Estimate.is_fresh(self, listed: Rate, window: Int) -> Bool {
   @window == window
-    and @recent == [fine_pace(listed)]
+    and @recent == [fine_rate(listed)]
     and @pending_work == 0
     and @pending_ticks == 0
 }
@@ -48,14 +48,14 @@ pub fn Estimate.observe(edit self, work: Work, ticks: Ticks) {
   }
 
   // A long stretch between reports counts once for each window that it spans.
-  pace = fine_pace(Rate { work: @pending_work, ticks: measured })
+  rate = fine_rate(Rate { work: @pending_work, ticks: measured })
   spanned = min(measured / @window, windows_remembered)
-  @recent = @recent.last_items(windows_remembered - spanned) + List.filled(spanned, pace)
+  @recent = @recent.last_items(windows_remembered - spanned) + List.filled(spanned, rate)
   @pending_work = 0
   @pending_ticks = 0
 }
 
-// Progress adds up until a window closes. Its pace then joins the history once for each window that
+// Progress adds up until a window closes. Its rate then joins the history once for each window that
 // it spans, and the last four are kept.
 pub spec fn Estimate.has_observed(self, before: Estimate, work: Int, ticks: Int) -> Bool {
   all_work = before.pending_work + work
@@ -70,10 +70,10 @@ pub spec fn Estimate.has_observed(self, before: Estimate, work: Int, ticks: Int)
   @pending_work == 0
     and @pending_ticks == 0
     and @recent.size == history_size - forgotten
-    and every at, pace in @recent {
+    and every at, rate in @recent {
       match before.recent.get(forgotten + at) {
-        some(kept) => pace == kept
-        none => pace.is_pace_of(all_work, all_ticks)
+        some(kept) => rate == kept
+        none => rate.is_rate_of(all_work, all_ticks)
       }
     }
 }
@@ -86,18 +86,18 @@ pub fn Estimate.revised_in(self) -> PositiveTicks {
 }
 
 // The mean of the recent windows, to within a sliver. So equal means have the same whole parts.
-pub fn Estimate.expected(self) -> FinePace {
-  spec total = @recent.sum(pace => pace.in_slivers())
+pub fn Estimate.expected(self) -> FineRate {
+  spec total = @recent.sum(rate => rate.in_slivers())
 
   claim result.in_slivers() * @recent.size <= total < (result.in_slivers() + 1) * @recent.size
 
-  // A plan never counts on a pace above all those that were listed or seen.
-  claim any pace in @recent { result.parts <= pace.parts }
+  // A plan never counts on a rate above all those that were listed or seen.
+  claim any rate in @recent { result.parts <= rate.parts }
 
   count = @recent.size
-  parts = @recent.sum(pace => i128(pace.parts))
-  slivers = (parts % count * slivers_per_part + @recent.sum(pace => i128(pace.slivers))) / count
-  FinePace {
+  parts = @recent.sum(rate => i128(rate.parts))
+  slivers = (parts % count * slivers_per_part + @recent.sum(rate => i128(rate.slivers))) / count
+  FineRate {
     parts: parts / count + slivers / slivers_per_part,
     slivers: slivers % slivers_per_part,
   }
@@ -105,10 +105,10 @@ pub fn Estimate.expected(self) -> FinePace {
 
 // The slowest of the recent windows, less the margin.
 pub fn Estimate.pessimistic(self, margin: Percent) -> Parts {
-  claim every pace in @recent { result * 100 <= pace.parts * (100 - margin) }
-  claim any pace in @recent { pace.parts * (100 - margin) < (result + 1) * 100 }
+  claim every rate in @recent { result * 100 <= rate.parts * (100 - margin) }
+  claim any rate in @recent { rate.parts * (100 - margin) < (result + 1) * 100 }
   claim result <= @expected().parts
 
-  slowest = @recent.min_by(pace => pace.parts) else panic("an estimate always has a window")
+  slowest = @recent.min_by(rate => rate.parts) else panic("an estimate always has a window")
   slowest.parts * (100 - margin) / 100
 }

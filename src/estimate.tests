@@ -2,7 +2,7 @@ import ./units { max_ticks, max_work, parts_per_tick, parts_per_unit }
 
 fn per_tick(work: Work) -> Parts { parts_per_tick(Rate { work }) }
 
-test "the listed pace stands until a window has been seen" {
+test "the listed rate stands until a window has been seen" {
   var estimate = Estimate.new(Rate { work: 10 }, window: 10)
   estimate.observe(0, 9)
   expect estimate.expected().parts == per_tick(10)
@@ -20,7 +20,7 @@ test "short reports add up to a window" {
   expect estimate.pessimistic(0) == per_tick(6)
 }
 
-test "a steady pace is learned exactly in four windows, however often it's reported" {
+test "a steady rate is learned exactly in four windows, however often it's reported" {
   gap = each(1, 2, 5, 10, 20, 40)
   var estimate = Estimate.new(Rate { work: 10 }, window: 10)
   for _ in 0..40 / gap { estimate.observe(3 * gap, gap) }
@@ -48,7 +48,7 @@ test "the largest work and the longest time can be observed" {
   expect estimate.expected().parts == per_tick(100)
 }
 
-test "the expected pace is the exact mean, rounded down just once" (
+test "the expected rate is the exact mean, rounded down just once" (
   listed: (u8, u8),
   windows: [(u8, u8); 3],
 ) {

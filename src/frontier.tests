@@ -1,6 +1,6 @@
-import ./units { Rate, Work, fine_pace, max_cost, max_work }
+import ./units { Rate, Work, fine_rate, max_cost, max_work }
 
-fn offer_of(work: Work, cost: Cost) -> Offer { Offer { pace: fine_pace(Rate { work }), cost } }
+fn offer_of(work: Work, cost: Cost) -> Offer { Offer { rate: fine_rate(Rate { work }), cost } }
 
 // Takes each offer as its work a tick and its cost.
 fn beaten(pairs: [(Work, Cost)]) -> List<Bool> {
@@ -32,18 +32,18 @@ test "a lone level is kept, and so are twins" {
   expect beaten([(5, 10), (5, 10)]) == [false, false]
 }
 
-test "the largest paces and costs are compared exactly" {
+test "the largest rates and costs are compared exactly" {
   top = (max_work, max_cost)
   expect beaten([(max_work / 2, max_cost / 2), top]) == [false, false]
   expect beaten([(max_work / 2 - 1, max_cost / 2), top]) == [true, false]
   expect beaten([(max_work / 2, max_cost / 2 + 1), top]) == [true, false]
 }
 
-test "a mix has to gain a whole part, since the offer's own pace may have been rounded down" {
+test "a mix has to gain a whole part, since the offer's own rate may have been rounded down" {
   (parts, is_poor) = each((19, true), (20, false))
   offers = [
-    Offer { pace: FinePace { parts, slivers: 0 }, cost: 1 },
-    Offer { pace: FinePace { parts: 200, slivers: 0 }, cost: 10 },
+    Offer { rate: FineRate { parts, slivers: 0 }, cost: 1 },
+    Offer { rate: FineRate { parts: 200, slivers: 0 }, cost: 10 },
   ]
   expect is_beaten(offers[0], offers) == is_poor
 }

@@ -153,10 +153,12 @@ fn alone(job: Situation, fastest: Size, level: Size) -> Mix? {
   if level != fastest {
     // As for the second period of a pair, below.
     time = rescue_time(job, fastest) - speed.ready_in()
-    if job.remaining > min(speed.pace, job.speeds[fastest].pessimistic_pace) * time { return none }
+    if job.work_to_plan > min(speed.pace, job.speeds[fastest].pessimistic_pace) * time {
+      return none
+    }
   }
 
-  ticks = PositiveTicks(try ticks_for(job.remaining, speed.pace))
+  ticks = PositiveTicks(try ticks_for(job.work_to_plan, speed.pace))
   start = job.now + speed.due_in()
   Mix { first: Period { level, start, changeover: speed.changeover_left, ticks } }
 }
@@ -173,8 +175,8 @@ fn cheapest_pair(job: Situation, fastest: Size, first: Size, second: Size) -> Mi
   allowed = first_ticks_allowed(job, fastest, first, second)
   if allowed.low > allowed.high { return none }
 
-  first_ticks = PositiveTicks(cheapest_first_ticks(job.remaining, a, b, allowed))
-  second_ticks = PositiveTicks(try ticks_for(job.remaining - a.pace * first_ticks, b.pace))
+  first_ticks = PositiveTicks(cheapest_first_ticks(job.work_to_plan, a, b, allowed))
+  second_ticks = PositiveTicks(try ticks_for(job.work_to_plan - a.pace * first_ticks, b.pace))
   opening = Period {
     level: first,
     start: job.now + a.due_in(),
@@ -197,7 +199,7 @@ fn first_ticks_allowed(job: Situation, fastest: Size, first: Size, second: Size)
 
   a = job.speeds[first]
   b = job.speeds[second]
-  work = job.remaining
+  work = job.work_to_plan
   workless_ticks = a.ready_in() + b.changeover
   rescue_pace = job.speeds[fastest].pessimistic_pace
 

@@ -59,7 +59,7 @@ test "at the same cost, the sooner start wins before any other tie" {
 fn play_mix(job: Situation, fastest: Size, first: Size, ticks: Int, second: Size) -> i128? {
   rescue = job.speeds[fastest]
   var level = first, changeover_left: Int = job.speeds[first].changeover_left, worked = 0
-  var left: i128 = job.remaining, cost: i128 = 0
+  var left: i128 = job.work_to_plan, cost: i128 = 0
   for tick in 1..=job.time_left {
     is_waiting = tick <= job.speeds[level].due_in()
     rescue_ticks = job.time_left - max(tick, rescue.due_in()) - rescue.changeover

@@ -94,12 +94,12 @@ spec fn is_candidate(job: Situation, fastest: Size, level: Size) -> Bool {
 // The mix allows for each outage and changeover, is safe throughout, and finishes the job on time.
 pub spec fn is_workable(job: Situation, fastest: Size, mix: Mix) -> Bool {
   first = mix.first
-  if not is_safe(job, fastest, first, job.remaining) { return false }
+  if not is_safe(job, fastest, first, job.work_to_plan) { return false }
   if first.start != job.now + job.speeds[first.level].due_in() { return false }
   if first.changeover != job.speeds[first.level].changeover_left { return false }
-  second = mix.second else return ends_job(job, first, job.remaining)
+  second = mix.second else return ends_job(job, first, job.work_to_plan)
 
-  left = job.remaining - job.speeds[first.level].pace * first.ticks
+  left = job.work_to_plan - job.speeds[first.level].pace * first.ticks
   is_safe(job, fastest, second, left)
     and second.level != first.level
     and second.start == max(first.exact_end(), job.now + job.speeds[second.level].due_in())
@@ -121,9 +121,9 @@ spec fn is_safe(job: Situation, fastest: Size, period: Period, left: Int) -> Boo
 // pace. The search doesn't test this, since it's true of every workable mix.
 pub spec fn waits_safely(job: Situation, fastest: Size, mix: Mix) -> Bool {
   speed = job.speeds.get(mix.first.level) else return false
-  if not may_wait(job, fastest, job.now, mix.first.start, job.remaining) { return false }
+  if not may_wait(job, fastest, job.now, mix.first.start, job.work_to_plan) { return false }
   second = mix.second else return true
-  left = job.remaining - speed.pace * mix.first.ticks
+  left = job.work_to_plan - speed.pace * mix.first.ticks
   may_wait(job, fastest, mix.first.exact_end(), second.start, left)
 }
 

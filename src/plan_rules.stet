@@ -60,7 +60,7 @@ pub spec fn Forecast.fits(self, from: Int, to: Int) -> Bool {
 spec fn is_well_formed(forecast: Forecast, job: Situation) -> Bool {
   forecast.fits(job.now, job.deadline())
     and forecast.cost == forecast.periods.sum(period => charge(period, job.speeds))
-    and (forecast.outlook == :missed or job.remaining <= work_of(forecast.periods, job.speeds))
+    and (forecast.outlook == :missed or job.work_to_plan <= work_of(forecast.periods, job.speeds))
     and every period in forecast.periods { is_in_service_for(job, period) }
 }
 
@@ -120,7 +120,7 @@ spec fn follows_strategy(advice: Advice, job: Situation, fastest: Size, gap: Int
   }
 
   working_time = job.time_left - rescue.due_in() - rescue.changeover_left
-  is_safe = job.remaining <= rescue.pessimistic_pace * working_time
+  is_safe = job.work_to_plan <= rescue.pessimistic_pace * working_time
   mix = Mix { first, second: forecast.periods.get(1) }
   forecast.periods.size <= 2
     and is_cheapest(job, fastest, mix)
@@ -148,7 +148,7 @@ spec fn may_go_unchecked(
     and if period.level == fastest {
       ticks <= gap or ticks <= rescue.changeover_left + rescue.next_estimate_in
     } else {
-      job.remaining <= rescue.pessimistic_pace * (job.time_left - ticks - rescue.changeover)
+      job.work_to_plan <= rescue.pessimistic_pace * (job.time_left - ticks - rescue.changeover)
     }
 }
 

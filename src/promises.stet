@@ -129,7 +129,7 @@ spec fn Controller.could_finish(self, level: Int) -> Bool {
 
   back_at = @back_at[level] else return false
   start = max(@now, back_at)
-  @grains_left() <= @pace(level) * (@deadline - start - @exact_changeover_left(level))
+  @work_to_plan() <= @pace(level) * (@deadline - start - @exact_changeover_left(level))
 }
 
 spec fn Controller.could_finish_from_now(self, level: Int) -> Bool {
@@ -141,7 +141,7 @@ spec fn Controller.could_safely_finish(self, level: Int) -> Bool {
 
   back_at = @back_at[level] else return false
   start = max(@now, back_at)
-  @grains_left() <= @pessimistic_pace(level) * (@deadline - start - @exact_changeover_left(level))
+  @work_to_plan() <= @pessimistic_pace(level) * (@deadline - start - @exact_changeover_left(level))
 }
 
 spec fn Controller.could_rescue(self, level: Int, from: Int) -> Bool {
@@ -149,7 +149,7 @@ spec fn Controller.could_rescue(self, level: Int, from: Int) -> Bool {
 
   back_at = @back_at[level] else return false
   start = max(from, back_at)
-  @grains_left() <= @pessimistic_pace(level) * (@deadline - start - @levels[level].changeover)
+  @work_to_plan() <= @pessimistic_pace(level) * (@deadline - start - @levels[level].changeover)
 }
 
 // One level could work until another is due back, and that one could do the rest in time.
@@ -162,7 +162,7 @@ spec fn Controller.could_finish_relay_of_two(self, level: Int, relief: Int) -> B
   first_ticks = handover - start - @exact_changeover_left(level)
   second_ticks = @deadline - handover - @levels[relief].changeover
   min(first_ticks, second_ticks) > 0
-    and @grains_left() <= @pace(level) * first_ticks + @pace(relief) * second_ticks
+    and @work_to_plan() <= @pace(level) * first_ticks + @pace(relief) * second_ticks
 }
 
 // A level in service could work until a second is due back, that one until a third is, and the
@@ -177,7 +177,7 @@ spec fn Controller.could_finish_relay_of_three(self, level: Int, relief: Int, la
   third_ticks = @deadline - next_handover - @levels[last].changeover
   @is_back_by(level, @now)
     and min(first_ticks, min(second_ticks, third_ticks)) > 0
-    and @grains_left()
+    and @work_to_plan()
       <= @pace(level) * first_ticks + @pace(relief) * second_ticks + @pace(last) * third_ticks
 }
 
@@ -207,8 +207,8 @@ spec fn Controller.has_service(self, level: Int, service: Service) -> Bool {
   }
 }
 
-spec fn Controller.grains_left(self) -> Int {
-  if @done >= @total { 0 } else { grains_to_plan(@total - @done, @grain()) }
+spec fn Controller.work_to_plan(self) -> Int {
+  if @done >= @total { 0 } else { work_to_plan(@total - @done, @grain()) }
 }
 
 spec fn Controller.pace(self, level: Int) -> Int {
@@ -248,7 +248,7 @@ spec fn Controller.advises_best(self) -> Bool {
 
 // This has to name every field of a Situation and a Speed, or the planner could be told anything.
 spec fn Controller.is_described_by(self, job: Situation) -> Bool {
-  job.remaining == @grains_left()
+  job.work_to_plan == @work_to_plan()
     and job.now == @now
     and job.time_left == max(@deadline - @now, 0)
     and job.current == @level_to_stay_at()
@@ -258,8 +258,8 @@ spec fn Controller.is_described_by(self, job: Situation) -> Bool {
         and speed.changeover == @levels[level].changeover
         and @has_service(level, speed.service)
         and speed.changeover_left == @exact_changeover_left(level)
-        and speed.listed_pace == parts_per_tick(@levels[level].rate)
-        and speed.fine_pace == @estimates[level].expected()
+        and speed.listed_rate == parts_per_tick(@levels[level].rate)
+        and speed.expected_rate == @estimates[level].expected()
         and speed.pace == @pace(level)
         and speed.pessimistic_pace == @pessimistic_pace(level)
         and speed.next_estimate_in == @estimates[level].revised_in()

@@ -2,7 +2,7 @@
 
 import random
 import ./situation { Situation, Speed }
-import ./units { Cost, FinePace, Grains, Pace, PositiveTicks, Ticks }
+import ./units { Cost, FineRate, Grains, Pace, PositiveTicks, Ticks }
 
 // A level that isn't in use, and whose pace is certain unless a pessimistic one is given.
 pub fn speed_of(pace: Pace, cost: Cost, changeover: Ticks = 0, pessimistic: Pace? = none) -> Speed {
@@ -11,8 +11,8 @@ pub fn speed_of(pace: Pace, cost: Cost, changeover: Ticks = 0, pessimistic: Pace
     changeover,
     service: :in_service,
     changeover_left: changeover,
-    listed_pace: pace,
-    fine_pace: FinePace { parts: pace * 1_000_000, slivers: 0 },  // A grain is a million parts.
+    listed_rate: pace,
+    expected_rate: FineRate { parts: pace * 1_000_000, slivers: 0 },  // A grain is a million parts.
     pace,
     pessimistic_pace: pessimistic else pace,
     next_estimate_in: 1000,
@@ -33,8 +33,8 @@ pub fn out_indefinitely(speed: Speed) -> Speed {
   }
 }
 
-pub fn situation_of(speeds: [Speed], remaining: Grains, time_left: Ticks) -> Situation {
-  Situation { speeds, current: none, remaining, now: 0, time_left }
+pub fn situation_of(speeds: [Speed], work_to_plan: Grains, time_left: Ticks) -> Situation {
+  Situation { speeds, current: none, work_to_plan, now: 0, time_left }
 }
 
 // A job that's small enough to try every schedule for, with its deadline near what's possible.
@@ -53,7 +53,7 @@ pub fn random_situation(seed: Int, max_levels: Int = 4) -> Situation {
     current = level
   }
 
-  Situation { speeds, current, remaining: 1 + rng.below(120), now: 0, time_left: rng.below(40) }
+  Situation { speeds, current, work_to_plan: 1 + rng.below(120), now: 0, time_left: rng.below(40) }
 }
 
 // The same, with about half of its levels out.

@@ -1,24 +1,24 @@
 // All that a plan depends on, and the rule that says how long a slower level may be used.
 
 import ./frontier { Offer }
-import ./units { Cost, FinePace, Grains, Pace, Parts, PositiveTicks, Ticks }
+import ./units { Cost, FineRate, Grains, Pace, Parts, PositiveTicks, Ticks }
 
 pub type Service = in_service | due_in(PositiveTicks) | out_indefinitely
 
-// A level as it stands now.
+// A level as it stands now. Its rates are in parts a tick, and are only for comparing it with other
+// levels. Its paces are in grains a tick, and are what a plan counts on. See units.stet.
 pub data Speed {
   cost: Cost,
   changeover: Ticks,
   service: Service,
   // The changeover that it needs if it goes first. For the level in use, that's only what's left.
   changeover_left: Ticks,
-  // In parts a tick, since it's only compared with other listed paces.
-  listed_pace: Parts,
-  // The expected pace before it's rounded to grains, for comparing its value with the others'.
-  fine_pace: FinePace,
+  listed_rate: Parts,
+  expected_rate: FineRate,
+  // The expected rate, rounded down to grains.
   pace: Pace,
   pessimistic_pace: Pace,
-  // The working time after which its paces will next be revised.
+  // The working time after which its estimate will next be revised.
   next_estimate_in: PositiveTicks,
 }
   where changeover_left <= changeover
@@ -37,46 +37,47 @@ pub fn Speed.due_in(self) -> Ticks {
 pub fn Speed.ready_in(self) -> Int { @due_in() + @changeover_left }
 
 pub fn Speed.offer(self) -> Offer {
-  claim result.pace == @fine_pace and result.cost == @cost
+  claim result.rate == @expected_rate and result.cost == @cost
 
-  Offer { pace: @fine_pace, cost: @cost }
+  Offer { rate: @expected_rate, cost: @cost }
 }
 
 // A job that isn't finished. A level is a position in speeds.
 pub data Situation {
   speeds: List<Speed>,
   current: Size?,
-  remaining: Grains,
+  // A hair less than the work that's left, to make up for paces that were rounded down.
+  work_to_plan: Grains,
   now: Ticks,
   time_left: Ticks,
-} where speeds.size > 0 and remaining > 0
+} where speeds.size > 0 and work_to_plan > 0
 
 // It's now if the deadline has passed.
 pub spec fn Situation.deadline(self) -> Int { @now + @time_left }
 
 // How long a level is expected to take by itself, or none if it's making no progress.
 pub fn Situation.time_alone(self, speed: Speed) -> i128? {
-  speed.ready_in() + (try ticks_for(@remaining, speed.pace))
+  speed.ready_in() + (try ticks_for(@work_to_plan, speed.pace))
 }
 
 pub fn Situation.pessimistic_time_alone(self, speed: Speed) -> i128? {
   claim @safely_finishes(speed) == (result is some(time) and time <= @time_left)
 
-  speed.ready_in() + (try ticks_for(@remaining, speed.pessimistic_pace))
+  speed.ready_in() + (try ticks_for(@work_to_plan, speed.pessimistic_pace))
 }
 
 pub spec fn Situation.is_done_in(self, speed: Speed, ticks: Int) -> Bool {
-  @remaining <= speed.pace * (ticks - speed.ready_in())
+  @work_to_plan <= speed.pace * (ticks - speed.ready_in())
 }
 
 // Whether a level is expected to meet the deadline by itself.
 pub fn Situation.should_finish(self, speed: Speed) -> Bool {
-  @remaining <= speed.pace * (@time_left - speed.ready_in())
+  @work_to_plan <= speed.pace * (@time_left - speed.ready_in())
 }
 
 // Whether it would even at its pessimistic pace.
 pub fn Situation.safely_finishes(self, speed: Speed) -> Bool {
-  @remaining <= speed.pessimistic_pace * (@time_left - speed.ready_in())
+  @work_to_plan <= speed.pessimistic_pace * (@time_left - speed.ready_in())
 }
 
 // A level that's out is only counted on if it would safely finish. So whenever there's time to
@@ -143,7 +144,7 @@ pub fn Situation.soonest(self) -> Size {
     moves = @current != level
     match @time_alone(speed) {
       some(time) => (false, false, time, speed.cost * (time - speed.due_in()), moves, speed.cost)
-      none => (true, speed.is_out(), -speed.listed_pace, i128(speed.cost), moves, speed.cost)
+      none => (true, speed.is_out(), -speed.listed_rate, i128(speed.cost), moves, speed.cost)
     }
   })
 
@@ -172,16 +173,18 @@ pub spec fn Situation.has_none_due_before(self, tick: Int) -> Bool {
 pub fn Situation.slack(self, fastest: Speed) -> Ticks? {
   claim if result is some(ticks) {
     fastest.pessimistic_pace * (@time_left - ticks - fastest.changeover - 1)
-      < @remaining
+      < @work_to_plan
       <= fastest.pessimistic_pace * (@time_left - ticks - fastest.changeover)
   }
 
-  Ticks.of(@time_left - fastest.changeover - (try ticks_for(@remaining, fastest.pessimistic_pace)))
+  ticks = try ticks_for(@work_to_plan, fastest.pessimistic_pace)
+  Ticks.of(@time_left - fastest.changeover - ticks)
 }
 
 // How long a level would need to take over from another, and finish at its pessimistic pace.
 pub fn Situation.takeover_time(self, speed: Speed) -> i128 {
-  never_last(ticks_for(@remaining, speed.pessimistic_pace).map(ticks => speed.changeover + ticks))
+  working_time = ticks_for(@work_to_plan, speed.pessimistic_pace)
+  never_last(working_time.map(ticks => speed.changeover + ticks))
 }
 
 // The fewest whole ticks that do the work, or none at a pace of zero.

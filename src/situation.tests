@@ -64,6 +64,6 @@ test "the soonest level counts its changeover" {
 }
 
 test "when every level has stalled, the soonest is the one that was listed as fastest" {
-  speeds = [Speed { ..speed_of(0, 1), listed_pace: 2 }, Speed { ..speed_of(0, 9), listed_pace: 5 }]
+  speeds = [Speed { ..speed_of(0, 1), listed_rate: 2 }, Speed { ..speed_of(0, 9), listed_rate: 5 }]
   expect situation_of(speeds, 100, time_left: 50).soonest() == 1
 }

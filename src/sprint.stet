@@ -96,7 +96,7 @@ fn relay_of(job: Situation, first: Size, second: Size, third: Size?) -> Relay? {
   last = job.speeds[third else second]
   first_ticks = try ticks_until(a, b)
   middle_ticks: Ticks = if third is none { 0 } else { try ticks_until(b, last) }
-  left = job.remaining - a.pace * first_ticks - b.pace * middle_ticks
+  left = job.work_to_plan - a.pace * first_ticks - b.pace * middle_ticks
   if left <= 0 { return none }
 
   time = last.ready_in() + (try ticks_for(Grains(left), last.pace))

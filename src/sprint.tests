@@ -8,7 +8,7 @@ const fast = speed_of(10, cost: 30, changeover: 5)
 test "a relay is used only if it saves a tick" {
   job = situation_of([slow, due_back(fast, 4)], 108, time_left: 0)
   expect soonest_sprint(job) == Sprint { first: 0, second: 1, time: 19 }
-  expect soonest_sprint(Situation { ..job, remaining: 109 }) == Sprint { first: 1, time: 20 }
+  expect soonest_sprint(Situation { ..job, work_to_plan: 109 }) == Sprint { first: 1, time: 20 }
 }
 
 test "a relay may wait for its first level, and its periods stop at the deadline" {
@@ -33,7 +33,7 @@ test "a third level is used only if it saves a tick, and its period stops at the
   speeds = [slow, due_back(speed_of(3, cost: 0), 10), due_back(fast, 15)]
   job = situation_of(speeds, 95, time_left: each(10, 15, 20, 21))
   expect soonest_sprint(job) == Sprint { first: 0, second: 1, third: 2, time: 26 }
-  expect soonest_sprint(Situation { ..job, remaining: 96 })
+  expect soonest_sprint(Situation { ..job, work_to_plan: 96 })
     == Sprint { first: 0, second: 2, time: 27 }
 
   var periods: List<Period> = [Period { level: 0, start: 0, changeover: 0, ticks: 10 }]
@@ -71,7 +71,7 @@ test "if relays tie on cost too, staying wins, then the sooner start, then the f
 fn play_sprint(job: Situation, first: Size, changes: [(Int, Size)]) -> (i128, Int)? {
   var level = first
   var changeover_left: Int = job.speeds[first].changeover_left
-  var left: i128 = job.remaining
+  var left: i128 = job.work_to_plan
   var cost = 0
   for tick in 0..200 {
     for (handover, next) in changes {
@@ -151,7 +151,7 @@ test "no schedule that works first is sooner, whenever it changes over" {
     time = sprint.time else continue
     for first in job.speeds {
       if first.is_out() { continue }
-      expect most_work(job, first, Int(time) - 1) < job.remaining
+      expect most_work(job, first, Int(time) - 1) < job.work_to_plan
       if job.speeds[sprint.first].is_out() { waits += 1 }
     }
   }

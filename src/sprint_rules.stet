@@ -40,8 +40,8 @@ spec fn is_last_resort(job: Situation, level: Size) -> Bool {
     other.pace == 0
       and if not other.is_out() {
         not speed.is_out()
-          and other.listed_pace <= speed.listed_pace
-          and if other.listed_pace == speed.listed_pace {
+          and other.listed_rate <= speed.listed_rate
+          and if other.listed_rate == speed.listed_rate {
             is_no_loss(job, level, rival, other.cost - speed.cost)
           }
       }
@@ -61,7 +61,7 @@ spec fn is_relay(job: Situation, relay: Relay) -> Bool {
   b = job.speeds.get(relay.second) else return false
   if work_until(a, b) <= 0 { return false }
 
-  left = job.remaining - work_until(a, b)
+  left = job.work_to_plan - work_until(a, b)
   cost = a.cost * (b.due_in() - a.due_in())
   third = relay.third else return ends_relay(relay, b, left, cost)
   c = job.speeds.get(third) else return false
@@ -107,7 +107,7 @@ pub spec fn should_finish_relay_of_two(job: Situation, a: Speed, b: Speed) -> Bo
   second_ticks = job.time_left - b.ready_in()
   a.service != :out_indefinitely
     and min(first_ticks, second_ticks) > 0
-    and job.remaining <= a.pace * first_ticks + b.pace * second_ticks
+    and job.work_to_plan <= a.pace * first_ticks + b.pace * second_ticks
 }
 
 pub spec fn should_finish_relay_of_three(job: Situation, a: Speed, b: Speed, c: Speed) -> Bool {
@@ -116,7 +116,7 @@ pub spec fn should_finish_relay_of_three(job: Situation, a: Speed, b: Speed, c: 
   third_ticks = job.time_left - c.ready_in()
   not a.is_out()
     and min(first_ticks, min(second_ticks, third_ticks)) > 0
-    and job.remaining <= a.pace * first_ticks + b.pace * second_ticks + c.pace * third_ticks
+    and job.work_to_plan <= a.pace * first_ticks + b.pace * second_ticks + c.pace * third_ticks
 }
 
 pub spec fn Sprint.is_laid_out_as(self, job: Situation, periods: [Period]) -> Bool {

@@ -1,5 +1,19 @@
 // The numbers that callers give, and the finer ones that plans are worked out in.
 //
+// Work has four measures. From the coarsest to the finest, they are:
+//
+// - The unit, which is the caller's own. Totals, reports and listed rates are whole units.
+// - The grain, which each plan is worked out in. It's from 1 to 10^12 parts, and is chosen afresh
+//   for each plan, as the finest power of ten with which the plan's arithmetic can't overflow.
+// - The part, which is a fixed fraction of a unit. Rates are learned in parts, and a level's value
+//   is judged in them, so that neither depends on the size of the job.
+// - The sliver, which is a fixed fraction of a part. It keeps what's left of a rate beyond whole
+//   parts, so that a mean is rounded only once.
+//
+// Work a tick is called a pace when it's in grains, and a rate in any other measure. So a Rate in
+// units becomes a FineRate in parts and slivers, and the mean of those is rounded down to a Pace.
+// That could cost a plan a tick, so work_to_plan takes a hair off the work to make up for it.
+//
 // The limits are there so that a pace times a number of ticks, or times a cost, fits in an i128.
 
 pub const max_ticks = 10_000_000_000_000
@@ -16,15 +30,13 @@ pub type Percent = Int where 0 <= it <= 100
 // So much work in so many ticks.
 pub data Rate { work: Work, ticks: PositiveTicks = 1 }
 
-// A unit of work is split into parts, so that any rate is very nearly a whole number of parts a
-// tick. The first factor is the number of milliseconds in a week, which most everyday fractions
-// divide exactly.
+// Any rate is very nearly a whole number of parts a tick. The first factor is the number of
+// milliseconds in a week, which most everyday fractions divide exactly.
 pub const parts_per_unit: i128 = 604_800_000 * max_grain_size
 const max_parts: i128 = parts_per_unit * max_work
 
 pub type Parts = i128 where 0 <= it <= max_parts
 
-// Parts are too fine to multiply by ticks, so each plan counts them in grains that suit its size.
 const max_grain_size: i128 = 1_000_000_000_000
 pub const max_grains: i128 = max_parts / max_grain_size
 
@@ -37,38 +49,37 @@ pub type Pace = i128 where 0 <= it <= max_grains
 
 pub fn to_parts(work: Work) -> Parts { parts_per_unit * work }
 
-// Rounds down, so that a plan never counts on more work than the rate gives.
+// The whole parts that a rate does in a tick, rounded down.
 pub fn parts_per_tick(rate: Rate) -> Parts {
   claim result * rate.ticks <= rate.work * parts_per_unit < (result + 1) * rate.ticks
 
   to_parts(rate.work) / rate.ticks
 }
 
-// A part is split again into slivers, so that a mean can be taken before it's rounded to parts.
 pub const slivers_per_part: i128 = 10_000_000_000_000_000_000_000_000
 
 pub type Slivers = i128 where 0 <= it < slivers_per_part
 
 // So many parts and slivers a tick.
-pub data FinePace { parts: Parts, slivers: Slivers }
+pub data FineRate { parts: Parts, slivers: Slivers }
 
-pub spec fn FinePace.in_slivers(self) -> Int { @parts * slivers_per_part + @slivers }
+pub spec fn FineRate.in_slivers(self) -> Int { @parts * slivers_per_part + @slivers }
 
 // The slivers are rounded up, so that fractions that make a whole part don't fall short of it.
-pub fn fine_pace(rate: Rate) -> FinePace {
+pub fn fine_rate(rate: Rate) -> FineRate {
   spec exact = rate.work * parts_per_unit * slivers_per_part
 
-  claim result.is_pace_of(rate.work, rate.ticks)
+  claim result.is_rate_of(rate.work, rate.ticks)
   claim (result.in_slivers() - 1) * rate.ticks < exact <= result.in_slivers() * rate.ticks
 
   left_over = to_parts(rate.work) % rate.ticks
-  FinePace {
+  FineRate {
     parts: parts_per_tick(rate),
     slivers: (left_over * slivers_per_part + rate.ticks - 1) / rate.ticks,
   }
 }
 
-pub spec fn FinePace.is_pace_of(self, work: Int, ticks: Int) -> Bool {
+pub spec fn FineRate.is_rate_of(self, work: Int, ticks: Int) -> Bool {
   ticks > 0
     and @parts == work * parts_per_unit / ticks
     and @slivers == (work * parts_per_unit % ticks * slivers_per_part + ticks - 1) / ticks
@@ -109,7 +120,7 @@ const rounding_allowance: i128 = 2 * 1_000_000
 
 // The work that a plan has to do. It's a hair less than what's left, so that a pace that was
 // rounded down isn't given a tick too many.
-pub fn grains_to_plan(left: Work, size: GrainSize) -> Grains {
+pub fn work_to_plan(left: Work, size: GrainSize) -> Grains {
   require left > 0 and to_parts(left) <= size * max_grains
   proved require parts_per_unit % size == 0
   claim 0 <= to_parts(left) - result * size < billionth_of_a_unit
@@ -120,6 +131,8 @@ pub fn grains_to_plan(left: Work, size: GrainSize) -> Grains {
 // For showing a rate to people. Plans never use floats. A float can't hold all the digits of a
 // number of parts, so dividing in one step would show 63 as 63.00000000000001.
 pub fn to_units(parts: Parts) -> F64 {
-  grains = F64(parts / max_grain_size) + F64(parts % max_grain_size) / F64(max_grain_size)
-  grains / F64(parts_per_unit / max_grain_size)
+  trillions = F64(parts / trillion) + F64(parts % trillion) / F64(trillion)
+  trillions / F64(parts_per_unit / trillion)
 }
+
+const trillion: i128 = 1_000_000_000_000

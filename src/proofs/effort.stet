@@ -70,7 +70,7 @@ proof fn rescue_carries_over(controller: Controller, job: Situation, level: Size
 
   spec rescue = job.speeds[level]
   spec time = job.deadline() - max(from, job.now + rescue.due_in()) - rescue.changeover
-  claim if from >= job.now and job.remaining <= rescue.pessimistic_pace * time {
+  claim if from >= job.now and job.work_to_plan <= rescue.pessimistic_pace * time {
     controller.could_rescue(level, from)
   }
 }
@@ -82,7 +82,8 @@ proof fn checks_in_time(job: Situation, advice: Advice, fastest: Size?, gap: Int
 
 proof fn work_carries_over(controller: Controller, job: Situation, forecast: planning.Forecast) {
   require controller.is_described_by(job)
-  require forecast.outlook == :missed or job.remaining <= mix.work_of(forecast.periods, job.speeds)
+  require forecast.outlook == :missed
+    or job.work_to_plan <= mix.work_of(forecast.periods, job.speeds)
   claim controller.hides_no_miss(forecast)
 
   paces_are_rounded_down(controller, job, forecast.periods)

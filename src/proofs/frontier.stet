@@ -16,9 +16,9 @@ proof fn tests_of_pair_are_exact(a: Offer, b: Offer, offer: Offer) {
 
   beats_with(a, b, Shares { a: 1, b: 0 }, offer)
   beats_with(a, b, Shares { a: 0, b: 1 }, offer)
-  target = offer.pace.parts + 1
-  beats_with(a, b, Shares { a: b.pace.parts - target, b: target - a.pace.parts }, offer)
-  beats_with(a, b, Shares { a: target - b.pace.parts, b: a.pace.parts - target }, offer)
+  target = offer.rate.parts + 1
+  beats_with(a, b, Shares { a: b.rate.parts - target, b: target - a.rate.parts }, offer)
+  beats_with(a, b, Shares { a: target - b.rate.parts, b: a.rate.parts - target }, offer)
 }
 
 proof fn tests_are_exact(offer: Offer) {

@@ -85,8 +85,8 @@ spec fn is_allowed_alone(job: Situation, fastest: Size, level: Size) -> Bool {
   speed = job.speeds[level]
   rescue = job.speeds[fastest]
   time = job.time_left - 1 - rescue.changeover - speed.ready_in()
-  job.remaining <= speed.pace * (job.time_left - speed.ready_in())
-    and (level == fastest or job.remaining <= min(speed.pace, rescue.pessimistic_pace) * time)
+  job.work_to_plan <= speed.pace * (job.time_left - speed.ready_in())
+    and (level == fastest or job.work_to_plan <= min(speed.pace, rescue.pessimistic_pace) * time)
 }
 
 // The mix is one level for just as long as the work takes.
@@ -98,7 +98,7 @@ spec fn is_lone(job: Situation, level: Size, mix: Mix) -> Bool {
     and mix.first.level == level
     and mix.first.start == job.now + speed.due_in()
     and mix.first.changeover == speed.changeover_left
-    and speed.pace * (mix.first.ticks - 1) < job.remaining <= speed.pace * mix.first.ticks
+    and speed.pace * (mix.first.ticks - 1) < job.work_to_plan <= speed.pace * mix.first.ticks
 }
 
 proof fn tests_of_alone_are_exact(job: Situation, fastest: Size, level: Size) {
@@ -113,7 +113,7 @@ proof fn tests_of_alone_are_exact(job: Situation, fastest: Size, level: Size) {
       ticks = mix.first.ticks
       time = job.time_left - speed.ready_in()
       lower_pace_decides_reach(
-        job.remaining,
+        job.work_to_plan,
         speed.pace,
         ticks,
         rescue.pessimistic_pace,
@@ -129,7 +129,7 @@ spec fn is_allowed(job: Situation, fastest: Size, first: Size, second: Size, x: 
 
   a = job.speeds[first]
   b = job.speeds[second]
-  work = job.remaining
+  work = job.work_to_plan
   rescue_pace = job.speeds[fastest].pessimistic_pace
   time = job.time_left - 1 - job.speeds[fastest].changeover - a.ready_in()
   1 <= x <= job.time_left
@@ -167,7 +167,9 @@ spec fn is_pair(job: Situation, first: Size, second: Size, mix: Mix) -> Bool {
     and mix.first.changeover == a.changeover_left
     and last.start == max(mix.first.exact_end(), job.now + b.due_in())
     and last.changeover == b.changeover
-    and b.pace * (last.ticks - 1) < job.remaining - a.pace * mix.first.ticks <= b.pace * last.ticks
+    and b.pace * (last.ticks - 1)
+      < job.work_to_plan - a.pace * mix.first.ticks
+      <= b.pace * last.ticks
 }
 
 spec fn pair_is_tested_exactly(
@@ -192,11 +194,11 @@ proof fn tests_of_one_pair(job: Situation, fastest: Size, first: Size, second: S
     a = job.speeds[first]
     b = job.speeds[second]
     x = mix.first.ticks
-    left = job.remaining - a.pace * x
+    left = job.work_to_plan - a.pace * x
     rescue_pace = job.speeds[fastest].pessimistic_pace
     time = job.time_left - 1 - job.speeds[fastest].changeover - a.ready_in()
     prove left > 0
-    ends_decide_reach(job.remaining, a.pace, x, rescue_pace, time)
+    ends_decide_reach(job.work_to_plan, a.pace, x, rescue_pace, time)
     fits_if_pace_allows(left, b.pace, last.ticks, job.deadline() - last.start - b.changeover)
     lower_pace_decides_reach(
       left,
@@ -226,7 +228,7 @@ proof fn tests_of_pair_are_exact(job: Situation, fastest: Size, first: Size, sec
       mix.exact_cost(job.speeds)
         == a.cost * a.changeover_left
           + b.cost * b.changeover
-          + pair_cost(job.remaining, a, b, mix.first.ticks)
+          + pair_cost(job.work_to_plan, a, b, mix.first.ticks)
     }
   }
 }
@@ -236,7 +238,7 @@ pub proof fn first_tick_is_safe(job: Situation, fastest: Size, mix: Mix) {
 
   spec rescue = job.speeds[fastest]
   claim mix.first.level == fastest
-    or job.remaining <= rescue.pessimistic_pace * (job.time_left - 1 - rescue.changeover)
+    or job.work_to_plan <= rescue.pessimistic_pace * (job.time_left - 1 - rescue.changeover)
 }
 
 // A wait ends with a slower level's first tick, which is safe, or with the return of the fastest,
@@ -246,9 +248,9 @@ pub proof fn waits_are_safe(job: Situation, fastest: Size, mix: Mix) {
   claim waits_safely(job, fastest, mix)
 
   // The reason is the same for either period.
-  wait_is_safe(job, fastest, job.now, mix.first, job.remaining)
+  wait_is_safe(job, fastest, job.now, mix.first, job.work_to_plan)
   if mix.second is some(second) {
-    left = job.remaining - job.speeds[mix.first.level].pace * mix.first.ticks
+    left = job.work_to_plan - job.speeds[mix.first.level].pace * mix.first.ticks
     wait_is_safe(job, fastest, mix.first.exact_end(), second, left)
   }
 }
@@ -256,7 +258,7 @@ pub proof fn waits_are_safe(job: Situation, fastest: Size, mix: Mix) {
 proof fn wait_is_safe(job: Situation, fastest: Size, from: Int, period: Period, left: Int) {
   require is_safe(job, fastest, period, left) and job.may_be_fastest(job.speeds[fastest])
   require period.start == max(from, job.now + job.speeds[period.level].due_in())
-  require from >= job.now, left <= job.remaining
+  require from >= job.now, left <= job.work_to_plan
   claim may_wait(job, fastest, from, period.start, left)
 
   rescue = job.speeds[fastest]

@@ -23,7 +23,7 @@ pub proof fn late_only_if_hopeless(job: Situation, sprint: Sprint) {
 
 pub proof fn sprint_in_time_does_the_work(job: Situation, sprint: Sprint, periods: [Period]) {
   require is_soonest(job, sprint) and sprint.is_laid_out_as(job, periods)
-  claim if is_in_time(job, sprint) { job.remaining <= work_of(periods, job.speeds) }
+  claim if is_in_time(job, sprint) { job.work_to_plan <= work_of(periods, job.speeds) }
 
   if is_in_time(job, sprint) and sprint.time is some(time) {
     a = job.speeds[sprint.first]
@@ -31,13 +31,14 @@ pub proof fn sprint_in_time_does_the_work(job: Situation, sprint: Sprint, period
       b = job.speeds[second]
       if sprint.third is some(third) {
         c = job.speeds[third]
-        prove job.remaining <= work_until(a, b) + work_until(b, c) + c.pace * (time - c.ready_in())
+        prove job.work_to_plan
+          <= work_until(a, b) + work_until(b, c) + c.pace * (time - c.ready_in())
         prove periods == [periods[0], periods[1], periods[2]]
         prove periods[0].ticks == b.due_in() - a.ready_in()
         prove periods[1].ticks == c.due_in() - b.ready_in()
         prove periods[2].ticks == time - c.ready_in()
       } else {
-        prove job.remaining <= work_until(a, b) + b.pace * (time - b.ready_in())
+        prove job.work_to_plan <= work_until(a, b) + b.pace * (time - b.ready_in())
         prove periods[0].ticks == b.due_in() - a.ready_in()
         prove periods[1].ticks == time - b.ready_in()
       }
@@ -80,7 +81,7 @@ proof fn relay_of_three_is_found(job: Situation, first: Size, second: Size, thir
   }
 
   if should_finish_relay_of_three(job, a, b, c) and needs_all {
-    left = job.remaining - work_until(a, b) - work_until(b, c)
+    left = job.work_to_plan - work_until(a, b) - work_until(b, c)
     prove work_until(a, b) > 0
     prove work_until(b, c) > 0
     prove left > 0
@@ -102,7 +103,7 @@ proof fn relay_ends_one_way(job: Situation, relay: Relay, left: Int, lead_cost: 
   spec middle_work = if relay.third is none { 0 } else { work_until(b, last) }
 
   require work_until(a, b) > 0 and (relay.third is none or (middle_work > 0 and not a.is_out()))
-  require left == job.remaining - work_until(a, b) - middle_work
+  require left == job.work_to_plan - work_until(a, b) - middle_work
   require lead_cost == a.cost * (b.due_in() - a.due_in()) + b.cost * (last.due_in() - b.due_in())
   require ends_relay(relay, last, left, lead_cost)
 

@@ -112,19 +112,19 @@ fn sprint_advice(job: Situation, least_gap: PositiveTicks) -> Advice {
   periods = sprint.periods(job)
   proof sprint_in_time_does_the_work(job, sprint, periods)
   forecast = Forecast {
-    outlook: if sprint.time is some(time) and time <= job.time_left { :at_risk } else { :missed },
+    outlook: if sprint.time() is some(time) and time <= job.time_left { :at_risk } else { :missed },
     periods,
     cost: periods.sum(period => cost_of(period, job.speeds)),
-    finish_at: sprint.time.map(time => job.now + time),
+    finish_at: sprint.time().map(time => job.now + time),
   }
 
   timing = CheckTiming {
-    wanted: time_to_next_estimate(job.speeds[sprint.first]),
+    wanted: time_to_next_estimate(job.speeds[sprint.first()]),
     least: least_gap,
     most: sprint.time_at_first(job),
   }
 
-  advise(job, forecast, sprint.first, timing, fastest: none)
+  advise(job, forecast, sprint.first(), timing, fastest: none)
 }
 
 // Says to use the plan's first level until its check, or to wait if it's out.

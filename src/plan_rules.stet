@@ -161,9 +161,9 @@ spec fn follows_sprint(advice: Advice, job: Situation, sprint: Sprint, gap: Int)
     if may_sprint_unchecked(job, sprint, gap, ticks + 1) { return false }
   }
 
-  begins_with(advice, job, sprint.first)
+  begins_with(advice, job, sprint.first())
     and sprint.is_laid_out_as(job, forecast.periods)
-    and match sprint.time {
+    and match sprint.time() {
       some(time) => forecast.outlook == (if time <= job.time_left { :at_risk } else { :missed })
         and forecast.finish_at is some(finish)
         and finish == job.now + time
@@ -174,10 +174,10 @@ spec fn follows_sprint(advice: Advice, job: Situation, sprint: Sprint, gap: Int)
 // A check comes by the finish, and by a relay's handover. Unless it's within the gap, it also comes
 // by the end of the window, and by the time that any level is due back.
 spec fn may_sprint_unchecked(job: Situation, sprint: Sprint, gap: Int, ticks: Int) -> Bool {
-  speed = job.speeds.get(sprint.first) else return false
-  if sprint.time is some(time) and ticks > time { return false }
-  if sprint.second is some(second) {
-    relief = job.speeds.get(second) else return false
+  speed = job.speeds.get(sprint.first()) else return false
+  if sprint.time() is some(time) and ticks > time { return false }
+  if sprint is :relay(relay) {
+    relief = job.speeds.get(relay.middle else relay.last) else return false
     if ticks > relief.due_in() { return false }
   }
 

@@ -135,22 +135,6 @@ fn Situation.is_faster(self, a: Speed, b: Speed) -> Bool {
   (a_time, a.cost) < (b_time, b.cost)
 }
 
-// The level that's expected to finish first, or in a tie, for the least. If all have stalled, it's
-// the one listed as fastest, and is only out if all of them are. Other ties go to the current
-// level.
-pub fn Situation.soonest(self) -> Size {
-  ranks = List.filled_by(@speeds.size, level => {
-    speed = @speeds[level]
-    moves = @current != level
-    match @time_alone(speed) {
-      some(time) => (false, false, time, speed.cost * (time - speed.due_in()), moves, speed.cost)
-      none => (true, speed.is_out(), -speed.listed_rate, i128(speed.cost), moves, speed.cost)
-    }
-  })
-
-  ranks.find_min_by(rank => rank) else panic("a situation always has a level")
-}
-
 // The next tick at which any level is due back.
 pub fn Situation.next_due(self) -> Int? {
   claim @is_next_due(result)

@@ -50,20 +50,3 @@ test "of equally fast levels, one whose changeover is over can be left until lat
   speeds = [speed_of(5, cost: 1, changeover: 3), in_use]
   expect situation_of(speeds, 100, time_left: 50).fastest() == 1
 }
-
-test "of levels that would be equally late, the cheapest is used" {
-  pace = each(0, 5)
-  speeds = [speed_of(pace, cost: 9), speed_of(pace, cost: 2), speed_of(pace, cost: 4)]
-  expect situation_of(speeds, 100, time_left: 0).soonest() == 1
-}
-
-test "the soonest level counts its changeover" {
-  speeds = [speed_of(0, cost: 0), speed_of(5, cost: 9), speed_of(50, cost: 99, changeover: 30)]
-  expect situation_of(speeds, 100, time_left: 0).soonest() == 1
-  expect situation_of(speeds, 200, time_left: 0).soonest() == 2
-}
-
-test "when every level has stalled, the soonest is the one that was listed as fastest" {
-  speeds = [Speed { ..speed_of(0, 1), listed_rate: 2 }, Speed { ..speed_of(0, 9), listed_rate: 5 }]
-  expect situation_of(speeds, 100, time_left: 50).soonest() == 1
-}

@@ -5,10 +5,27 @@ import ./units { Ticks }
 const slow = speed_of(2, cost: 1)
 const fast = speed_of(10, cost: 30, changeover: 5)
 
+test "of levels that would be equally late, the cheapest is used" {
+  pace = each(0, 5)
+  speeds = [speed_of(pace, cost: 9), speed_of(pace, cost: 2), speed_of(pace, cost: 4)]
+  expect soonest_sprint(situation_of(speeds, 100, time_left: 0)).first() == 1
+}
+
+test "the soonest level counts its changeover" {
+  speeds = [speed_of(0, cost: 0), speed_of(5, cost: 9), speed_of(50, cost: 99, changeover: 30)]
+  expect soonest_sprint(situation_of(speeds, 100, time_left: 0)).first() == 1
+  expect soonest_sprint(situation_of(speeds, 200, time_left: 0)).first() == 2
+}
+
+test "when every level has stalled, the soonest is the one that was listed as fastest" {
+  speeds = [Speed { ..speed_of(0, 1), listed_rate: 2 }, Speed { ..speed_of(0, 9), listed_rate: 5 }]
+  expect soonest_sprint(situation_of(speeds, 100, time_left: 50)).first() == 1
+}
+
 test "a relay is used only if it saves a tick" {
   job = situation_of([slow, due_back(fast, 4)], 108, time_left: 0)
-  expect soonest_sprint(job) == Sprint { first: 0, second: 1, time: 19 }
-  expect soonest_sprint(Situation { ..job, work_to_plan: 109 }) == Sprint { first: 1, time: 20 }
+  expect soonest_sprint(job) is :relay(Relay { first: 0, middle: none, last: 1, time: 19, .. })
+  expect soonest_sprint(Situation { ..job, work_to_plan: 109 }) == :alone(1, 20)
 }
 
 test "a relay may wait for its first level, and its periods stop at the deadline" {
@@ -24,7 +41,7 @@ test "a relay may wait for its first level, and its periods stop at the deadline
 
   for (time_left, periods) in cases {
     job = situation_of([due_back(slow, 10), due_back(fast, 50)], 200, time_left)
-    expect soonest_sprint(job) == Sprint { first: 0, second: 1, time: 67 }
+    expect soonest_sprint(job) is :relay(Relay { first: 0, middle: none, last: 1, time: 67, .. })
     expect soonest_sprint(job).periods(job) == periods
   }
 }
@@ -32,9 +49,9 @@ test "a relay may wait for its first level, and its periods stop at the deadline
 test "a third level is used only if it saves a tick, and its period stops at the deadline too" {
   speeds = [slow, due_back(speed_of(3, cost: 0), 10), due_back(fast, 15)]
   job = situation_of(speeds, 95, time_left: each(10, 15, 20, 21))
-  expect soonest_sprint(job) == Sprint { first: 0, second: 1, third: 2, time: 26 }
+  expect soonest_sprint(job) is :relay(Relay { first: 0, middle: some(1), last: 2, time: 26, .. })
   expect soonest_sprint(Situation { ..job, work_to_plan: 96 })
-    == Sprint { first: 0, second: 2, time: 27 }
+    is :relay(Relay { first: 0, middle: none, last: 2, time: 27, .. })
 
   var periods: List<Period> = [Period { level: 0, start: 0, changeover: 0, ticks: 10 }]
   if job.time_left > 10 {
@@ -50,7 +67,8 @@ test "a third level is used only if it saves a tick, and its period stops at the
 
 test "of equally soon relays, the cheaper to finish wins, though it's no cheaper by the deadline" {
   speeds = [slow, due_back(fast, 50), due_back(Speed { ..fast, cost: 29 }, 50)]
-  expect soonest_sprint(situation_of(speeds, 500, time_left: 20)).second == 2
+  expect soonest_sprint(situation_of(speeds, 500, time_left: 20))
+    is :relay(Relay { middle: none, last: 2, .. })
 }
 
 test "if relays tie on cost too, staying wins, then the sooner start, then the faster start" {
@@ -62,8 +80,8 @@ test "if relays tie on cost too, staying wins, then the sooner start, then the f
     1030,
     time_left: 0,
   )
-  expect soonest_sprint(job) == Sprint { first: 2, second: 3, time: 30 }
-  expect soonest_sprint(Situation { ..job, current: 1 }).first == 1
+  expect soonest_sprint(job) is :relay(Relay { first: 2, middle: none, last: 3, time: 30, .. })
+  expect soonest_sprint(Situation { ..job, current: 1 }).first() == 1
 }
 
 // Plays each level from its own tick, waiting for it while it's out. Returns the time that it takes
@@ -90,24 +108,33 @@ fn play_sprint(job: Situation, first: Size, changes: [(Int, Size)]) -> (i128, In
   none
 }
 
+// The levels after the first, in order.
+fn reliefs_in(sprint: Sprint) -> List<Size> {
+  :relay(relay) = sprint else return []
+  if relay.middle is some(middle) { [middle, relay.last] } else { [relay.last] }
+}
+
 test "no schedule of two levels is sooner, whenever it changes over" {
   var relays = 0
   for seed in 0..3000 {
     job = random_outages(seed)
     sprint = soonest_sprint(job)
-    reliefs = [sprint.second, sprint.third].filter_map(level => level)
-    played =
-      play_sprint(job, sprint.first, reliefs.map(level => (Int(job.speeds[level].due_in()), level)))
-    expect played.map(outcome => outcome.0) == sprint.time
-    if sprint.second is not none { relays += 1 }
+    reliefs = reliefs_in(sprint)
+    played = play_sprint(
+      job,
+      sprint.first(),
+      reliefs.map(level => (Int(job.speeds[level].due_in()), level)),
+    )
+    expect played.map(outcome => outcome.0) == sprint.time()
+    if sprint is :relay(_) { relays += 1 }
 
     for first, _ in job.speeds {
       for second, speed in job.speeds {
         for handover in 0..30 {
           (time, cost) = play_sprint(job, first, [(handover, Size(second))]) else continue
           expect played is some(best) and best.0 <= time
-          if sprint.third is not none { expect sprint.time != time }
-          if sprint.second is not none and sprint.time == time and handover == speed.due_in() {
+          if reliefs.size == 2 { expect sprint.time() != time }
+          if sprint is :relay(_) and sprint.time() == time and handover == speed.due_in() {
             expect first != second and played is some(best) and best.1 <= cost
           }
         }
@@ -148,11 +175,11 @@ test "no schedule that works first is sooner, whenever it changes over" {
   for seed in 0..1500 {
     job = random_outages(seed, max_levels: 5)
     sprint = soonest_sprint(job)
-    time = sprint.time else continue
+    time = sprint.time() else continue
     for first in job.speeds {
       if first.is_out() { continue }
       expect most_work(job, first, Int(time) - 1) < job.work_to_plan
-      if job.speeds[sprint.first].is_out() { waits += 1 }
+      if job.speeds[sprint.first()].is_out() { waits += 1 }
     }
   }
 

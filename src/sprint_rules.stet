@@ -5,22 +5,20 @@ part of sprint
 // Nothing would finish sooner. In a tie fewer levels win, then the lower cost to finish, and then
 // staying at the current level.
 pub spec fn is_soonest(job: Situation, sprint: Sprint) -> Bool {
-  if sprint.second is none and sprint.third is not none { return false }
-  time = sprint.time else return sprint.second is none and is_last_resort(job, sprint.first)
+  time = sprint.time() else return sprint is :last_resort(_) and is_last_resort(job, sprint.first())
 
-  second = sprint.second
-    else return is_soonest_alone(job, sprint.first, time) and every other: Relay {
+  :relay(relay) = sprint
+    else return is_soonest_alone(job, sprint.first(), time) and every other: Relay {
       if is_relay(job, other) { other.time >= time }
     }
 
-  (every other in job.speeds { not job.is_done_in(other, time) }) and any relay: Relay {
-    is_relay(job, relay)
-      and (relay.first, relay.second, relay.third) == (sprint.first, second, sprint.third)
-      and relay.time == time
-      and every other: Relay {
-        if is_relay(job, other) { is_as_soon(job, relay, other) }
-      }
-  }
+  (every other in job.speeds { not job.is_done_in(other, time) })
+    and is_relay(job, relay)
+    and relay.first == sprint.first()
+    and relay.time == time
+    and every other: Relay {
+      if is_relay(job, other) { is_as_soon(job, relay, other) }
+    }
 }
 
 spec fn is_soonest_alone(job: Situation, level: Size, time: Int) -> Bool {
@@ -58,21 +56,25 @@ spec fn is_no_loss(job: Situation, level: Int, rival: Int, saved: Int) -> Bool {
 // three only if the first is in service.
 spec fn is_relay(job: Situation, relay: Relay) -> Bool {
   a = job.speeds.get(relay.first) else return false
-  b = job.speeds.get(relay.second) else return false
-  if work_until(a, b) <= 0 { return false }
+  c = job.speeds.get(relay.last) else return false
+  middle = relay.middle else return work_until(a, c) > 0
+    and ends_relay(relay, c, job.work_to_plan - work_until(a, c), cost_until(a, c))
 
-  left = job.work_to_plan - work_until(a, b)
-  cost = a.cost * (b.due_in() - a.due_in())
-  third = relay.third else return ends_relay(relay, b, left, cost)
-  c = job.speeds.get(third) else return false
+  b = job.speeds.get(middle) else return false
+  left = job.work_to_plan - work_until(a, b) - work_until(b, c)
   not a.is_out()
+    and work_until(a, b) > 0
     and work_until(b, c) > 0
-    and ends_relay(relay, c, left - work_until(b, c), cost + b.cost * (c.due_in() - b.due_in()))
+    and ends_relay(relay, c, left, cost_until(a, b) + cost_until(b, c))
 }
 
 // What one level does by the time that the next is due back. It's 0 or less if that's too soon.
 spec fn work_until(speed: Speed, next: Speed) -> Int {
   speed.pace * (next.due_in() - speed.due_in() - speed.changeover_left)
+}
+
+spec fn cost_until(speed: Speed, next: Speed) -> Int {
+  speed.cost * (next.due_in() - speed.due_in())
 }
 
 // The last level needs a whole changeover, and then works for just as long as the rest takes.
@@ -87,7 +89,7 @@ spec fn ends_relay(relay: Relay, last: Speed, left: Int, cost_so_far: Int) -> Bo
 spec fn is_as_soon(job: Situation, found: Relay?, other: Relay) -> Bool {
   relay = found else return false
   if relay.time != other.time { return relay.time < other.time }
-  if (relay.third is none) != (other.third is none) { return relay.third is none }
+  if (relay.middle is none) != (other.middle is none) { return relay.middle is none }
   is_no_loss(job, relay.first, other.first, other.cost - relay.cost)
 }
 
@@ -120,18 +122,20 @@ pub spec fn should_finish_relay_of_three(job: Situation, a: Speed, b: Speed, c: 
 }
 
 pub spec fn Sprint.is_laid_out_as(self, job: Situation, periods: [Period]) -> Bool {
-  speed = job.speeds.get(@first) else return false
-  if @time is none and speed.is_out() { return periods.is_empty() }
+  speed = job.speeds.get(@first()) else return false
+  if @time() is none and speed.is_out() { return periods.is_empty() }
 
-  end = min(@time else job.time_left, job.time_left)
-  second = @second else return works_until(job, @first, end, periods.get(0)) and periods.size <= 1
-  b = job.speeds.get(second) else return false
-  if not works_until(job, @first, min(b.due_in(), end), periods.get(0)) { return false }
+  end = min(@time() else job.time_left, job.time_left)
+  :relay(relay) =
+    self else return works_until(job, @first(), end, periods.get(0)) and periods.size <= 1
+  b = job.speeds.get(relay.middle else relay.last) else return false
+  if not works_until(job, relay.first, min(b.due_in(), end), periods.get(0)) { return false }
 
-  third = @third else return works_until(job, second, end, periods.get(1)) and periods.size <= 2
-  c = job.speeds.get(third) else return false
-  works_until(job, second, min(c.due_in(), end), periods.get(1))
-    and works_until(job, third, end, periods.get(2))
+  middle =
+    relay.middle else return works_until(job, relay.last, end, periods.get(1)) and periods.size <= 2
+  c = job.speeds.get(relay.last) else return false
+  works_until(job, middle, min(c.due_in(), end), periods.get(1))
+    and works_until(job, relay.last, end, periods.get(2))
     and periods.size <= 3
 }
 

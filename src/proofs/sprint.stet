@@ -25,12 +25,12 @@ pub proof fn sprint_in_time_does_the_work(job: Situation, sprint: Sprint, period
   require is_soonest(job, sprint) and sprint.is_laid_out_as(job, periods)
   claim if is_in_time(job, sprint) { job.work_to_plan <= work_of(periods, job.speeds) }
 
-  if is_in_time(job, sprint) and sprint.time is some(time) {
-    a = job.speeds[sprint.first]
-    if sprint.second is some(second) {
-      b = job.speeds[second]
-      if sprint.third is some(third) {
-        c = job.speeds[third]
+  if is_in_time(job, sprint) and sprint.time() is some(time) {
+    a = job.speeds[sprint.first()]
+    if sprint is :relay(relay) {
+      b = job.speeds[relay.second()]
+      if relay.middle is not none {
+        c = job.speeds[relay.last]
         prove job.work_to_plan
           <= work_until(a, b) + work_until(b, c) + c.pace * (time - c.ready_in())
         prove periods == [periods[0], periods[1], periods[2]]
@@ -47,7 +47,7 @@ pub proof fn sprint_in_time_does_the_work(job: Situation, sprint: Sprint, period
 }
 
 spec fn is_in_time(job: Situation, sprint: Sprint) -> Bool {
-  sprint.time is some(time) and time <= job.time_left
+  sprint.time() is some(time) and time <= job.time_left
 }
 
 proof fn relay_of_two_is_found(job: Situation, first: Size, second: Size) {
@@ -58,7 +58,7 @@ proof fn relay_of_two_is_found(job: Situation, first: Size, second: Size) {
   claim if should_finish_relay_of_two(job, a, b)
       and not job.should_finish(a)
       and not job.should_finish(b) {
-    relay_of(job, first, second, none) is some(relay)
+    relay_of(job, first, none, second) is some(relay)
       and is_relay(job, relay)
       and relay.time <= job.time_left
   }
@@ -89,26 +89,15 @@ proof fn relay_of_three_is_found(job: Situation, first: Size, second: Size, thir
   }
 }
 
-spec fn Relay.has_levels(self, first: Size, second: Size, third: Size?) -> Bool {
-  (@first, @second, @third) == (first, second, third)
+spec fn Relay.has_levels(self, first: Size, middle: Size?, last: Size) -> Bool {
+  (@first, @middle, @last) == (first, middle, last)
 }
 
 // A relay's levels decide its time and its cost.
-proof fn relay_ends_one_way(job: Situation, relay: Relay, left: Int, lead_cost: Int) {
-  require max(max(relay.first, relay.second), relay.third else 0) < job.speeds.size
-
-  spec a = job.speeds[relay.first]
-  spec b = job.speeds[relay.second]
-  spec last = job.speeds[relay.third else relay.second]
-  spec middle_work = if relay.third is none { 0 } else { work_until(b, last) }
-
-  require work_until(a, b) > 0 and (relay.third is none or (middle_work > 0 and not a.is_out()))
-  require left == job.work_to_plan - work_until(a, b) - middle_work
-  require lead_cost == a.cost * (b.due_in() - a.due_in()) + b.cost * (last.due_in() - b.due_in())
-  require ends_relay(relay, last, left, lead_cost)
-
+proof fn relay_ends_one_way(job: Situation, relay: Relay) {
+  require is_relay(job, relay)
   claim every other: Relay {
     (relay == other)
-      == (is_relay(job, other) and other.has_levels(relay.first, relay.second, relay.third))
+      == (is_relay(job, other) and other.has_levels(relay.first, relay.middle, relay.last))
   }
 }

@@ -12,6 +12,7 @@ import ./src/mix
 import ./src/plan as planning
 import ./src/situation { Service, Situation, Speed }
 import ./src/sprint
+import ./src/strategy
 import ./src/units {
   GrainSize, grain_size_for, work_to_plan, parts_per_tick, to_grains, to_parts, to_units,
 }
@@ -391,7 +392,7 @@ fn Controller.replan(edit self) {
 
   job = @situation()
   @advice = planning.advice_for(job, @least_gap)
-  proof advice_carries_over(self, job, @advice, mix.best_strategy(job)?.fastest)
+  proof advice_carries_over(self, job, @advice, strategy.best_strategy(job)?.fastest)
 }
 
 fn Controller.situation(self) -> Situation {

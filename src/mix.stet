@@ -34,51 +34,14 @@ pub fn Mix.cost(self, speeds: [Speed]) -> i128 {
   cost_of(@first, speeds) + if @second is some(second) { cost_of(second, speeds) } else { 0 }
 }
 
-// A mix, and the level to escalate to if it falls behind.
-pub data Strategy { fastest: Size, mix: Mix }
-
-// It's none if no level may be the fastest. If several levels are equally fast and equally safe,
-// each is tried as the fastest.
-pub fn best_strategy(job: Situation) -> Strategy? {
-  claim job.is_fastest_of_first(job.speeds.size, result?.fastest)
-  claim if result is some(found) {
-    is_cheapest(job, found.fastest, found.mix) and wins_ties(job, found.fastest, found.mix)
-  }
-
-  fastest = try job.fastest()
-  top = job.speeds[fastest]
-  var best = Strategy { fastest, mix: cheapest_mix(job, fastest) }
-  for level, speed in job.speeds {
-    invariant is_cheapest(job, best.fastest, best.mix) and is_unbeaten(job, fastest, best.mix)
-    invariant best.fastest == fastest or job.ties_with(top, job.speeds[best.fastest])
-    invariant every other in 0..level {
-      if job.ties_with(top, job.speeds[other]) { is_unbeaten(job, other, best.mix) }
-    }
-
-    if level == fastest or not job.ties_with(top, speed) { continue }
-    rival = Strategy { fastest: level, mix: cheapest_mix(job, level) }
-    if rival.rank(job) < best.rank(job) { best = rival }
-  }
-
-  best
-}
-
-// If the mixes are equally good, prefer to count on the level that's put to work, and then on the
-// one that can be left until later.
-fn Strategy.rank(self, job: Situation) -> (Rank, Bool, i128) {
-  proved require is_workable(job, @fastest, @mix)
-  claim never panics
-
-  (rank(job, @mix), @mix.first.level != @fastest, job.takeover_time(job.speeds[@fastest]))
-}
-
-fn cheapest_mix(job: Situation, fastest: Size) -> Mix {
+pub fn cheapest_mix(job: Situation, fastest: Size) -> Mix {
   require fastest < job.speeds.size and job.should_finish(job.speeds[fastest])
   claim is_cheapest(job, fastest, result)
   claim never panics except ["deep recursion"]
 
   levels = levels_to_price(job, fastest)
   var best = alone(job, fastest, fastest) else panic("the fastest level finishes in time")
+  var best_rank = best.rank(job)
   for i, first in levels {
     invariant every a in 0..i {
       every second in levels { wins_over_all(job, fastest, best, levels[a], second) }
@@ -87,7 +50,7 @@ fn cheapest_mix(job: Situation, fastest: Size) -> Mix {
     spec best_before = best
     for j, second in levels {
       invariant is_workable(job, fastest, best) and is_as_good(job, best, best_before)
-      invariant best.keeps_to_candidates(job, fastest)
+      invariant best.keeps_to_candidates(job, fastest) and best_rank == best.rank(job)
       invariant every b in 0..j { wins_over_all(job, fastest, best, first, levels[b]) }
 
       found = if first == second {
@@ -96,7 +59,10 @@ fn cheapest_mix(job: Situation, fastest: Size) -> Mix {
         cheapest_pair(job, fastest, first, second)
       }
 
-      if found is some(mix) and rank(job, mix) < rank(job, best) { best = mix }
+      if found is some(mix) and mix.rank(job) < best_rank {
+        best = mix
+        best_rank = mix.rank(job)
+      }
     }
   }
 
@@ -125,20 +91,28 @@ fn levels_to_price(job: Situation, fastest: Size) -> List<Size> {
   levels
 }
 
-type Rank = (i128, Int, Bool, Bool, i128, Int)
+// Of two mixes, the first field that differs decides, and the lower wins. The last prefers a later
+// change of level, since a change has to be checked.
+pub data MixRank {
+  cost: i128,
+  start: Int,
+  moves: Bool,
+  has_second: Bool,
+  starting_slowness: i128,
+  earliness_of_change: Int,
+}
 
-// Of equally cheap mixes, prefer to start sooner, then to stay at the current level, then to get
-// ahead early, and then to change level later, since a change has to be checked.
-fn rank(job: Situation, mix: Mix) -> Rank {
-  level = mix.first.level
-  (
-    mix.cost(job.speeds),
-    mix.first.start,
-    job.current != level,
-    mix.second is not none,
-    -job.speeds[level].pace,
-    if mix.second is none { 0 } else { -mix.first.end() },
-  )
+MixRank is Ordered
+
+pub fn Mix.rank(self, job: Situation) -> MixRank {
+  MixRank {
+    cost: @cost(job.speeds),
+    start: @first.start,
+    moves: job.current != @first.level,
+    has_second: @second is not none,
+    starting_slowness: -job.speeds[@first.level].pace,
+    earliness_of_change: if @second is none { 0 } else { -@first.end() },
+  }
 }
 
 fn alone(job: Situation, fastest: Size, level: Size) -> Mix? {

@@ -1,9 +1,10 @@
 import ./samples { due_back, random_outages, random_situation, situation_of, speed_of }
+import ./strategy { best_strategy, equally_fastest }
 
 // Each period's level and working ticks.
 fn planned(job: Situation) -> List<(Int, Int)> {
-  fastest = job.fastest() else panic("the job can't finish")
-  cheapest_mix(job, fastest).periods().map(period => (Int(period.level), Int(period.ticks)))
+  best = best_strategy(job) else panic("the job can't finish")
+  best.mix.periods().map(period => (Int(period.level), Int(period.ticks)))
 }
 
 test "with plenty of time, the cheap level does it all" {
@@ -106,6 +107,28 @@ fn is_outdone(job: Situation, speed: Speed) -> Bool {
   false
 }
 
+fn check_cheapest_mix(job: Situation, fastest: Size) {
+  mix = cheapest_mix(job, fastest)
+  cost = mix.cost(job.speeds)
+  last = mix.second else mix.first
+  expect play_mix(job, fastest, mix.first.level, mix.first.ticks, last.level) == cost
+
+  var levels = List<Size>()
+  for level, speed in job.speeds {
+    if speed.service == :out_indefinitely { continue }
+    if level == fastest or not is_outdone(job, speed) { levels.push(level) }
+  }
+
+  expect mix.periods().all(period => levels.has(period.level) and job.speeds[period.level].pace > 0)
+  for first in levels {
+    for second in levels {
+      for ticks in 1..=job.time_left {
+        if play_mix(job, fastest, first, ticks, second) is some(other) { expect cost <= other }
+      }
+    }
+  }
+}
+
 test "the mix is safe, and no schedule of two levels is cheaper" {
   (max_levels, seeds) = each((4, 5000), (8, 1000))
   has_outages = each(false, true)
@@ -116,26 +139,6 @@ test "the mix is safe, and no schedule of two levels is cheaper" {
       random_situation(seed, max_levels)
     }
 
-    fastest = job.fastest() else continue
-    mix = cheapest_mix(job, fastest)
-    cost = mix.cost(job.speeds)
-    last = mix.second else mix.first
-    expect play_mix(job, fastest, mix.first.level, mix.first.ticks, last.level) == cost
-
-    var levels = List<Size>()
-    for level, speed in job.speeds {
-      if speed.service == :out_indefinitely { continue }
-      if level == fastest or not is_outdone(job, speed) { levels.push(level) }
-    }
-
-    expect mix.periods()
-      .all(period => levels.has(period.level) and job.speeds[period.level].pace > 0)
-    for first in levels {
-      for second in levels {
-        for ticks in 1..=job.time_left {
-          if play_mix(job, fastest, first, ticks, second) is some(other) { expect cost <= other }
-        }
-      }
-    }
+    for fastest in equally_fastest(job) { check_cheapest_mix(job, fastest) }
   }
 }

@@ -29,22 +29,7 @@ pub spec fn is_cheapest(job: Situation, fastest: Size, mix: Mix) -> Bool {
     and is_unbeaten(job, fastest, mix)
 }
 
-// Nothing is lost by the choice among equally fast levels. If another would safely finish then so
-// would this one, and counting on another that's as safe would allow no better mix.
-pub spec fn wins_ties(job: Situation, fastest: Size, mix: Mix) -> Bool {
-  rescue = job.speeds.get(fastest) else return false
-  every level, speed in job.speeds {
-    if speed.pace == rescue.pace and job.may_be_fastest(speed) {
-      if job.safely_finishes(speed) == job.safely_finishes(rescue) {
-        is_unbeaten(job, level, mix)
-      } else {
-        job.safely_finishes(rescue)
-      }
-    }
-  }
-}
-
-spec fn is_unbeaten(job: Situation, fastest: Size, mix: Mix) -> Bool {
+pub spec fn is_unbeaten(job: Situation, fastest: Size, mix: Mix) -> Bool {
   every other: Mix {
     if is_workable(job, fastest, other) and other.keeps_to_candidates(job, fastest) {
       is_as_good(job, mix, other)

@@ -4,14 +4,15 @@ part plan_rules
 
 import ./frontier { is_beaten, is_poor_value }
 import ./mix {
-  Mix, Period, best_strategy, charge, cost_of, first_tick_is_safe, is_cheapest, waits_are_safe,
-  waits_safely, wins_ties, work_of,
+  Mix, Period, charge, cost_of, first_tick_is_safe, is_cheapest, waits_are_safe, waits_safely,
+  work_of,
 }
 import ./situation { Situation, Speed }
 import ./sprint {
   Sprint, is_hopeless, is_soonest, late_only_if_hopeless, soonest_sprint,
   sprint_in_time_does_the_work,
 }
+import ./strategy { best_strategy, wins_ties }
 import ./units { PositiveTicks }
 
 pub type Outlook =

@@ -240,8 +240,7 @@ spec fn Controller.advises_best(self) -> Bool {
       and planning.advice_for(job, @least_gap) returns _
       and planning.advice_for(job, @least_gap) == @advice
       and any fastest: Size? {
-        job.is_fastest_of_first(job.speeds.size, fastest)
-          and planning.is_right(@advice, job, fastest, @least_gap)
+        strategy.is_fastest(job, fastest) and planning.is_right(@advice, job, fastest, @least_gap)
       }
   }
 }

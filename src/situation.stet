@@ -86,55 +86,6 @@ pub fn Situation.may_be_fastest(self, speed: Speed) -> Bool {
   @should_finish(speed) and (not speed.is_out() or @safely_finishes(speed))
 }
 
-// Whether a level has as good a claim to be the fastest as one that is.
-pub fn Situation.ties_with(self, fastest: Speed, speed: Speed) -> Bool {
-  speed.pace == fastest.pace
-    and @may_be_fastest(speed)
-    and @safely_finishes(speed) == @safely_finishes(fastest)
-}
-
-// The fastest of the levels that would safely finish, or if none would, of those in service that
-// are expected to. Every other level counts as slower, even if its pace is higher.
-pub fn Situation.fastest(self) -> Size? {
-  claim @is_fastest_of_first(@speeds.size, result)
-
-  var best: Size? = none
-  for level, speed in @speeds {
-    if not @may_be_fastest(speed) { continue }
-    if best is some(other) and not @is_faster(speed, @speeds[other]) { continue }
-    best = level
-  }
-
-  best
-}
-
-pub spec fn Situation.is_fastest_of_first(self, count: Int, found: Size?) -> Bool {
-  require 0 <= count <= @speeds.size
-
-  best = found else return every level in 0..count { not @may_be_fastest(@speeds[level]) }
-  best < count and @may_be_fastest(@speeds[best]) and every level in 0..count {
-    if @may_be_fastest(@speeds[level]) { @is_as_fast(@speeds[best], @speeds[level]) }
-  }
-}
-
-spec fn Situation.is_as_fast(self, a: Speed, b: Speed) -> Bool {
-  if @safely_finishes(b) {
-    @safely_finishes(a) and a.pace >= b.pace
-  } else {
-    @safely_finishes(a) or a.pace >= b.pace
-  }
-}
-
-fn Situation.is_faster(self, a: Speed, b: Speed) -> Bool {
-  if @safely_finishes(a) != @safely_finishes(b) { return @safely_finishes(a) }
-  if a.pace != b.pace { return a.pace > b.pace }
-
-  // Of two levels with the same pace, the better is the one that can be left until later.
-  a_time = never_last(@pessimistic_time_alone(a))
-  b_time = never_last(@pessimistic_time_alone(b))
-  (a_time, a.cost) < (b_time, b.cost)
-}
-
 // The next tick at which any level is due back.
 pub fn Situation.next_due(self) -> Int? {
   claim @is_next_due(result)
@@ -165,12 +116,6 @@ pub fn Situation.slack(self, fastest: Speed) -> Ticks? {
   Ticks.of(@time_left - fastest.changeover - ticks)
 }
 
-// How long a level would need to take over from another, and finish at its pessimistic pace.
-pub fn Situation.takeover_time(self, speed: Speed) -> i128 {
-  working_time = ticks_for(@work_to_plan, speed.pessimistic_pace)
-  never_last(working_time.map(ticks => speed.changeover + ticks))
-}
-
 // The fewest whole ticks that do the work, or none at a pace of zero.
 pub fn ticks_for(work: Grains, pace: Pace) -> i128? {
   claim (result is none) == (pace == 0)
@@ -178,6 +123,3 @@ pub fn ticks_for(work: Grains, pace: Pace) -> i128? {
 
   if pace == 0 { none } else { (work + pace - 1) / pace }
 }
-
-// A sort key for a time that may never come.
-fn never_last(time: i128?) -> i128 { time else i128.max_value() }

@@ -8,7 +8,7 @@ proof fn advice_carries_over(
   fastest: Size?,
 ) {
   require controller.is_described_by(job)
-  require job.is_fastest_of_first(job.speeds.size, fastest)
+  require strategy.is_fastest(job, fastest)
   require planning.is_right(advice, job, fastest, controller.least_gap)
 
   claim controller.may_give(advice)

@@ -5,9 +5,10 @@
 
 pub module
 
-part src/accounts, src/gaps, src/promises, src/proofs/effort
+part src/accounts, src/gaps, src/promises, src/recording, src/proofs/effort
 
 import ./src/estimate { Estimate }
+import ./src/learner { Learner, Measurement }
 import ./src/mix
 import ./src/plan as planning
 import ./src/situation { Service, Situation, Speed }
@@ -98,32 +99,23 @@ OutageError is Shown {
   }
 }
 
-// The level in use, and how much of its changeover is left.
-data Running { level: Size, changeover_left: Ticks }
-
-// The work that a level did in the ticks that led up to this one, and its estimate from before
-// them.
-data Measurement { level: Size, before: Estimate, work: Work, ticks: PositiveTicks }
-
 pub type Controller {
   pub readonly levels: List<Level>,
   pub readonly deadline: Ticks,
   margin_percent: Percent,
   least_gap: PositiveTicks,
-  estimates: List<Estimate>,
+  learner: Learner,
   // The tick from which each level is in service, or none if it's out with no due tick.
   back_at: List<Ticks?>,
   // As it was when this tick began. The advice takes its place only once a tick has passed.
   running: Running?,
-  // What this tick's first call measured, which a later call in the tick may add work to.
-  measurement: Measurement?,
   // These are as of the latest report.
   pub readonly now: Ticks,
   pub readonly done: Work,
   pub readonly total: Work,
   pub readonly spent: i128,
   pub readonly advice: Advice,
-} where levels.size > 0 and estimates.size == levels.size and back_at.size == levels.size
+} where levels.size > 0 and learner.estimates.size == levels.size and back_at.size == levels.size
   claim @is_consistent()
   claim every pub method {
     if (old self).keeps_promises() { @keeps_promises() }
@@ -148,10 +140,9 @@ pub fn Controller.new(job: Job) -> Controller fails JobError {
     deadline: job.deadline,
     margin_percent: job.margin_percent,
     least_gap: job.least_gap,
-    estimates: job.levels.map(level => Estimate.new(level.rate, job.window)),
+    learner: Learner(job.levels.map(level => Estimate.new(level.rate, job.window))),
     back_at: List<Ticks?>.filled(job.levels.size, job.start),
     running: job.running.map(level => Running { level, changeover_left: 0 }),
-    measurement: none,
     now: job.start,
     done: job.done,
     total: job.total,
@@ -189,14 +180,16 @@ pub fn Controller.report(edit self, now: Ticks, done: Work, total: Work? = none)
 
   claim if old @advice == :finished { @spent == old @spent }
   claim if (old @advice) is :wait(_) and now > old @now {
-    @spent == old @spent and @estimates == old @estimates
+    @spent == old @spent and @learner.estimates == old @learner.estimates
   }
 
   claim @back_at == old @back_at
   claim never panics except ["deep recursion"]
   claim terminates
 
-  @record(now, done, total else @total, until: now)
+  @check_report(now, done)
+
+  @record(now, done, total else @total)
   @replan()
 }
 
@@ -205,55 +198,11 @@ fn Controller.check_report(self, now: Ticks, done: Work) fails ReportError {
   if done < @done { fail :progress_went_back }
 }
 
-// Brings the bill and the estimates up to date, given that the advice was followed up to the tick
-// `until`. New advice counts from `now`, so this has to come before it.
-fn Controller.record(edit self, now: Ticks, done: Work, total: Work, until: Ticks)
-    fails ReportError {
-  proved require min(@now, now) <= until <= now
-
-  @check_report(now, done)
-
-  // The report that ends a job says little about the rate, since the work ran out before it.
-  is_measured = done < total
-  if now > @now {
-    @running = @advised_level()
-    @measurement = none
-    if edit @running is some(running) {
-      level = running.level
-      elapsed = until - @now
-      @spent += i128(@levels[level].cost) * elapsed
-      if is_measured and PositiveTicks.of(elapsed - running.changeover_left) is some(ticks) {
-        @measurement = Measurement { level, before: @estimates[level], work: 0, ticks }
-      }
-
-      running.changeover_left = max(running.changeover_left - elapsed, 0)
-    }
-
-    if until < now { @running = none }
-  }
-
-  // The ticks are observed afresh, so that added work counts even in windows that they closed.
-  if is_measured and edit @measurement is some(measurement) {
-    measurement.work += done - @done
-    @estimates[measurement.level] = measurement.before
-    @estimates[measurement.level].observe(measurement.work, measurement.ticks)
-  }
-
-  @now = now
-  @done = done
-  @total = total
-}
-
-fn Controller.advised_level(self) -> Running? {
-  :run(plan) = @advice else return none
-  Running { level: plan.level, changeover_left: @changeover_left(plan.level) }
-}
-
 // What has been learned about each level, in the order that they were listed.
 pub fn Controller.rates(self) -> List<LearnedRate> {
   claim never panics
 
-  @estimates.map(estimate => LearnedRate {
+  @learner.estimates.map(estimate => LearnedRate {
     expected: to_units(estimate.expected().parts),
     pessimistic: to_units(estimate.pessimistic(@margin_percent)),
   })
@@ -273,15 +222,16 @@ pub fn Controller.reset_rate(edit self, level: Size, now: Ticks, done: Work) fai
 
   claim @back_at == old @back_at
   claim if succeeds {
-    @estimates[level].is_fresh(@levels[level].rate, old @estimates[level].window)
+    @learner.estimates[level].is_fresh(@levels[level].rate, old @learner.estimates[level].window)
   }
 
   claim never panics except ["deep recursion"]
   claim terminates
 
-  @record(now, done, @total, until: now)
-  if @measurement?.level == level { @measurement = none }
-  @estimates[level] = Estimate.new(@levels[level].rate, @estimates[level].window)
+  @check_report(now, done)
+
+  @record(now, done, @total)
+  @learner.reset(level, @levels[level].rate)
   @replan()
 }
 
@@ -323,8 +273,8 @@ pub fn Controller.take_out(
   began = since else now
   if not (@now <= began <= now) { fail OutageError.since_out_of_range }
 
-  is_stopped = @advice is :run(plan) and levels.has(plan.level)
-  @record(now, done, @total, until: if is_stopped { began } else { now })
+  broke_down = began < now and @advice is :run(plan) and levels.has(plan.level)
+  @record(now, done, @total, broke_down_at: if broke_down { began } else { none })
   for level in levels { @back_at[level] = due }
   @replan()
 }
@@ -347,7 +297,7 @@ pub fn Controller.bring_back(edit self, levels: [Size], now: Ticks, done: Work)
   @check_report(now, done)
   @check_levels(levels)
 
-  @record(now, done, @total, until: now)
+  @record(now, done, @total)
   for level in levels { @back_at[level] = now }
   @replan()
 }
@@ -399,7 +349,7 @@ fn Controller.situation(self) -> Situation {
   require @done < @total
   claim @is_described_by(result)
 
-  size = grain_size(@total - @done, @estimates, @back_at)
+  size = grain_size(@total - @done, @learner.estimates, @back_at)
   Situation {
     speeds: List.filled_by(@levels.size, level => @speed(level, size)),
     current: @still_running()?.level,
@@ -437,7 +387,7 @@ fn grain_size(left: Work, estimates: [Estimate], back_at: [Ticks?]) -> GrainSize
 
 fn Controller.speed(self, level: Size, size: GrainSize) -> Speed {
   listed = @levels[level]
-  estimate = @estimates[level]
+  estimate = @learner.estimates[level]
   expected = estimate.expected()
   service = @service(level)
   can_work = service != :out_indefinitely

@@ -12,16 +12,18 @@ spec fn Controller.is_consistent(self) -> Bool {
 
   if @advice is :run(plan) and plan.level >= @levels.size { return false }
 
-  if @measurement is some(measurement) and not @has_learned_from(measurement) { return false }
+  if @learner.measurement is some(measurement) and not @has_learned_from(measurement) {
+    return false
+  }
 
   0 <= @spent <= units.max_cost * @now
-    and every estimate in @estimates { estimate.has_seen_at_most(@done, @now) }
+    and every estimate in @learner.estimates { estimate.has_seen_at_most(@done, @now) }
 }
 
 // However many calls reported the work, the level's estimate is what one report would have made it.
 spec fn Controller.has_learned_from(self, measurement: Measurement) -> Bool {
   Measurement { level, before, work, ticks } = measurement
-  estimate = @estimates.get(level) else return false
+  estimate = @learner.estimates.get(level) else return false
   estimate.has_observed(before, work, ticks) and before.has_seen_at_most(@done - work, @now - ticks)
 }
 
@@ -36,9 +38,11 @@ spec fn Controller.starts(self, job: Job) -> Bool {
     and @least_gap == job.least_gap
     and (@now, @done, @total) == (job.start, job.done, job.total)
     and @spent == 0
-    and @measurement is none
+    and @learner.measurement is none
     and (every tick in @back_at { tick == job.start })
-    and every level, estimate in @estimates { estimate.is_fresh(@levels[level].rate, job.window) }
+    and every level, estimate in @learner.estimates {
+      estimate.is_fresh(@levels[level].rate, job.window)
+    }
 }
 
 spec fn Job.running_at_start(self) -> Running? {
@@ -94,8 +98,10 @@ spec fn Controller.accounts_for_advice(self, before: Controller, until: Int, res
     } else {
       @adds_to_measurement(before, reset)
     })
-    and every level, estimate in @estimates {
-      reset == level or @measurement?.level == level or before.estimates.get(level) == estimate
+    and every level, estimate in @learner.estimates {
+      reset == level
+        or @learner.measurement?.level == level
+        or before.learner.estimates.get(level) == estimate
     }
 }
 
@@ -107,25 +113,25 @@ spec fn Controller.charges_for_advice(self, before: Controller, until: Int) -> B
 
 // A tick's first call measures a level from the end of its changeover, unless it finishes the job.
 spec fn Controller.begins_measurement(self, before: Controller, until: Int, reset: Size?) -> Bool {
-  :run(plan) = before.advice else return @measurement is none
+  :run(plan) = before.advice else return @learner.measurement is none
   if until <= plan.working_from or @done >= @total or reset == plan.level {
-    return @measurement is none
+    return @learner.measurement is none
   }
 
-  @measurement is some(measurement)
+  @learner.measurement is some(measurement)
     and measurement.level == plan.level
-    and before.estimates.get(plan.level) == measurement.before
+    and before.learner.estimates.get(plan.level) == measurement.before
     and measurement.work == @done - before.done
     and measurement.ticks == until - plan.working_from
 }
 
 // A later call's work belongs to the same level and the same ticks, unless it finishes the job.
 spec fn Controller.adds_to_measurement(self, before: Controller, reset: Size?) -> Bool {
-  first = before.measurement else return @measurement is none
-  if reset == first.level { return @measurement is none }
+  first = before.learner.measurement else return @learner.measurement is none
+  if reset == first.level { return @learner.measurement is none }
 
   added = if @done >= @total { 0 } else { @done - before.done }
-  @measurement is some(measurement)
+  @learner.measurement is some(measurement)
     and measurement == Measurement { ..first, work: measurement.work }
     and measurement.work == first.work + added
 }

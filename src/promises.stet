@@ -72,7 +72,7 @@ spec fn Controller.hides_no_miss(self, forecast: planning.Forecast) -> Bool {
 }
 
 spec fn Controller.parts_done_in(self, period: Period) -> Int {
-  estimate = @estimates.get(period.level) else return 0
+  estimate = @learner.estimates.get(period.level) else return 0
   estimate.expected().parts * period.ticks
 }
 
@@ -215,20 +215,20 @@ spec fn Controller.pace(self, level: Int) -> Int {
   require 0 <= level < @levels.size
 
   if @back_at[level] is none { return 0 }
-  @in_grains(@estimates[level].expected().parts)
+  @in_grains(@learner.estimates[level].expected().parts)
 }
 
 spec fn Controller.pessimistic_pace(self, level: Int) -> Int {
   require 0 <= level < @levels.size
 
   if @back_at[level] is none { return 0 }
-  @in_grains(@estimates[level].pessimistic(@margin_percent))
+  @in_grains(@learner.estimates[level].pessimistic(@margin_percent))
 }
 
 spec fn Controller.in_grains(self, parts: Int) -> Int { parts / @grain() }
 
 spec fn Controller.grain(self) -> GrainSize {
-  grain_size(max(@total - @done, 0), @estimates, @back_at)
+  grain_size(max(@total - @done, 0), @learner.estimates, @back_at)
 }
 
 // The advice is the plan that plan_rules.stet asks for. Even in a tie that those rules leave open,
@@ -258,9 +258,9 @@ spec fn Controller.is_described_by(self, job: Situation) -> Bool {
         and @has_service(level, speed.service)
         and speed.changeover_left == @exact_changeover_left(level)
         and speed.listed_rate == parts_per_tick(@levels[level].rate)
-        and speed.expected_rate == @estimates[level].expected()
+        and speed.expected_rate == @learner.estimates[level].expected()
         and speed.pace == @pace(level)
         and speed.pessimistic_pace == @pessimistic_pace(level)
-        and speed.next_estimate_in == @estimates[level].revised_in()
+        and speed.next_estimate_in == @learner.estimates[level].revised_in()
     }
 }

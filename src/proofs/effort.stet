@@ -98,7 +98,7 @@ proof fn paces_are_rounded_down(controller: Controller, job: Situation, periods:
     paces_are_rounded_down(controller, job, periods[..periods.size - 1])
     if period.level < job.speeds.size {
       pace = job.speeds[period.level].pace
-      prove pace * controller.grain() <= controller.estimates[period.level].expected().parts
+      prove pace * controller.grain() <= controller.learner.estimates[period.level].expected().parts
       prove pace * period.ticks * controller.grain() <= controller.parts_done_in(period)
     }
   }

@@ -93,10 +93,13 @@ pub fn Estimate.expected(self) -> FineRate {
 
   // A plan never counts on a rate above all those that were listed or seen.
   claim any rate in @recent { result.parts <= rate.parts }
+  claim never panics
 
   count = @recent.size
   parts = @recent.sum(rate => i128(rate.parts))
   slivers = (parts % count * slivers_per_part + @recent.sum(rate => i128(rate.slivers))) / count
+  prove parts <= count * units.max_parts by { cases count }
+  prove parts / count + slivers / slivers_per_part <= units.max_parts by { cases count }
   FineRate {
     parts: parts / count + slivers / slivers_per_part,
     slivers: slivers % slivers_per_part,

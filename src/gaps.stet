@@ -62,6 +62,7 @@ fn take_out_of_both(
 ) {
   claim if (old spaced).is_in_step_with(old plain) { spaced.is_in_step_with(plain) }
 
+  proof stints_are_the_same(spaced, plain)
   spaced.take_out(levels, now, done, due, since) catch _ {}
   plain.take_out(levels, now, done, due, since) catch _ {}
   proof advice_keeps_step(spaced, plain)
@@ -76,9 +77,19 @@ fn bring_back_to_both(
 ) {
   claim if (old spaced).is_in_step_with(old plain) { spaced.is_in_step_with(plain) }
 
+  proof stints_are_the_same(spaced, plain)
   spaced.bring_back(levels, now, done) catch _ {}
   plain.bring_back(levels, now, done) catch _ {}
   proof advice_keeps_step(spaced, plain)
+}
+
+// Controllers that are in step were advised the same level, so they're charged and measured alike.
+proof fn stints_are_the_same(spaced: Controller, plain: Controller) {
+  claim if spaced.is_in_step_with(plain) {
+    every end: Ticks {
+      if end >= spaced.now { spaced.stint_until(end) == plain.stint_until(end) }
+    }
+  }
 }
 
 // Controllers that know the same are in the same situation, and so are given the same plan.

@@ -35,6 +35,8 @@ fn Controller.record(edit self, now: Ticks, done: Work, total: Work, broke_down_
 
 // It's none unless the advice was to use a level.
 fn Controller.stint_until(self, end: Ticks) -> Stint? {
+  proved require end >= @now
+
   :run(plan) = @advice else return none
   elapsed = end - @now
   changeover = @changeover_left(plan.level)

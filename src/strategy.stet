@@ -106,6 +106,8 @@ fn standing_of(job: Situation, speed: Speed) -> Standing? {
 }
 
 fn strategy_for(job: Situation, fastest: Size) -> Strategy {
+  proved require is_fastest(job, fastest)
+
   Strategy { fastest, mix: cheapest_mix(job, fastest) }
 }
 
@@ -129,8 +131,11 @@ fn takeover_time(job: Situation, speed: Speed) -> i128 {
 }
 
 // The level that would finish soonest by itself at its pessimistic pace, then the cheaper, and then
-// the one that's listed first. Unlike a takeover, that counts a wait, and a changeover that's over.
+// the one that's listed first. Unlike a takeover's time, that includes any wait, and leaves out
+// a changeover that's over.
 fn favorite_of(job: Situation, levels: [Size]) -> Size {
+  proved require levels.size > 0 and every level in levels { level < job.speeds.size }
+
   levels.min_by(level => {
     speed = job.speeds[level]
     (never_last(job.pessimistic_time_alone(speed)), speed.cost)

@@ -33,7 +33,7 @@ pub data Rate { work: Work, ticks: PositiveTicks = 1 }
 // Any rate is very nearly a whole number of parts a tick. The first factor is the number of
 // milliseconds in a week, which most everyday fractions divide exactly.
 pub const parts_per_unit: i128 = 604_800_000 * max_grain_size
-const max_parts: i128 = parts_per_unit * max_work
+pub const max_parts: i128 = parts_per_unit * max_work
 
 pub type Parts = i128 where 0 <= it <= max_parts
 

@@ -46,6 +46,7 @@ fn soonest_alone(job: Situation) -> (Size, i128)? {
       found.level < level and alone_rank(job, found.level) == found
     }
 
+    // No level that has been tried ranks better.
     invariant every other in 0..level {
       if alone_rank(job, other) is some(rank) { best is some(found) and found <= rank }
     }

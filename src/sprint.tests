@@ -11,6 +11,13 @@ test "of levels that would be equally late, the cheapest is used" {
   expect soonest_sprint(situation_of(speeds, 100, time_left: 0)).first() == 1
 }
 
+test "if they cost the same to finish too, the one that costs less a tick is used, then the first" {
+  dearer_a_tick = due_back(speed_of(10, cost: 4), 10)
+  cheaper_a_tick = speed_of(10, cost: 2, changeover: 10)
+  job = situation_of([dearer_a_tick, cheaper_a_tick, cheaper_a_tick], 100, time_left: 0)
+  expect soonest_sprint(job) == :alone(1, 20)
+}
+
 test "the soonest level counts its changeover" {
   speeds = [speed_of(0, cost: 0), speed_of(5, cost: 9), speed_of(50, cost: 99, changeover: 30)]
   expect soonest_sprint(situation_of(speeds, 100, time_left: 0)).first() == 1
@@ -82,6 +89,13 @@ test "if relays tie on cost too, staying wins, then the sooner start, then the f
   )
   expect soonest_sprint(job) is :relay(Relay { first: 2, middle: none, last: 3, time: 30, .. })
   expect soonest_sprint(Situation { ..job, current: 1 }).first() == 1
+}
+
+test "of relays that tie on all of that, the one whose levels are listed first wins" {
+  middle = due_back(speed_of(3, cost: 0), 10)
+  speeds = [slow, slow, middle, middle, due_back(fast, 15), due_back(fast, 15)]
+  expect soonest_sprint(situation_of(speeds, 95, time_left: 0))
+    is :relay(Relay { first: 0, middle: some(2), last: 4, .. })
 }
 
 // Plays each level from its own tick, waiting for it while it's out. Returns the time that it takes

@@ -17,7 +17,7 @@ import ./src/situation { Service, Situation, Speed }
 import ./src/sprint
 import ./src/strategy
 import ./src/units {
-  GrainSize, grain_size_for, work_to_plan, parts_per_tick, to_grains, to_parts, to_units,
+  GrainSize, grain_size_for, parts_per_tick, to_grains, to_parts, to_units, work_to_plan,
 }
 
 pub type Ticks = units.Ticks

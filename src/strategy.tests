@@ -26,10 +26,10 @@ test "a level that's out is the fastest only if it would safely finish once it's
   expect fastest_in(situation_of([due_back(fast, 76)], 160, time_left: 100)) is none
 }
 
-// With this level listed first, every mix uses it alone, whichever of the others is counted on.
+// Where this level is listed, the mix uses it alone, whichever of the others is counted on.
 const cheap = speed_of(2, cost: 1)
 
-test "a tie goes first to the level that allows the best mix, though another would take over sooner" {
+test "a tie goes first to the level that allows the best mix, even if it takes over later" {
   speeds = [speed_of(10, cost: 30), speed_of(10, cost: 2, changeover: 5)]
   job = situation_of(speeds, 100, time_left: 15)
   expect favorite_in(job) == 0 and fastest_in(job) == 1

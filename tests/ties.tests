@@ -113,7 +113,7 @@ test "of twins that the plan doesn't use, the one in use is the fastest, or else
   expect plan_of(Controller(Job { ..job, running: 1 })) == Plan { ..plan, discarded: [] }
 }
 
-test "if the level in use would be slower to take over, the twin that's listed first is the fastest" {
+test "if the level in use is slower to take over, the twin that's listed first is the fastest" {
   job = job_with([(2, 1, 0), (10, 31, 5), (10, 30, 5), (10, 32, 8)], total: 160)
   expect plan_of(Controller(job)).discarded == [1, 3]
   expect plan_of(Controller(Job { ..job, running: 3 })).discarded == [3]
